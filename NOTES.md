@@ -1,0 +1,34 @@
+# Notes
+
+## Open questions
+- **May the purchaser award an order to someone who isn't first?** The brief doesn't say. Suppliers bid against a published formula, so here the award goes only to first place. To pass a supplier over, the purchaser has to set their bid aside, with a reason that they're shown.
+- **Should a revision have to improve by some least amount?** The brief asks only for "strictly lower", so a cent is enough. A patient supplier can therefore step down until their place changes, and so learn the adjusted cost of the bid just ahead, though not whose it is or its terms. Every step binds them.
+- **Should a last-minute bid extend the deadline?** Here it doesn't. A purchaser can extend it by hand.
+- **Which currency?** Amounts are in US dollars, and the two daily rates are flat amounts and not percentages.
+
+## Rules that always hold
+Who may see and do what:
+- Someone who has just joined sees no orders until a purchaser approves them as a supplier.
+- A supplier sees every order, their own bids and their own place. They never see a rival's name, terms or adjusted cost, even after the award.
+- A purchaser sees every bid, and can post, extend, award or cancel any order. An admin is a purchaser who also appoints the others.
+- Only a supplier can bid, and only in their own name. Only a purchaser can post or change an order.
+- A supplier never becomes a purchaser, and a purchaser never becomes a supplier.
+
+Bidding:
+- A bid's adjusted cost is its price, plus the cost of each day of waiting, less the worth of each day of credit.
+- The lowest adjusted cost is first. Of two equal costs, the one that was reached first is ahead.
+- A revised bid has a strictly lower adjusted cost than that supplier's last one.
+- No bid is taken at or after the deadline, or outside the order's limits on delivery and credit.
+- No bid is ever deleted, and the record of earlier bids is never rewritten.
+
+Orders:
+- Once an order is posted, its materials, rates and limits never change. Its deadline only moves later, and only before it has passed.
+- An order is awarded only after its deadline, and only to the supplier in first place.
+- An award or a cancellation is final, and no bid on that order changes afterward.
+
+## Other rules
+- Each order says the longest wait that it accepts and the most credit that it counts, so nobody wins by offering ten years to pay.
+- Any of a bid's three terms may get worse in a revision, as long as the adjusted cost falls.
+- A revision takes a new turn in any tie, since it's the new cost that has to be reached first.
+- A supplier isn't told how many others have bid.
+- A supplier can't withdraw. A purchaser can set a bid aside, as for a typing mistake, and can put it back. Meanwhile it has no place and can't be revised.
