@@ -1,18 +1,66 @@
 // What the screens share.
+import avatar { Avatar }
+import icons { Icon }
+import router
+import widgets/dialog
+import widgets/toasts
+import ../../src/account
 import ./sign_in { SignInAgain }
 
-// Goes around every screen.
+// Goes around every screen, including the sign-in form.
 pub view Layout(children: view()) {
   <title>"You Are Currently Second"</title>
   if Server.session_ended { <SignInAgain/> }
 
-  // Put any header in here too. An invisible screen keeps its typing and its scroll position.
-  <div class.signed-out={Server.session_ended}>
-    <main class="flow narrow">children()</main>
-  </div>
+  // An invisible screen keeps its typing and its scroll position.
+  <div class.signed-out={Server.session_ended}>children()</div>
+  <dialog.ConfirmDialog/>
+  <toasts.ToastList/>
 
   // The last title wins, and the screen's may be private.
   if Server.session_ended { <title>"Sign in again"</title> }
+}
+
+// Goes around the screens that need an account.
+pub view Shell(children: view()) in Layout {
+  live me = await Server.account.me()
+  live section = router.segments().first() else ""
+
+  // A place changes whenever a rival bids, so every screen follows the server.
+  task live { await Server.follow_changes() }
+
+  <div class="shell">
+    <header>
+      <a class="brand" href="/"><Logo/>"Currently Second"</a>
+      <nav>
+        <a href="/" aria-current={if @section is "" | "orders" { "page" }}>
+          <Icon name={icons.clipboard_list}/>
+          "Orders"
+        </a>
+        if @me.is_purchaser {
+          <a href="/people" aria-current={if @section == "people" { "page" }}>
+            <Icon name={icons.users}/>
+            "People"
+          </a>
+        }
+      </nav>
+      <div class="row">
+        <a class="account-link" href="/account" aria-label="Your account">
+          <Avatar name={@me.name}/>
+          <span class="wide-only">{@me.name}</span>
+        </a>
+        <button class="ghost small" on.click={Server.sign_out("/")}>"Sign out"</button>
+      </div>
+    </header>
+    <main class="flow">children()</main>
+  </div>
+}
+
+// Goes around the forms for someone who can't sign in.
+pub view Narrow(children: view()) in Layout { <main class="flow narrow">children()</main> }
+
+pub view Logo() {
+  <span class="logo" aria-hidden="true">"2"<small>"nd"</small></span>
 }
 
 // An input and its label. If what's typed is refused, Stet puts the reason after the label, inside

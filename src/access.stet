@@ -1,0 +1,19 @@
+// Who may see and do what. Queries and mutations get their rows from these functions, and don't
+// test the user themselves.
+import calls
+import server/backend { User }
+import ./order { Order }
+import ./roles { Role }
+import ./state { State }
+
+// Suppliers and purchasers may all read every order.
+fn check_is_approved(user: User) {
+  if user.role < Role.supplier.rank() {
+    fail calls.forbidden("You'll see the orders once a purchaser has approved your account.")
+  }
+}
+
+pub fn orders(db: State, user: User) -> List<(Int, Order)> {
+  check_is_approved(user)
+  db.orders.all().to_list()
+}
