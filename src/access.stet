@@ -10,6 +10,7 @@ import ./state { State }
 fn check_is_approved(user: User) {
   if user.role < Role.supplier.rank() {
     fail calls.forbidden("You'll see the orders once a purchaser has approved your account.")
+      .with_code("not_approved")
   }
 }
 
