@@ -1,4 +1,5 @@
 // An order for materials, as it's saved.
+import server/store
 import ../share/pricing { Formula }
 
 pub type Title = Text
@@ -22,4 +23,38 @@ pub type Lines = List<Line> where 1 <= it.size <= 100, "List from 1 to 100 mater
 // What the purchaser publishes. Suppliers bid on the strength of it, so it never changes.
 pub data Posting { title: Title, site: Site, lines: Lines, notes: Notes, formula: Formula }
 
-pub data Order { posting: Posting, posted_by: Text, posted_at: Moment, deadline: Moment }
+// An order closes by itself at its deadline, and then waits for a purchaser to decide.
+pub type Status = open | closed | awarded | canceled
+
+pub fn Status.is_final(self) -> Bool { self is :awarded | :canceled }
+
+pub type Reason = Text
+  where not it.is_blank() and it.char_count() <= 500, "Give a reason in up to 500 characters."
+
+// Only a cancellation has a reason.
+pub data Decision { by: Text, at: Moment, reason: Reason? = none }
+
+pub data Order {
+  posting: Posting,
+  posted_by: Text,
+  posted_at: Moment,
+  deadline: Moment,
+  status: Status = :open,
+  decision: Decision? = none,
+}
+
+// The job that closes an order can run late, so this looks at the clock too.
+pub fn Order.takes_bids(self, now: Moment) -> Bool {
+  claim result == (@status is :open and now < @deadline)
+
+  if now >= @deadline { false } else { @status is :open }
+}
+
+pub data OrderIndexes { status: store.Index<Text>, closes: store.Due }
+
+pub OrderIndexes is store.Indexes<Int, Order> {
+  fn add_keys(edit self, _number: Int, order: Order) {
+    @status.add(order.status.name)
+    if order.status is :open { @closes.add(order.deadline) }
+  }
+}

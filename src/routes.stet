@@ -4,6 +4,7 @@ import server/http
 import ./account
 import ./account_mail
 import ./board
+import ./orders
 import ./people
 import ./reset
 import ./state { database }
@@ -19,9 +20,11 @@ pub fn config() -> http.Config {
 pub fn add(edit router: backend.Router) {
   account.add_routes(edit router)
   board.add_routes(edit router)
+  orders.add_routes(edit router)
   people.add_routes(edit router)
   reset.add_routes(edit router)
   backend.add_sign_out(edit router, database)
+  router.background(() => orders.close_at_deadlines())
   router.background(() => account_mail.send_codes(database))
   router.background(() => account_mail.send_links(database))
 }

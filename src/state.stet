@@ -3,8 +3,9 @@
 import server/members
 import server/saved_state
 import server/store
-import ./order { Order }
+import ./order { Order, OrderIndexes }
 import ./roles { Role }
+import ./rules
 
 // A form shows the message that follows each `where`.
 pub type UserName = Text
@@ -13,7 +14,7 @@ pub type UserName = Text
 pub type State {
   // By user id. A supplier's name is their company's.
   pub names: store.Table<Text, UserName> = store.Table(),
-  pub orders: store.Table<Int, Order> = store.Table(),  // by number
+  pub orders: store.Table<Int, Order, store.InMemory, OrderIndexes> = store.Table(),  // by number
 }
 
 pub State is store.Tables
@@ -36,16 +37,45 @@ pub State is saved_state.Stored {
   keeps_jobs = true
   staff_role = Role.purchaser.rank()  // The lowest rank for an export that takes `Staff`.
 
-  // This runs after every change, whichever mutation, job or sign-up made it. If a rule is broken,
-  // nothing is saved. To add a rule, copy one of these, and test it in state.tests.
+  // This runs after every change, and nothing is saved if a rule is broken. Each `proved require`
+  // also has `stet prove` show that no mutation or job can break that rule.
   fn rules(before: State, after: State, edit tx: saved_state.Tx) {
-    // A new table won't compile until it's listed here. Give it a rule, or write `name: _`.
-    State { names, orders: _ } = after
+    // A new table won't compile until it's listed here.
+    State { names, orders } = after
+    is_purchaser = tx.role >= Role.purchaser.rank()
 
     only_own_name = names.all_changes(before.names, (member_id, _, _) => member_id == tx.user_id)
-    tx.guard_rule(
-      "only a purchaser can set someone else's name",
-      only_own_name or tx.role >= Role.purchaser.rank(),
+    tx.guard_rule("only a purchaser can set someone else's name", only_own_name or is_purchaser)
+
+    by_purchasers = tx.keeps_rule(
+      "only a purchaser can post or change an order",
+      is_purchaser
+        or orders.all_changes(before.orders, (_, was, next) => rules.only_closes(was, next)),
     )
+    proved require by_purchasers
+
+    postings_fixed = tx.keeps_rule(
+      "an order's materials, rates and limits never change",
+      orders.all_changes(before.orders, (_, was, next) => rules.keeps_posting(was, next)),
+    )
+    proved require postings_fixed
+
+    deadlines_fair = tx.keeps_rule(
+      "a deadline only moves later, and only before it has passed",
+      orders.all_changes(
+        before.orders,
+        (_, was, next) => rules.deadline_is_fair(was, next, tx.now),
+      ),
+    )
+    proved require deadlines_fair
+
+    steps_in_order = tx.keeps_rule(
+      "an order closes at its deadline, is awarded only after that, and is decided once",
+      orders.all_changes(
+        before.orders,
+        (_, was, next) => rules.step_is_in_order(was, next, tx.now),
+      ),
+    )
+    proved require steps_in_order
   }
 }

@@ -1,0 +1,98 @@
+// An order's life: it's posted, perhaps extended, closes at its deadline, and may be canceled.
+import calls { Seen }
+import server/backend { Staff, Tx, User }
+import server/jobs
+import ./access
+import ./account
+import ./order { Decision, Order, Posting, Reason, Status }
+import ./state { database, State }
+
+// An order as everyone may see it.
+pub data Details {
+  number: Int,
+  posting: Posting,
+  purchaser: Text,
+  deadline: Moment,
+  status: Status,
+  cancel_reason: Text?,
+}
+
+export query get(user: User, db: State, number: Int) -> Details {
+  saved = access.order(db, user, number)
+  Details {
+    number,
+    posting: saved.posting,
+    purchaser: account.name_of(db, saved.posted_by),
+    deadline: saved.deadline,
+    status: saved.status,
+    cancel_reason: if saved.decision?.reason is some(reason) { Text(reason) } else { none },
+  }
+}
+
+pub data NewOrder { posting: Posting, deadline: Moment }
+
+const first_number = 101
+
+// Returns the order's number. Orders are never removed, so no number is used twice.
+export mutation post(_: Staff, edit db: State, edit tx: Tx, new: NewOrder) -> Int {
+  check_deadline(new.deadline, tx.now)
+  number = first_number + db.orders.size()
+  db.orders.insert(number, Order {
+    posting: new.posting,
+    posted_by: tx.user_id,
+    posted_at: tx.now,
+    deadline: new.deadline,
+  })
+
+  number
+}
+
+// A deadline can't be brought forward, so a mistyped year would leave the order open for good.
+fn check_deadline(deadline: Moment, now: Moment) {
+  if deadline <= now {
+    fail calls.invalid("That time has already passed.", field: "deadline")
+  }
+
+  if deadline - now > 366 * 24h {
+    fail calls.invalid("Choose a deadline within a year.", field: "deadline")
+  }
+}
+
+export mutation extend(staff: Staff, edit db: State, edit tx: Tx, number: Int, deadline: Moment) {
+  saved = access.order_to_manage(db, staff, number)
+  if not saved.takes_bids(tx.now) {
+    fail calls.invalid("Bidding has ended, so the deadline can't be extended.")
+  }
+
+  if deadline <= saved.deadline {
+    fail calls.invalid("Choose a time after the current deadline.", field: "deadline")
+  }
+
+  check_deadline(deadline, tx.now)
+  db.orders.put(number, Order { ..saved, deadline })
+}
+
+export mutation cancel(staff: Staff, edit db: State, edit tx: Tx, number: Int, reason: Reason) {
+  saved = access.order_to_manage(db, staff, number)
+  check_is_undecided(saved)
+  decision = Decision { by: tx.user_id, at: tx.now, reason }
+  db.orders.put(number, Order { ..saved, status: :canceled, decision })
+}
+
+pub fn check_is_undecided(saved: Order) {
+  if saved.status.is_final() {
+    fail calls.invalid("This order has already been {saved.status.name}.")
+  }
+}
+
+// Runs until the server stops.
+pub fn close_at_deadlines() {
+  jobs.when_due(database, db => db.orders.times(it => it.closes), close)
+}
+
+fn close(edit db: State, edit tx: Tx, number: Int) {
+  saved = db.orders.get(number) else panic("an order that's due is there")
+  if saved.status is :open and tx.now >= saved.deadline {
+    db.orders.put(number, Order { ..saved, status: :closed })
+  }
+}

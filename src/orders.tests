@@ -1,0 +1,87 @@
+import server/scenarios { TestClient, anonymous, kill, start, wait }
+import ./account { joined, signed_in }
+import ./main { play }
+import ./order { framing_lumber }
+import ./people { invited }
+
+with scenarios
+
+// Posts the order for framing lumber, and returns its number.
+pub fn post_order(purchaser: TestClient, open_for: Duration = 2h) -> Int {
+  deadline = Clock.now() + open_for
+  purchaser.send(Server.orders.post(NewOrder { posting: framing_lumber(), deadline }))
+}
+
+pub fn status_of(client: TestClient, number: Int) -> Status {
+  client.send(Server.orders.get(number)).status
+}
+
+test "a supplier reads what a purchaser has posted, and a stranger can't" {
+  play(() => {
+    (pat, ann) = (invited("Pat", :purchaser).0, invited("Ann").0)
+    expect [post_order(pat), post_order(pat)] == [101, 102]
+    details = ann.send(Server.orders.get(101))
+    expect details.posting == framing_lumber() and details.purchaser == "Pat"
+    expect ann.send(Server.orders.get(103)) fails e and e.kind is :not_found
+    expect joined("Mal").send(Server.orders.get(101)) fails e and e.kind is :forbidden
+    expect anonymous().send(Server.orders.get(101)) fails e and e.kind is :signed_out
+  })
+}
+
+test "a supplier can't post, extend or cancel an order" {
+  play(() => {
+    (number, ann) = (post_order(signed_in("admin")), invited("Ann").0)
+    expect post_order(ann) fails e and e.kind is :forbidden
+    expect ann.send(Server.orders.extend(number, Clock.now() + 9h)) fails e and e.kind is :forbidden
+    expect ann.send(Server.orders.cancel(number, "Mine!")) fails e and e.kind is :forbidden
+  })
+}
+
+test "a deadline has to be ahead, and within a year" {
+  play(() => {
+    pat = signed_in("admin")
+    expect post_order(pat, open_for: -1m) fails e and e.message == "That time has already passed."
+    expect post_order(pat, open_for: 400 * 24h) fails e and e.message.contains("within a year")
+  })
+}
+
+test "an order closes at its extended deadline, and then can't be extended" {
+  play(() => {
+    pat = signed_in("admin")
+    number = post_order(pat)
+    expect pat.send(Server.orders.extend(number, Clock.now() + 1h)) fails e
+      and e.message == "Choose a time after the current deadline."
+    pat.send(Server.orders.extend(number, Clock.now() + 3h))
+    wait(179m)
+    expect status_of(pat, number) is :open
+    wait(61s)
+    expect status_of(pat, number) is :closed
+    expect pat.send(Server.orders.extend(number, Clock.now() + 1h)) fails e
+      and e.message.contains("Bidding has ended")
+  })
+}
+
+test "an order closes even if the server was down at its deadline" {
+  play(() => {
+    pat = signed_in("admin")
+    number = post_order(pat)
+    kill()
+    wait(3h)
+    start([])
+    wait(2s)
+    expect status_of(pat, number) is :closed
+  })
+}
+
+test "a cancellation is final, and everyone is shown why" {
+  play(() => {
+    pat = signed_in("admin")
+    number = post_order(pat)
+    pat.send(Server.orders.cancel(number, "The job is off."))
+    expect pat.send(Server.orders.cancel(number, "Again")) fails e
+      and e.message == "This order has already been canceled."
+    wait(3h)
+    details = invited("Ann").0.send(Server.orders.get(number))
+    expect details.status is :canceled and details.cancel_reason == "The job is off."
+  })
+}
