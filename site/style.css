@@ -34,6 +34,7 @@ h1 { font-weight: 750; letter-spacing: -0.02em; overflow-wrap: anywhere }
 .two-lines small { color: var(--muted-foreground); font-weight: 400 }
 .short-form { max-width: 26rem }
 .attention { border-inline-start: 4px solid var(--sign-yellow) }
+.countdown { font-variant-numeric: tabular-nums }
 .eyebrow { font-size: 0.75rem; font-weight: 700; letter-spacing: 0.1em; text-transform: uppercase }
 .refusal { max-width: 36rem; margin: 3rem auto }
 .refusal h1 { color: var(--foreground); font-size: 1.4rem }

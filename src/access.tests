@@ -14,7 +14,7 @@ test "each route keeps users apart" with scenarios {
   access_test.run(play, set_up_users, [
     :shared("/_calls/account/join"),
     :shared("/_calls/reset/*"),
-    :shared("/_calls/board/list"),
+    :shared("/_calls/board/*"),
     :shared("/_calls/orders/get"),
   ])
 }
@@ -52,9 +52,7 @@ fn set_up_users(name: Str) -> Customer {
   Customer {
     people: [user],
     staff: [copy admin, copy clerk],  // They may see every user's data.
-    staff_only: [
-      "/_calls/people/*", "/_calls/orders/post", "/_calls/orders/extend", "/_calls/orders/cancel",
-    ],
+    staff_only: ["/_calls/people/*", "/_calls/orders/* except /_calls/orders/get"],
     refused: [(signed_out, "/_calls/account/me"), (clerk, only_for_admins)],
     leavers: [(leaver, admin.new_call(Server.people.set_disabled(leaver_id, true)))],
   }

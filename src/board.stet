@@ -1,5 +1,5 @@
 // The lists of orders that people start from.
-import server/backend { User }
+import server/backend { Now, User }
 import ./access
 import ./state { State }
 
@@ -13,3 +13,6 @@ export query list(user: User, db: State) -> List<Summary> {
     deadline: order.deadline,
   })
 }
+
+// The page counts down by this, in case the device's own clock is wrong.
+export query time(_user: User, now: Now) -> Moment { now }

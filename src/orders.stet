@@ -31,6 +31,11 @@ export query get(user: User, db: State, number: Int) -> Details {
 
 pub data NewOrder { posting: Posting, deadline: Moment }
 
+// Gives an earlier order for the form to start from.
+export query template(staff: Staff, db: State, like: Int?) -> Posting? {
+  access.order_to_manage(db, staff, try like).posting
+}
+
 const first_number = 101
 
 // Returns the order's number. Orders are never removed, so no number is used twice.

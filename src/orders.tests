@@ -1,3 +1,4 @@
+import test_tabs { css }
 import server/scenarios { TestClient, anonymous, kill, start, wait }
 import ./account { joined, signed_in }
 import ./main { play }
@@ -83,5 +84,67 @@ test "a cancellation is final, and everyone is shown why" {
     wait(3h)
     details = invited("Ann").0.send(Server.orders.get(number))
     expect details.status is :canceled and details.cancel_reason == "The job is off."
+  })
+}
+
+// ## Through the page
+
+test "a purchaser fills in an order, and a supplier reads it" with test_tabs {
+  play(() => {
+    tab = signed_in("admin").open_tab("/new-order")
+    tab.type("Title", "Rebar")
+    tab.type("Deliver to", "Quarry Road")
+    for i, material in ["#4 bar", "A mistake", "Tie wire"] {
+      if i > 0 { tab.click("Add a material") }
+      tab.type("Material {i + 1}", material)
+      tab.type("Quantity {i + 1}", "{i + 2} tons")
+    }
+
+    tab.click("Remove material 2")
+    tab.type("A day of waiting costs", "210")
+    tab.type("A day of credit is worth", "2.50")
+    tab.type("Longest wait", "14")
+    expect tab.has_text(
+      css("form"),
+      "$1,470.00 more to get it a week sooner, and up to $75.00 more",
+    )
+
+    tab.type("Bidding ends", "2027-02-27T12:00")
+    tab.click("Post the order")
+    expect tab.is_visible("That time has already passed.") and tab.value("Title") == "Rebar"
+    tab.type("Bidding ends", "2027-03-03T12:30")
+    tab.set_network(each(:ok, :lost_reply(1)))
+    tab.click("Post the order")
+    wait(10s)
+
+    ann = invited("Ann").0
+    expect ann.send(Server.orders.get(102)) fails e and e.kind is :not_found
+    seen = ann.open_tab("/orders/101")
+    expect seen.texts(css(".materials li > *")) == ["#4 bar", "2 tons", "Tie wire", "4 tons"]
+    expect seen.texts(css(".rates dd"))
+      == ["$210.00", "Deliver within 14 days", "$2.50", "Offer up to 60 days"]
+    expect seen.texts(css(".countdown")) == ["2d 3h left"]
+  })
+}
+
+test "a new order can start as a copy of an old one, but not for a supplier" with test_tabs {
+  play(() => {
+    pat = signed_in("admin")
+    tab = pat.open_tab("/new-order?like={post_order(pat)}")
+    tab.type("Bidding ends", "2027-03-09T12:00")
+    tab.click("Post the order")
+    expect pat.send(Server.orders.get(102)).posting == framing_lumber()
+    expect not invited("Ann").0.open_tab("/new-order").is_visible("Post the order")
+  })
+}
+
+test "the countdown runs out, and the order is then shown as closed" with test_tabs {
+  play(() => {
+    pat = signed_in("admin")
+    tab = pat.open_tab("/orders/{post_order(pat, open_for: 5m)}")
+    wait(100.5s)
+    expect tab.texts(css(".countdown")) == ["3m 19s left"]
+    wait(201s)
+    expect tab.is_visible("Bidding closed") and tab.count(css(".countdown")) == 0
   })
 }

@@ -4,6 +4,8 @@ import site
 import ./layout { Layout }
 import ./account_screen
 import ./board_screen
+import ./new_order_screen
+import ./order_screen
 import ./people_screen
 import ./reset_screens
 import ./welcome { Welcome }

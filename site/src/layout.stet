@@ -1,10 +1,12 @@
 // What the screens share.
 import avatar { Avatar }
+import drafts
 import icons { Icon }
 import router
 import widgets/dialog
 import widgets/toasts
 import ../../src/account
+import ./countdown
 import ./sign_in { SignInAgain }
 
 // Goes around every screen, including the sign-in form.
@@ -28,6 +30,7 @@ pub view Shell(children: view()) in Layout {
 
   // A place changes whenever a rival bids, so every screen follows the server.
   task live { await Server.follow_changes() }
+  task clock { await countdown.set_clock() }
 
   <div class="shell">
     <header>
@@ -52,7 +55,7 @@ pub view Shell(children: view()) in Layout {
         <button class="ghost small" on.click={Server.sign_out("/")}>"Sign out"</button>
       </div>
     </header>
-    <main class="flow">children()</main>
+    <main class="flow">children() <drafts.UnsavedDrafts/></main>
   </div>
 }
 
@@ -66,3 +69,18 @@ pub view Logo() {
 // An input and its label. If what's typed is refused, Stet puts the reason after the label, inside
 // the div.
 pub view Field(label: Str, ...input) {<div><label>{label} <input .../></label></div>}
+
+// A field for a number that has to be filled in. A dollar sign goes before it, and any other unit
+// after it.
+pub view UnitField(label: Str, unit: Str, ...input) {
+  <div>
+    <label>
+      {label}
+      <span class="input">
+        if unit == "$" { <span aria-hidden="true">"$"</span> }
+        <input aria-label={label} inputmode="decimal" autocomplete="off" required .../>
+        if unit != "$" { <span aria-hidden="true">{unit}</span> }
+      </span>
+    </label>
+  </div>
+}
