@@ -57,6 +57,15 @@ pub fn Formula.refusal(self, last: Terms?, terms: Terms) -> Refusal? {
   none
 }
 
+pub fn Formula.explain(self, refusal: Refusal) -> Text {
+  match refusal {
+    :too_slow => "This order has to arrive within {@max_delivery_days.with_noun("day", "days")}."
+    :too_much_credit =>
+      "This order allows up to {@max_credit_days.with_noun("day", "days")} of credit."
+    :not_lower => "A revision needs a lower adjusted cost than your last bid."
+  }
+}
+
 // However much credit is offered, it can't hide a high price by more than the purchaser allowed.
 pub proof fn credit_hides_a_limited_amount(formula: Formula, terms: Terms) {
   require formula.refusal(none, terms) is none

@@ -2,9 +2,18 @@
 // test the user themselves.
 import calls
 import server/backend { Staff, User }
+import server/private_rows { Private }
+import ./bid { Bid, Offer }
 import ./order { Order }
+import ./ranking
+import ./ranking { Entry }
 import ./roles { Role }
 import ./state { State }
+
+pub fn is_supplier(user: User) -> Bool { user.role == Role.supplier.rank() }
+pub fn is_purchaser(user: User) -> Bool { user.role >= Role.purchaser.rank() }
+
+// ## Orders
 
 // Suppliers and purchasers may all read every order.
 fn check_is_approved(user: User) {
@@ -27,4 +36,50 @@ pub fn order(db: State, user: User, number: Int) -> Order {
 // Any purchaser may manage any order, so that one can cover for another.
 pub fn order_to_manage(db: State, staff: Staff, number: Int) -> Order {
   order(db, User.of_staff(staff), number)
+}
+
+pub fn order_to_bid_on(db: State, user: User, number: Int) -> Order {
+  saved = order(db, user, number)
+  if not is_supplier(user) { fail calls.forbidden("Only suppliers can bid.") }
+  saved
+}
+
+// ## Bids
+
+// Returns none if the row is a rival's.
+pub fn visible<T>(user: User, stored: Private<T>) -> read T? {
+  from stored
+
+  claim (result is not none) == (stored.owner == user.id or user.role >= Role.purchaser.rank())
+
+  if stored.owner != user.id and not is_purchaser(user) { return none }
+  stored.read(private_rows.read_as(stored.owner))
+}
+
+pub fn own_bid(db: State, user: User, number: Int) -> Bid? {
+  stored = try db.bids.get((number, user.id))
+  copy (visible(user, stored) else panic("a bid is saved under its owner's id"))
+}
+
+// Nothing limits how often a supplier revises, so this keeps a reply from growing without end.
+const offers_shown = 100
+
+// Returns a supplier's latest offers with their turns, newest first.
+pub fn offers(db: State, user: User, number: Int, supplier_id: Str) -> List<(Int, Offer)> {
+  latest = db.offers.all().under((number, supplier_id)).reversed().limit(offers_shown).to_list()
+  latest.filter_map(((key, stored)) => (key.2, copy (try visible(user, stored))))
+}
+
+// This reads rivals' bids for a supplier, and lets out only their own place. They have none if they
+// haven't bid, or their bid is set aside.
+pub fn own_place(db: State, user: User, number: Int) -> Int? {
+  field = field_of(db, number, order(db, user, number))
+  ranking.place(try field.first_where(entry => entry.supplier_id == user.id), field)
+}
+
+fn field_of(db: State, number: Int, saved: Order) -> List<Entry> {
+  db.bids.all().under(number).values().filter_map(stored => {
+    bid = try stored.read(private_rows.read_as(stored.owner))
+    bid.entry(stored.owner, saved.posting.formula)
+  })
 }

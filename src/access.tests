@@ -2,6 +2,7 @@ import server/access_test { Customer }
 import server/scenarios { anonymous }
 import server/two_worlds
 import ./account { joined, signed_in }
+import ./bidding { bid }
 import ./main { play }
 import ./orders { post_order }
 import ./people { invited }
@@ -16,6 +17,7 @@ test "each route keeps users apart" with scenarios {
     :shared("/_calls/reset/*"),
     :shared("/_calls/board/*"),
     :shared("/_calls/orders/get"),
+    :shared_input("/_calls/bidding/*", "number"),
   ])
 }
 
@@ -48,7 +50,7 @@ fn set_up_users(name: Str) -> Customer {
   expect signed_out.post("/_calls/sign_out", "").status() == 204
   ((clerk, _), (leaver, leaver_id)) =
     (invited("clerk-{name}", :purchaser), invited("left-{name}", :purchaser))
-  _ = post_order(clerk)
+  bid(user, post_order(clerk), 1_000)
   Customer {
     people: [user],
     staff: [copy admin, copy clerk],  // They may see every user's data.

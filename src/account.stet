@@ -2,6 +2,7 @@
 import calls
 import server/backend { Password, Session, User }
 import ../share/joining { anyone_may_join }
+import ./access
 import ./account_mail
 import ./roles { Role }
 import ./state { database, State }
@@ -17,7 +18,7 @@ export query me(user: User, db: State) -> Me {
   Me {
     name: name_of(db, user.id),
     role: roles.with_rank(user.role),
-    is_purchaser: user.role >= Role.purchaser.rank(),
+    is_purchaser: access.is_purchaser(user),
   }
 }
 

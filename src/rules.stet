@@ -1,6 +1,11 @@
 // How each saved row may change. `State.rules` asks these about every row that a change touches.
 // `was` is none for a row that's being added, and `next` is none for one that's being removed.
+import server/private_rows { Private }
+import server/saved_state { Tx }
+import ./bid { Bid, Offer }
 import ./order { Order }
+import ./roles { Role }
+import ./state { State }
 
 // ## Orders
 
@@ -30,4 +35,62 @@ pub fn step_is_in_order(was: Order?, next: Order?, now: Moment) -> Bool {
     (:open, :awarded) | (:closed, :open) => false
     else => true
   }
+}
+
+// ## Bids
+
+// main.stet has a claim that only `State.rules` gets here.
+fn opened<T: Copy + Owned>(stored: Private<T>?) -> T? {
+  row = try stored
+  copy (try row.read(private_rows.read_as(row.owner)))
+}
+
+// Returns the bid if it's a first one or a revision, and none if only its standing has changed.
+fn fresh_bid(was: Private<Bid>?, next: Private<Bid>?) -> Bid? {
+  later = try opened(next)
+  earlier = opened(was) else return later
+  if later == (Bid { ..earlier, standing: later.standing }) { none } else { later }
+}
+
+// This also keeps a bid from being removed, which would let its supplier start again higher.
+pub fn is_by_owner(supplier_id: Str, was: Private<Bid>?, next: Private<Bid>?, tx: Tx) -> Bool {
+  later = next else return false
+  if fresh_bid(was, next) is none { return was?.owner == later.owner }
+  later.owner == supplier_id and supplier_id == tx.user_id and tx.role == Role.supplier.rank()
+}
+
+pub fn is_in_time_and_limits(
+  order: Order?,
+  was: Private<Bid>?,
+  next: Private<Bid>?,
+  now: Moment,
+) -> Bool {
+  bid = fresh_bid(was, next) else return true
+  order is some(it)
+    and it.status is :open
+    and now < it.deadline
+    and bid.terms.delivery_days <= it.posting.formula.max_delivery_days
+    and bid.terms.credit_days <= it.posting.formula.max_credit_days
+}
+
+pub fn is_lower(order: Order?, was: Private<Bid>?, next: Private<Bid>?) -> Bool {
+  later = fresh_bid(was, next) else return true
+  earlier = opened(was) else return true
+  formula = order?.posting.formula else return false
+  formula.adjusted_cost(later.terms) < formula.adjusted_cost(earlier.terms)
+}
+
+// The record only grows, so its size gives a turn that's after every earlier bid's.
+pub fn takes_next_turn(
+  before: State,
+  after: State,
+  key: (Int, Text),
+  was: Private<Bid>?,
+  next: Private<Bid>?,
+) -> Bool {
+  bid = fresh_bid(was, next) else return true
+  (number, supplier_id) = key
+  bid.turn == before.offers.count_under(number) + 1
+    and opened(after.offers.get((number, supplier_id, bid.turn)))
+      == Offer { terms: bid.terms, at: bid.at }
 }

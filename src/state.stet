@@ -1,8 +1,10 @@
 // What the server saves, and the rules that it follows. Rows are held in memory, and each change is
 // synced to a log on disk before the reply is sent.
 import server/members
+import server/private_rows { Private }
 import server/saved_state
 import server/store
+import ./bid { Bid, Offer }
 import ./order { Order, OrderIndexes }
 import ./roles { Role }
 import ./rules
@@ -15,6 +17,10 @@ pub type State {
   // By user id. A supplier's name is their company's.
   pub names: store.Table<Text, UserName> = store.Table(),
   pub orders: store.Table<Int, Order, store.InMemory, OrderIndexes> = store.Table(),  // by number
+
+  // By order and supplier. Only access.stet and the rules can look inside these two tables' rows.
+  pub bids: store.Table<(Int, Text), Private<Bid>> = store.Table(),
+  pub offers: store.Table<(Int, Text, Int), Private<Offer>> = store.Table(),  // and then by turn
 }
 
 pub State is store.Tables
@@ -41,7 +47,7 @@ pub State is saved_state.Stored {
   // also has `stet prove` show that no mutation or job can break that rule.
   fn rules(before: State, after: State, edit tx: saved_state.Tx) {
     // A new table won't compile until it's listed here.
-    State { names, orders } = after
+    State { names, orders, bids, offers } = after
     is_purchaser = tx.role >= Role.purchaser.rank()
 
     only_own_name = names.all_changes(before.names, (member_id, _, _) => member_id == tx.user_id)
@@ -77,5 +83,41 @@ pub State is saved_state.Stored {
       ),
     )
     proved require steps_in_order
+
+    own_bids = tx.keeps_rule(
+      "only a supplier can bid, and only in their own name",
+      bids.all_changes(before.bids, (key, was, next) => rules.is_by_owner(key.1, was, next, tx)),
+    )
+    proved require own_bids
+
+    bids_in_time = tx.keeps_rule(
+      "a bid is made before the deadline, and within the order's limits",
+      bids.all_changes(before.bids, (key, was, next) => {
+        rules.is_in_time_and_limits(before.orders.get(key.0), was, next, tx.now)
+      }),
+    )
+    proved require bids_in_time
+
+    revisions_lower = tx.keeps_rule(
+      "a revised bid has a strictly lower adjusted cost",
+      bids.all_changes(before.bids, (key, was, next) => {
+        rules.is_lower(before.orders.get(key.0), was, next)
+      }),
+    )
+    proved require revisions_lower
+
+    turns_taken = tx.keeps_rule(
+      "each bid takes the next turn, and goes on the record",
+      bids.all_changes(before.bids, (key, was, next) => {
+        rules.takes_next_turn(before, after, key, was, next)
+      }),
+    )
+    proved require turns_taken
+
+    record_fixed = tx.keeps_rule(
+      "the record of bids is never rewritten",
+      offers.all_old_rows(before.offers, _ => false),
+    )
+    proved require record_fixed
   }
 }

@@ -1,5 +1,6 @@
 // These tests break each rule in `State.rules` on purpose. The mutations never do, so nothing else
 // would notice if a rule were weakened or removed.
+import ../share/pricing { Days, Price, Terms }
 import ./order { framing_lumber, Status }
 
 const deadline = Moment.epoch() + 2h
@@ -70,4 +71,68 @@ test "an order closes at its deadline, is awarded only after that, and is decide
   expect not allows_order(:canceled, "pat", deadline, lumber_order(each(:open, :closed, :awarded)))
   expect not allows_order(:awarded, "pat", deadline, lumber_order(:canceled))
   expect not allows(State {}, "pat", in_time, db => db.orders.put(1, lumber_order(:closed)))
+}
+
+// ## Bids
+
+// Saves a bid with none of the mutation's checks.
+fn force_bid(edit db: State, supplier_id: Str, price: Price, days: Days = 7, credit: Days = 30) {
+  (terms, turn) = (Terms { price, delivery_days: days, credit_days: credit }, db.offers.size() + 1)
+  db.bids.put((1, supplier_id), Private(supplier_id, Bid { terms, at: in_time, turn }))
+  db.offers.put((1, supplier_id, turn), Private(supplier_id, Offer { terms, at: in_time }))
+}
+
+// Ann has bid $1,000, and then Bo has matched her.
+fn with_bids(status: Status = :open) -> State {
+  var sample = with_order(status)
+  force_bid(edit sample, "ann", 1_000)
+  force_bid(edit sample, "bo", 1_000)
+  sample
+}
+
+test "only a supplier can bid, and only in their own name" {
+  expect allows(with_bids(), "cy", in_time, db => force_bid(edit db, "cy", 900))
+  expect not allows(with_bids(), each("bo", "pat"), in_time, db => force_bid(edit db, "ann", 900))
+  expect not allows(with_bids(), each("ann", "pat"), in_time, db => db.bids.remove((1, "ann")))
+  for other in ["pat", "mal"] {
+    expect not allows(with_bids(), other, in_time, db => force_bid(edit db, other, 900))
+  }
+}
+
+test "a bid is made before the deadline, and within the order's limits" {
+  expect allows(
+    with_bids(),
+    "cy",
+    in_time,
+    db => force_bid(edit db, "cy", 900, days: 21, credit: 60),
+  )
+  expect not allows(with_bids(), "cy", in_time, db => force_bid(edit db, "cy", 900, days: 22))
+  expect not allows(with_bids(), "cy", in_time, db => force_bid(edit db, "cy", 900, credit: 61))
+  expect not allows(with_bids(), "ann", deadline, db => force_bid(edit db, "ann", 900))
+  expect not allows(with_bids(:closed), "cy", in_time, db => force_bid(edit db, "cy", 900))
+  expect not allows(State {}, "cy", in_time, db => force_bid(edit db, "cy", 900))
+}
+
+test "a revised bid has a strictly lower adjusted cost" {
+  expect allows(with_bids(), "ann", in_time, db => force_bid(edit db, "ann", 1_149.99, days: 6))
+  expect not allows(with_bids(), "ann", in_time, db => force_bid(edit db, "ann", 1_150, days: 6))
+  expect not allows(with_bids(), "ann", in_time, db => force_bid(edit db, "ann", 1_000))
+}
+
+test "each bid takes the next turn, and goes on the record" {
+  terms = Terms { price: 900, delivery_days: 7, credit_days: 30 }
+  for (turn, is_recorded) in [(3, true), (3, false), (0, true)] {
+    is_allowed = allows(with_bids(), "cy", in_time, db => {
+      db.bids.put((1, "cy"), Private("cy", Bid { terms, at: in_time, turn }))
+      if is_recorded {
+        db.offers.put((1, "cy", turn), Private("cy", Offer { terms, at: in_time }))
+      }
+    })
+
+    expect is_allowed == (turn == 3 and is_recorded)
+  }
+}
+
+test "the record of bids is never rewritten" {
+  expect not allows(with_bids(), each("ann", "pat"), in_time, db => db.offers.remove((1, "ann", 1)))
 }

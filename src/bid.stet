@@ -1,0 +1,19 @@
+// Bids, as they're saved. Each row is `Private` to its supplier.
+import ../share/pricing { Formula, Terms }
+import ./order { Reason }
+import ./ranking { Entry }
+
+pub type Standing = running | set_aside(Reason) | won
+
+// A supplier's latest bid on an order. Suppliers mustn't be shown `turn`, which would tell them how
+// often their rivals have bid.
+pub data Bid { terms: Terms, at: Moment, turn: Int, standing: Standing = :running }
+
+// A bid that's set aside isn't ranked.
+pub fn Bid.entry(self, supplier_id: Str, formula: Formula) -> Entry? {
+  if @standing is :set_aside(_) { return none }
+  Entry { supplier_id, cost: formula.adjusted_cost(@terms), turn: @turn }
+}
+
+// A row in the record of every bid that was ever made.
+pub data Offer { terms: Terms, at: Moment }

@@ -1,0 +1,70 @@
+// A supplier's side of an order. All that it says about their rivals is the supplier's own place.
+import calls
+import server/backend { Tx, User }
+import server/private_rows { Private }
+import ../share/pricing { Terms }
+import ./access
+import ./bid { Bid, Offer }
+import ./order { Order }
+import ./state { State }
+
+pub type Position = no_bid | place(Int) | set_aside(Text) | won
+
+pub data MyOffer { terms: Terms, at: Moment }
+
+// `offers` has their latest ones, newest first.
+pub data MyBidding { is_supplier: Bool, position: Position, offers: List<MyOffer> }
+
+export query mine(user: User, db: State, number: Int) -> MyBidding {
+  MyBidding {
+    is_supplier: access.is_supplier(user),
+    position: position(db, user, number),
+    offers: access.offers(db, user, number, user.id)
+      .map(((_, it)) => MyOffer { terms: it.terms, at: it.at }),
+  }
+}
+
+pub fn position(db: State, user: User, number: Int) -> Position {
+  if access.own_place(db, user, number) is some(place) {
+    is_winner = access.own_bid(db, user, number)?.standing == :won
+    return if is_winner { :won } else { :place(place) }
+  }
+
+  match access.own_bid(db, user, number)?.standing {
+    some(:set_aside(reason)) => :set_aside(reason)
+    else => :no_bid
+  }
+}
+
+// Makes a supplier's first bid, or revises their last.
+export mutation offer(user: User, edit db: State, edit tx: Tx, number: Int, terms: Terms) {
+  saved = access.order_to_bid_on(db, user, number)
+  check_offer(saved, access.own_bid(db, user, number), terms, tx.now)
+  turn = db.offers.count_under(number) + 1
+  db.bids.put((number, user.id), Private(user.id, Bid { terms, at: tx.now, turn }))
+  db.offers.insert((number, user.id, turn), Private(user.id, Offer { terms, at: tx.now }))
+}
+
+// The store's rules would all hold if every bid were refused, so this claims exactly when one is
+// accepted. It isn't given anyone else's bid, so a refusal can't give one away.
+fn check_offer(saved: Order, last: Bid?, terms: Terms, now: Moment) {
+  claim succeeds
+    == (saved.status is :open
+      and now < saved.deadline
+      and (last is none or last?.standing == :running)
+      and saved.posting.formula.refusal(last?.terms, terms) is none)
+
+  if saved.status is :canceled { fail calls.invalid("This order has been canceled.") }
+  if not saved.takes_bids(now) {
+    fail calls.invalid("The deadline has passed, so this bid wasn't taken.")
+  }
+
+  if last is some(earlier) and earlier.standing != :running {
+    fail calls.invalid("The purchaser has set your bid aside, so it can't be revised.")
+  }
+
+  formula = saved.posting.formula
+  if formula.refusal(last?.terms, terms) is some(refusal) {
+    fail calls.invalid(formula.explain(refusal))
+  }
+}
