@@ -35,9 +35,15 @@ h1 { font-weight: 750; letter-spacing: -0.02em; overflow-wrap: anywhere }
 .short-form { max-width: 26rem }
 .attention { border-inline-start: 4px solid var(--sign-yellow) }
 .countdown { font-variant-numeric: tabular-nums }
+.written { white-space: pre-line; overflow-wrap: anywhere }
 .eyebrow { font-size: 0.75rem; font-weight: 700; letter-spacing: 0.1em; text-transform: uppercase }
 .refusal { max-width: 36rem; margin: 3rem auto }
 .refusal h1 { color: var(--foreground); font-size: 1.4rem }
+
+/* A place is green for first, yellow while there's time to catch up, and otherwise gray. */
+.leading { background: var(--sign-green); color: white }
+.chasing { background: var(--sign-yellow); color: var(--charcoal) }
+.quiet { background: var(--secondary); color: var(--foreground) }
 
 /* Signing in */
 .sign-in { width: 100%; max-width: 24rem; margin-inline: auto }

@@ -1,4 +1,5 @@
 import tasks
+import test_tabs { BrowserTab, becomes_true, css }
 import server/scenarios { TestClient, anonymous, kill, move_clock, start, wait }
 import ../share/pricing { Days, Price }
 import ./account { joined, signed_in }
@@ -126,5 +127,100 @@ test "a bid is saved once, even if the server crashes or its disk fails" {
     bid(all[0], number, 1_000)
     expect prices(all[1], number) == [1_000]
     expect positions(all, number) == [:place(2), :place(1), :no_bid]
+  })
+}
+
+// ## Through the page
+
+fn type_terms(tab: BrowserTab, price: Str, days: Str, credit: Str) {
+  tab.type("Price, delivered", price)
+  tab.type("Delivery after the award", days)
+  tab.type("Payment credit", credit)
+}
+
+pub fn sign(tab: BrowserTab) -> Text { tab.texts(css(".sign .wording")).join("") }
+
+test "a supplier sees their cost worked out, bids, is passed, and gets back in front"
+    with test_tabs {
+  play(() => {
+    (number, all) = (post_order(signed_in("admin")), three_suppliers())
+    tab = all[0].open_tab("/orders/{number}")
+    expect sign(tab) == "You haven't bid yet"
+    type_terms(tab, "18,400.50", "7", "30")
+    expect tab.texts(css(".receipt dd")) == ["$18,400.50", "+ $1,050.00", "− $120.00", "$19,330.50"]
+    tab.click("Place bid")
+    expect tab.is_visible("Bid $18,400.50, delivered in 7 days, with 30 days of credit?")
+    tab.click("Send the bid")
+    expect sign(tab) == "You are currently first"
+
+    bid(all[1], number, 18_321)
+    expect becomes_true(2s, () => sign(tab) == "You are currently second")
+    expect tab.is_disabled("Revise bid") and tab.value("Payment credit") == "30"
+    type_terms(tab, "18500", "5", "45")
+    expect tab.is_visible("That's $260.50 below your last bid.")
+    tab.click("Revise bid")
+    tab.click("Send the bid")
+    expect sign(tab) == "You are currently first"
+    expect tab.texts(css("tbody td:not(:first-child)")) == [
+      "$18,500.00", "5 days", "45 days", "$19,070.00",
+      "$18,400.50", "7 days", "30 days", "$19,330.50",
+    ]
+
+    expect not tab.received_text().contains("18321")
+  })
+}
+
+test "the form explains a bid that would be refused, and queries a steep cut" with test_tabs {
+  play(() => {
+    (number, ann) = (post_order(signed_in("admin")), invited("Ann").0)
+    bid(ann, number, 18_000)
+    tab = ann.open_tab("/orders/{number}")
+    type_terms(tab, "18150", "6", "30")
+    expect tab.is_visible("It has to be below your last bid's $18,930.00.")
+    expect tab.is_disabled("Revise bid")
+    type_terms(tab, "100", "22", "30")
+    expect tab.is_visible("This order has to arrive within 21 days.")
+    type_terms(tab, "0", "7", "30")
+    tab.click("Revise bid")
+    expect tab.is_visible("Enter a price from $0.01 to $100,000,000.")
+
+    type_terms(tab, "1790", "7", "30")
+    tab.click("Revise bid")
+    expect tab.has_text(css("dialog"), "far below your last one of $18,000.00")
+    tab.click("Cancel")
+    expect prices(ann, number) == [18_000] and tab.value("Price, delivered") == "1790"
+  })
+}
+
+test "a bid is made once, whatever the network does" with test_tabs {
+  play(() => {
+    (number, ann) = (post_order(signed_in("admin")), invited("Ann").0)
+    tab = ann.open_tab("/orders/{number}")
+    type_terms(tab, "900", "7", "30")
+    tab.click("Place bid")
+    tab.set_network(
+      each(:lost_request(1), :lost_reply(1), :repeat(5s)),
+      only: "/_calls/bidding/offer",
+    )
+    tab.click("Send the bid")
+    wait(45s)
+    expect prices(ann, number) == [900] and sign(tab) == "You are currently first"
+    expect not tab.screen().contains("A revision needs")
+  })
+}
+
+test "a supplier is told if their bid arrives after the deadline" with test_tabs {
+  play(() => {
+    (ann, pat) = (invited("Ann").0, signed_in("admin"))
+    number = post_order(pat, open_for: 10s)
+    tab = ann.open_tab("/orders/{number}")
+    type_terms(tab, "900", "7", "30")
+    tab.click("Place bid")
+    wait(9s)  // The page tries again after two seconds, which has to be too late as well.
+    tab.set_network(:late_request(5s))
+    tab.click("Send the bid")
+    wait(6s)
+    expect tab.screen().contains("The deadline has passed, so this bid wasn't taken.")
+    expect becomes_true(20s, () => sign(tab) == "You didn't bid")
   })
 }

@@ -37,6 +37,10 @@ pub view StatusBadge(status: Status, deadline: Moment) {
   }
 }
 
+pub view Cancellation(reason: Str) {
+  <p class="alert danger written">"This order was canceled. The purchaser says: {reason}"</p>
+}
+
 pub view MaterialsCard(posting: Posting) {
   <div class="card stack">
     <h2>"Materials"</h2>

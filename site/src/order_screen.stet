@@ -1,14 +1,81 @@
-// An order as a supplier sees it.
-import ../../src/orders
+// An order as a supplier sees it, with their place, their form and their earlier bids.
+import fields
+import locale
+import extra/data_table
+import ../../share/pricing { Formula, Usd }
+import ../../src/bidding { MyBidding, MyOffer }
+import ../../src/orders { Details }
+import ./bid_form { BidForm }
 import ./layout { Shell }
-import ./order_parts { FormulaCard, MaterialsCard, OrderHeader }
+import ./order_parts { Cancellation, FormulaCard, MaterialsCard, OrderHeader }
+import ./place_sign { PlaceSign }
+import ./words { days, dollars }
 
 view OrderScreen(number: Int) at "/orders/{number}" in Shell {
   live order = await Server.orders.get(number)
+  live mine = await Server.bidding.mine(number)
 
   <OrderHeader order={@order}/>
   <div class="two-columns">
-    <div class="stack"><MaterialsCard posting={@order.posting}/></div>
-    <div class="stack"><FormulaCard formula={@order.posting.formula}/></div>
+    <div class="stack">
+      if @order.cancel_reason is some(reason) { <Cancellation reason={reason}/> }
+      if @mine.is_supplier { <MyBid order={@order} mine={@mine}/> }
+    </div>
+    <div class="stack">
+      <FormulaCard formula={@order.posting.formula}/>
+      <MaterialsCard posting={@order.posting}/>
+    </div>
+  </div>
+}
+
+view MyBid(order: Details, mine: MyBidding) {
+  live formula = order.posting.formula
+
+  if order.status is not :canceled {
+    <PlaceSign position={mine.position} status={order.status}/>
+  }
+  if order.status is :open and mine.position is :no_bid | :place(_) {
+    <BidForm number={order.number} formula={@formula} last={mine.offers.first()?.terms}/>
+  }
+  if not mine.offers.is_empty() { <MyOffers offers={mine.offers} formula={@formula}/> }
+}
+
+data Row { at: Moment, price: Usd, delivery: Int, credit: Int, cost: Usd }
+Row is fields.Fields
+
+const columns = [
+  data_table.column("at", "Sent", sortable: false),
+  data_table.column("price", "Price", sortable: false),
+  data_table.column("delivery", "Delivery", sortable: false),
+  data_table.column("credit", "Credit", sortable: false),
+  data_table.column("cost", "Adjusted cost", sortable: false),
+]
+
+view MyOffers(offers: List<MyOffer>, formula: Formula) {
+  live rows = offers.map(offer => Row {
+    at: offer.at,
+    price: offer.terms.price,
+    delivery: offer.terms.delivery_days,
+    credit: offer.terms.credit_days,
+    cost: formula.adjusted_cost(offer.terms),
+  })
+
+  // No two of a supplier's bids have the same cost.
+  live table = data_table.table(@rows, row => "{row.cost}", columns)
+
+  <div class="card stack">
+    <h2>"Your bids"</h2>
+    <data_table.Table table={@table} label="Your bids">
+      view cell(row, field) {
+        match field {
+          "at" => "{locale.date_time(row.at)}"
+          "price" => "{dollars(row.price)}"
+          "delivery" => "{days(row.delivery)}"
+          "credit" => "{days(row.credit)}"
+          else => <strong>{dollars(row.cost)}</strong>
+        }
+      }
+    </data_table.Table>
+    if @table.page_count > 1 { <data_table.Footer table={@table}/> }
   </div>
 }
