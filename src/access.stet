@@ -56,9 +56,20 @@ pub fn visible<T>(user: User, stored: Private<T>) -> read T? {
   stored.read(private_rows.read_as(stored.owner))
 }
 
-pub fn own_bid(db: State, user: User, number: Int) -> Bid? {
-  stored = try db.bids.get((number, user.id))
-  copy (visible(user, stored) else panic("a bid is saved under its owner's id"))
+pub fn latest_bid(db: State, user: User, number: Int, supplier_id: Str) -> Bid? {
+  stored = try db.bids.get((number, supplier_id))
+  if stored.owner != supplier_id { panic("a bid is saved under its owner's id") }
+  copy (try visible(user, stored))
+}
+
+// Returns the bids on an order that the user may see, with their suppliers' ids.
+pub fn bids(db: State, user: User, number: Int) -> List<(Text, Bid)> {
+  claim every stored in db.bids.all().under(number).values() {
+    if visible(user, stored) is some(bid) { result.has((stored.owner, bid)) }
+  }
+
+  rows = db.bids.all().under(number).values()
+  rows.filter_map(stored => (stored.owner, copy (try visible(user, stored))))
 }
 
 // Nothing limits how often a supplier revises, so this keeps a reply from growing without end.
@@ -73,13 +84,10 @@ pub fn offers(db: State, user: User, number: Int, supplier_id: Str) -> List<(Int
 // This reads rivals' bids for a supplier, and lets out only their own place. They have none if they
 // haven't bid, or their bid is set aside.
 pub fn own_place(db: State, user: User, number: Int) -> Int? {
-  field = field_of(db, number, order(db, user, number))
-  ranking.place(try field.first_where(entry => entry.supplier_id == user.id), field)
-}
-
-fn field_of(db: State, number: Int, saved: Order) -> List<Entry> {
-  db.bids.all().under(number).values().filter_map(stored => {
-    bid = try stored.read(private_rows.read_as(stored.owner))
-    bid.entry(stored.owner, saved.posting.formula)
+  formula = order(db, user, number).posting.formula
+  field = db.bids.all().under(number).values().filter_map(stored => {
+    (try stored.read(private_rows.read_as(stored.owner))).entry(stored.owner, formula)
   })
+
+  ranking.place(try field.first_where(entry => entry.supplier_id == user.id), field)
 }

@@ -15,5 +15,14 @@ pub fn Bid.entry(self, supplier_id: Str, formula: Formula) -> Entry? {
   Entry { supplier_id, cost: formula.adjusted_cost(@terms), turn: @turn }
 }
 
+// Returns the entries that are ranked, given an order's bids and their suppliers' ids.
+pub fn field(bids: [(Text, Bid)], formula: Formula) -> List<Entry> {
+  claim every row in bids {
+    if row.1.entry(row.0, formula) is some(entry) { result.has(entry) }
+  }
+
+  bids.filter_map(((supplier_id, it)) => it.entry(supplier_id, formula))
+}
+
 // A row in the record of every bid that was ever made.
 pub data Offer { terms: Terms, at: Moment }

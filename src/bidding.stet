@@ -16,6 +16,7 @@ pub data MyOffer { terms: Terms, at: Moment }
 pub data MyBidding { is_supplier: Bool, position: Position, offers: List<MyOffer> }
 
 export query mine(user: User, db: State, number: Int) -> MyBidding {
+  _ = access.order(db, user, number)
   MyBidding {
     is_supplier: access.is_supplier(user),
     position: position(db, user, number),
@@ -25,21 +26,18 @@ export query mine(user: User, db: State, number: Int) -> MyBidding {
 }
 
 pub fn position(db: State, user: User, number: Int) -> Position {
-  if access.own_place(db, user, number) is some(place) {
-    is_winner = access.own_bid(db, user, number)?.standing == :won
-    return if is_winner { :won } else { :place(place) }
-  }
-
-  match access.own_bid(db, user, number)?.standing {
-    some(:set_aside(reason)) => :set_aside(reason)
-    else => :no_bid
+  own = access.latest_bid(db, user, number, user.id) else return :no_bid
+  match own.standing {
+    :running => :place(access.own_place(db, user, number) else panic("a running bid has a place"))
+    :set_aside(reason) => :set_aside(reason)
+    :won => :won
   }
 }
 
 // Makes a supplier's first bid, or revises their last.
 export mutation offer(user: User, edit db: State, edit tx: Tx, number: Int, terms: Terms) {
   saved = access.order_to_bid_on(db, user, number)
-  check_offer(saved, access.own_bid(db, user, number), terms, tx.now)
+  check_offer(saved, access.latest_bid(db, user, number, user.id), terms, tx.now)
   turn = db.offers.count_under(number) + 1
   db.bids.put((number, user.id), Private(user.id, Bid { terms, at: tx.now, turn }))
   db.offers.insert((number, user.id, turn), Private(user.id, Offer { terms, at: tx.now }))

@@ -94,3 +94,49 @@ pub fn takes_next_turn(
     and opened(after.offers.get((number, supplier_id, bid.turn)))
       == Offer { terms: bid.terms, at: bid.at }
 }
+
+// ## Setting aside, and the award
+
+pub fn standing_is_fair(
+  order: Order?,
+  was: Private<Bid>?,
+  next: Private<Bid>?,
+  is_purchaser: Bool,
+) -> Bool {
+  earlier = opened(was)?.standing else :running
+  later = opened(next)?.standing else :running
+  if fresh_bid(was, next) is not none { return earlier is :running and later is :running }
+  is_purchaser and order?.status is some(:open | :closed)
+}
+
+// This compares the bids afresh, so that it doesn't share a mistake with ranking.stet.
+pub fn win_is_earned(
+  before: State,
+  after: State,
+  key: (Int, Text),
+  was: Private<Bid>?,
+  next: Private<Bid>?,
+) -> Bool {
+  if opened(next)?.standing != :won { return true }
+  winner = opened(was) else return false
+  order = after.orders.get(key.0) else return false
+  formula = order.posting.formula
+  cost = formula.adjusted_cost(winner.terms)
+  order.status is :awarded
+    and winner.standing is :running
+    and before.bids.all().under(key.0).values().all(stored => {
+      rival = opened(some(stored)) else return false
+      rival_cost = formula.adjusted_cost(rival.terms)
+      rival.standing is :set_aside(_)
+        or cost < rival_cost
+        or (cost == rival_cost and winner.turn <= rival.turn)
+    })
+}
+
+pub fn adds_one_winner(before: State, after: State) -> Bool {
+  after.bids.total_change(before.bids, wins) == 1
+}
+
+fn wins(stored: Private<Bid>) -> Int {
+  if stored.read(private_rows.read_as(stored.owner))?.standing is some(:won) { 1 } else { 0 }
+}

@@ -119,5 +119,31 @@ pub State is saved_state.Stored {
       offers.all_old_rows(before.offers, _ => false),
     )
     proved require record_fixed
+
+    standings_by_purchasers = tx.keeps_rule(
+      "only a purchaser sets a bid aside or puts it back, and only until the order is decided",
+      bids.all_changes(before.bids, (key, was, next) => {
+        rules.standing_is_fair(before.orders.get(key.0), was, next, is_purchaser)
+      }),
+    )
+    proved require standings_by_purchasers
+
+    first_place_wins = tx.keeps_rule(
+      "a bid wins only as its order is awarded, and only from first place",
+      bids.all_changes(
+        before.bids,
+        (key, was, next) => rules.win_is_earned(before, after, key, was, next),
+      ),
+    )
+    proved require first_place_wins
+
+    awards_have_winners = tx.keeps_rule(
+      "an order that's awarded has one winner",
+      orders.all_changes(
+        before.orders,
+        (_, _, next) => next?.status != :awarded or rules.adds_one_winner(before, after),
+      ),
+    )
+    proved require awards_have_winners
   }
 }

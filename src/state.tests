@@ -1,6 +1,7 @@
 // These tests break each rule in `State.rules` on purpose. The mutations never do, so nothing else
 // would notice if a rule were weakened or removed.
 import ../share/pricing { Days, Price, Terms }
+import ./bid { Standing }
 import ./order { framing_lumber, Status }
 
 const deadline = Moment.epoch() + 2h
@@ -135,4 +136,57 @@ test "each bid takes the next turn, and goes on the record" {
 
 test "the record of bids is never rewritten" {
   expect not allows(with_bids(), each("ann", "pat"), in_time, db => db.offers.remove((1, "ann", 1)))
+}
+
+// ## Setting aside, and the award
+
+// Ann took turn 1 in `with_bids`, and Bo turn 2.
+fn force_standing(edit db: State, supplier_id: Str, standing: Standing) {
+  terms = Terms { price: 1_000, delivery_days: 7, credit_days: 30 }
+  turn = if supplier_id == "ann" { 1 } else { 2 }
+  db.bids.put((1, supplier_id), Private(supplier_id, Bid { terms, at: in_time, turn, standing }))
+}
+
+fn force_award(edit db: State, supplier_id: Str) {
+  force_standing(edit db, supplier_id, :won)
+  db.orders.put(1, lumber_order(:awarded))
+}
+
+test "only a purchaser sets a bid aside or puts it back, and only until the order is decided" {
+  (user_id, status) = (each("pat", "ann", "bo"), each(Status.all))
+  expect allows(
+    with_bids(status),
+    user_id,
+    in_time,
+    db => force_standing(edit db, "ann", :set_aside("No")),
+  ) == (user_id == "pat" and status is :open | :closed)
+}
+
+test "a supplier can't get out of being set aside by bidding again" {
+  var before = with_bids()
+  force_standing(edit before, "ann", :set_aside("No"))
+  expect not allows(before, "ann", in_time, db => force_bid(edit db, "ann", 900))
+}
+
+test "a bid wins only as its order is awarded, and only from first place" {
+  var before = with_bids(:closed)
+  expect allows(before, "pat", deadline, db => force_award(edit db, "ann"))
+  expect not allows(before, "pat", deadline, db => force_award(edit db, "bo"))
+  expect not allows(before, "pat", deadline, db => force_standing(edit db, "ann", :won))
+  expect not allows(with_bids(:open), "pat", deadline, db => force_award(edit db, "ann"))
+
+  force_standing(edit before, "ann", :set_aside("No"))
+  expect allows(before, "pat", deadline, db => force_award(edit db, "bo"))
+  expect not allows(before, "pat", deadline, db => force_award(edit db, "ann"))
+  force_bid(edit before, "cy", 999.99)
+  expect not allows(before, "pat", deadline, db => force_award(edit db, "bo"))
+}
+
+test "an order that's awarded has one winner" {
+  expect not allows(
+    with_bids(:closed),
+    "pat",
+    deadline,
+    db => db.orders.put(1, lumber_order(:awarded)),
+  )
 }
