@@ -1,7 +1,8 @@
 import tasks
+import test_tabs { BrowserTab, becomes_true, css }
 import server/scenarios { TestClient, wait }
 import ./account { signed_in }
-import ./bidding { bid, positions, three_suppliers }
+import ./bidding { bid, positions, sign, three_suppliers }
 import ./main { play }
 import ./orders { post_order, status_of }
 import ./people { invited }
@@ -111,5 +112,108 @@ test "if one purchaser awards a bid as another sets it aside, just one of them s
       is_awarded = status_of(all[2], number) is :awarded
       expect positions(all, number)[2] == if is_awarded { :won } else { :set_aside("No.") }
     })
+  })
+}
+
+// ## Through the page
+
+// Returns the figures in each row of the standings, with a bar between them.
+fn standings_shown(tab: BrowserTab) -> List<Text> {
+  rows = `table[aria-label="Standings"] tbody tr`
+  var shown = List<Text>()
+  for i in 1..=tab.count(css(rows)) {
+    shown.push(tab.texts(css("{rows}:nth-child({i}) .two-lines > *")).join(" | "))
+  }
+
+  shown
+}
+
+test "the standings show how each bid comes to its cost, and follow the bidding" with test_tabs {
+  play(() => {
+    pat = signed_in("admin")
+    (number, all) = contest(pat)
+    wait(5m + 30s)
+    tab = pat.open_tab("/orders/{number}/standings")
+    expect standings_shown(tab) == [
+      "1st | Cy | Bid 5 minutes ago | $10,100.00 | 7 days | + $1,050.00 | 60 days | − $240.00 | $10,910.00",
+      "2nd | Bo | Bid 5 minutes ago | $10,000.00 | 7 days | + $1,050.00 | 30 days | − $120.00 | $10,930.00 | $20.00 behind",
+      "3rd | Ann | Bid 5 minutes ago | $9,000.00 | 14 days | + $2,100.00 | 0 days | − $0.00 | $11,100.00 | $190.00 behind",
+    ]
+
+    expect tab.texts(css(".leader .name")) == ["Cy", "$10,910.00"]
+    expect tab.is_visible(
+      "Ann asks $1,100.00 less, but comes out $190.00 higher after waiting and credit."
+    )
+    expect not tab.is_visible("Award the order")
+
+    bid(all[0], number, 8_810, days: 14, credit: 0)
+    expect becomes_true(
+      2s,
+      () => standings_shown(tab)[1].ends_with("$10,910.00 | level, but later"),
+    )
+    expect tab.has_text(css(".comparison"), "Ann asks $1,290.00 less, but comes out level")
+  })
+}
+
+test "a purchaser sets the leader aside and awards the next, and each is told" with test_tabs {
+  play(() => {
+    pat = signed_in("admin")
+    (number, all) = contest(pat, open_for: 1m)
+    wait(61s)
+    tab = pat.open_tab("/orders/{number}/standings")
+    signs = all.map(it => it.open_tab("/orders/{number}"))
+    expect signs.map(sign) == ["You finished third", "You finished second", "You finished first"]
+    expect not signs[0].is_visible("Revise bid") and not tab.is_visible("Extend the deadline")
+    tab.click("Change the bid from Cy")
+    tab.click("Set aside…")
+    tab.type("Reason", "No insurance.")
+    tab.click("Set it aside")
+    expect standings_shown(tab)[2].starts_with("Out | Cy | Set aside: No insurance.")
+    wait(1s)
+    tab.click("Award the order")
+    expect tab.is_visible("Award the order to Bo?")
+    tab.click("Award")
+    expect tab.is_visible("Awarded to") and tab.texts(css(".leader .name")) == ["Bo", "$10,930.00"]
+    expect not tab.is_visible("Change the bid from Cy")
+    wait(2s)
+    expect signs.map(sign) == ["You finished second", "You have won", "Your bid was set aside"]
+    expect signs[2].is_visible("The purchaser says: No insurance.")
+    expect not signs[0].received_text().contains("insurance")
+  })
+}
+
+test "an award doesn't go to a leader who changed while it was being confirmed" with test_tabs {
+  play(() => {
+    pat = signed_in("admin")
+    (number, _) = contest(pat, open_for: 1m)
+    wait(61s)
+    tab = pat.open_tab("/orders/{number}/standings")
+    tab.click("Award the order")
+    pat.send(Server.standings.set_aside(choice_of(pat, number, "Cy"), "No insurance."))
+    wait(2s)
+    tab.click("Award")
+    expect tab.has_text(css("body"), "has changed since") and status_of(pat, number) is :closed
+  })
+}
+
+test "a purchaser extends an order that has no bids, and later cancels it" with test_tabs {
+  play(() => {
+    pat = signed_in("admin")
+    number = post_order(pat, open_for: 1m)
+    tab = pat.open_tab("/orders/{number}/standings")
+    expect tab.is_visible("Nobody has bid.")
+    tab.click("Extend the deadline")
+    tab.type("New deadline", "2027-03-01T09:03")
+    tab.click("Extend")
+    expect tab.has_text(css(".facts"), "Deadline Mar 1, 2027, 9:03")
+    wait(185s)
+    expect tab.has_text(css("main"), "Bidding has closed with no bid to award.")
+    tab.click("More")
+    tab.click("Cancel the order…")
+    tab.type("Reason", "Nobody bid.")
+    tab.click("Cancel the order")
+    seen = invited("Ann").0.open_tab("/orders/{number}")
+    expect seen.is_visible("This order was canceled. The purchaser says: Nobody bid.")
+    expect not seen.is_visible("Place bid")
   })
 }

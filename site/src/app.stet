@@ -8,6 +8,7 @@ import ./new_order_screen
 import ./order_screen
 import ./people_screen
 import ./reset_screens
+import ./standings_screen
 import ./welcome { Welcome }
 
 const config = site.Config {}

@@ -32,7 +32,7 @@ view OrderForm(template: Posting?, like: Int) {
     on.submit={
       number = await Server.orders.post(form)
       form.reset()
-      router.push("/orders/{number}")
+      router.push("/orders/{number}/standings")
     }
   >
     <div class="card stack">

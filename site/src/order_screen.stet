@@ -19,7 +19,16 @@ view OrderScreen(number: Int) at "/orders/{number}" in Shell {
   <div class="two-columns">
     <div class="stack">
       if @order.cancel_reason is some(reason) { <Cancellation reason={reason}/> }
-      if @mine.is_supplier { <MyBid order={@order} mine={@mine}/> }
+      if @mine.is_supplier {
+        <MyBid order={@order} mine={@mine}/>
+      } else {
+        <p class="alert">
+          <span>
+            "Suppliers bid here, and each is shown only their own place. "
+            <a href="/orders/{number}/standings">"Go to the standings"</a>
+          </span>
+        </p>
+      }
     </div>
     <div class="stack">
       <FormulaCard formula={@order.posting.formula}/>

@@ -1,0 +1,92 @@
+// An order as a purchaser sees it, with every bid and what can be done about them.
+import calls
+import icons { Icon }
+import locale
+import widgets/dialog
+import ../../src/orders { Details }
+import ../../src/standings { Bidder, Decided, Standings }
+import ./layout { Shell }
+import ./order_actions { OrderActions }
+import ./order_parts { Cancellation, FormulaCard, MaterialsCard, OrderHeader }
+import ./standings_table { StandingsTable }
+import ./words { dollars, terms_in_words }
+
+view StandingsScreen(number: Int) at "/orders/{number}/standings" in Shell {
+  live order = await Server.orders.get(number)
+  live standings = await Server.standings.of(number)
+
+  <OrderHeader order={@order}><OrderActions order={@order}/></OrderHeader>
+  if @order.cancel_reason is some(reason) {
+    <Cancellation reason={reason}/>
+  } else if @standings.bidders.first() is some(best) and best.place == 1 {
+    <Leader order={@order} best={best} standings={@standings}/>
+  } else if @order.status is :closed {
+    <p class="alert warning">
+      "Bidding has closed with no bid to award. You can cancel this order, and post it again."
+    </p>
+  }
+  <div class="card stack">
+    <h2>"Standings"</h2>
+    <StandingsTable order={@order} bidders={@standings.bidders}/>
+  </div>
+  <div class="two-columns">
+    <div class="stack"></div>
+    <div class="stack">
+      <FormulaCard formula={@order.posting.formula}/>
+      <MaterialsCard posting={@order.posting}/>
+    </div>
+  </div>
+}
+
+view Leader(order: Details, best: Bidder, standings: Standings) {
+  live decision = calls.deciding_on(best.choice)
+
+  action award() {
+    skip if running
+
+    detail = "That's {terms_in_words(best.terms)}. An award is final."
+    if await dialog.confirm("Award the order to {best.name}?", detail, accept: "Award") {
+      await Server.standings.award(@decision.seen)
+    }
+  }
+
+  <div class="leader" class.leading={best.is_winner} class.chasing={not best.is_winner}>
+    <div>
+      <p class="eyebrow">
+        match order.status {
+          :open => "Currently first"
+          :awarded => "Awarded to"
+          else => "Finished first"
+        }
+      </p>
+      <p class="name">{best.name}</p>
+      <p class="terms">"{terms_in_words(best.terms)}."</p>
+      if comparison(best, standings.bidders) is some(sentence) {
+        <p class="comparison">{sentence}</p>
+      }
+      if standings.decided is some(it) { <p>"Awarded by {it.by} on {locale.date_time(it.at)}."</p> }
+    </div>
+    <div class="figure">
+      <p class="eyebrow">"Adjusted cost"</p>
+      <p class="name">{dollars(best.cost)}</p>
+      if order.status is :closed {
+        <button class="primary" on.click={award()}>
+          <Icon name={icons.gavel}/>"Award the order"
+        </button>
+      }
+    </div>
+  </div>
+}
+
+// Says why the leader is in front, if someone else's price is lower.
+fn comparison(best: Bidder, bidders: [Bidder]) -> Text? {
+  cheapest = try bidders.filter(it => it.place is not none).min_by(it => it.terms.price)
+  if cheapest.terms.price == best.terms.price { return none }
+  outcome = if cheapest.cost == best.cost {
+    "comes out level after waiting and credit, and got there later"
+  } else {
+    "comes out {dollars(cheapest.cost - best.cost)} higher after waiting and credit"
+  }
+
+  "{cheapest.name} asks {dollars(best.terms.price - cheapest.terms.price)} less, but {outcome}."
+}
