@@ -3,8 +3,9 @@
 import calls
 import server/backend { Staff, User }
 import server/private_rows { Private }
+import ../share/limits { offers_shown, past_orders_shown }
 import ./bid { Bid, Offer }
-import ./order { Order }
+import ./order { Order, Status }
 import ./ranking
 import ./ranking { Entry }
 import ./roles { Role }
@@ -23,9 +24,20 @@ fn check_is_approved(user: User) {
   }
 }
 
-pub fn orders(db: State, user: User) -> List<(Int, Order)> {
+pub fn orders(db: State, user: User, status: Status) -> List<(Int, Order)> {
   check_is_approved(user)
-  db.orders.all().to_list()
+  db.orders.all_with_key(it => it.status, status.name).to_list()
+}
+
+pub fn past_orders(db: State, user: User) -> List<(Int, Order)> {
+  check_is_approved(user)
+  var found = List<(Int, Order)>()
+  for row in db.orders.all().reversed() {
+    if found.size == past_orders_shown { break }
+    if row.value().status.is_final() { found.push((row.key(), row.value())) }
+  }
+
+  found
 }
 
 pub fn order(db: State, user: User, number: Int) -> Order {
@@ -71,9 +83,6 @@ pub fn bids(db: State, user: User, number: Int) -> List<(Text, Bid)> {
   rows = db.bids.all().under(number).values()
   rows.filter_map(stored => (stored.owner, copy (try visible(user, stored))))
 }
-
-// Nothing limits how often a supplier revises, so this keeps a reply from growing without end.
-const offers_shown = 100
 
 // Returns a supplier's latest offers with their turns, newest first.
 pub fn offers(db: State, user: User, number: Int, supplier_id: Str) -> List<(Int, Offer)> {

@@ -1,17 +1,68 @@
 // The lists of orders that people start from.
 import server/backend { Now, User }
+import ../share/pricing { Usd }
 import ./access
+import ./account
+import ./bid
+import ./bidding { Position }
+import ./order { Order, Status }
+import ./ranking
 import ./state { State }
 
-pub data Summary { key number: Int, title: Text, site: Text, deadline: Moment }
+pub data Best { name: Text, cost: Usd }
 
-export query list(user: User, db: State) -> List<Summary> {
-  access.orders(db, user).map(((number, order)) => Summary {
+// A supplier is told their own position, and a purchaser how the bidding stands.
+pub type Progress = own(Position) | overall(bidders: Int, best: Best?)
+
+pub data Summary {
+  key number: Int,
+  title: Text,
+  site: Text,
+  materials: Int,
+  deadline: Moment,
+  status: Status,
+  progress: Progress,
+}
+
+// Each list has the earliest deadline first.
+pub data Board { may_post: Bool, open: List<Summary>, closed: List<Summary> }
+
+export query current(user: User, db: State) -> Board {
+  Board {
+    may_post: access.is_purchaser(user),
+    open: by_deadline(db, user, :open),
+    closed: by_deadline(db, user, :closed),
+  }
+}
+
+fn by_deadline(db: State, user: User, status: Status) -> List<Summary> {
+  found = access.orders(db, user, status).map(((number, it)) => summary(db, user, number, it))
+  found.sorted_by(it => it.deadline)
+}
+
+// Gives the orders that are awarded or canceled, newest first.
+export query past(user: User, db: State) -> List<Summary> {
+  access.past_orders(db, user).map(((number, it)) => summary(db, user, number, it))
+}
+
+fn summary(db: State, user: User, number: Int, saved: Order) -> Summary {
+  Summary {
     number,
-    title: order.posting.title,
-    site: order.posting.site,
-    deadline: order.deadline,
-  })
+    title: saved.posting.title,
+    site: saved.posting.site,
+    materials: saved.posting.lines.size,
+    deadline: saved.deadline,
+    status: saved.status,
+    progress: progress(db, user, number, saved),
+  }
+}
+
+fn progress(db: State, user: User, number: Int, saved: Order) -> Progress {
+  if not access.is_purchaser(user) { return :own(bidding.position(db, user, number)) }
+  field = bid.field(access.bids(db, user, number), saved.posting.formula)
+  best = ranking.leader(field)
+    .map(it => Best { name: account.name_of(db, it.supplier_id), cost: it.cost })
+  :overall(field.size, best)
 }
 
 // The page counts down by this, in case the device's own clock is wrong.

@@ -1,12 +1,15 @@
-import test_tabs { open_tab }
-import server/scenarios { anonymous }
-import ./account { sign_in_by_form }
+import test_tabs { css, open_tab }
+import server/scenarios { TestClient, anonymous, wait }
+import ./account { sign_in_by_form, signed_in }
+import ./bidding { bid }
 import ./main { play }
+import ./orders { post_order }
 import ./people { invited }
+import ./standings { choice_of, contest }
 
 test "a new board is empty, and a visitor has to sign in to see it" with scenarios, test_tabs {
   play(() => {
-    expect anonymous().send(Server.board.list()) fails e and e.kind is :signed_out
+    expect anonymous().send(Server.board.current()) fails e and e.kind is :signed_out
     (_, tab) = (invited("ann"), open_tab("/"))
     sign_in_by_form(tab, "ann", "a-password")
     expect tab.is_visible("No orders are open.")
@@ -19,5 +22,56 @@ test "signing out clears every tab" with scenarios, test_tabs {
     sign_in_by_form(tab, "ann", "a-password")
     open_tab("/").click("Sign out")
     expect tab.is_visible("Sign in") and not tab.is_visible("No orders are open.")
+  })
+}
+
+// Order 101 is awarded to Cy, 102 is canceled, 103 has closed, and 105 closes before 104.
+fn busy_board(pat: TestClient) -> List<TestClient> {
+  (_, all) = contest(pat, open_for: 1m)
+  for open_for in [1m, 1m, 9h, 3h] { _ = post_order(pat, open_for) }
+  bid(all[0], 102, 700)
+  bid(all[1], 103, 800)
+  bid(all[0], 103, 900)
+  bid(all[0], 104, 2_000)
+  bid(all[1], 104, 1_500)
+  bid(all[2], 104, 1_000)
+  pat.send(Server.standings.set_aside(choice_of(pat, 104, "Cy"), "A typing mistake."))
+  pat.send(Server.orders.cancel(102, "The job is off."))
+  wait(61s)
+  pat.send(Server.standings.award(choice_of(pat, 101, "Cy")))
+  all
+}
+
+test "a supplier's board has their own place on each order" with scenarios, test_tabs {
+  play(() => {
+    all = busy_board(signed_in("admin"))
+    tab = all[0].open_tab("/")
+    expect tab.texts(css("h2")) == ["Open for bids", "Waiting for the award"]
+    expect tab.texts(css(".card .eyebrow")) == ["Order 105", "Order 104", "Order 103"]
+    expect tab.texts(css(".strip"))
+      == ["You haven't bid yet", "You are currently second", "You finished second"]
+    expect not tab.is_visible("Post an order")
+    tab.click("Past orders")
+    expect tab.texts(css("tbody td:first-child")) == ["102", "101"]
+    expect tab.texts(css("tbody td:last-child")) == ["Canceled", "You finished third"]
+    expect all[2].open_tab("/past").texts(css("tbody td:last-child")) == ["Canceled", "You won"]
+  })
+}
+
+test "a purchaser's board has each order's leader, and what's to be awarded comes first"
+    with scenarios, test_tabs {
+  play(() => {
+    pat = signed_in("admin")
+    _ = busy_board(pat)
+    tab = pat.open_tab("/")
+    expect tab.texts(css("h2")) == ["Ready to award", "Open for bids"]
+    expect tab.texts(css(".card .eyebrow")) == ["Order 103", "Order 105", "Order 104"]
+    expect tab.texts(css(".strip :is(strong, small)"))
+      == ["Bo", "First of 2", "$1,730.00", "Bo", "First of 2", "$2,430.00"]
+    tab.click(css(".card:has(.warning) a"))
+    expect tab.address() == "/orders/103/standings"
+    tab.click("Past orders")
+    expect tab.texts(css("tbody td:nth-child(n + 4)"))
+      == ["Canceled", "", "Awarded to Cy", "$10,910.00"]
   })
 }

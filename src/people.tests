@@ -49,7 +49,10 @@ test "a newcomer sees the board once a purchaser approves them" with scenarios, 
     expect newcomer.send(Server.people.approve(id_of(signed_in("admin"), "mal"))) fails e
       and e.kind is :forbidden
 
-    invited("pat", :purchaser).0.open_tab("/people").click("Approve mal")
+    office = invited("pat", :purchaser).0.open_tab("/people")
+    expect office.is_visible("1 new")
+    office.click("Approve mal")
+    expect not office.is_visible("1 new")
     expect becomes_true(15s, () => tab.is_visible("No orders are open."))
     expect not tab.is_visible("People")
     expect newcomer.send(Server.people.list()) fails e and e.kind is :forbidden

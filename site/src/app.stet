@@ -6,6 +6,7 @@ import ./account_screen
 import ./board_screen
 import ./new_order_screen
 import ./order_screen
+import ./past_screen
 import ./people_screen
 import ./reset_screens
 import ./standings_screen

@@ -6,6 +6,7 @@ import router
 import widgets/dialog
 import widgets/toasts
 import ../../src/account
+import ../../src/people
 import ./countdown
 import ./sign_in { SignInAgain }
 
@@ -36,14 +37,19 @@ pub view Shell(children: view()) in Layout {
     <header>
       <a class="brand" href="/"><Logo/>"Currently Second"</a>
       <nav>
-        <a href="/" aria-current={if @section is "" | "orders" { "page" }}>
+        <a href="/" aria-current={if @section is "" | "orders" | "new-order" { "page" }}>
           <Icon name={icons.clipboard_list}/>
           "Orders"
+        </a>
+        <a href="/past" aria-current={if @section == "past" { "page" }}>
+          <Icon name={icons.archive}/>
+          "Past orders"
         </a>
         if @me.is_purchaser {
           <a href="/people" aria-current={if @section == "people" { "page" }}>
             <Icon name={icons.users}/>
             "People"
+            <NewcomerCount/>
           </a>
         }
       </nav>
@@ -57,6 +63,12 @@ pub view Shell(children: view()) in Layout {
     </header>
     <main class="flow">children() <drafts.UnsavedDrafts/></main>
   </div>
+}
+
+view NewcomerCount() {
+  live count = Server.people.waiting_count()
+
+  if @count is some(waiting) and waiting > 0 { <span class="badge chasing">"{waiting} new"</span> }
 }
 
 // Goes around the forms for someone who can't sign in.
