@@ -1,15 +1,18 @@
+import calls { Seen }
 import server/access_test { Customer }
-import server/scenarios { anonymous }
+import server/request_search
+import server/scenarios { Reply, TestClient, anonymous, wait }
 import server/two_worlds
+import ../share/pricing { Days, Price, Terms }
 import ./account { joined, signed_in }
 import ./bidding { bid }
 import ./main { play }
 import ./orders { post_order }
 import ./people { invited }
+import ./standings { Choice, choice_of }
 
-// This fails if a user can see or change what's another's, or use what's only for staff. It finds
-// each export by itself, so keep it when you replace the example. If the app is meant to share
-// something, list that here.
+// This finds each export by itself, and fails if a supplier can use it to see or change what's
+// another's, or can use what's only for purchasers. The orders themselves are meant to be shared.
 test "each route keeps users apart" with scenarios {
   set_time_limit(5m)
   access_test.run(play, set_up_users, [
@@ -21,13 +24,13 @@ test "each route keeps users apart" with scenarios {
   ])
 }
 
-// The test above lets a `:shared` route send anything. This one plays a scene twice, changing only
-// a secret, and fails if any route then sends an outsider something different. Copy it for each
-// thing that your app hides, such as a private title or a bid.
+// The test above lets a `:shared` route send anything. The next ones each play a scene twice,
+// changing only a secret, and fail if any route then sends an outsider something different.
 test "only purchasers can tell what a supplier's email address is" with scenarios {
   set_time_limit(5m)
   two_worlds.run(play, worlds => {
-    (admin, (bo, _)) = (signed_in("admin"), invited("bo"))
+    (admin, (bo, bo_id)) = (signed_in("admin"), invited("bo"))
+    pry(bo, post_order(admin), bo_id)
     _ = worlds.secretly_either(
       owner: admin,
       outsiders: [bo, anonymous()],
@@ -35,6 +38,72 @@ test "only purchasers can tell what a supplier's email address is" with scenario
       () => admin.post_call(Server.people.invite("Ann", "amy@example.com", :supplier)),
     )
   })
+}
+
+// Has a supplier try what's only for purchasers, with arguments that would work for one.
+fn pry(supplier: TestClient, number: Int, rival_id: Str) {
+  seen = Seen.of(Choice { number, supplier_id: rival_id, turn: 2 })
+  for call in [
+    Server.standings.award(seen),
+    Server.standings.set_aside(seen, "Ha"),
+    Server.standings.put_back(seen),
+    Server.orders.extend(number, Moment.epoch() + 500_000h),
+    Server.orders.cancel(number, "Ha"),
+  ] {
+    expect supplier.send(call) fails e and e.kind is :forbidden
+  }
+}
+
+fn post_bid(supplier: TestClient, number: Int, price: Price, days: Days, credit: Days) -> Reply {
+  terms = Terms { price, delivery_days: days, credit_days: credit }
+  supplier.post_call(Server.bidding.offer(number, terms))
+}
+
+test "a supplier can't tell who is ahead of them, or on what terms, even after the award"
+    with scenarios {
+  set_time_limit(5m)
+  is_awarded = each(false, true)
+  two_worlds.run(play, worlds => {
+    (pat, (ann, _), (bo, bo_id), (cy, _)) =
+      (signed_in("admin"), invited("Ann"), invited("Bo"), invited("Cy"))
+    number = post_order(pat, open_for: 1h)
+    bid(ann, number, 9_000)
+    _ = worlds.secretly_either(
+      owner: pat,
+      outsiders: [ann, anonymous()],
+      () => post_bid(bo, number, 8_000, 3, 10),
+      () => post_bid(cy, number, 5_000, 20, 60),
+    )
+
+    bid(ann, number, 8_900)
+    pry(ann, number, bo_id)
+    if is_awarded {
+      wait(61m)
+      winner = pat.send(Server.standings.of(number)).bidders[0].choice
+      pat.send(Server.standings.award(Seen.of(winner)))
+    }
+  })
+}
+
+test "a supplier can't tell that anyone behind them has bid at all" with scenarios {
+  set_time_limit(5m)
+  two_worlds.run(play, worlds => {
+    (pat, (ann, _), (bo, bo_id)) = (signed_in("admin"), invited("Ann"), invited("Bo"))
+    number = post_order(pat)
+    bid(ann, number, 9_000)
+    _ = worlds.secretly(owner: bo, outsiders: [ann, anonymous()], () => {
+      bid(bo, number, 9_900)
+      post_bid(bo, number, 9_000, 7, 30)
+    })
+
+    bid(ann, number, 8_900)
+    pry(ann, number, bo_id)
+  })
+}
+
+test "no request breaks a rule" (seed: request_search.Seed) with scenarios {
+  set_time_limit(5m)
+  request_search.run(play, seed, set_up_users)
 }
 
 // List what a lower role may use after `except`, so that a route that's added later is refused too.
@@ -50,7 +119,10 @@ fn set_up_users(name: Str) -> Customer {
   expect signed_out.post("/_calls/sign_out", "").status() == 204
   ((clerk, _), (leaver, leaver_id)) =
     (invited("clerk-{name}", :purchaser), invited("left-{name}", :purchaser))
-  bid(user, post_order(clerk), 1_000)
+  (awarded, still_open) = (post_order(clerk, open_for: 5s), post_order(clerk))
+  for number in [awarded, still_open] { bid(user, number, 1_000) }
+  wait(6s)
+  clerk.send(Server.standings.award(choice_of(clerk, awarded, name)))
   Customer {
     people: [user],
     staff: [copy admin, copy clerk],  // They may see every user's data.
