@@ -155,6 +155,29 @@ test "the standings show how each bid comes to its cost, and follow the bidding"
   })
 }
 
+test "the chart and the record have each bid in its turn" with test_tabs {
+  play(() => {
+    pat = signed_in("admin")
+    (number, _) = contest(pat)
+    tab = pat.open_tab("/orders/{number}/standings")
+    record = `table[aria-label="Every bid"]`
+    expect tab.texts(css("{record} .two-lines > span")) == ["Bo", "Cy", "Bo", "Ann"]
+    expect tab.texts(css("{record} strong"))
+      == ["$10,930.00", "$10,910.00", "$11,330.00", "$11,100.00"]
+    expect tab.texts(css("{record} tr:nth-child(2) td:not(:first-child)"))
+      == ["$10,100.00", "7 days", "60 days", "$10,910.00"]
+
+    // The chart runs from $11,400 down to $10,900, and Bo bid second and fourth of four.
+    expect tab.texts(css(".ticks span:is(:first-child, :last-child)")) == ["$11,400", "$10,900"]
+    expect tab.texts(css(".legend .series-2")) == ["Bo"]
+    expect tab.attribute(css(".series-2 polyline"), "points")
+      == "37.5,14.0 87.5,14.0 87.5,94.0 100.0,94.0"
+
+    pat.send(Server.standings.set_aside(choice_of(pat, number, "Ann"), "Too slow."))
+    expect becomes_true(2s, () => tab.texts(css(".legend li")) == ["Bo", "Cy"])
+  })
+}
+
 test "a purchaser sets the leader aside and awards the next, and each is told" with test_tabs {
   play(() => {
     pat = signed_in("admin")

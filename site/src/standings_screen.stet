@@ -5,6 +5,7 @@ import locale
 import widgets/dialog
 import ../../src/orders { Details }
 import ../../src/standings { Bidder, Decided, Standings }
+import ./bid_history { BidChart, BidRecord }
 import ./layout { Shell }
 import ./order_actions { OrderActions }
 import ./order_parts { Cancellation, FormulaCard, MaterialsCard, OrderHeader }
@@ -30,7 +31,10 @@ view StandingsScreen(number: Int) at "/orders/{number}/standings" in Shell {
     <StandingsTable order={@order} bidders={@standings.bidders}/>
   </div>
   <div class="two-columns">
-    <div class="stack"></div>
+    <div class="stack">
+      <BidChart bidders={@standings.bidders}/>
+      if not @standings.bidders.is_empty() { <BidRecord bidders={@standings.bidders}/> }
+    </div>
     <div class="stack">
       <FormulaCard formula={@order.posting.formula}/>
       <MaterialsCard posting={@order.posting}/>
