@@ -26,9 +26,9 @@ h1 { font-weight: 750; letter-spacing: -0.02em; overflow-wrap: anywhere }
 .account-link > .wide-only { max-width: 14rem; overflow: hidden; text-overflow: ellipsis; white-space: nowrap }
 
 /* Layout that several screens use */
-.two-columns { display: grid; gap: 1.5rem; align-items: start; grid-template-columns: minmax(0, 1fr) }
+.two-columns { display: grid; gap: 1rem; max-width: none; align-items: start; grid-template-columns: minmax(0, 1fr) }
 @media (min-width: 60rem) { .two-columns { grid-template-columns: minmax(0, 1fr) 22rem } }
-.two-columns > .stack { --gap: 1.5rem; min-width: 0 }
+.two-columns > .stack { --gap: 1rem; min-width: 0 }
 .two-columns .card { --gap: 1rem }
 .two-lines { display: grid; overflow-wrap: anywhere }
 .two-lines small { color: var(--muted-foreground); font-weight: 400 }

@@ -135,9 +135,9 @@ test "the standings show how each bid comes to its cost, and follow the bidding"
     wait(5m + 30s)
     tab = pat.open_tab("/orders/{number}/standings")
     expect standings_shown(tab) == [
-      "1st | Cy | Bid 5 minutes ago | $10,100.00 | 7 days | + $1,050.00 | 60 days | − $240.00 | $10,910.00",
-      "2nd | Bo | Bid 5 minutes ago | $10,000.00 | 7 days | + $1,050.00 | 30 days | − $120.00 | $10,930.00 | $20.00 behind",
-      "3rd | Ann | Bid 5 minutes ago | $9,000.00 | 14 days | + $2,100.00 | 0 days | − $0.00 | $11,100.00 | $190.00 behind",
+      "1st | Cy | Last bid 5 minutes ago | $10,100.00 | 7 days | + $1,050.00 | 60 days | − $240.00 | $10,910.00",
+      "2nd | Bo | Last bid 5 minutes ago | $10,000.00 | 7 days | + $1,050.00 | 30 days | − $120.00 | $10,930.00 | $20.00 behind",
+      "3rd | Ann | Last bid 5 minutes ago | $9,000.00 | 14 days | + $2,100.00 | 0 days | − $0.00 | $11,100.00 | $190.00 behind",
     ]
 
     expect tab.texts(css(".leader .name")) == ["Cy", "$10,910.00"]

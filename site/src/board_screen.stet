@@ -61,7 +61,7 @@ view OrderCard(order: Summary) {
     </div>
     match order.progress {
       :own(position) => <OwnStrip position={position} status={order.status}/>
-      :overall(bidders, best) => <OverallStrip bidders={bidders} best={best}/>
+      :overall(bidders, best) => <OverallStrip bidders={bidders} best={best} status={order.status}/>
     }
   </li>
 }
@@ -82,9 +82,9 @@ view OwnStrip(position: Position, status: Status) {
   }
 }
 
-view OverallStrip(bidders: Int, best: Best?) {
+view OverallStrip(bidders: Int, best: Best?, status: Status) {
   if best is some(it) {
-    <p class="strip chasing">
+    <p class="strip" class.chasing={status is :closed} class.quiet={status is :open}>
       <span><strong>{it.name}</strong> <small>"First of {bidders}"</small></span>
       <strong class="cost">{dollars(it.cost)}</strong>
     </p>

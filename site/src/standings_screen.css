@@ -1,6 +1,7 @@
 .leader { display: flex; flex-wrap: wrap; gap: 1rem 2rem; padding: 1.25rem 1.5rem; border-radius: calc(var(--radius) * 1.5) }
 .leader > div { display: grid; flex: 1 1 22rem; gap: 0.2rem; align-content: start; overflow-wrap: anywhere }
 .leader > .figure { flex: 0 1 auto }
+.leader p { max-width: none; margin: 0 }
 .name { font-size: 1.9rem; font-weight: 850; line-height: 1.15; letter-spacing: -0.02em }
 .terms { font-weight: 600 }
 

@@ -54,7 +54,7 @@ view Leader(order: Details, best: Bidder, standings: Standings) {
     }
   }
 
-  <div class="leader" class.leading={best.is_winner} class.chasing={not best.is_winner}>
+  <div class="leader" class.quiet={order.status is :open} class.chasing={order.status is :closed} class.leading={best.is_winner}>
     <div>
       <p class="eyebrow">
         match order.status {

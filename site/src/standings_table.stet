@@ -84,7 +84,7 @@ view Cell(bidder: Bidder, field: Str, formula: Formula, best_cost: Usd?) {
         if bidder.set_aside_for is some(reason) {
           <small>"Set aside: {reason}"</small>
         } else if bidder.steps.first() is some(latest) {
-          <small>"Bid " <RelativeTime at={latest.at} is_past={true}/></small>
+          <small>"Last bid " <RelativeTime at={latest.at} is_past={true}/></small>
         }
       }
       "price" => <span>{dollars(@terms.price)}</span>
