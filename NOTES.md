@@ -31,4 +31,5 @@ Orders:
 - Any of a bid's three terms may get worse in a revision, as long as the adjusted cost falls.
 - A revision takes a new turn in any tie, since it's the new cost that has to be reached first.
 - A supplier isn't told how many others have bid.
+- A supplier may ask up to 20 questions about an open order. Only purchasers see them. An answer goes to every supplier, with the question in the purchaser's wording, and can't be changed.
 - A supplier can't withdraw. A purchaser can set a bid aside, as for a typing mistake, and can put it back. Meanwhile it has no place and can't be revised.

@@ -6,6 +6,7 @@ import server/private_rows { Private }
 import ../share/limits { offers_shown, past_orders_shown }
 import ./bid { Bid, Offer }
 import ./order { Order, Status }
+import ./question { Clarification, Question }
 import ./ranking
 import ./ranking { Entry }
 import ./roles { Role }
@@ -52,7 +53,10 @@ pub fn order_to_manage(db: State, staff: Staff, number: Int) -> Order {
 
 pub fn order_to_bid_on(db: State, user: User, number: Int) -> Order {
   saved = order(db, user, number)
-  if not is_supplier(user) { fail calls.forbidden("Only suppliers can bid.") }
+  if not is_supplier(user) {
+    fail calls.forbidden("Only suppliers can bid or ask questions.")
+  }
+
   saved
 }
 
@@ -99,4 +103,24 @@ pub fn own_place(db: State, user: User, number: Int) -> Int? {
   })
 
   ranking.place(try field.first_where(entry => entry.supplier_id == user.id), field)
+}
+
+// ## Questions
+
+pub type QuestionKey = (Int, Text, Int)
+
+// Returns the questions on an order that the user may see.
+pub fn questions(db: State, user: User, number: Int) -> List<(QuestionKey, Question)> {
+  rows = db.questions.all().under(number).to_list()
+  rows.filter_map(((key, stored)) => (key, copy (try visible(user, stored))))
+}
+
+pub fn question_to_answer(db: State, staff: Staff, key: QuestionKey) -> Question {
+  stored = db.questions.get(key) else fail calls.not_found()
+  copy (visible(User.of_staff(staff), stored) else fail calls.not_found())
+}
+
+pub fn clarifications(db: State, user: User, number: Int) -> List<Clarification> {
+  _ = order(db, user, number)
+  db.clarifications.all().under(number).values()
 }

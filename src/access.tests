@@ -9,6 +9,7 @@ import ./bidding { bid }
 import ./main { play }
 import ./orders { post_order }
 import ./people { invited }
+import ./questions { QuestionId }
 import ./standings { Choice, choice_of }
 
 // This finds each export by itself, and fails if a supplier can use it to see or change what's
@@ -21,6 +22,7 @@ test "each route keeps users apart" with scenarios {
     :shared("/_calls/board/*"),
     :shared("/_calls/orders/get"),
     :shared_input("/_calls/bidding/*", "number"),
+    :shared_input("/_calls/questions/*", "number"),
   ])
 }
 
@@ -43,12 +45,15 @@ test "only purchasers can tell what a supplier's email address is" with scenario
 // Has a supplier try what's only for purchasers, with arguments that would work for one.
 fn pry(supplier: TestClient, number: Int, rival_id: Str) {
   seen = Seen.of(Choice { number, supplier_id: rival_id, turn: 2 })
+  asked = QuestionId { number, supplier_id: rival_id, count: 1 }
   for call in [
     Server.standings.award(seen),
     Server.standings.set_aside(seen, "Ha"),
     Server.standings.put_back(seen),
     Server.orders.extend(number, Moment.epoch() + 500_000h),
     Server.orders.cancel(number, "Ha"),
+    Server.questions.answer(asked, "Who?", "Me"),
+    Server.questions.decline(asked),
   ] {
     expect supplier.send(call) fails e and e.kind is :forbidden
   }
@@ -75,6 +80,7 @@ test "a supplier can't tell who is ahead of them, or on what terms, even after t
       () => post_bid(cy, number, 5_000, 20, 60),
     )
 
+    ann.send(Server.questions.ask(number, "Is there a crane?"))
     bid(ann, number, 8_900)
     pry(ann, number, bo_id)
     if is_awarded {
@@ -85,17 +91,19 @@ test "a supplier can't tell who is ahead of them, or on what terms, even after t
   })
 }
 
-test "a supplier can't tell that anyone behind them has bid at all" with scenarios {
+test "a supplier can't tell that anyone behind them has bid or asked at all" with scenarios {
   set_time_limit(5m)
   two_worlds.run(play, worlds => {
     (pat, (ann, _), (bo, bo_id)) = (signed_in("admin"), invited("Ann"), invited("Bo"))
     number = post_order(pat)
     bid(ann, number, 9_000)
     _ = worlds.secretly(owner: bo, outsiders: [ann, anonymous()], () => {
+      bo.send(Server.questions.ask(number, "Will spruce do?"))
       bid(bo, number, 9_900)
       post_bid(bo, number, 9_000, 7, 30)
     })
 
+    ann.send(Server.questions.ask(number, "Is there a crane?"))
     bid(ann, number, 8_900)
     pry(ann, number, bo_id)
   })
@@ -121,6 +129,7 @@ fn set_up_users(name: Str) -> Customer {
     (invited("clerk-{name}", :purchaser), invited("left-{name}", :purchaser))
   (awarded, still_open) = (post_order(clerk, open_for: 5s), post_order(clerk))
   for number in [awarded, still_open] { bid(user, number, 1_000) }
+  user.send(Server.questions.ask(still_open, "Is {name} big enough?"))
   wait(6s)
   clerk.send(Server.standings.award(choice_of(clerk, awarded, name)))
   Customer {
@@ -129,6 +138,7 @@ fn set_up_users(name: Str) -> Customer {
     staff_only: [
       "/_calls/people/*",
       "/_calls/standings/*",
+      "/_calls/questions/* except /_calls/questions/list /_calls/questions/ask",
       "/_calls/orders/* except /_calls/orders/get",
     ],
     refused: [(signed_out, "/_calls/account/me"), (clerk, only_for_admins)],

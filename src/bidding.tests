@@ -3,7 +3,7 @@ import test_tabs { BrowserTab, becomes_true, css }
 import server/scenarios { TestClient, anonymous, kill, move_clock, start, wait }
 import ../share/pricing { Days, Price }
 import ./account { joined, signed_in }
-import ./main { play }
+import ./main { catch_up, play }
 import ./orders { post_order }
 import ./people { invited }
 
@@ -83,7 +83,7 @@ test "only a supplier bids, and only on an order that's open" {
     (pat, ann, mal) = (signed_in("admin"), invited("Ann").0, joined("Mal"))
     (number, canceled) = (post_order(pat), post_order(pat))
     pat.send(Server.orders.cancel(canceled, "The job is off."))
-    expect bid(pat, number, 100) fails e and e.message == "Only suppliers can bid."
+    expect bid(pat, number, 100) fails e and e.message == "Only suppliers can bid or ask questions."
     expect bid(mal, number, 100) fails e and e.kind is :forbidden
     expect positions([mal], number) fails e and e.kind is :forbidden
     expect bid(anonymous(), number, 100) fails e and e.kind is :signed_out
@@ -154,7 +154,7 @@ test "a supplier sees their cost worked out, bids, is passed, and gets back in f
     expect sign(tab) == "You are currently first"
 
     bid(all[1], number, 18_321)
-    expect becomes_true(2s, () => sign(tab) == "You are currently second")
+    expect becomes_true(catch_up, () => sign(tab) == "You are currently second")
     expect tab.is_disabled("Revise bid") and tab.value("Payment credit") == "30"
     type_terms(tab, "18500", "5", "45")
     expect tab.is_visible("That's $260.50 below your last bid.")

@@ -17,7 +17,7 @@ import ./people
 import ./routes
 import ./state { database }
 
-// These are the only ways to look inside a saved bid. This doesn't cover a copy of one.
+// These are the only ways to look inside a saved bid or question. This doesn't cover a copy of one.
 claim never uses private_rows.read_as except [access.visible, access.own_place, state.State.rules]
 
 fn main() {

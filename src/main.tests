@@ -14,3 +14,7 @@ pub fn play(scene: fn()) {
 
   scenarios.run(main, settings: settings, scene)
 }
+
+// Long enough for an open page to show someone else's change. It follows the server about once a
+// second, starting a little over two seconds after it opens.
+pub const catch_up = 3s

@@ -7,6 +7,7 @@ import ./bidding
 import ./board
 import ./orders
 import ./people
+import ./questions
 import ./reset
 import ./standings
 import ./state { database }
@@ -25,6 +26,7 @@ pub fn add(edit router: backend.Router) {
   board.add_routes(edit router)
   orders.add_routes(edit router)
   people.add_routes(edit router)
+  questions.add_routes(edit router)
   reset.add_routes(edit router)
   standings.add_routes(edit router)
   backend.add_sign_out(edit router, database)

@@ -3,7 +3,7 @@ import test_tabs { BrowserTab, becomes_true, css }
 import server/scenarios { TestClient, wait }
 import ./account { signed_in }
 import ./bidding { bid, positions, sign, three_suppliers }
-import ./main { play }
+import ./main { catch_up, play }
 import ./orders { post_order, status_of }
 import ./people { invited }
 
@@ -148,7 +148,7 @@ test "the standings show how each bid comes to its cost, and follow the bidding"
 
     bid(all[0], number, 8_810, days: 14, credit: 0)
     expect becomes_true(
-      2s,
+      catch_up,
       () => standings_shown(tab)[1].ends_with("$10,910.00 | level, but later"),
     )
     expect tab.has_text(css(".comparison"), "Ann asks $1,290.00 less, but comes out level")
@@ -174,7 +174,7 @@ test "the chart and the record have each bid in its turn" with test_tabs {
       == "37.5,14.0 87.5,14.0 87.5,94.0 100.0,94.0"
 
     pat.send(Server.standings.set_aside(choice_of(pat, number, "Ann"), "Too slow."))
-    expect becomes_true(2s, () => tab.texts(css(".legend li")) == ["Bo", "Cy"])
+    expect becomes_true(catch_up, () => tab.texts(css(".legend li")) == ["Bo", "Cy"])
   })
 }
 
@@ -198,7 +198,7 @@ test "a purchaser sets the leader aside and awards the next, and each is told" w
     tab.click("Award")
     expect tab.is_visible("Awarded to") and tab.texts(css(".leader .name")) == ["Bo", "$10,930.00"]
     expect not tab.is_visible("Change the bid from Cy")
-    wait(2s)
+    wait(catch_up)
     expect signs.map(sign) == ["You finished second", "You have won", "Your bid was set aside"]
     expect signs[2].is_visible("The purchaser says: No insurance.")
     expect not signs[0].received_text().contains("insurance")
@@ -213,7 +213,7 @@ test "an award doesn't go to a leader who changed while it was being confirmed" 
     tab = pat.open_tab("/orders/{number}/standings")
     tab.click("Award the order")
     pat.send(Server.standings.set_aside(choice_of(pat, number, "Cy"), "No insurance."))
-    wait(2s)
+    wait(catch_up)
     tab.click("Award")
     expect tab.has_text(css("body"), "has changed since") and status_of(pat, number) is :closed
   })

@@ -6,6 +6,7 @@ import server/saved_state
 import server/store
 import ./bid { Bid, Offer }
 import ./order { Order, OrderIndexes }
+import ./question { Clarification, Question }
 import ./roles { Role }
 import ./rules
 
@@ -18,9 +19,12 @@ pub type State {
   pub names: store.Table<Text, UserName> = store.Table(),
   pub orders: store.Table<Int, Order, store.InMemory, OrderIndexes> = store.Table(),  // by number
 
-  // By order and supplier. Only access.stet and the rules can look inside these two tables' rows.
+  // By order and supplier. Only access.stet and the rules can look inside a Private row.
   pub bids: store.Table<(Int, Text), Private<Bid>> = store.Table(),
   pub offers: store.Table<(Int, Text, Int), Private<Offer>> = store.Table(),  // and then by turn
+  pub questions: store.Table<(Int, Text, Int), Private<Question>> = store.Table(),
+
+  pub clarifications: store.Table<(Int, Int), Clarification> = store.Table(),  // by order
 }
 
 pub State is store.Tables
@@ -47,7 +51,7 @@ pub State is saved_state.Stored {
   // also has `stet prove` show that no mutation or job can break that rule.
   fn rules(before: State, after: State, edit tx: saved_state.Tx) {
     // A new table won't compile until it's listed here.
-    State { names, orders, bids, offers } = after
+    State { names, orders, bids, offers, questions, clarifications } = after
     is_purchaser = tx.role >= Role.purchaser.rank()
 
     only_own_name = names.all_changes(before.names, (member_id, _, _) => member_id == tx.user_id)
@@ -145,5 +149,23 @@ pub State is saved_state.Stored {
       ),
     )
     proved require awards_have_winners
+
+    own_questions = tx.keeps_rule(
+      "a supplier asks only in their own name, and only a purchaser settles a question",
+      is_purchaser
+        or questions.all_changes(
+          before.questions,
+          (_, was, next) => was is none and next?.owner == tx.user_id,
+        ),
+    )
+    proved require own_questions
+
+    answers_stand = tx.keeps_rule(
+      "a purchaser publishes an answer before the deadline, and it never changes",
+      clarifications.all_changes(before.clarifications, (key, was, _) => {
+        was is none and is_purchaser and before.orders.get(key.0)?.takes_bids(tx.now) == true
+      }),
+    )
+    proved require answers_stand
   }
 }

@@ -190,3 +190,27 @@ test "an order that's awarded has one winner" {
     db => db.orders.put(1, lumber_order(:awarded)),
   )
 }
+
+// ## Questions
+
+test "a supplier asks only in their own name, and only a purchaser settles a question" {
+  var before = with_order(:open)
+  asked = Private("ann", Question { text: "Why?" })
+  expect allows(before, "ann", in_time, db => db.questions.put((1, "ann", 1), asked))
+  expect not allows(before, "bo", in_time, db => db.questions.put((1, "ann", 1), asked))
+  before.questions.put((1, "ann", 1), asked)
+  (user_id, settled) =
+    (each("ann", "pat"), Private("ann", Question { text: "Why?", outcome: :declined }))
+  expect allows(before, user_id, in_time, db => db.questions.put((1, "ann", 1), settled))
+    == (user_id == "pat")
+}
+
+test "a purchaser publishes an answer before the deadline, and it never changes" {
+  var before = with_order(:open)
+  answer = Clarification { question: "Why?", answer: "Because.", at: in_time }
+  expect allows(before, "pat", in_time, db => db.clarifications.put((1, 1), answer))
+  expect not allows(before, "ann", in_time, db => db.clarifications.put((1, 1), answer))
+  expect not allows(before, "pat", deadline, db => db.clarifications.put((1, 1), answer))
+  before.clarifications.put((1, 1), answer)
+  expect not allows(before, "pat", in_time, db => db.clarifications.remove((1, 1)))
+}

@@ -20,9 +20,14 @@ pub view BidChart(bidders: List<Bidder>) {
   live shown = @leading.sorted_by(it => it.steps.last()?.turn else 0)
 
   scale = plot.scale_for(@shown.flat_map(points_of)) else return
+
   <div class="card stack">
     <h2>"Adjusted cost, bid by bid"</h2>
-    <div class="chart" role="img" aria-label="Each supplier's adjusted cost. The table below has the figures.">
+    <div
+      class="chart"
+      role="img"
+      aria-label="Each supplier's adjusted cost. The table below has the figures."
+    >
       <div class="ticks">
         for i, tick in scale.ticks key i { <span>{locale.money(tick, "USD", decimals: 0)}</span> }
       </div>
@@ -93,7 +98,9 @@ pub view BidRecord(bidders: List<Bidder>) {
     <data_table.Table table={@table} label="Every bid">
       view cell(row, field) {
         match field {
-          "name" => <div class="two-lines"><span>{row.name}</span><small>{locale.date_time(row.at)}</small></div>
+          "name" => <div class="two-lines">
+            <span>{row.name}</span><small>{locale.date_time(row.at)}</small>
+          </div>
           "price" => "{dollars(row.price)}"
           "delivery" => "{days(row.delivery)}"
           "credit" => "{days(row.credit)}"

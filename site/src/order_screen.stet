@@ -5,15 +5,18 @@ import extra/data_table
 import ../../share/pricing { Formula, Usd }
 import ../../src/bidding { MyBidding, MyOffer }
 import ../../src/orders { Details }
+import ../../src/questions
 import ./bid_form { BidForm }
 import ./layout { Shell }
 import ./order_parts { Cancellation, FormulaCard, MaterialsCard, OrderHeader }
 import ./place_sign { PlaceSign }
+import ./questions_card { SupplierQuestions }
 import ./words { days, dollars }
 
 view OrderScreen(number: Int) at "/orders/{number}" in Shell {
   live order = await Server.orders.get(number)
   live mine = await Server.bidding.mine(number)
+  live questions = await Server.questions.list(number)
 
   <OrderHeader order={@order}/>
   <div class="two-columns">
@@ -21,6 +24,7 @@ view OrderScreen(number: Int) at "/orders/{number}" in Shell {
       if @order.cancel_reason is some(reason) { <Cancellation reason={reason}/> }
       if @mine.is_supplier {
         <MyBid order={@order} mine={@mine}/>
+        <SupplierQuestions order={@order} questions={@questions}/>
       } else {
         <p class="alert">
           <span>

@@ -4,17 +4,20 @@ import icons { Icon }
 import locale
 import widgets/dialog
 import ../../src/orders { Details }
+import ../../src/questions
 import ../../src/standings { Bidder, Decided, Standings }
 import ./bid_history { BidChart, BidRecord }
 import ./layout { Shell }
 import ./order_actions { OrderActions }
 import ./order_parts { Cancellation, FormulaCard, MaterialsCard, OrderHeader }
+import ./questions_card { PurchaserQuestions }
 import ./standings_table { StandingsTable }
 import ./words { dollars, terms_in_words }
 
 view StandingsScreen(number: Int) at "/orders/{number}/standings" in Shell {
   live order = await Server.orders.get(number)
   live standings = await Server.standings.of(number)
+  live questions = await Server.questions.list(number)
 
   <OrderHeader order={@order}><OrderActions order={@order}/></OrderHeader>
   if @order.cancel_reason is some(reason) {
@@ -32,6 +35,7 @@ view StandingsScreen(number: Int) at "/orders/{number}/standings" in Shell {
   </div>
   <div class="two-columns">
     <div class="stack">
+      <PurchaserQuestions order={@order} questions={@questions}/>
       <BidChart bidders={@standings.bidders}/>
       if not @standings.bidders.is_empty() { <BidRecord bidders={@standings.bidders}/> }
     </div>
@@ -54,7 +58,12 @@ view Leader(order: Details, best: Bidder, standings: Standings) {
     }
   }
 
-  <div class="leader" class.quiet={order.status is :open} class.chasing={order.status is :closed} class.leading={best.is_winner}>
+  <div
+    class="leader"
+    class.quiet={order.status is :open}
+    class.chasing={order.status is :closed}
+    class.leading={best.is_winner}
+  >
     <div>
       <p class="eyebrow">
         match order.status {

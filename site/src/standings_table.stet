@@ -10,7 +10,7 @@ import ../../share/pricing { Formula, Usd }
 import ../../src/orders { Details }
 import ../../src/standings { Bidder }
 import ./reason_dialog { ReasonDialog }
-import ./words { days, dollars }
+import ./words { days, dollars, terms_in_words }
 
 // These are the values that the columns sort by.
 data Row { id: Text, place: Int?, name: Text, price: Usd, delivery: Int, credit: Int, cost: Usd }
@@ -59,8 +59,9 @@ pub view StandingsTable(order: Details, bidders: List<Bidder>) {
   if @setting_aside is some(bidder) {
     <ReasonDialog
       title="Set aside the bid from {bidder.name}?"
-      detail="It leaves the ranking until you put it back. Only they are shown your reason, so don't mention a rival."
+      detail="That's {terms_in_words(bidder.terms)}. It leaves the ranking until you put it back. Only they are shown your reason, so don't mention a rival."
       accept="Set it aside"
+      // allow(unchecked-edit): the dialog shows this copy of the bid, which no refresh changes.
       on.accept={await Server.standings.set_aside(Seen.of(bidder.choice), value)}
       on.close={@setting_aside = none}
     />
@@ -116,6 +117,7 @@ view BidMenu(bidder: Bidder, on.set_aside) {
   <menus.Menu class="ghost icon" aria-label="Change the bid from {bidder.name}">
     view label() { <Icon name={icons.ellipsis}/> }
     if bidder.place is none {
+      // allow(unchecked-edit): a bid can't be revised while it's set aside.
       <menus.MenuItem on.click={await Server.standings.put_back(Seen.of(bidder.choice))}>
         "Put back in the ranking"
       </menus.MenuItem>

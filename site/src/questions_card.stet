@@ -1,0 +1,93 @@
+// An order's questions and answers, and the forms for asking and answering.
+import locale
+import ../../src/orders { Details }
+import ../../src/questions { Answered, Questions, Unanswered }
+
+pub view SupplierQuestions(order: Details, questions: Questions) {
+  live is_open = order.status is :open
+
+  if not @is_open and questions.answered.is_empty() { return }
+  <div class="card stack">
+    <h2>"Questions"</h2>
+    <Answers answered={questions.answered}/>
+    for it in questions.unanswered {
+      <div class="exchange">
+        <p class="written">{it.text}</p>
+        <small class="muted">
+          if it.is_declined or not @is_open {
+            "The purchaser didn't answer this."
+          } else {
+            "You've asked this, and it's waiting for an answer."
+          }
+        </small>
+      </div>
+    }
+    if @is_open { <AskForm number={order.number}/> }
+  </div>
+}
+
+view AskForm(number: Int) {
+  <form
+    on.submit={
+      await Server.questions.ask(number, form)
+      form.reset()
+    }
+  >
+    <div>
+      <label>
+        "Ask the purchaser"
+        <textarea name="text" rows="2" aria-label="Ask the purchaser" required></textarea>
+        <small>"The answer goes to every supplier, without your name."</small>
+      </label>
+    </div>
+    <button>"Ask"</button>
+  </form>
+}
+
+pub view PurchaserQuestions(order: Details, questions: Questions) {
+  live waiting = questions.unanswered.filter(it => order.status is :open and not it.is_declined)
+
+  if @waiting.is_empty() and questions.answered.is_empty() { return }
+  <div class="card stack" class.attention={not @waiting.is_empty()}>
+    <h2>"Questions"</h2>
+    for it in @waiting { <AnswerForm asked={it}/> }
+    <Answers answered={questions.answered}/>
+  </div>
+}
+
+view AnswerForm(asked: Unanswered) {
+  // allow(unchecked-edit): the question is only a suggestion, and the asker's own never changes.
+  <form class="exchange" on.submit={await Server.questions.answer(asked.id, form)}>
+    <div>
+      <label>
+        "{asked.asker} asks"
+        <textarea
+          name="question"
+          value={asked.text}
+          aria-label="Question from {asked.asker}"
+          required
+        ></textarea>
+        <small>
+          "Every supplier will read this, so take out anything that hints at who asked, or at their bid."
+        </small>
+      </label>
+    </div>
+    <div><label>"Your answer" <textarea name="answer" rows="2" required></textarea></label></div>
+    <div class="row">
+      <button>"Publish the answer"</button>
+      <button type="button" class="ghost" on.click={await Server.questions.decline(asked.id)}>
+        "Don't answer"
+      </button>
+    </div>
+  </form>
+}
+
+view Answers(answered: List<Answered>) {
+  for i, it in answered key i {
+    <div class="exchange answered">
+      <p class="written"><strong>{it.question}</strong></p>
+      <p class="written">{it.answer}</p>
+      <small class="muted">"Answered {locale.date_time(it.at)}"</small>
+    </div>
+  }
+}

@@ -1,0 +1,70 @@
+import test_tabs { becomes_true, css }
+import server/scenarios { TestClient, wait }
+import ./account { joined, signed_in }
+import ./main { catch_up, play }
+import ./orders { post_order }
+import ./people { invited }
+
+with scenarios
+
+pub fn first_question(client: TestClient, number: Int) -> QuestionId {
+  copy client.send(Server.questions.list(number)).unanswered[0].id
+}
+
+test "a rival sees the purchaser's wording of a question, and not the asker's" with test_tabs {
+  play(() => {
+    (pat, ann, bo) = (signed_in("admin"), invited("Ann").0, invited("Bo").0)
+    number = post_order(pat)
+    (asker, rival) = (ann.open_tab("/orders/{number}"), bo.open_tab("/orders/{number}"))
+    asker.type("Ask the purchaser", "Ann here. Will spruce do?")
+    asker.click("Ask")
+    expect asker.is_visible("You've asked this, and it's waiting for an answer.")
+
+    office = pat.open_tab("/orders/{number}/standings")
+    expect office.value("Question from Ann") == "Ann here. Will spruce do?"
+    office.type("Question from Ann", "Will spruce do?")
+    office.type("Your answer", "Yes.")
+    office.click("Publish the answer")
+    for tab in [office, asker, rival] {
+      expect becomes_true(
+        catch_up,
+        () => tab.texts(css(".exchange p")) == ["Will spruce do?", "Yes."],
+      )
+    }
+
+    expect not rival.received_text().contains("Ann here")
+  })
+}
+
+test "a question is settled once, by a purchaser" with test_tabs {
+  play(() => {
+    (pat, ann) = (signed_in("admin"), invited("Ann").0)
+    number = post_order(pat)
+    ann.send(Server.questions.ask(number, "Who else is bidding?"))
+    id = first_question(ann, number)
+    answering = Server.questions.answer(id, "Who?", "Nobody.")
+    expect ann.send(answering) fails e and e.kind is :forbidden
+    expect ann.send(Server.questions.decline(id)) fails e and e.kind is :forbidden
+    pat.open_tab("/orders/{number}/standings").click("Don't answer")
+    expect pat.send(answering) fails e and e.message == "That question has already been declined."
+    expect ann.open_tab("/orders/{number}").is_visible("The purchaser didn't answer this.")
+  })
+}
+
+test "only suppliers ask, up to twenty times, and questions end with the bidding" {
+  play(() => {
+    (pat, ann, mal) = (signed_in("admin"), invited("Ann").0, joined("Mal"))
+    number = post_order(pat)
+    asking = Server.questions.ask(number, "Why?")
+    expect pat.send(asking) fails e and e.kind is :forbidden
+    expect mal.send(asking) fails e and e.kind is :forbidden
+    expect mal.send(Server.questions.list(number)) fails e and e.kind is :forbidden
+    for _ in 0..20 { ann.send(asking) }
+    expect ann.send(asking) fails e and e.message.contains("up to 20 questions")
+    wait(2h)
+    expect ann.send(asking) fails e and e.message.contains("Bidding has ended")
+    expect pat.send(
+      Server.questions.answer(first_question(pat, number), "Why?", "Because.")
+    ) fails e and e.message.contains("Bidding has ended")
+  })
+}
