@@ -33,3 +33,4 @@ Orders:
 - A supplier isn't told how many others have bid.
 - A supplier may ask up to 20 questions about an open order. Only purchasers see them. An answer goes to every supplier, with the question in the purchaser's wording, and can't be changed.
 - A supplier can't withdraw. A purchaser can set a bid aside, as for a typing mistake, and can put it back. Meanwhile it has no place and can't be revised.
+- Every supplier is mailed about a new order. A bidder is mailed when they lose first place, when their bid is set aside or put back, and about an answer, an extension, the award or a cancellation. Whoever posted the order is mailed about a question, and when it closes. No mail has a bidder's name or terms in it.

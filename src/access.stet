@@ -97,12 +97,16 @@ pub fn offers(db: State, user: User, number: Int, supplier_id: Str) -> List<(Int
 // This reads rivals' bids for a supplier, and lets out only their own place. They have none if they
 // haven't bid, or their bid is set aside.
 pub fn own_place(db: State, user: User, number: Int) -> Int? {
-  formula = order(db, user, number).posting.formula
-  field = db.bids.all().under(number).values().filter_map(stored => {
+  field = whole_field(db, number)
+  ranking.place(try field.first_where(entry => entry.supplier_id == user.id), field)
+}
+
+// This doesn't ask who wants to know, so only the functions that main.stet lists can call it.
+pub fn whole_field(db: State, number: Int) -> List<Entry> {
+  formula = db.orders.get(number)?.posting.formula else return []
+  db.bids.all().under(number).values().filter_map(stored => {
     (try stored.read(private_rows.read_as(stored.owner))).entry(stored.owner, formula)
   })
-
-  ranking.place(try field.first_where(entry => entry.supplier_id == user.id), field)
 }
 
 // ## Questions

@@ -5,7 +5,9 @@ import server/private_rows { Private }
 import ../share/pricing { Terms }
 import ./access
 import ./bid { Bid, Offer }
+import ./notices
 import ./order { Order }
+import ./ranking { Entry }
 import ./state { State }
 
 pub type Position = no_bid | place(Int) | set_aside(Text) | won
@@ -39,6 +41,8 @@ export mutation offer(user: User, edit db: State, edit tx: Tx, number: Int, term
   saved = access.order_to_bid_on(db, user, number)
   check_offer(saved, access.latest_bid(db, user, number, user.id), terms, tx.now)
   turn = db.offers.count_under(number) + 1
+  cost = saved.posting.formula.adjusted_cost(terms)
+  notices.tell_leader_if_passed(db, edit tx, number, Entry { supplier_id: user.id, cost, turn })
   db.bids.put((number, user.id), Private(user.id, Bid { terms, at: tx.now, turn }))
   db.offers.insert((number, user.id, turn), Private(user.id, Offer { terms, at: tx.now }))
 }

@@ -13,12 +13,18 @@ import server/http
 import server/private_rows
 import server/saved_state
 import ./access
+import ./notices
 import ./people
 import ./routes
 import ./state { database }
 
 // These are the only ways to look inside a saved bid or question. This doesn't cover a copy of one.
-claim never uses private_rows.read_as except [access.visible, access.own_place, state.State.rules]
+claim never uses private_rows.read_as except [
+  access.visible,
+  access.own_place,
+  notices.tell_leader_if_passed,
+  state.State.rules,
+]
 
 fn main() {
   system.private_file_modes()  // so that this machine's other users can't read what it saves

@@ -4,6 +4,7 @@ import server/backend { Staff, Tx, User }
 import server/jobs
 import ./access
 import ./account
+import ./notices
 import ./order { Decision, Order, Posting, Reason, Status }
 import ./state { database, State }
 
@@ -49,6 +50,7 @@ export mutation post(_: Staff, edit db: State, edit tx: Tx, new: NewOrder) -> In
     deadline: new.deadline,
   })
 
+  notices.tell_suppliers(edit tx, :posted, number)
   number
 }
 
@@ -75,6 +77,7 @@ export mutation extend(staff: Staff, edit db: State, edit tx: Tx, number: Int, d
 
   check_deadline(deadline, tx.now)
   db.orders.put(number, Order { ..saved, deadline })
+  notices.tell_bidders(db, edit tx, :extended, number)
 }
 
 export mutation cancel(staff: Staff, edit db: State, edit tx: Tx, number: Int, reason: Reason) {
@@ -82,6 +85,7 @@ export mutation cancel(staff: Staff, edit db: State, edit tx: Tx, number: Int, r
   check_is_undecided(saved)
   decision = Decision { by: tx.user_id, at: tx.now, reason }
   db.orders.put(number, Order { ..saved, status: :canceled, decision })
+  notices.tell_bidders(db, edit tx, :canceled, number)
 }
 
 pub fn check_is_undecided(saved: Order) {
@@ -99,5 +103,6 @@ fn close(edit db: State, edit tx: Tx, number: Int) {
   saved = db.orders.get(number) else panic("an order that's due is there")
   if saved.status is :open and tx.now >= saved.deadline {
     db.orders.put(number, Order { ..saved, status: :closed })
+    notices.tell(edit tx, saved.posted_by, :closed, number)
   }
 }

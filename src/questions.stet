@@ -5,6 +5,7 @@ import server/backend { Staff, Tx, User }
 import server/private_rows { Private }
 import ./access
 import ./account
+import ./notices
 import ./order { Order }
 import ./question { Clarification, Message, Outcome, Question }
 import ./state { State }
@@ -35,13 +36,15 @@ export query list(user: User, db: State, number: Int) -> Questions {
 const most_questions = 20
 
 export mutation ask(user: User, edit db: State, edit tx: Tx, number: Int, text: Message) {
-  check_is_open(access.order_to_bid_on(db, user, number), tx.now)
+  saved = access.order_to_bid_on(db, user, number)
+  check_is_open(saved, tx.now)
   count = db.questions.count_under((number, user.id)) + 1
   if count > most_questions {
     fail calls.invalid("You can ask up to {most_questions} questions about one order.")
   }
 
   db.questions.insert((number, user.id, count), Private(user.id, Question { text }))
+  notices.tell(edit tx, saved.posted_by, :asked, number)
 }
 
 export mutation answer(
@@ -56,6 +59,8 @@ export mutation answer(
   settle(staff, edit db, id, :answered)
   count = db.clarifications.count_under(id.number) + 1
   db.clarifications.insert((id.number, count), Clarification { question, answer, at: tx.now })
+  notices.tell(edit tx, id.supplier_id, :answered, id.number)
+  notices.tell_bidders(db, edit tx, :answered, id.number, except: id.supplier_id)
 }
 
 export mutation decline(staff: Staff, edit db: State, id: QuestionId) {

@@ -5,6 +5,7 @@ import ./account
 import ./account_mail
 import ./bidding
 import ./board
+import ./notices
 import ./orders
 import ./people
 import ./questions
@@ -31,6 +32,7 @@ pub fn add(edit router: backend.Router) {
   standings.add_routes(edit router)
   backend.add_sign_out(edit router, database)
   router.background(() => orders.close_at_deadlines())
+  router.background(() => notices.send_queued())
   router.background(() => account_mail.send_codes(database))
   router.background(() => account_mail.send_links(database))
 }

@@ -6,6 +6,7 @@ import ../share/pricing { Formula, Terms, Usd }
 import ./access
 import ./account
 import ./bid { Bid, Standing }
+import ./notices
 import ./order { Decision, Order, Reason }
 import ./orders
 import ./ranking
@@ -80,18 +81,34 @@ export mutation award(staff: Staff, edit db: State, edit tx: Tx, seen: Seen<Choi
   set_standing(edit db, seen.value, chosen, :won)
   decision = Decision { by: tx.user_id, at: tx.now }
   db.orders.put(number, Order { ..saved, status: :awarded, decision })
+  notices.tell(edit tx, supplier_id, :won, number)
+  notices.tell_bidders(db, edit tx, :lost, number, except: supplier_id)
 }
 
 // Takes a bid out of the ranking, which moves up everyone behind it.
-export mutation set_aside(staff: Staff, edit db: State, seen: Seen<Choice>, reason: Reason) {
-  _ = undecided_order(db, staff, seen.value.number)
+export mutation set_aside(
+  staff: Staff,
+  edit db: State,
+  edit tx: Tx,
+  seen: Seen<Choice>,
+  reason: Reason,
+) {
+  Choice { number, supplier_id, .. } = seen.value
+  _ = undecided_order(db, staff, number)
   set_standing(edit db, seen.value, unchanged_bid(db, staff, seen), :set_aside(reason))
+  notices.tell(edit tx, supplier_id, :set_aside, number)
 }
 
 // The bid keeps its turn, so it goes back to the place that it would have had.
-export mutation put_back(staff: Staff, edit db: State, seen: Seen<Choice>) {
-  _ = undecided_order(db, staff, seen.value.number)
-  set_standing(edit db, seen.value, unchanged_bid(db, staff, seen), :running)
+export mutation put_back(staff: Staff, edit db: State, edit tx: Tx, seen: Seen<Choice>) {
+  Choice { number, supplier_id, turn } = seen.value
+  formula = undecided_order(db, staff, number).posting.formula
+  chosen = unchanged_bid(db, staff, seen)
+  if chosen.standing is :running { return }
+  cost = formula.adjusted_cost(chosen.terms)
+  notices.tell_leader_if_passed(db, edit tx, number, Entry { supplier_id, cost, turn })
+  set_standing(edit db, seen.value, chosen, :running)
+  notices.tell(edit tx, supplier_id, :put_back, number)
 }
 
 fn undecided_order(db: State, staff: Staff, number: Int) -> Order {

@@ -1,0 +1,82 @@
+import server/scenarios { Checkpoint, checkpoint, kill, set_peer, start, wait }
+import ./account { address_of, joined, signed_in }
+import ./bidding { bid, three_suppliers }
+import ./main { play }
+import ./orders { post_order }
+import ./people { invited }
+import ./questions { first_question }
+import ./standings { choice_of, contest }
+
+with scenarios
+
+// Takes a step, and returns who was mailed about it, with the first line of each mail.
+fn mail_from(step: fn()) -> List<Text> {
+  wait(5s)
+  since = checkpoint()
+  step()
+  wait(5s)
+  var found = List<Text>()
+  for name in ["admin", "Ann", "Bo", "Cy", "Mal"] {
+    for sent in since.outgoing_calls("MAIL {address_of(name)}") {
+      found.push("{name}: {sent.body.lines()[0]}")
+    }
+  }
+
+  found
+}
+
+test "approved suppliers are mailed a link to a new order" {
+  play(() => {
+    (pat, _, _) = (signed_in("admin"), invited("Ann"), joined("Mal"))
+    since = checkpoint()
+    expect mail_from(() => _ = post_order(pat)) == ["Ann: A new order is open for bids."]
+    expect since.outgoing_calls("MAIL ann@example.com")[0].body.lines()[2..]
+      == ["Order 101: Framing lumber", "https://app.example/orders/101"]
+  })
+}
+
+test "only a supplier who loses first place is mailed about a bid" {
+  play(() => {
+    (all, number) = (three_suppliers(), post_order(signed_in("admin")))
+    expect mail_from(() => bid(all[0], number, 1_000)).is_empty()
+    expect mail_from(() => bid(all[0], number, 900)).is_empty()
+    expect mail_from(() => bid(all[1], number, 900)).is_empty()
+    expect mail_from(() => bid(all[2], number, 899)) == ["Ann: You're no longer first."]
+  })
+}
+
+test "bidders are mailed what the purchaser decides" {
+  play(() => {
+    pat = signed_in("admin")
+    (number, _) = contest(pat)
+    cy = choice_of(pat, number, "Cy")
+    expect mail_from(() => pat.send(Server.standings.set_aside(cy, "No.")))
+      == ["Cy: Your bid has been set aside."]
+    expect mail_from(() => pat.send(Server.standings.put_back(cy)))
+      == ["Bo: You're no longer first.", "Cy: Your bid is back in the ranking."]
+    expect mail_from(() => pat.send(Server.standings.put_back(cy))).is_empty()
+    expect mail_from(() => pat.send(Server.orders.extend(number, Clock.now() + 3h)))
+      == ["Ann", "Bo", "Cy"].map(name => "{name}: The deadline has been extended.")
+    expect mail_from(() => wait(3h)) == ["admin: Bidding has closed."]
+    expect mail_from(() => pat.send(Server.standings.award(cy))) == [
+      "Ann: The order went to another supplier.",
+      "Bo: The order went to another supplier.",
+      "Cy: You have won.",
+    ]
+  })
+}
+
+test "a question, its answer and a cancellation reach those who are involved" {
+  play(() => {
+    (all, pat) = (three_suppliers(), signed_in("admin"))
+    number = post_order(pat)
+    bid(all[0], number, 1_000)
+    expect mail_from(() => all[1].send(Server.questions.ask(number, "Why?")))
+      == ["admin: A supplier has a question."]
+    answering = Server.questions.answer(first_question(pat, number), "Why?", "Because.")
+    expect mail_from(() => pat.send(answering))
+      == ["Ann", "Bo"].map(name => "{name}: The purchaser has answered a question.")
+    expect mail_from(() => pat.send(Server.orders.cancel(number, "The job is off.")))
+      == ["Ann: The order has been canceled."]
+  })
+}
