@@ -44,10 +44,6 @@ h1 { font-weight: 750; letter-spacing: -0.02em; overflow-wrap: anywhere }
 .leading { background: var(--sign-green); color: white }
 .chasing { background: var(--sign-yellow); color: var(--charcoal) }
 .quiet { background: var(--secondary); color: var(--foreground) }
-.plaque {
-  display: inline-block; min-width: 2.75rem; padding: 0.3rem 0.4rem; border-radius: 0.35rem;
-  font-weight: 800; text-align: center; white-space: nowrap;
-}
 
 /* Signing in */
 .sign-in { width: 100%; max-width: 24rem; margin-inline: auto }

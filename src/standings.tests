@@ -122,7 +122,7 @@ fn standings_shown(tab: BrowserTab) -> List<Text> {
   rows = `table[aria-label="Standings"] tbody tr`
   var shown = List<Text>()
   for i in 1..=tab.count(css(rows)) {
-    shown.push(tab.texts(css("{rows}:nth-child({i}) .two-lines > *")).join(" | "))
+    shown.push(tab.texts(css("{rows}:nth-child({i}) :is(.plaque, .two-lines > *)")).join(" | "))
   }
 
   shown

@@ -1,5 +1,5 @@
-.order-header > div { display: grid; flex: 1 1 20rem; gap: 0.35rem; min-width: 0 }
-.order-header :is(h1, p) { margin: 0 }
+.order-header > div { display: grid; flex: 1 1 20rem; gap: 0.5rem; min-width: 0 }
+.order-header :is(h1, p) { max-width: none; margin: 0 }
 .facts { display: flex; flex-wrap: wrap; gap: 0.4rem 1.1rem; color: var(--muted-foreground) }
 .facts > span:not(.badge) { display: inline-flex; gap: 0.35rem; align-items: center; overflow-wrap: anywhere }
 

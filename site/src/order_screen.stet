@@ -19,38 +19,39 @@ view OrderScreen(number: Int) at "/orders/{number}" in Shell {
   live questions = await Server.questions.list(number)
 
   <OrderHeader order={@order}/>
-  <div class="two-columns">
+  <div class="two-columns" class.is-new={@mine.position is :no_bid}>
     <div class="stack">
       if @order.cancel_reason is some(reason) { <Cancellation reason={reason}/> }
-      if @mine.is_supplier {
-        <MyBid order={@order} mine={@mine}/>
-        <SupplierQuestions order={@order} questions={@questions}/>
-      } else {
-        <p class="alert">
-          <span>
-            "Suppliers bid here, and each is shown only their own place. "
-            <a href="/orders/{number}/standings">"Go to the standings"</a>
-          </span>
-        </p>
-      }
+      if @mine.is_supplier { <MyBid order={@order} mine={@mine}/> } else { <Preview number={number}/> }
     </div>
-    <div class="stack">
+    <div class="stack brief">
       <FormulaCard formula={@order.posting.formula}/>
       <MaterialsCard posting={@order.posting}/>
     </div>
+    if @mine.is_supplier {
+      <div class="stack">
+        <SupplierQuestions order={@order} questions={@questions}/>
+        if not @mine.offers.is_empty() { <MyOffers offers={@mine.offers} formula={@order.posting.formula}/> }
+      </div>
+    }
   </div>
 }
 
 view MyBid(order: Details, mine: MyBidding) {
-  live formula = order.posting.formula
-
-  if order.status is not :canceled {
-    <PlaceSign position={mine.position} status={order.status}/>
-  }
+  if order.status is not :canceled { <PlaceSign position={mine.position} status={order.status}/> }
   if order.status is :open and mine.position is :no_bid | :place(_) {
-    <BidForm number={order.number} formula={@formula} last={mine.offers.first()?.terms}/>
+    <BidForm number={order.number} formula={order.posting.formula} last={mine.offers.first()?.terms}/>
   }
-  if not mine.offers.is_empty() { <MyOffers offers={mine.offers} formula={@formula}/> }
+}
+
+// A purchaser gets this in place of the form.
+view Preview(number: Int) {
+  <p class="alert">
+    <span>
+      "Suppliers bid here, and each is shown only their own place. "
+      <a href="/orders/{number}/standings">"Go to the standings"</a>
+    </span>
+  </p>
 }
 
 data Row { at: Moment, price: Usd, delivery: Int, credit: Int, cost: Usd }

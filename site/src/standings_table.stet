@@ -13,14 +13,13 @@ import ./reason_dialog { ReasonDialog }
 import ./words { days, dollars, terms_in_words }
 
 // These are the values that the columns sort by.
-data Row { id: Text, place: Int?, name: Text, price: Usd, delivery: Int, credit: Int, cost: Usd }
+data Row { id: Text, place: Int?, price: Usd, delivery: Int, credit: Int, cost: Usd }
 Row is fields.Fields
 
 fn Row.new(bidder: Bidder) -> Row {
   Row {
     id: bidder.choice.supplier_id,
     place: bidder.place,
-    name: bidder.name,
     price: bidder.terms.price,
     delivery: bidder.terms.delivery_days,
     credit: bidder.terms.credit_days,
@@ -29,8 +28,7 @@ fn Row.new(bidder: Bidder) -> Row {
 }
 
 const columns = [
-  data_table.column("place", "Place", width: 80, cell_class: "card-top"),
-  data_table.column("name", "Supplier", cell_class: "wrap card-top"),
+  data_table.column("place", "Place and supplier", cell_class: "wrap"),
   data_table.column("price", "Price"),
   data_table.column("delivery", "Delivery"),
   data_table.column("credit", "Credit"),
@@ -45,11 +43,13 @@ pub view StandingsTable(order: Details, bidders: List<Bidder>) {
   live table = data_table.table(@rows, row => row.id, columns, default_sort: "place")
   live best_cost = bidders.first_where(it => it.place == 1)?.cost
 
-  <data_table.Table table={@table} label="Standings" empty="Nobody has bid.">
+  <data_table.Table table={@table} label="Standings" class="standings" empty="Nobody has bid.">
     view cell(row, field) {
       bidder = bidders.first_where(it => it.choice.supplier_id == row.id) else return
-      if field != "actions" {
-        <Cell bidder={bidder} field={field} formula={order.posting.formula} best_cost={@best_cost}/>
+      if field == "place" {
+        <Supplier bidder={bidder}/>
+      } else if field != "actions" {
+        <Figure bidder={bidder} field={field} formula={order.posting.formula} best_cost={@best_cost}/>
       } else if order.status is :open | :closed {
         <BidMenu bidder={bidder} on.set_aside={@setting_aside = bidder}/>
       }
@@ -57,37 +57,38 @@ pub view StandingsTable(order: Details, bidders: List<Bidder>) {
   </data_table.Table>
   if @table.page_count > 1 { <data_table.Footer table={@table}/> }
   if @setting_aside is some(bidder) {
+    // allow(unchecked-edit): the dialog shows this copy of the bid, which no refresh changes.
     <ReasonDialog
       title="Set aside the bid from {bidder.name}?"
-      detail="That's {terms_in_words(bidder.terms)}. It leaves the ranking until you put it back. Only they are shown your reason, so don't mention a rival."
+      detail="That's {terms_in_words(bidder.terms)}. It leaves the ranking until you put it back. They'll be shown your reason, so don't mention a rival."
       accept="Set it aside"
-      // allow(unchecked-edit): the dialog shows this copy of the bid, which no refresh changes.
       on.accept={await Server.standings.set_aside(Seen.of(bidder.choice), value)}
       on.close={@setting_aside = none}
     />
   }
 }
 
-view Cell(bidder: Bidder, field: Str, formula: Formula, best_cost: Usd?) {
+view Supplier(bidder: Bidder) {
+  <div class="supplier" class.muted={bidder.place is none}>
+    <span class="plaque" class.leading={bidder.place == 1} class.quiet={bidder.place != 1}>
+      if bidder.place is some(place) { "{ordinals.short(place)}" } else { "Out" }
+    </span>
+    <div class="two-lines">
+      <strong>{bidder.name}</strong>
+      if bidder.set_aside_for is some(reason) {
+        <small>"Set aside: {reason}"</small>
+      } else if bidder.steps.first() is some(latest) {
+        <small>"Last bid " <RelativeTime at={latest.at} is_past={true}/></small>
+      }
+    </div>
+  </div>
+}
+
+view Figure(bidder: Bidder, field: Str, formula: Formula, best_cost: Usd?) {
   live terms = bidder.terms
 
-  <div class="two-lines" class.muted={bidder.place is none}>
+  <div class="two-lines figure" class.muted={bidder.place is none}>
     match field {
-      "place" => if bidder.place is some(place) {
-        <span class="plaque" class.leading={place == 1} class.quiet={place > 1}>
-          {ordinals.short(place)}
-        </span>
-      } else {
-        <span class="plaque">"Out"</span>
-      }
-      "name" => {
-        <strong>{bidder.name}</strong>
-        if bidder.set_aside_for is some(reason) {
-          <small>"Set aside: {reason}"</small>
-        } else if bidder.steps.first() is some(latest) {
-          <small>"Last bid " <RelativeTime at={latest.at} is_past={true}/></small>
-        }
-      }
       "price" => <span>{dollars(@terms.price)}</span>
       "delivery" => {
         <span>{days(@terms.delivery_days)}</span>
