@@ -1,7 +1,7 @@
 import tasks
 import test_tabs { BrowserTab, becomes_true, css }
 import server/scenarios { TestClient, anonymous, kill, move_clock, start, wait }
-import ../share/pricing { Days, Price }
+import ../share/pricing { Days, Price, Usd }
 import ./account { joined, signed_in }
 import ./main { catch_up, play }
 import ./orders { post_order }
@@ -189,6 +189,34 @@ test "the form explains a bid that would be refused, and queries a steep cut" wi
     expect tab.has_text(css("dialog"), "far below your last one of $18,000.00")
     tab.click("Cancel")
     expect prices(ann, number) == [18_000] and tab.value("Price, delivered") == "1790"
+  })
+}
+
+test "a screen that's out of date can't undo a better bid from another device" with test_tabs {
+  play(() => {
+    (number, ann) = (post_order(signed_in("admin")), invited("Ann").0)
+    bid(ann, number, 1_000)
+    tab = ann.open_tab("/orders/{number}")
+    type_terms(tab, "950", "7", "30")
+    tab.click("Revise bid")
+    bid(ann, number, 900)
+    tab.click("Send the bid")
+    expect tab.is_visible("A revision needs a lower adjusted cost than your last bid.")
+    expect becomes_true(
+      catch_up,
+      () => tab.is_visible("It has to be below your last bid's $1,830.00."),
+    )
+    expect prices(ann, number) == [900, 1_000] and tab.value("Price, delivered") == "950"
+  })
+}
+
+test "a supplier who has revised over a hundred times is shown the latest hundred" with test_tabs {
+  play(() => {
+    (number, ann) = (post_order(signed_in("admin")), invited("Ann").0)
+    for cut in 0..=101 { bid(ann, number, 1_000 - Usd(cut)) }
+    shown = prices(ann, number)
+    expect shown.size == 100 and shown[0] == 899 and shown[99] == 998
+    expect ann.open_tab("/orders/{number}").is_visible("Only your latest 100 are shown.")
   })
 }
 

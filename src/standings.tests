@@ -205,6 +205,27 @@ test "a purchaser sets the leader aside and awards the next, and each is told" w
   })
 }
 
+test "a purchaser puts a bid back from the standings" with test_tabs {
+  play(() => {
+    pat = signed_in("admin")
+    (number, _) = contest(pat)
+    for name in ["Cy", "Ann"] {
+      pat.send(Server.standings.set_aside(choice_of(pat, number, name), "No."))
+    }
+
+    tab = pat.open_tab("/orders/{number}/standings")
+    expect tab.texts(css(".supplier :is(.plaque, strong)"))
+      == ["1st", "Bo", "Out", "Ann", "Out", "Cy"]
+
+    // Ann's price is the lowest, but she's no longer in the running.
+    expect tab.count(css(".comparison")) == 0
+    tab.click("Change the bid from Cy")
+    tab.click("Put back in the ranking")
+    expect tab.texts(css(".supplier :is(.plaque, strong)"))
+      == ["1st", "Cy", "2nd", "Bo", "Out", "Ann"]
+  })
+}
+
 test "an award doesn't go to a leader who changed while it was being confirmed" with test_tabs {
   play(() => {
     pat = signed_in("admin")

@@ -18,13 +18,12 @@ pub type State {
   // By user id. A supplier's name is their company's.
   pub names: store.Table<Text, UserName> = store.Table(),
   pub orders: store.Table<Int, Order, store.InMemory, OrderIndexes> = store.Table(),  // by number
+  pub clarifications: store.Table<(Int, Int), Clarification> = store.Table(),         // by order
 
-  // By order and supplier. Only access.stet and the rules can look inside a Private row.
+  // These are by order and supplier. main.stet lists the code that can look inside their rows.
   pub bids: store.Table<(Int, Text), Private<Bid>> = store.Table(),
   pub offers: store.Table<(Int, Text, Int), Private<Offer>> = store.Table(),  // and then by turn
   pub questions: store.Table<(Int, Text, Int), Private<Question>> = store.Table(),
-
-  pub clarifications: store.Table<(Int, Int), Clarification> = store.Table(),  // by order
 }
 
 pub State is store.Tables
@@ -37,7 +36,7 @@ pub const store_options: saved_state.Options = saved_state.Options {
     token_transport: :cookie,
     names: :confirmed_emails,
     // So that an admin who leaves can be removed by another. Any admin can then demote or disable
-    // the rest, so say that in your README.
+    // the rest.
     top_role: Role.admin.rank(),
   },
 }
@@ -56,6 +55,8 @@ pub State is saved_state.Stored {
 
     only_own_name = names.all_changes(before.names, (member_id, _, _) => member_id == tx.user_id)
     tx.guard_rule("only a purchaser can set someone else's name", only_own_name or is_purchaser)
+
+    // ## Orders
 
     by_purchasers = tx.keeps_rule(
       "only a purchaser can post or change an order",
@@ -87,6 +88,8 @@ pub State is saved_state.Stored {
       ),
     )
     proved require steps_in_order
+
+    // ## Bids
 
     own_bids = tx.keeps_rule(
       "only a supplier can bid, and only in their own name",
@@ -124,6 +127,8 @@ pub State is saved_state.Stored {
     )
     proved require record_fixed
 
+    // ## Setting aside, and the award
+
     standings_by_purchasers = tx.keeps_rule(
       "only a purchaser sets a bid aside or puts it back, and only until the order is decided",
       bids.all_changes(before.bids, (key, was, next) => {
@@ -149,6 +154,8 @@ pub State is saved_state.Stored {
       ),
     )
     proved require awards_have_winners
+
+    // ## Questions
 
     own_questions = tx.keeps_rule(
       "a supplier asks only in their own name, and only a purchaser settles a question",

@@ -2,6 +2,7 @@
 import fields
 import locale
 import extra/data_table
+import ../../share/limits { offers_shown }
 import ../../share/pricing { Formula, Usd }
 import ../../src/bidding { MyBidding, MyOffer }
 import ../../src/orders { Details }
@@ -22,7 +23,11 @@ view OrderScreen(number: Int) at "/orders/{number}" in Shell {
   <div class="two-columns" class.is-new={@mine.position is :no_bid}>
     <div class="stack">
       if @order.cancel_reason is some(reason) { <Cancellation reason={reason}/> }
-      if @mine.is_supplier { <MyBid order={@order} mine={@mine}/> } else { <Preview number={number}/> }
+      if @mine.is_supplier {
+        <MyBid order={@order} mine={@mine}/>
+      } else {
+        <Preview number={number}/>
+      }
     </div>
     <div class="stack brief">
       <FormulaCard formula={@order.posting.formula}/>
@@ -31,16 +36,24 @@ view OrderScreen(number: Int) at "/orders/{number}" in Shell {
     if @mine.is_supplier {
       <div class="stack">
         <SupplierQuestions order={@order} questions={@questions}/>
-        if not @mine.offers.is_empty() { <MyOffers offers={@mine.offers} formula={@order.posting.formula}/> }
+        if not @mine.offers.is_empty() {
+          <MyOffers offers={@mine.offers} formula={@order.posting.formula}/>
+        }
       </div>
     }
   </div>
 }
 
 view MyBid(order: Details, mine: MyBidding) {
-  if order.status is not :canceled { <PlaceSign position={mine.position} status={order.status}/> }
+  if order.status is not :canceled {
+    <PlaceSign position={mine.position} status={order.status}/>
+  }
   if order.status is :open and mine.position is :no_bid | :place(_) {
-    <BidForm number={order.number} formula={order.posting.formula} last={mine.offers.first()?.terms}/>
+    <BidForm
+      number={order.number}
+      formula={order.posting.formula}
+      last={mine.offers.first()?.terms}
+    />
   }
 }
 
@@ -79,6 +92,9 @@ view MyOffers(offers: List<MyOffer>, formula: Formula) {
 
   <div class="card stack">
     <h2>"Your bids"</h2>
+    if offers.size == offers_shown {
+      <p class="muted">"Only your latest {offers_shown} are shown."</p>
+    }
     <data_table.Table table={@table} label="Your bids">
       view cell(row, field) {
         match field {

@@ -49,7 +49,12 @@ pub view StandingsTable(order: Details, bidders: List<Bidder>) {
       if field == "place" {
         <Supplier bidder={bidder}/>
       } else if field != "actions" {
-        <Figure bidder={bidder} field={field} formula={order.posting.formula} best_cost={@best_cost}/>
+        <Figure
+          bidder={bidder}
+          field={field}
+          formula={order.posting.formula}
+          best_cost={@best_cost}
+        />
       } else if order.status is :open | :closed {
         <BidMenu bidder={bidder} on.set_aside={@setting_aside = bidder}/>
       }
