@@ -166,6 +166,7 @@ test "a supplier sees their cost worked out, bids, is passed, and gets back in f
       "$18,400.50", "7 days", "30 days", "$19,330.50",
     ]
 
+    expect tab.texts(css("tbody td:first-child")).all(it => it.starts_with("Mar 1, 2027, 9:00"))
     expect not tab.received_text().contains("18321")
   })
 }

@@ -50,6 +50,7 @@ test "a supplier's board has their own place on each order" with scenarios, test
     expect tab.texts(css(".card .eyebrow")) == ["Order 105", "Order 104", "Order 103"]
     expect tab.texts(css(".strip"))
       == ["You haven't bid yet", "You are currently second", "You finished second"]
+    expect tab.count(css("p", text: "2 materials for Alder Street, lot 4")) == 3
     expect not tab.is_visible("Post an order")
     tab.click("Past orders")
     expect tab.texts(css("tbody td:first-child")) == ["102", "101"]

@@ -25,9 +25,12 @@ fn mail_from(step: fn()) -> List<Text> {
   found
 }
 
-test "approved suppliers are mailed a link to a new order" {
+test "suppliers who can sign in and bid are mailed a link to a new order" {
   play(() => {
     (pat, _, _) = (signed_in("admin"), invited("Ann"), joined("Mal"))
+    pat.send(Server.people.set_disabled(invited("Bo").1, true))
+    pat.send(Server.people.invite("Cy", address_of("Cy"), :supplier))
+    wait(5s)
     since = checkpoint()
     expect mail_from(() => _ = post_order(pat)) == ["Ann: A new order is open for bids."]
     expect since.outgoing_calls("MAIL ann@example.com")[0].body.lines()[2..]

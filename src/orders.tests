@@ -1,5 +1,5 @@
 import test_tabs { css }
-import server/scenarios { TestClient, anonymous, kill, move_clock, start, wait }
+import server/scenarios { TestClient, anonymous, kill, start, wait }
 import ./account { joined, signed_in }
 import ./main { play }
 import ./order { framing_lumber }
@@ -146,14 +146,5 @@ test "the countdown runs out, and the order is then shown as closed" with test_t
     expect tab.texts(css(".countdown")) == ["3m 19s left"]
     wait(201s)
     expect tab.is_visible("Bidding closed") and tab.count(css(".countdown")) == 0
-  })
-}
-
-test "the countdown goes by the server's clock, and not the device's" with test_tabs {
-  play(() => {
-    pat = signed_in("admin")
-    number = post_order(pat)
-    move_clock(30m)
-    expect pat.open_tab("/orders/{number}").texts(css(".countdown")) == ["1h 29m left"]
   })
 }

@@ -160,6 +160,9 @@ test "the chart and the record have each bid in its turn" with test_tabs {
     pat = signed_in("admin")
     (number, _) = contest(pat)
     tab = pat.open_tab("/orders/{number}/standings")
+    expect tab.texts(css("tbody .two-lines > small"))
+        .count(it => it.starts_with("Mar 1, 2027, 9:00"))
+      == 4
     record = `table[aria-label="Every bid"]`
     expect tab.texts(css("{record} .two-lines > span")) == ["Bo", "Cy", "Bo", "Ann"]
     expect tab.texts(css("{record} strong"))
@@ -197,6 +200,7 @@ test "a purchaser sets the leader aside and awards the next, and each is told" w
     expect tab.is_visible("Award the order to Bo?")
     tab.click("Award")
     expect tab.is_visible("Awarded to") and tab.texts(css(".leader .name")) == ["Bo", "$10,930.00"]
+    expect tab.has_text(css(".leader"), "Awarded by Admin on Mar 1, 2027, 9:01")
     expect not tab.is_visible("Change the bid from Cy")
     wait(catch_up)
     expect signs.map(sign) == ["You finished second", "You have won", "Your bid was set aside"]
@@ -246,6 +250,10 @@ test "a purchaser extends an order that has no bids, and later cancels it" with 
     number = post_order(pat, open_for: 1m)
     tab = pat.open_tab("/orders/{number}/standings")
     expect tab.is_visible("Nobody has bid.")
+    tab.click("More")
+    tab.click("See what suppliers see")
+    expect not tab.is_visible("Place bid") and not tab.is_visible("Ask")
+    tab.click("Go to the standings")
     tab.click("Extend the deadline")
     tab.type("New deadline", "2027-03-01T09:03")
     tab.click("Extend")
