@@ -34,3 +34,8 @@ Orders:
 - A supplier may ask up to 20 questions about an open order. Only purchasers see them. An answer goes to every supplier, with the question in the purchaser's wording, and can't be changed.
 - A supplier can't withdraw. A purchaser can set a bid aside, as for a typing mistake, and can put it back. Meanwhile it has no place and can't be revised.
 - Every supplier is mailed about a new order. A bidder is mailed when they lose first place, when their bid is set aside or put back, and about an answer, an extension, the award or a cancellation. Whoever posted the order is mailed about a question, and when it closes. No mail has a bidder's name or terms in it.
+- A bid's price is for the whole order, delivered, and its delivery time counts from the award.
+- The adjusted cost can be below zero, if the purchaser values credit highly enough.
+- A deadline is at most a year away. An order can be canceled, with a reason that everyone sees, at any time until it's awarded.
+- Disabling a supplier doesn't remove their bids. A purchaser sets those aside if they shouldn't count.
+- The page shows the latest 1,000 past orders, and each supplier's latest 100 bids on an order. The chart has the first eight places.
