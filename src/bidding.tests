@@ -98,21 +98,21 @@ test "only a supplier bids, and only on an order that's open" {
 
 test "suppliers who make the same bid at once all get different places" {
   play(() => {
-    simulate(only: [], () => {
-      (number, all) = (post_order(signed_in("admin")), three_suppliers())
-      _ = tasks.map_index(3, i => bid(all[i], number, 1_000))
-      expect every place in 1..=3 { positions(all, number).has(:place(place)) }
-    })
+    (number, all) = (post_order(signed_in("admin")), three_suppliers())
+    _ = simulate(only: [], () => tasks.map_index(3, i => bid(all[i], number, 1_000)))
+    places = positions(all, number)
+    expect every place in 1..=3 { places.has(:place(place)) }
   })
 }
 
 test "of two revisions that a supplier sends at once, the lower one stands" {
   play(() => {
-    simulate(only: [], () => {
-      (number, ann) = (post_order(signed_in("admin")), invited("Ann").0)
-      _ = tasks.map_index(2, i => bid(ann, number, if i == 0 { 900 } else { 950 }) catch _ {})
-      expect prices(ann, number) == [900] or prices(ann, number) == [900, 950]
+    (number, ann) = (post_order(signed_in("admin")), invited("Ann").0)
+    _ = simulate(only: [], () => {
+      tasks.map_index(2, i => bid(ann, number, if i == 0 { 900 } else { 950 }) catch _ {})
     })
+
+    expect prices(ann, number) == [900] or prices(ann, number) == [900, 950]
   })
 }
 

@@ -101,17 +101,15 @@ test "a bid isn't set aside if it has been revised since the purchaser saw it" {
 
 test "if one purchaser awards a bid as another sets it aside, just one of them succeeds" {
   play(() => {
-    simulate(only: [], () => {
-      purchasers = [signed_in("admin"), invited("Pat", :purchaser).0]
-      (number, all) = contest(purchasers[0])
-      cy = choice_of(purchasers[0], number, "Cy")
-      wait(3h)
-      presses = [Server.standings.award(cy), Server.standings.set_aside(cy, "No.")]
-      replies = tasks.map_index(2, i => purchasers[i].post_call(presses[i]))
-      expect replies.count(reply => reply.status() < 300) == 1
-      is_awarded = status_of(all[2], number) is :awarded
-      expect positions(all, number)[2] == if is_awarded { :won } else { :set_aside("No.") }
-    })
+    purchasers = [signed_in("admin"), invited("Pat", :purchaser).0]
+    (number, all) = contest(purchasers[0], open_for: 10s)
+    cy = choice_of(purchasers[0], number, "Cy")
+    wait(15s)
+    presses = [Server.standings.award(cy), Server.standings.set_aside(cy, "No.")]
+    replies = simulate(only: [], () => tasks.map_index(2, i => purchasers[i].post_call(presses[i])))
+    expect replies.count(reply => reply.status() < 300) == 1
+    is_awarded = status_of(all[2], number) is :awarded
+    expect positions(all, number)[2] == if is_awarded { :won } else { :set_aside("No.") }
   })
 }
 
