@@ -10,7 +10,7 @@ Each supplier is told only their own place, and can keep improving until the dea
 
     ADMIN_EMAIL=you@example.com ADMIN_PASSWORD=a-long-password stet run --watch
 
-Open http://127.0.0.1:8081, sign in as that admin, and post an order. To bid, create an account in another browser, and approve it under People, where you can also invite suppliers and purchasers. Until a relay is set, mail and its codes are printed. The server starts with no settings too, but then has nobody to post or approve. Admins can demote or disable each other.
+Open http://127.0.0.1:8081, sign in as that admin, and post an order. To bid, create an account in another browser, and approve it under People, where you can also invite suppliers and purchasers. `stet run` prints the mail, with its codes, in place of sending it. The server starts with no settings too, but then has nobody to post or approve. Admins can demote or disable each other.
 
 `stet run --watch` and `stet test` need Node 22.15 or later. `stet prove` checks the proofs, and `stet accept` records the saved types after they change.
 
