@@ -253,3 +253,19 @@ test "a supplier is told if their bid arrives after the deadline" with test_tabs
     expect becomes_true(20s, () => sign(tab) == "You didn't bid")
   })
 }
+
+test "a bid doesn't wait for the server's time, and nobody is told if that never comes"
+    with test_tabs {
+  play(() => {
+    (number, ann) = (post_order(signed_in("admin")), invited("Ann").0)
+    tab = ann.open_tab("/orders/{number}")
+    tab.set_network(each(:late_reply(20s), :lost_reply(99)), only: "/_calls/board/time")
+    tab.reload()
+    type_terms(tab, "900", "7", "30")
+    tab.click("Place bid")
+    tab.click("Send the bid")
+    expect sign(tab) == "You are currently first"
+    wait(1m)
+    expect tab.count(css("[role=alert]")) == 0 and tab.browser_messages().is_empty()
+  })
+}

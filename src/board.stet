@@ -1,5 +1,5 @@
 // The lists of orders that people start from.
-import server/backend { Now, User }
+import server/backend { User }
 import ../share/pricing { Usd }
 import ./access
 import ./account
@@ -65,5 +65,12 @@ fn progress(db: State, user: User, number: Int, saved: Order) -> Progress {
   :overall(field.size, best)
 }
 
-// The page counts down by this, in case the device's own clock is wrong.
-export query time(_user: User, now: Now) -> Moment { now }
+// The page counts down by this, in case the device's own clock is wrong. It saves nothing, but it
+// mustn't be a query. Whoever followed that would get a new answer at each save, and so learn the
+// moment that any rival bids.
+export mutation time(_user: User) -> Moment {
+  safe to repeat
+  run in background
+
+  Clock.now()
+}

@@ -1,0 +1,79 @@
+// A page follows its queries by a request that the server holds until a result changes. Anyone can
+// send that for any query, so when it's answered mustn't give a rival away.
+import tasks
+import server/scenarios { TestClient, served_routes, wait }
+import ./account { signed_in }
+import ./bidding { bid }
+import ./main { play }
+import ./orders { post_order }
+import ./people { invited }
+import ./questions
+
+with scenarios
+
+// Each of `queries` is a path, its arguments and the hash of its last result, as a page sends them.
+data Follower { client: TestClient, id: Text, queries: List<Text> = [], stamp: Text = "none" }
+
+// Returns the news of each query: "204" if it's unchanged, or else its status, hash and result.
+fn Follower.poll(edit self, longest: Duration) -> List<Text> {
+  reply = @client
+    .with_header("stet-owner", @id)
+    .with_header("stet-queries", @queries.join(","))
+    .with_header("stet-stamp", @stamp)
+    .with_header("prefer", "wait={longest.ms() / 1_000}")
+    .post("/_calls/live", "")
+  parts = reply.body.split('\x1e').list()
+  @stamp = parts[0]
+  parts[1..].map(part => Text(part))
+}
+
+// Tries every route, with no arguments and with order 101, so that a new query is followed too.
+fn follow_everything(client: TestClient, id: Str) -> Follower {
+  var queries = List<Text>()
+  for (_, path) in served_routes() {
+    for arguments in ["%7B%7D", "%7B%22number%22%3A101%7D"] {
+      query: Text = "{path.replace("/", "%2F")} {arguments}"
+      var trial = Follower { client, id, queries: ["{query} {"0".repeat(32)}"] }
+      if trial.poll(0s).join("").words().list() is ["200", hash, ..] {
+        queries.push("{query} {hash}")
+      }
+    }
+  }
+
+  var follower = Follower { client, id, queries }
+  _ = follower.poll(0s)
+  follower
+}
+
+// Returns how many seconds the server held the request, if `step` was taken during the fourth.
+fn seconds_held(edit follower: Follower, step: fn()) -> Int {
+  began = Clock.now()
+  (answered, _) = tasks.all(
+    () => {
+      _ = follower.poll(10s)
+      Clock.now()
+    },
+    () => {
+      wait(3.3s)
+      step()
+    },
+  )
+
+  (answered - began).ms() / 1_000
+}
+
+test "a supplier who follows every query hears nothing of a rival until their own place changes" {
+  play(() => {
+    (pat, (ann, ann_id), (bo, _)) = (signed_in("admin"), invited("Ann"), invited("Bo"))
+    number = post_order(pat)
+    bid(ann, number, 9_000)
+    var follower = follow_everything(ann, ann_id)
+    expect seconds_held(edit follower, () => bid(bo, number, 9_900)) == 10
+    expect seconds_held(edit follower, () => bid(bo, number, 9_000)) == 10
+    expect seconds_held(edit follower, () => bo.send(Server.questions.ask(number, "Why?"))) == 10
+    expect seconds_held(edit follower, () => bid(bo, number, 8_999)) == 3
+
+    follower = follow_everything(ann, ann_id)
+    expect seconds_held(edit follower, () => bid(bo, number, 5_000)) == 10
+  })
+}
