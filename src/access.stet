@@ -5,6 +5,7 @@ import server/backend { Staff, User }
 import server/private_rows { Private }
 import ../share/limits { offers_shown, past_orders_shown }
 import ./bid { Bid, Offer }
+import ./brief
 import ./order { Order, Status }
 import ./question { Clarification, Question }
 import ./ranking
@@ -97,8 +98,15 @@ pub fn offers(db: State, user: User, number: Int, supplier_id: Str) -> List<(Int
 // This reads rivals' bids for a supplier, and lets out only their own place. They have none if they
 // haven't bid, or their bid is set aside.
 pub fn own_place(db: State, user: User, number: Int) -> Int? {
-  field = whole_field(db, number)
-  ranking.place(try field.first_where(entry => entry.supplier_id == user.id), field)
+  claim if brief.bid_of(db, number, user.id) is some(own) {
+    result == brief.place(db, number, own)
+  } else {
+    result is none
+  }
+
+  formula = try db.orders.get(number)?.posting.formula
+  own = try latest_bid(db, user, number, user.id)
+  ranking.place(try own.entry(user.id, formula), whole_field(db, number))
 }
 
 // This doesn't ask who wants to know, so only the functions that main.stet lists can call it.

@@ -21,6 +21,12 @@ pub fn field(bids: [(Text, Bid)], formula: Formula) -> List<Entry> {
     if row.1.entry(row.0, formula) is some(entry) { result.has(entry) }
   }
 
+  claim every entry in result {
+    any row in bids { row.1.entry(row.0, formula) == entry }
+  }
+
+  claim result.size == bids.count(row => row.1.standing is not :set_aside(_))
+
   bids.filter_map(((supplier_id, it)) => it.entry(supplier_id, formula))
 }
 

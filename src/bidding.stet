@@ -5,6 +5,7 @@ import server/private_rows { Private }
 import ../share/pricing { Terms }
 import ./access
 import ./bid { Bid, Offer }
+import ./brief
 import ./notices
 import ./order { Order }
 import ./ranking { Entry }
@@ -18,6 +19,8 @@ pub data MyOffer { terms: Terms, at: Moment }
 pub data MyBidding { is_supplier: Bool, position: Position, offers: List<MyOffer> }
 
 export query mine(user: User, db: State, number: Int) -> MyBidding {
+  claim if succeeds { brief.is_position_of(result.position, db, number, user.id) }
+
   _ = access.order(db, user, number)
   MyBidding {
     is_supplier: access.is_supplier(user),
@@ -28,6 +31,8 @@ export query mine(user: User, db: State, number: Int) -> MyBidding {
 }
 
 pub fn position(db: State, user: User, number: Int) -> Position {
+  claim brief.is_position_of(result, db, number, user.id)
+
   own = access.latest_bid(db, user, number, user.id) else return :no_bid
   match own.standing {
     :running => :place(access.own_place(db, user, number) else panic("a running bid has a place"))

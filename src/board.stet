@@ -5,8 +5,10 @@ import ./access
 import ./account
 import ./bid
 import ./bidding { Position }
+import ./brief
 import ./order { Order, Status }
 import ./ranking
+import ./roles { Role }
 import ./state { State }
 
 pub data Best { name: Text, cost: Usd }
@@ -28,6 +30,10 @@ pub data Summary {
 pub data Board { may_post: Bool, open: List<Summary>, closed: List<Summary> }
 
 export query current(user: User, db: State) -> Board {
+  claim if succeeds {
+    every it in result.open + result.closed { has_right_place(it, db, user) }
+  }
+
   Board {
     may_post: access.is_purchaser(user),
     open: by_deadline(db, user, :open),
@@ -42,7 +48,16 @@ fn by_deadline(db: State, user: User, status: Status) -> List<Summary> {
 
 // Gives the orders that are awarded or canceled, newest first.
 export query past(user: User, db: State) -> List<Summary> {
+  claim if succeeds {
+    every it in result { has_right_place(it, db, user) }
+  }
+
   access.past_orders(db, user).map(((number, it)) => summary(db, user, number, it))
+}
+
+spec fn has_right_place(shown: Summary, db: State, user: User) -> Bool {
+  user.role != Role.supplier.rank()
+    or (shown.progress is :own(told) and brief.is_position_of(told, db, shown.number, user.id))
 }
 
 fn summary(db: State, user: User, number: Int, saved: Order) -> Summary {

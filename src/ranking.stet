@@ -14,6 +14,10 @@ pub fn Entry.is_ahead_of(self, other: Entry) -> Bool {
 
 // Counts from 1.
 pub fn place(entry: Entry, field: [Entry]) -> Int {
+  claim result
+    == 1 + field.count(
+      rival => rival.cost < entry.cost or (rival.cost == entry.cost and rival.turn < entry.turn)
+    )
   claim (result == 1) == every rival in field { not rival.is_ahead_of(entry) }
 
   1 + field.count(rival => rival.is_ahead_of(entry))

@@ -1,0 +1,45 @@
+// The brief's rules in its own words, for claims to compare the code with. None of this is built,
+// and it mustn't call the code that it judges, or one slip would change both.
+import server/private_rows { Private }
+import ../share/pricing { Formula, Terms }
+import ./bid { Bid }
+import ./bidding { Position }
+import ./state { State }
+
+pub spec fn inside<T: Copy + Owned>(stored: Private<T>) -> T? {
+  stored.read(private_rows.read_as(stored.owner))
+}
+
+pub spec fn bid_of(db: State, number: Int, supplier_id: Str) -> Bid? {
+  inside(try db.bids.row((number, supplier_id)))
+}
+
+pub spec fn cents(formula: Formula, terms: Terms) -> Int {
+  terms.price.units
+    + formula.waiting_rate.units * terms.delivery_days
+    - formula.credit_rate.units * terms.credit_days
+}
+
+// A bid that's set aside beats nobody.
+pub spec fn beats(formula: Formula, rival: Bid, own: Bid) -> Bool {
+  (theirs, ours) = (cents(formula, rival.terms), cents(formula, own.terms))
+  rival.standing is not :set_aside(_)
+    and (theirs < ours or (theirs == ours and rival.turn < own.turn))
+}
+
+// A bid's place is one more than the number of bids on that order that beat it.
+pub spec fn place(db: State, number: Int, own: Bid) -> Int? {
+  if own.standing is :set_aside(_) { return none }
+  formula = try db.orders.row(number)?.posting.formula
+  bids = db.bids.all().under(number).values()
+  1 + bids.count(stored => inside(stored) is some(rival) and beats(formula, rival, own))
+}
+
+pub spec fn is_position_of(told: Position, db: State, number: Int, supplier_id: Str) -> Bool {
+  own = bid_of(db, number, supplier_id) else return told is :no_bid
+  match own.standing {
+    :running => told is :place(told_place) and place(db, number, own) == told_place
+    :set_aside(reason) => told is :set_aside(told_reason) and told_reason == reason
+    :won => told is :won
+  }
+}
