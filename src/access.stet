@@ -3,10 +3,11 @@
 import calls
 import server/backend { Staff, User }
 import server/private_rows { Private }
+import server/store
 import ../share/limits { offers_shown, past_orders_shown }
 import ./bid { Bid, Offer }
 import ./brief
-import ./order { Order, Status }
+import ./order { Order, OrderIndexes, Status }
 import ./question { Clarification, Question }
 import ./ranking
 import ./ranking { Entry }
@@ -33,8 +34,15 @@ pub fn orders(db: State, user: User, status: Status) -> List<(Int, Order)> {
 
 pub fn past_orders(db: State, user: User) -> List<(Int, Order)> {
   check_is_approved(user)
+  latest_decided(db.orders)
+}
+
+// This is given just the one table, so that privacy.stet can tell that it reads no other.
+fn latest_decided(
+  all_orders: store.Table<Int, Order, store.InMemory, OrderIndexes>,
+) -> List<(Int, Order)> {
   var found = List<(Int, Order)>()
-  for row in db.orders.all().reversed() {
+  for row in all_orders.all().reversed() {
     if found.size == past_orders_shown { break }
     if row.value().status.is_final() { found.push((row.key(), row.value())) }
   }
@@ -95,6 +103,12 @@ pub fn offers(db: State, user: User, number: Int, supplier_id: Str) -> List<(Int
   latest.filter_map(((key, stored)) => (key.2, copy (try visible(user, stored))))
 }
 
+// Leaves out their turns, which would say how often rivals have bid.
+pub fn own_offers(db: State, user: User, number: Int) -> List<Offer> {
+  latest = db.offers.all().under((number, user.id)).reversed().limit(offers_shown).values()
+  latest.filter_map(stored => copy (try visible(user, stored)))
+}
+
 // This reads rivals' bids for a supplier, and lets out only their own place. They have none if they
 // haven't bid, or their bid is set aside.
 pub fn own_place(db: State, user: User, number: Int) -> Int? {
@@ -121,9 +135,15 @@ pub fn whole_field(db: State, number: Int) -> List<Entry> {
 
 pub type QuestionKey = (Int, Text, Int)
 
-// Returns the questions on an order that the user may see.
+// Returns the questions on an order that the user may see. A supplier's walk doesn't pass over
+// their rivals' rows, since they could time that.
 pub fn questions(db: State, user: User, number: Int) -> List<(QuestionKey, Question)> {
-  rows = db.questions.all().under(number).to_list()
+  rows = if is_purchaser(user) {
+    db.questions.all().under(number).to_list()
+  } else {
+    db.questions.all().under((number, user.id)).to_list()
+  }
+
   rows.filter_map(((key, stored)) => (key, copy (try visible(user, stored))))
 }
 

@@ -5,7 +5,7 @@ import server/scenarios { Reply, TestClient, anonymous, wait }
 import server/two_worlds
 import ../share/pricing { Days, Price, Terms }
 import ./account { joined, signed_in }
-import ./bidding { bid }
+import ./bidding { bid, positions }
 import ./main { play }
 import ./orders { post_order }
 import ./people { invited }
@@ -106,6 +106,40 @@ test "a supplier can't tell that anyone behind them has bid or asked at all" wit
     ann.send(Server.questions.ask(number, "Is there a crane?"))
     bid(ann, number, 8_900)
     pry(ann, number, bo_id)
+  })
+}
+
+// The proofs are about what an export returns. This also sees the headers, and the library's
+// routes.
+test "a supplier who has won or is set aside can't tell who else bid, or how often" with scenarios {
+  set_time_limit(5m)
+  has_won = each(false, true)
+  two_worlds.run(play, worlds => {
+    (pat, (ann, _), (bo, bo_id), (cy, _)) =
+      (signed_in("admin"), invited("Ann"), invited("Bo"), invited("Cy"))
+    number = post_order(pat, open_for: 1m)
+    bid(ann, number, 9_000)
+    _ = worlds.secretly_either(
+      owner: pat,
+      outsiders: [ann, anonymous()],
+      () => post_bid(bo, number, if has_won { 9_500 } else { 8_000 }, 7, 30),
+      () => {
+        bid(cy, number, 9_900)
+        post_bid(cy, number, 9_800, 20, 60)
+      },
+    )
+
+    ann.send(Server.questions.ask(number, "Is there a crane?"))
+    bid(ann, number, 8_900)
+    pry(ann, number, bo_id)
+    if not has_won {
+      pat.send(Server.standings.set_aside(choice_of(pat, number, "Ann"), "No."))
+    }
+
+    wait(61s)
+    winner = pat.send(Server.standings.of(number)).bidders[0].choice
+    pat.send(Server.standings.award(Seen.of(winner)))
+    expect positions([ann], number) == [if has_won { :won } else { :set_aside("No.") }]
   })
 }
 

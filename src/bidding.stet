@@ -25,8 +25,7 @@ export query mine(user: User, db: State, number: Int) -> MyBidding {
   MyBidding {
     is_supplier: access.is_supplier(user),
     position: position(db, user, number),
-    offers: access.offers(db, user, number, user.id)
-      .map(((_, it)) => MyOffer { terms: it.terms, at: it.at }),
+    offers: access.own_offers(db, user, number).map(it => MyOffer { terms: it.terms, at: it.at }),
   }
 }
 

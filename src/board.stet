@@ -41,7 +41,8 @@ export query current(user: User, db: State) -> Board {
   }
 }
 
-fn by_deadline(db: State, user: User, status: Status) -> List<Summary> {
+// This is `pub` for a lemma in privacy.stet.
+pub fn by_deadline(db: State, user: User, status: Status) -> List<Summary> {
   found = access.orders(db, user, status).map(((number, it)) => summary(db, user, number, it))
   found.sorted_by(it => it.deadline)
 }
