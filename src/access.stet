@@ -125,6 +125,25 @@ pub fn own_place(db: State, user: User, number: Int) -> Int? {
 
 // This doesn't ask who wants to know, so only the functions that main.stet lists can call it.
 pub fn whole_field(db: State, number: Int) -> List<Entry> {
+  // It has an entry for each of the order's bids that isn't set aside, and no others.
+  claim if db.orders.row(number) is some(saved) {
+    every stored in db.bids.all().under(number).values() {
+      if brief.inside(stored)?.standing is not some(:set_aside(_)) {
+        any entry in result { brief.is_entry_of(entry, stored, saved.posting.formula) }
+      }
+    }
+  }
+
+  claim if db.orders.row(number) is some(saved) {
+    every entry in result {
+      any stored in db.bids.all().under(number).values() {
+        brief.is_entry_of(entry, stored, saved.posting.formula)
+      }
+    }
+  } else {
+    result.is_empty()
+  }
+
   formula = db.orders.get(number)?.posting.formula else return []
   db.bids.all().under(number).values().filter_map(stored => {
     (try stored.read(private_rows.read_as(stored.owner))).entry(stored.owner, formula)

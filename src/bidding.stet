@@ -42,6 +42,15 @@ pub fn position(db: State, user: User, number: Int) -> Position {
 
 // Makes a supplier's first bid, or revises their last.
 export mutation offer(user: User, edit db: State, edit tx: Tx, number: Int, terms: Terms) {
+  claim never uses notices.tell except [notices.tell_leader_if_passed]
+  claim before notices.tell_leader_if_passed(_, _, about, challenger) {
+    about == number
+      and challenger.supplier_id == user.id
+      and (old db).orders.row(number) is some(it)
+      and challenger.cost.units == brief.cents(it.posting.formula, terms)
+      and challenger.turn > (old db).offers.count_under(number)
+  }
+
   saved = access.order_to_bid_on(db, user, number)
   check_offer(saved, access.latest_bid(db, user, number, user.id), terms, tx.now)
   turn = db.offers.count_under(number) + 1

@@ -4,6 +4,7 @@ import server/private_rows { Private }
 import ../share/pricing { Formula, Terms }
 import ./bid { Bid }
 import ./bidding { Position }
+import ./ranking { Entry }
 import ./state { State }
 
 pub spec fn inside<T: Copy + Owned>(stored: Private<T>) -> T? {
@@ -25,6 +26,14 @@ pub spec fn beats(formula: Formula, rival: Bid, own: Bid) -> Bool {
   (theirs, ours) = (cents(formula, rival.terms), cents(formula, own.terms))
   rival.standing is not :set_aside(_)
     and (theirs < ours or (theirs == ours and rival.turn < own.turn))
+}
+
+pub spec fn is_entry_of(entry: Entry, stored: Private<Bid>, formula: Formula) -> Bool {
+  inside(stored) is some(own)
+    and own.standing is not :set_aside(_)
+    and entry.supplier_id == stored.owner
+    and entry.cost.units == cents(formula, own.terms)
+    and entry.turn == own.turn
 }
 
 // A bid's place is one more than the number of bids on that order that beat it.

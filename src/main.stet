@@ -10,9 +10,11 @@ import server/compression
 import server/config
 import server/earlier_pages
 import server/http
+import server/mail
 import server/private_rows
 import server/saved_state
 import ./access
+import ./account_mail
 import ./notices
 import ./people
 import ./privacy
@@ -25,6 +27,21 @@ claim never uses private_rows.read_as except [
   access.own_place,
   notices.tell_leader_if_passed,
   state.State.rules,
+]
+
+// `notices.send` has claims about what its mail says. The rest is the codes and links for an
+// account.
+claim never uses mail.Transport except [
+  notices.send,
+  account_mail.send_codes,
+  account_mail.send_links,
+]
+
+// This rules out the ways to send that don't use that port.
+claim never uses mail.new_session except [
+  notices.send,
+  account_mail.send_codes,
+  account_mail.send_links,
 ]
 
 fn main() {

@@ -6,7 +6,9 @@ import smtp
 import server/backend { Tx }
 import server/jobs
 import server/mail
+import server/saved_state
 import ./access
+import ./brief
 import ./mail_settings { Mailer }
 import ./ranking
 import ./ranking { Entry }
@@ -56,14 +58,46 @@ pub fn tell_bidders(db: State, edit tx: Tx, event: Event, number: Int, except: S
 
 // Call this before `challenger` is saved. It reads rivals' bids, so it mustn't return anything.
 pub fn tell_leader_if_passed(db: State, edit tx: Tx, number: Int, challenger: Entry) {
+  // Mail to anyone else would tell them that a rival had bid, although their place hadn't changed.
+  claim before tell(_, member_id, event, about) {
+    event is :passed
+      and about == number
+      and member_id != challenger.supplier_id
+      and was_first_and_is_passed(db, number, member_id, challenger)
+  }
+
   leader = ranking.leader(access.whole_field(db, number)) else return
   if leader.supplier_id != challenger.supplier_id and challenger.is_ahead_of(leader) {
     tell(edit tx, leader.supplier_id, :passed, number)
   }
 }
 
+spec fn was_first_and_is_passed(
+  db: State,
+  number: Int,
+  supplier_id: Str,
+  challenger: Entry,
+) -> Bool {
+  formula = db.orders.row(number)?.posting.formula else return false
+  bids = db.bids.all().under(number).values()
+  any stored in bids {
+    stored.owner == supplier_id
+      and brief.inside(stored) is some(own)
+      and own.standing is not :set_aside(_)
+      and (challenger.cost.units, challenger.turn) < (brief.cents(formula, own.terms), own.turn)
+      and every other in bids {
+        brief.inside(other) is some(rival) and not brief.beats(formula, rival, own)
+      }
+  }
+}
+
 // Runs until the server stops. `account_mail.send_links` logs what's wrong with the settings.
 pub fn send_queued() {
+  claim before send(mailer, site_url, _) {
+    (any mail_settings.mailer() returned set { identical(mailer.sender, set.sender) })
+      and (any mail_settings.site_url() returned set { identical(site_url, set) })
+  }
+
   (mailer, site_url) = (mail_settings.mailer(), mail_settings.site_url()) catch _ { return }
   with mail.Transport = mailer.relay {
     Notices {}.run_calls(database, :one_peer, job => send(mailer, site_url, job))
@@ -71,18 +105,30 @@ pub fn send_queued() {
 }
 
 fn send(mailer: Mailer, site_url: Href, job: jobs.Job<Notice>) {
+  claim never uses mail.new_session except [mail.try_send]
+  claim before mail.try_send(_, message) {
+    any saved_state.Database<State>.state(_) returned db {
+      db.orders.row(job.value.number) is some(saved)
+        and is_plain_notice(message, mailer, site_url, job.value, saved.posting.title)
+    }
+  }
+
+  // It goes to one person, so that the list of recipients doesn't name the bidders.
+  claim before mail.try_send(_, message) {
+    any saved_state.Database<State>.members(_) returned everyone {
+      message.to is [only]
+        and only.name == ""
+        and only.address.as_str() == everyone.get(job.value.member_id)?.name
+    }
+  }
+
   Notice { event, number, member_id } = job.value
   member = database.members().get(member_id) else return
   if member.disabled or member.invited { return }
   address = smtp.Address.parse_international(member.name)
     else fail jobs.give_up(error.other("a member's address isn't valid"))
   title = database.state().orders.get(number)?.posting.title else panic("orders are never removed")
-  link: Href = if event.is_for_purchaser {
-    "{site_url}/orders/{number}/standings"
-  } else {
-    "{site_url}/orders/{number}"
-  }
-
+  link = link_for(site_url, event, number)
   message = smtp.Mail {
     sender: smtp.Mailbox { name: "", address: mailer.sender },
     to: [smtp.Mailbox { name: "", address }],
@@ -91,4 +137,30 @@ fn send(mailer: Mailer, site_url: Href, job: jobs.Job<Notice>) {
   }
 
   jobs.require_sent(mail.try_send(job.idempotency_key, message))
+}
+
+fn link_for(site_url: Href, event: Event, number: Int) -> Href {
+  if event.is_for_purchaser {
+    "{site_url}/orders/{number}/standings"
+  } else {
+    "{site_url}/orders/{number}"
+  }
+}
+
+// Each part of a notice is fixed by its event, the order's number and title, and the settings.
+spec fn is_plain_notice(
+  message: smtp.Mail,
+  mailer: Mailer,
+  site_url: Href,
+  notice: Notice,
+  title: Str,
+) -> Bool {
+  Notice { event, number, .. } = notice
+  link = link_for(site_url, event, number)
+  identical(message, smtp.Mail {
+    sender: smtp.Mailbox { name: "", address: mailer.sender },
+    to: message.to,
+    subject: "Order {number}: {event.headline}",
+    text: "{event.headline}.\n\nOrder {number}: {title}\n{link}\n",
+  })
 }

@@ -1,4 +1,4 @@
-import server/scenarios { Checkpoint, checkpoint, kill, set_peer, start, wait }
+import server/scenarios { OutgoingCall, checkpoint, kill, set_peer, start, wait }
 import ./account { address_of, joined, signed_in }
 import ./bidding { bid, three_suppliers }
 import ./main { play }
@@ -19,10 +19,22 @@ fn mail_from(step: fn()) -> List<Text> {
   for name in ["admin", "Ann", "Bo", "Cy", "Mal"] {
     for sent in since.outgoing_calls("MAIL {address_of(name)}") {
       found.push("{name}: {sent.body.lines()[0]}")
+      expect_plain(sent, name)
     }
   }
 
   found
+}
+
+// Every mail here is about order 101, and only the admin is a purchaser.
+fn expect_plain(sent: OutgoingCall, name: Str) {
+  [headline, ..] = sent.body.lines() else panic("a mail has a first line")
+  page = if name == "admin" { "/standings" } else { "" }
+  expect "{sent.header("subject")}." == "Order 101: {headline}"
+  expect sent.body.lines()[1..]
+    == ["", "Order 101: Framing lumber", "https://app.example/orders/101{page}"]
+  expect sent.header("to") == address_of(name)
+  for other in ["Ann", "Bo", "Cy"] { expect sent.contains(address_of(other)) == (other == name) }
 }
 
 test "suppliers who can sign in and bid are mailed a link to a new order" {

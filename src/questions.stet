@@ -36,6 +36,10 @@ export query list(user: User, db: State, number: Int) -> Questions {
 const most_questions = 20
 
 export mutation ask(user: User, edit db: State, edit tx: Tx, number: Int, text: Message) {
+  claim before notices.tell(_, member_id, _, _) {
+    member_id == (old db).orders.row(number)?.posted_by
+  }
+
   saved = access.order_to_bid_on(db, user, number)
   check_is_open(saved, tx.now)
   count = db.questions.count_under((number, user.id)) + 1
