@@ -93,6 +93,18 @@ pub fn bids(db: State, user: User, number: Int) -> List<(Text, Bid)> {
     if visible(user, stored) is some(bid) { result.has((stored.owner, bid)) }
   }
 
+  claim if user.role >= Role.purchaser.rank() {
+    all_rows = db.bids.all().under(number).values()
+    result.size == all_rows.size
+      and every i in 0..result.size { brief.inside(all_rows[i]) == result[i].1 }
+  }
+
+  claim every row in result {
+    any stored in db.bids.all().under(number).values() {
+      stored.owner == row.0 and visible(user, stored) == row.1
+    }
+  }
+
   rows = db.bids.all().under(number).values()
   rows.filter_map(stored => (stored.owner, copy (try visible(user, stored))))
 }

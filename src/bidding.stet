@@ -9,6 +9,7 @@ import ./brief
 import ./notices
 import ./order { Order }
 import ./ranking { Entry }
+import ./roles { Role }
 import ./state { State }
 
 pub type Position = no_bid | place(Int) | set_aside(Text) | won
@@ -19,6 +20,7 @@ pub data MyOffer { terms: Terms, at: Moment }
 pub data MyBidding { is_supplier: Bool, position: Position, offers: List<MyOffer> }
 
 export query mine(user: User, db: State, number: Int) -> MyBidding {
+  claim succeeds == (user.role >= Role.supplier.rank() and db.orders.has(number))
   claim if succeeds { brief.is_position_of(result.position, db, number, user.id) }
 
   _ = access.order(db, user, number)
@@ -42,6 +44,16 @@ pub fn position(db: State, user: User, number: Int) -> Position {
 
 // Makes a supplier's first bid, or revises their last.
 export mutation offer(user: User, edit db: State, edit tx: Tx, number: Int, terms: Terms) {
+  // The store's rules would all hold if every bid were refused, or saved on other terms.
+  claim succeeds == brief.may_bid(old db, user, number, terms, (old tx).now)
+  claim if succeeds {
+    brief.bid_of(db, number, user.id) is some(saved)
+      and saved.terms == terms
+      and saved.at == tx.now
+      and saved.standing is :running
+      and db.bids.differs_only_at((old db).bids, (number, user.id))
+  }
+
   claim never uses notices.tell except [notices.tell_leader_if_passed]
   claim before notices.tell_leader_if_passed(_, _, about, challenger) {
     about == number
@@ -60,8 +72,7 @@ export mutation offer(user: User, edit db: State, edit tx: Tx, number: Int, term
   db.offers.insert((number, user.id, turn), Private(user.id, Offer { terms, at: tx.now }))
 }
 
-// The store's rules would all hold if every bid were refused, so this claims exactly when one is
-// accepted. It isn't given anyone else's bid, so a refusal can't give one away.
+// This isn't given anyone else's bid, so a refusal can't give one away.
 fn check_offer(saved: Order, last: Bid?, terms: Terms, now: Moment) {
   claim succeeds
     == (saved.status is :open

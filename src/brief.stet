@@ -1,10 +1,12 @@
 // The brief's rules in its own words, for claims to compare the code with. None of this is built,
 // and it mustn't call the code that it judges, or one slip would change both.
+import server/backend { User }
 import server/private_rows { Private }
 import ../share/pricing { Formula, Terms }
 import ./bid { Bid }
 import ./bidding { Position }
 import ./ranking { Entry }
+import ./roles { Role }
 import ./state { State }
 
 pub spec fn inside<T: Copy + Owned>(stored: Private<T>) -> T? {
@@ -51,4 +53,17 @@ pub spec fn is_position_of(told: Position, db: State, number: Int, supplier_id: 
     :set_aside(reason) => told is :set_aside(told_reason) and told_reason == reason
     :won => told is :won
   }
+}
+
+pub spec fn may_bid(db: State, user: User, number: Int, terms: Terms, now: Moment) -> Bool {
+  order = db.orders.row(number) else return false
+  formula = order.posting.formula
+  user.role == Role.supplier.rank()
+    and order.status is :open
+    and now < order.deadline
+    and terms.delivery_days <= formula.max_delivery_days
+    and terms.credit_days <= formula.max_credit_days
+    and if bid_of(db, number, user.id) is some(last) {
+      last.standing is :running and cents(formula, terms) < cents(formula, last.terms)
+    }
 }

@@ -6,6 +6,7 @@ import ./access
 import ./account
 import ./notices
 import ./order { Decision, Order, Posting, Reason, Status }
+import ./roles { Role }
 import ./state { database, State }
 
 // An order as everyone may see it.
@@ -19,6 +20,13 @@ pub data Details {
 }
 
 export query get(user: User, db: State, number: Int) -> Details {
+  claim succeeds == (user.role >= Role.supplier.rank() and db.orders.has(number))
+  claim if succeeds {
+    db.orders.row(number) is some(it)
+      and result.posting == it.posting
+      and result.deadline == it.deadline
+  }
+
   saved = access.order(db, user, number)
   Details {
     number,
@@ -41,6 +49,16 @@ const first_number = 101
 
 // Returns the order's number. Orders are never removed, so no number is used twice.
 export mutation post(_: Staff, edit db: State, edit tx: Tx, new: NewOrder) -> Int {
+  claim succeeds == ((old tx).now < new.deadline <= (old tx).now + 366 * 24h)
+  claim if succeeds {
+    db.orders.row(result) == Order {
+      posting: new.posting,
+      posted_by: tx.user_id,
+      posted_at: tx.now,
+      deadline: new.deadline,
+    } and db.orders.differs_only_at((old db).orders, result)
+  }
+
   check_deadline(new.deadline, tx.now)
   number = first_number + db.orders.size()
   db.orders.insert(number, Order {
@@ -66,6 +84,12 @@ fn check_deadline(deadline: Moment, now: Moment) {
 }
 
 export mutation extend(staff: Staff, edit db: State, edit tx: Tx, number: Int, deadline: Moment) {
+  claim if succeeds {
+    (old db).orders.row(number) is some(was)
+      and db.orders.row(number) == Order { ..was, deadline }
+      and db.orders.differs_only_at((old db).orders, number)
+  }
+
   saved = access.order_to_manage(db, staff, number)
   if not saved.takes_bids(tx.now) {
     fail calls.invalid("Bidding has ended, so the deadline can't be extended.")
@@ -81,6 +105,16 @@ export mutation extend(staff: Staff, edit db: State, edit tx: Tx, number: Int, d
 }
 
 export mutation cancel(staff: Staff, edit db: State, edit tx: Tx, number: Int, reason: Reason) {
+  claim if succeeds {
+    (old db).orders.row(number) is some(was)
+      and db.orders.row(number) == Order {
+        ..was,
+        status: :canceled,
+        decision: Decision { by: tx.user_id, at: tx.now, reason },
+      }
+      and db.orders.differs_only_at((old db).orders, number)
+  }
+
   saved = access.order_to_manage(db, staff, number)
   check_is_undecided(saved)
   decision = Decision { by: tx.user_id, at: tx.now, reason }

@@ -59,6 +59,13 @@ export mutation answer(
   question: Message,
   answer: Message,
 ) {
+  // Every supplier reads this, so it has only what the purchaser typed, and not the asker's words.
+  claim if succeeds {
+    key = (id.number, (old db).clarifications.count_under(id.number) + 1)
+    db.clarifications.row(key) == Clarification { question, answer, at: tx.now }
+      and db.clarifications.differs_only_at((old db).clarifications, key)
+  }
+
   check_is_open(access.order_to_manage(db, staff, id.number), tx.now)
   settle(staff, edit db, id, :answered)
   count = db.clarifications.count_under(id.number) + 1

@@ -6,11 +6,13 @@ import ../share/pricing { Formula, Terms, Usd }
 import ./access
 import ./account
 import ./bid { Bid, Standing }
+import ./brief
 import ./notices
 import ./order { Decision, Order, Reason }
 import ./orders
 import ./ranking
 import ./ranking { Entry }
+import ./roles { Role }
 import ./state { State }
 
 // The bid that a purchaser was looking at when they pressed a button.
@@ -36,6 +38,11 @@ pub data Decided { by: Text, at: Moment }
 pub data Standings { bidders: List<Bidder>, decided: Decided? }
 
 export query of(staff: Staff, db: State, number: Int) -> Standings {
+  claim if succeeds and staff.role >= Role.purchaser.rank() {
+    result.bidders.size == db.bids.all().under(number).values().size
+      and every it in result.bidders { shows_a_bid(it, db, number) }
+  }
+
   saved = access.order_to_manage(db, staff, number)
   Standings {
     bidders: bidders(db, User.of_staff(staff), number, saved.posting.formula),
@@ -44,8 +51,29 @@ export query of(staff: Staff, db: State, number: Int) -> Standings {
 }
 
 fn bidders(db: State, user: User, number: Int, formula: Formula) -> List<Bidder> {
+  claim if user.role >= Role.purchaser.rank()
+      and db.orders.row(number)?.posting.formula == formula {
+    result.size == db.bids.all().under(number).values().size
+      and every it in result { shows_a_bid(it, db, number) }
+  }
+
   bids = access.bids(db, user, number)
   field = bid.field(bids, formula)
+  spec stored = db.bids.all().under(number).values()
+  prove every row in bids {
+    if user.role >= Role.purchaser.rank() and row.1.entry(row.0, formula) is some(entry) {
+      ranking.place(entry, field)
+        == 1 + stored.count(
+          it => brief.inside(it) is some(rival) and brief.beats(formula, rival, row.1)
+        )
+    }
+  } by {
+    if user.role >= Role.purchaser.rank() and row.1.entry(row.0, formula) is some(entry) {
+      counts_agree(stored, bids, formula, row.1)
+      field_counts(bids, formula, row.1, entry)
+    }
+  }
+
   var found = bids.map(((id, latest)) => Bidder {
     choice: Choice { number, supplier_id: id, turn: latest.turn },
     name: account.name_of(db, id),
@@ -64,6 +92,20 @@ fn bidders(db: State, user: User, number: Int, formula: Formula) -> List<Bidder>
 }
 
 export mutation award(staff: Staff, edit db: State, edit tx: Tx, seen: Seen<Choice>) {
+  claim if (old db).bids.all().under(seen.value.number).values() returns bids {
+    if staff.role >= Role.purchaser.rank() and is_ready_to_win(old db, seen.value, bids) {
+      succeeds
+    }
+  }
+
+  claim if succeeds {
+    has_standing(old db, db, seen.value, :won)
+      and (old db).orders.row(seen.value.number) is some(was)
+      and db.orders.row(seen.value.number)
+        == Order { ..was, status: :awarded, decision: Decision { by: tx.user_id, at: tx.now } }
+      and db.orders.differs_only_at((old db).orders, seen.value.number)
+  }
+
   Choice { number, supplier_id, .. } = seen.value
   saved = undecided_order(db, staff, number)
   if saved.status is :open {
@@ -93,6 +135,8 @@ export mutation set_aside(
   seen: Seen<Choice>,
   reason: Reason,
 ) {
+  claim if succeeds { has_standing(old db, db, seen.value, :set_aside(reason)) }
+
   Choice { number, supplier_id, .. } = seen.value
   _ = undecided_order(db, staff, number)
   set_standing(edit db, seen.value, unchanged_bid(db, staff, seen), :set_aside(reason))
@@ -134,4 +178,52 @@ fn set_standing(edit db: State, choice: Choice, saved: Bid, standing: Standing) 
     ..saved,
     standing,
   }))
+}
+
+// ## For the claims above
+
+// A purchaser is shown the same place that the supplier is told.
+spec fn shows_a_bid(shown: Bidder, db: State, number: Int) -> Bool {
+  formula = db.orders.row(number)?.posting.formula else return false
+  any stored in db.bids.all().under(number).values() {
+    stored.owner == shown.choice.supplier_id
+      and brief.inside(stored) is some(own)
+      and shown.terms == own.terms
+      and shown.cost.units == brief.cents(formula, own.terms)
+      and shown.place == brief.place(db, number, own)
+  }
+}
+
+spec fn is_ready_to_win(db: State, choice: Choice, bids: [Private<Bid>]) -> Bool {
+  db.orders.row(choice.number) is some(saved)
+    and saved.status is :closed
+    and brief.bid_of(db, choice.number, choice.supplier_id) is some(own)
+    and own.turn == choice.turn
+    and own.standing is :running
+    and every stored in bids {
+      brief.inside(stored) is some(rival) and not brief.beats(saved.posting.formula, rival, own)
+    }
+}
+
+// The bid that the purchaser chose has that standing, and no other bid has changed.
+spec fn has_standing(before: State, after: State, choice: Choice, standing: Standing) -> Bool {
+  Choice { number, supplier_id, .. } = choice
+  brief.bid_of(before, number, supplier_id) is some(was)
+    and brief.bid_of(after, number, supplier_id) == Bid { ..was, standing }
+    and after.bids.differs_only_at(before.bids, (number, supplier_id))
+}
+
+proof fn counts_agree(stored: [Private<Bid>], bids: [(Text, Bid)], formula: Formula, own: Bid) {
+  require bids.size == stored.size
+    and every i in 0..bids.size { brief.inside(stored[i]) == bids[i].1 }
+  claim bids.count(row => brief.beats(formula, row.1, own))
+    == stored.count(it => brief.inside(it) is some(rival) and brief.beats(formula, rival, own))
+
+  if bids.size > 0 { counts_agree(stored[1..], bids[1..], formula, own) }
+}
+
+proof fn field_counts(bids: [(Text, Bid)], formula: Formula, own: Bid, entry: Entry) {
+  require entry.cost.units == brief.cents(formula, own.terms) and entry.turn == own.turn
+  claim ranking.place(entry, bid.field(bids, formula))
+    == 1 + bids.count(row => brief.beats(formula, row.1, own))
 }
