@@ -180,6 +180,7 @@ pub fn questions(db: State, user: User, number: Int) -> List<(QuestionKey, Quest
 
 pub fn question_to_answer(db: State, staff: Staff, key: QuestionKey) -> Question {
   stored = db.questions.get(key) else fail calls.not_found()
+  if stored.owner != key.1 { panic("a question is saved under its owner's id") }
   copy (visible(User.of_staff(staff), stored) else fail calls.not_found())
 }
 

@@ -4,6 +4,7 @@ import server/private_rows { Private }
 import server/saved_state { Tx }
 import ./bid { Bid, Offer }
 import ./order { Order }
+import ./question { Question }
 import ./roles { Role }
 import ./state { State }
 
@@ -95,6 +96,19 @@ pub fn takes_next_turn(
       == Offer { terms: bid.terms, at: bid.at }
 }
 
+// Otherwise a call could add to a rival's list of bids.
+pub fn records_a_bid(
+  before: State,
+  after: State,
+  key: (Int, Text, Int),
+  next: Private<Offer>?,
+) -> Bool {
+  (number, supplier_id, turn) = key
+  bid_key = (number, supplier_id)
+  next?.owner == supplier_id
+    and fresh_bid(before.bids.get(bid_key), after.bids.get(bid_key))?.turn == turn
+}
+
 // ## Setting aside, and the award
 
 pub fn standing_is_fair(
@@ -133,10 +147,28 @@ pub fn win_is_earned(
     })
 }
 
-pub fn adds_one_winner(before: State, after: State) -> Bool {
+pub fn adds_one_winner(before: State, after: State, number: Int) -> Bool {
   after.bids.total_change(before.bids, wins) == 1
+    and after.bids.all().under(number).values().any(stored => wins(stored) == 1)
 }
 
 fn wins(stored: Private<Bid>) -> Int {
   if stored.read(private_rows.read_as(stored.owner))?.standing is some(:won) { 1 } else { 0 }
+}
+
+// ## Questions
+
+pub fn is_asked_fairly(order: Order?, supplier_id: Str, next: Private<Question>?, tx: Tx) -> Bool {
+  next?.owner == supplier_id
+    and supplier_id == tx.user_id
+    and tx.role == Role.supplier.rank()
+    and order is some(it)
+    and it.status is :open
+    and tx.now < it.deadline
+}
+
+pub fn only_settles(was: Private<Question>?, next: Private<Question>?) -> Bool {
+  earlier = opened(was) else return false
+  later = opened(next) else return false
+  was?.owner == next?.owner and earlier.outcome is :waiting and later.text == earlier.text
 }

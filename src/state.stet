@@ -71,6 +71,16 @@ pub State is saved_state.Stored {
     )
     proved require postings_fixed
 
+    // Suppliers are shown this person's name, so it mustn't be a rival's.
+    posters_named = tx.keeps_rule(
+      "an order names the purchaser who posted it",
+      orders.all_changes(
+        before.orders,
+        (_, was, next) => next?.posted_by == (was?.posted_by else tx.user_id),
+      ),
+    )
+    proved require posters_named
+
     deadlines_fair = tx.keeps_rule(
       "a deadline only moves later, and only before it has passed",
       orders.all_changes(
@@ -127,6 +137,15 @@ pub State is saved_state.Stored {
     )
     proved require record_fixed
 
+    record_true = tx.keeps_rule(
+      "only a bid that's being made goes on the record",
+      offers.all_changes(
+        before.offers,
+        (key, _, next) => rules.records_a_bid(before, after, key, next),
+      ),
+    )
+    proved require record_true
+
     // ## Setting aside, and the award
 
     standings_by_purchasers = tx.keeps_rule(
@@ -150,7 +169,8 @@ pub State is saved_state.Stored {
       "an order that's awarded has one winner",
       orders.all_changes(
         before.orders,
-        (_, _, next) => next?.status != :awarded or rules.adds_one_winner(before, after),
+        (number, _, next) => next?.status != :awarded
+          or rules.adds_one_winner(before, after, number),
       ),
     )
     proved require awards_have_winners
@@ -158,14 +178,20 @@ pub State is saved_state.Stored {
     // ## Questions
 
     own_questions = tx.keeps_rule(
-      "a supplier asks only in their own name, and only a purchaser settles a question",
-      is_purchaser
-        or questions.all_changes(
-          before.questions,
-          (_, was, next) => was is none and next?.owner == tx.user_id,
-        ),
+      "only a supplier asks, in their own name and before the deadline",
+      questions.all_changes(before.questions, (key, was, next) => {
+        was is not none or rules.is_asked_fairly(before.orders.get(key.0), key.1, next, tx)
+      }),
     )
     proved require own_questions
+
+    questions_settled_once = tx.keeps_rule(
+      "only a purchaser settles a question, once, and its words never change",
+      questions.all_changes(before.questions, (_, was, next) => {
+        was is none or (is_purchaser and rules.only_settles(was, next))
+      }),
+    )
+    proved require questions_settled_once
 
     answers_stand = tx.keeps_rule(
       "a purchaser publishes an answer before the deadline, and it never changes",

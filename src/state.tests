@@ -3,6 +3,7 @@
 import ../share/pricing { Days, Price, Terms }
 import ./bid { Standing }
 import ./order { framing_lumber, Status }
+import ./question { Message, Outcome }
 
 const deadline = Moment.epoch() + 2h
 const in_time = deadline - 1ms
@@ -55,6 +56,12 @@ test "an order's materials, rates and limits never change" {
   edited.posting.formula.waiting_rate = 151
   expect not allows_order(:open, "pat", in_time, edited)
   expect not allows(with_order(:open), "pat", in_time, db => db.orders.remove(1))
+}
+
+test "an order names the purchaser who posted it" {
+  forged = Order { ..lumber_order(:open), posted_by: "ann" }
+  expect not allows(State {}, "pat", in_time, db => db.orders.put(1, forged))
+  expect not allows_order(:open, "pat", in_time, forged)
 }
 
 test "a deadline only moves later, and only before it has passed" {
@@ -138,6 +145,23 @@ test "the record of bids is never rewritten" {
   expect not allows(with_bids(), each("ann", "pat"), in_time, db => db.offers.remove((1, "ann", 1)))
 }
 
+test "only a bid that's being made goes on the record" {
+  forged = Offer { terms: Terms { price: 900, delivery_days: 7, credit_days: 30 }, at: in_time }
+  expect not allows(
+    with_bids(),
+    each("ann", "bo", "pat"),
+    in_time,
+    db => db.offers.put((1, "ann", 3), Private("ann", forged)),
+  )
+
+  // Ann's own bid doesn't cover a second row, or one that she can't read.
+  (turn, owner) = each((4, "ann"), (3, "bo"))
+  expect not allows(with_bids(), "ann", in_time, db => {
+    force_bid(edit db, "ann", 900)
+    db.offers.put((1, "ann", turn), Private(owner, forged))
+  })
+}
+
 // ## Setting aside, and the award
 
 // Ann took turn 1 in `with_bids`, and Bo turn 2.
@@ -191,18 +215,73 @@ test "an order that's awarded has one winner" {
   )
 }
 
+test "one winner doesn't do for two orders" {
+  var before = with_bids(:closed)
+  before.orders.insert(2, lumber_order(:closed))
+  expect not allows(before, "pat", deadline, db => {
+    force_award(edit db, "ann")
+    db.orders.put(2, lumber_order(:awarded))
+  })
+}
+
 // ## Questions
 
-test "a supplier asks only in their own name, and only a purchaser settles a question" {
+// Saves a question under `asker`'s id, with none of the mutations' checks.
+fn force_question(
+  edit db: State,
+  asker: Str,
+  owner: Str,
+  text: Message = "Why?",
+  outcome: Outcome = :waiting,
+) {
+  db.questions.put((1, asker, 1), Private(owner, Question { text, outcome }))
+}
+
+test "only a supplier asks, in their own name and before the deadline" {
+  for user_id in ["ann", "bo", "pat", "mal"] {
+    for asker in ["ann", user_id] {
+      for owner in ["ann", user_id] {
+        expect allows(
+          with_order(:open),
+          user_id,
+          in_time,
+          db => force_question(edit db, asker, owner),
+        ) == (user_id is "ann" | "bo" and asker == user_id and owner == user_id)
+      }
+    }
+  }
+
+  expect not allows(with_order(:open), "ann", deadline, db => force_question(edit db, "ann", "ann"))
+  expect not allows(
+    with_order(:canceled),
+    "ann",
+    in_time,
+    db => force_question(edit db, "ann", "ann"),
+  )
+}
+
+test "only a purchaser settles a question, once, and its words never change" {
   var before = with_order(:open)
-  asked = Private("ann", Question { text: "Why?" })
-  expect allows(before, "ann", in_time, db => db.questions.put((1, "ann", 1), asked))
-  expect not allows(before, "bo", in_time, db => db.questions.put((1, "ann", 1), asked))
-  before.questions.put((1, "ann", 1), asked)
-  (user_id, settled) =
-    (each("ann", "pat"), Private("ann", Question { text: "Why?", outcome: :declined }))
-  expect allows(before, user_id, in_time, db => db.questions.put((1, "ann", 1), settled))
-    == (user_id == "pat")
+  force_question(edit before, "ann", "ann")
+  for user_id in ["ann", "pat"] {
+    expect allows(
+      before,
+      user_id,
+      in_time,
+      db => force_question(edit db, "ann", "ann", outcome: :declined),
+    ) == (user_id == "pat")
+  }
+
+  expect not allows(before, "pat", in_time, db => force_question(edit db, "ann", "ann", "Who?"))
+  expect not allows(before, "pat", in_time, db => force_question(edit db, "ann", "bo"))
+  expect not allows(before, "pat", in_time, db => db.questions.remove((1, "ann", 1)))
+  force_question(edit before, "ann", "ann", outcome: :declined)
+  expect not allows(
+    before,
+    "pat",
+    in_time,
+    db => force_question(edit db, "ann", "ann", outcome: :answered),
+  )
 }
 
 test "a purchaser publishes an answer before the deadline, and it never changes" {
