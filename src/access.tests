@@ -154,6 +154,11 @@ const only_for_admins = """
   /_calls/people/set_disabled /_calls/people/approve /_calls/people/waiting_count
   """
 
+const only_once_approved = """
+  /_calls/* except /_calls/account/* /_calls/reset/* /_calls/session /_calls/sign_out
+  /_calls/board/time /_calls/live
+  """
+
 // This is called for each of two users, on one server. If the test can't make an export work, it
 // prints a line to add here, and a release waits for that.
 fn set_up_users(name: Str) -> Customer {
@@ -161,6 +166,7 @@ fn set_up_users(name: Str) -> Customer {
   expect signed_out.post("/_calls/sign_out", "").status() == 204
   ((clerk, _), (leaver, leaver_id)) =
     (invited("clerk-{name}", :purchaser), invited("left-{name}", :purchaser))
+  newcomer = joined("new-{name}")
   (awarded, still_open) = (post_order(clerk, open_for: 5s), post_order(clerk))
   for number in [awarded, still_open] { bid(user, number, 1_000) }
   user.send(Server.questions.ask(still_open, "Is {name} big enough?"))
@@ -175,7 +181,11 @@ fn set_up_users(name: Str) -> Customer {
       "/_calls/questions/* except /_calls/questions/list /_calls/questions/ask",
       "/_calls/orders/* except /_calls/orders/get",
     ],
-    refused: [(signed_out, "/_calls/account/me"), (clerk, only_for_admins)],
+    refused: [
+      (signed_out, "/_calls/account/me"),
+      (clerk, only_for_admins),
+      (newcomer, only_once_approved),
+    ],
     leavers: [(leaver, admin.new_call(Server.people.set_disabled(leaver_id, true)))],
   }
 }

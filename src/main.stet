@@ -11,6 +11,7 @@ import server/config
 import server/earlier_pages
 import server/http
 import server/mail
+import server/members
 import server/private_rows
 import server/saved_state
 import ./access
@@ -28,6 +29,8 @@ claim never uses private_rows.read_as except [
   notices.tell_leader_if_passed,
   state.State.rules,
 ]
+
+claim never uses members.set_role except [people.change_role]
 
 // `notices.send` has claims about what its mail says. The rest is the codes and links for an
 // account.

@@ -76,7 +76,7 @@ Invitation is backend.Change {
   fn save(self, staff: Staff, edit db: State, edit tx: Tx) {
     if @role.rank() > Role.supplier.rank() { roles.check_at_least(staff.role, :admin) }
     member = password_reset.invite(edit tx, @email, members.as_staff(staff), database)
-    members.set_role(edit tx, member.id, @role.rank(), members.as_staff(staff), database)
+    change_role(staff, edit tx, member.id, @role)
     db.names.put(member.id, @name)
   }
 }
@@ -98,6 +98,16 @@ export mutation set_role(staff: Staff, edit _db: State, edit tx: Tx, id: Text, r
 }
 
 fn change_role(staff: Staff, edit tx: Tx, id: Str, role: Role) {
+  // Only an admin appoints a purchaser or another admin.
+  proved require role.rank() < Role.purchaser.rank() or staff.role >= Role.admin.rank()
+
+  // An account that has a side keeps it. main.stet has a claim that nothing else changes a role.
+  claim before members.set_role(_, member_id, rank, _, _) {
+    (old tx).members.get(member_id) is some(it)
+      and (it.role < Role.supplier.rank()
+        or (it.role >= Role.purchaser.rank() and rank >= Role.purchaser.rank()))
+  }
+
   member = tx.members.get(id) else fail calls.not_found("That account no longer exists.")
   current = roles.with_rank(member.role)
   if current == role { return }

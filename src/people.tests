@@ -1,5 +1,5 @@
 import test_tabs { becomes_true, css }
-import server/scenarios { TestClient, anonymous, checkpoint }
+import server/scenarios { TestClient, anonymous, checkpoint, kill, start, wait }
 import ./account { address_of, joined, mailed_code, signed_in }
 import ./main { play }
 import ./people
@@ -75,6 +75,38 @@ test "not even an admin can move an account to the other side" with scenarios {
     }
 
     expect admin.send(Server.people.invite("ann", "ann@example.com", :purchaser)) fails _
+    expect signed_in("ann").send(Server.account.me()).role is :supplier
+  })
+}
+
+test "inviting someone again doesn't move them to the other side, but withdrawing lets them start over"
+    with scenarios {
+  (first, second) = each((Role.supplier, Role.purchaser), (Role.purchaser, Role.supplier))
+  play(() => {
+    (admin, since) = (signed_in("admin"), checkpoint())
+    admin.send(Server.people.invite("ann", "ann@example.com", first))
+    admin.send(Server.people.invite("ann", "ann@example.com", first))
+    wait(5s)
+    old_code = mailed_code("ann", since)
+    expect admin.send(Server.people.invite("ann", "ann@example.com", second)) fails e
+      and e.message.contains("can't change sides")
+
+    admin.send(Server.people.withdraw(id_of(admin, "ann")))
+    expect admin.send(Server.people.list()).map(it => it.name) == ["Admin"]
+    expect anonymous().send(Server.reset.set_password(old_code, "a-password")) fails e
+      and e.kind is :invalid
+    (ann, ann_id) = invited("ann", second)
+    expect ann.send(Server.account.me()).role == second
+    expect admin.send(Server.people.withdraw(ann_id)) fails _
+    expect ann.send(Server.account.me()).name == "ann"
+  })
+}
+
+test "naming a supplier in ADMIN_EMAIL doesn't make them an admin" with scenarios {
+  play(() => {
+    _ = invited("ann")
+    kill()
+    start(["ADMIN_EMAIL=ann@example.com"])
     expect signed_in("ann").send(Server.account.me()).role is :supplier
   })
 }

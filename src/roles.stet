@@ -14,6 +14,9 @@ pub table Role.rank(self) -> Int {
   :admin     => 5
 }
 
+// The other claims go by these ranks, and would leave a role out if they were in another order.
+claim 0 == Role.waiting.rank() < Role.supplier.rank() < Role.purchaser.rank() < Role.admin.rank()
+
 // A purchaser sees every bid, so no account crosses from one side of the table to the other.
 pub table Role.may_become(self, next: Role) -> Bool {
   :waiting   | :supplier or :purchaser or :admin => true
