@@ -28,6 +28,14 @@ fn check_is_approved(user: User) {
 }
 
 pub fn orders(db: State, user: User, status: Status) -> List<(Int, Order)> {
+  claim if succeeds {
+    every number: Int {
+      if db.orders.row(number)?.status == status {
+        any row in result { row.0 == number }
+      }
+    }
+  }
+
   check_is_approved(user)
   db.orders.all_with_key(it => it.status, status.name).to_list()
 }

@@ -1,6 +1,8 @@
-// Joining, signing in, and a user's own account.
+// Joining, signing in, and a user's own account. privacy.stet can't call an export that takes a
+// Session, so each of those claims instead that it doesn't fetch the State.
 import calls
 import server/backend { Password, Session, User }
+import server/saved_state
 import ../share/joining { anyone_may_join }
 import ./access
 import ./account_mail
@@ -35,6 +37,8 @@ export mutation join(
 ) by anyone {
   safe to repeat
 
+  claim never uses saved_state.Database.state
+
   if not anyone_may_join { fail calls.forbidden("You need an invitation to join.") }
   account_mail.check_can_send()
   backend.sign_up_with_code(edit session, email, password, code, database, (draft, user) => {
@@ -45,6 +49,8 @@ export mutation join(
 export mutation sign_in(edit session: Session, email: Text, password: Password) by anyone {
   safe to repeat
 
+  claim never uses saved_state.Database.state
+
   backend.sign_in(edit session, email, password, database)
 }
 
@@ -54,5 +60,7 @@ export mutation change_password(
   old_password: Password,
   new_password: Password,
 ) {
+  claim never uses saved_state.Database.state
+
   backend.change_password(edit session, user, old_password, new_password, database, (_, _) => {})
 }

@@ -1,5 +1,6 @@
 // The lists of orders that people start from.
 import server/backend { User }
+import server/saved_state
 import ../share/pricing { Usd }
 import ./access
 import ./account
@@ -30,6 +31,11 @@ pub data Summary {
 pub data Board { may_post: Bool, open: List<Summary>, closed: List<Summary> }
 
 export query current(user: User, db: State) -> Board {
+  claim succeeds == (user.role >= Role.supplier.rank())
+  claim if succeeds {
+    lists_all(result.open, db, :open) and lists_all(result.closed, db, :closed)
+  }
+
   claim if succeeds {
     every it in result.open + result.closed { has_right_place(it, db, user) }
   }
@@ -43,6 +49,8 @@ export query current(user: User, db: State) -> Board {
 
 // This is `pub` for a lemma in privacy.stet.
 pub fn by_deadline(db: State, user: User, status: Status) -> List<Summary> {
+  claim if succeeds { lists_all(result, db, status) }
+
   found = access.orders(db, user, status).map(((number, it)) => summary(db, user, number, it))
   found.sorted_by(it => it.deadline)
 }
@@ -54,6 +62,14 @@ export query past(user: User, db: State) -> List<Summary> {
   }
 
   access.past_orders(db, user).map(((number, it)) => summary(db, user, number, it))
+}
+
+spec fn lists_all(shown: [Summary], db: State, status: Status) -> Bool {
+  every number: Int {
+    if db.orders.row(number)?.status == status {
+      any it in shown { it.number == number }
+    }
+  }
 }
 
 spec fn has_right_place(shown: Summary, db: State, user: User) -> Bool {
@@ -87,6 +103,8 @@ fn progress(db: State, user: User, number: Int, saved: Order) -> Progress {
 export mutation time(_user: User) -> Moment {
   safe to repeat
   run in background
+
+  claim never uses saved_state.Store
 
   Clock.now()
 }
