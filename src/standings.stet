@@ -145,6 +145,8 @@ export mutation set_aside(
 
 // The bid keeps its turn, so it goes back to the place that it would have had.
 export mutation put_back(staff: Staff, edit db: State, edit tx: Tx, seen: Seen<Choice>) {
+  claim if succeeds { has_standing(old db, db, seen.value, :running) }
+
   Choice { number, supplier_id, turn } = seen.value
   formula = undecided_order(db, staff, number).posting.formula
   chosen = unchanged_bid(db, staff, seen)
