@@ -13,6 +13,7 @@ Who may see and do what:
 - A purchaser sees every bid, and can post, extend, award or cancel any order. An admin is a purchaser who also appoints the others.
 - Only a supplier can bid, and only in their own name. Only a purchaser can post or change an order.
 - A supplier never becomes a purchaser, and a purchaser never becomes a supplier.
+- Only a supplier asks a question, in their own name and before the deadline. Only a purchaser settles it, once, and its words never change.
 
 Bidding:
 - A bid's adjusted cost is its price, plus the cost of each day of waiting, less the worth of each day of credit.
@@ -22,7 +23,7 @@ Bidding:
 - No bid is ever deleted, and the record of earlier bids is never rewritten.
 
 Orders:
-- Once an order is posted, its materials, rates and limits never change. Its deadline only moves later, and only before it has passed.
+- Once an order is posted, its materials, rates, limits and poster never change. Its deadline only moves later, and only before it has passed.
 - An order is awarded only after its deadline, and only to the supplier in first place.
 - An award or a cancellation is final, and no bid on that order changes afterward.
 
@@ -30,7 +31,8 @@ Orders:
 - Each order says the longest wait that it accepts and the most credit that it counts, so nobody wins by offering ten years to pay.
 - Any of a bid's three terms may get worse in a revision, as long as the adjusted cost falls.
 - A revision takes a new turn in any tie, since it's the new cost that has to be reached first.
-- A supplier isn't told how many others have bid.
+- A supplier isn't told how many others have bid, or when, beyond what their own place shows.
+- Inviting someone again can't change their side. To do that before they accept, withdraw the invitation and send a new one.
 - A supplier may ask up to 20 questions about an open order. Only purchasers see them. An answer goes to every supplier, with the question in the purchaser's wording, and can't be changed.
 - A supplier can't withdraw. A purchaser can set a bid aside, as for a typing mistake, and can put it back. Meanwhile it has no place and can't be revised.
 - Every supplier is mailed about a new order. A bidder is mailed when they lose first place, when their bid is set aside or put back, and about an answer, an extension, the award or a cancellation. Whoever posted the order is mailed about a question, and when it closes. No mail has a bidder's name or terms in it.

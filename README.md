@@ -15,27 +15,48 @@ Open http://127.0.0.1:8081, sign in as that admin, and post an order. To bid, cr
 `stet run --watch` and `stet test` need Node 22.15 or later. `stet prove` checks the proofs, and `stet accept` records the saved types after they change.
 
 ## What's proved
+The proofs take Stet's libraries on trust, including sign-in and the store. They're about what the server's functions save and return, and stop short of the HTTP reply and the page.
+
 For every call and job, and checked again at each save:
-- Only a supplier bids, in their own name, before the deadline and within the order's limits.
-- A revision has a strictly lower adjusted cost. Each bid is recorded and numbered after the earlier ones, and neither a bid nor its record is ever removed.
-- Only a purchaser posts, extends, cancels or awards an order, sets a bid aside or publishes an answer.
-- An order's materials, rates and limits never change. Its deadline only moves later, and only while bidding is open.
+- Only a supplier bids or asks a question, in their own name and before the deadline. A bid is within the order's limits.
+- A revision has a strictly lower adjusted cost. Each bid is recorded and numbered after the earlier ones, nothing else goes on the record, and neither a bid nor its record is ever removed.
+- Only a purchaser posts, extends, cancels or awards an order, sets a bid aside, settles a question or publishes an answer. A question's words and a published answer never change.
+- An order's materials, rates, limits and poster never change. Its deadline only moves later, and only while bidding is open.
 - An order is awarded only after its deadline, to one bid. No bid that's still in the running costs less, or reached the same cost earlier.
 - After an award or a cancellation, neither the order nor its bids change.
 
-For the functions that decide:
-- The adjusted cost is the sum above, to the cent, and worse terms never cost less.
-- A supplier's bid passes its check exactly when bidding is open, they aren't set aside, it's within the limits, and it's lower than their last.
-- In a list of bids, a lower cost has a better place, a tie goes to the earlier bid, and lowering your cost never loses you a place. Gathering that list for a supplier's screen is only tested.
+For what people are told:
+- **A supplier learns nothing about a rival but their own place,** whether they're ranked, set aside or have won. Their replies and refusals depend only on the orders, the published answers, the posters' names, and their own name, bids, questions and places. That covers the board, past orders, an order, their bids, questions, their account's details, bidding and asking.
+- Someone who hasn't been approved is refused the board, past orders, each order, and its bids and questions.
+- A supplier's place is one more than the number of bids in the running that cost less, or reached the same cost earlier. It's the same on the order's screen, the board and the purchaser's standings. Lowering your cost never loses you a place.
+- An approved person can read any order, and their board has every order that isn't decided.
+- A notice by mail goes to one person, and has only its event's headline, the order's number and title, and a link. A bid mails nobody but the leader whom it passes. No other code sends mail, apart from an account's codes and links.
 - Only four functions can look inside a saved bid or question, and the one that hands it out does so only to its supplier or a purchaser. The others are the rules, the one that gives a supplier their place, and the one that mails a leader who has been passed.
 
+For what people do:
+- The adjusted cost is the sum above, to the cent, and worse terms never cost less.
+- A supplier's bid is taken exactly when bidding is open, they aren't set aside, it's within the limits, and it's lower than their last. It's saved on the terms that they sent.
+- An order can be posted with any deadline in the next 366 days, and once it has closed, it can be awarded to first place.
+- An order, a new deadline, a reason and an answer are saved as the purchaser sent them, with nothing added.
+- No route moves an account between the suppliers and the purchasers, and only an admin appoints a purchaser or an admin.
+
+## What's checked at each save, but not proved
+- Only a purchaser can set someone else's name.
+
 ## What's only tested
-- **That a supplier learns nothing about a rival but their own place.** Tests play the same scene with different rivals, terms and questions, call the routes as that supplier, and compare the replies byte for byte. They don't compare how long a reply takes. Nothing stops a purchaser from naming a bidder in an answer or a reason.
-- Approving accounts, keeping suppliers and purchasers on their own sides, closing on time, and the mail.
+- **That the secrecy holds over HTTP.** Tests play the same scene with different rivals, terms and questions, call the routes as that supplier, and compare the replies byte for byte. That also covers joining, signing in and resetting a password, and whether a purchaser's call copies a name to some other row that suppliers read.
+- That the proofs leave out no other route that a supplier can call, and that the rest refuse anyone but a purchaser.
+- That a supplier who follows the queries live hears nothing until their own place changes.
+- Who is mailed about anything but a bid, that mail arrives, and what an account's mail says.
+- A supplier's list of their own bids, which past orders are listed, and the leader on a purchaser's board.
+- Approving, disabling and withdrawing accounts, and closing on time.
 - Everything on the page, including its figures and the chart, and what happens with races, lost replies, stale screens and crashes.
+
+Nothing checks how long a reply takes, and working out a place takes a little longer with each bidder. Nothing stops a purchaser from naming a bidder in an order, an answer or a reason.
 
 ## Reading the code
 - share/pricing.stet and src/ranking.stet are the arithmetic. src/state.stet has the tables and names the rules, src/rules.stet spells those out, and src/access.stet says who may see what.
+- src/brief.stet restates the ranking and the bidding rules for claims to use, and src/privacy.stet proves what a supplier can't learn. Neither is part of the running server. src/main.stet limits which code may open a bid, send mail or change a role.
 - The page calls orders, bidding, standings, questions, board and people in src/. Each one's scenes are in the .tests file beside it.
 - site/src/ is the page. It uses Stet's look, data tables, dialogs, menus and toasts. The chart is drawn by hand, since Stet has no part for one. Materials are a plain list and not a data table, since there's nothing to sort them by. Nothing needed tabs, tooltips or a combobox.
 

@@ -9,7 +9,8 @@ const proved: List<Text> = [
   "questions/ask", "questions/list",
 ]
 
-// These aren't given the State, apart from `join`, which only adds the newcomer's name.
+// These aren't given the State, apart from `join`, which only adds the newcomer's name. A route
+// that takes `db` belongs in privacy.stet.
 const left_to_tests: List<Text> = [
   "account/change_password", "account/join", "account/sign_in", "board/time", "live",
   "reset/send_link", "reset/set_password", "session", "sign_out",
