@@ -5,6 +5,7 @@ import server/backend { Staff, User }
 import server/private_rows { Private }
 import server/store
 import ../share/limits { offers_shown, past_orders_shown }
+import ../share/pricing { Formula }
 import ./bid { Bid, Offer }
 import ./brief
 import ./order { Order, OrderIndexes, Status }
@@ -90,6 +91,12 @@ pub fn visible<T>(user: User, stored: Private<T>) -> read T? {
 }
 
 pub fn latest_bid(db: State, user: User, number: Int, supplier_id: Str) -> Bid? {
+  claim if supplier_id == user.id or user.role >= Role.purchaser.rank() {
+    result == brief.bid_of(db, number, supplier_id)
+  } else {
+    result is none
+  }
+
   stored = try db.bids.get((number, supplier_id))
   if stored.owner != supplier_id { panic("a bid is saved under its owner's id") }
   copy (try visible(user, stored))
@@ -140,7 +147,10 @@ pub fn own_place(db: State, user: User, number: Int) -> Int? {
 
   formula = try db.orders.get(number)?.posting.formula
   own = try latest_bid(db, user, number, user.id)
-  ranking.place(try own.entry(user.id, formula), whole_field(db, number))
+  entry = try own.entry(user.id, formula)
+  rows = db.bids.all().under(number).values()
+  proof entries_count(rows, formula, own, entry)
+  ranking.place(entry, entries(rows, formula))
 }
 
 // This doesn't ask who wants to know, so only the functions that main.stet lists can call it.
@@ -165,9 +175,20 @@ pub fn whole_field(db: State, number: Int) -> List<Entry> {
   }
 
   formula = db.orders.get(number)?.posting.formula else return []
-  db.bids.all().under(number).values().filter_map(stored => {
+  entries(db.bids.all().under(number).values(), formula)
+}
+
+// This opens every row, so only the functions that main.stet lists can call it.
+fn entries(rows: [Private<Bid>], formula: Formula) -> List<Entry> {
+  rows.filter_map(stored => {
     (try stored.read(private_rows.read_as(stored.owner))).entry(stored.owner, formula)
   })
+}
+
+proof fn entries_count(rows: [Private<Bid>], formula: Formula, own: Bid, entry: Entry) {
+  require entry.cost.units == brief.cents(formula, own.terms) and entry.turn == own.turn
+  claim ranking.place(entry, entries(rows, formula))
+    == 1 + rows.count(it => brief.inside(it) is some(rival) and brief.beats(formula, rival, own))
 }
 
 // ## Questions

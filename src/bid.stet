@@ -1,5 +1,6 @@
 // Bids, as they're saved. Each row is `Private` to its supplier.
 import ../share/pricing { Formula, Terms }
+import ./brief
 import ./order { Reason }
 import ./ranking { Entry }
 
@@ -11,6 +12,13 @@ pub data Bid { terms: Terms, at: Moment, turn: Int, standing: Standing = :runnin
 
 // A bid that's set aside isn't ranked.
 pub fn Bid.entry(self, supplier_id: Str, formula: Formula) -> Entry? {
+  claim (result is none) == (@standing is :set_aside(_))
+  claim if result is some(it) {
+    it.supplier_id == supplier_id
+      and it.cost.units == brief.cents(formula, @terms)
+      and it.turn == @turn
+  }
+
   if @standing is :set_aside(_) { return none }
   Entry { supplier_id, cost: formula.adjusted_cost(@terms), turn: @turn }
 }

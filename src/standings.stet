@@ -113,10 +113,7 @@ export mutation award(staff: Staff, edit db: State, edit tx: Tx, seen: Seen<Choi
   }
 
   chosen = unchanged_bid(db, staff, seen)
-  formula = saved.posting.formula
-  field = bid.field(access.bids(db, User.of_staff(staff), number), formula)
-  place = chosen.entry(supplier_id, formula).map(entry => ranking.place(entry, field))
-  if chosen.standing is not :running or place != 1 {
+  if not is_first(db, User.of_staff(staff), seen.value, chosen, saved.posting.formula) {
     fail calls.invalid("That supplier isn't in first place. Look at the standings again.")
   }
 
@@ -125,6 +122,20 @@ export mutation award(staff: Staff, edit db: State, edit tx: Tx, seen: Seen<Choi
   db.orders.put(number, Order { ..saved, status: :awarded, decision })
   notices.tell(edit tx, supplier_id, :won, number)
   notices.tell_bidders(db, edit tx, :lost, number, except: supplier_id)
+}
+
+fn is_first(db: State, user: User, choice: Choice, chosen: Bid, formula: Formula) -> Bool {
+  claim if user.role >= Role.purchaser.rank() {
+    result
+      == (chosen.standing is :running
+        and every stored in db.bids.all().under(choice.number).values() {
+          brief.inside(stored) is some(rival) and not brief.beats(formula, rival, chosen)
+        })
+  }
+
+  field = bid.field(access.bids(db, user, choice.number), formula)
+  place = chosen.entry(choice.supplier_id, formula).map(entry => ranking.place(entry, field))
+  chosen.standing is :running and place == 1
 }
 
 // Takes a bid out of the ranking, which moves up everyone behind it.
