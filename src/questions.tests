@@ -36,6 +36,19 @@ test "a rival sees the purchaser's wording of a question, and not the asker's" w
   })
 }
 
+test "a purchaser who types only the answer doesn't publish the asker's words" with test_tabs {
+  play(() => {
+    (pat, ann, bo) = (signed_in("admin"), invited("Ann").0, invited("Bo").0)
+    number = post_order(pat)
+    ann.send(Server.questions.ask(number, "Ann here. At $9,000, will spruce do?"))
+    office = pat.open_tab("/orders/{number}/standings")
+    office.type("Your answer", "Yes.")
+    office.click("Publish the answer")
+    expect bo.send(Server.questions.list(number)).answered == []
+    expect office.value("Your answer") == "Yes."
+  })
+}
+
 test "a question is settled once, by a purchaser" with test_tabs {
   play(() => {
     (pat, ann) = (signed_in("admin"), invited("Ann").0)
