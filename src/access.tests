@@ -1,4 +1,5 @@
 import calls { Seen }
+import test_tabs { BrowserTab, css }
 import server/access_test { Customer }
 import server/request_search
 import server/scenarios { Reply, TestClient, anonymous, wait }
@@ -141,6 +142,47 @@ test "a supplier who has won or is set aside can't tell who else bid, or how oft
     pat.send(Server.standings.award(Seen.of(winner)))
     expect positions([ann], number) == [if has_won { :won } else { :set_aside("No.") }]
   })
+}
+
+// The proofs take whatever a purchaser sends as the purchaser's own words. Each case has the
+// presses that open and send one of the forms whose text a supplier reads.
+test "a purchaser's form passes on nothing of a rival's that the purchaser didn't type"
+    with scenarios, test_tabs {
+  presses: List<Text> = each(
+    ["Publish the answer"],
+    ["Change the bid from Bo", "Set aside…", "Set it aside"],
+    ["More", "Cancel the order…", "Cancel the order"],
+    ["More", "Post a similar order", "Post the order"],
+  )
+
+  play(() => {
+    (pat, (rival, _), (bo, _)) = (signed_in("admin"), invited("Harlow"), invited("Bo"))
+    number = post_order(pat)
+    bid(rival, number, 8_765)
+    bid(bo, number, 9_000)
+    rival.send(Server.questions.ask(number, "Will spruce do?"))
+    office = pat.open_tab("/orders/{number}/standings")
+    for i, button in presses {
+      if i == presses.size - 1 { fill_blank_fields(office, button) }
+      office.click(button)
+    }
+
+    shown = bo.open_tab(office.address().replace("/standings", "")).screen()
+    expect shown.contains("Typed by hand") or shown.contains("Order 102")
+    for secret in ["Harlow", "8,765", "9,695", "spruce"] { expect not shown.contains(secret) }
+  })
+}
+
+// Goes back through a form from its button, and leaves alone whatever the page has filled in.
+fn fill_blank_fields(tab: BrowserTab, button: Str) {
+  field = css(":is(input, textarea):focus")
+  tab.focus(button)
+  for _ in 1..tab.count(css("form:focus-within :is(input, textarea, button)")) {
+    tab.press("shift+tab")
+    if tab.count(field) == 0 or tab.value(field) != "" { continue }
+    is_time = tab.attribute(field, "type") == "datetime-local"
+    tab.type(field, if is_time { "2027-03-09T12:00" } else { "Typed by hand" })
+  }
 }
 
 test "no request breaks a rule" (seed: request_search.Seed) with scenarios {
