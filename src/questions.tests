@@ -21,8 +21,9 @@ test "a rival sees the purchaser's wording of a question, and not the asker's" w
     expect asker.is_visible("You've asked this, and it's waiting for an answer.")
 
     office = pat.open_tab("/orders/{number}/standings")
-    expect office.value("Question from Ann") == "Ann here. Will spruce do?"
-    office.type("Question from Ann", "Will spruce do?")
+    expect office.is_visible("Ann asks, in private")
+    expect office.texts(css(".exchange p")) == ["Ann here. Will spruce do?"]
+    office.type("The question, in your words", "Will spruce do?")
     office.type("Your answer", "Yes.")
     office.click("Publish the answer")
     for tab in [office, asker, rival] {

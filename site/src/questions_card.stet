@@ -55,21 +55,23 @@ pub view PurchaserQuestions(order: Details, questions: Questions) {
   </div>
 }
 
+// The question's field starts blank, since the asker's own words may give them away.
 view AnswerForm(asked: Unanswered) {
-  // allow(unchecked-edit): the question is only a suggestion, and the asker's own never changes.
   <form class="exchange" on.submit={await Server.questions.answer(asked.id, form)}>
     <div>
+      <small class="muted">"{asked.asker} asks, in private"</small>
+      <p class="written">{asked.text}</p>
+    </div>
+    <div>
       <label>
-        "{asked.asker} asks"
+        "The question, in your words"
         <textarea
           name="question"
-          value={asked.text}
-          aria-label="Question from {asked.asker}"
+          rows="2"
+          aria-label="The question, in your words"
           required
         ></textarea>
-        <small>
-          "Every supplier will read this, so take out anything that hints at who asked, or at their bid."
-        </small>
+        <small>"Every supplier will read this, so don't hint at who asked, or at their bid."</small>
       </label>
     </div>
     <div><label>"Your answer" <textarea name="answer" rows="2" required></textarea></label></div>
