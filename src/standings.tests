@@ -228,6 +228,36 @@ test "a purchaser puts a bid back from the standings" with test_tabs {
   })
 }
 
+test "a purchaser doesn't replace a reason that another has given meanwhile" with test_tabs {
+  play(() => {
+    (admin, pat) = (signed_in("admin"), invited("Pat", :purchaser).0)
+    (number, all) = contest(admin)
+    tab = pat.open_tab("/orders/{number}/standings")
+    tab.click("Change the bid from Cy")
+    tab.click("Set aside…")
+    tab.type("Reason", "Is that price right?")
+    admin.send(Server.standings.set_aside(choice_of(admin, number, "Cy"), "No insurance."))
+    tab.click("Set it aside")
+    expect positions(all, number)[2] == :set_aside("No insurance.")
+    expect tab.has_text(css("dialog"), "since you saw it")
+  })
+}
+
+test "a stale screen doesn't put back a bid that's now aside for another reason" with test_tabs {
+  play(() => {
+    (admin, pat) = (signed_in("admin"), invited("Pat", :purchaser).0)
+    (number, all) = contest(admin)
+    admin.send(Server.standings.set_aside(choice_of(admin, number, "Cy"), "Is that price right?"))
+    tab = pat.open_tab("/orders/{number}/standings")
+    tab.click("Change the bid from Cy")
+    admin.send(Server.standings.put_back(choice_of(admin, number, "Cy")))
+    admin.send(Server.standings.set_aside(choice_of(admin, number, "Cy"), "No insurance."))
+    wait(each(0s, catch_up + 1s))
+    tab.click("Put back in the ranking")
+    expect positions(all, number)[2] == :set_aside("No insurance.")
+  })
+}
+
 test "an award doesn't go to a leader who changed while it was being confirmed" with test_tabs {
   play(() => {
     pat = signed_in("admin")
