@@ -45,7 +45,7 @@ test "only purchasers can tell what a supplier's email address is" with scenario
 
 // Has a supplier try what's only for purchasers, with arguments that would work for one.
 fn pry(supplier: TestClient, number: Int, rival_id: Str) {
-  seen = Seen.of(Choice { number, supplier_id: rival_id, turn: 2 })
+  seen = Seen.of(Choice { number, supplier_id: rival_id, turn: 2, standing: :running })
   asked = QuestionId { number, supplier_id: rival_id, count: 1 }
   for call in [
     Server.standings.award(seen),

@@ -16,7 +16,7 @@ import ./roles { Role }
 import ./state { State }
 
 // The bid that a purchaser was looking at when they pressed a button.
-pub data Choice { number: Int, supplier_id: Text, turn: Int }
+pub data Choice { number: Int, supplier_id: Text, turn: Int, standing: Standing }
 
 pub data Step { turn: Int, at: Moment, terms: Terms, cost: Usd }
 
@@ -25,8 +25,6 @@ pub data Bidder {
   choice: Choice,
   name: Text,
   place: Int?,
-  set_aside_for: Text?,
-  is_winner: Bool,
   terms: Terms,
   cost: Usd,
   steps: List<Step>,
@@ -75,11 +73,9 @@ fn bidders(db: State, user: User, number: Int, formula: Formula) -> List<Bidder>
   }
 
   var found = bids.map(((id, latest)) => Bidder {
-    choice: Choice { number, supplier_id: id, turn: latest.turn },
+    choice: Choice { number, supplier_id: id, turn: latest.turn, standing: latest.standing },
     name: account.name_of(db, id),
     place: latest.entry(id, formula).map(entry => ranking.place(entry, field)),
-    set_aside_for: if latest.standing is :set_aside(reason) { Text(reason) } else { none },
-    is_winner: latest.standing is :won,
     terms: latest.terms,
     cost: formula.adjusted_cost(latest.terms),
     steps: access.offers(db, user, number, id).map(((turn, it)) => {
@@ -158,7 +154,7 @@ export mutation set_aside(
 export mutation put_back(staff: Staff, edit db: State, edit tx: Tx, seen: Seen<Choice>) {
   claim if succeeds { has_standing(old db, db, seen.value, :running) }
 
-  Choice { number, supplier_id, turn } = seen.value
+  Choice { number, supplier_id, turn, .. } = seen.value
   formula = undecided_order(db, staff, number).posting.formula
   chosen = unchanged_bid(db, staff, seen)
   if chosen.standing is :running { return }
@@ -179,7 +175,7 @@ fn unchanged_bid(db: State, staff: Staff, seen: Seen<Choice>) -> Bid {
   saved = access.latest_bid(db, User.of_staff(staff), number, supplier_id)
     else fail calls.not_found("That supplier hasn't bid on this order.")
   seen.check_unchanged(
-    Choice { number, supplier_id, turn: saved.turn },
+    Choice { ..seen.value, turn: saved.turn },
     message: "They've revised that bid since you saw it. Look at it again.",
   )
 
@@ -218,10 +214,12 @@ spec fn is_ready_to_win(db: State, choice: Choice, bids: [Private<Bid>]) -> Bool
     }
 }
 
-// The bid that the purchaser chose has that standing, and no other bid has changed.
+// The bid was still as the purchaser saw it. It now has that standing, and no other has changed.
 spec fn has_standing(before: State, after: State, choice: Choice, standing: Standing) -> Bool {
   Choice { number, supplier_id, .. } = choice
   brief.bid_of(before, number, supplier_id) is some(was)
+    and was.turn == choice.turn
+    and was.standing == choice.standing
     and brief.bid_of(after, number, supplier_id) == Bid { ..was, standing }
     and after.bids.differs_only_at(before.bids, (number, supplier_id))
 }

@@ -62,7 +62,7 @@ view Leader(order: Details, best: Bidder, standings: Standings) {
     class="leader"
     class.quiet={order.status is :open}
     class.chasing={order.status is :closed}
-    class.leading={best.is_winner}
+    class.leading={best.choice.standing is :won}
   >
     <div>
       <p class="eyebrow">

@@ -80,7 +80,7 @@ view Supplier(bidder: Bidder) {
     </span>
     <div class="two-lines">
       <strong>{bidder.name}</strong>
-      if bidder.set_aside_for is some(reason) {
+      if bidder.choice.standing is :set_aside(reason) {
         <small>"Set aside: {reason}"</small>
       } else if bidder.steps.first() is some(latest) {
         <small>"Last bid " <RelativeTime at={latest.at} is_past={true}/></small>
