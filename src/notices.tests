@@ -67,7 +67,7 @@ test "bidders are mailed what the purchaser decides" {
     cy = choice_of(pat, number, "Cy")
     expect mail_from(() => pat.send(Server.standings.set_aside(cy, "No.")))
       == ["Cy: Your bid has been set aside."]
-    expect mail_from(() => pat.send(Server.standings.put_back(cy)))
+    expect mail_from(() => pat.send(Server.standings.put_back(choice_of(pat, number, "Cy"))))
       == ["Bo: You're no longer first.", "Cy: Your bid is back in the ranking."]
     expect mail_from(() => pat.send(Server.standings.put_back(cy))).is_empty()
     expect mail_from(() => pat.send(Server.orders.extend(number, Clock.now() + 3h)))

@@ -175,8 +175,12 @@ fn unchanged_bid(db: State, staff: Staff, seen: Seen<Choice>) -> Bid {
   saved = access.latest_bid(db, User.of_staff(staff), number, supplier_id)
     else fail calls.not_found("That supplier hasn't bid on this order.")
   seen.check_unchanged(
-    Choice { ..seen.value, turn: saved.turn },
-    message: "They've revised that bid since you saw it. Look at it again.",
+    Choice { number, supplier_id, turn: saved.turn, standing: saved.standing },
+    message: if saved.turn != seen.value.turn {
+      "They've revised that bid since you saw it. Look at it again."
+    } else {
+      "That bid has been set aside or put back since you saw it. Look at it again."
+    },
   )
 
   saved
@@ -197,6 +201,9 @@ spec fn shows_a_bid(shown: Bidder, db: State, number: Int) -> Bool {
   any stored in db.bids.all().under(number).values() {
     stored.owner == shown.choice.supplier_id
       and brief.inside(stored) is some(own)
+      and shown.choice.number == number
+      and shown.choice.turn == own.turn
+      and shown.choice.standing == own.standing
       and shown.terms == own.terms
       and shown.cost.units == brief.cents(formula, own.terms)
       and shown.place == brief.place(db, number, own)
@@ -208,6 +215,7 @@ spec fn is_ready_to_win(db: State, choice: Choice, bids: [Private<Bid>]) -> Bool
     and saved.status is :closed
     and brief.bid_of(db, choice.number, choice.supplier_id) is some(own)
     and own.turn == choice.turn
+    and own.standing == choice.standing
     and own.standing is :running
     and every stored in bids {
       brief.inside(stored) is some(rival) and not brief.beats(saved.posting.formula, rival, own)

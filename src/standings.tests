@@ -83,7 +83,7 @@ test "a bid that's set aside has no place and can't be revised, until it's put b
 
     // Bo matches Cy's cost meanwhile, but Cy got there first.
     bid(all[1], number, 9_980)
-    pat.send(Server.standings.put_back(cy))
+    pat.send(Server.standings.put_back(choice_of(pat, number, "Cy")))
     expect positions(all, number) == [:place(3), :place(2), :place(1)]
   })
 }

@@ -120,11 +120,12 @@ view Figure(bidder: Bidder, field: Str, formula: Formula, best_cost: Usd?) {
 }
 
 view BidMenu(bidder: Bidder, on.set_aside) {
+  live decision = calls.deciding_on(bidder.choice)
+
   <menus.Menu class="ghost icon" aria-label="Change the bid from {bidder.name}">
     view label() { <Icon name={icons.ellipsis}/> }
     if bidder.place is none {
-      // allow(unchecked-edit): a bid can't be revised while it's set aside.
-      <menus.MenuItem on.click={await Server.standings.put_back(Seen.of(bidder.choice))}>
+      <menus.MenuItem on.click={await Server.standings.put_back(@decision.seen)}>
         "Put back in the ranking"
       </menus.MenuItem>
     } else {
