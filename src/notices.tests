@@ -1,4 +1,4 @@
-import server/scenarios { OutgoingCall, checkpoint, kill, set_peer, start, wait }
+import server/scenarios { Checkpoint, OutgoingCall, checkpoint, kill, set_peer, start, wait }
 import ./account { address_of, joined, signed_in }
 import ./bidding { bid, three_suppliers }
 import ./main { play }
@@ -93,5 +93,27 @@ test "a question, its answer and a cancellation reach those who are involved" {
       == ["Ann", "Bo"].map(name => "{name}: The purchaser has answered a question.")
     expect mail_from(() => pat.send(Server.orders.cancel(number, "The job is off.")))
       == ["Ann: The order has been canceled."]
+  })
+}
+
+// ## When the relay has been down
+
+fn headlines(since: Checkpoint, name: Str) -> List<Text> {
+  since.outgoing_calls("MAIL {address_of(name)}").map(sent => Text(sent.body.lines()[0]))
+}
+
+test "a supplier whose bid has been put back isn't then told that it's set aside" {
+  play(() => {
+    pat = signed_in("admin")
+    (number, _) = contest(pat)
+    wait(5s)
+    set_peer("smtp", :down)
+    pat.send(Server.standings.set_aside(choice_of(pat, number, "Cy"), "No."))
+    wait(3m)
+    since = checkpoint()
+    pat.send(Server.standings.put_back(choice_of(pat, number, "Cy")))
+    set_peer("smtp", :ok)
+    wait(30m)
+    expect headlines(since, "Cy") == ["Your bid is back in the ranking."]
   })
 }
