@@ -1,8 +1,10 @@
 import server/scenarios { Checkpoint, OutgoingCall, checkpoint, kill, set_peer, start, wait }
+import ../share/pricing { Usd }
 import ./account { address_of, joined, signed_in }
-import ./bidding { bid, three_suppliers }
+import ./bidding { Position, bid, positions, three_suppliers }
 import ./main { play }
-import ./orders { post_order }
+import ./order { Status }
+import ./orders { post_order, status_of }
 import ./people { invited }
 import ./questions { first_question }
 import ./standings { choice_of, contest }
@@ -116,4 +118,73 @@ test "a supplier whose bid has been put back isn't then told that it's set aside
     wait(30m)
     expect headlines(since, "Cy") == ["Your bid is back in the ranking."]
   })
+}
+
+type Who = ann | bo | cy
+type Step = take_lead(Who) | set_aside(Who) | put_back(Who) | extend | close | cancel
+type Steps = List<Step> where 2 <= it.size <= 8
+
+test "whatever happens in an outage, the mail that follows agrees with each supplier's screen" (
+  steps: Steps,
+) {
+  set_time_limit(2m)
+  play(() => {
+    (pat, names) = (signed_in("admin"), ["Ann", "Bo", "Cy"])
+    all = three_suppliers()
+    set_peer("smtp", :down)
+    number = post_order(pat)
+    for supplier in all { bid(supplier, number, 1_000) }
+    var seen: List<List<Position>> = [positions(all, number)]
+    for i, step in steps {
+      // A step is refused if the order has ended.
+      _ = match step {
+        :take_lead(who) => bid(all[Int(who)], number, 999 - Usd(i))
+        :set_aside(who) =>
+          pat.send(Server.standings.set_aside(choice_of(pat, number, names[Int(who)]), "No."))
+        :put_back(who) =>
+          pat.send(Server.standings.put_back(choice_of(pat, number, names[Int(who)])))
+        :extend => pat.send(Server.orders.extend(number, Clock.now() + 3h + 1m * i))
+        :close => wait(4h)
+        :cancel => pat.send(Server.orders.cancel(number, "The job is off."))
+      } catch _ {
+        expect status_of(pat, number) is not :open
+      }
+
+      seen.push(positions(all, number))
+    }
+
+    since = checkpoint()
+    set_peer("smtp", :ok)
+    wait(30m)
+    status = status_of(pat, number)
+    for i, position in positions(all, number) {
+      told = headlines(since, names[i])
+      for headline in told { expect is_true(headline, status, position) }
+
+      // Nor is news that still matters dropped.
+      expect told.has("A new order is open for bids.") == (status is :open)
+      expect told.has("The order has been canceled.") == (status is :canceled)
+      expect told.has("The deadline has been extended.") == (status is :open and steps.has(:extend))
+      expect told.has("Your bid has been set aside.") == (position is :set_aside(_))
+      if position is :place(place) and status is not :canceled {
+        expect told.has("Your bid is back in the ranking.")
+          == seen.any(it => it[i] is :set_aside(_))
+        was_passed = any at in 1..seen.size {
+          seen[at - 1][i] == :place(1) and seen[at][i] == :place(2)
+        }
+
+        expect told.has("You're no longer first.") == (was_passed and place > 1)
+      }
+    }
+  })
+}
+
+table is_true(headline: Str, status: Status, position: Position) -> Bool {
+  "A new order is open for bids."    | :open            | _             => true
+  "The deadline has been extended."  | :open            | _             => true
+  "The order has been canceled."     | :canceled        | _             => true
+  "You're no longer first."          | :open or :closed | :place(2..=3) => true
+  "Your bid has been set aside."     | _                | :set_aside(_) => true
+  "Your bid is back in the ranking." | :open or :closed | :place(_)     => true
+  _                                  | _                | _             => false
 }
