@@ -145,9 +145,22 @@ pub fn own_place(db: State, user: User, number: Int) -> Int? {
     result is none
   }
 
+  place_of(db, number, user.id)
+}
+
+// This doesn't ask who wants to know, so only the functions that main.stet lists can call it.
+pub fn place_of(db: State, number: Int, supplier_id: Str) -> Int? {
+  claim if brief.bid_of(db, number, supplier_id) is some(own) {
+    result == brief.place(db, number, own)
+  } else {
+    result is none
+  }
+
   formula = try db.orders.get(number)?.posting.formula
-  own = try latest_bid(db, user, number, user.id)
-  entry = try own.entry(user.id, formula)
+  stored = try db.bids.get((number, supplier_id))
+  own = stored.read(private_rows.read_as(supplier_id))
+    else panic("a bid is saved under its owner's id")
+  entry = try own.entry(supplier_id, formula)
   rows = db.bids.all().under(number).values()
   proof entries_count(rows, formula, own, entry)
   ranking.place(entry, entries(rows, formula))

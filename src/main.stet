@@ -26,6 +26,7 @@ import ./state { database }
 claim never uses private_rows.read_as except [
   access.visible,
   access.own_place,
+  notices.recipient_place,
   notices.tell_leader_if_passed,
   state.State.rules,
 ]

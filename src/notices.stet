@@ -10,6 +10,7 @@ import server/saved_state
 import ./access
 import ./brief
 import ./mail_settings { Mailer }
+import ./order { Status }
 import ./ranking
 import ./ranking { Entry }
 import ./roles { Role }
@@ -127,16 +128,40 @@ fn send(mailer: Mailer, site_url: Href, job: jobs.Job<Notice>) {
   if member.disabled or member.invited { return }
   address = smtp.Address.parse_international(member.name)
     else fail jobs.give_up(error.other("a member's address isn't valid"))
-  title = database.state().orders.get(number)?.posting.title else panic("orders are never removed")
+  db = database.state()
+  saved = db.orders.get(number) else panic("orders are never removed")
+  if not is_still_true(event, saved.status, recipient_place(db, job.value)) { return }
   link = link_for(site_url, event, number)
   message = smtp.Mail {
     sender: smtp.Mailbox { name: "", address: mailer.sender },
     to: [smtp.Mailbox { name: "", address }],
     subject: "Order {number}: {event.headline}",
-    text: "{event.headline}.\n\nOrder {number}: {title}\n{link}\n",
+    text: "{event.headline}.\n\nOrder {number}: {saved.posting.title}\n{link}\n",
   }
 
   jobs.require_sent(mail.try_send(job.idempotency_key, message))
+}
+
+// A notice that's tried again can go out after a later one, which it mustn't contradict.
+fn is_still_true(event: Event, status: Status, place: Int?) -> Bool {
+  match event {
+    :posted | :extended => status is :open
+    :passed => not status.is_final() and place is some(it) and it > 1
+    :set_aside => place is none
+    :put_back => not status.is_final() and place is not none
+    :answered | :won | :lost | :canceled | :asked | :closed => true
+  }
+}
+
+// Whether someone is mailed can then depend on no more than their own screen shows.
+fn recipient_place(db: State, notice: Notice) -> Int? {
+  claim if brief.bid_of(db, notice.number, notice.member_id) is some(own) {
+    result == brief.place(db, notice.number, own)
+  } else {
+    result is none
+  }
+
+  access.place_of(db, notice.number, notice.member_id)
 }
 
 fn link_for(site_url: Href, event: Event, number: Int) -> Href {

@@ -136,7 +136,7 @@ test "whatever happens in an outage, the mail that follows agrees with each supp
     for supplier in all { bid(supplier, number, 1_000) }
     var seen: List<List<Position>> = [positions(all, number)]
     for i, step in steps {
-      // A step is refused if the order has ended.
+      // A step is refused if the order has ended, and so is revising a bid that's set aside.
       _ = match step {
         :take_lead(who) => bid(all[Int(who)], number, 999 - Usd(i))
         :set_aside(who) =>
@@ -148,6 +148,7 @@ test "whatever happens in an outage, the mail that follows agrees with each supp
         :cancel => pat.send(Server.orders.cancel(number, "The job is off."))
       } catch _ {
         expect status_of(pat, number) is not :open
+          or (step is :take_lead(who) and seen[i][Int(who)] is :set_aside(_))
       }
 
       seen.push(positions(all, number))
