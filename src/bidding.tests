@@ -130,6 +130,23 @@ test "a bid is saved once, even if the server crashes or its disk fails" {
   })
 }
 
+// Each bid takes typing and two presses, so a thousand is more than anyone makes by hand.
+test "a supplier can bid a thousand times at once, and then every ten minutes" {
+  set_time_limit(2m)
+  play(() => {
+    (all, pat) = (three_suppliers(), signed_in("admin"))
+    (number, other) = (post_order(pat), post_order(pat))
+    for cut in 0..1_000 { bid(all[0], number, 9_000 - Usd(cut)) }
+    expect bid(all[0], number, 900) fails e and e.message.contains("once every ten minutes")
+    bid(all[0], other, 900)
+    bid(all[1], number, 950)
+    wait(10m)
+    bid(all[0], number, 900)
+    expect bid(all[0], number, 899) fails e and e.message.contains("once every ten minutes")
+    expect positions(all, number) == [:place(1), :place(2), :no_bid]
+  })
+}
+
 // ## Through the page
 
 fn type_terms(tab: BrowserTab, price: Str, days: Str, credit: Str) {
