@@ -172,3 +172,10 @@ pub fn only_settles(was: Private<Question>?, next: Private<Question>?) -> Bool {
   later = opened(next) else return false
   was?.owner == next?.owner and earlier.outcome is :waiting and later.text == earlier.text
 }
+
+// ## Room
+
+// A supplier's record may have a thousand bids, and one for each ten minutes since the posting.
+pub fn offers_fit(order: Order?, count: Int, now: Moment) -> Bool {
+  count <= 1_000 or (order is some(it) and count - 1_000 <= (now - it.posted_at).ms() / 600_000)
+}

@@ -200,5 +200,19 @@ pub State is saved_state.Stored {
       }),
     )
     proved require answers_stand
+
+    // ## Room
+
+    // Suppliers can add no other rows but one bid for each order, and none of these is ever freed.
+    room_is_left = tx.keeps_rule(
+      "a supplier takes only so much room on an order",
+      offers.all_changes(before.offers, (key, _, _) => {
+        rules.offers_fit(before.orders.get(key.0), offers.count_under((key.0, key.1)), tx.now)
+      })
+        and questions.all_changes(before.questions, (key, was, _) => {
+          was is not none or questions.count_under((key.0, key.1)) <= 20
+        }),
+    )
+    proved require room_is_left
   }
 }

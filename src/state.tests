@@ -1,6 +1,6 @@
 // These tests break each rule in `State.rules` on purpose. The mutations never do, so nothing else
 // would notice if a rule were weakened or removed.
-import ../share/pricing { Days, Price, Terms }
+import ../share/pricing { Days, Price, Terms, Usd }
 import ./bid { Standing }
 import ./order { framing_lumber, Status }
 import ./question { Message, Outcome }
@@ -292,4 +292,24 @@ test "a purchaser publishes an answer before the deadline, and it never changes"
   expect not allows(before, "pat", deadline, db => db.clarifications.put((1, 1), answer))
   before.clarifications.put((1, 1), answer)
   expect not allows(before, "pat", in_time, db => db.clarifications.remove((1, 1)))
+}
+
+// ## Room
+
+test "a supplier's bids take only so much room on an order" {
+  var before = with_order(:open)
+  for cut in 0..1_000 { force_bid(edit before, "ann", 9_000 - Usd(cut)) }
+  (user_id, age) = (each("ann", "bo"), each(-1h, 10m - 1ms, 10m))
+  expect allows(before, user_id, Moment.epoch() + age, db => force_bid(edit db, user_id, 900))
+    == (user_id == "bo" or age == 10m)
+}
+
+test "a supplier's questions take only so much room on an order" {
+  var before = with_order(:open)
+  asked = Private("ann", Question { text: "Why?" })
+  for count in 1..=21 {
+    expect allows(before, "ann", in_time, db => db.questions.put((1, "ann", count), asked))
+      == (count <= 20)
+    before.questions.put((1, "ann", count), asked)
+  }
 }
