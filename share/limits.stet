@@ -2,5 +2,5 @@
 
 pub const past_orders_shown = 1_000
 
-// Nothing limits how often a supplier revises, so this is for each supplier on each order.
+// This is for each supplier on each order.
 pub const offers_shown = 100

@@ -65,6 +65,7 @@ export mutation offer(user: User, edit db: State, edit tx: Tx, number: Int, term
 
   saved = access.order_to_bid_on(db, user, number)
   check_offer(saved, access.latest_bid(db, user, number, user.id), terms, tx.now)
+  check_pace(db.offers.count_under((number, user.id)), tx.now - saved.posted_at)
   turn = db.offers.count_under(number) + 1
   cost = saved.posting.formula.adjusted_cost(terms)
   notices.tell_leader_if_passed(db, edit tx, number, Entry { supplier_id: user.id, cost, turn })
@@ -92,5 +93,17 @@ fn check_offer(saved: Order, last: Bid?, terms: Terms, now: Moment) {
   formula = saved.posting.formula
   if formula.refusal(last?.terms, terms) is some(refusal) {
     fail calls.invalid(formula.explain(refusal))
+  }
+}
+
+const unpaced_bids = 1_000
+
+// Every bid is kept for good, so a script could otherwise fill the server and shut its rivals out.
+// The allowance grows with the order's age, so that nobody is stopped from improving for good.
+fn check_pace(bids_made: Int, age: Duration) {
+  if bids_made >= unpaced_bids and bids_made - unpaced_bids >= age.ms() / 10m.ms() {
+    fail calls.invalid(
+      "You've bid on this order so often that you can now revise only once every ten minutes."
+    )
   }
 }

@@ -58,11 +58,13 @@ pub spec fn is_position_of(told: Position, db: State, number: Int, supplier_id: 
 pub spec fn may_bid(db: State, user: User, number: Int, terms: Terms, now: Moment) -> Bool {
   order = db.orders.row(number) else return false
   formula = order.posting.formula
+  bids_made = db.offers.count_under((number, user.id))
   user.role == Role.supplier.rank()
     and order.status is :open
     and now < order.deadline
     and terms.delivery_days <= formula.max_delivery_days
     and terms.credit_days <= formula.max_credit_days
+    and bids_made < 1_000 + max(0, (now - order.posted_at).ms() / 600_000)
     and if bid_of(db, number, user.id) is some(last) {
       last.standing is :running and cents(formula, terms) < cents(formula, last.terms)
     }

@@ -33,6 +33,7 @@ spec fn look_alike_on(one: State, other: State, id: Str, number: Int) -> Bool {
   purchaser_name(one, number) == purchaser_name(other, number)
     and own_standing(one, id, number) == own_standing(other, id, number)
     and own_place(one, id, number) == own_place(other, id, number)
+    and one.offers.count_under((number, id)) == other.offers.count_under((number, id))
     and one.questions.count_under((number, id)) == other.questions.count_under((number, id))
     and identical(
       one.offers.all().under((number, id)).reversed().limit(offers_shown).values(),
