@@ -82,3 +82,12 @@ test "only suppliers ask, up to twenty times, and questions end with the bidding
     ) fails e and e.message.contains("Bidding has ended")
   })
 }
+
+test "a supplier whose question was never answered is told so after the deadline" with test_tabs {
+  play(() => {
+    (number, ann) = (post_order(signed_in("admin")), invited("Ann").0)
+    ann.send(Server.questions.ask(number, "Our price is for spruce. Will that do?"))
+    wait(3h)
+    expect ann.open_tab("/orders/{number}").is_visible("The purchaser didn't answer this.")
+  })
+}
