@@ -2,8 +2,10 @@ import test_tabs { becomes_true, css }
 import server/scenarios { TestClient, wait }
 import ./account { joined, signed_in }
 import ./main { catch_up, play }
+import ./order { Status }
 import ./orders { post_order }
 import ./people { invited }
+import ./standings { choice_of, contest }
 
 with scenarios
 
@@ -89,5 +91,36 @@ test "a supplier whose question was never answered is told so after the deadline
     ann.send(Server.questions.ask(number, "Our price is for spruce. Will that do?"))
     wait(3h)
     expect ann.open_tab("/orders/{number}").is_visible("The purchaser didn't answer this.")
+  })
+}
+
+test "a question stays on its asker's and the purchaser's screens, whatever becomes of it or the order"
+    with test_tabs {
+  (outcome, status) = (each(Outcome.all), each(Status.all))
+  play(() => {
+    pat = signed_in("admin")
+    (number, all) = contest(pat)
+    all[0].send(Server.questions.ask(number, "Will spruce do?"))
+    id = first_question(pat, number)
+    if outcome is :answered { pat.send(Server.questions.answer(id, "Which wood?", "Any.")) }
+    if outcome is :declined { pat.send(Server.questions.decline(id)) }
+    if status is :canceled { pat.send(Server.orders.cancel(number, "The job is off.")) }
+    if status is :closed | :awarded { wait(3h) }
+    if status is :awarded {
+      pat.send(Server.standings.award(choice_of(pat, number, "Cy")))
+    }
+
+    office = pat.open_tab("/orders/{number}/standings")
+    (asker, rival) = (all[0].open_tab("/orders/{number}"), all[1].open_tab("/orders/{number}"))
+    shown = [office, asker, rival].map(tab => tab.texts(css(".exchange p")).join(" "))
+    if outcome is :answered {
+      expect shown == ["Which wood? Any.", "Which wood? Any.", "Which wood? Any."]
+    } else {
+      expect shown == ["Will spruce do?", "Will spruce do?", ""]
+    }
+
+    is_waiting = outcome is :waiting and status is :open
+    expect office.is_visible("Publish the answer") == is_waiting
+    expect asker.is_visible("You've asked this, and it's waiting for an answer.") == is_waiting
   })
 }
