@@ -6,7 +6,7 @@ import ../../src/questions { Answered, Questions, Unanswered }
 pub view SupplierQuestions(order: Details, questions: Questions) {
   live is_open = order.status is :open
 
-  if not @is_open and questions.answered.is_empty() { return }
+  if not @is_open and has_none(questions) { return }
   <div class="card stack">
     <h2>"Questions"</h2>
     <Answers answered={questions.answered}/>
@@ -14,10 +14,10 @@ pub view SupplierQuestions(order: Details, questions: Questions) {
       <div class="exchange">
         <p class="written">{it.text}</p>
         <small class="muted">
-          if it.is_declined or not @is_open {
-            "The purchaser didn't answer this."
-          } else {
+          if is_waiting(it, order) {
             "You've asked this, and it's waiting for an answer."
+          } else {
+            "The purchaser didn't answer this."
           }
         </small>
       </div>
@@ -45,14 +45,28 @@ view AskForm(number: Int) {
 }
 
 pub view PurchaserQuestions(order: Details, questions: Questions) {
-  live waiting = questions.unanswered.filter(it => order.status is :open and not it.is_declined)
+  live waiting = questions.unanswered.filter(it => is_waiting(it, order))
 
-  if @waiting.is_empty() and questions.answered.is_empty() { return }
+  if has_none(questions) { return }
   <div class="card stack" class.attention={not @waiting.is_empty()}>
     <h2>"Questions"</h2>
     for it in @waiting { <AnswerForm asked={it}/> }
     <Answers answered={questions.answered}/>
+    for it in questions.unanswered if not is_waiting(it, order) {
+      <div class="exchange">
+        <p class="written">{it.text}</p>
+        <small class="muted">"{it.asker} asked this in private, and it wasn't answered."</small>
+      </div>
+    }
   </div>
+}
+
+fn has_none(questions: Questions) -> Bool {
+  questions.answered.is_empty() and questions.unanswered.is_empty()
+}
+
+fn is_waiting(asked: Unanswered, order: Details) -> Bool {
+  order.status is :open and not asked.is_declined
 }
 
 // The question's field starts blank, since the asker's own words may give them away.
