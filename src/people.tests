@@ -59,6 +59,17 @@ test "a newcomer sees the board once a purchaser approves them" with scenarios, 
   })
 }
 
+test "an admin is warned of what the role that they're giving rules out" with scenarios, test_tabs {
+  role = each(Role.all.filter(it => Role.waiting.may_become(it)))
+  play(() => {
+    (_, office) = (joined("mal"), signed_in("admin").open_tab("/people"))
+    office.click("Change mal@example.com")
+    office.click("Make {role.name}")
+    expect office.has_text(css("dialog"), "never become purchasers") == (role is :supplier)
+    expect office.has_text(css("dialog"), "never become suppliers") == (role is not :supplier)
+  })
+}
+
 test "not even an admin can move an account to the other side" with scenarios {
   play(() => {
     (admin, (_, supplier), (_, purchaser)) =
