@@ -87,7 +87,12 @@ view PersonMenu(person: Person) {
   action give(role: Role) {
     skip if running
 
-    detail = "Purchasers and admins see every bid, so they can never become suppliers."
+    detail = if role is :supplier {
+      "Suppliers mustn't see their rivals' bids, so they can never become purchasers."
+    } else {
+      "Purchasers and admins see every bid, so they can never become suppliers."
+    }
+
     if await dialog.confirm("Make {person.name} {role.name}?", detail, accept: "Change role") {
       await Server.people.set_role(person.id, role)
     }
