@@ -100,6 +100,9 @@ export mutation set_role(staff: Staff, edit _db: State, edit tx: Tx, id: Text, r
 fn change_role(staff: Staff, edit tx: Tx, id: Str, role: Role) {
   // Only an admin appoints a purchaser or another admin.
   proved require role.rank() < Role.purchaser.rank() or staff.role >= Role.admin.rank()
+  claim before members.set_role(_, member_id, rank, _, _) {
+    member_id == id and rank == role.rank()
+  }
 
   // An account that has a side keeps it. main.stet has a claim that nothing else changes a role.
   claim before members.set_role(_, member_id, rank, _, _) {
