@@ -69,3 +69,9 @@ pub spec fn may_bid(db: State, user: User, number: Int, terms: Terms, now: Momen
       last.standing is :running and cents(formula, terms) < cents(formula, last.terms)
     }
 }
+
+// Apart from the orders, these are the tables that every supplier reads from. A purchaser's call
+// can see the bids, and mustn't copy any part of one there.
+pub spec fn keeps_names_and_answers(before: State, after: State) -> Bool {
+  identical(after.names, before.names) and identical(after.clarifications, before.clarifications)
+}

@@ -4,6 +4,7 @@ import server/backend { Staff, Tx, User }
 import server/jobs
 import ./access
 import ./account
+import ./brief
 import ./notices
 import ./order { Decision, Order, Posting, Reason, Status }
 import ./roles { Role }
@@ -49,6 +50,7 @@ const first_number = 101
 
 // Returns the order's number. Orders are never removed, so no number is used twice.
 export mutation post(_: Staff, edit db: State, edit tx: Tx, new: NewOrder) -> Int {
+  claim brief.keeps_names_and_answers(old db, db)
   claim succeeds == ((old tx).now < new.deadline <= (old tx).now + 366 * 24h)
   claim if succeeds {
     db.orders.row(result) == Order {
@@ -84,6 +86,7 @@ fn check_deadline(deadline: Moment, now: Moment) {
 }
 
 export mutation extend(staff: Staff, edit db: State, edit tx: Tx, number: Int, deadline: Moment) {
+  claim brief.keeps_names_and_answers(old db, db)
   claim if succeeds {
     (old db).orders.row(number) is some(was)
       and db.orders.row(number) == Order { ..was, deadline }
@@ -105,6 +108,7 @@ export mutation extend(staff: Staff, edit db: State, edit tx: Tx, number: Int, d
 }
 
 export mutation cancel(staff: Staff, edit db: State, edit tx: Tx, number: Int, reason: Reason) {
+  claim brief.keeps_names_and_answers(old db, db)
   claim if succeeds {
     (old db).orders.row(number) is some(was)
       and db.orders.row(number) == Order {

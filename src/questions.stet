@@ -5,6 +5,7 @@ import server/backend { Staff, Tx, User }
 import server/private_rows { Private }
 import ./access
 import ./account
+import ./brief
 import ./notices
 import ./order { Order }
 import ./question { Clarification, Message, Outcome, Question }
@@ -59,6 +60,8 @@ export mutation answer(
   question: Message,
   answer: Message,
 ) {
+  claim identical(db.names, (old db).names) and identical(db.orders, (old db).orders)
+
   // Every supplier reads this, so it has only what the purchaser typed, and not the asker's words.
   claim if succeeds {
     key = (id.number, (old db).clarifications.count_under(id.number) + 1)
@@ -75,6 +78,8 @@ export mutation answer(
 }
 
 export mutation decline(staff: Staff, edit db: State, id: QuestionId) {
+  claim brief.keeps_names_and_answers(old db, db) and identical(db.orders, (old db).orders)
+
   settle(staff, edit db, id, :declined)
 }
 

@@ -88,6 +88,7 @@ fn bidders(db: State, user: User, number: Int, formula: Formula) -> List<Bidder>
 }
 
 export mutation award(staff: Staff, edit db: State, edit tx: Tx, seen: Seen<Choice>) {
+  claim brief.keeps_names_and_answers(old db, db)
   claim if (old db).bids.all().under(seen.value.number).values() returns bids {
     if staff.role >= Role.purchaser.rank() and is_ready_to_win(old db, seen.value, bids) {
       succeeds
@@ -142,6 +143,7 @@ export mutation set_aside(
   seen: Seen<Choice>,
   reason: Reason,
 ) {
+  claim brief.keeps_names_and_answers(old db, db) and identical(db.orders, (old db).orders)
   claim if succeeds { has_standing(old db, db, seen.value, :set_aside(reason)) }
 
   Choice { number, supplier_id, .. } = seen.value
@@ -152,6 +154,7 @@ export mutation set_aside(
 
 // The bid keeps its turn, so it goes back to the place that it would have had.
 export mutation put_back(staff: Staff, edit db: State, edit tx: Tx, seen: Seen<Choice>) {
+  claim brief.keeps_names_and_answers(old db, db) and identical(db.orders, (old db).orders)
   claim if succeeds { has_standing(old db, db, seen.value, :running) }
 
   Choice { number, supplier_id, turn, .. } = seen.value
