@@ -32,7 +32,7 @@ pub fn orders(db: State, user: User, status: Status) -> List<(Int, Order)> {
   claim if succeeds {
     every number: Int {
       if db.orders.row(number)?.status == status {
-        any row in result { row.0 == number }
+        any row in result { row.0 == number and db.orders.row(number) == row.1 }
       }
     }
   }

@@ -66,8 +66,10 @@ export query past(user: User, db: State) -> List<Summary> {
 
 spec fn lists_all(shown: [Summary], db: State, status: Status) -> Bool {
   every number: Int {
-    if db.orders.row(number)?.status == status {
-      any it in shown { it.number == number }
+    if db.orders.row(number) is some(saved) and saved.status == status {
+      any it in shown {
+        it.number == number and it.deadline == saved.deadline and it.status == status
+      }
     }
   }
 }

@@ -26,6 +26,7 @@ export query get(user: User, db: State, number: Int) -> Details {
     db.orders.row(number) is some(it)
       and result.posting == it.posting
       and result.deadline == it.deadline
+      and result.status == it.status
   }
 
   saved = access.order(db, user, number)

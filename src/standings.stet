@@ -41,6 +41,8 @@ export query of(staff: Staff, db: State, number: Int) -> Standings {
       and every it in result.bidders { shows_a_bid(it, db, number) }
   }
 
+  claim if succeeds { is_in_order_of_place(result.bidders) }
+
   saved = access.order_to_manage(db, staff, number)
   Standings {
     bidders: bidders(db, User.of_staff(staff), number, saved.posting.formula),
@@ -54,6 +56,8 @@ fn bidders(db: State, user: User, number: Int, formula: Formula) -> List<Bidder>
     result.size == db.bids.all().under(number).values().size
       and every it in result { shows_a_bid(it, db, number) }
   }
+
+  claim is_in_order_of_place(result)
 
   bids = access.bids(db, user, number)
   field = bid.field(bids, formula)
@@ -101,6 +105,12 @@ export mutation award(staff: Staff, edit db: State, edit tx: Tx, seen: Seen<Choi
       and db.orders.row(seen.value.number)
         == Order { ..was, status: :awarded, decision: Decision { by: tx.user_id, at: tx.now } }
       and db.orders.differs_only_at((old db).orders, seen.value.number)
+  }
+
+  // A supplier who is told that they've won may send the materials.
+  claim before notices.tell(_, member_id, event, about) {
+    about == seen.value.number
+      and if member_id == seen.value.supplier_id { event is :won } else { event is :lost }
   }
 
   Choice { number, supplier_id, .. } = seen.value
@@ -203,6 +213,7 @@ spec fn shows_a_bid(shown: Bidder, db: State, number: Int) -> Bool {
   formula = db.orders.row(number)?.posting.formula else return false
   any stored in db.bids.all().under(number).values() {
     stored.owner == shown.choice.supplier_id
+      and shown.name == (db.names.row(stored.owner) else "")
       and brief.inside(stored) is some(own)
       and shown.choice.number == number
       and shown.choice.turn == own.turn
@@ -210,6 +221,13 @@ spec fn shows_a_bid(shown: Bidder, db: State, number: Int) -> Bool {
       and shown.terms == own.terms
       and shown.cost.units == brief.cents(formula, own.terms)
       and shown.place == brief.place(db, number, own)
+  }
+}
+
+// The page offers the award to whoever is listed first.
+spec fn is_in_order_of_place(shown: [Bidder]) -> Bool {
+  every i in 1..shown.size {
+    if shown[i].place is some(place) { shown[i - 1].place is some(ahead) and ahead <= place }
   }
 }
 
