@@ -212,6 +212,8 @@ fn set_up_users(name: Str) -> Customer {
   (awarded, still_open) = (post_order(clerk, open_for: 5s), post_order(clerk))
   for number in [awarded, still_open] { bid(user, number, 1_000) }
   user.send(Server.questions.ask(still_open, "Is {name} big enough?"))
+  clerk.send(Server.standings.set_aside(choice_of(clerk, still_open, name), "A typing mistake."))
+  clerk.send(Server.standings.put_back(choice_of(clerk, still_open, name)))
   wait(6s)
   clerk.send(Server.standings.award(choice_of(clerk, awarded, name)))
   Customer {
