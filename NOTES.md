@@ -2,7 +2,13 @@
 
 ## Open questions
 - **May the purchaser award an order to someone who isn't first?** The brief doesn't say. Suppliers bid against a published formula, so here the award goes only to first place. To pass a supplier over, the purchaser has to set their bid aside, with a reason that they're shown.
-- **Should a revision have to improve by some least amount?** The brief asks only for "strictly lower", so a cent is enough. A patient supplier can therefore step down until their place changes, and so learn the adjusted cost of the bid just ahead, though not whose it is or its terms. Every step binds them.
+- **Should a revision have to improve by some least amount?** The brief asks only for "strictly lower", so a cent is enough. A patient supplier can therefore step down until their place changes, and so learn the adjusted cost of the bid just ahead, though not whose it is. If both daily rates are $0, that cost is the rival's price. Every step binds them. A least step, set for each order, would blur what they learn.
+- **Is a limit on revisions acceptable?** The brief has none, but every bid is kept, so a script could fill the server. A supplier gets 1,000 bids on an order, and one more for each ten minutes since it was posted. The alternative is to forget their older bids.
+- **Should a purchaser be stopped from naming a bidder?** Nothing checks what they type in an order, an answer or a reason, and what every supplier is shown can't be taken back. The server could refuse text that has a supplier's name, but that would miss a price, and block any word that's also someone's name.
+- **Is the number of bidders a secret?** No reply gives it, but each bidder adds a fraction of a microsecond to one. From the same machine, 3,000 timed requests for each order told 20 bidders from one, though not six from one. Hiding that would mean saving each place as bids come in.
+- **What should happen when someone is disabled?** A disabled supplier's bid stays in the running, with nothing on the standings to say so, and can win without their being mailed. If an order's poster is disabled, nobody is mailed about its questions or its closing. The bid could be set aside, and the other purchasers mailed.
+- **May a supplier correct a typing mistake?** Not here, since that would raise their cost. Setting the bid aside also puts them out of that order.
+- **May two suppliers have the same name?** They can here. People shows each one's address, but the standings and the award show only the name.
 - **Should a last-minute bid extend the deadline?** Here it doesn't. A purchaser can extend it by hand.
 - **Which currency?** Amounts are in US dollars, and the two daily rates are flat amounts and not percentages.
 
@@ -20,6 +26,7 @@ Bidding:
 - The lowest adjusted cost is first. Of two equal costs, the one that was reached first is ahead.
 - A revised bid has a strictly lower adjusted cost than that supplier's last one.
 - No bid is taken at or after the deadline, or outside the order's limits on delivery and credit.
+- A supplier has at most 1,000 bids on an order, and one more for each ten minutes since it was posted.
 - No bid is ever deleted, and the record of earlier bids is never rewritten.
 
 Orders:
@@ -33,10 +40,10 @@ Orders:
 - A revision takes a new turn in any tie, since it's the new cost that has to be reached first.
 - A supplier isn't told how many others have bid, or when, beyond what their own place shows.
 - Inviting someone again can't change their side. To do that before they accept, withdraw the invitation and send a new one.
-- A supplier may ask up to 20 questions about an open order. Only purchasers see them. An answer goes to every supplier, with the question in the purchaser's wording, and can't be changed.
-- A supplier can't withdraw. A purchaser can set a bid aside, as for a typing mistake, and can put it back. Meanwhile it has no place and can't be revised.
+- A supplier may ask up to 20 questions about an open order. Only they and the purchasers see them, and one that isn't answered stays on both screens. An answer goes to every supplier, and can't be changed. The purchaser types the question afresh for it, and that wording replaces the asker's.
+- A supplier can't withdraw. A purchaser can set a bid aside, as for a typing mistake, and can put it back. Meanwhile it has no place and can't be revised. Either is refused if the bid, or the reason that it's aside, has changed since the purchaser saw it.
 - Every supplier is mailed about a new order. A bidder is mailed when they lose first place, when their bid is set aside or put back, and about an answer, an extension, the award or a cancellation. Whoever posted the order is mailed about a question, and when it closes. No mail has a bidder's name or terms in it.
-- A bid's price is for the whole order, delivered, and its delivery time counts from the award.
+- Mail that's held up is dropped if it's no longer true, as when the order has closed or the supplier is first again. the whole order, delivered, and its delivery time counts from the award.
 - The adjusted cost can be below zero, if the purchaser values credit highly enough.
 - A deadline is at most a year away. An order can be canceled, with a reason that everyone sees, at any time until it's awarded.
 - Disabling a supplier doesn't remove their bids. A purchaser sets those aside if they shouldn't count.

@@ -24,35 +24,39 @@ For every call and job, and checked again at each save:
 - An order's materials, rates, limits and poster never change. Its deadline only moves later, and only while bidding is open.
 - An order is awarded only after its deadline, to one bid. No bid that's still in the running costs less, or reached the same cost earlier.
 - After an award or a cancellation, neither the order nor its bids change.
+- On one order, a supplier has at most 20 questions and 1,000 bids, with one more bid for each ten minutes since it was posted.
 
 For what people are told:
 - **A supplier learns nothing about a rival but their own place,** whether they're ranked, set aside or have won. Their replies and refusals depend only on the orders, the published answers, the posters' names, and their own name, bids, questions and places. That covers the board, past orders, an order, their bids, questions, their account's details, bidding and asking.
 - Someone who hasn't been approved is refused the board, past orders, each order, and its bids and questions.
 - A supplier's place is one more than the number of bids in the running that cost less, or reached the same cost earlier. It's the same on the order's screen, the board and the purchaser's standings. Lowering your cost never loses you a place.
-- An approved person can read any order, and their board has every order that isn't decided.
-- A notice by mail goes to one person, and has only its event's headline, the order's number and title, and a link. A bid mails nobody but the leader whom it passes. No other code sends mail, apart from an account's codes and links.
-- Only four functions can look inside a saved bid or question, and the one that hands it out does so only to its supplier or a purchaser. The others are the rules, the one that gives a supplier their place, and the one that mails a leader who has been passed.
+- Each bid on the standings has its supplier's name, and they're in order of place.
+- An approved person can read any order, and their board has every order that isn't decided, each with its saved deadline and status.
+- A notice by mail goes to one person, and has only its event's headline, the order's number and title, and a link. A bid mails nobody but the leader whom it passes, and an award tells only the winner that they've won. No other code sends mail, apart from an account's codes and links.
+- Only five functions can look inside a saved bid or question, and the one that hands it out does so only to its supplier or a purchaser. The others are the rules, the two that find a supplier's own place for their screen and their mail, and the one that mails a leader who has been passed.
 
 For what people do:
 - The adjusted cost is the sum above, to the cent, and worse terms never cost less.
-- A supplier's bid is taken exactly when bidding is open, they aren't set aside, it's within the limits, and it's lower than their last. It's saved on the terms that they sent.
+- A supplier's bid is taken exactly when bidding is open, they aren't set aside, it's within the order's limits and their allowance of bids, and it's lower than their last. It's saved on the terms that they sent.
 - An order can be posted with any deadline in the next 366 days, and once it has closed, it can be awarded to first place.
-- An order, a new deadline, a reason and an answer are saved as the purchaser sent them, with nothing added.
+- An order, a new deadline, a reason and an answer are saved as the purchaser sent them, with nothing added. Posting, extending, canceling, awarding, setting aside, putting back and settling a question change no other order, answer or name.
+- A bid is awarded, set aside or put back only if it's still as the purchaser's call says that they saw it.
 - No route moves an account between the suppliers and the purchasers, and only an admin appoints a purchaser or an admin.
 
 ## What's checked at each save, but not proved
 - Only a purchaser can set someone else's name.
 
 ## What's only tested
-- **That the secrecy holds over HTTP.** Tests play the same scene with different rivals, terms and questions, call the routes as that supplier, and compare the replies byte for byte. That also covers joining, signing in and resetting a password, and whether a purchaser's call copies a name to some other row that suppliers read.
+- **That the secrecy holds over HTTP.** Tests play the same scene with different rivals, terms and questions, call the routes as that supplier, and compare the replies byte for byte. That also covers joining, signing in and resetting a password.
+- That no form for a purchaser starts out with a rival's name, price or question in it.
 - That the proofs leave out no other route that a supplier can call, and that the rest refuse anyone but a purchaser.
 - That a supplier who follows the queries live hears nothing until their own place changes.
-- Who is mailed about anything but a bid, that mail arrives, and what an account's mail says.
-- A supplier's list of their own bids, which past orders are listed, and the leader on a purchaser's board.
+- That everyone who should be mailed is, who is mailed about anything but a bid or a win, that delayed mail is dropped once it's untrue, and what an account's mail says.
+- A supplier's list of their own bids, which past orders are listed, that no bidder is listed twice in place of another, and the leader on a purchaser's board.
 - Approving, disabling and withdrawing accounts, and closing on time.
 - Everything on the page, including its figures and the chart, and what happens with races, lost replies, stale screens and crashes.
 
-Nothing checks how long a reply takes, and working out a place takes a little longer with each bidder. Nothing stops a purchaser from naming a bidder in an order, an answer or a reason.
+Nothing checks how long a reply takes, and working out a place takes a little longer with each bidder. Nothing stops a purchaser from naming a bidder in an order, an answer or a reason. NOTES.md asks about both. Mail that the relay has already taken can still arrive out of order.
 
 ## Reading the code
 - share/pricing.stet and src/ranking.stet are the arithmetic. src/state.stet has the tables and names the rules, src/rules.stet spells those out, and src/access.stet says who may see what.
