@@ -52,7 +52,7 @@ For what people do:
 - That the proofs leave out no other route that a supplier can call, and that the rest refuse anyone but a purchaser.
 - That a supplier who follows the queries live hears nothing until their own place changes.
 - That everyone who should be mailed is, who is mailed about anything but a bid or a win, that delayed mail is dropped once it's untrue, and what an account's mail says.
-- A supplier's list of their own bids, which past orders are listed, that no bidder is listed twice in place of another, and the leader on a purchaser's board.
+- A supplier's list of their own bids, that a question is saved as it was asked, which past orders are listed, that no bidder is listed twice in place of another, and the leader on a purchaser's board.
 - Approving, disabling and withdrawing accounts, and closing on time.
 - Everything on the page, including its figures and the chart, and what happens with races, lost replies, stale screens and crashes.
 
