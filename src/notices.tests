@@ -100,7 +100,7 @@ test "a question, its answer and a cancellation reach those who are involved" {
 
 // ## When the relay has been down
 
-fn headlines(since: Checkpoint, name: Str) -> List<Text> {
+pub fn headlines(since: Checkpoint, name: Str) -> List<Text> {
   since.outgoing_calls("MAIL {address_of(name)}").map(sent => Text(sent.body.lines()[0]))
 }
 

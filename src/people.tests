@@ -19,6 +19,10 @@ pub fn id_of(staff: TestClient, name: Str) -> Text {
   copy (everyone.first_where(it => it.email == address_of(name)) else panic("not listed")).id
 }
 
+pub fn set_enabled(staff: TestClient, name: Str, is_enabled: Bool) {
+  staff.send(Server.people.set_disabled(id_of(staff, name), not is_enabled))
+}
+
 test "an admin invites another, demotes them, and disables them" with scenarios, test_tabs {
   play(() => {
     (office, since) = (signed_in("admin").open_tab("/"), checkpoint())

@@ -20,6 +20,28 @@ pub fn contest(purchaser: TestClient, open_for: Duration = 2h) -> (Int, List<Tes
   (number, all)
 }
 
+pub data Yard {
+  kim: TestClient,
+  pat: TestClient,
+  harlow: TestClient,
+  birch: TestClient,
+  coastal: TestClient,
+  number: Int,
+}
+
+// Kim and Pat are purchasers, and Kim's order closes in under a minute. Harlow is first at $18,930,
+// Birch Supply second at $19,430 and Coastal third at $19,930. All the mail so far has been sent.
+pub fn yard() -> Yard {
+  (kim, pat) = (invited("Kim", :purchaser).0, invited("Pat", :purchaser).0)
+  (harlow, birch, coastal) = (invited("Harlow").0, invited("Birch Supply").0, invited("Coastal").0)
+  number = post_order(kim, open_for: 1m)
+  bid(harlow, number, 18_000)
+  bid(birch, number, 18_500)
+  bid(coastal, number, 19_000)
+  wait(5s)
+  Yard { kim, pat, harlow, birch, coastal, number }
+}
+
 pub fn choice_of(purchaser: TestClient, number: Int, name: Str) -> Seen<Choice> {
   everyone = purchaser.send(Server.standings.of(number)).bidders
   Seen.of((everyone.first_where(it => it.name == name) else panic("they haven't bid")).choice)

@@ -1,0 +1,61 @@
+// What becomes of an order when a bidder, or whoever posted it, is disabled.
+import test_tabs { css }
+import server/scenarios { TestClient, checkpoint, wait }
+import ./bidding { positions }
+import ./main { catch_up, play }
+import ./notices { headlines }
+import ./orders { status_of }
+import ./people { set_enabled }
+import ./standings { Yard, choice_of, yard }
+
+with scenarios
+
+const advice = "Harlow is disabled. Enable them under People, or set their bid aside."
+
+fn award(purchaser: TestClient, number: Int, name: Str) {
+  purchaser.send(Server.standings.award(choice_of(purchaser, number, name)))
+}
+
+// ## A disabled bidder
+
+test "a disabled leader keeps first place, and nobody is awarded the order until they're set aside" {
+  play(() => {
+    Yard { kim, birch, coastal, number, .. } = yard()
+    since = checkpoint()
+    set_enabled(kim, "Harlow", false)
+    expect positions([birch, coastal], number) == [:place(2), :place(3)]
+    wait(1m)
+    before = kim.send(Server.standings.of(number))
+    expect award(kim, number, "Harlow") fails e and e.message == advice
+    expect award(kim, number, "Birch Supply") fails e and e.message.contains("isn't in first place")
+    wait(5s)
+    expect kim.send(Server.standings.of(number)) == before and status_of(kim, number) is :closed
+    for name in ["Harlow", "Birch", "Coastal"] { expect headlines(since, name) == [] }
+
+    kim.send(Server.standings.set_aside(choice_of(kim, number, "Harlow"), "Your account is shut."))
+    award(kim, number, "Birch Supply")
+    wait(5s)
+    winner = kim.send(Server.standings.of(number)).bidders[0]
+    expect winner.name == "Birch Supply"
+      and winner.cost == 19_430
+      and winner.choice.standing is :won
+    expect headlines(since, "Birch") == ["You have won."]
+    expect headlines(since, "Coastal") == ["The order went to another supplier."]
+    expect headlines(since, "Harlow") == []
+  })
+}
+
+test "an award is refused if the leader is disabled while it's being confirmed" with test_tabs {
+  play(() => {
+    Yard { kim, pat, number, .. } = yard()
+    wait(1m)
+    (tab, since) = (kim.open_tab("/orders/{number}/standings"), checkpoint())
+    tab.click("Award the order")
+    set_enabled(pat, "Harlow", false)
+    wait(each(0s, catch_up + 2s))
+    tab.click("Award")
+    expect tab.has_text(css("body"), advice) and status_of(kim, number) is :closed
+    wait(5s)
+    expect since.outgoing_calls("MAIL") == []
+  })
+}
