@@ -147,6 +147,11 @@ pub fn win_is_earned(
     })
 }
 
+// A bid that has won never changes again, so this doesn't stop the winner from being disabled later.
+pub fn winner_is_enabled(supplier_id: Str, next: Private<Bid>?, tx: Tx) -> Bool {
+  opened(next)?.standing != :won or tx.members.get(supplier_id)?.disabled != true
+}
+
 pub fn adds_one_winner(before: State, after: State, number: Int) -> Bool {
   after.bids.total_change(before.bids, wins) == 1
     and after.bids.all().under(number).values().any(stored => wins(stored) == 1)

@@ -165,6 +165,12 @@ pub State is saved_state.Stored {
     )
     proved require first_place_wins
 
+    winners_enabled = tx.keeps_rule(
+      "an order is never awarded to a supplier who is disabled",
+      bids.all_changes(before.bids, (key, _, next) => rules.winner_is_enabled(key.1, next, tx)),
+    )
+    proved require winners_enabled
+
     awards_have_winners = tx.keeps_rule(
       "an order that's awarded has one winner",
       orders.all_changes(

@@ -164,10 +164,10 @@ test "only a bid that's being made goes on the record" {
 
 // ## Setting aside, and the award
 
-// Ann took turn 1 in `with_bids`, and Bo turn 2.
+// Bo took turn 2 in `with_bids`, and anyone else bid first.
 fn force_standing(edit db: State, supplier_id: Str, standing: Standing) {
   terms = Terms { price: 1_000, delivery_days: 7, credit_days: 30 }
-  turn = if supplier_id == "ann" { 1 } else { 2 }
+  turn = if supplier_id == "bo" { 2 } else { 1 }
   db.bids.put((1, supplier_id), Private(supplier_id, Bid { terms, at: in_time, turn, standing }))
 }
 
@@ -204,6 +204,21 @@ test "a bid wins only as its order is awarded, and only from first place" {
   expect not allows(before, "pat", deadline, db => force_award(edit db, "ann"))
   force_bid(edit before, "cy", 999.99)
   expect not allows(before, "pat", deadline, db => force_award(edit db, "bo"))
+}
+
+test "an order is never awarded to a supplier who is disabled" {
+  is_disabled = each(false, true)
+  var before = with_order(:closed), tx = saved_state.fake_tx("pat", deadline, Role.purchaser.rank())
+  id = members.add_account(edit tx, "ann@example.com", members.no_password(), database).id
+  if is_disabled {
+    members.disable(edit tx, id, members.allowed_by_app(), database)
+  }
+
+  force_bid(edit before, id, 1_000)
+  var after = copy before
+  force_award(edit after, id)
+  saved_state.run_rules(before, after, edit tx)
+  expect (tx.broken_rule is none) == not is_disabled
 }
 
 test "an order that's awarded has one winner" {
