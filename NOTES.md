@@ -32,6 +32,7 @@ Bidding:
 Orders:
 - Once an order is posted, its materials, rates, limits and poster never change. Its deadline only moves later, and only before it has passed.
 - An order is awarded only after its deadline, and only to the supplier in first place.
+- An order is never awarded to a supplier who is disabled at that moment.
 - An award or a cancellation is final, and no bid on that order changes afterward.
 
 ## Other rules
@@ -46,5 +47,5 @@ Orders:
 - Mail that's held up is dropped if it's no longer true, as when the order has closed or the supplier is first again. the whole order, delivered, and its delivery time counts from the award.
 - The adjusted cost can be below zero, if the purchaser values credit highly enough.
 - A deadline is at most a year away. An order can be canceled, with a reason that everyone sees, at any time until it's awarded.
-- Disabling a supplier doesn't remove their bids. A purchaser sets those aside if they shouldn't count.
+- A disabled supplier's bid keeps its place until it's set aside. If it's first, the award is refused, with the advice to enable them or set the bid aside. Disabling a winner leaves the award as it is.
 - The page shows the latest 1,000 past orders, and each supplier's latest 100 bids on an order. The chart has the first eight places.

@@ -22,7 +22,7 @@ For every call and job, and checked again at each save:
 - A revision has a strictly lower adjusted cost. Each bid is recorded and numbered after the earlier ones, nothing else goes on the record, and neither a bid nor its record is ever removed.
 - Only a purchaser posts, extends, cancels or awards an order, sets a bid aside, settles a question or publishes an answer. A question's words and a published answer never change.
 - An order's materials, rates, limits and poster never change. Its deadline only moves later, and only while bidding is open.
-- An order is awarded only after its deadline, to one bid. No bid that's still in the running costs less, or reached the same cost earlier.
+- An order is awarded only after its deadline, to one bid, and never to a supplier who is disabled at that moment. No bid that's still in the running costs less, or reached the same cost earlier.
 - After an award or a cancellation, neither the order nor its bids change.
 - On one order, a supplier has at most 20 questions and 1,000 bids, with one more bid for each ten minutes since it was posted.
 
@@ -38,7 +38,7 @@ For what people are told:
 For what people do:
 - The adjusted cost is the sum above, to the cent, and worse terms never cost less.
 - A supplier's bid is taken exactly when bidding is open, they aren't set aside, it's within the order's limits and their allowance of bids, and it's lower than their last. It's saved on the terms that they sent.
-- An order can be posted with any deadline in the next 366 days, and once it has closed, it can be awarded to first place.
+- An order can be posted with any deadline in the next 366 days, and once it has closed, it can be awarded to first place, unless that supplier is disabled.
 - An order, a new deadline, a reason and an answer are saved as the purchaser sent them, with nothing added. Posting, extending, canceling, awarding, setting aside, putting back and settling a question change no other order, answer or name.
 - A bid is awarded, set aside or put back only if it's still as the purchaser's call says that they saw it.
 - No route moves an account between the suppliers and the purchasers, and only an admin appoints a purchaser or an admin.

@@ -1,7 +1,7 @@
 // Joining, signing in, and a user's own account. privacy.stet can't call an export that takes a
 // Session, so each of those claims instead that it doesn't fetch the State.
 import calls
-import server/backend { Password, Session, User }
+import server/backend { Password, Session, Tx, User }
 import server/saved_state
 import ../share/joining { anyone_may_join }
 import ./access
@@ -12,6 +12,8 @@ import ./state { database, State }
 pub type UserName = state.UserName
 
 pub fn name_of(db: State, user_id: Str) -> Text { db.names.get(user_id) else "" }
+
+pub fn is_disabled(tx: Tx, user_id: Str) -> Bool { tx.members.get(user_id)?.disabled == true }
 
 // `is_purchaser` is true for an admin too.
 pub data Me { name: Text, role: Role, is_purchaser: Bool }

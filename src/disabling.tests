@@ -1,11 +1,12 @@
 // What becomes of an order when a bidder, or whoever posted it, is disabled.
+import tasks
 import test_tabs { css }
 import server/scenarios { TestClient, checkpoint, wait }
 import ./bidding { positions }
 import ./main { catch_up, play }
 import ./notices { headlines }
 import ./orders { status_of }
-import ./people { set_enabled }
+import ./people { id_of, set_enabled }
 import ./standings { Yard, choice_of, yard }
 
 with scenarios
@@ -57,5 +58,30 @@ test "an award is refused if the leader is disabled while it's being confirmed" 
     expect tab.has_text(css("body"), advice) and status_of(kim, number) is :closed
     wait(5s)
     expect since.outgoing_calls("MAIL") == []
+  })
+}
+
+test "if one purchaser awards an order as another disables its leader, only an earlier award stands" {
+  play(() => {
+    Yard { kim, pat, number, .. } = yard()
+    wait(1m)
+    (purchasers, since) = ([kim, pat], checkpoint())
+    presses = [
+      Server.standings.award(choice_of(kim, number, "Harlow")),
+      Server.people.set_disabled(id_of(pat, "Harlow"), true),
+    ]
+
+    replies = simulate(only: [], () => tasks.map_index(2, i => purchasers[i].post_call(presses[i])))
+    expect replies[1].status() < 300
+    wait(5s)
+
+    // An award that got as far as `State.rules` after the disabling would have a 500.
+    if replies[0].status() < 300 {
+      expect status_of(kim, number) is :awarded
+      expect headlines(since, "Birch") == ["The order went to another supplier."]
+    } else {
+      expect replies[0].contains(advice) and status_of(kim, number) is :closed
+      expect since.outgoing_calls("MAIL") == []
+    }
   })
 }

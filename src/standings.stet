@@ -94,7 +94,9 @@ fn bidders(db: State, user: User, number: Int, formula: Formula) -> List<Bidder>
 export mutation award(staff: Staff, edit db: State, edit tx: Tx, seen: Seen<Choice>) {
   claim brief.keeps_names_and_answers(old db, db)
   claim if (old db).bids.all().under(seen.value.number).values() returns bids {
-    if staff.role >= Role.purchaser.rank() and is_ready_to_win(old db, seen.value, bids) {
+    if staff.role >= Role.purchaser.rank()
+        and is_ready_to_win(old db, seen.value, bids)
+        and (old tx).members.get(seen.value.supplier_id)?.disabled != true {
       succeeds
     }
   }
@@ -122,6 +124,11 @@ export mutation award(staff: Staff, edit db: State, edit tx: Tx, seen: Seen<Choi
   chosen = unchanged_bid(db, staff, seen)
   if not is_first(db, User.of_staff(staff), seen.value, chosen, saved.posting.formula) {
     fail calls.invalid("That supplier isn't in first place. Look at the standings again.")
+  }
+
+  if account.is_disabled(tx, supplier_id) {
+    name = account.name_of(db, supplier_id)
+    fail calls.invalid("{name} is disabled. Enable them under People, or set their bid aside.")
   }
 
   set_standing(edit db, seen.value, chosen, :won)
