@@ -1,8 +1,8 @@
 // What becomes of an order when a bidder, or whoever posted it, is disabled.
 import tasks
-import test_tabs { css }
+import test_tabs { BrowserTab, css }
 import server/scenarios { TestClient, checkpoint, wait }
-import ./bidding { positions }
+import ./bidding { positions, sign }
 import ./main { catch_up, play }
 import ./notices { headlines }
 import ./orders { status_of }
@@ -83,5 +83,39 @@ test "if one purchaser awards an order as another disables its leader, only an e
       expect replies[0].contains(advice) and status_of(kim, number) is :closed
       expect since.outgoing_calls("MAIL") == []
     }
+  })
+}
+
+// ## The marks
+
+// Returns the name beside each "Disabled" on the screen, and where it is.
+fn marks(tab: BrowserTab) -> List<Text> {
+  places = [
+    ("banner", ".leader:has(.badge) > :first-child .name"),
+    ("standings", ".supplier:has(.badge) strong"),
+    ("board", ".strip:has(.badge) strong:not(.cost)"),
+  ]
+
+  found = places.flat_map(((place, names)) => tab.texts(css(names)).map(it => "{place}: {it}"))
+  expect tab.count(css(".badge", text: "Disabled")) == found.size
+  found
+}
+
+test "a leader is marked on a purchaser's open screens for as long as they're disabled"
+    with test_tabs {
+  play(() => {
+    Yard { kim, birch, number, .. } = yard()
+    screens = [kim.open_tab("/orders/{number}/standings"), kim.open_tab("/")]
+    rivals = [birch.open_tab("/orders/{number}"), birch.open_tab("/")]
+    set_enabled(kim, "Harlow", false)
+    wait(5s)
+    expect screens.flat_map(marks) == ["banner: Harlow", "standings: Harlow", "board: Harlow"]
+    expect screens[0].texts(css(".supplier :is(.plaque, strong)"))
+      == ["1st", "Harlow", "2nd", "Birch Supply", "3rd", "Coastal"]
+    expect sign(rivals[0]) == "You are currently second" and rivals.flat_map(marks) == []
+
+    set_enabled(kim, "Harlow", true)
+    wait(5s)
+    expect screens.flat_map(marks) == []
   })
 }
