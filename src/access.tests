@@ -110,6 +110,30 @@ test "a supplier can't tell that anyone behind them has bid or asked at all" wit
   })
 }
 
+test "a supplier can't tell that a rival has been disabled" with scenarios {
+  set_time_limit(5m)
+  is_closed = each(false, true)
+
+  // After the scene, Ann would be given Bo's own password to sign in with. So she guesses in it.
+  two_worlds.run(play, except: ["POST /_calls/account/sign_in"], worlds => {
+    (pat, (ann, _), (bo, bo_id)) = (signed_in("admin"), invited("Ann"), invited("Bo"))
+    number = post_order(pat, open_for: 1m)
+    bid(ann, number, 9_000)
+    bid(bo, number, 8_000)
+    _ = worlds.secretly(
+      owner: pat,
+      outsiders: [ann, anonymous()],
+      () => pat.post_call(Server.people.set_disabled(bo_id, true)),
+    )
+
+    expect ann.send(Server.account.sign_in("bo@example.com", "a-wrong-one")) fails _
+    ann.send(Server.questions.ask(number, "Is there a crane?"))
+    bid(ann, number, 8_900)
+    if is_closed { wait(61s) }
+    pry(ann, number, bo_id)
+  })
+}
+
 // The proofs are about what an export returns. This also sees the headers, and the library's
 // routes.
 test "a supplier who has won or is set aside can't tell who else bid, or how often" with scenarios {

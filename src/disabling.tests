@@ -5,6 +5,7 @@ import server/scenarios { TestClient, checkpoint, wait }
 import ./bidding { positions, sign }
 import ./main { catch_up, play }
 import ./notices { headlines }
+import ./order { Status }
 import ./orders { status_of }
 import ./people { id_of, set_enabled }
 import ./standings { Yard, choice_of, yard }
@@ -117,5 +118,31 @@ test "a leader is marked on a purchaser's open screens for as long as they're di
     set_enabled(kim, "Harlow", true)
     wait(5s)
     expect screens.flat_map(marks) == []
+  })
+}
+
+test "whoever is disabled is marked wherever they're shown, but only until the order is decided"
+    with test_tabs {
+  disabled: List<Text> = each(["Harlow"], ["Birch Supply"], ["Harlow", "Birch Supply", "Coastal"])
+  (status, is_harlow_aside) = (each(Status.all), each(false, true))
+  play(() => {
+    Yard { kim, pat, number, .. } = yard()
+    var listed: List<Text> = ["Harlow", "Birch Supply", "Coastal"]
+    if is_harlow_aside {
+      kim.send(Server.standings.set_aside(choice_of(kim, number, "Harlow"), "No."))
+      listed = ["Birch Supply", "Coastal", "Harlow"]
+    }
+
+    if status is :canceled { kim.send(Server.orders.cancel(number, "The job is off.")) }
+    if status is :closed | :awarded { wait(1m) }
+    if status is :awarded { award(kim, number, listed[0]) }
+    for name in disabled { set_enabled(kim, name, false) }
+
+    marked = listed.filter(name => disabled.has(name) and status is :open | :closed)
+    leading = marked.filter(name => name == listed[0])
+    expect marks(pat.open_tab("/orders/{number}/standings"))
+      == leading.map(name => "banner: {name}") + marked.map(name => "standings: {name}")
+    expect marks(pat.open_tab("/")) == leading.map(name => "board: {name}")
+    expect status_of(pat, number) == status
   })
 }
