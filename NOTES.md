@@ -15,7 +15,7 @@
 ## Rules that always hold
 Who may see and do what:
 - Someone who has just joined sees no orders until a purchaser approves them as a supplier.
-- A supplier sees every order, their own bids and their own place. They never see a rival's name, terms or adjusted cost, even after the award.
+- A supplier sees every order, their own bids and their own place. They never see a rival's name, address, terms or adjusted cost, or that a rival has been disabled, even after the award.
 - A purchaser sees every bid, and can post, extend, award or cancel any order. An admin is a purchaser who also appoints the others.
 - Only a supplier can bid, and only in their own name. Only a purchaser can post or change an order.
 - A supplier never becomes a purchaser, and a purchaser never becomes a supplier.
@@ -47,5 +47,6 @@ Orders:
 - Mail that's held up is dropped if it's no longer true, as when the order has closed or the supplier is first again. the whole order, delivered, and its delivery time counts from the award.
 - The adjusted cost can be below zero, if the purchaser values credit highly enough.
 - A deadline is at most a year away. An order can be canceled, with a reason that everyone sees, at any time until it's awarded.
+- Until an order is decided, purchasers see "Disabled" beside a disabled bidder in the standings, and in the banner and on the board if they lead.
 - A disabled supplier's bid keeps its place until it's set aside. If it's first, the award is refused, with the advice to enable them or set the bid aside. Disabling a winner leaves the award as it is.
 - The page shows the latest 1,000 past orders, and each supplier's latest 100 bids on an order. The chart has the first eight places.

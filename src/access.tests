@@ -218,6 +218,7 @@ test "no request breaks a rule" (seed: request_search.Seed) with scenarios {
 const only_for_admins = """
   /_calls/people/* except /_calls/people/list /_calls/people/invite /_calls/people/withdraw
   /_calls/people/set_disabled /_calls/people/approve /_calls/people/waiting_count
+  /_calls/people/suppliers
   """
 
 const only_once_approved = """

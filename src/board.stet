@@ -12,7 +12,7 @@ import ./ranking
 import ./roles { Role }
 import ./state { State }
 
-pub data Best { name: Text, cost: Usd }
+pub data Best { supplier_id: Text, name: Text, cost: Usd }
 
 // A supplier is told their own position, and a purchaser how the bidding stands.
 pub type Progress = own(Position) | overall(bidders: Int, best: Best?)
@@ -94,8 +94,12 @@ fn summary(db: State, user: User, number: Int, saved: Order) -> Summary {
 fn progress(db: State, user: User, number: Int, saved: Order) -> Progress {
   if not access.is_purchaser(user) { return :own(bidding.position(db, user, number)) }
   field = bid.field(access.bids(db, user, number), saved.posting.formula)
-  best = ranking.leader(field)
-    .map(it => Best { name: account.name_of(db, it.supplier_id), cost: it.cost })
+  best = ranking.leader(field).map(it => Best {
+    supplier_id: it.supplier_id,
+    name: account.name_of(db, it.supplier_id),
+    cost: it.cost,
+  })
+
   :overall(field.size, best)
 }
 

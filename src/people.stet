@@ -57,6 +57,18 @@ export query list(staff: Staff) -> List<Person> {
   })
 }
 
+pub data Account { is_disabled: Bool }
+
+// By user id.
+pub type Accounts = Map<Text, Account>
+
+// The page shows these beside the bids. They're a query of their own because one that takes the
+// State can't read the members, and one that doesn't is only followed every two seconds.
+export query suppliers(_: Staff) -> Accounts {
+  found = database.members().list().items.filter(member => member.role == Role.supplier.rank())
+  Map.of(found, member => (member.id, Account { is_disabled: member.disabled }))
+}
+
 export query waiting_count(_: Staff) -> Int {
   everyone = database.members().list().items
   everyone.count(member => member.role == Role.waiting.rank() and not member.disabled)

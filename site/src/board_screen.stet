@@ -4,10 +4,12 @@ import ../../share/ordinals
 import ../../src/bidding { Position }
 import ../../src/board { Best, Summary }
 import ../../src/order { Status }
+import ./bidder_parts { DisabledMark }
 import ./layout { Shell }
 import ./order_parts { StatusBadge }
 import ./place_sign { tone_for }
 import ./words { dollars }
+import ../../src/people
 
 view BoardScreen() at "/" in Shell {
   live board = await Server.board.current()
@@ -83,9 +85,16 @@ view OwnStrip(position: Position, status: Status) {
 }
 
 view OverallStrip(bidders: Int, best: Best?, status: Status) {
+  live accounts = Server.people.suppliers()  // All the cards share one call.
+
   if best is some(it) {
     <p class="strip" class.chasing={status is :closed} class.quiet={status is :open}>
-      <span><strong>{it.name}</strong> <small>"First of {bidders}"</small></span>
+      <span>
+        <strong>{it.name}</strong>
+        " "
+        <DisabledMark account={@accounts?.get(it.supplier_id)} status={status}/>
+        <small>"First of {bidders}"</small>
+      </span>
       <strong class="cost">{dollars(it.cost)}</strong>
     </p>
   } else {

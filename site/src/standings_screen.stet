@@ -4,8 +4,10 @@ import icons { Icon }
 import locale
 import widgets/dialog
 import ../../src/orders { Details }
+import ../../src/people { Accounts }
 import ../../src/questions
 import ../../src/standings { Bidder, Decided, Standings }
+import ./bidder_parts { DisabledMark }
 import ./bid_history { BidChart, BidRecord }
 import ./layout { Shell }
 import ./order_actions { OrderActions }
@@ -17,13 +19,14 @@ import ./words { dollars, terms_in_words }
 view StandingsScreen(number: Int) at "/orders/{number}/standings" in Shell {
   live order = await Server.orders.get(number)
   live standings = await Server.standings.of(number)
+  live accounts = await Server.people.suppliers()
   live questions = await Server.questions.list(number)
 
   <OrderHeader order={@order}><OrderActions order={@order}/></OrderHeader>
   if @order.cancel_reason is some(reason) {
     <Cancellation reason={reason}/>
   } else if @standings.bidders.first() is some(best) and best.place == 1 {
-    <Leader order={@order} best={best} standings={@standings}/>
+    <Leader order={@order} best={best} standings={@standings} accounts={@accounts}/>
   } else if @order.status is :closed {
     <p class="alert warning">
       "Bidding has closed with no bid to award. You can cancel this order, and post it again."
@@ -31,7 +34,7 @@ view StandingsScreen(number: Int) at "/orders/{number}/standings" in Shell {
   }
   <div class="card stack">
     <h2>"Standings"</h2>
-    <StandingsTable order={@order} bidders={@standings.bidders}/>
+    <StandingsTable order={@order} bidders={@standings.bidders} accounts={@accounts}/>
   </div>
   <div class="two-columns">
     <div class="stack">
@@ -46,7 +49,7 @@ view StandingsScreen(number: Int) at "/orders/{number}/standings" in Shell {
   </div>
 }
 
-view Leader(order: Details, best: Bidder, standings: Standings) {
+view Leader(order: Details, best: Bidder, standings: Standings, accounts: Accounts) {
   live decision = calls.deciding_on(best.choice)
 
   action award() {
@@ -72,7 +75,10 @@ view Leader(order: Details, best: Bidder, standings: Standings) {
           else => "Finished first"
         }
       </p>
-      <p class="name">{best.name}</p>
+      <p class="row">
+        <span class="name">{best.name}</span>
+        <DisabledMark account={accounts.get(best.choice.supplier_id)} status={order.status}/>
+      </p>
       <p class="terms">"{terms_in_words(best.terms)}."</p>
       if comparison(best, standings.bidders) is some(sentence) {
         <p class="comparison">{sentence}</p>

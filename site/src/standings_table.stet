@@ -7,8 +7,11 @@ import widgets/menus
 import widgets/relative_time { RelativeTime }
 import ../../share/ordinals
 import ../../share/pricing { Formula, Usd }
+import ../../src/order { Status }
 import ../../src/orders { Details }
+import ../../src/people { Account, Accounts }
 import ../../src/standings { Bidder }
+import ./bidder_parts { DisabledMark }
 import ./reason_dialog { ReasonDialog }
 import ./words { days, dollars, terms_in_words }
 
@@ -36,7 +39,7 @@ const columns = [
   data_table.actions_column("Actions"),
 ]
 
-pub view StandingsTable(order: Details, bidders: List<Bidder>) {
+pub view StandingsTable(order: Details, bidders: List<Bidder>, accounts: Accounts) {
   // The bid as it was when the purchaser chose it, which the server compares with its own.
   var setting_aside: Bidder? = none
   live rows = bidders.map(bidder => Row(bidder))
@@ -47,7 +50,7 @@ pub view StandingsTable(order: Details, bidders: List<Bidder>) {
     view cell(row, field) {
       bidder = bidders.first_where(it => it.choice.supplier_id == row.id) else return
       if field == "place" {
-        <Supplier bidder={bidder}/>
+        <Supplier bidder={bidder} account={accounts.get(row.id)} status={order.status}/>
       } else if field != "actions" {
         <Figure
           bidder={bidder}
@@ -73,13 +76,15 @@ pub view StandingsTable(order: Details, bidders: List<Bidder>) {
   }
 }
 
-view Supplier(bidder: Bidder) {
+view Supplier(bidder: Bidder, account: Account?, status: Status) {
   <div class="supplier" class.muted={bidder.place is none}>
     <span class="plaque" class.leading={bidder.place == 1} class.quiet={bidder.place != 1}>
       if bidder.place is some(place) { "{ordinals.short(place)}" } else { "Out" }
     </span>
     <div class="two-lines">
-      <strong>{bidder.name}</strong>
+      <span>
+        <strong>{bidder.name}</strong> " " <DisabledMark account={account} status={status}/>
+      </span>
       if bidder.choice.standing is :set_aside(reason) {
         <small>"Set aside: {reason}"</small>
       } else if bidder.steps.first() is some(latest) {
