@@ -2,13 +2,15 @@
 import tasks
 import test_tabs { BrowserTab, css }
 import server/scenarios { TestClient, checkpoint, wait }
+import ./account { address_of, signed_in }
 import ./bidding { positions, sign }
 import ./main { catch_up, play }
-import ./notices { headlines }
+import ./notices { headlines, mail_from }
 import ./order { Status }
 import ./orders { status_of }
 import ./people { id_of, set_enabled }
 import ./standings { Yard, choice_of, yard }
+import ./questions
 
 with scenarios
 
@@ -144,5 +146,21 @@ test "whoever is disabled is marked wherever they're shown, but only until the o
       == leading.map(name => "banner: {name}") + marked.map(name => "standings: {name}")
     expect marks(pat.open_tab("/")) == leading.map(name => "board: {name}")
     expect status_of(pat, number) == status
+  })
+}
+
+// ## A disabled poster
+
+test "the other purchasers hear about an order once its poster is disabled" {
+  play(() => {
+    Yard { birch, number, .. } = yard()
+    admin = signed_in("admin")
+    admin.send(Server.people.invite("Lee", address_of("Lee"), :purchaser))
+    asking = Server.questions.ask(number, "Will spruce do?")
+    expect mail_from(() => birch.send(asking)) == ["Kim: A supplier has a question."]
+    set_enabled(admin, "Kim", false)
+    expect mail_from(() => birch.send(asking))
+      == ["admin: A supplier has a question.", "Pat: A supplier has a question."]
+    expect mail_from(() => wait(1m)) == ["admin: Bidding has closed.", "Pat: Bidding has closed."]
   })
 }

@@ -11,14 +11,17 @@ import ./standings { choice_of, contest }
 
 with scenarios
 
+const purchasers: List<Text> = ["admin", "Kim", "Lee", "Pat"]
+const everyone: List<Text> = purchasers + ["Ann", "Birch", "Bo", "Coastal", "Cy", "Harlow", "Mal"]
+
 // Takes a step, and returns who was mailed about it, with the first line of each mail.
-fn mail_from(step: fn()) -> List<Text> {
+pub fn mail_from(step: fn()) -> List<Text> {
   wait(5s)
   since = checkpoint()
   step()
   wait(5s)
   var found = List<Text>()
-  for name in ["admin", "Ann", "Bo", "Cy", "Mal"] {
+  for name in everyone {
     for sent in since.outgoing_calls("MAIL {address_of(name)}") {
       found.push("{name}: {sent.body.lines()[0]}")
       expect_plain(sent, name)
@@ -28,15 +31,15 @@ fn mail_from(step: fn()) -> List<Text> {
   found
 }
 
-// Every mail here is about order 101, and only the admin is a purchaser.
+// Every mail here is about order 101.
 fn expect_plain(sent: OutgoingCall, name: Str) {
   [headline, ..] = sent.body.lines() else panic("a mail has a first line")
-  page = if name == "admin" { "/standings" } else { "" }
+  page = if purchasers.has(name) { "/standings" } else { "" }
   expect "{sent.header("subject")}." == "Order 101: {headline}"
   expect sent.body.lines()[1..]
     == ["", "Order 101: Framing lumber", "https://app.example/orders/101{page}"]
   expect sent.header("to") == address_of(name)
-  for other in ["Ann", "Bo", "Cy"] { expect sent.contains(address_of(other)) == (other == name) }
+  for other in everyone { expect sent.contains(address_of(other)) == (other == name) }
 }
 
 test "suppliers who can sign in and bid are mailed a link to a new order" {
