@@ -1,16 +1,17 @@
 // What becomes of an order when a bidder, or whoever posted it, is disabled.
 import tasks
 import test_tabs { BrowserTab, css }
-import server/scenarios { TestClient, checkpoint, wait }
-import ./account { address_of, signed_in }
+import server/scenarios { TestClient, anonymous, checkpoint, wait }
+import ./account { address_of, joined, mailed_code, signed_in }
 import ./bidding { positions, sign }
 import ./main { catch_up, play }
 import ./notices { headlines, mail_from }
 import ./order { Status }
-import ./orders { status_of }
-import ./people { id_of, set_enabled }
+import ./orders { post_order, status_of }
+import ./people { id_of, invited, set_enabled }
 import ./standings { Yard, choice_of, yard }
 import ./questions
+import ./reset
 
 with scenarios
 
@@ -163,4 +164,53 @@ test "the other purchasers hear about an order once its poster is disabled" {
       == ["admin: A supplier has a question.", "Pat: A supplier has a question."]
     expect mail_from(() => wait(1m)) == ["admin: Bidding has closed.", "Pat: Bidding has closed."]
   })
+}
+
+type Buyer = kim | lee | pat
+type Step = switch(Buyer) | lee_accepts | ask
+type Steps = List<Step> where 3 <= it.size <= 10
+
+test "whoever has been disabled or enabled, a question and the closing reach those who can act" (
+  steps: Steps,
+) {
+  set_time_limit(2m)
+  play(() => {
+    (admin, since, names) = (signed_in("admin"), checkpoint(), ["Kim", "Lee", "Pat"])
+    admin.send(Server.people.invite("Lee", address_of("Lee"), :purchaser))
+    (kim, ann) = (invited("Kim", :purchaser).0, invited("Ann").0)
+    _ = (invited("Pat", :admin), invited("Bo"), joined("Mal"))
+    number = post_order(kim, open_for: 5m)
+    var is_enabled = [true, true, true], has_accepted = [true, false, true]
+    for step in steps {
+      match step {
+        :switch(who) => {
+          is_enabled[Int(who)] = not is_enabled[Int(who)]
+          set_enabled(admin, names[Int(who)], is_enabled[Int(who)])
+        }
+        :lee_accepts => if is_enabled[1] and not has_accepted[1] {
+          // Being disabled may have ended the first link.
+          admin.send(Server.people.invite("Lee", address_of("Lee"), :purchaser))
+          wait(5s)
+          anonymous().send(Server.reset.set_password(mailed_code("Lee", since), "a-password"))
+          has_accepted[1] = true
+        }
+        :ask => expect mail_from(() => ann.send(Server.questions.ask(number, "Why?")))
+          == hearers(is_enabled, has_accepted).map(name => "{name}: A supplier has a question.")
+      }
+    }
+
+    expect mail_from(() => wait(5m))
+      == hearers(is_enabled, has_accepted).map(name => "{name}: Bidding has closed.")
+  })
+}
+
+// Kim posted the order. The lists are about Kim, Lee and Pat.
+fn hearers(is_enabled: [Bool], has_accepted: [Bool]) -> List<Text> {
+  if is_enabled[0] { return ["Kim"] }
+  var found: List<Text> = ["admin"]
+  for i, name in ["Kim", "Lee", "Pat"] {
+    if is_enabled[i] and has_accepted[i] { found.push(name) }
+  }
+
+  found
 }
