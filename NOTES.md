@@ -44,6 +44,7 @@ Orders:
 - A supplier may ask up to 20 questions about an open order. Only they and the purchasers see them, and one that isn't answered stays on both screens. An answer goes to every supplier, and can't be changed. The purchaser types the question afresh for it, and that wording replaces the asker's.
 - A supplier can't withdraw. A purchaser can set a bid aside, as for a typing mistake, and can put it back. Meanwhile it has no place and can't be revised. Either is refused if the bid, or the reason that it's aside, has changed since the purchaser saw it.
 - Every supplier is mailed about a new order. A bidder is mailed when they lose first place, when their bid is set aside or put back, and about an answer, an extension, the award or a cancellation. Whoever posted the order is mailed about a question, and when it closes. No mail has a bidder's name or terms in it.
+- If the poster is disabled when a question is asked or the order closes, each purchaser and admin is mailed in their place, once and separately, except those who are disabled or haven't accepted their invitation. Who gets it is settled at that moment, so mail that's held up isn't passed on if its recipient is disabled meanwhile.
 - Mail that's held up is dropped if it's no longer true, as when the order has closed or the supplier is first again. the whole order, delivered, and its delivery time counts from the award.
 - The adjusted cost can be below zero, if the purchaser values credit highly enough.
 - A deadline is at most a year away. An order can be canceled, with a reason that everyone sees, at any time until it's awarded.

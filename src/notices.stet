@@ -6,8 +6,10 @@ import smtp
 import server/backend { Tx }
 import server/jobs
 import server/mail
+import server/members { Members }
 import server/saved_state
 import ./access
+import ./account
 import ./brief
 import ./mail_settings { Mailer }
 import ./order { Status }
@@ -48,6 +50,28 @@ pub fn tell(edit tx: Tx, member_id: Str, event: Event, number: Int) {
 pub fn tell_suppliers(edit tx: Tx, event: Event, number: Int) {
   for member in tx.members.list().items {
     if member.role == Role.supplier.rank() { tell(edit tx, member.id, event, number) }
+  }
+}
+
+// The other purchasers stand in for a poster who is disabled.
+pub fn tell_poster(edit tx: Tx, poster_id: Str, event: Event, number: Int) {
+  claim before tell(_, member_id, told, about) {
+    told == event and about == number and is_in_charge((old tx).members, poster_id, member_id)
+  }
+
+  if not account.is_disabled(tx, poster_id) { return tell(edit tx, poster_id, event, number) }
+  for member in tx.members.list().items {
+    if member.role >= Role.purchaser.rank() and not member.disabled and not member.invited {
+      tell(edit tx, member.id, event, number)
+    }
+  }
+}
+
+// Mail to a supplier would tell them that a rival had asked a question.
+spec fn is_in_charge(everyone: Members, poster_id: Str, member_id: Str) -> Bool {
+  if everyone.get(poster_id)?.disabled != true { return member_id == poster_id }
+  any it in everyone.list().items {
+    it.id == member_id and it.role >= Role.purchaser.rank() and not it.disabled and not it.invited
   }
 }
 

@@ -142,6 +142,6 @@ fn close(edit db: State, edit tx: Tx, number: Int) {
   saved = db.orders.get(number) else panic("an order that's due is there")
   if saved.status is :open and tx.now >= saved.deadline {
     db.orders.put(number, Order { ..saved, status: :closed })
-    notices.tell(edit tx, saved.posted_by, :closed, number)
+    notices.tell_poster(edit tx, saved.posted_by, :closed, number)
   }
 }

@@ -37,8 +37,9 @@ export query list(user: User, db: State, number: Int) -> Questions {
 const most_questions = 20
 
 export mutation ask(user: User, edit db: State, edit tx: Tx, number: Int, text: Message) {
-  claim before notices.tell(_, member_id, _, _) {
-    member_id == (old db).orders.row(number)?.posted_by
+  claim never uses notices.tell except [notices.tell_poster]
+  claim before notices.tell_poster(_, poster_id, _, _) {
+    poster_id == (old db).orders.row(number)?.posted_by
   }
 
   saved = access.order_to_bid_on(db, user, number)
@@ -49,7 +50,7 @@ export mutation ask(user: User, edit db: State, edit tx: Tx, number: Int, text: 
   }
 
   db.questions.insert((number, user.id, count), Private(user.id, Question { text }))
-  notices.tell(edit tx, saved.posted_by, :asked, number)
+  notices.tell_poster(edit tx, saved.posted_by, :asked, number)
 }
 
 export mutation answer(
