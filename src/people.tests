@@ -6,10 +6,11 @@ import ./people
 import ./reset
 import ./roles { Role }
 
-// Returns someone whom the admin has invited, and their account's id.
-pub fn invited(name: Str, role: Role = :supplier) -> (TestClient, Text) {
+// Returns someone whom the admin has invited, and their account's id. `name` gives their address,
+// and `shown_as` lets them have the same name as someone else.
+pub fn invited(name: Str, role: Role = :supplier, shown_as: Str? = none) -> (TestClient, Text) {
   (admin, since) = (signed_in("admin"), checkpoint())
-  admin.send(Server.people.invite(name, address_of(name), role))
+  admin.send(Server.people.invite(shown_as else name, address_of(name), role))
   anonymous().send(Server.reset.set_password(mailed_code(name, since), "a-password"))
   (signed_in(name), id_of(admin, name))
 }
