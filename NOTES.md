@@ -48,6 +48,7 @@ Orders:
 - Mail that's held up is dropped if it's no longer true, as when the order has closed or the supplier is first again. the whole order, delivered, and its delivery time counts from the award.
 - The adjusted cost can be below zero, if the purchaser values credit highly enough.
 - A deadline is at most a year away. An order can be canceled, with a reason that everyone sees, at any time until it's awarded.
+- Names may repeat. Purchasers see each bidder's email address beside the name in the standings, the banner, and the dialogs for awarding and setting aside.
 - Until an order is decided, purchasers see "Disabled" beside a disabled bidder in the standings, and in the banner and on the board if they lead.
 - A disabled supplier's bid keeps its place until it's set aside. If it's first, the award is refused, with the advice to enable them or set the bid aside. Disabling a winner leaves the award as it is.
 - The page shows the latest 1,000 past orders, and each supplier's latest 100 bids on an order. The chart has the first eight places.

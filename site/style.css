@@ -13,6 +13,7 @@
 }
 
 h1 { font-weight: 750; letter-spacing: -0.02em; overflow-wrap: anywhere }
+dialog h2 { overflow-wrap: anywhere }
 
 /* The frame */
 .shell > header { border-top: 4px solid var(--sign-yellow) }

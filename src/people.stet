@@ -57,7 +57,7 @@ export query list(staff: Staff) -> List<Person> {
   })
 }
 
-pub data Account { is_disabled: Bool }
+pub data Account { email: Text, is_disabled: Bool }
 
 // By user id.
 pub type Accounts = Map<Text, Account>
@@ -66,7 +66,7 @@ pub type Accounts = Map<Text, Account>
 // State can't read the members, and one that doesn't is only followed every two seconds.
 export query suppliers(_: Staff) -> Accounts {
   found = database.members().list().items.filter(member => member.role == Role.supplier.rank())
-  Map.of(found, member => (member.id, Account { is_disabled: member.disabled }))
+  Map.of(found, member => (member.id, Account { email: member.name, is_disabled: member.disabled }))
 }
 
 export query waiting_count(_: Staff) -> Int {

@@ -155,14 +155,14 @@ test "the standings show how each bid comes to its cost, and follow the bidding"
     wait(5m + 30s)
     tab = pat.open_tab("/orders/{number}/standings")
     expect standings_shown(tab) == [
-      "1st | Cy | Last bid 5 minutes ago | $10,100.00 | 7 days | + $1,050.00 | 60 days | − $240.00 | $10,910.00",
-      "2nd | Bo | Last bid 5 minutes ago | $10,000.00 | 7 days | + $1,050.00 | 30 days | − $120.00 | $10,930.00 | $20.00 behind",
-      "3rd | Ann | Last bid 5 minutes ago | $9,000.00 | 14 days | + $2,100.00 | 0 days | − $0.00 | $11,100.00 | $190.00 behind",
+      "1st | Cy | cy@example.com | Last bid 5 minutes ago | $10,100.00 | 7 days | + $1,050.00 | 60 days | − $240.00 | $10,910.00",
+      "2nd | Bo | bo@example.com | Last bid 5 minutes ago | $10,000.00 | 7 days | + $1,050.00 | 30 days | − $120.00 | $10,930.00 | $20.00 behind",
+      "3rd | Ann | ann@example.com | Last bid 5 minutes ago | $9,000.00 | 14 days | + $2,100.00 | 0 days | − $0.00 | $11,100.00 | $190.00 behind",
     ]
 
     expect tab.texts(css(".leader .name")) == ["Cy", "$10,910.00"]
     expect tab.is_visible(
-      "Ann asks $1,100.00 less, but comes out $190.00 higher after waiting and credit."
+      "Ann (ann@example.com) asks $1,100.00 less, but comes out $190.00 higher after waiting and credit."
     )
     expect not tab.is_visible("Award the order")
 
@@ -171,7 +171,10 @@ test "the standings show how each bid comes to its cost, and follow the bidding"
       catch_up,
       () => standings_shown(tab)[1].ends_with("$10,910.00 | level, but later"),
     )
-    expect tab.has_text(css(".comparison"), "Ann asks $1,290.00 less, but comes out level")
+    expect tab.has_text(
+      css(".comparison"),
+      "Ann (ann@example.com) asks $1,290.00 less, but comes out level",
+    )
   })
 }
 
@@ -214,10 +217,11 @@ test "a purchaser sets the leader aside and awards the next, and each is told" w
     tab.click("Set aside…")
     tab.type("Reason", "No insurance.")
     tab.click("Set it aside")
-    expect standings_shown(tab)[2].starts_with("Out | Cy | Set aside: No insurance.")
+    expect standings_shown(tab)[2]
+      .starts_with("Out | Cy | cy@example.com | Set aside: No insurance.")
     wait(1s)
     tab.click("Award the order")
-    expect tab.is_visible("Award the order to Bo?")
+    expect tab.is_visible("Award the order to Bo (bo@example.com)?")
     tab.click("Award")
     expect tab.is_visible("Awarded to") and tab.texts(css(".leader .name")) == ["Bo", "$10,930.00"]
     expect tab.has_text(css(".leader"), "Awarded by Admin on Mar 1, 2027, 9:01")

@@ -7,7 +7,7 @@ import ../../src/orders { Details }
 import ../../src/people { Accounts }
 import ../../src/questions
 import ../../src/standings { Bidder, Decided, Standings }
-import ./bidder_parts { DisabledMark }
+import ./bidder_parts { DisabledMark, name_and_address }
 import ./bid_history { BidChart, BidRecord }
 import ./layout { Shell }
 import ./order_actions { OrderActions }
@@ -51,12 +51,14 @@ view StandingsScreen(number: Int) at "/orders/{number}/standings" in Shell {
 
 view Leader(order: Details, best: Bidder, standings: Standings, accounts: Accounts) {
   live decision = calls.deciding_on(best.choice)
+  live account = accounts.get(best.choice.supplier_id)
 
   action award() {
     skip if running
 
+    title = "Award the order to {name_and_address(best, accounts)}?"
     detail = "That's {terms_in_words(best.terms)}. An award is final."
-    if await dialog.confirm("Award the order to {best.name}?", detail, accept: "Award") {
+    if await dialog.confirm(title, detail, accept: "Award") {
       await Server.standings.award(@decision.seen)
     }
   }
@@ -77,10 +79,11 @@ view Leader(order: Details, best: Bidder, standings: Standings, accounts: Accoun
       </p>
       <p class="row">
         <span class="name">{best.name}</span>
-        <DisabledMark account={accounts.get(best.choice.supplier_id)} status={order.status}/>
+        <DisabledMark account={@account} status={order.status}/>
       </p>
+      <p class="email">{@account?.email else ""}</p>
       <p class="terms">"{terms_in_words(best.terms)}."</p>
-      if comparison(best, standings.bidders) is some(sentence) {
+      if comparison(best, standings.bidders, accounts) is some(sentence) {
         <p class="comparison">{sentence}</p>
       }
       if standings.decided is some(it) { <p>"Awarded by {it.by} on {locale.date_time(it.at)}."</p> }
@@ -98,7 +101,7 @@ view Leader(order: Details, best: Bidder, standings: Standings, accounts: Accoun
 }
 
 // Says why the leader is in front, if someone else's price is lower.
-fn comparison(best: Bidder, bidders: [Bidder]) -> Text? {
+fn comparison(best: Bidder, bidders: [Bidder], accounts: Accounts) -> Text? {
   cheapest = try bidders.filter(it => it.place is not none).min_by(it => it.terms.price)
   if cheapest.terms.price == best.terms.price { return none }
   outcome = if cheapest.cost == best.cost {
@@ -107,5 +110,6 @@ fn comparison(best: Bidder, bidders: [Bidder]) -> Text? {
     "comes out {dollars(cheapest.cost - best.cost)} higher after waiting and credit"
   }
 
-  "{cheapest.name} asks {dollars(best.terms.price - cheapest.terms.price)} less, but {outcome}."
+  rival = name_and_address(cheapest, accounts)
+  "{rival} asks {dollars(best.terms.price - cheapest.terms.price)} less, but {outcome}."
 }

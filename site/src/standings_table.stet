@@ -11,7 +11,7 @@ import ../../src/order { Status }
 import ../../src/orders { Details }
 import ../../src/people { Account, Accounts }
 import ../../src/standings { Bidder }
-import ./bidder_parts { DisabledMark }
+import ./bidder_parts { DisabledMark, name_and_address }
 import ./reason_dialog { ReasonDialog }
 import ./words { days, dollars, terms_in_words }
 
@@ -67,7 +67,7 @@ pub view StandingsTable(order: Details, bidders: List<Bidder>, accounts: Account
   if @setting_aside is some(bidder) {
     // allow(unchecked-edit): the dialog shows this copy of the bid, which no refresh changes.
     <ReasonDialog
-      title="Set aside the bid from {bidder.name}?"
+      title="Set aside the bid from {name_and_address(bidder, accounts)}?"
       detail="That's {terms_in_words(bidder.terms)}. It leaves the ranking until you put it back. They'll be shown your reason, so don't mention a rival."
       accept="Set it aside"
       on.accept={await Server.standings.set_aside(Seen.of(bidder.choice), value)}
@@ -85,6 +85,7 @@ view Supplier(bidder: Bidder, account: Account?, status: Status) {
       <span>
         <strong>{bidder.name}</strong> " " <DisabledMark account={account} status={status}/>
       </span>
+      <span class="email">{account?.email else ""}</span>
       if bidder.choice.standing is :set_aside(reason) {
         <small>"Set aside: {reason}"</small>
       } else if bidder.steps.first() is some(latest) {
