@@ -2,6 +2,7 @@ import test_tabs { becomes_true, css }
 import server/scenarios { TestClient, anonymous, checkpoint, kill, start, wait }
 import ./account { address_of, joined, mailed_code, signed_in }
 import ./main { play }
+import ./orders { post_order }
 import ./people
 import ./reset
 import ./roles { Role }
@@ -61,6 +62,41 @@ test "a newcomer sees the board once a purchaser approves them" with scenarios, 
     expect becomes_true(15s, () => tab.is_visible("No orders are open."))
     expect not tab.is_visible("People")
     expect newcomer.send(Server.people.list()) fails e and e.kind is :forbidden
+  })
+}
+
+test "someone who is turned away sees no order, and enabling them only has them wait again"
+    with scenarios, test_tabs {
+  play(() => {
+    (kim, mal) = (invited("Kim", :purchaser).0, joined("Mal"))
+    (number, office) = (post_order(kim), kim.open_tab("/people"))
+    office.click("Turn away Mal")
+    expect not office.is_visible("Waiting for approval") and not office.is_visible("1 new")
+    expect office.texts(css("tr:has(.badge) :is(small, .row)"))
+      == ["mal@example.com", "waiting Disabled"]
+    expect mal.send(Server.orders.get(number)) fails e and e.kind is :signed_out
+    signing_in = Server.account.sign_in(address_of("Mal"), "a-password")
+    expect anonymous().send(signing_in) fails e and e.kind is :forbidden
+
+    office.click("Change mal@example.com")
+    office.click("Enable")
+    expect office.is_visible("Approve Mal") and not office.is_visible("Disabled")
+    back = signed_in("Mal")
+    expect back.send(Server.account.me()).role is :waiting
+    expect back.send(Server.orders.get(number)) fails e and e.kind is :forbidden
+  })
+}
+
+test "an approval from a stale screen doesn't let in someone who has been turned away"
+    with scenarios, test_tabs {
+  play(() => {
+    (kim, pat, mal) = (invited("Kim", :purchaser).0, invited("Pat", :purchaser).0, joined("Mal"))
+    (number, approving) = (post_order(kim), Server.people.approve(id_of(pat, "Mal")))
+    kim.open_tab("/people").click("Turn away Mal")
+    pat.send(approving)
+    expect mal.send(Server.orders.get(number)) fails e and e.kind is :signed_out
+    signing_in = Server.account.sign_in(address_of("Mal"), "a-password")
+    expect anonymous().send(signing_in) fails e and e.kind is :forbidden
   })
 }
 
