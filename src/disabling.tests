@@ -124,6 +124,36 @@ test "a leader is marked on a purchaser's open screens for as long as they're di
   })
 }
 
+test "a leader who is enabled again can win, and the award outlasts their account" with test_tabs {
+  play(() => {
+    Yard { kim, number, .. } = yard()
+    set_enabled(kim, "Harlow", false)
+    tab = kim.open_tab("/people")
+    tab.click("Change harlow@example.com")
+    tab.click("Enable")
+    for address in ["/people", "/", "/orders/{number}/standings"] {
+      tab.visit(address)
+      expect marks(tab) == []
+    }
+
+    harlow = signed_in("Harlow")
+    expect harlow.send(Server.account.me()).role is :supplier
+    mine = harlow.send(Server.bidding.mine(number))
+    expect mine.position == :place(1) and mine.offers.map(it => it.terms.price) == [18_000]
+
+    wait(1m)
+    expect mail_from(() => award(kim, number, "Harlow")) == [
+      "Birch: The order went to another supplier.",
+      "Coastal: The order went to another supplier.",
+      "Harlow: You have won.",
+    ]
+
+    expect mail_from(() => set_enabled(kim, "Harlow", false)) == []
+    expect tab.is_visible("Awarded to") and marks(tab) == []
+    expect tab.texts(css(".leader .name")) == ["Harlow", "$18,930.00"]
+  })
+}
+
 test "whoever is disabled is marked wherever they're shown, but only until the order is decided"
     with test_tabs {
   disabled: List<Text> = each(["Harlow"], ["Birch Supply"], ["Harlow", "Birch Supply", "Coastal"])

@@ -174,6 +174,23 @@ test "a purchaser can't appoint another, or change their equals or an admin" wit
   })
 }
 
+test "someone of any role who is enabled signs in again, as they were" with scenarios {
+  role = each(Role.all)
+  play(() => {
+    admin = signed_in("admin")
+    me = (if role is :waiting { joined("ann") } else { invited("ann", role).0 }).send(
+      Server.account.me()
+    )
+    everyone = admin.send(Server.people.list())
+    set_enabled(admin, "ann", false)
+    signing_in = Server.account.sign_in(address_of("ann"), "a-password")
+    expect anonymous().send(signing_in) fails e and e.kind is :forbidden
+    set_enabled(admin, "ann", true)
+    expect signed_in("ann").send(Server.account.me()) == me
+    expect admin.send(Server.people.list()) == everyone
+  })
+}
+
 test "an admin can disable another, even the first, but not themselves" with scenarios {
   play(() => {
     ((ann, ann_id), first) = (invited("ann", :admin), signed_in("admin"))
