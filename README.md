@@ -38,6 +38,7 @@ For what people are told:
 For what people do:
 - The adjusted cost is the sum above, to the cent, and worse terms never cost less.
 - A supplier's bid is taken exactly when bidding is open, they aren't set aside, it's within the order's limits and their allowance of bids, and it's lower than their last. It's saved on the terms that they sent.
+- A question is saved exactly as it was asked, and changes no other.
 - An order can be posted with any deadline in the next 366 days, and once it has closed, it can be awarded to first place, unless that supplier is disabled.
 - An order, a new deadline, a reason and an answer are saved as the purchaser sent them, with nothing added. Posting, extending, canceling, awarding, setting aside, putting back and settling a question change no other order, answer or name.
 - A bid is awarded, set aside or put back only if it's still as the purchaser's call says that they saw it.
@@ -52,7 +53,7 @@ For what people do:
 - That the proofs leave out no other route that a supplier can call, and that the rest refuse anyone but a purchaser.
 - That a supplier who follows the queries live hears nothing until their own place changes.
 - That everyone who should be mailed is, who is mailed about anything but a bid or a win, that delayed mail is dropped once it's untrue, and what an account's mail says.
-- A supplier's list of their own bids, that a question is saved as it was asked, which past orders are listed, that no bidder is listed twice in place of another, and the leader on a purchaser's board.
+- A supplier's list of their own bids, that a saved question is shown whole, which past orders are listed, that no bidder is listed twice in place of another, and the leader on a purchaser's board.
 - Approving, disabling and withdrawing accounts, and closing on time.
 - Everything on the page, including its figures and the chart, and what happens with races, lost replies, stale screens and crashes.
 

@@ -37,6 +37,13 @@ export query list(user: User, db: State, number: Int) -> Questions {
 const most_questions = 20
 
 export mutation ask(user: User, edit db: State, edit tx: Tx, number: Int, text: Message) {
+  claim if succeeds {
+    key = (number, user.id, (old db).questions.count_under((number, user.id)) + 1)
+    db.questions.row(key) is some(stored)
+      and brief.inside(stored) == Question { text, outcome: :waiting }
+      and db.questions.differs_only_at((old db).questions, key)
+  }
+
   claim never uses notices.tell except [notices.tell_poster]
   claim before notices.tell_poster(_, poster_id, _, _) {
     poster_id == (old db).orders.row(number)?.posted_by

@@ -1,3 +1,4 @@
+import json
 import test_tabs { becomes_true, css }
 import server/scenarios { TestClient, wait }
 import ./account { joined, signed_in }
@@ -5,7 +6,7 @@ import ./main { catch_up, play }
 import ./order { Status }
 import ./orders { post_order }
 import ./people { invited }
-import ./standings { choice_of, contest }
+import ./standings { Yard, choice_of, contest, yard }
 
 with scenarios
 
@@ -49,6 +50,35 @@ test "a purchaser who types only the answer doesn't publish the asker's words" w
     office.click("Publish the answer")
     expect bo.send(Server.questions.list(number)).answered == []
     expect office.value("Your answer") == "Yes."
+  })
+}
+
+test "the longest question reaches the purchaser unchanged, and a longer one is refused"
+    with test_tabs {
+  play(() => {
+    Yard { kim, harlow, birch, number, .. } = yard()
+    longest = "Is the café framed in 2×6?\n{"é×".repeat(478)}. Will spruce do?"
+    expect longest.char_count() == 1_000
+    asker = birch.open_tab("/orders/{number}")
+    asker.type("Ask the purchaser", "x{longest}")
+    asker.click("Ask")
+    expect asker.is_visible("Write up to 1,000 characters.")
+    too_long = json.fill(`{"number": ?, "text": ?}`, number, "x{longest}")
+    refusal = birch.post("/_calls/questions/ask", too_long)
+    expect refusal.status() == 400 and refusal.contains("Write up to 1,000 characters.")
+
+    asker.type("Ask the purchaser", longest)
+    asker.click("Ask")
+    for reader in [birch, kim] {
+      expect reader.send(Server.questions.list(number)).unanswered.map(it => it.text) == [longest]
+    }
+
+    for tab in [asker, kim.open_tab("/orders/{number}/standings")] {
+      expect tab.texts(css(".exchange p")) == [longest.replace("\n", " ")]
+    }
+
+    expect harlow.send(Server.questions.list(number)) == Questions { answered: [], unanswered: [] }
+    expect not harlow.open_tab("/orders/{number}").received_text().contains("spruce")
   })
 }
 
