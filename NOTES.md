@@ -1,20 +1,12 @@
 # Notes
 
 ## Open questions
-- **May the purchaser award an order to someone who isn't first?** The brief doesn't say. Suppliers bid against a published formula, so here the award goes only to first place. To pass a supplier over, the purchaser has to set their bid aside, with a reason that they're shown.
-- **Should a revision have to improve by some least amount?** The brief asks only for "strictly lower", so a cent is enough. A patient supplier can therefore step down until their place changes, and so learn the adjusted cost of the bid just ahead, though not whose it is. If both daily rates are $0, that cost is the rival's price. Every step binds them. A least step, set for each order, would blur what they learn.
-- **Is a limit on revisions acceptable?** The brief has none, but every bid is kept, so a script could fill the server. A supplier gets 1,000 bids on an order, and one more for each ten minutes since it was posted. The alternative is to forget their older bids.
-- **Should a purchaser be stopped from naming a bidder?** Nothing checks what they type in an order, an answer or a reason, and what every supplier is shown can't be taken back. The server could refuse text that has a supplier's name, but that would miss a price, and block any word that's also someone's name.
-- **Is the number of bidders a secret?** No reply gives it, but each bidder adds a fraction of a microsecond to one. From the same machine, 3,000 timed requests for each order told 20 bidders from one, though not six from one. Hiding that would mean saving each place as bids come in.
-- **What should happen when someone is disabled?** A disabled supplier's bid stays in the running, with nothing on the standings to say so, and can win without their being mailed. If an order's poster is disabled, nobody is mailed about its questions or its closing. The bid could be set aside, and the other purchasers mailed.
-- **May a supplier correct a typing mistake?** Not here, since that would raise their cost. Setting the bid aside also puts them out of that order.
-- **May two suppliers have the same name?** They can here. People shows each one's address, but the standings and the award show only the name.
-- **Should a last-minute bid extend the deadline?** Here it doesn't. A purchaser can extend it by hand.
-- **Which currency?** Amounts are in US dollars, and the two daily rates are flat amounts and not percentages.
+There are none.
 
 ## Rules that always hold
 Who may see and do what:
 - Someone who has just joined sees no orders until a purchaser approves them as a supplier.
+- Nobody who has been turned away sees an order.
 - A supplier sees every order, their own bids and their own place. They never see a rival's name, address, terms or adjusted cost, or that a rival has been disabled, even after the award.
 - A purchaser sees every bid, and can post, extend, award or cancel any order. An admin is a purchaser who also appoints the others.
 - Only a supplier can bid, and only in their own name. Only a purchaser can post or change an order.
@@ -36,18 +28,21 @@ Orders:
 - An award or a cancellation is final, and no bid on that order changes afterward.
 
 ## Other rules
+- Amounts are in US dollars, and the two daily rates are flat amounts and not percentages.
 - Each order says the longest wait that it accepts and the most credit that it counts, so nobody wins by offering ten years to pay.
-- Any of a bid's three terms may get worse in a revision, as long as the adjusted cost falls.
+- Any of a bid's three terms may get worse in a revision, as long as the adjusted cost falls. A cent is enough, and a mistyped bid can't be raised.
 - A revision takes a new turn in any tie, since it's the new cost that has to be reached first.
 - A supplier isn't told how many others have bid, or when, beyond what their own place shows.
+- Turning a newcomer away disables their account. Enabling someone lets them sign in again as they were, so a newcomer goes back to waiting for approval.
 - Inviting someone again can't change their side. To do that before they accept, withdraw the invitation and send a new one.
 - A supplier may ask up to 20 questions about an open order. Only they and the purchasers see them, and one that isn't answered stays on both screens. An answer goes to every supplier, and can't be changed. The purchaser types the question afresh for it, and that wording replaces the asker's.
 - A supplier can't withdraw. A purchaser can set a bid aside, as for a typing mistake, and can put it back. Meanwhile it has no place and can't be revised. Either is refused if the bid, or the reason that it's aside, has changed since the purchaser saw it.
 - Every supplier is mailed about a new order. A bidder is mailed when they lose first place, when their bid is set aside or put back, and about an answer, an extension, the award or a cancellation. Whoever posted the order is mailed about a question, and when it closes. No mail has a bidder's name or terms in it.
 - If the poster is disabled when a question is asked or the order closes, each purchaser and admin is mailed in their place, once and separately, except those who are disabled or haven't accepted their invitation. Who gets it is settled at that moment, so mail that's held up isn't passed on if its recipient is disabled meanwhile.
-- Mail that's held up is dropped if it's no longer true, as when the order has closed or the supplier is first again. the whole order, delivered, and its delivery time counts from the award.
+- Mail that's held up is dropped if it's no longer true, as when the order has closed or the supplier is first again.
+- A bid's price is for the whole order, delivered, and its delivery time counts from the award.
 - The adjusted cost can be below zero, if the purchaser values credit highly enough.
-- A deadline is at most a year away. An order can be canceled, with a reason that everyone sees, at any time until it's awarded.
+- A deadline is at most a year away, and a late bid doesn't extend it. An order can be canceled, with a reason that everyone sees, at any time until it's awarded.
 - Names may repeat. Purchasers see each bidder's email address beside the name in the standings, the banner, and the dialogs for awarding and setting aside.
 - Until an order is decided, purchasers see "Disabled" beside a disabled bidder in the standings, and in the banner and on the board if they lead.
 - A disabled supplier's bid keeps its place until it's set aside. If it's first, the award is refused, with the advice to enable them or set the bid aside. Disabling a winner leaves the award as it is.

@@ -4,7 +4,7 @@ A builder's bidding board. A purchaser posts an order for materials, and says wh
 
     adjusted cost = price + days of waiting × their cost − days of credit × their worth
 
-Each supplier is told only their own place, and can keep improving until the deadline. The purchaser sees every bid, and then awards the order to first place. NOTES.md has the rules, and the open questions.
+Each supplier is told only their own place, and can keep improving until the deadline. The purchaser sees every bid, and then awards the order to first place. NOTES.md has the rules.
 
 ## Starting it
 
@@ -12,7 +12,7 @@ Each supplier is told only their own place, and can keep improving until the dea
 
 Open http://127.0.0.1:8081, sign in as that admin, and post an order. To bid, create an account in another browser, and approve it under People, where you can also invite suppliers and purchasers. `stet run` prints the mail, with its codes, in place of sending it. The server starts with no settings too, but then has nobody to post or approve. Admins can demote or disable each other.
 
-`stet run --watch` and `stet test` need Node 22.15 or later. `stet prove` checks the proofs, and `stet accept` records the saved types after they change.
+`stet run --watch` and `stet test` need Node 22.15 or later, and the test of the phone's layout needs Chromium. `stet prove` checks the proofs, and `stet accept` records the saved types after they change.
 
 ## What's proved
 The proofs take Stet's libraries on trust, including sign-in and the store. They're about what the server's functions save and return, and stop short of the HTTP reply and the page.
@@ -33,6 +33,7 @@ For what people are told:
 - Each bid on the standings has its supplier's name, and they're in order of place.
 - An approved person can read any order, and their board has every order that isn't decided, each with its saved deadline and status.
 - A notice by mail goes to one person, and has only its event's headline, the order's number and title, and a link. A bid mails nobody but the leader whom it passes, and an award tells only the winner that they've won. No other code sends mail, apart from an account's codes and links.
+- Nobody but an order's poster is told of a question, unless the poster is disabled, and then only purchasers and admins who are enabled and have accepted their invitation.
 - Only five functions can look inside a saved bid or question, and the one that hands it out does so only to its supplier or a purchaser. The others are the rules, the two that find a supplier's own place for their screen and their mail, and the one that mails a leader who has been passed.
 
 For what people do:
@@ -48,21 +49,27 @@ For what people do:
 - Only a purchaser can set someone else's name.
 
 ## What's only tested
-- **That the secrecy holds over HTTP.** Tests play the same scene with different rivals, terms and questions, call the routes as that supplier, and compare the replies byte for byte. That also covers joining, signing in and resetting a password.
+- **That the secrecy holds over HTTP.** Tests play the same scene with different rivals, terms, questions and addresses, or with a rival disabled, call the routes as that supplier, and compare the replies byte for byte. That also covers joining, signing in and resetting a password.
 - That no form for a purchaser starts out with a rival's name, price or question in it.
 - That the proofs leave out no other route that a supplier can call, and that the rest refuse anyone but a purchaser.
 - That a supplier who follows the queries live hears nothing until their own place changes.
-- That everyone who should be mailed is, who is mailed about anything but a bid or a win, that delayed mail is dropped once it's untrue, and what an account's mail says.
+- That everyone who should be mailed is, that a stand-in for a disabled poster is mailed just once, who is mailed about anything but a bid, a question or a win, that delayed mail is dropped once it's untrue, and what an account's mail says.
 - A supplier's list of their own bids, that a saved question is shown whole, which past orders are listed, that no bidder is listed twice in place of another, and the leader on a purchaser's board.
-- Approving, disabling and withdrawing accounts, and closing on time.
+- Approving, turning away, disabling, enabling and withdrawing accounts, and closing on time.
+- The address and the "Disabled" mark beside a bidder's name, and that a long address fits on a phone.
 - Everything on the page, including its figures and the chart, and what happens with races, lost replies, stale screens and crashes.
 
-Nothing checks how long a reply takes, and working out a place takes a little longer with each bidder. Nothing stops a purchaser from naming a bidder in an order, an answer or a reason. NOTES.md asks about both. Mail that the relay has already taken can still arrive out of order.
+Mail that the relay has already taken can still arrive out of order.
+
+## The limits on secrecy
+- **A supplier can find the adjusted cost just ahead of theirs,** by stepping down a cent at a time until their place changes. When both daily rates are $0, that cost is the rival's price. They don't learn whose it is, and every step binds them.
+- **What a purchaser types isn't screened.** They can name a bidder or a price in an order, an answer or a reason, and suppliers will read it.
+- **How long a reply takes gives a rough count of the bidders,** since working out a place takes a little longer with each one. From the same machine, 3,000 timed requests for each order told 20 bidders from one, though not six from one.
 
 ## Reading the code
 - share/pricing.stet and src/ranking.stet are the arithmetic. src/state.stet has the tables and names the rules, src/rules.stet spells those out, and src/access.stet says who may see what.
 - src/brief.stet restates the ranking and the bidding rules for claims to use, and src/privacy.stet proves what a supplier can't learn. Neither is part of the running server. src/main.stet limits which code may open a bid, send mail or change a role.
-- The page calls orders, bidding, standings, questions, board and people in src/. Each one's scenes are in the .tests file beside it.
+- The page calls orders, bidding, standings, questions, board and people in src/. Each one's scenes are in the .tests file beside it, and disabling.tests and namesakes.tests have those that span several.
 - site/src/ is the page. It uses Stet's look, data tables, dialogs, menus and toasts. The chart is drawn by hand, since Stet has no part for one. Materials are a plain list and not a data table, since there's nothing to sort them by. Nothing needed tabs, tooltips or a combobox.
 
 ## Putting it online
