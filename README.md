@@ -33,7 +33,7 @@ For what people are told:
 - Each bid on the standings has its supplier's name, and they're in order of place.
 - An approved person can read any order, and their board has every order that isn't decided, each with its saved deadline and status.
 - A notice by mail goes to one person, and has only its event's headline, the order's number and title, and a link. A bid mails nobody but the leader whom it passes, and an award tells only the winner that they've won. No other code sends mail, apart from an account's codes and links.
-- Nobody but an order's poster is told of a question, unless the poster is disabled, and then only purchasers and admins who are enabled and have accepted their invitation.
+- Asking a question mails nobody but the order's poster, unless the poster is disabled, and then only purchasers and admins who are enabled and have accepted their invitation.
 - Only five functions can look inside a saved bid or question, and the one that hands it out does so only to its supplier or a purchaser. The others are the rules, the two that find a supplier's own place for their screen and their mail, and the one that mails a leader who has been passed.
 
 For what people do:

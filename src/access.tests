@@ -193,7 +193,9 @@ test "a purchaser's form passes on nothing of a rival's that the purchaser didn'
 
     shown = bo.open_tab(office.address().replace("/standings", "")).screen()
     expect shown.contains("Typed by hand") or shown.contains("Order 102")
-    for secret in ["Harlow", "harlow@", "8,765", "9,695", "spruce"] { expect not shown.contains(secret) }
+    for secret in ["Harlow", "harlow@", "8,765", "9,695", "spruce"] {
+      expect not shown.contains(secret)
+    }
   })
 }
 

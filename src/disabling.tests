@@ -9,9 +9,9 @@ import ./notices { headlines, mail_from }
 import ./order { Status }
 import ./orders { post_order, status_of }
 import ./people { id_of, invited, set_enabled }
-import ./standings { Yard, choice_of, yard }
 import ./questions
 import ./reset
+import ./standings { Yard, choice_of, yard }
 
 with scenarios
 

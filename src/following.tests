@@ -6,7 +6,7 @@ import ./account { signed_in }
 import ./bidding { bid }
 import ./main { play }
 import ./orders { post_order }
-import ./people { invited }
+import ./people { invited, set_enabled }
 import ./questions
 
 with scenarios
@@ -75,5 +75,6 @@ test "a supplier who follows every query hears nothing of a rival until their ow
 
     follower = follow_everything(ann, ann_id)
     expect seconds_held(edit follower, () => bid(bo, number, 5_000)) == 10
+    expect seconds_held(edit follower, () => set_enabled(pat, "Bo", false)) == 10
   })
 }

@@ -147,8 +147,7 @@ pub fn win_is_earned(
     })
 }
 
-// A bid that has won never changes again, so this doesn't stop the winner from being disabled
-// later.
+// A bid that has won never changes again, so the winner can still be disabled later.
 pub fn winner_is_enabled(supplier_id: Str, next: Private<Bid>?, tx: Tx) -> Bool {
   opened(next)?.standing != :won or tx.members.get(supplier_id)?.disabled != true
 }

@@ -4,12 +4,12 @@ import ../../share/ordinals
 import ../../src/bidding { Position }
 import ../../src/board { Best, Summary }
 import ../../src/order { Status }
+import ../../src/people
 import ./bidder_parts { DisabledMark }
 import ./layout { Shell }
 import ./order_parts { StatusBadge }
 import ./place_sign { tone_for }
 import ./words { dollars }
-import ../../src/people
 
 view BoardScreen() at "/" in Shell {
   live board = await Server.board.current()
