@@ -7,11 +7,20 @@ There are none.
 Who may see and do what:
 - Someone who has just joined sees no orders until a purchaser approves them as a supplier.
 - Nobody who has been turned away sees an order.
-- A supplier sees every order, their own bids and their own place. They never see a rival's name, address, terms or adjusted cost, or that a rival has been disabled, even after the award.
+- A supplier sees the orders that they're asked to bid on, their own bids and their own place. They never see a rival's name, address, terms or adjusted cost, or that a rival has been disabled, even after the award.
+- A supplier who isn't asked can't bid on the order or ask about it, gets no mail about it, and learns nothing that's in it. They get exactly the replies for an order that doesn't exist.
+- A supplier never learns who else is asked, whether an order is for everyone, or how many are asked beyond what their own place shows.
+- Only a purchaser sees or changes anyone's trades, or the list of who is asked.
 - A purchaser sees every bid, and can post, extend, award or cancel any order. An admin is a purchaser who also appoints the others.
 - Only a supplier can bid, and only in their own name. Only a purchaser can post or change an order.
 - A supplier never becomes a purchaser, and a purchaser never becomes a supplier.
 - Only a supplier asks a question, in their own name and before the deadline. Only a purchaser settles it, once, and its words never change.
+
+Who is asked:
+- An order is either for every supplier, including those approved later, or for chosen ones, and stays that way. Those saved before there was a choice are for everyone.
+- Only an enabled supplier can be asked.
+- A supplier who has bid on an order, or asked a question about it, is never taken off it.
+- An order's chosen suppliers change only while bidding is open, except that a withdrawn invitation comes off every order.
 
 Bidding:
 - A bid's adjusted cost is its price, plus the cost of each day of waiting, less the worth of each day of credit.
@@ -35,15 +44,21 @@ Orders:
 - A supplier isn't told how many others have bid, or when, beyond what their own place shows.
 - Turning a newcomer away disables their account. Enabling someone lets them sign in again as they were, so a newcomer goes back to waiting for approval.
 - Inviting someone again can't change their side. To do that before they accept, withdraw the invitation and send a new one.
-- A supplier may ask up to 20 questions about an open order. Only they and the purchasers see them, and one that isn't answered stays on both screens. An answer goes to every supplier, and can't be changed. The purchaser types the question afresh for it, and that wording replaces the asker's.
+- A supplier has up to 10 trades, and may be given them while invited or disabled. A trade's name has 1 to 40 characters, without its outer spaces. Names that differ only in case are one trade, which keeps the spelling that's in use until nobody has it. Giving someone a trade that they have does nothing.
+- The form for an order starts with neither everyone nor chosen suppliers picked, since that can't be changed later. A similar order starts with the earlier one's choice, less anyone who is disabled.
+- An order for chosen suppliers is posted with at least one. Picking a trade ticks its enabled suppliers, and the order keeps the suppliers and not the trade.
+- If anyone who is named can't be asked, the whole request is refused, with their names and addresses. Someone whose invitation was withdrawn no longer has either. Someone who is still invited can be asked, and sees the order once they accept, but gets no mail about it before then.
+- Someone who is added to an order has the same deadline, and sees the answers so far. Adding someone who is already asked does nothing, even if they've been disabled since, and nor does taking off someone who isn't asked. The last supplier can be taken off, and then none sees the order.
+- The standings list those who are asked, even after the order is decided, with those who haven't bid first and then by name. A bid that's set aside counts as a bid.
+- A supplier may ask up to 20 questions about an open order. Only they and the purchasers see them, and one that isn't answered stays on both screens. An answer goes to every supplier who is asked, and can't be changed. The purchaser types the question afresh for it, and that wording replaces the asker's.
 - A supplier can't withdraw. A purchaser can set a bid aside, as for a typing mistake, and can put it back. Meanwhile it has no place and can't be revised. Either is refused if the bid, or the reason that it's aside, has changed since the purchaser saw it.
-- Every supplier is mailed about a new order. A bidder is mailed when they lose first place, when their bid is set aside or put back, and about an answer, an extension, the award or a cancellation. Whoever posted the order is mailed about a question, and when it closes. No mail has a bidder's name or terms in it.
+- Each supplier who is asked is mailed about a new order, or when they're added to one, but not when they're taken off. A bidder is mailed when they lose first place, when their bid is set aside or put back, and about an answer, an extension, the award or a cancellation. Whoever posted the order is mailed about a question, and when it closes. No mail has a bidder's name or terms in it.
 - If the poster is disabled when a question is asked or the order closes, each purchaser and admin is mailed in their place, once and separately, except those who are disabled or haven't accepted their invitation. Who gets it is settled at that moment, so mail that's held up isn't passed on if its recipient is disabled meanwhile.
-- Mail that's held up is dropped if it's no longer true, as when the order has closed or the supplier is first again.
+- Mail that's held up is dropped if it's no longer true, as when the order has closed or the supplier is first again. It's also dropped if they're taken off the order, so someone who is then added again is mailed just once.
 - A bid's price is for the whole order, delivered, and its delivery time counts from the award.
 - The adjusted cost can be below zero, if the purchaser values credit highly enough.
-- A deadline is at most a year away, and a late bid doesn't extend it. An order can be canceled, with a reason that everyone sees, at any time until it's awarded.
+- A deadline is at most a year away, and a late bid doesn't extend it. An order can be canceled, with a reason that everyone who is asked sees, at any time until it's awarded.
 - Names may repeat. Purchasers see each bidder's email address beside the name in the standings, the banner, and the dialogs for awarding and setting aside.
-- Until an order is decided, purchasers see "Disabled" beside a disabled bidder in the standings, and in the banner and on the board if they lead.
+- Until an order is decided, purchasers see "Disabled" beside a disabled supplier in the standings and the list of those asked, and in the banner and on the board if they lead.
 - A disabled supplier's bid keeps its place until it's set aside. If it's first, the award is refused, with the advice to enable them or set the bid aside. Disabling a winner leaves the award as it is.
-- The page shows the latest 1,000 past orders, and each supplier's latest 100 bids on an order. The chart has the first eight places.
+- The page shows the latest 1,000 past orders that the person can see, and each supplier's latest 100 bids on an order. The chart has the first eight places.
