@@ -12,6 +12,7 @@ import ./orders { post_order }
 import ./people { invited }
 import ./questions { QuestionId }
 import ./standings { Choice, choice_of }
+import ./trades
 
 // This finds each export by itself, and fails if a supplier can use it to see or change what's
 // another's, or can use what's only for purchasers. The orders themselves are meant to be shared.
@@ -55,6 +56,8 @@ fn pry(supplier: TestClient, number: Int, rival_id: Str) {
     Server.orders.cancel(number, "Ha"),
     Server.questions.answer(asked, "Who?", "Me"),
     Server.questions.decline(asked),
+    Server.trades.give(rival_id, "Ha"),
+    Server.trades.remove(rival_id, "Ha"),
   ] {
     expect supplier.send(call) fails e and e.kind is :forbidden
   }
@@ -231,11 +234,13 @@ const only_once_approved = """
 // This is called for each of two users, on one server. If the test can't make an export work, it
 // prints a line to add here, and a release waits for that.
 fn set_up_users(name: Str) -> Customer {
-  (user, signed_out, admin) = (invited(name).0, joined("old-{name}"), signed_in("admin"))
+  ((user, user_id), signed_out, admin) = (invited(name), joined("old-{name}"), signed_in("admin"))
   expect signed_out.post("/_calls/sign_out", "").status() == 204
   ((clerk, _), (leaver, leaver_id)) =
     (invited("clerk-{name}", :purchaser), invited("left-{name}", :purchaser))
   newcomer = joined("new-{name}")
+  for trade in ["Lumber", "Nails for {name}"] { clerk.send(Server.trades.give(user_id, trade)) }
+  clerk.send(Server.trades.remove(user_id, "Lumber"))
   (awarded, still_open) = (post_order(clerk, open_for: 5s), post_order(clerk))
   for number in [awarded, still_open] { bid(user, number, 1_000) }
   user.send(Server.questions.ask(still_open, "Is {name} big enough?"))
@@ -249,6 +254,7 @@ fn set_up_users(name: Str) -> Customer {
     staff_only: [
       "/_calls/people/*",
       "/_calls/standings/*",
+      "/_calls/trades/*",
       "/_calls/questions/* except /_calls/questions/list /_calls/questions/ask",
       "/_calls/orders/* except /_calls/orders/get",
     ],

@@ -15,6 +15,7 @@ import ./account_mail
 import ./roles
 import ./roles { Role }
 import ./state { database, State }
+import ./trades
 
 // If the role went to whoever joined first, a stranger could take over a new server. If no admin
 // can sign in, a new ADMIN_EMAIL adds another, who can then disable the old ones.
@@ -33,6 +34,7 @@ pub data Person {
   name: Text,
   email: Text,
   role: Role,
+  trades: List<Text>,
   is_invited: Bool,
   is_disabled: Bool,
   may_change: Bool,
@@ -47,6 +49,7 @@ export query list(staff: Staff) -> List<Person> {
     name: account.name_of(database.state(), member.id),
     email: member.name,
     role: roles.with_rank(member.role),
+    trades: trades.of(database.state(), member.id),
     is_invited: member.invited,
     is_disabled: member.disabled,
     may_change: member.role < staff.role
@@ -97,6 +100,7 @@ Invitation is backend.Change {
 export mutation withdraw(staff: Staff, edit db: State, edit tx: Tx, id: Text) {
   members.withdraw_invitation(edit tx, id, members.as_staff(staff), database)
   db.names.remove(id)
+  trades.remove_all(edit db, id)
 }
 
 // Lets someone who has joined see the orders and bid on them.

@@ -12,6 +12,7 @@ import ./questions
 import ./reset
 import ./standings
 import ./state { database }
+import ./trades
 
 // To keep one user from filling the server, add `calls_per_tenant` (`stet doc OVERLOAD`).
 pub fn config() -> http.Config {
@@ -30,6 +31,7 @@ pub fn add(edit router: backend.Router) {
   questions.add_routes(edit router)
   reset.add_routes(edit router)
   standings.add_routes(edit router)
+  trades.add_routes(edit router)
   backend.add_sign_out(edit router, database)
   router.background(() => orders.close_at_deadlines())
   router.background(() => notices.send_queued())

@@ -178,6 +178,12 @@ pub fn only_settles(was: Private<Question>?, next: Private<Question>?) -> Bool {
   was?.owner == next?.owner and earlier.outcome is :waiting and later.text == earlier.text
 }
 
+// ## Trades
+
+pub fn trades_fit(member_id: Str, count: Int, tx: Tx) -> Bool {
+  tx.members.get(member_id)?.role == Role.supplier.rank() and count <= 10
+}
+
 // ## Room
 
 // A supplier's record may have a thousand bids, and one for each ten minutes since the posting.

@@ -9,6 +9,7 @@ import ./order { Order, OrderIndexes }
 import ./question { Clarification, Question }
 import ./roles { Role }
 import ./rules
+import ./trade { TradeIndexes, TradeName }
 
 // A form shows the message that follows each `where`.
 pub type UserName = Text
@@ -24,6 +25,9 @@ pub type State {
   pub bids: store.Table<(Int, Text), Private<Bid>> = store.Table(),
   pub offers: store.Table<(Int, Text, Int), Private<Offer>> = store.Table(),  // and then by turn
   pub questions: store.Table<(Int, Text, Int), Private<Question>> = store.Table(),
+
+  // By supplier and trade. Only purchasers see these.
+  pub trades: store.Table<(Text, Text), TradeName, store.InMemory, TradeIndexes> = store.Table(),
 }
 
 pub State is store.Tables
@@ -50,7 +54,7 @@ pub State is saved_state.Stored {
   // also has `stet prove` show that no mutation or job can break that rule.
   fn rules(before: State, after: State, edit tx: saved_state.Tx) {
     // A new table won't compile until it's listed here.
-    State { names, orders, bids, offers, questions, clarifications } = after
+    State { names, orders, bids, offers, questions, clarifications, trades } = after
     is_purchaser = tx.role >= Role.purchaser.rank()
 
     only_own_name = names.all_changes(before.names, (member_id, _, _) => member_id == tx.user_id)
@@ -206,6 +210,16 @@ pub State is saved_state.Stored {
       }),
     )
     proved require answers_stand
+
+    // ## Trades
+
+    trades_given_fairly = tx.keeps_rule(
+      "only a purchaser changes trades, and only a supplier has them, up to ten",
+      trades.all_changes(before.trades, (key, _, next) => {
+        is_purchaser and (next is none or rules.trades_fit(key.0, trades.count_under(key.0), tx))
+      }),
+    )
+    proved require trades_given_fairly
 
     // ## Room
 

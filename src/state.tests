@@ -309,6 +309,26 @@ test "a purchaser publishes an answer before the deadline, and it never changes"
   expect not allows(before, "pat", in_time, db => db.clarifications.remove((1, 1)))
 }
 
+// ## Trades
+
+// Returns a change by `user_id`, and the id of an account that it knows.
+fn with_account(user_id: Str, role: Role) -> (saved_state.Tx, Text) {
+  var tx = saved_state.fake_tx(user_id, in_time, role_of(user_id).rank())
+  id = members.add_account(edit tx, "dale@example.com", members.no_password(), database).id
+  members.set_role(edit tx, id, role.rank(), members.allowed_by_app(), database)
+  (tx, id)
+}
+
+test "only a purchaser changes trades, and only a supplier has them, up to ten" {
+  (user_id, role, count) = (each("pat", "ann"), each(Role.all), each(10, 11))
+  var (tx, id) = with_account(user_id, role)
+  var given = State {}
+  for i in 0..count { given.trades.put((id, "{i}"), "Lumber") }
+  saved_state.run_rules(State {}, given, edit tx)
+  expect (tx.broken_rule is none) == (user_id == "pat" and role is :supplier and count == 10)
+  expect allows(given, user_id, in_time, db => db.trades.remove((id, "0"))) == (user_id == "pat")
+}
+
 // ## Room
 
 test "a supplier's bids take only so much room on an order" {

@@ -1,0 +1,108 @@
+import tasks
+import server/scenarios { TestClient, stored_rows }
+import ./account { address_of, joined, signed_in }
+import ./main { play }
+import ./people { id_of, invited, set_enabled }
+
+with scenarios
+
+pub data Firms {
+  kim: TestClient,
+  pat: TestClient,
+  harlow: TestClient,
+  birch: TestClient,
+  coastal: TestClient,
+  dale: TestClient,
+}
+
+// Kim and Pat are purchasers. Harlow, Birch and Coastal sell lumber, and Dale doesn't.
+pub fn firms() -> Firms {
+  (kim, pat) = (invited("Kim", :purchaser).0, invited("Pat", :purchaser).0)
+  (harlow, birch) = (invited("Harlow").0, invited("Birch").0)
+  (coastal, dale) = (invited("Coastal").0, invited("Dale").0)
+  for name in ["Harlow", "Birch", "Coastal"] { give_trade(kim, name, "Lumber") }
+  give_trade(kim, "Coastal", "Roofing")
+  give_trade(kim, "Dale", "Concrete")
+  Firms { kim, pat, harlow, birch, coastal, dale }
+}
+
+pub fn give_trade(staff: TestClient, name: Str, trade: Str) {
+  staff.send(Server.trades.give(id_of(staff, name), trade))
+}
+
+fn trades_of(staff: TestClient, name: Str) -> List<Text> {
+  staff.send(Server.people.list()).filter(it => it.name == name).flat_map(it => it.trades)
+}
+
+test "names that differ only in case or outer spaces are one trade" {
+  (first, second) = each(("Lumber", " lumber "), ("Éclairage", "\u{a0}E\u{301}CLAIRAGE\t"))
+  play(() => {
+    (pat, _, _) = (signed_in("admin"), invited("Ann"), invited("Bo"))
+    give_trade(pat, "Ann", " {first} ")
+    for name in ["Ann", "Bo"] { give_trade(pat, name, second) }
+    expect trades_of(pat, "Ann") == [first] and trades_of(pat, "Bo") == [first]
+    for _ in 0..2 { pat.send(Server.trades.remove(id_of(pat, "Ann"), second)) }
+    expect trades_of(pat, "Ann") == [] and trades_of(pat, "Bo") == [first]
+  })
+}
+
+test "a trade's name has 1 to 40 characters, and only a supplier has one" {
+  play(() => {
+    (Firms { kim, .. }, _) = (firms(), joined("Mal"))
+    for trade in ["", " \u{a0}", "x".repeat(41)] {
+      expect give_trade(kim, "Dale", trade) fails e
+        and e.message == "Enter a trade of 1 to 40 characters."
+    }
+
+    for id in [id_of(kim, "Pat"), id_of(kim, "Mal"), "nobody"] {
+      expect kim.send(Server.trades.give(id, "Lumber")) fails e
+        and e.message == "Only a supplier can have a trade."
+    }
+
+    set_enabled(kim, "Dale", false)
+    for trade in ["x", " {"🪵".repeat(40)} "] { give_trade(kim, "Dale", trade) }
+    expect trades_of(kim, "Dale") == ["Concrete", "x", "🪵".repeat(40)]
+    expect trades_of(kim, "Pat") == [] and trades_of(kim, "Mal") == []
+  })
+}
+
+test "an eleventh trade is refused, even if two purchasers each add a tenth at once" {
+  play(() => {
+    (purchasers, (_, id)) = ([signed_in("admin"), invited("Kim", :purchaser).0], invited("Ann"))
+    for i in 0..9 { give_trade(purchasers[0], "Ann", "Trade {i}") }
+    replies = simulate(
+      only: [],
+      () => tasks.map_index(2, i => purchasers[i].post_call(Server.trades.give(id, "Tenth {i}"))),
+    )
+
+    expect replies.count(it => it.status() < 300) == 1
+    expect replies.count(it => it.contains("A supplier can have up to 10 trades.")) == 1
+    give_trade(purchasers[0], "Ann", "TRADE 0")
+    expect trades_of(purchasers[0], "Ann").size == 10
+  })
+}
+
+test "a supplier can't read or change anyone's trades, even their own" {
+  play(() => {
+    Firms { kim, harlow, .. } = firms()
+    expect harlow.send(Server.people.list()) fails e and e.kind is :forbidden
+    for id in [id_of(kim, "Harlow"), id_of(kim, "Birch")] {
+      for call in [Server.trades.give(id, "Paint"), Server.trades.remove(id, "Lumber")] {
+        expect harlow.send(call) fails e and e.kind is :forbidden
+      }
+    }
+  })
+}
+
+test "a withdrawn invitation takes its trades with it" {
+  play(() => {
+    (pat, _) = (signed_in("admin"), invited("Ann"))
+    pat.send(Server.people.invite("Eve", address_of("Eve"), :supplier))
+    give_trade(pat, "Ann", "Paint")
+    for trade in ["paint", "LUMBER"] { give_trade(pat, "Eve", trade) }
+    pat.send(Server.people.withdraw(id_of(pat, "Eve")))
+    expect stored_rows("trades").size == 1
+    give_trade(pat, "Ann", "Lumber")
+    expect trades_of(pat, "Ann") == ["Lumber", "Paint"]
+  })
+}
