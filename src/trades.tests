@@ -1,7 +1,8 @@
 import tasks
-import server/scenarios { TestClient, stored_rows }
+import test_tabs { BrowserTab, css }
+import server/scenarios { TestClient, stored_rows, wait }
 import ./account { address_of, joined, signed_in }
-import ./main { play }
+import ./main { catch_up, play }
 import ./people { id_of, invited, set_enabled }
 
 with scenarios
@@ -104,5 +105,57 @@ test "a withdrawn invitation takes its trades with it" {
     expect stored_rows("trades").size == 1
     give_trade(pat, "Ann", "Lumber")
     expect trades_of(pat, "Ann") == ["Lumber", "Paint"]
+  })
+}
+
+// ## Through the page
+
+fn listed(tab: BrowserTab) -> List<Text> {
+  tab.texts(css("tbody :is(small, .trades)")).chunks(2).map(it => "{it[0].cut('@').0}: {it[1]}")
+}
+
+test "a purchaser gives a trade that's suggested or typed, and removes one" with test_tabs {
+  play(() => {
+    Firms { kim, .. } = firms()
+    tab = kim.open_tab("/people")
+    tab.click("Change dale@example.com")
+    tab.click("Trades…")
+    tab.type("Add a trade", "r")
+    expect tab.texts(css("[role=option]")) == ["Lumber", "Roofing"]
+    tab.click(css("[role=option]", text: "Roofing"))
+    for trade in [" lumber ", "Doors, windows", "x".repeat(41)] {
+      wait(1s)
+      tab.type("Add a trade", trade)
+      tab.click("Add")
+    }
+
+    expect tab.is_visible("Enter a trade of 1 to 40 characters.")
+    expect tab.value("Add a trade") == "x".repeat(41)
+    tab.click("Remove Concrete")
+    expect tab.texts(css(".given li")) == ["Doors, windows", "Lumber", "Roofing"]
+    tab.click("Close")
+    expect tab.texts(css(".trade-filter option"))
+      == ["Any trade", "Doors, windows", "Lumber", "Roofing"]
+    tab.type("Trade", "Doors, windows")
+    expect listed(tab) == ["dale: Doors, windows, Lumber, Roofing"]
+  })
+}
+
+test "People can be filtered by a trade, and follows another purchaser's changes" with test_tabs {
+  play(() => {
+    Firms { kim, pat, .. } = firms()
+    give_trade(kim, "Dale", " lumber ")
+    tab = kim.open_tab("/people")
+    expect tab.texts(css(".trade-filter option")) == ["Any trade", "Concrete", "Lumber", "Roofing"]
+    tab.type("Trade", "Lumber")
+    expect listed(tab)
+      == ["birch: Lumber", "coastal: Lumber, Roofing", "dale: Concrete, Lumber", "harlow: Lumber"]
+    tab.type("Trade", "Roofing")
+    expect listed(tab) == ["coastal: Lumber, Roofing"]
+    pat.send(Server.trades.remove(id_of(pat, "Coastal"), "Roofing"))
+    wait(catch_up + 2s)
+    expect listed(tab) == [] and tab.value("Trade") == "Roofing"
+    tab.type("Trade", "Any trade")
+    expect listed(tab).size == 7
   })
 }

@@ -2,7 +2,7 @@
 // page.
 import fields
 import icons { Icon }
-import extra/data_table { DataTable }
+import extra/data_table { DataTable, Query }
 import widgets/dialog
 import widgets/menus
 import widgets/toasts
@@ -10,6 +10,7 @@ import ../../src/account
 import ../../src/people { Person }
 import ../../src/roles { Role }
 import ./layout { Field, Shell }
+import ./trade_parts { TradesDialog, trades_among }
 
 data Row { name: Text, email: Text, role: Role, person: Person }
 Row is fields.Fields
@@ -17,15 +18,29 @@ Row is fields.Fields
 const columns = [
   data_table.column("name", "Name", cell_class: "wrap", also_shows: ["email"]),
   data_table.column("role", "Role", filter: true),
+  data_table.column("trades", "Trades", cell_class: "wrap", has_data: false),
   data_table.actions_column("Actions"),
 ]
 
 view PeopleScreen() at "/people" in Shell {
+  var query = Query {}
+  var editing_id: Text? = none
   live everyone = await Server.people.list()
   live me = await Server.account.me()
   live waiting = @everyone.filter(person => person.role is :waiting and not person.is_disabled)
-  live rows = @everyone.map(it => Row { name: it.name, email: it.email, role: it.role, person: it })
-  live table = data_table.table(@rows, row => row.person.id, columns, default_sort: "name")
+  live trades = trades_among(@everyone)
+  live trade = @query.filter_value("trade")
+  live shown = @everyone.filter(person => @trade == "" or person.trades.has(@trade))
+  live rows = @shown.map(it => Row { name: it.name, email: it.email, role: it.role, person: it })
+  live table = data_table.table(
+    @rows,
+    row => row.person.id,
+    columns,
+    @query,
+    default_sort: "name",
+    own_filters: ["trade"],
+    on.query: @query = value,
+  )
 
   <title>"People"</title>
   <header>
@@ -35,11 +50,36 @@ view PeopleScreen() at "/people" in Shell {
   <div class="two-columns">
     <div class="stack">
       <DataTable table={@table} label="People">
-        view cell(row, field) { <PersonCell person={row.person} field={field}/> }
+        view cell(row, field) {
+          <PersonCell
+            person={row.person}
+            field={field}
+            on.edit_trades={@editing_id = row.person.id}
+          />
+        }
+        view filters() {
+          <TradeFilter
+            trades={@trades}
+            chosen={@trade}
+            on.change={@table.show(@query.with_filter_value("trade", value))}
+          />
+        }
       </DataTable>
     </div>
     <InviteForm is_admin={@me.role is :admin}/>
   </div>
+  if @everyone.first_where(it => it.id == @editing_id) is some(supplier) {
+    <TradesDialog supplier={supplier} in_use={@trades} on.close={@editing_id = none}/>
+  }
+}
+
+// The chosen trade is still offered once nobody has it, so that the filter can be seen and cleared.
+view TradeFilter(trades: List<Text>, chosen: Text, on.change: Text) {
+  <select class="trade-filter" aria-label="Trade" value={chosen} on.change={on.change(value)}>
+    <option value="">"Any trade"</option>
+    for trade in trades { <option value={trade}>{trade}</option> }
+    if chosen != "" and not trades.has(chosen) { <option value={chosen}>{chosen}</option> }
+  </select>
 }
 
 view Newcomers(people: List<Person>) {
@@ -69,7 +109,7 @@ view Newcomers(people: List<Person>) {
   </div>
 }
 
-view PersonCell(person: Person, field: Str) {
+view PersonCell(person: Person, field: Str, on.edit_trades) {
   match field {
     "name" => <div class="two-lines">{person.name} <small>{person.email}</small></div>
     "role" => {
@@ -79,11 +119,14 @@ view PersonCell(person: Person, field: Str) {
         if person.is_disabled { <span class="badge danger">"Disabled"</span> }
       </span>
     }
-    else => if person.may_change { <PersonMenu person={person}/> }
+    "trades" => <span class="trades">{person.trades.join(", ")}</span>
+    else => if person.may_change {
+      <PersonMenu person={person} on.edit_trades={on.edit_trades()}/>
+    }
   }
 }
 
-view PersonMenu(person: Person) {
+view PersonMenu(person: Person, on.edit_trades) {
   action give(role: Role) {
     skip if running
 
@@ -100,6 +143,9 @@ view PersonMenu(person: Person) {
 
   <menus.Menu class="ghost icon" aria-label="Change {person.email}">
     view label() { <Icon name={icons.ellipsis}/> }
+    if person.role is :supplier {
+      <menus.MenuItem on.click={on.edit_trades()}>"Trades…"</menus.MenuItem>
+    }
     for role in person.other_roles key role {
       <menus.MenuItem on.click={give(role)}>"Make {role.name}"</menus.MenuItem>
     }

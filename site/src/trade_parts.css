@@ -1,0 +1,2 @@
+.address, .given { overflow-wrap: anywhere }
+.given:empty { display: none }
