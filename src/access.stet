@@ -3,12 +3,11 @@
 import calls
 import server/backend { Staff, User }
 import server/private_rows { Private }
-import server/store
 import ../share/limits { offers_shown, past_orders_shown }
 import ../share/pricing { Formula }
 import ./bid { Bid, Offer }
 import ./brief
-import ./order { Order, OrderIndexes, Status }
+import ./order { Order, Status }
 import ./question { Clarification, Question }
 import ./ranking
 import ./ranking { Entry }
@@ -20,12 +19,15 @@ pub fn is_purchaser(user: User) -> Bool { user.role >= Role.purchaser.rank() }
 
 // ## Orders
 
-// Suppliers and purchasers may all read every order.
 fn check_is_approved(user: User) {
   if user.role < Role.supplier.rank() {
     fail calls.forbidden("You'll see the orders once a purchaser has approved your account.")
       .with_code("not_approved")
   }
+}
+
+fn may_see(db: State, user: User, number: Int, saved: Order) -> Bool {
+  is_purchaser(user) or saved.is_for_everyone or db.asked.has((number, user.id))
 }
 
 pub fn orders(db: State, user: User, status: Status) -> List<(Int, Order)> {
@@ -38,30 +40,28 @@ pub fn orders(db: State, user: User, status: Status) -> List<(Int, Order)> {
   }
 
   check_is_approved(user)
-  db.orders.all_with_key(it => it.status, status.name).to_list()
+  found = db.orders.all_with_key(it => it.status, status.name).to_list()
+  found.filter(((number, saved)) => may_see(db, user, number, saved))
 }
 
 pub fn past_orders(db: State, user: User) -> List<(Int, Order)> {
   check_is_approved(user)
-  latest_decided(db.orders)
-}
-
-// This is given just the one table, so that privacy.stet can tell that it reads no other.
-fn latest_decided(
-  all_orders: store.Table<Int, Order, store.InMemory, OrderIndexes>,
-) -> List<(Int, Order)> {
   var found = List<(Int, Order)>()
-  for row in all_orders.all().reversed() {
+  for row in db.orders.all().reversed() {
     if found.size == past_orders_shown { break }
-    if row.value().status.is_final() { found.push((row.key(), row.value())) }
+    if row.read(saved => saved.status.is_final() and may_see(db, user, row.key(), saved)) {
+      found.push((row.key(), row.value()))
+    }
   }
 
   found
 }
 
+// A supplier who isn't asked gets the same refusal as if there were no such order.
 pub fn order(db: State, user: User, number: Int) -> Order {
   check_is_approved(user)
-  db.orders.get(number) else fail calls.not_found("There's no order with that number.")
+  if db.orders.get(number) is some(saved) and may_see(db, user, number, saved) { return saved }
+  fail calls.not_found("There's no order with that number.")
 }
 
 // Any purchaser may manage any order, so that one can cover for another.

@@ -12,7 +12,9 @@ import ./standings { choice_of, contest }
 with scenarios
 
 const purchasers: List<Text> = ["admin", "Kim", "Lee", "Pat"]
-const everyone: List<Text> = purchasers + ["Ann", "Birch", "Bo", "Coastal", "Cy", "Harlow", "Mal"]
+
+const everyone: List<Text> =
+  purchasers + ["Ann", "Birch", "Bo", "Coastal", "Cy", "Dale", "Eve", "Harlow", "Mal"]
 
 // Takes a step, and returns who was mailed about it, with the first line of each mail.
 pub fn mail_from(step: fn()) -> List<Text> {

@@ -41,7 +41,13 @@ pub data Order {
   deadline: Moment,
   status: Status = :open,
   decision: Decision? = none,
+
+  // If not, it's for those in `State.asked`. The default is for the orders from before that choice.
+  is_for_everyone: Bool = true,
 }
+
+// A row that says that a supplier is asked to bid on an order.
+pub data Asking {}
 
 // The job that closes an order can run late, so this looks at the clock too.
 pub fn Order.takes_bids(self, now: Moment) -> Bool {

@@ -4,13 +4,14 @@ import server/backend { Staff, Tx, User }
 import server/jobs
 import ./access
 import ./account
+import ./audience { Audience }
 import ./brief
 import ./notices
 import ./order { Decision, Order, Posting, Reason, Status }
 import ./roles { Role }
 import ./state { database, State }
 
-// An order as everyone may see it.
+// An order as a supplier may see it, which doesn't say who is asked.
 pub data Details {
   number: Int,
   posting: Posting,
@@ -40,7 +41,7 @@ export query get(user: User, db: State, number: Int) -> Details {
   }
 }
 
-pub data NewOrder { posting: Posting, deadline: Moment }
+pub data NewOrder { posting: Posting, deadline: Moment, audience: Audience }
 
 // Gives an earlier order for the form to start from.
 export query template(staff: Staff, db: State, like: Int?) -> Posting? {
@@ -63,15 +64,21 @@ export mutation post(_: Staff, edit db: State, edit tx: Tx, new: NewOrder) -> In
   }
 
   check_deadline(new.deadline, tx.now)
+  if new.audience is :chosen([]) { fail calls.invalid("Tick at least one supplier.") }
   number = first_number + db.orders.size()
   db.orders.insert(number, Order {
     posting: new.posting,
     posted_by: tx.user_id,
     posted_at: tx.now,
     deadline: new.deadline,
+    is_for_everyone: new.audience is :everyone,
   })
 
-  notices.tell_suppliers(edit tx, :posted, number)
+  match new.audience {
+    :everyone => notices.tell_suppliers(edit tx, :posted, number)
+    :chosen(ids) => audience.ask(edit db, edit tx, number, ids)
+  }
+
   number
 }
 

@@ -8,9 +8,13 @@ import ./people { invited }
 with scenarios
 
 // Posts the order for framing lumber, and returns its number.
-pub fn post_order(purchaser: TestClient, open_for: Duration = 2h) -> Int {
+pub fn post_order(
+  purchaser: TestClient,
+  open_for: Duration = 2h,
+  audience: Audience = :everyone,
+) -> Int {
   deadline = Clock.now() + open_for
-  purchaser.send(Server.orders.post(NewOrder { posting: framing_lumber(), deadline }))
+  purchaser.send(Server.orders.post(NewOrder { posting: framing_lumber(), deadline, audience }))
 }
 
 pub fn status_of(client: TestClient, number: Int) -> Status {

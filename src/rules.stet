@@ -38,6 +38,22 @@ pub fn step_is_in_order(was: Order?, next: Order?, now: Moment) -> Bool {
   }
 }
 
+// ## Who is asked
+
+pub fn is_asked(db: State, number: Int, supplier_id: Str) -> Bool {
+  db.orders.get(number)?.is_for_everyone == true or db.asked.has((number, supplier_id))
+}
+
+pub fn may_be_asked(order: Order?, member_id: Str, tx: Tx) -> Bool {
+  order is some(it)
+    and not it.is_for_everyone
+    and it.status is :open
+    and tx.now < it.deadline
+    and tx.members.get(member_id) is some(member)
+    and member.role == Role.supplier.rank()
+    and not member.disabled
+}
+
 // ## Bids
 
 // main.stet has a claim that only `State.rules` gets here.

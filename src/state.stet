@@ -5,7 +5,7 @@ import server/private_rows { Private }
 import server/saved_state
 import server/store
 import ./bid { Bid, Offer }
-import ./order { Order, OrderIndexes }
+import ./order { Asking, Order, OrderIndexes }
 import ./question { Clarification, Question }
 import ./roles { Role }
 import ./rules
@@ -25,6 +25,9 @@ pub type State {
   pub bids: store.Table<(Int, Text), Private<Bid>> = store.Table(),
   pub offers: store.Table<(Int, Text, Int), Private<Offer>> = store.Table(),  // and then by turn
   pub questions: store.Table<(Int, Text, Int), Private<Question>> = store.Table(),
+
+  // By order and supplier. A supplier may only learn whether they can see an order.
+  pub asked: store.Table<(Int, Text), Asking> = store.Table(),
 
   // By supplier and trade. Only purchasers see these.
   pub trades: store.Table<(Text, Text), TradeName, store.InMemory, TradeIndexes> = store.Table(),
@@ -54,7 +57,7 @@ pub State is saved_state.Stored {
   // also has `stet prove` show that no mutation or job can break that rule.
   fn rules(before: State, after: State, edit tx: saved_state.Tx) {
     // A new table won't compile until it's listed here.
-    State { names, orders, bids, offers, questions, clarifications, trades } = after
+    State { names, orders, bids, offers, questions, clarifications, asked, trades } = after
     is_purchaser = tx.role >= Role.purchaser.rank()
 
     only_own_name = names.all_changes(before.names, (member_id, _, _) => member_id == tx.user_id)
@@ -102,6 +105,33 @@ pub State is saved_state.Stored {
       ),
     )
     proved require steps_in_order
+
+    // ## Who is asked
+
+    audiences_fixed = tx.keeps_rule(
+      "an order stays for everyone, or for chosen suppliers",
+      orders.all_changes(before.orders, (_, was, next) => {
+        was is none or was?.is_for_everyone == next?.is_for_everyone
+      }),
+    )
+    proved require audiences_fixed
+
+    asked_fairly = tx.keeps_rule(
+      "only a purchaser asks someone to bid, only an enabled supplier, and only while bidding is open",
+      asked.all_changes(before.asked, (key, _, next) => {
+        next is none or (is_purchaser and rules.may_be_asked(orders.get(key.0), key.1, tx))
+      }),
+    )
+    proved require asked_fairly
+
+    only_those_asked = tx.keeps_rule(
+      "only a supplier who is asked bids or has a question",
+      offers.all_changes(before.offers, (key, _, _) => rules.is_asked(after, key.0, key.1))
+        and questions.all_changes(before.questions, (key, was, _) => {
+          was is not none or rules.is_asked(after, key.0, key.1)
+        }),
+    )
+    proved require only_those_asked
 
     // ## Bids
 

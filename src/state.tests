@@ -309,15 +309,73 @@ test "a purchaser publishes an answer before the deadline, and it never changes"
   expect not allows(before, "pat", in_time, db => db.clarifications.remove((1, 1)))
 }
 
-// ## Trades
+// ## Who is asked
 
 // Returns a change by `user_id`, and the id of an account that it knows.
-fn with_account(user_id: Str, role: Role) -> (saved_state.Tx, Text) {
-  var tx = saved_state.fake_tx(user_id, in_time, role_of(user_id).rank())
+fn with_account(user_id: Str, role: Role, now: Moment = in_time) -> (saved_state.Tx, Text) {
+  var tx = saved_state.fake_tx(user_id, now, role_of(user_id).rank())
   id = members.add_account(edit tx, "dale@example.com", members.no_password(), database).id
   members.set_role(edit tx, id, role.rank(), members.allowed_by_app(), database)
   (tx, id)
 }
+
+fn chosen_order(status: Status = :open) -> Order {
+  Order { ..lumber_order(status), is_for_everyone: false }
+}
+
+// The State has just order 1, which asks only Ann.
+fn asking_ann(status: Status = :open) -> State {
+  var sample = State {}
+  sample.orders.insert(1, chosen_order(status))
+  sample.asked.insert((1, "ann"), Asking {})
+  sample
+}
+
+test "an order stays for everyone, or for chosen suppliers" {
+  expect not allows_order(:open, "pat", in_time, chosen_order())
+  expect not allows(asking_ann(), "pat", in_time, db => db.orders.put(1, lumber_order(:open)))
+  expect allows(asking_ann(), "pat", in_time, db => db.orders.put(1, chosen_order(:canceled)))
+}
+
+fn allows_asking(before: State, edit tx: saved_state.Tx, id: Str) -> Bool {
+  var after = copy before
+  after.asked.put((1, id), Asking {})
+  saved_state.run_rules(before, after, edit tx)
+  tx.broken_rule is none
+}
+
+test "only a purchaser asks someone to bid, and only an enabled supplier" {
+  (user_id, role, is_disabled) = (each("pat", "ann"), each(Role.all), each(false, true))
+  var (tx, id) = with_account(user_id, role)
+  if is_disabled {
+    members.disable(edit tx, id, members.allowed_by_app(), database)
+  }
+
+  expect allows_asking(asking_ann(), edit tx, id)
+    == (user_id == "pat" and role is :supplier and not is_disabled)
+  expect not allows(asking_ann(), "pat", in_time, db => db.asked.put((1, "nobody"), Asking {}))
+}
+
+test "someone is asked only while bidding is open, and not on an order for everyone" {
+  for (before, now) in [
+    (asking_ann(), deadline),
+    (asking_ann(:canceled), in_time),
+    (with_order(:open), in_time),
+    (State {}, in_time),
+  ] {
+    var (tx, id) = with_account("pat", :supplier, now)
+    expect not allows_asking(before, edit tx, id)
+  }
+}
+
+test "only a supplier who is asked bids or has a question" {
+  for id in ["ann", "bo"] {
+    expect allows(asking_ann(), id, in_time, db => force_bid(edit db, id, 900)) == (id == "ann")
+    expect allows(asking_ann(), id, in_time, db => force_question(edit db, id, id)) == (id == "ann")
+  }
+}
+
+// ## Trades
 
 test "only a purchaser changes trades, and only a supplier has them, up to ten" {
   (user_id, role, count) = (each("pat", "ann"), each(Role.all), each(10, 11))

@@ -23,7 +23,10 @@ view NewOrderScreen(like: Int? = none) at "/new-order" in Shell {
 }
 
 view OrderForm(template: Posting?, like: Int) {
-  var draft = Draft<NewOrder>.blank().preset((edit new) => fill_in(edit new.posting, template))
+  var draft = Draft<NewOrder>.blank().preset((edit new) => {
+    fill_in(edit new.posting, template)
+    new.audience.set(:everyone)
+  })
 
   <form
     class="two-columns"
