@@ -6,10 +6,11 @@ import server/scenarios { Reply, TestClient, anonymous, wait }
 import server/two_worlds
 import ../share/pricing { Days, Price, Terms }
 import ./account { joined, signed_in }
+import ./audience
 import ./bidding { bid, positions }
 import ./main { play }
 import ./orders { post_order }
-import ./people { invited }
+import ./people { id_of, invited }
 import ./questions { QuestionId }
 import ./standings { Choice, choice_of }
 import ./trades
@@ -56,6 +57,8 @@ fn pry(supplier: TestClient, number: Int, rival_id: Str) {
     Server.orders.cancel(number, "Ha"),
     Server.questions.answer(asked, "Who?", "Me"),
     Server.questions.decline(asked),
+    Server.audience.add(number, [rival_id]),
+    Server.audience.take_off(number, rival_id),
     Server.trades.give(rival_id, "Ha"),
     Server.trades.remove(rival_id, "Ha"),
   ] {
@@ -243,15 +246,23 @@ fn set_up_users(name: Str) -> Customer {
   clerk.send(Server.trades.remove(user_id, "Lumber"))
   (awarded, still_open) = (post_order(clerk, open_for: 5s), post_order(clerk))
   for number in [awarded, still_open] { bid(user, number, 1_000) }
+  chosen = post_order(clerk, audience: :chosen([user_id]))
+  clerk.send(Server.audience.take_off(chosen, user_id))
+  clerk.send(Server.audience.add(chosen, [user_id]))
+  clerk.send(Server.people.invite("gone-{name}", "gone-{name}@example.com", :supplier))
+  gone_id = id_of(clerk, "gone-{name}")
+  clerk.send(Server.audience.add(chosen, [gone_id]))
   user.send(Server.questions.ask(still_open, "Is {name} big enough?"))
   clerk.send(Server.standings.set_aside(choice_of(clerk, still_open, name), "A typing mistake."))
   clerk.send(Server.standings.put_back(choice_of(clerk, still_open, name)))
   wait(6s)
   clerk.send(Server.standings.award(choice_of(clerk, awarded, name)))
+  clerk.send(Server.people.withdraw(gone_id))
   Customer {
     people: [user],
     staff: [copy admin, copy clerk],  // They may see every user's data.
     staff_only: [
+      "/_calls/audience/*",
       "/_calls/people/*",
       "/_calls/standings/*",
       "/_calls/trades/*",

@@ -1,17 +1,60 @@
 // Which suppliers are asked to bid on an order.
 import calls
-import server/backend { Tx }
+import server/backend { Staff, Tx }
+import ./access
 import ./account
 import ./notices
-import ./order { Asking }
+import ./order { Asking, Order }
 import ./roles { Role }
 import ./state { State }
 
 // The chosen suppliers go by their ids.
 pub type Audience = everyone | chosen(List<Text>)
 
+// Adding and taking off name only who changes, so that two purchasers can't undo each other's work.
+export mutation add(staff: Staff, edit db: State, edit tx: Tx, number: Int, ids: List<Text>) {
+  check_can_change(access.order_to_manage(db, staff, number), tx.now)
+  ask(edit db, edit tx, number, ids)
+}
+
+export mutation take_off(staff: Staff, edit db: State, edit tx: Tx, number: Int, id: Text) {
+  check_can_change(access.order_to_manage(db, staff, number), tx.now)
+  remove(edit db, number, id)
+}
+
+fn check_can_change(saved: Order, now: Moment) {
+  if saved.is_for_everyone {
+    fail calls.invalid("This order is open to every supplier, and stays that way.")
+  }
+
+  if not saved.takes_bids(now) {
+    fail calls.invalid("Bidding has ended, so its suppliers can't be changed.")
+  }
+}
+
+// For an invitation that's withdrawn, so it includes the orders that have closed.
+pub fn take_off_every_order(edit db: State, id: Str) {
+  for (number, _) in db.asked.all_with_key(it => it.supplier, id).keys() {
+    remove(edit db, number, id)
+  }
+}
+
+fn remove(edit db: State, number: Int, id: Str) {
+  name = account.name_of(db, id)
+  if db.bids.has((number, id)) {
+    fail calls.invalid("{name} has bid on this order, so they can't be taken off.")
+  }
+
+  if db.questions.count_under((number, id)) > 0 {
+    fail calls.invalid("{name} has asked a question about this order, so they can't be taken off.")
+  }
+
+  db.asked.remove((number, id))
+}
+
 // Refuses the whole request if anyone who would be added can't be asked.
 pub fn ask(edit db: State, edit tx: Tx, number: Int, ids: [Text]) {
+  if ids.is_empty() { fail calls.invalid("Tick at least one supplier.") }
   refused = ids.filter(id => not db.asked.has((number, id)) and not can_be_asked(tx, id))
   if not refused.is_empty() {
     reasons = Set.of(refused.map(id => why_not(db, tx, id))).into_list()
@@ -20,8 +63,9 @@ pub fn ask(edit db: State, edit tx: Tx, number: Int, ids: [Text]) {
 
   for id in ids {
     if db.asked.has((number, id)) { continue }
-    db.asked.insert((number, id), Asking {})
-    notices.tell(edit tx, id, :posted, number)
+    asking = Asking { id: tx.new_id() }
+    db.asked.insert((number, id), asking)
+    notices.tell(edit tx, id, :posted, number, asking_id: asking.id)
   }
 }
 

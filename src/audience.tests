@@ -1,6 +1,9 @@
-import server/scenarios { TestClient, checkpoint, wait }
+import tasks
+import server/scenarios {
+  TestClient, anonymous, checkpoint, kill, set_peer, start, stored_rows, wait,
+}
 import ../share/pricing { Terms }
-import ./account { address_of, joined, signed_in }
+import ./account { address_of, joined, mailed_code, signed_in }
 import ./bidding { bid, positions }
 import ./board
 import ./main { play }
@@ -8,6 +11,7 @@ import ./notices { headlines, mail_from }
 import ./orders { post_order }
 import ./people { id_of, invited, set_enabled }
 import ./questions { first_question }
+import ./reset
 import ./standings { choice_of }
 import ./trades { Firms, firms, give_trade }
 
@@ -146,5 +150,188 @@ test "past orders has the latest thousand that each person can see" {
     for client in [dale, kim] {
       expect listed_for(client) == List.filled_by(1_000, i => 1_101 - i)
     }
+  })
+}
+
+// ## Adding and taking off
+
+pub fn add_to(purchaser: TestClient, number: Int, names: List<Text>) {
+  purchaser.send(Server.audience.add(number, ids_of(purchaser, names)))
+}
+
+pub fn take_off_from(purchaser: TestClient, number: Int, name: Str) {
+  purchaser.send(Server.audience.take_off(number, id_of(purchaser, name)))
+}
+
+test "someone who is added is mailed once, reads the answers so far, and can bid" {
+  play(() => {
+    Firms { kim, pat, harlow, coastal, .. } = lumber_job()
+    bid(harlow, 101, 18_000)
+    harlow.send(Server.questions.ask(101, "Will spruce do?"))
+    kim.send(Server.questions.answer(first_question(kim, 101), "Will spruce do?", "Yes."))
+    expect mail_from(() => add_to(pat, 101, ["Coastal", "Birch"])) == ["Coastal: {news}"]
+    expect coastal.send(Server.questions.list(101)).answered.map(it => it.answer) == ["Yes."]
+    expect coastal.send(Server.orders.get(101)) == harlow.send(Server.orders.get(101))
+    bid(coastal, 101, 18_000)
+    expect positions([harlow, coastal], 101) == [:place(1), :place(2)]
+  })
+}
+
+test "nobody is added if anyone can't be, but someone who is already asked makes no difference" {
+  play(() => {
+    Firms { kim, coastal, .. } = lumber_job()
+    for name in ["Birch", "Dale"] { set_enabled(kim, name, false) }
+    expect mail_from(() => {
+      expect add_to(kim, 101, ["Coastal", "Dale"]) fails e
+        and e.message.ends_with("asked. Dale (dale@example.com) is disabled.")
+    }) == []
+
+    expect is_hidden_from(coastal, 101)
+    expect mail_from(() => add_to(kim, 101, ["Birch", "Coastal"])) == ["Coastal: {news}"]
+  })
+}
+
+test "someone who has bid or asked a question stays, even once that's set aside or declined" {
+  play(() => {
+    Firms { kim, harlow, birch, .. } = lumber_job()
+    bid(harlow, 101, 18_000)
+    birch.send(Server.questions.ask(101, "Will spruce do?"))
+    for is_settled in [false, true] {
+      if is_settled {
+        kim.send(Server.standings.set_aside(choice_of(kim, 101, "Harlow"), "No."))
+        kim.send(Server.questions.decline(first_question(kim, 101)))
+      }
+
+      expect take_off_from(kim, 101, "Harlow") fails e and e.message.starts_with("Harlow has bid")
+      expect take_off_from(kim, 101, "Birch") fails e
+        and e.message.starts_with("Birch has asked a question")
+    }
+
+    // That has no bearing on another order, which can be left with nobody.
+    number = post_for(kim, ["Harlow", "Birch"])
+    expect mail_from(() => {
+      for name in ["Harlow", "Birch", "Birch"] { take_off_from(kim, number, name) }
+    }) == []
+
+    for client in [harlow, birch] {
+      expect is_hidden_from(client, number) and listed_for(client) == [101]
+    }
+  })
+}
+
+test "held-up mail is dropped if someone is taken off, so they're mailed once if they're added again" {
+  is_added_in_outage = each(false, true)
+  play(() => {
+    Firms { kim, coastal, .. } = lumber_job()
+    since = checkpoint()
+    set_peer("smtp", :down)
+    add_to(kim, 101, ["Coastal", "Dale"])
+    expect listed_for(coastal) == [101]
+    take_off_from(kim, 101, "Coastal")
+    expect is_hidden_from(coastal, 101)
+    if is_added_in_outage { add_to(kim, 101, ["Coastal"]) }
+    set_peer("smtp", :ok)
+    wait(30m)
+    if not is_added_in_outage {
+      expect headlines(since, "Coastal") == []
+      add_to(kim, 101, ["Coastal"])
+      wait(5s)
+    }
+
+    expect headlines(since, "Coastal") == [news] and headlines(since, "Dale") == [news]
+    bid(coastal, 101, 18_000)
+  })
+}
+
+test "if someone bids just as they're taken off, one or the other is refused" {
+  play(() => {
+    Firms { kim, birch, .. } = lumber_job()
+    terms = Terms { price: 18_500, delivery_days: 7, credit_days: 30 }
+    calls_made = [
+      birch.new_call(Server.bidding.offer(101, terms)),
+      kim.new_call(Server.audience.take_off(101, id_of(kim, "Birch"))),
+    ]
+
+    replies = simulate(only: [], () => tasks.map_index(2, i => calls_made[i].send()))
+    kill()
+    start([])
+    if replies[0].status() < 300 {
+      expect replies[1].contains("Birch has bid") and positions([birch], 101) == [:place(1)]
+    } else {
+      expect replies[0].status() == 404 and replies[1].status() < 300
+      expect is_hidden_from(birch, 101) and kim.send(Server.standings.of(101)).bidders == []
+    }
+  })
+}
+
+test "if two purchasers add someone at once, both are asked" {
+  play(() => {
+    Firms { kim, pat, coastal, dale, .. } = lumber_job()
+    calls_made = [
+      kim.new_call(Server.audience.add(101, ids_of(kim, ["Coastal"]))),
+      pat.new_call(Server.audience.add(101, ids_of(pat, ["Dale"]))),
+    ]
+
+    _ = simulate(only: [], () => tasks.map_index(2, i => calls_made[i].send()))
+    kill()
+    start([])
+    expect listed_for(coastal) == [101] and listed_for(dale) == [101]
+  })
+}
+
+test "nobody is added or taken off from the deadline or a cancellation, or on an order for everyone" {
+  play(() => {
+    Firms { kim, harlow, dale, .. } = lumber_job(open_for: 1m)
+    (canceled, for_everyone) = (post_for(kim, ["Harlow"]), post_order(kim))
+    kim.send(Server.orders.cancel(canceled, "The job is off."))
+    wait(kim.send(Server.orders.get(101)).deadline - Clock.now())
+    for is_restarted in [false, true] {
+      if is_restarted {
+        kill()
+        start([])
+      }
+
+      for number in [101, canceled, for_everyone] {
+        why = if number == for_everyone { "open to every supplier" } else { "Bidding has ended" }
+        expect take_off_from(kim, number, "Harlow") fails e and e.message.contains(why)
+        expect add_to(kim, number, ["Dale"]) fails e and e.message.contains(why)
+      }
+
+      expect listed_for(harlow).sorted() == [101, 102, 103] and listed_for(dale) == [103]
+    }
+  })
+}
+
+// ## Someone who is still invited
+
+test "someone who is asked while they're invited sees the order once they accept" {
+  play(() => {
+    (Firms { kim, .. }, since) = (lumber_job(), checkpoint())
+    kim.send(Server.people.invite("Eve", address_of("Eve"), :supplier))
+    expect post_for(kim, ["Eve"]) == 102
+    anonymous().send(Server.reset.set_password(mailed_code("Eve", since), "a-password"))
+    eve = signed_in("Eve")
+    bid(eve, 102, 18_000)
+    expect listed_for(eve) == [102]
+  })
+}
+
+test "a withdrawn invitation comes off every order, and its address doesn't bring it back" {
+  play(() => {
+    Firms { kim, harlow, dale, .. } = lumber_job()
+    kim.send(Server.people.invite("Eve", address_of("Eve"), :supplier))
+    (open, closed) = (post_for(kim, ["Eve"]), post_for(kim, ["Eve", "Harlow"], open_for: 5s))
+    wait(6s)
+    old_id = id_of(kim, "Eve")
+    kim.send(Server.people.withdraw(old_id))
+    expect stored_rows("asked").size == 3
+    eve = invited("Eve").0
+    expect listed_for(eve) == [] and is_hidden_from(eve, open) and is_hidden_from(dale, open)
+    expect listed_for(harlow) == [101, closed]
+    expect kim.send(Server.audience.add(open, [old_id])) fails e
+      and e.message.ends_with("no longer has an account.")
+    add_to(kim, open, ["Dale"])
+    bid(dale, open, 18_000)
+    kim.send(Server.orders.cancel(open, "The job is off."))
   })
 }

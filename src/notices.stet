@@ -32,7 +32,8 @@ pub table Event | headline: Str                           | is_for_purchaser: Bo
   closed        | "Bidding has closed"                    | true
 }
 
-data Notice { event: Event, number: Int, member_id: Text }
+// `asking_id` is for the mail that asks a chosen supplier to bid.
+data Notice { event: Event, number: Int, member_id: Text, asking_id: Text? = none }
 Notice is Json { is_saved = true }
 
 data Notices {}
@@ -43,8 +44,8 @@ Notices is jobs.Queue {
 }
 
 // The mail is queued in the same change as the event, so a crash can't lose it.
-pub fn tell(edit tx: Tx, member_id: Str, event: Event, number: Int) {
-  Notices {}.add(edit tx, "{number}", Notice { event, number, member_id })
+pub fn tell(edit tx: Tx, member_id: Str, event: Event, number: Int, take asking_id: Text? = none) {
+  Notices {}.add(edit tx, "{number}", Notice { event, number, member_id, asking_id })
 }
 
 pub fn tell_suppliers(edit tx: Tx, event: Event, number: Int) {
@@ -147,13 +148,14 @@ fn send(mailer: Mailer, site_url: Href, job: jobs.Job<Notice>) {
     }
   }
 
-  Notice { event, number, member_id } = job.value
+  Notice { event, number, member_id, asking_id } = job.value
   member = database.members().get(member_id) else return
   if member.disabled or member.invited { return }
   address = smtp.Address.parse_international(member.name)
     else fail jobs.give_up(error.other("a member's address isn't valid"))
   db = database.state()
   saved = db.orders.get(number) else panic("orders are never removed")
+  if asking_id is not none and db.asked.get((number, member_id))?.id != asking_id { return }
   if not is_still_true(event, saved.status, recipient_place(db, job.value)) { return }
   link = link_for(site_url, event, number)
   message = smtp.Mail {

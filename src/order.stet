@@ -46,8 +46,15 @@ pub data Order {
   is_for_everyone: Bool = true,
 }
 
-// A row that says that a supplier is asked to bid on an order.
-pub data Asking {}
+// A row that says that a supplier is asked to bid on an order. They get another `id` if they're
+// taken off and asked again, so that held-up mail about the first time isn't sent.
+pub data Asking { id: Text }
+
+pub data AskingIndexes { supplier: store.Index<Text> }
+
+pub AskingIndexes is store.Indexes<(Int, Text), Asking> {
+  fn add_keys(edit self, key: (Int, Text), _asking: Asking) { @supplier.add(key.1) }
+}
 
 // The job that closes an order can run late, so this looks at the clock too.
 pub fn Order.takes_bids(self, now: Moment) -> Bool {

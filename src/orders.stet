@@ -64,7 +64,6 @@ export mutation post(_: Staff, edit db: State, edit tx: Tx, new: NewOrder) -> In
   }
 
   check_deadline(new.deadline, tx.now)
-  if new.audience is :chosen([]) { fail calls.invalid("Tick at least one supplier.") }
   number = first_number + db.orders.size()
   db.orders.insert(number, Order {
     posting: new.posting,

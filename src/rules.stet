@@ -54,6 +54,11 @@ pub fn may_be_asked(order: Order?, member_id: Str, tx: Tx) -> Bool {
     and not member.disabled
 }
 
+pub fn may_be_taken_off(order: Order?, member_id: Str, tx: Tx) -> Bool {
+  tx.members.get(member_id) is none
+    or (order is some(it) and it.status is :open and tx.now < it.deadline)
+}
+
 // ## Bids
 
 // main.stet has a claim that only `State.rules` gets here.

@@ -5,7 +5,7 @@ import server/private_rows { Private }
 import server/saved_state
 import server/store
 import ./bid { Bid, Offer }
-import ./order { Asking, Order, OrderIndexes }
+import ./order { Asking, AskingIndexes, Order, OrderIndexes }
 import ./question { Clarification, Question }
 import ./roles { Role }
 import ./rules
@@ -27,7 +27,7 @@ pub type State {
   pub questions: store.Table<(Int, Text, Int), Private<Question>> = store.Table(),
 
   // By order and supplier. A supplier may only learn whether they can see an order.
-  pub asked: store.Table<(Int, Text), Asking> = store.Table(),
+  pub asked: store.Table<(Int, Text), Asking, store.InMemory, AskingIndexes> = store.Table(),
 
   // By supplier and trade. Only purchasers see these.
   pub trades: store.Table<(Text, Text), TradeName, store.InMemory, TradeIndexes> = store.Table(),
@@ -123,6 +123,22 @@ pub State is saved_state.Stored {
       }),
     )
     proved require asked_fairly
+
+    taken_off_fairly = tx.keeps_rule(
+      "only a purchaser takes someone off an order, while bidding is open or as their account goes",
+      asked.all_changes(before.asked, (key, _, next) => {
+        next is not none or (is_purchaser and rules.may_be_taken_off(orders.get(key.0), key.1, tx))
+      }),
+    )
+    proved require taken_off_fairly
+
+    bidders_stay = tx.keeps_rule(
+      "a supplier who has bid or asked a question is never taken off",
+      asked.all_changes(before.asked, (key, _, next) => {
+        next is not none or (not bids.has(key) and questions.count_under(key) == 0)
+      }),
+    )
+    proved require bidders_stay
 
     only_those_asked = tx.keeps_rule(
       "only a supplier who is asked bids or has a question",

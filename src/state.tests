@@ -327,7 +327,7 @@ fn chosen_order(status: Status = :open) -> Order {
 fn asking_ann(status: Status = :open) -> State {
   var sample = State {}
   sample.orders.insert(1, chosen_order(status))
-  sample.asked.insert((1, "ann"), Asking {})
+  sample.asked.insert((1, "ann"), Asking { id: "1" })
   sample
 }
 
@@ -339,7 +339,7 @@ test "an order stays for everyone, or for chosen suppliers" {
 
 fn allows_asking(before: State, edit tx: saved_state.Tx, id: Str) -> Bool {
   var after = copy before
-  after.asked.put((1, id), Asking {})
+  after.asked.put((1, id), Asking { id: "1" })
   saved_state.run_rules(before, after, edit tx)
   tx.broken_rule is none
 }
@@ -353,7 +353,9 @@ test "only a purchaser asks someone to bid, and only an enabled supplier" {
 
   expect allows_asking(asking_ann(), edit tx, id)
     == (user_id == "pat" and role is :supplier and not is_disabled)
-  expect not allows(asking_ann(), "pat", in_time, db => db.asked.put((1, "nobody"), Asking {}))
+  expect not allows(asking_ann(), "pat", in_time, db => db.asked.put((1, "nobody"), Asking {
+    id: "1",
+  }))
 }
 
 test "someone is asked only while bidding is open, and not on an order for everyone" {
@@ -366,6 +368,31 @@ test "someone is asked only while bidding is open, and not on an order for every
     var (tx, id) = with_account("pat", :supplier, now)
     expect not allows_asking(before, edit tx, id)
   }
+}
+
+test "only a purchaser takes someone off an order, while bidding is open or as their account goes" {
+  (user_id, now, status) =
+    (each("pat", "bo"), each(in_time, deadline), each(Status.open, :canceled))
+  var (tx, id) = with_account(user_id, :supplier, now)
+  var before = asking_ann(status)
+  before.asked.put((1, id), Asking { id: "2" })
+  saved_state.run_rules(before, asking_ann(status), edit tx)
+  expect (tx.broken_rule is none) == (user_id == "pat" and now == in_time and status is :open)
+
+  // Ann has no account.
+  expect allows(before, user_id, now, db => db.asked.remove((1, "ann"))) == (user_id == "pat")
+}
+
+test "a supplier who has bid or asked a question is never taken off" {
+  var before = asking_ann()
+  who = each("ann", "bo")
+  if each(false, true) {
+    force_bid(edit before, who, 900)
+  } else {
+    force_question(edit before, who, who)
+  }
+
+  expect allows(before, "pat", in_time, db => db.asked.remove((1, "ann"))) == (who == "bo")
 }
 
 test "only a supplier who is asked bids or has a question" {
