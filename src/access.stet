@@ -78,6 +78,11 @@ pub fn order_to_bid_on(db: State, user: User, number: Int) -> Order {
   saved
 }
 
+// Returns the ids of an order's chosen suppliers, which only a purchaser may know.
+pub fn asked(db: State, _: Staff, number: Int) -> List<Text> {
+  db.asked.all().under(number).keys().map(((_, id)) => id)
+}
+
 // ## Bids
 
 // Returns none if the row is a rival's.

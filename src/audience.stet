@@ -11,6 +11,18 @@ import ./state { State }
 // The chosen suppliers go by their ids.
 pub type Audience = everyone | chosen(List<Text>)
 
+// A bid that's set aside still counts.
+pub data Asked { id: Text, name: Text, has_bid: Bool }
+
+pub type Roster = everyone | chosen(List<Asked>)
+
+export query of(staff: Staff, db: State, number: Int) -> Roster {
+  if access.order_to_manage(db, staff, number).is_for_everyone { return :everyone }
+  :chosen(access.asked(db, staff, number).map(id => {
+    Asked { id, name: account.name_of(db, id), has_bid: db.bids.has((number, id)) }
+  }))
+}
+
 // Adding and taking off name only who changes, so that two purchasers can't undo each other's work.
 export mutation add(staff: Staff, edit db: State, edit tx: Tx, number: Int, ids: List<Text>) {
   check_can_change(access.order_to_manage(db, staff, number), tx.now)

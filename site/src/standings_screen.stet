@@ -3,10 +3,12 @@ import calls
 import icons { Icon }
 import locale
 import widgets/dialog
+import ../../src/audience
 import ../../src/orders { Details }
 import ../../src/people { Accounts }
 import ../../src/questions
 import ../../src/standings { Bidder, Decided, Standings }
+import ./audience_card { AudienceCard }
 import ./bidder_parts { DisabledMark, name_and_address }
 import ./bid_history { BidChart, BidRecord }
 import ./layout { Shell }
@@ -19,6 +21,7 @@ import ./words { dollars, terms_in_words }
 view StandingsScreen(number: Int) at "/orders/{number}/standings" in Shell {
   live order = await Server.orders.get(number)
   live standings = await Server.standings.of(number)
+  live roster = await Server.audience.of(number)
   live accounts = await Server.people.suppliers()
   live questions = await Server.questions.list(number)
 
@@ -39,6 +42,7 @@ view StandingsScreen(number: Int) at "/orders/{number}/standings" in Shell {
   <div class="two-columns">
     <div class="stack">
       <PurchaserQuestions order={@order} questions={@questions}/>
+      <AudienceCard order={@order} roster={@roster} accounts={@accounts}/>
       <BidChart bidders={@standings.bidders}/>
       if not @standings.bidders.is_empty() { <BidRecord bidders={@standings.bidders}/> }
     </div>

@@ -1,0 +1,73 @@
+// Who is asked to bid on an order, and who has. Only purchasers see this.
+import fields
+import extra/data_table
+import widgets/toasts
+import ../../src/audience { Asked, Roster }
+import ../../src/orders { Details }
+import ../../src/people { Accounts }
+import ./bidder_parts { DisabledMark }
+
+pub view AudienceCard(order: Details, roster: Roster, accounts: Accounts) {
+  <div class="card stack audience">
+    <h2>"Who is asked"</h2>
+    match roster {
+      :everyone => <p>"Open to every supplier"</p>
+      :chosen([]) => <p>"Nobody is asked, so no supplier sees this order."</p>
+      :chosen(asked) => {
+        <p><strong>"{asked.count(it => it.has_bid)} of {asked.size} have bid"</strong></p>
+        <AskedTable order={order} asked={asked} accounts={accounts}/>
+      }
+    }
+  </div>
+}
+
+data Row { id: Text, name: Text, email: Text, has_bid: Bool }
+Row is fields.Fields
+
+const columns = [
+  data_table.column("name", "Supplier", cell_class: "wrap"),
+  data_table.column("has_bid", "Bid", cell_class: "card-top"),
+  data_table.actions_column("Actions"),
+]
+
+view AskedTable(order: Details, asked: List<Asked>, accounts: Accounts) {
+  live rows = asked.map(it => {
+    Row { id: it.id, name: it.name, email: accounts.get(it.id)?.email else "", has_bid: it.has_bid }
+  })
+
+  // Those who haven't bid come first, so that the purchaser can ring them.
+  live table = data_table.table(@rows, row => row.id, columns, default_sort: "has_bid,name")
+
+  fn take_off(row: Row) {
+    await Server.audience.take_off(order.number, row.id)
+    toasts.show("{row.name} has been taken off this order.")
+  }
+
+  <data_table.Table table={@table} label="Who is asked" class="asked">
+    view cell(row, field) {
+      match field {
+        "name" => <div class="two-lines">
+          <span>
+            <strong>{row.name}</strong>
+            " "
+            <DisabledMark account={accounts.get(row.id)} status={order.status}/>
+          </span>
+          <small>{row.email}</small>
+        </div>
+        "has_bid" => <span class="status" class.success={row.has_bid}>
+          if row.has_bid { "Has bid" } else { "No bid" }
+        </span>
+        else => if order.status is :open {
+          <button
+            class="ghost small"
+            aria-label="Take off {row.email}"
+            on.click={await take_off(row)}
+          >
+            "Take off"
+          </button>
+        }
+      }
+    }
+  </data_table.Table>
+  if @table.page_count > 1 { <data_table.Footer table={@table}/> }
+}
