@@ -1,15 +1,169 @@
 // Choosing suppliers, and seeing who has answered, through the page.
 import test_tabs { BrowserTab, css }
-import server/scenarios { wait }
-import ./audience { add_to, lumber_job, take_off_from }
+import server/scenarios { TestClient, wait }
+import ./account { address_of, signed_in }
+import ./audience { add_to, listed_for, lumber_job, take_off_from }
 import ./bidding { bid }
 import ./main { catch_up, play }
+import ./notices { mail_from }
 import ./orders { post_order }
-import ./people { set_enabled }
+import ./people { id_of, set_enabled }
 import ./standings { choice_of }
-import ./trades { Firms }
+import ./trades { Firms, firms }
 
 with scenarios, test_tabs
+
+// ## Posting
+
+fn fill_in_order(tab: BrowserTab) {
+  tab.type("Title", "Framing lumber")
+  tab.type("Deliver to", "Alder Street")
+  tab.type("Material 1", "Studs")
+  tab.type("Quantity 1", "640")
+  tab.type("A day of waiting costs", "150")
+  tab.type("A day of credit is worth", "4")
+  tab.type("Bidding ends", "2027-03-09T12:00")
+}
+
+fn offered(tab: BrowserTab) -> List<Text> { tab.texts(css("[role=option] .who")) }
+fn ticked(tab: BrowserTab) -> List<Text> { tab.texts(css("[aria-checked=true] .who")) }
+fn toggle(tab: BrowserTab, name: Str) { tab.click(css("[role=option] .who", text: name)) }
+
+fn names_asked(purchaser: TestClient, number: Int) -> List<Text> {
+  :chosen(asked) = purchaser.send(Server.audience.of(number)) else return ["everyone"]
+  asked.map(it => it.name).sorted()
+}
+
+test "a purchaser picks a trade and unticks one of it, and only the rest are mailed" {
+  play(() => {
+    Firms { kim, .. } = firms()
+    tab = kim.open_tab("/new-order")
+    fill_in_order(tab)
+    tab.click("Post the order")
+    expect tab.count(css(".field-error")) == 1 and listed_for(kim) == []
+    tab.click("Chosen suppliers")
+    wait(1s)
+    tab.click("Post the order")
+    expect tab.is_visible("Tick at least one supplier.") and listed_for(kim) == []
+    expect offered(tab) == ["Birch", "Coastal", "Dale", "Harlow"] and ticked(tab) == []
+
+    tab.click("Lumber")
+    expect ticked(tab) == ["Birch", "Coastal", "Harlow"]
+    toggle(tab, "Coastal")
+    expect offered(tab) == ["Birch", "Coastal", "Harlow", "Dale"]
+    if each(false, true) { tab.reload() }
+    expect ticked(tab) == ["Birch", "Harlow"] and tab.is_visible("2 suppliers ticked")
+    expect mail_from(() => tab.click("Post the order"))
+      == ["Birch", "Harlow"].map(name => "{name}: A new order is open for bids.")
+    expect roster(tab)[0] == "0 of 2 have bid" and tab.count(css("#notices > *")) == 0
+  })
+}
+
+test "a supplier is found by name or address, and Enter ticks them but never posts the order" {
+  play(() => {
+    Firms { kim, .. } = firms()
+    kim.send(Server.people.invite("Évans Steel", "yard2@example.com", :supplier))
+    tab = kim.open_tab("/new-order")
+    fill_in_order(tab)
+    tab.click("Chosen suppliers")
+    for (search, found) in [("HAR", "Harlow"), (" steel evans", "Évans Steel"), ("dale@", "Dale")] {
+      tab.type("Find a supplier", search)
+      expect offered(tab) == [found]
+      tab.press("enter")
+    }
+
+    tab.type("Find a supplier", "pat")
+    tab.press("enter")
+    expect offered(tab) == [] and listed_for(kim) == []
+    tab.click("Post the order")
+    expect names_asked(kim, 101) == ["Dale", "Harlow", "Évans Steel"]
+    expect tab.count(css("#notices > *")) == 0
+  })
+}
+
+test "if someone can't be asked by the time that the order is posted, the form keeps everything" {
+  is_withdrawn = each(false, true)
+  play(() => {
+    Firms { kim, pat, .. } = firms()
+    kim.send(Server.people.invite("Eve", address_of("Eve"), :supplier))
+    tab = kim.open_tab("/new-order")
+    fill_in_order(tab)
+    tab.click("Chosen suppliers")
+    for name in ["Harlow", if is_withdrawn { "Eve" } else { "Birch" }] { toggle(tab, name) }
+    if is_withdrawn {
+      pat.send(Server.people.withdraw(id_of(pat, "Eve")))
+    } else {
+      set_enabled(pat, "Birch", false)
+    }
+
+    expect mail_from(() => tab.click("Post the order")) == [] and listed_for(kim) == []
+    (refusal, row) = if is_withdrawn {
+      ("Someone whom you chose no longer has an account.", "Someone who no longer has an account")
+    } else {
+      ("Birch (birch@example.com) is disabled.", "Birch")
+    }
+
+    expect tab.has_text(css("form"), refusal) and tab.value("Title") == "Framing lumber"
+    expect ticked(tab) == [row, "Harlow"]
+    toggle(tab, row)
+    tab.click("Post the order")
+    expect names_asked(kim, 101) == ["Harlow"]
+  })
+}
+
+test "a similar order starts with the same choice, less anyone who is disabled" {
+  play(() => {
+    Firms { kim, .. } = lumber_job()
+    set_enabled(kim, "Birch", false)
+    tab = kim.open_tab("/orders/101/standings")
+    tab.click("More")
+    tab.click("Post a similar order")
+    expect tab.is_checked("Chosen suppliers") and ticked(tab) == ["Harlow"]
+    tab.click("Lumber")
+    expect ticked(tab) == ["Coastal", "Harlow"] and tab.is_visible("2 suppliers ticked")
+    tab.type("Bidding ends", "2027-03-09T12:00")
+    tab.click("Post the order")
+    expect names_asked(kim, 102) == ["Coastal", "Harlow"]
+
+    // With nobody left, it mustn't turn into an order for everyone.
+    set_enabled(kim, "Harlow", false)
+    tab.visit("/new-order?like=101")
+    expect tab.is_checked("Chosen suppliers") and tab.is_visible("0 suppliers ticked")
+    tab.visit("/new-order?like={post_order(kim)}")
+    expect tab.is_checked("Every supplier") and offered(tab) == []
+  })
+}
+
+test "two hundred suppliers can be picked from on a phone" {
+  set_time_limit(3m)
+  play(() => {
+    pat = signed_in("admin")
+    trades = ["Concrete", "Glass", "Lumber", "Paint", "Roofing", "W".repeat(40)]
+    for i in 0..200 {
+      name: Text = if i == 2 { "W".repeat(63) } else { "Firm{i.zero_pad(3)}" }
+      pat.send(Server.people.invite(name, address_of(name), :supplier))
+    }
+
+    for i, person in pat.send(Server.people.list()).filter(it => it.role is :supplier) {
+      pat.send(Server.trades.give(person.id, trades[i % 6]))
+    }
+
+    tab = pat.open_tab("/new-order")
+    tab.resize(320, 700)
+    fill_in_order(tab)
+    tab.click("Chosen suppliers")
+    tab.click("Lumber")
+    expect tab.is_visible("33 suppliers ticked") and offered(tab).size == 200
+    expect offered(tab)[..33] == ticked(tab)
+    expect tab.bounding_box(css(".picker")).height < 600.0
+    expect not tab.overflows_horizontally(css("html, .picker, [role=listbox], [role=option]"))
+    tab.type("Find a supplier", "194")
+    toggle(tab, "Firm194")
+    tab.click("Post the order")
+    expect roster(tab)[0] == "0 of 32 have bid"
+    expect not tab.overflows_horizontally(css("html, .audience"))
+  })
+}
 
 // ## Who has answered
 

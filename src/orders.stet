@@ -43,9 +43,21 @@ export query get(user: User, db: State, number: Int) -> Details {
 
 pub data NewOrder { posting: Posting, deadline: Moment, audience: Audience }
 
-// Gives an earlier order for the form to start from.
-export query template(staff: Staff, db: State, like: Int?) -> Posting? {
-  access.order_to_manage(db, staff, try like).posting
+pub data Template { posting: Posting, audience: Audience }
+
+// Gives an earlier order for the form to start from. The page leaves out whoever is disabled, since
+// a query that takes the State can't read the members.
+export query template(staff: Staff, db: State, like: Int?) -> Template? {
+  number = try like
+  saved = access.order_to_manage(db, staff, number)
+  Template {
+    posting: saved.posting,
+    audience: if saved.is_for_everyone {
+      :everyone
+    } else {
+      :chosen(access.asked(db, staff, number))
+    },
+  }
 }
 
 const first_number = 101

@@ -108,6 +108,7 @@ test "a purchaser fills in an order, and a supplier reads it" with test_tabs {
     tab.type("A day of waiting costs", "210")
     tab.type("A day of credit is worth", "2.50")
     tab.type("Longest wait", "14")
+    tab.click("Every supplier")
     expect tab.has_text(
       css("form"),
       "$1,470.00 more to get it a week sooner, and up to $75.00 more",

@@ -26,8 +26,8 @@ Row is fields.Fields
 
 const columns = [
   data_table.column("name", "Supplier", cell_class: "wrap"),
-  data_table.column("has_bid", "Bid", cell_class: "card-top"),
-  data_table.actions_column("Actions"),
+  data_table.column("has_bid", "Bid"),
+  data_table.actions_column("Actions", width: 96),
 ]
 
 view AskedTable(order: Details, asked: List<Asked>, accounts: Accounts) {

@@ -4,29 +4,32 @@ import editing { Draft }
 import icons { Icon }
 import router
 import ../../share/pricing { DailyRate, Days, Formula }
+import ../../src/audience { Audience }
 import ../../src/order { Line, Posting }
-import ../../src/orders { NewOrder }
+import ../../src/orders { NewOrder, Template }
+import ../../src/people { Person }
 import ./layout { Field, Shell, UnitField }
+import ./supplier_picker { SupplierPicker, can_be_asked }
 import ./words { dollars }
 
 view NewOrderScreen(like: Int? = none) at "/new-order" in Shell {
   live template = await Server.orders.template(like)
+  live people = await Server.people.list()
 
   <title>"Post an order"</title>
   <header>
     <hgroup>
       <h1>"Post an order"</h1>
-      <p>"Suppliers see it at once. After that, only the deadline can be changed."</p>
+      <p>
+        "Suppliers see it at once. After that, only the deadline and the chosen suppliers can be changed."
+      </p>
     </hgroup>
   </header>
-  <OrderForm template={@template} like={like else 0} key={like else 0}/>
+  <OrderForm template={@template} people={@people} like={like else 0} key={like else 0}/>
 }
 
-view OrderForm(template: Posting?, like: Int) {
-  var draft = Draft<NewOrder>.blank().preset((edit new) => {
-    fill_in(edit new.posting, template)
-    new.audience.set(:everyone)
-  })
+view OrderForm(template: Template?, people: List<Person>, like: Int) {
+  var draft = Draft<NewOrder>.blank().preset((edit new) => fill_in(edit new, template, people))
 
   <form
     class="two-columns"
@@ -38,15 +41,20 @@ view OrderForm(template: Posting?, like: Int) {
       router.push("/orders/{number}/standings")
     }
   >
-    <div class="card stack">
-      <h2>"What you need"</h2>
-      <Field label="Title" value={edit @draft.posting.title} required/>
-      <Field label="Deliver to" value={edit @draft.posting.site} required/>
-      <LineFields posting={edit @draft.posting}/>
-      <label>
-        "Notes for suppliers"
-        <textarea rows="3" value={edit @draft.posting.notes}></textarea>
-      </label>
+    <div class="stack">
+      <div class="card stack">
+        <h2>"What you need"</h2>
+        <Field label="Title" value={edit @draft.posting.title} required/>
+        <Field label="Deliver to" value={edit @draft.posting.site} required/>
+        <LineFields posting={edit @draft.posting}/>
+        <label>
+          "Notes for suppliers"
+          <textarea rows="3" value={edit @draft.posting.notes}></textarea>
+        </label>
+      </div>
+      <div class="card stack">
+        <AudienceFields audience={edit @draft.audience} people={people}/>
+      </div>
     </div>
     <div class="card stack">
       <h2>"How bids are compared"</h2>
@@ -58,11 +66,39 @@ view OrderForm(template: Posting?, like: Int) {
   </form>
 }
 
-fn fill_in(edit posting: Draft<Posting>, template: Posting?) {
-  if template is some(earlier) { return posting.set(earlier) }
-  posting.lines.add().id.set(0)
-  posting.formula.max_delivery_days.set(30)
-  posting.formula.max_credit_days.set(60)
+fn fill_in(edit new: Draft<NewOrder>, template: Template?, people: [Person]) {
+  if template is some(earlier) {
+    new.posting.set(earlier.posting)
+    enabled = Set.of(people.filter(can_be_asked).map(it => it.id))
+    return new.audience.set(match earlier.audience {
+      :everyone => :everyone
+      :chosen(ids) => :chosen(ids.filter(id => enabled.has(id)))
+    })
+  }
+
+  new.posting.lines.add().id.set(0)
+  new.posting.formula.max_delivery_days.set(30)
+  new.posting.formula.max_credit_days.set(60)
+}
+
+// Neither is picked at first, since an order that's posted for everyone can't be taken back.
+view AudienceFields(edit audience: Draft<Audience>, people: List<Person>) {
+  <h2>"Who is asked to bid"</h2>
+  <fieldset class="row" aria-label="Who is asked to bid">
+    <label>
+      <input type="radio" value="everyone" checked={edit @audience}/> "Every supplier"
+    </label>
+    <label>
+      <input type="radio" value="chosen" checked={edit @audience}/> "Chosen suppliers"
+    </label>
+  </fieldset>
+  if @audience.chosen.is_on() {
+    <SupplierPicker
+      people={people}
+      ticked={@audience.chosen.value() else []}
+      on.change={@audience.set(:chosen(value))}
+    />
+  }
 }
 
 view LineFields(edit posting: Draft<Posting>) {

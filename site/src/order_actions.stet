@@ -29,7 +29,7 @@ pub view OrderActions(order: Details) {
     if @is_canceling {
       <ReasonDialog
         title="Cancel this order?"
-        detail="That's final. Every supplier is shown your reason, so don't mention anyone's bid."
+        detail="That's final. Everyone who is asked is shown your reason, so don't mention anyone's bid."
         accept="Cancel the order"
         on.accept={await Server.orders.cancel(order.number, value)}
         on.close={@is_canceling = false}

@@ -37,7 +37,7 @@ view AskForm(number: Int) {
       <label>
         "Ask the purchaser"
         <textarea name="text" rows="2" aria-label="Ask the purchaser" required></textarea>
-        <small>"The answer goes to every supplier, without your name."</small>
+        <small>"The answer goes to every supplier who can bid, without your name."</small>
       </label>
     </div>
     <button>"Ask"</button>
@@ -85,7 +85,9 @@ view AnswerForm(asked: Unanswered) {
           aria-label="The question, in your words"
           required
         ></textarea>
-        <small>"Every supplier will read this, so don't hint at who asked, or at their bid."</small>
+        <small>
+          "Everyone who is asked will read this, so don't hint at who asked, or at their bid."
+        </small>
       </label>
     </div>
     <div><label>"Your answer" <textarea name="answer" rows="2" required></textarea></label></div>
