@@ -202,6 +202,7 @@ test "the standings list who is asked, with those who haven't bid first, even af
     kim.send(Server.standings.award(choice_of(kim, 101, "Harlow")))
     wait(catch_up)
     expect roster(office) == answered and office.count(css(".audience td button")) == 0
+    expect not office.is_visible("Add suppliers")
   })
 }
 
@@ -234,7 +235,44 @@ test "the standings say if an order is for everyone, or for nobody" {
     expect roster(kim.open_tab("/orders/101/standings"))
       == ["Nobody is asked, so no supplier sees this order."]
     number = post_order(kim)
-    expect roster(kim.open_tab("/orders/{number}/standings")) == ["Open to every supplier"]
+    tab = kim.open_tab("/orders/{number}/standings")
+    expect roster(tab) == ["Open to every supplier"] and not tab.is_visible("Add suppliers")
     expect harlow.send(Server.audience.of(number)) fails e and e.kind is :forbidden
+  })
+}
+
+test "two purchasers each add someone from a screen that lists neither, and both are asked" {
+  play(() => {
+    Firms { kim, pat, .. } = lumber_job()
+    tabs = [kim, pat].map(it => it.open_tab("/orders/101/standings"))
+    for tab in tabs {
+      tab.click("Add suppliers")
+      expect offered(tab) == ["Coastal", "Dale"]
+    }
+
+    tabs[0].click("Lumber")
+    tabs[1].type("Find a supplier", "dale")
+    toggle(tabs[1], "Dale")
+    expect mail_from(() => {
+      for tab in tabs { tab.click("Ask them to bid") }
+    }) == ["Coastal", "Dale"].map(name => "{name}: A new order is open for bids.")
+
+    expect names_asked(kim, 101) == ["Birch", "Coastal", "Dale", "Harlow"]
+    for tab in tabs {
+      expect roster(tab)[0] == "0 of 4 have bid" and tab.count(css("dialog, #notices > *")) == 0
+    }
+  })
+}
+
+test "adding someone is refused if the deadline passes while the dialog is open" {
+  play(() => {
+    Firms { kim, .. } = lumber_job(open_for: 1m)
+    tab = kim.open_tab("/orders/101/standings")
+    tab.click("Add suppliers")
+    toggle(tab, "Dale")
+    wait(1m)
+    tab.click("Ask them to bid")
+    expect tab.has_text(css("dialog"), "Bidding has ended, so its suppliers can't be changed.")
+    expect names_asked(kim, 101) == ["Birch", "Harlow"]
   })
 }

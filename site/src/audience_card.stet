@@ -1,15 +1,27 @@
 // Who is asked to bid on an order, and who has. Only purchasers see this.
 import fields
+import icons { Icon }
 import extra/data_table
+import widgets/dialog
 import widgets/toasts
 import ../../src/audience { Asked, Roster }
 import ../../src/orders { Details }
 import ../../src/people { Accounts }
 import ./bidder_parts { DisabledMark }
+import ./supplier_picker { SupplierPicker }
 
 pub view AudienceCard(order: Details, roster: Roster, accounts: Accounts) {
+  var is_adding = false
+
   <div class="card stack audience">
-    <h2>"Who is asked"</h2>
+    <div class="row">
+      <h2>"Who is asked"</h2>
+      if roster is :chosen(_) and order.status is :open {
+        <button class="small end" on.click={@is_adding = true}>
+          <Icon name={icons.plus}/>"Add suppliers"
+        </button>
+      }
+    </div>
     match roster {
       :everyone => <p>"Open to every supplier"</p>
       :chosen([]) => <p>"Nobody is asked, so no supplier sees this order."</p>
@@ -19,6 +31,40 @@ pub view AudienceCard(order: Details, roster: Roster, accounts: Accounts) {
       }
     }
   </div>
+  if @is_adding and roster is :chosen(asked) {
+    <AddDialog number={order.number} asked={asked} on.close={@is_adding = false}/>
+  }
+}
+
+view AddDialog(number: Int, asked: List<Asked>, on.close) {
+  var ticked = List<Text>()
+  live people = Server.people.list()
+
+  // Someone who is ticked stays in the list if another purchaser adds them meanwhile.
+  live left_out = Set.of(asked.map(it => it.id)).difference(Set.of(@ticked))
+
+  <dialog.Dialog aria-label="Add suppliers" on.close={on.close()}>
+    <form
+      on.submit={
+        await Server.audience.add(number, @ticked)
+        await on.close()
+      }
+    >
+      <h2>"Add suppliers"</h2>
+      <p class="muted">"They're mailed about the order, and have the same deadline."</p>
+      if @people is some(everyone) {
+        <SupplierPicker
+          people={everyone.filter(it => not @left_out.has(it.id))}
+          ticked={@ticked}
+          on.change={@ticked = value}
+        />
+      }
+      <footer>
+        <button type="button" on.click={on.close()}>"Go back"</button>
+        <button class="primary">"Ask them to bid"</button>
+      </footer>
+    </form>
+  </dialog.Dialog>
 }
 
 data Row { id: Text, name: Text, email: Text, has_bid: Bool }
