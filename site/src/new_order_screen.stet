@@ -86,10 +86,10 @@ view AudienceFields(edit audience: Draft<Audience>, people: List<Person>) {
   <h2>"Who is asked to bid"</h2>
   <fieldset class="row" aria-label="Who is asked to bid">
     <label>
-      <input type="radio" value="everyone" checked={edit @audience}/> "Every supplier"
+      <input type="radio" name="who" value="everyone" checked={edit @audience}/> "Every supplier"
     </label>
     <label>
-      <input type="radio" value="chosen" checked={edit @audience}/> "Chosen suppliers"
+      <input type="radio" name="who" value="chosen" checked={edit @audience}/> "Chosen suppliers"
     </label>
   </fieldset>
   if @audience.chosen.is_on() {
