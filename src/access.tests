@@ -6,17 +6,18 @@ import server/scenarios { Reply, TestClient, anonymous, wait }
 import server/two_worlds
 import ../share/pricing { Days, Price, Terms }
 import ./account { joined, signed_in }
-import ./audience
+import ./audience { Audience }
 import ./bidding { bid, positions }
 import ./main { play }
-import ./orders { post_order }
+import ./order { Posting, framing_lumber }
+import ./orders { NewOrder, post_order }
 import ./people { id_of, invited }
 import ./questions { QuestionId }
 import ./standings { Choice, choice_of }
 import ./trades
 
 // This finds each export by itself, and fails if a supplier can use it to see or change what's
-// another's, or can use what's only for purchasers. The orders themselves are meant to be shared.
+// another's, or can use what's only for purchasers. An order for everyone is meant to be shared.
 test "each route keeps users apart" with scenarios {
   set_time_limit(5m)
   access_test.run(play, set_up_users, [
@@ -171,6 +172,53 @@ test "a supplier who has won or is set aside can't tell who else bid, or how oft
     winner = pat.send(Server.standings.of(number)).bidders[0].choice
     pat.send(Server.standings.award(Seen.of(winner)))
     expect positions([ann], number) == [if has_won { :won } else { :set_aside("No.") }]
+  })
+}
+
+fn post_reply(purchaser: TestClient, posting: Posting, audience: Audience) -> Reply {
+  deadline = Moment.epoch() + 502_000h
+  purchaser.post_call(Server.orders.post(NewOrder { posting, deadline, audience }))
+}
+
+test "a supplier can't tell who else is asked, or whether everyone is" with scenarios {
+  set_time_limit(5m)
+  is_for_everyone = each(false, true)
+  two_worlds.run(play, worlds => {
+    (pat, (ann, ann_id), (_, bo_id)) = (signed_in("admin"), invited("Ann"), invited("Bo"))
+    wider: Audience = if is_for_everyone { :everyone } else { :chosen([ann_id, bo_id]) }
+    _ = worlds.secretly_either(
+      owner: pat,
+      outsiders: [ann, anonymous()],
+      () => post_reply(pat, framing_lumber(), :chosen([ann_id])),
+      () => post_reply(pat, framing_lumber(), wider),
+    )
+
+    ann.send(Server.questions.ask(101, "Is there a crane?"))
+    bid(ann, 101, 8_900)
+    pry(ann, 101, bo_id)
+  })
+}
+
+test "a supplier can't tell that there's an order that they aren't asked to, or any trade"
+    with scenarios {
+  set_time_limit(5m)
+  two_worlds.run(play, worlds => {
+    (pat, (ann, ann_id), (bo, bo_id)) = (signed_in("admin"), invited("Ann"), invited("Bo"))
+    number = post_order(pat)
+    _ = worlds.secretly(owner: pat, outsiders: [ann, anonymous()], () => {
+      for id in [ann_id, bo_id] { pat.send(Server.trades.give(id, "Lumber")) }
+      pat.send(Server.orders.cancel(post_order(pat, audience: :chosen([bo_id])), "It's off."))
+      hidden = post_order(pat, audience: :chosen([bo_id]))
+      bo.send(Server.questions.ask(hidden, "Will spruce do?"))
+      asked = QuestionId { number: hidden, supplier_id: bo_id, count: 1 }
+      bid(bo, hidden, 9_000)
+      pat.post_call(Server.questions.answer(asked, "Will spruce do?", "Yes."))
+    })
+
+    for tried in number..=number + 2 {
+      _ = (post_bid(ann, tried, 8_900, 7, 30), ann.post_call(Server.questions.ask(tried, "Why?")))
+      pry(ann, tried, bo_id)
+    }
   })
 }
 

@@ -2,7 +2,7 @@ import tasks
 import server/scenarios {
   TestClient, anonymous, checkpoint, kill, set_peer, start, stored_rows, wait,
 }
-import ../share/pricing { Terms }
+import ../share/pricing { Terms, Usd }
 import ./account { address_of, joined, mailed_code, signed_in }
 import ./bidding { bid, positions }
 import ./board
@@ -334,4 +334,96 @@ test "a withdrawn invitation comes off every order, and its address doesn't brin
     bid(dale, open, 18_000)
     kim.send(Server.orders.cancel(open, "The job is off."))
   })
+}
+
+// ## Against a plain model
+
+type Who = harlow | birch | coastal
+type Step = add(Who) | take_off(Who) | bid(Who) | ask(Who) | switch(Who) | restart
+type Steps = List<Step> where 4 <= it.size <= 14
+
+data Firm {
+  is_asked: Bool,
+  is_enabled: Bool = true,
+  has_bid: Bool = false,
+  has_asked: Bool = false,
+}
+
+test "whatever happens in an outage, the list, the boards and the mail agree with the ticket" (
+  steps: Steps,
+) {
+  set_time_limit(2m)
+  play(() => {
+    (Firms { kim, harlow, birch, coastal, .. }, names) = (firms(), ["Harlow", "Birch", "Coastal"])
+    var clients = [harlow, birch, coastal]
+    var model = [Firm { is_asked: true }, Firm { is_asked: true }, Firm { is_asked: false }]
+    since = checkpoint()
+    set_peer("smtp", :down)
+    _ = post_for(kim, ["Harlow", "Birch"])
+    for turn, step in steps {
+      match step {
+        :add(who) => {
+          edit firm = model[Int(who)]
+          firm.is_asked = firm.is_asked or firm.is_enabled
+          expect works(() => add_to(kim, 101, [names[Int(who)]])) == firm.is_asked
+        }
+        :take_off(who) => {
+          edit firm = model[Int(who)]
+          firm.is_asked = firm.has_bid or firm.has_asked
+          expect works(() => take_off_from(kim, 101, names[Int(who)])) == not firm.is_asked
+        }
+        :bid(who) => {
+          edit firm = model[Int(who)]
+          is_taken = works(() => bid(clients[Int(who)], 101, 999 - Usd(turn)))
+          expect is_taken == (firm.is_asked and firm.is_enabled)
+          firm.has_bid = firm.has_bid or is_taken
+        }
+        :ask(who) => {
+          edit firm = model[Int(who)]
+          is_taken = works(() => clients[Int(who)].send(Server.questions.ask(101, "Why?")))
+          expect is_taken == (firm.is_asked and firm.is_enabled)
+          firm.has_asked = firm.has_asked or is_taken
+        }
+        :switch(who) => {
+          edit firm = model[Int(who)]
+          firm.is_enabled = not firm.is_enabled
+          set_enabled(kim, names[Int(who)], firm.is_enabled)
+          if firm.is_enabled { clients[Int(who)] = signed_in(names[Int(who)]) }
+        }
+        :restart => {
+          kill()
+          start([])
+        }
+      }
+
+      :chosen(listed) = kim.send(Server.audience.of(101)) else panic("it isn't for everyone")
+      for i, firm in model {
+        expect listed.filter(it => it.name == names[i]).map(it => it.has_bid)
+          == if firm.is_asked { [firm.has_bid] } else { List<Bool>() }
+        if firm.is_enabled { expect listed_for(clients[i]).has(101) == firm.is_asked }
+      }
+    }
+
+    // Mail is dropped if its recipient is disabled when it's tried, which could be at any time.
+    set_peer("smtp", :ok)
+    wait(30m)
+    for i, firm in model {
+      mails = headlines(since, names[i]).count(it => it == news)
+      if firm.is_asked and steps.has(:switch(Who.all[i])) {
+        expect mails <= 1
+      } else {
+        expect mails == if firm.is_asked { 1 } else { 0 }
+      }
+    }
+  })
+}
+
+// Returns false if the call is refused. Any other failure fails the test.
+fn works(call: fn() fails calls.CallError) -> Bool {
+  call() catch e {
+    expect e.kind is :invalid | :not_found | :signed_out
+    return false
+  }
+
+  true
 }

@@ -3,11 +3,13 @@
 import tasks
 import server/scenarios { TestClient, served_routes, wait }
 import ./account { signed_in }
+import ./audience { add_to, lumber_job, post_for, take_off_from }
 import ./bidding { bid }
 import ./main { play }
 import ./orders { post_order }
-import ./people { invited, set_enabled }
+import ./people { id_of, invited, set_enabled }
 import ./questions
+import ./trades { Firms, give_trade }
 
 with scenarios
 
@@ -76,5 +78,22 @@ test "a supplier who follows every query hears nothing of a rival until their ow
     follower = follow_everything(ann, ann_id)
     expect seconds_held(edit follower, () => bid(bo, number, 5_000)) == 10
     expect seconds_held(edit follower, () => set_enabled(pat, "Bo", false)) == 10
+  })
+}
+
+test "a supplier who follows every query hears nothing of who else is asked, or of other orders" {
+  play(() => {
+    Firms { kim, harlow, dale, .. } = lumber_job()
+    id = id_of(kim, "Harlow")
+    var follower = follow_everything(harlow, id)
+    expect seconds_held(edit follower, () => add_to(kim, 101, ["Coastal", "Harlow"])) == 10
+    expect seconds_held(edit follower, () => take_off_from(kim, 101, "Birch")) == 10
+    expect seconds_held(edit follower, () => give_trade(kim, "Harlow", "Paint")) == 10
+    expect seconds_held(edit follower, () => bid(dale, post_for(kim, ["Dale"]), 900)) == 10
+    expect seconds_held(edit follower, () => take_off_from(kim, 101, "Harlow")) == 3
+
+    follower = follow_everything(harlow, id)
+    expect seconds_held(edit follower, () => kim.send(Server.orders.cancel(101, "It's off."))) == 10
+    expect seconds_held(edit follower, () => add_to(kim, 102, ["Harlow"])) == 3
   })
 }
