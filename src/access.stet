@@ -26,31 +26,67 @@ fn check_is_approved(user: User) {
   }
 }
 
-fn may_see(db: State, user: User, number: Int, saved: Order) -> Bool {
-  is_purchaser(user) or saved.is_for_everyone or db.asked.has((number, user.id))
+// This is for someone who has been approved.
+pub fn may_see(db: State, role: Int, id: Str, number: Int, saved: Order) -> Bool {
+  role >= Role.purchaser.rank() or saved.is_for_everyone or db.asked.has((number, id))
 }
 
 pub fn orders(db: State, user: User, status: Status) -> List<(Int, Order)> {
   claim if succeeds {
     every number: Int {
-      if db.orders.row(number)?.status == status {
+      if db.orders.row(number)?.status == status and brief.may_read(db, user, number) {
         any row in result { row.0 == number and db.orders.row(number) == row.1 }
       }
     }
   }
 
+  // It has no others, and they're in order of number.
+  claim if succeeds {
+    (every row in result {
+      db.orders.row(row.0) == row.1 and row.1.status == status and brief.may_read(db, user, row.0)
+    })
+      and every i in 0..result.size {
+        every j in 0..i { result[j].0 < result[i].0 }
+      }
+  }
+
   check_is_approved(user)
   found = db.orders.all_with_key(it => it.status, status.name).to_list()
-  found.filter(((number, saved)) => may_see(db, user, number, saved))
+  found.filter(((number, saved)) => may_see(db, user.role, user.id, number, saved))
 }
 
 pub fn past_orders(db: State, user: User) -> List<(Int, Order)> {
   check_is_approved(user)
+  latest_decided(db, user)
+}
+
+fn latest_decided(db: State, user: User) -> List<(Int, Order)> {
+  proved require user.role >= Role.supplier.rank()
+  claim brief.is_latest_past(result, db, user)
+
   var found = List<(Int, Order)>()
   for row in db.orders.all().reversed() {
+    invariant found.size <= past_orders_shown
+    invariant every it in found {
+      db.orders.row(it.0) == it.1 and brief.is_past(db, user, it.0)
+    }
+
+    invariant every i in 0..found.size {
+      every j in 0..i { found[j].0 > found[i].0 }
+    }
+
+    invariant every number: Int {
+      if _rest.rows_left().get(number) is not none {
+        every it in found { number < it.0 }
+      } else if brief.is_past(db, user, number) {
+        any it in found { it.0 == number }
+      }
+    }
+
     if found.size == past_orders_shown { break }
-    if row.read(saved => saved.status.is_final() and may_see(db, user, row.key(), saved)) {
-      found.push((row.key(), row.value()))
+    (number, saved) = (row.key(), row.value())
+    if saved.status.is_final() and may_see(db, user.role, user.id, number, saved) {
+      found.push((number, saved))
     }
   }
 
@@ -60,7 +96,10 @@ pub fn past_orders(db: State, user: User) -> List<(Int, Order)> {
 // A supplier who isn't asked gets the same refusal as if there were no such order.
 pub fn order(db: State, user: User, number: Int) -> Order {
   check_is_approved(user)
-  if db.orders.get(number) is some(saved) and may_see(db, user, number, saved) { return saved }
+  if db.orders.get(number) is some(saved) and may_see(db, user.role, user.id, number, saved) {
+    return saved
+  }
+
   fail calls.not_found("There's no order with that number.")
 }
 

@@ -3,6 +3,7 @@ import calls
 import server/backend { Staff, Tx }
 import ./access
 import ./account
+import ./brief
 import ./notices
 import ./order { Asking, Order }
 import ./roles { Role }
@@ -17,6 +18,16 @@ pub data Asked { id: Text, name: Text, has_bid: Bool }
 pub type Roster = everyone | chosen(List<Asked>)
 
 export query of(staff: Staff, db: State, number: Int) -> Roster {
+  claim if succeeds {
+    (result is :everyone) == (db.orders.row(number)?.is_for_everyone == true)
+  }
+
+  claim if succeeds and result is :chosen(listed) {
+    (every id: Text {
+      (any it in listed { it.id == id }) == (db.asked.row((number, id)) is not none)
+    }) and every it in listed { it.has_bid == (db.bids.row((number, it.id)) is not none) }
+  }
+
   if access.order_to_manage(db, staff, number).is_for_everyone { return :everyone }
   :chosen(access.asked(db, staff, number).map(id => {
     Asked { id, name: account.name_of(db, id), has_bid: db.bids.has((number, id)) }
@@ -25,13 +36,41 @@ export query of(staff: Staff, db: State, number: Int) -> Roster {
 
 // Adding and taking off name only who changes, so that two purchasers can't undo each other's work.
 export mutation add(staff: Staff, edit db: State, edit tx: Tx, number: Int, ids: List<Text>) {
+  claim brief.keeps_names_and_answers(old db, db) and identical(db.orders, (old db).orders)
+  claim if staff.role >= Role.purchaser.rank() {
+    succeeds
+      == (is_changeable(old db, number, (old tx).now)
+        and brief.may_add(old db, (old tx).members, number, ids))
+  }
+
+  claim if succeeds { brief.adds_just(old db, db, number, ids) }
+
   check_can_change(access.order_to_manage(db, staff, number), tx.now)
   ask(edit db, edit tx, number, ids)
 }
 
 export mutation take_off(staff: Staff, edit db: State, edit tx: Tx, number: Int, id: Text) {
+  claim brief.keeps_names_and_answers(old db, db) and identical(db.orders, (old db).orders)
+  claim if staff.role >= Role.purchaser.rank() {
+    succeeds
+      == (is_changeable(old db, number, (old tx).now)
+        and (old db).bids.row((number, id)) is none
+        and (old db).questions.count_under((number, id)) == 0)
+  }
+
+  claim if succeeds {
+    not brief.is_asked(db, number, id) and db.asked.differs_only_at((old db).asked, (number, id))
+  }
+
   check_can_change(access.order_to_manage(db, staff, number), tx.now)
   remove(edit db, number, id)
+}
+
+spec fn is_changeable(db: State, number: Int, now: Moment) -> Bool {
+  db.orders.row(number) is some(it)
+    and not it.is_for_everyone
+    and it.status is :open
+    and now < it.deadline
 }
 
 fn check_can_change(saved: Order, now: Moment) {
@@ -45,7 +84,8 @@ fn check_can_change(saved: Order, now: Moment) {
 }
 
 // For an invitation that's withdrawn, so it includes the orders that have closed.
-pub fn take_off_every_order(edit db: State, id: Str) {
+pub fn take_off_every_order(edit db: State, tx: Tx, id: Str) {
+  if tx.members.get(id) is not none { panic("their account has been removed") }
   for (number, _) in db.asked.all_with_key(it => it.supplier, id).keys() {
     remove(edit db, number, id)
   }

@@ -9,7 +9,6 @@ import ./brief
 import ./notices
 import ./order { Order }
 import ./ranking { Entry }
-import ./roles { Role }
 import ./state { State }
 
 pub type Position = no_bid | place(Int) | set_aside(Text) | won
@@ -20,7 +19,7 @@ pub data MyOffer { terms: Terms, at: Moment }
 pub data MyBidding { is_supplier: Bool, position: Position, offers: List<MyOffer> }
 
 export query mine(user: User, db: State, number: Int) -> MyBidding {
-  claim succeeds == (user.role >= Role.supplier.rank() and db.orders.has(number))
+  claim succeeds == brief.may_read(db, user, number)
   claim if succeeds { brief.is_position_of(result.position, db, number, user.id) }
 
   _ = access.order(db, user, number)

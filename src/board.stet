@@ -33,7 +33,7 @@ pub data Board { may_post: Bool, open: List<Summary>, closed: List<Summary> }
 export query current(user: User, db: State) -> Board {
   claim succeeds == (user.role >= Role.supplier.rank())
   claim if succeeds {
-    lists_all(result.open, db, :open) and lists_all(result.closed, db, :closed)
+    lists_all(result.open, db, user, :open) and lists_all(result.closed, db, user, :closed)
   }
 
   claim if succeeds {
@@ -49,10 +49,9 @@ export query current(user: User, db: State) -> Board {
 
 // This is `pub` for a lemma in privacy.stet.
 pub fn by_deadline(db: State, user: User, status: Status) -> List<Summary> {
-  claim if succeeds { lists_all(result, db, status) }
+  claim if succeeds { lists_all(result, db, user, status) }
 
-  found = access.orders(db, user, status).map(((number, it)) => summary(db, user, number, it))
-  found.sorted_by(it => it.deadline)
+  summaries(db, user, access.orders(db, user, status)).sorted_by(it => it.deadline)
 }
 
 // Gives the orders that are awarded or canceled, newest first.
@@ -61,12 +60,19 @@ export query past(user: User, db: State) -> List<Summary> {
     every it in result { has_right_place(it, db, user) }
   }
 
-  access.past_orders(db, user).map(((number, it)) => summary(db, user, number, it))
+  summaries(db, user, access.past_orders(db, user))
 }
 
-spec fn lists_all(shown: [Summary], db: State, status: Status) -> Bool {
+// This is `pub` for a lemma in privacy.stet.
+pub fn summaries(db: State, user: User, rows: [(Int, Order)]) -> List<Summary> {
+  rows.map(((number, it)) => summary(db, user, number, it))
+}
+
+spec fn lists_all(shown: [Summary], db: State, user: User, status: Status) -> Bool {
   every number: Int {
-    if db.orders.row(number) is some(saved) and saved.status == status {
+    if db.orders.row(number) is some(saved)
+        and saved.status == status
+        and brief.may_read(db, user, number) {
       any it in shown {
         it.number == number and it.deadline == saved.deadline and it.status == status
       }

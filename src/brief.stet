@@ -1,10 +1,12 @@
 // The brief's rules in its own words, for claims to compare the code with. None of this is built,
 // and it mustn't call the code that it judges, or one slip would change both.
 import server/backend { User }
+import server/members { Members }
 import server/private_rows { Private }
 import ../share/pricing { Formula, Terms }
 import ./bid { Bid }
 import ./bidding { Position }
+import ./order { Order }
 import ./ranking { Entry }
 import ./roles { Role }
 import ./state { State }
@@ -15,6 +17,34 @@ pub spec fn inside<T: Copy + Owned>(stored: Private<T>) -> T? {
 
 pub spec fn bid_of(db: State, number: Int, supplier_id: Str) -> Bid? {
   inside(try db.bids.row((number, supplier_id)))
+}
+
+pub spec fn is_asked(db: State, number: Int, supplier_id: Str) -> Bool {
+  db.orders.row(number) is some(it)
+    and (it.is_for_everyone or db.asked.row((number, supplier_id)) is not none)
+}
+
+pub spec fn may_read(db: State, user: User, number: Int) -> Bool {
+  if user.role >= Role.purchaser.rank() { return db.orders.row(number) is not none }
+  user.role == Role.supplier.rank() and is_asked(db, number, user.id)
+}
+
+pub spec fn is_past(db: State, user: User, number: Int) -> Bool {
+  may_read(db, user, number) and db.orders.row(number)?.status is some(:awarded | :canceled)
+}
+
+// They're the latest thousand past orders that the user may read, newest first.
+pub spec fn is_latest_past(rows: [(Int, Order)], db: State, user: User) -> Bool {
+  rows.size <= 1_000
+    and (every row in rows { db.orders.row(row.0) == row.1 and is_past(db, user, row.0) })
+    and (every i in 0..rows.size {
+      every j in 0..i { rows[j].0 > rows[i].0 }
+    })
+    and every number: Int {
+      if is_past(db, user, number) {
+        (any row in rows { row.0 == number }) or (rows.size == 1_000 and number < rows[999].0)
+      }
+    }
 }
 
 pub spec fn cents(formula: Formula, terms: Terms) -> Int {
@@ -60,6 +90,7 @@ pub spec fn may_bid(db: State, user: User, number: Int, terms: Terms, now: Momen
   formula = order.posting.formula
   bids_made = db.offers.count_under((number, user.id))
   user.role == Role.supplier.rank()
+    and is_asked(db, number, user.id)
     and order.status is :open
     and now < order.deadline
     and terms.delivery_days <= formula.max_delivery_days
@@ -70,8 +101,26 @@ pub spec fn may_bid(db: State, user: User, number: Int, terms: Terms, now: Momen
     }
 }
 
-// Apart from the orders, these are the tables that every supplier reads from. A purchaser's call
-// can see the bids, and mustn't copy any part of one there.
+pub spec fn may_add(db: State, everyone: Members, number: Int, ids: [Text]) -> Bool {
+  not ids.is_empty() and every id in ids {
+    db.asked.row((number, id)) is not none
+      or (everyone.get(id) is some(it) and it.role == Role.supplier.rank() and not it.disabled)
+  }
+}
+
+// Those suppliers are now asked to bid on that order, and there's no other change to who is asked.
+pub spec fn adds_just(before: State, after: State, number: Int, ids: [Text]) -> Bool {
+  every key: (Int, Text) {
+    if before.asked.row(key) is some(was) {
+      after.asked.row(key) == was
+    } else {
+      (after.asked.row(key) is not none) == (key.0 == number and ids.has(key.1))
+    }
+  }
+}
+
+// Apart from the orders and who is asked, these are the tables that every supplier reads from. A
+// purchaser's call can see the bids, and mustn't copy any part of one there.
 pub spec fn keeps_names_and_answers(before: State, after: State) -> Bool {
   identical(after.names, before.names) and identical(after.clarifications, before.clarifications)
 }

@@ -148,6 +148,17 @@ fn send(mailer: Mailer, site_url: Href, job: jobs.Job<Notice>) {
     }
   }
 
+  // A supplier who isn't asked, or has been taken off, is sent nothing about the order.
+  claim before mail.try_send(_, _) {
+    any saved_state.Database<State>.state(_) returned db {
+      any saved_state.Database<State>.members(_) returned everyone {
+        everyone.get(job.value.member_id) is some(it)
+          and (it.role >= Role.purchaser.rank()
+            or brief.is_asked(db, job.value.number, job.value.member_id))
+      }
+    }
+  }
+
   Notice { event, number, member_id, asking_id } = job.value
   member = database.members().get(member_id) else return
   if member.disabled or member.invited { return }
@@ -155,6 +166,7 @@ fn send(mailer: Mailer, site_url: Href, job: jobs.Job<Notice>) {
     else fail jobs.give_up(error.other("a member's address isn't valid"))
   db = database.state()
   saved = db.orders.get(number) else panic("orders are never removed")
+  if not access.may_see(db, member.role, member_id, number, saved) { return }
   if asking_id is not none and db.asked.get((number, member_id))?.id != asking_id { return }
   if not is_still_true(event, saved.status, recipient_place(db, job.value)) { return }
   link = link_for(site_url, event, number)

@@ -8,7 +8,6 @@ import ./audience { Audience }
 import ./brief
 import ./notices
 import ./order { Decision, Order, Posting, Reason, Status }
-import ./roles { Role }
 import ./state { database, State }
 
 // An order as a supplier may see it, which doesn't say who is asked.
@@ -22,7 +21,7 @@ pub data Details {
 }
 
 export query get(user: User, db: State, number: Int) -> Details {
-  claim succeeds == (user.role >= Role.supplier.rank() and db.orders.has(number))
+  claim succeeds == brief.may_read(db, user, number)
   claim if succeeds {
     db.orders.row(number) is some(it)
       and result.posting == it.posting
@@ -65,13 +64,26 @@ const first_number = 101
 // Returns the order's number. Orders are never removed, so no number is used twice.
 export mutation post(_: Staff, edit db: State, edit tx: Tx, new: NewOrder) -> Int {
   claim brief.keeps_names_and_answers(old db, db)
-  claim succeeds == ((old tx).now < new.deadline <= (old tx).now + 366 * 24h)
+  claim succeeds
+    == ((old tx).now < new.deadline <= (old tx).now + 366 * 24h
+      and if new.audience is :chosen(ids) {
+        brief.may_add(old db, (old tx).members, first_number + (old db).orders.size(), ids)
+      })
+
+  claim if succeeds {
+    match new.audience {
+      :everyone => identical(db.asked, (old db).asked)
+      :chosen(ids) => brief.adds_just(old db, db, result, ids)
+    }
+  }
+
   claim if succeeds {
     db.orders.row(result) == Order {
       posting: new.posting,
       posted_by: tx.user_id,
       posted_at: tx.now,
       deadline: new.deadline,
+      is_for_everyone: new.audience is :everyone,
     } and db.orders.differs_only_at((old db).orders, result)
   }
 

@@ -100,7 +100,7 @@ Invitation is backend.Change {
 // Removes someone who hasn't accepted, which ends their link and frees their address.
 export mutation withdraw(staff: Staff, edit db: State, edit tx: Tx, id: Text) {
   members.withdraw_invitation(edit tx, id, members.as_staff(staff), database)
-  audience.take_off_every_order(edit db, id)
+  audience.take_off_every_order(edit db, tx, id)
   db.names.remove(id)
   trades.remove_all(edit db, id)
 }

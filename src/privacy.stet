@@ -3,7 +3,7 @@
 import calls { CallError }
 import error
 import server/backend { Tx, User }
-import ../share/limits { offers_shown }
+import ../share/limits { offers_shown, past_orders_shown }
 import ../share/pricing { Terms }
 import ./access
 import ./account
@@ -11,7 +11,7 @@ import ./bid { Standing }
 import ./bidding
 import ./board
 import ./brief
-import ./order { Status }
+import ./order { Order, Status }
 import ./orders
 import ./question { Message }
 import ./questions
@@ -20,17 +20,23 @@ import ./state { State }
 
 // ## What a supplier may know
 
-// The two States may differ in everything that isn't listed here: who else has an account, who has
-// bid, how often and on what terms, what they've asked, and who is set aside or has won.
+// The two States may differ in everything that isn't listed here: every order that the supplier
+// isn't asked to bid on, who else is asked, anyone's trades, who else has an account, who has bid,
+// how often and on what terms, what they've asked, and who is set aside or has won.
 spec fn look_alike(one: State, other: State, id: Str) -> Bool {
-  identical(one.orders, other.orders)
-    and identical(one.clarifications, other.clarifications)
-    and one.names.row(id) == other.names.row(id)
-    and every number: Int { look_alike_on(one, other, id, number) }
+  one.names.row(id) == other.names.row(id) and every number: Int {
+    brief.is_asked(one, number, id) == brief.is_asked(other, number, id)
+      and if brief.is_asked(one, number, id) { look_alike_on(one, other, id, number) }
+  }
 }
 
 spec fn look_alike_on(one: State, other: State, id: Str, number: Int) -> Bool {
-  purchaser_name(one, number) == purchaser_name(other, number)
+  identical(published(one, number), published(other, number))
+    and identical(
+      one.clarifications.all().under(number).values(),
+      other.clarifications.all().under(number).values(),
+    )
+    and purchaser_name(one, number) == purchaser_name(other, number)
     and own_standing(one, id, number) == own_standing(other, id, number)
     and own_place(one, id, number) == own_place(other, id, number)
     and one.offers.count_under((number, id)) == other.offers.count_under((number, id))
@@ -43,6 +49,11 @@ spec fn look_alike_on(one: State, other: State, id: Str, number: Int) -> Bool {
       one.questions.all().under((number, id)).to_list(),
       other.questions.all().under((number, id)).to_list(),
     )
+}
+
+// This leaves out whether it's for everyone.
+spec fn published(db: State, number: Int) -> Order? {
+  Order { ..(try db.orders.row(number)), is_for_everyone: true }
 }
 
 spec fn purchaser_name(db: State, number: Int) -> Text? {
@@ -123,7 +134,10 @@ pub proof fn no_query_shows_a_rival(db: State, other: State, user: User, query: 
 
   lists_agree(db, other, user, :open)
   lists_agree(db, other, user, :closed)
-  if query is :questions(number) { questions_agree(db, other, user, number) }
+  past_agrees(db, other, user)
+  if query is :questions(number) and brief.is_asked(db, number, user.id) {
+    questions_agree(db, other, user, number)
+  }
 }
 
 // The two transactions may differ too, as in who the members are.
@@ -136,6 +150,7 @@ pub fn no_mutation_shows_a_rival(
   mutation: Mutation,
 ) -> ProofOnly<Bool> fails nothing {
   proved require tx.now == other_tx.now
+  proved require user.role < Role.purchaser.rank()
   proved require user.role < Role.supplier.rank() or look_alike(db, other, user.id)
   claim result
 
@@ -149,9 +164,81 @@ proof fn lists_agree(db: State, other: State, user: User, status: Status) {
   claim if board.by_deadline(db, user, status) returns first {
     if board.by_deadline(other, user, status) returns second { identical(first, second) }
   }
+
+  if access.orders(db, user, status) returns one {
+    if access.orders(other, user, status) returns two {
+      prove every row in one {
+        other.orders.row(row.0)?.status == status and brief.may_read(other, user, row.0)
+      }
+
+      prove every row in two {
+        db.orders.row(row.0)?.status == status and brief.may_read(db, user, row.0)
+      }
+
+      same_members_sorted(one.map(row => row.0), two.map(row => row.0), (a, b) => a < b)
+      prove one.size == two.size and every i in 0..one.size { one[i].0 == two[i].0 }
+      summaries_agree(db, other, user, one, two)
+    }
+  }
+}
+
+proof fn past_agrees(db: State, other: State, user: User) {
+  require user.role < Role.purchaser.rank() and look_alike(db, other, user.id)
+  claim if board.past(user, db) returns first {
+    if board.past(user, other) returns second { identical(first, second) }
+  }
+
+  if access.past_orders(db, user) returns one {
+    if access.past_orders(other, user) returns two {
+      latest_agree(db, other, user, one, two, past_orders_shown)
+    }
+  }
+}
+
+// The two lists have the same orders, which may differ in whether they're for everyone.
+proof fn summaries_agree(
+  db: State,
+  other: State,
+  user: User,
+  one: [(Int, Order)],
+  two: [(Int, Order)],
+) {
+  require user.role < Role.purchaser.rank() and look_alike(db, other, user.id)
+  require one.size == two.size and every i in 0..one.size {
+    one[i].0 == two[i].0
+      and brief.is_asked(db, one[i].0, user.id)
+      and db.orders.row(one[i].0) == one[i].1
+      and other.orders.row(two[i].0) == two[i].1
+  }
+
+  claim if board.summaries(db, user, one) returns first {
+    if board.summaries(other, user, two) returns second { identical(first, second) }
+  }
+}
+
+// Two lists of the latest past orders have the same numbers in their first `count` rows.
+proof fn latest_agree(
+  db: State,
+  other: State,
+  user: User,
+  one: [(Int, Order)],
+  two: [(Int, Order)],
+  count: Int,
+) {
+  require 0 <= count <= past_orders_shown
+  require every number: Int {
+    brief.is_past(db, user, number) == brief.is_past(other, user, number)
+  }
+
+  require brief.is_latest_past(one, db, user) and brief.is_latest_past(two, other, user)
+  claim min(one.size, count) == min(two.size, count)
+  claim every i in 0..min(one.size, count) { one[i].0 == two[i].0 }
+
+  if count > 0 { latest_agree(db, other, user, one, two, count - 1) }
 }
 
 proof fn questions_agree(db: State, other: State, user: User, number: Int) {
+  require brief.is_asked(db, number, user.id)
   require user.role < Role.purchaser.rank() and look_alike(db, other, user.id)
   claim if access.questions(db, user, number) returns first {
     if access.questions(other, user, number) returns second { identical(first, second) }

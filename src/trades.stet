@@ -13,6 +13,8 @@ pub fn of(db: State, supplier_id: Str) -> List<Text> {
 }
 
 export mutation give(_: Staff, edit db: State, edit tx: Tx, id: Text, trade: Text) {
+  claim identical(db.asked, (old db).asked) and identical(db.orders, (old db).orders)
+
   typed = TradeName.of(Text(unicode.trim(trade)))
     else fail calls.invalid("Enter a trade of 1 to 40 characters.", field: "trade")
   if tx.members.get(id)?.role != Role.supplier.rank() {
@@ -31,6 +33,8 @@ export mutation give(_: Staff, edit db: State, edit tx: Tx, id: Text, trade: Tex
 }
 
 export mutation remove(_: Staff, edit db: State, id: Text, trade: Text) {
+  claim identical(db.asked, (old db).asked) and identical(db.orders, (old db).orders)
+
   db.trades.remove((id, unicode.name_key(trade)))
 }
 
