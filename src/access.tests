@@ -289,6 +289,11 @@ fn set_up_users(name: Str) -> Customer {
   expect signed_out.post("/_calls/sign_out", "").status() == 204
   ((clerk, _), (leaver, leaver_id)) =
     (invited("clerk-{name}", :purchaser), invited("left-{name}", :purchaser))
+  _ = joined("risen-{name}")
+  admin.send(Server.people.set_role(id_of(admin, "risen-{name}"), :supplier))
+  (_, buyer_id) = invited("buyer-{name}", :admin)
+  admin.send(Server.people.set_role(buyer_id, :purchaser))
+  admin.send(Server.people.set_role(buyer_id, :admin))
   newcomer = joined("new-{name}")
   for trade in ["Lumber", "Nails for {name}"] { clerk.send(Server.trades.give(user_id, trade)) }
   clerk.send(Server.trades.remove(user_id, "Lumber"))
@@ -301,6 +306,13 @@ fn set_up_users(name: Str) -> Customer {
   gone_id = id_of(clerk, "gone-{name}")
   clerk.send(Server.audience.add(chosen, [gone_id]))
   user.send(Server.questions.ask(still_open, "Is {name} big enough?"))
+  for _ in 0..2 {
+    user.send(Server.questions.ask(still_open, "And {name}'s truck?"))
+  }
+
+  asked = QuestionId { number: still_open, supplier_id: user_id, count: 2 }
+  clerk.send(Server.questions.answer(asked, "Any truck?", "Yes."))
+  clerk.send(Server.questions.decline(QuestionId { ..asked, count: 3 }))
   clerk.send(Server.standings.set_aside(choice_of(clerk, still_open, name), "A typing mistake."))
   clerk.send(Server.standings.put_back(choice_of(clerk, still_open, name)))
   wait(6s)
