@@ -1,7 +1,7 @@
 # Notes
 
 ## Open questions
-There are none.
+- Is it right that "Not bidding" is offered on an order for everyone too? The ticket only describes orders for chosen suppliers, but a missing button would tell a supplier that an order is for everyone, which they must never learn. So they get it, and under "Open to every supplier" the purchaser sees just those who have said it, and how many they are.
 
 ## Rules that always hold
 Who may see and do what:
@@ -15,6 +15,7 @@ Who may see and do what:
 - Only a supplier can bid, and only in their own name. Only a purchaser can post or change an order.
 - A supplier never becomes a purchaser, and a purchaser never becomes a supplier.
 - Only a supplier asks a question, in their own name and before the deadline. Only a purchaser settles it, once, and its words never change.
+- Only a supplier says "Not bidding", for themselves, and only they and the purchasers see it or the reason.
 
 Who is asked:
 - An order is either for every supplier, including those approved later, or for chosen ones, and stays that way. Those saved before there was a choice are for everyone.
@@ -29,6 +30,8 @@ Bidding:
 - No bid is taken at or after the deadline, or outside the order's limits on delivery and credit.
 - A supplier has at most 1,000 bids on an order, and one more for each ten minutes since it was posted.
 - No bid is ever deleted, and the record of earlier bids is never rewritten.
+- Saying "Not bidding" never stops a supplier from bidding, and never changes anyone's place.
+- "Not bidding" is said or undone only while bidding is open, by a supplier who is asked. Nobody who has a bid, even one that's set aside, or who has been taken off, is marked "Not bidding".
 
 Orders:
 - Once an order is posted, its materials, rates, limits and poster never change. Its deadline only moves later, and only before it has passed.
@@ -49,7 +52,9 @@ Orders:
 - An order for chosen suppliers is posted with at least one. Picking a trade ticks its enabled suppliers, and the order keeps the suppliers and not the trade.
 - If anyone who is named can't be asked, the whole request is refused, with their names and addresses. Someone whose invitation was withdrawn no longer has either. Someone who is still invited can be asked, and sees the order once they accept, but gets no mail about it before then.
 - Someone who is added to an order has the same deadline, and sees the answers so far. Adding someone who is already asked does nothing, even if they've been disabled since, and nor does taking off someone who isn't asked. The last supplier can be taken off, and then none sees the order.
-- The standings list those who are asked, even after the order is decided, with those who haven't bid first and then by name. A bid that's set aside counts as a bid.
+- The standings list those who are asked, even after the order is decided, with those who haven't answered first, then those who aren't bidding, with their reasons, and then those who have bid, each by name. A bid that's set aside counts as a bid, and there's no "Take off" beside someone who has one.
+- "Not bidding" may have a reason of up to 500 characters, and a blank one counts as none. Saying it again replaces the reason, even with none. "Undo", a bid that's taken and being taken off each clear it, and "Undo" does nothing if it's already clear. Nobody is mailed about it, and it changes no other mail.
+- A supplier who isn't bidding can still read the order and ask questions. Their screen and board go on saying so once bidding has closed, and Past orders says "You didn't bid".
 - A supplier may ask up to 20 questions about an open order. Only they and the purchasers see them, and one that isn't answered stays on both screens. An answer goes to every supplier who is asked, and can't be changed. The purchaser types the question afresh for it, and that wording replaces the asker's.
 - A supplier can't withdraw. A purchaser can set a bid aside, as for a typing mistake, and can put it back. Meanwhile it has no place and can't be revised. Either is refused if the bid, or the reason that it's aside, has changed since the purchaser saw it.
 - Each supplier who is asked is mailed about a new order, or when they're added to one, but not when they're taken off. A bidder is mailed when they lose first place, when their bid is set aside or put back, and about an answer, an extension, the award or a cancellation. Whoever posted the order is mailed about a question, and when it closes. No mail has a bidder's name or terms in it.
