@@ -194,7 +194,7 @@ test "the standings list who is asked, with those who haven't bid first, even af
     expect roster(office) == answered
     kim.send(Server.standings.set_aside(choice_of(kim, 101, "Coastal"), "No."))
     wait(catch_up)
-    expect roster(office) == answered
+    expect roster(office) == answered and office.count(css(".audience td button")) == 1
 
     set_enabled(kim, "Birch", false)
     wait(1m)
@@ -209,12 +209,16 @@ test "the standings list who is asked, with those who haven't bid first, even af
 test "a purchaser takes someone off, whose open screens then lose the order" {
   play(() => {
     Firms { kim, harlow, birch, .. } = lumber_job()
-    bid(birch, 101, 18_500)
     (order, board) = (harlow.open_tab("/orders/101"), harlow.open_tab("/"))
     office = kim.open_tab("/orders/101/standings")
-    expect roster(office)[1..].map(it => Text(it.cut(',').0)) == ["Harlow", "Birch"]
+
+    // The screen hasn't heard of this bid yet, so it still has the button.
+    bid(birch, 101, 18_500)
     office.click("Take off birch@example.com")
     expect office.has_text(css("body"), "Birch has bid on this order, so they can't be taken off.")
+    wait(catch_up)
+    expect roster(office)[1..].map(it => Text(it.cut(',').0)) == ["Harlow", "Birch"]
+    expect not office.is_visible("Take off birch@example.com")
     office.click("Take off harlow@example.com")
     expect roster(office) == ["1 of 1 have bid", "Birch, birch@example.com, Has bid"]
     wait(catch_up)

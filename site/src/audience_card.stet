@@ -103,7 +103,7 @@ view AskedTable(order: Details, asked: List<Asked>, accounts: Accounts) {
         "has_bid" => <span class="status" class.success={row.has_bid}>
           if row.has_bid { "Has bid" } else { "No bid" }
         </span>
-        else => if order.status is :open {
+        else => if order.status is :open and not row.has_bid {
           <button
             class="ghost small"
             aria-label="Take off {row.email}"
