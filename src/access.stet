@@ -5,7 +5,7 @@ import server/backend { Staff, User }
 import server/private_rows { Private }
 import ../share/limits { offers_shown, past_orders_shown }
 import ../share/pricing { Formula }
-import ./bid { Bid, Offer }
+import ./bid { Bid, NotBidding, Offer }
 import ./brief
 import ./order { Order, Status }
 import ./question { Clarification, Question }
@@ -246,6 +246,15 @@ proof fn entries_count(rows: [Private<Bid>], formula: Formula, own: Bid, entry: 
   require entry.cost.units == brief.cents(formula, own.terms) and entry.turn == own.turn
   claim ranking.place(entry, entries(rows, formula))
     == 1 + rows.count(it => brief.inside(it) is some(rival) and brief.beats(formula, rival, own))
+}
+
+// ## Not bidding
+
+// Returns none if the supplier hasn't said so, or is the user's rival.
+pub fn not_bidding(db: State, user: User, number: Int, supplier_id: Str) -> NotBidding? {
+  stored = try db.not_bidding.get((number, supplier_id))
+  if stored.owner != supplier_id { panic("what a supplier says is saved under their id") }
+  copy (try visible(user, stored))
 }
 
 // ## Questions

@@ -15,6 +15,7 @@ import ./people { id_of, invited }
 import ./questions { QuestionId }
 import ./standings { Choice, choice_of }
 import ./trades
+import ./not_bidding
 
 // This finds each export by itself, and fails if a supplier can use it to see or change what's
 // another's, or can use what's only for purchasers. An order for everyone is meant to be shared.
@@ -26,6 +27,7 @@ test "each route keeps users apart" with scenarios {
     :shared("/_calls/board/*"),
     :shared("/_calls/orders/get"),
     :shared_input("/_calls/bidding/*", "number"),
+    :shared_input("/_calls/not_bidding/*", "number"),
     :shared_input("/_calls/questions/*", "number"),
   ])
 }
@@ -302,6 +304,9 @@ fn set_up_users(name: Str) -> Customer {
   chosen = post_order(clerk, audience: :chosen([user_id]))
   clerk.send(Server.audience.take_off(chosen, user_id))
   clerk.send(Server.audience.add(chosen, [user_id]))
+  user.send(Server.not_bidding.say(chosen, "No truck at {name}'s."))
+  user.send(Server.not_bidding.undo(chosen))
+  user.send(Server.not_bidding.say(chosen, "No driver at {name}'s."))
   clerk.send(Server.people.invite("gone-{name}", "gone-{name}@example.com", :supplier))
   gone_id = id_of(clerk, "gone-{name}")
   clerk.send(Server.audience.add(chosen, [gone_id]))

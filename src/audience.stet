@@ -101,7 +101,9 @@ fn remove(edit db: State, number: Int, id: Str) {
     fail calls.invalid("{name} has asked a question about this order, so they can't be taken off.")
   }
 
+  if not db.asked.has((number, id)) { return }
   db.asked.remove((number, id))
+  db.not_bidding.remove((number, id))
 }
 
 // Refuses the whole request if anyone who would be added can't be asked.

@@ -14,6 +14,7 @@ import ./questions { first_question }
 import ./reset
 import ./standings { choice_of }
 import ./trades { Firms, firms, give_trade }
+import ./not_bidding
 
 with scenarios
 
@@ -56,6 +57,9 @@ fn writes(client: TestClient, number: Int) -> List<Text> {
     client.post_call(Server.bidding.offer(number, terms)),
     client.post_call(Server.bidding.offer(number, Terms { ..terms, delivery_days: 99 })),
     client.post_call(Server.questions.ask(number, "Why?")),
+    client.post_call(Server.not_bidding.say(number, "x".repeat(501))),
+    client.post_call(Server.not_bidding.say(number, "")),
+    client.post_call(Server.not_bidding.undo(number)),
   ].map(reply => "{reply.status()} {reply.body}")
 }
 

@@ -40,3 +40,6 @@ pub fn field(bids: [(Text, Bid)], formula: Formula) -> List<Entry> {
 
 // A row in the record of every bid that was ever made.
 pub data Offer { terms: Terms, at: Moment }
+
+// What a supplier has said in place of bidding.
+pub data NotBidding { reason: Reason? }

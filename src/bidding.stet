@@ -11,7 +11,7 @@ import ./order { Order }
 import ./ranking { Entry }
 import ./state { State }
 
-pub type Position = no_bid | place(Int) | set_aside(Text) | won
+pub type Position = no_bid | not_bidding(reason: Text?) | place(Int) | set_aside(Text) | won
 
 pub data MyOffer { terms: Terms, at: Moment }
 
@@ -33,7 +33,11 @@ export query mine(user: User, db: State, number: Int) -> MyBidding {
 pub fn position(db: State, user: User, number: Int) -> Position {
   claim brief.is_position_of(result, db, number, user.id)
 
-  own = access.latest_bid(db, user, number, user.id) else return :no_bid
+  own = access.latest_bid(db, user, number, user.id) else {
+    said = access.not_bidding(db, user, number, user.id) else return :no_bid
+    return :not_bidding(said.reason.map(it => Text(it)))
+  }
+
   match own.standing {
     :running => :place(access.own_place(db, user, number) else panic("a running bid has a place"))
     :set_aside(reason) => :set_aside(reason)
@@ -70,6 +74,7 @@ export mutation offer(user: User, edit db: State, edit tx: Tx, number: Int, term
   notices.tell_leader_if_passed(db, edit tx, number, Entry { supplier_id: user.id, cost, turn })
   db.bids.put((number, user.id), Private(user.id, Bid { terms, at: tx.now, turn }))
   db.offers.insert((number, user.id, turn), Private(user.id, Offer { terms, at: tx.now }))
+  db.not_bidding.remove((number, user.id))
 }
 
 // This isn't given anyone else's bid, so a refusal can't give one away.

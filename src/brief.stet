@@ -4,7 +4,7 @@ import server/backend { User }
 import server/members { Members }
 import server/private_rows { Private }
 import ../share/pricing { Formula, Terms }
-import ./bid { Bid }
+import ./bid { Bid, NotBidding }
 import ./bidding { Position }
 import ./order { Order }
 import ./ranking { Entry }
@@ -17,6 +17,10 @@ pub spec fn inside<T: Copy + Owned>(stored: Private<T>) -> T? {
 
 pub spec fn bid_of(db: State, number: Int, supplier_id: Str) -> Bid? {
   inside(try db.bids.row((number, supplier_id)))
+}
+
+pub spec fn said_by(db: State, number: Int, supplier_id: Str) -> NotBidding? {
+  inside(try db.not_bidding.row((number, supplier_id)))
 }
 
 pub spec fn is_asked(db: State, number: Int, supplier_id: Str) -> Bool {
@@ -77,7 +81,11 @@ pub spec fn place(db: State, number: Int, own: Bid) -> Int? {
 }
 
 pub spec fn is_position_of(told: Position, db: State, number: Int, supplier_id: Str) -> Bool {
-  own = bid_of(db, number, supplier_id) else return told is :no_bid
+  own = bid_of(db, number, supplier_id) else {
+    said = said_by(db, number, supplier_id) else return told is :no_bid
+    return told is :not_bidding(reason) and reason == said.reason
+  }
+
   match own.standing {
     :running => told is :place(told_place) and place(db, number, own) == told_place
     :set_aside(reason) => told is :set_aside(told_reason) and told_reason == reason

@@ -22,7 +22,8 @@ import ./privacy
 import ./routes
 import ./state { database }
 
-// These are the only ways to look inside a saved bid or question. This doesn't cover a copy of one.
+// These are the only ways to look inside a saved bid, question or reason for not bidding. This
+// doesn't cover a copy of one.
 claim never uses private_rows.read_as except [
   access.visible,
   access.own_place,

@@ -11,6 +11,7 @@ import ./bid { Standing }
 import ./bidding
 import ./board
 import ./brief
+import ./not_bidding
 import ./order { Order, Status }
 import ./orders
 import ./question { Message }
@@ -22,7 +23,8 @@ import ./state { State }
 
 // The two States may differ in everything that isn't listed here: every order that the supplier
 // isn't asked to bid on, who else is asked, anyone's trades, who else has an account, who has bid,
-// how often and on what terms, what they've asked, and who is set aside or has won.
+// how often and on what terms, what they've asked, who isn't bidding and why, and who is set aside
+// or has won.
 spec fn look_alike(one: State, other: State, id: Str) -> Bool {
   one.names.row(id) == other.names.row(id) and every number: Int {
     brief.is_asked(one, number, id) == brief.is_asked(other, number, id)
@@ -38,6 +40,7 @@ spec fn look_alike_on(one: State, other: State, id: Str, number: Int) -> Bool {
     )
     and purchaser_name(one, number) == purchaser_name(other, number)
     and own_standing(one, id, number) == own_standing(other, id, number)
+    and brief.said_by(one, number, id) == brief.said_by(other, number, id)
     and own_place(one, id, number) == own_place(other, id, number)
     and one.offers.count_under((number, id)) == other.offers.count_under((number, id))
     and one.questions.count_under((number, id)) == other.questions.count_under((number, id))
@@ -77,7 +80,12 @@ spec fn own_place(db: State, id: Str, number: Int) -> Int? {
 // These have every export that takes the State and not `Staff`. privacy.tests fails if there's
 // another.
 pub type Query = me | current | past | order(Int) | mine(Int) | questions(Int)
-pub type Mutation = offer(number: Int, terms: Terms) | ask(number: Int, text: Message)
+
+pub type Mutation =
+  | offer(number: Int, terms: Terms)
+  | ask(number: Int, text: Message)
+  | say(number: Int, reason: Text)
+  | undo(number: Int)
 
 type Reply =
   | me(account.Me)
@@ -105,6 +113,8 @@ fn reply_to_mutation(edit db: State, edit tx: Tx, user: User, mutation: Mutation
   or_refusal(() => match mutation {
     :offer(number, terms) => :saved(bidding.offer(user, edit db, edit tx, number, terms))
     :ask(number, text) => :saved(questions.ask(user, edit db, edit tx, number, text))
+    :say(number, reason) => :saved(not_bidding.say(user, edit db, edit tx, number, reason))
+    :undo(number) => :saved(not_bidding.undo(user, edit db, edit tx, number))
   })
 }
 

@@ -5,8 +5,8 @@ import ./people { invited }
 
 // `Query` and `Mutation` have a case for each of these.
 const proved: List<Text> = [
-  "account/me", "bidding/mine", "bidding/offer", "board/current", "board/past", "orders/get",
-  "questions/ask", "questions/list",
+  "account/me", "bidding/mine", "bidding/offer", "board/current", "board/past",
+  "not_bidding/say", "not_bidding/undo", "orders/get", "questions/ask", "questions/list",
 ]
 
 // These aren't given the State, apart from `join`, which only adds the newcomer's name. A route

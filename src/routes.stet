@@ -6,6 +6,7 @@ import ./account_mail
 import ./audience
 import ./bidding
 import ./board
+import ./not_bidding
 import ./notices
 import ./orders
 import ./people
@@ -28,6 +29,7 @@ pub fn add(edit router: backend.Router) {
   audience.add_routes(edit router)
   bidding.add_routes(edit router)
   board.add_routes(edit router)
+  not_bidding.add_routes(edit router)
   orders.add_routes(edit router)
   people.add_routes(edit router)
   questions.add_routes(edit router)

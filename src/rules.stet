@@ -130,6 +130,16 @@ pub fn records_a_bid(
     and fresh_bid(before.bids.get(bid_key), after.bids.get(bid_key))?.turn == turn
 }
 
+// ## Not bidding
+
+pub fn speaks_for_self(order: Order?, supplier_id: Str, tx: Tx) -> Bool {
+  supplier_id == tx.user_id
+    and tx.role == Role.supplier.rank()
+    and order is some(it)
+    and it.status is :open
+    and tx.now < it.deadline
+}
+
 // ## Setting aside, and the award
 
 pub fn standing_is_fair(

@@ -4,7 +4,7 @@ import server/members
 import server/private_rows { Private }
 import server/saved_state
 import server/store
-import ./bid { Bid, Offer }
+import ./bid { Bid, NotBidding, Offer }
 import ./order { Asking, AskingIndexes, Order, OrderIndexes }
 import ./question { Clarification, Question }
 import ./roles { Role }
@@ -25,6 +25,7 @@ pub type State {
   pub bids: store.Table<(Int, Text), Private<Bid>> = store.Table(),
   pub offers: store.Table<(Int, Text, Int), Private<Offer>> = store.Table(),  // and then by turn
   pub questions: store.Table<(Int, Text, Int), Private<Question>> = store.Table(),
+  pub not_bidding: store.Table<(Int, Text), Private<NotBidding>> = store.Table(),
 
   // By order and supplier. A supplier may only learn whether they can see an order.
   pub asked: store.Table<(Int, Text), Asking, store.InMemory, AskingIndexes> = store.Table(),
@@ -57,7 +58,8 @@ pub State is saved_state.Stored {
   // also has `stet prove` show that no mutation or job can break that rule.
   fn rules(before: State, after: State, edit tx: saved_state.Tx) {
     // A new table won't compile until it's listed here.
-    State { names, orders, bids, offers, questions, clarifications, asked, trades } = after
+    State { names, orders, bids, offers, questions, not_bidding, clarifications, asked, trades } =
+      after
     is_purchaser = tx.role >= Role.purchaser.rank()
 
     only_own_name = names.all_changes(before.names, (member_id, _, _) => member_id == tx.user_id)
@@ -196,6 +198,46 @@ pub State is saved_state.Stored {
     )
     proved require record_true
 
+    // ## Not bidding
+
+    said_fairly = tx.keeps_rule(
+      "only a supplier who is asked says that they aren't bidding, for themselves and in time",
+      not_bidding.all_changes(before.not_bidding, (key, _, next) => {
+        next is none
+          or (next?.owner == key.1
+            and rules.is_asked(after, key.0, key.1)
+            and rules.speaks_for_self(before.orders.get(key.0), key.1, tx))
+      }),
+    )
+    proved require said_fairly
+
+    cleared_fairly = tx.keeps_rule(
+      "only that supplier clears it, and in time, unless they're being taken off",
+      not_bidding.all_changes(before.not_bidding, (key, _, next) => {
+        next is not none
+          or rules.speaks_for_self(before.orders.get(key.0), key.1, tx)
+          or (before.asked.has(key) and not asked.has(key))
+      }),
+    )
+    proved require cleared_fairly
+
+    marks_true = tx.keeps_rule(
+      "nobody who has bid, or has been taken off, is marked as not bidding",
+      not_bidding.all_changes(
+        before.not_bidding,
+        (key, _, next) => next is none or not bids.has(key),
+      )
+        and bids.all_changes(
+          before.bids,
+          (key, was, _) => was is not none or not not_bidding.has(key),
+        )
+        and asked.all_changes(
+          before.asked,
+          (key, _, next) => next is not none or not not_bidding.has(key),
+        ),
+    )
+    proved require marks_true
+
     // ## Setting aside, and the award
 
     standings_by_purchasers = tx.keeps_rule(
@@ -269,7 +311,8 @@ pub State is saved_state.Stored {
 
     // ## Room
 
-    // Suppliers can add no other rows but one bid for each order, and none of these is ever freed.
+    // None of these is ever freed. Suppliers can add no other rows, but for one on each order that
+    // has their bid or says that they aren't bidding.
     room_is_left = tx.keeps_rule(
       "a supplier takes only so much room on an order",
       offers.all_changes(before.offers, (key, _, _) => {

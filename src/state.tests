@@ -402,6 +402,54 @@ test "only a supplier who is asked bids or has a question" {
   }
 }
 
+// ## Not bidding
+
+// Saves it under `supplier_id`, with none of the mutation's checks.
+fn force_not_bidding(edit db: State, supplier_id: Str, owner: Str) {
+  db.not_bidding.put((1, supplier_id), Private(owner, NotBidding { reason: none }))
+}
+
+test "only a supplier who is asked says that they aren't bidding, for themselves and in time" {
+  for user_id in ["ann", "bo", "pat", "mal"] {
+    for id in ["ann", user_id] {
+      for owner in ["ann", user_id] {
+        expect allows(
+          with_order(:open),
+          user_id,
+          in_time,
+          db => force_not_bidding(edit db, id, owner),
+        ) == (user_id is "ann" | "bo" and id == user_id and owner == user_id)
+      }
+    }
+  }
+
+  (id, now, status) = (each("ann", "bo"), each(in_time, deadline), each(Status.open, :canceled))
+  expect allows(asking_ann(status), id, now, db => force_not_bidding(edit db, id, id))
+    == (id == "ann" and now == in_time and status is :open)
+}
+
+test "only that supplier clears it, and in time, unless they're being taken off" {
+  (user_id, now) = (each("ann", "bo", "pat"), each(in_time, deadline))
+  var before = if each(false, true) { asking_ann() } else { with_order(:open) }
+  force_not_bidding(edit before, "ann", "ann")
+  expect allows(before, user_id, now, db => db.not_bidding.remove((1, "ann")))
+    == (user_id == "ann" and now == in_time)
+}
+
+test "nobody who has bid, or has been taken off, is marked as not bidding" {
+  expect not allows(with_bids(), "ann", in_time, db => force_not_bidding(edit db, "ann", "ann"))
+
+  (user_id, is_cleared) = (each("ann", "pat"), each(false, true))
+  var before = asking_ann()
+  force_not_bidding(edit before, "ann", "ann")
+  is_allowed = allows(before, user_id, in_time, db => {
+    if user_id == "ann" { force_bid(edit db, "ann", 900) } else { db.asked.remove((1, "ann")) }
+    if is_cleared { db.not_bidding.remove((1, "ann")) }
+  })
+
+  expect is_allowed == is_cleared
+}
+
 // ## Trades
 
 test "only a purchaser changes trades, and only a supplier has them, up to ten" {

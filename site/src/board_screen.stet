@@ -78,6 +78,7 @@ view OwnStrip(position: Position, status: Status) {
     }
     :set_aside(_) => <p class="strip quiet">"Your bid was set aside"</p>
     :won => <p class="strip leading">"You have won"</p>
+    :not_bidding(_) => <p class="strip quiet">"Not bidding"</p>
     :no_bid => <p class="strip quiet">
       if status is :open { "You haven't bid yet" } else { "You didn't bid" }
     </p>

@@ -20,7 +20,7 @@ view OrderScreen(number: Int) at "/orders/{number}" in Shell {
   live questions = await Server.questions.list(number)
 
   <OrderHeader order={@order}/>
-  <div class="two-columns" class.is-new={@mine.position is :no_bid}>
+  <div class="two-columns" class.is-new={@mine.position is :no_bid | :not_bidding(_)}>
     <div class="stack">
       if @order.cancel_reason is some(reason) { <Cancellation reason={reason}/> }
       if @mine.is_supplier {
@@ -48,7 +48,7 @@ view MyBid(order: Details, mine: MyBidding) {
   if order.status is not :canceled {
     <PlaceSign position={mine.position} status={order.status}/>
   }
-  if order.status is :open and mine.position is :no_bid | :place(_) {
+  if order.status is :open and mine.position is :no_bid | :not_bidding(_) | :place(_) {
     <BidForm
       number={order.number}
       formula={order.posting.formula}

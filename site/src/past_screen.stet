@@ -32,7 +32,7 @@ fn outcome(order: Summary) -> Text {
     :own(:won) => "You won"
     :own(:place(place)) => "You finished {ordinals.in_words(place)}"
     :own(:set_aside(_)) => "Your bid was set aside"
-    :own(:no_bid) => "You didn't bid"
+    :own(:no_bid | :not_bidding(_)) => "You didn't bid"
   }
 }
 

@@ -30,6 +30,12 @@ fn sign_for(position: Position, status: Status) -> Sign {
       headline: "didn't bid",
       advice: "Bidding has ended.",
     }
+    :not_bidding(reason) => Sign {
+      tone: :quiet,
+      lead_in: "You're",
+      headline: "not bidding",
+      advice: if reason is some(it) { "Your reason: {it}" } else { "You gave no reason." },
+    }
     :set_aside(reason) => Sign {
       tone: :quiet,
       lead_in: "Your bid was",
