@@ -149,7 +149,7 @@ test "a supplier can bid a thousand times at once, and then every ten minutes" {
 
 // ## Through the page
 
-fn type_terms(tab: BrowserTab, price: Str, days: Str, credit: Str) {
+pub fn type_terms(tab: BrowserTab, price: Str, days: Str, credit: Str) {
   tab.type("Price, delivered", price)
   tab.type("Delivery after the award", days)
   tab.type("Payment credit", credit)

@@ -9,6 +9,7 @@ import ../../src/orders { Details }
 import ../../src/questions
 import ./bid_form { BidForm }
 import ./layout { Shell }
+import ./not_bidding_form { NotBiddingForm }
 import ./order_parts { Cancellation, FormulaCard, MaterialsCard, OrderHeader }
 import ./place_sign { PlaceSign }
 import ./questions_card { SupplierQuestions }
@@ -54,6 +55,9 @@ view MyBid(order: Details, mine: MyBidding) {
       formula={order.posting.formula}
       last={mine.offers.first()?.terms}
     />
+  }
+  if order.status is :open and mine.position is :no_bid | :not_bidding(_) {
+    <NotBiddingForm number={order.number} has_said={mine.position is :not_bidding(_)}/>
   }
 }
 
