@@ -257,6 +257,11 @@ pub fn not_bidding(db: State, user: User, number: Int, supplier_id: Str) -> NotB
   copy (try visible(user, stored))
 }
 
+// Returns the ids of those who have said so, which only a purchaser may know.
+pub fn all_not_bidding(db: State, _: Staff, number: Int) -> List<Text> {
+  db.not_bidding.all().under(number).keys().map(((_, id)) => id)
+}
+
 // ## Questions
 
 pub type QuestionKey = (Int, Text, Int)

@@ -1,6 +1,6 @@
 // Which suppliers are asked to bid on an order.
 import calls
-import server/backend { Staff, Tx }
+import server/backend { Staff, Tx, User }
 import ./access
 import ./account
 import ./brief
@@ -13,25 +13,46 @@ import ./state { State }
 pub type Audience = everyone | chosen(List<Text>)
 
 // A bid that's set aside still counts.
-pub data Asked { id: Text, name: Text, has_bid: Bool }
+pub type Response = no_bid | not_bidding(reason: Text?) | has_bid
 
-pub type Roster = everyone | chosen(List<Asked>)
+pub data Asked { id: Text, name: Text, response: Response }
+
+// An order for everyone lists only those who have said that they aren't bidding.
+pub type Roster = everyone(List<Asked>) | chosen(List<Asked>)
 
 export query of(staff: Staff, db: State, number: Int) -> Roster {
   claim if succeeds {
-    (result is :everyone) == (db.orders.row(number)?.is_for_everyone == true)
+    (result is :everyone(_)) == (db.orders.row(number)?.is_for_everyone == true)
   }
 
   claim if succeeds and result is :chosen(listed) {
     (every id: Text {
       (any it in listed { it.id == id }) == (db.asked.row((number, id)) is not none)
-    }) and every it in listed { it.has_bid == (db.bids.row((number, it.id)) is not none) }
+    })
+      and every it in listed {
+        (it.response is :has_bid) == (db.bids.row((number, it.id)) is not none)
+      }
   }
 
-  if access.order_to_manage(db, staff, number).is_for_everyone { return :everyone }
-  :chosen(access.asked(db, staff, number).map(id => {
-    Asked { id, name: account.name_of(db, id), has_bid: db.bids.has((number, id)) }
-  }))
+  if access.order_to_manage(db, staff, number).is_for_everyone {
+    return :everyone(
+      access.all_not_bidding(db, staff, number).map(id => listing(db, staff, number, id))
+    )
+  }
+
+  :chosen(access.asked(db, staff, number).map(id => listing(db, staff, number, id)))
+}
+
+fn listing(db: State, staff: Staff, number: Int, id: Str) -> Asked {
+  response: Response = if db.bids.has((number, id)) {
+    :has_bid
+  } else if access.not_bidding(db, User.of_staff(staff), number, id) is some(said) {
+    :not_bidding(said.reason.map(it => Text(it)))
+  } else {
+    :no_bid
+  }
+
+  Asked { id, name: account.name_of(db, id), response }
 }
 
 // Adding and taking off name only who changes, so that two purchasers can't undo each other's work.

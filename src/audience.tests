@@ -402,7 +402,7 @@ test "whatever happens in an outage, the list, the boards and the mail agree wit
 
       :chosen(listed) = kim.send(Server.audience.of(101)) else panic("it isn't for everyone")
       for i, firm in model {
-        expect listed.filter(it => it.name == names[i]).map(it => it.has_bid)
+        expect listed.filter(it => it.name == names[i]).map(it => it.response is :has_bid)
           == if firm.is_asked { [firm.has_bid] } else { List<Bool>() }
         if firm.is_enabled { expect listed_for(clients[i]).has(101) == firm.is_asked }
       }

@@ -168,8 +168,11 @@ test "two hundred suppliers can be picked from on a phone" {
 // ## Who has answered
 
 // Returns the count, and then a line for each supplier.
-fn roster(tab: BrowserTab) -> List<Text> {
-  rows = tab.texts(css(".asked tbody :is(.two-lines > *, .status)")).chunks(3)
+pub fn roster(tab: BrowserTab) -> List<Text> {
+  rows = List.filled_by(tab.count(css(".asked tbody tr")), i => {
+    tab.texts(css(".asked tbody tr:nth-child({i + 1}) .two-lines > *"))
+  })
+
   tab.texts(css(".audience > p")) + rows.map(it => it.join(", "))
 }
 

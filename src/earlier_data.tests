@@ -16,7 +16,7 @@ test "an order that was saved before suppliers could be chosen is for everyone" 
     (since, pat, mal) = (checkpoint(), signed_in("admin"), joined("Mal"))
     wait(1m)
     expect headlines(since, "Harlow") == ["A new order is open for bids."]
-    expect pat.send(Server.audience.of(101)) is :everyone
+    expect pat.send(Server.audience.of(101)) is :everyone([])
     expect take_off_from(pat, 101, "Harlow") fails e and e.message.contains("every supplier")
     pat.send(Server.people.approve(id_of(pat, "Mal")))
     for supplier in [mal, signed_in("Harlow")] {

@@ -1,12 +1,16 @@
 // Saying "Not bidding", and seeing who has said it, through the page.
 import test_tabs { BrowserTab, css }
-import server/scenarios { wait }
+import server/scenarios { kill, start, wait }
+import ./audience { add_to }
+import ./audience_screens { roster }
 import ./bidding { bid, positions, sign, type_terms }
 import ./main { catch_up, play }
-import ./not_bidding { four_asked, say_no }
-import ./orders
+import ./not_bidding { four_asked, say_no, undo_no }
+import ./notices { mail_from }
+import ./orders { post_order }
 import ./standings { choice_of }
-import ./trades { Firms }
+import ./trades { Firms, firms }
+import ./questions
 
 with scenarios, test_tabs
 
@@ -112,5 +116,140 @@ test "a screen that hasn't heard of a cancellation says why it's too late" {
     wait(catch_up)
     expect tab.screen().contains("Bidding has ended, so it's too late to change your answer.")
     expect positions([birch], 101) == [:not_bidding("No truck")]
+  })
+}
+
+// ## A purchaser's screen
+
+test "purchasers see who isn't bidding and why, without a reload, and still after the award" {
+  play(() => {
+    Firms { kim, pat, harlow, birch, coastal, dale } = four_asked(open_for: 1m)
+    bid(harlow, 101, 18_000)
+    offices = [kim, pat].map(it => it.open_tab("/orders/101/standings"))
+    rivals = [harlow, dale].map(it => it.open_tab("/orders/101"))
+    expect mail_from(() => {
+      press_not_bidding(coastal.open_tab("/orders/101"), "   ")
+      press_not_bidding(birch.open_tab("/orders/101"), "No studs until May")
+    }) == []
+
+    answered: List<Text> = [
+      "1 of 4 have bid, 2 not bidding",
+      "Dale, dale@example.com, No bid",
+      "Birch, birch@example.com, Not bidding, No studs until May",
+      "Coastal, coastal@example.com, Not bidding",
+      "Harlow, harlow@example.com, Has bid",
+    ]
+
+    for office in offices {
+      expect roster(office) == answered and office.count(css(".audience td button")) == 3
+      expect not office.is_visible("Take off harlow@example.com")
+    }
+
+    expect rivals.map(sign) == ["You are currently first", "You haven't bid yet"]
+    for tab in rivals { expect not tab.received_text().contains("No studs") }
+
+    wait(1m)
+    kim.send(Server.standings.award(choice_of(kim, 101, "Harlow")))
+    wait(catch_up)
+    expect roster(offices[0]) == answered and offices[0].count(css(".audience td button")) == 0
+    kill()
+    start([])
+    expect roster(pat.open_tab("/orders/101/standings")) == answered
+  })
+}
+
+test "a purchaser's list follows a new reason, an undo and a bid" {
+  play(() => {
+    Firms { kim, harlow, birch, .. } = four_asked()
+    office = kim.open_tab("/orders/101/standings")
+    for reason in ["No truck", "No driver"] {
+      say_no(birch, reason)
+      wait(catch_up)
+      expect roster(office)[0] == "0 of 4 have bid, 1 not bidding"
+      expect roster(office)[4] == "Birch, birch@example.com, Not bidding, {reason}"
+    }
+
+    undo_no(birch)
+    wait(catch_up)
+    expect roster(office)[..2] == ["0 of 4 have bid", "Birch, birch@example.com, No bid"]
+    say_no(birch, "No truck")
+    bid(harlow, 101, 18_000)
+    bid(birch, 101, 17_900)
+    wait(catch_up)
+    expect roster(office)[0] == "2 of 4 have bid"
+    expect roster(office)[3] == "Birch, birch@example.com, Has bid"
+  })
+}
+
+test "a purchaser takes off someone who isn't bidding, who starts afresh when they're added again" {
+  play(() => {
+    Firms { kim, birch, coastal, .. } = four_asked()
+    for supplier in [birch, coastal] { say_no(supplier, "No truck") }
+    coastal.send(Server.questions.ask(101, "Would June do?"))
+    office = kim.open_tab("/orders/101/standings")
+    office.click("Take off coastal@example.com")
+    expect office.has_text(css("body"), "Coastal has asked a question about this order")
+    office.click("Take off birch@example.com")
+    expect roster(office)[0] == "0 of 3 have bid, 1 not bidding"
+    add_to(kim, 101, ["Birch"])
+    wait(catch_up)
+    expect roster(office)[..2]
+      == ["0 of 4 have bid, 1 not bidding", "Birch, birch@example.com, No bid"]
+  })
+}
+
+test "a similar order starts with those who weren't bidding ticked, and nobody marked" {
+  play(() => {
+    Firms { kim, birch, .. } = four_asked()
+    say_no(birch, "No truck")
+    office = kim.open_tab("/orders/101/standings")
+    office.click("More")
+    office.click("Post a similar order")
+    expect office.is_visible("4 suppliers ticked")
+    office.type("Bidding ends", "2027-03-09T12:00")
+    office.click("Post the order")
+    expect office.address() == "/orders/102/standings" and roster(office)[0] == "0 of 4 have bid"
+    expect roster(office)[1..].count(it => it.ends_with("No bid")) == 4
+  })
+}
+
+test "an order for everyone lists just those who aren't bidding, and nobody can be taken off" {
+  play(() => {
+    Firms { kim, harlow, birch, dale, .. } = firms()
+    bid(harlow, post_order(kim), 18_000)
+    office = kim.open_tab("/orders/101/standings")
+    say_no(dale)
+    press_not_bidding(birch.open_tab("/orders/101"), "No truck")
+    wait(catch_up)
+    expect roster(office) == [
+      "Open to every supplier",
+      "2 not bidding",
+      "Birch, birch@example.com, Not bidding, No truck",
+      "Dale, dale@example.com, Not bidding",
+    ]
+
+    expect office.count(css(".audience button:not(th *)")) == 0
+    undo_no(birch)
+    bid(dale, 101, 18_000)
+    wait(catch_up)
+    expect roster(office) == ["Open to every supplier"]
+  })
+}
+
+test "a reason of 500 characters with no spaces fits on a phone, for the supplier and the purchaser" {
+  set_time_limit(3m)
+  play(() => {
+    (Firms { kim, birch, .. }, reason) = (four_asked(), "W".repeat(500))
+    tab = birch.open_tab("/orders/101")
+    tab.resize(320, 700)
+    press_not_bidding(tab, reason)
+    expect tab.is_visible("Your reason: {reason}")
+    expect not tab.overflows_horizontally(css("html, .sign, .not-bidding"))
+    office = kim.open_tab("/orders/101/standings")
+    for width in [320, 700, 1_280] {
+      office.resize(width, 700)
+      expect office.is_visible(reason)
+      expect not office.overflows_horizontally(css("html, .audience, .asked, .asked :is(div, td)"))
+    }
   })
 }

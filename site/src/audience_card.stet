@@ -1,10 +1,10 @@
-// Who is asked to bid on an order, and who has. Only purchasers see this.
+// Who is asked to bid on an order, and how each has answered. Only purchasers see this.
 import fields
 import icons { Icon }
 import extra/data_table
 import widgets/dialog
 import widgets/toasts
-import ../../src/audience { Asked, Roster }
+import ../../src/audience { Asked, Response, Roster }
 import ../../src/orders { Details }
 import ../../src/people { Accounts }
 import ./bidder_parts { DisabledMark }
@@ -23,17 +23,34 @@ pub view AudienceCard(order: Details, roster: Roster, accounts: Accounts) {
       }
     </div>
     match roster {
-      :everyone => <p>"Open to every supplier"</p>
+      :everyone(not_bidding) => {
+        <p>"Open to every supplier"</p>
+        if not not_bidding.is_empty() {
+          <p><strong>"{not_bidding.size} not bidding"</strong></p>
+          <AskedTable order={order} asked={not_bidding} accounts={accounts} may_take_off={false}/>
+        }
+      }
       :chosen([]) => <p>"Nobody is asked, so no supplier sees this order."</p>
       :chosen(asked) => {
-        <p><strong>"{asked.count(it => it.has_bid)} of {asked.size} have bid"</strong></p>
-        <AskedTable order={order} asked={asked} accounts={accounts}/>
+        <p><strong>{tally(asked)}</strong></p>
+        <AskedTable
+          order={order}
+          asked={asked}
+          accounts={accounts}
+          may_take_off={order.status is :open}
+        />
       }
     }
   </div>
   if @is_adding and roster is :chosen(asked) {
     <AddDialog number={order.number} asked={asked} on.close={@is_adding = false}/>
   }
+}
+
+fn tally(asked: [Asked]) -> Text {
+  have_bid: Text = "{asked.count(it => it.response is :has_bid)} of {asked.size} have bid"
+  not_bidding = asked.count(it => it.response is :not_bidding(_))
+  if not_bidding == 0 { have_bid } else { "{have_bid}, {not_bidding} not bidding" }
 }
 
 view AddDialog(number: Int, asked: List<Asked>, on.close) {
@@ -67,22 +84,39 @@ view AddDialog(number: Int, asked: List<Asked>, on.close) {
   </dialog.Dialog>
 }
 
-data Row { id: Text, name: Text, email: Text, has_bid: Bool }
+// The table sorts these in this order. Those who haven't answered come first, so that the purchaser
+// can ring them.
+table Group   | label: Str {
+  no_bid      | "No bid"
+  not_bidding | "Not bidding"
+  has_bid     | "Has bid"
+}
+
+table group_of(response: Response) -> Group {
+  :no_bid         => :no_bid
+  :not_bidding(_) => :not_bidding
+  :has_bid        => :has_bid
+}
+
+data Row { id: Text, name: Text, email: Text, group: Group, reason: Text? }
 Row is fields.Fields
 
 const columns = [
   data_table.column("name", "Supplier", cell_class: "wrap"),
-  data_table.column("has_bid", "Bid"),
+  data_table.column("group", "Bid", cell_class: "wrap"),
   data_table.actions_column("Actions", width: 96),
 ]
 
-view AskedTable(order: Details, asked: List<Asked>, accounts: Accounts) {
-  live rows = asked.map(it => {
-    Row { id: it.id, name: it.name, email: accounts.get(it.id)?.email else "", has_bid: it.has_bid }
+view AskedTable(order: Details, asked: List<Asked>, accounts: Accounts, may_take_off: Bool) {
+  live rows = asked.map(it => Row {
+    id: it.id,
+    name: it.name,
+    email: accounts.get(it.id)?.email else "",
+    group: group_of(it.response),
+    reason: if it.response is :not_bidding(reason) { reason } else { none },
   })
 
-  // Those who haven't bid come first, so that the purchaser can ring them.
-  live table = data_table.table(@rows, row => row.id, columns, default_sort: "has_bid,name")
+  live table = data_table.table(@rows, row => row.id, columns, default_sort: "group,name")
 
   fn take_off(row: Row) {
     await Server.audience.take_off(order.number, row.id)
@@ -100,10 +134,17 @@ view AskedTable(order: Details, asked: List<Asked>, accounts: Accounts) {
           </span>
           <small>{row.email}</small>
         </div>
-        "has_bid" => <span class="status" class.success={row.has_bid}>
-          if row.has_bid { "Has bid" } else { "No bid" }
-        </span>
-        else => if order.status is :open and not row.has_bid {
+        "group" => <div class="two-lines">
+          <span
+            class="status"
+            class.success={row.group is :has_bid}
+            class.warning={row.group is :not_bidding}
+          >
+            {row.group.label}
+          </span>
+          if row.reason is some(reason) { <small class="reason">{reason}</small> }
+        </div>
+        else => if may_take_off and row.group is not :has_bid {
           <button
             class="ghost small"
             aria-label="Take off {row.email}"
