@@ -56,6 +56,19 @@ test "a supplier says it, replaces the reason from a second tab, and undoes it f
   })
 }
 
+test "pressing it again without typing keeps the reason, and undoing it empties the field" {
+  play(() => {
+    Firms { birch, .. } = four_asked()
+    tab = birch.open_tab("/orders/101")
+    press_not_bidding(tab, "No truck")
+    if each(false, true) { tab.reload() }
+    tab.click("Not bidding")
+    expect positions([birch], 101) == [:not_bidding("No truck")]
+    tab.click("Undo")
+    expect tab.value("Reason (optional)") == ""
+  })
+}
+
 test "a supplier who isn't bidding can bid without undoing it, and keeps the terms that they typed" {
   play(() => {
     Firms { harlow, birch, .. } = four_asked()

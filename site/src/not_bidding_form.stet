@@ -1,8 +1,14 @@
 // The form for a supplier who won't bid. It stays once they've said so, to change the reason.
 import widgets/toasts
+import ../../src/bidding { Position }
 import ../../src/not_bidding
 
-pub view NotBiddingForm(number: Int, has_said: Bool) {
+pub view NotBiddingForm(number: Int, position: Position) {
+  live has_said = position is :not_bidding(_)
+
+  // The field keeps the saved reason, so that a second press doesn't wipe it.
+  live saved_reason: Text = if position is :not_bidding(some(reason)) { reason } else { "" }
+
   <form
     class="card not-bidding"
     on.submit={
@@ -12,21 +18,21 @@ pub view NotBiddingForm(number: Int, has_said: Bool) {
     }
   >
     <h2>
-      if has_said { "You've said that you're not bidding" } else { "Can't supply this order?" }
+      if @has_said { "You've said that you're not bidding" } else { "Can't supply this order?" }
     </h2>
     <div>
       <label>
         "Reason (optional)"
-        <textarea name="reason" rows="2" aria-label="Reason (optional)"></textarea>
+        <textarea name="reason" rows="2" value={@saved_reason} aria-label="Reason (optional)"></textarea>
         <small>
-          if has_said { "Saying it again replaces your reason. " }
+          if @has_said { "Saying it again replaces your reason. " }
           "No rival will see this, and you can still bid until the deadline."
         </small>
       </label>
     </div>
     <div class="row">
       <button>"Not bidding"</button>
-      if has_said {
+      if @has_said {
         <button type="button" on.click={await Server.not_bidding.undo(number)}>"Undo"</button>
       }
     </div>

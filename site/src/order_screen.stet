@@ -57,7 +57,7 @@ view MyBid(order: Details, mine: MyBidding) {
     />
   }
   if order.status is :open and mine.position is :no_bid | :not_bidding(_) {
-    <NotBiddingForm number={order.number} has_said={mine.position is :not_bidding(_)}/>
+    <NotBiddingForm number={order.number} position={mine.position}/>
   }
 }
 
