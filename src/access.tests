@@ -48,8 +48,11 @@ test "only purchasers can tell what a supplier's email address is" with scenario
   })
 }
 
-// Has a supplier try what's only for purchasers, with arguments that would work for one.
+// Has a supplier try "Not bidding", and then what's only for purchasers, with arguments that would
+// work for one.
 fn pry(supplier: TestClient, number: Int, rival_id: Str) {
+  _ = supplier.post_call(Server.not_bidding.say(number, "No truck"))
+  _ = supplier.post_call(Server.not_bidding.undo(number))
   seen = Seen.of(Choice { number, supplier_id: rival_id, turn: 2, standing: :running })
   asked = QuestionId { number, supplier_id: rival_id, count: 1 }
   for call in [
@@ -116,6 +119,25 @@ test "a supplier can't tell that anyone behind them has bid or asked at all" wit
     ann.send(Server.questions.ask(number, "Is there a crane?"))
     bid(ann, number, 8_900)
     pry(ann, number, bo_id)
+  })
+}
+
+test "a supplier can't tell that a rival isn't bidding, or why" with scenarios {
+  set_time_limit(5m)
+  is_for_everyone = each(false, true)
+  two_worlds.run(play, worlds => {
+    (pat, (ann, ann_id), (bo, bo_id)) = (signed_in("admin"), invited("Ann"), invited("Bo"))
+    audience: Audience = if is_for_everyone { :everyone } else { :chosen([ann_id, bo_id]) }
+    number = post_order(pat, audience: audience)
+    _ = worlds.secretly(
+      owner: bo,
+      outsiders: [ann, anonymous()],
+      () => bo.post_call(Server.not_bidding.say(number, "No studs until May")),
+    )
+
+    pry(ann, number, bo_id)
+    ann.send(Server.questions.ask(number, "Is there a crane?"))
+    bid(ann, number, 8_900)
   })
 }
 
@@ -195,6 +217,7 @@ test "a supplier can't tell who else is asked, or whether everyone is" with scen
       () => post_reply(pat, framing_lumber(), wider),
     )
 
+    ann.send(Server.not_bidding.say(101, "No driver"))
     ann.send(Server.questions.ask(101, "Is there a crane?"))
     bid(ann, 101, 8_900)
     pry(ann, 101, bo_id)
@@ -241,6 +264,7 @@ test "a purchaser's form passes on nothing of a rival's that the purchaser didn'
     bid(rival, number, 8_765)
     bid(bo, number, 9_000)
     rival.send(Server.questions.ask(number, "Will spruce do?"))
+    invited("Birch").0.send(Server.not_bidding.say(number, "Sold out"))
     office = pat.open_tab("/orders/{number}/standings")
     for i, button in presses {
       if i == presses.size - 1 { fill_blank_fields(office, button) }
@@ -249,7 +273,7 @@ test "a purchaser's form passes on nothing of a rival's that the purchaser didn'
 
     shown = bo.open_tab(office.address().replace("/standings", "")).screen()
     expect shown.contains("Typed by hand") or shown.contains("Order 102")
-    for secret in ["Harlow", "harlow@", "8,765", "9,695", "spruce"] {
+    for secret in ["Harlow", "harlow@", "8,765", "9,695", "spruce", "Sold out"] {
       expect not shown.contains(secret)
     }
   })

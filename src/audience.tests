@@ -14,7 +14,7 @@ import ./questions { first_question }
 import ./reset
 import ./standings { choice_of }
 import ./trades { Firms, firms, give_trade }
-import ./not_bidding
+import ./not_bidding { say_no, undo_no }
 
 with scenarios
 
@@ -343,7 +343,17 @@ test "a withdrawn invitation comes off every order, and its address doesn't brin
 // ## Against a plain model
 
 type Who = harlow | birch | coastal
-type Step = add(Who) | take_off(Who) | bid(Who) | ask(Who) | switch(Who) | restart
+
+type Step =
+  | add(Who)
+  | take_off(Who)
+  | bid(Who)
+  | ask(Who)
+  | say(Who, has_reason: Bool)
+  | undo(Who)
+  | switch(Who)
+  | restart
+
 type Steps = List<Step> where 4 <= it.size <= 14
 
 data Firm {
@@ -351,6 +361,12 @@ data Firm {
   is_enabled: Bool = true,
   has_bid: Bool = false,
   has_asked: Bool = false,
+  is_not_bidding: Bool = false,
+  reason: Text? = none,
+}
+
+fn Firm.response(self) -> Response {
+  if @is_not_bidding { :not_bidding(@reason) } else if @has_bid { :has_bid } else { :no_bid }
 }
 
 test "whatever happens in an outage, the list, the boards and the mail agree with the ticket" (
@@ -374,6 +390,7 @@ test "whatever happens in an outage, the list, the boards and the mail agree wit
         :take_off(who) => {
           edit firm = model[Int(who)]
           firm.is_asked = firm.has_bid or firm.has_asked
+          if not firm.is_asked { firm.is_not_bidding = false }
           expect works(() => take_off_from(kim, 101, names[Int(who)])) == not firm.is_asked
         }
         :bid(who) => {
@@ -381,12 +398,29 @@ test "whatever happens in an outage, the list, the boards and the mail agree wit
           is_taken = works(() => bid(clients[Int(who)], 101, 999 - Usd(turn)))
           expect is_taken == (firm.is_asked and firm.is_enabled)
           firm.has_bid = firm.has_bid or is_taken
+          if is_taken { firm.is_not_bidding = false }
         }
         :ask(who) => {
           edit firm = model[Int(who)]
           is_taken = works(() => clients[Int(who)].send(Server.questions.ask(101, "Why?")))
           expect is_taken == (firm.is_asked and firm.is_enabled)
           firm.has_asked = firm.has_asked or is_taken
+        }
+        :say(who, has_reason) => {
+          edit firm = model[Int(who)]
+          reason: Text? = if has_reason { "Reason {turn}" } else { none }
+          is_taken = works(() => say_no(clients[Int(who)], reason else " "))
+          expect is_taken == (firm.is_asked and firm.is_enabled and not firm.has_bid)
+          if is_taken {
+            firm.is_not_bidding = true
+            firm.reason = reason
+          }
+        }
+        :undo(who) => {
+          edit firm = model[Int(who)]
+          is_taken = works(() => undo_no(clients[Int(who)]))
+          expect is_taken == (firm.is_asked and firm.is_enabled)
+          if is_taken { firm.is_not_bidding = false }
         }
         :switch(who) => {
           edit firm = model[Int(who)]
@@ -402,8 +436,8 @@ test "whatever happens in an outage, the list, the boards and the mail agree wit
 
       :chosen(listed) = kim.send(Server.audience.of(101)) else panic("it isn't for everyone")
       for i, firm in model {
-        expect listed.filter(it => it.name == names[i]).map(it => it.response is :has_bid)
-          == if firm.is_asked { [firm.has_bid] } else { List<Bool>() }
+        expect listed.filter(it => it.name == names[i]).map(it => it.response)
+          == if firm.is_asked { [firm.response()] } else { List<Response>() }
         if firm.is_enabled { expect listed_for(clients[i]).has(101) == firm.is_asked }
       }
     }

@@ -6,6 +6,7 @@ import ./account { joined, signed_in }
 import ./audience { listed_for, take_off_from }
 import ./bidding { bid }
 import ./main { play }
+import ./not_bidding { say_no }
 import ./notices { headlines }
 import ./people { id_of }
 
@@ -21,6 +22,7 @@ test "an order that was saved before suppliers could be chosen is for everyone" 
     pat.send(Server.people.approve(id_of(pat, "Mal")))
     for supplier in [mal, signed_in("Harlow")] {
       expect listed_for(supplier) == [101]
+      say_no(supplier)
       bid(supplier, 101, 18_000)
     }
   })

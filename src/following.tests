@@ -6,6 +6,7 @@ import ./account { signed_in }
 import ./audience { add_to, lumber_job, post_for, take_off_from }
 import ./bidding { bid }
 import ./main { play }
+import ./not_bidding { four_asked, say_no, undo_no }
 import ./orders { post_order }
 import ./people { id_of, invited, set_enabled }
 import ./questions
@@ -95,5 +96,20 @@ test "a supplier who follows every query hears nothing of who else is asked, or 
     follower = follow_everything(harlow, id)
     expect seconds_held(edit follower, () => kim.send(Server.orders.cancel(101, "It's off."))) == 10
     expect seconds_held(edit follower, () => add_to(kim, 102, ["Harlow"])) == 3
+  })
+}
+
+test "a supplier who follows every query hears nothing when a rival isn't bidding" {
+  name = each("Harlow", "Dale")
+  play(() => {
+    Firms { kim, harlow, birch, .. } = four_asked()
+    bid(harlow, 101, 18_000)
+    var follower = follow_everything(signed_in(name), id_of(kim, name))
+    expect seconds_held(edit follower, () => say_no(birch, "No truck")) == 10
+    expect seconds_held(edit follower, () => say_no(birch, "No driver")) == 10
+    expect seconds_held(edit follower, () => undo_no(birch)) == 10
+
+    follower = follow_everything(birch, id_of(kim, "Birch"))
+    expect seconds_held(edit follower, () => say_no(birch)) == 3
   })
 }

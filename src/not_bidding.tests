@@ -1,10 +1,12 @@
 import tasks
-import server/scenarios { TestClient, anonymous, kill, start, stored_rows, wait }
+import server/scenarios {
+  TestClient, anonymous, checkpoint, kill, set_peer, start, stored_rows, wait,
+}
 import ./account { joined }
 import ./audience { add_to, post_for, take_off_from }
 import ./bidding { Position, bid, positions }
 import ./main { play }
-import ./notices { mail_from }
+import ./notices { headlines, mail_from }
 import ./standings { choice_of }
 import ./trades { Firms, firms }
 import ./questions
@@ -57,6 +59,23 @@ test "saying it again replaces the reason, a blank one is none, and nobody is ma
         expect position_of(birch) == :no_bid
       }
     }) == []
+  })
+}
+
+test "someone who isn't bidding gets the same mail as someone who hasn't answered" {
+  play(() => {
+    (Firms { kim, birch, .. }, since) = (firms(), checkpoint())
+    set_peer("smtp", :down)
+    _ = post_for(kim, ["Birch", "Dale"])
+    say_no(birch)
+    set_peer("smtp", :ok)
+    wait(30m)
+    kim.send(Server.orders.extend(101, Clock.now() + 3h))
+    kim.send(Server.orders.cancel(101, "The job is off."))
+    wait(5s)
+    for name in ["Birch", "Dale"] {
+      expect headlines(since, name) == ["A new order is open for bids."]
+    }
   })
 }
 

@@ -23,7 +23,12 @@ pub view NotBiddingForm(number: Int, position: Position) {
     <div>
       <label>
         "Reason (optional)"
-        <textarea name="reason" rows="2" value={@saved_reason} aria-label="Reason (optional)"></textarea>
+        <textarea
+          name="reason"
+          rows="2"
+          value={@saved_reason}
+          aria-label="Reason (optional)"
+        ></textarea>
         <small>
           if @has_said { "Saying it again replaces your reason. " }
           "No rival will see this, and you can still bid until the deadline."
