@@ -72,6 +72,13 @@ fn pry(supplier: TestClient, number: Int, rival_id: Str) {
   }
 }
 
+// two_worlds only tries a route that it has seen succeed, and "Not bidding" is refused after a bid.
+fn hesitate_and_bid(supplier: TestClient, number: Int) {
+  supplier.send(Server.not_bidding.say(number, "No truck"))
+  supplier.send(Server.not_bidding.undo(number))
+  bid(supplier, number, 9_000)
+}
+
 fn post_bid(supplier: TestClient, number: Int, price: Price, days: Days, credit: Days) -> Reply {
   terms = Terms { price, delivery_days: days, credit_days: credit }
   supplier.post_call(Server.bidding.offer(number, terms))
@@ -85,7 +92,7 @@ test "a supplier can't tell who is ahead of them, or on what terms, even after t
     (pat, (ann, _), (bo, bo_id), (cy, _)) =
       (signed_in("admin"), invited("Ann"), invited("Bo"), invited("Cy"))
     number = post_order(pat, open_for: 1h)
-    bid(ann, number, 9_000)
+    hesitate_and_bid(ann, number)
     _ = worlds.secretly_either(
       owner: pat,
       outsiders: [ann, anonymous()],
@@ -109,7 +116,7 @@ test "a supplier can't tell that anyone behind them has bid or asked at all" wit
   two_worlds.run(play, worlds => {
     (pat, (ann, _), (bo, bo_id)) = (signed_in("admin"), invited("Ann"), invited("Bo"))
     number = post_order(pat)
-    bid(ann, number, 9_000)
+    hesitate_and_bid(ann, number)
     _ = worlds.secretly(owner: bo, outsiders: [ann, anonymous()], () => {
       bo.send(Server.questions.ask(number, "Will spruce do?"))
       bid(bo, number, 9_900)
@@ -149,7 +156,7 @@ test "a supplier can't tell that a rival has been disabled" with scenarios {
   two_worlds.run(play, except: ["POST /_calls/account/sign_in"], worlds => {
     (pat, (ann, _), (bo, bo_id)) = (signed_in("admin"), invited("Ann"), invited("Bo"))
     number = post_order(pat, open_for: 1m)
-    bid(ann, number, 9_000)
+    hesitate_and_bid(ann, number)
     bid(bo, number, 8_000)
     _ = worlds.secretly(
       owner: pat,
@@ -174,7 +181,7 @@ test "a supplier who has won or is set aside can't tell who else bid, or how oft
     (pat, (ann, _), (bo, bo_id), (cy, _)) =
       (signed_in("admin"), invited("Ann"), invited("Bo"), invited("Cy"))
     number = post_order(pat, open_for: 1m)
-    bid(ann, number, 9_000)
+    hesitate_and_bid(ann, number)
     _ = worlds.secretly_either(
       owner: pat,
       outsiders: [ann, anonymous()],
