@@ -9,6 +9,7 @@ pub view NotBiddingForm(number: Int, position: Position) {
   // The field keeps the saved reason, so that a second press doesn't wipe it.
   live saved_reason: Text = if position is :not_bidding(some(reason)) { reason } else { "" }
 
+  // allow(unchecked-edit): the latest reason is meant to replace the last, even from another tab.
   <form
     class="card not-bidding"
     on.submit={
