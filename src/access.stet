@@ -252,6 +252,12 @@ proof fn entries_count(rows: [Private<Bid>], formula: Formula, own: Bid, entry: 
 
 // Returns none if the supplier hasn't said so, or is the user's rival.
 pub fn not_bidding(db: State, user: User, number: Int, supplier_id: Str) -> NotBidding? {
+  claim if supplier_id == user.id or user.role >= Role.purchaser.rank() {
+    result == brief.said_by(db, number, supplier_id)
+  } else {
+    result is none
+  }
+
   stored = try db.not_bidding.get((number, supplier_id))
   if stored.owner != supplier_id { panic("what a supplier says is saved under their id") }
   copy (try visible(user, stored))

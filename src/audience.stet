@@ -34,6 +34,18 @@ export query of(staff: Staff, db: State, number: Int) -> Roster {
       }
   }
 
+  claim if succeeds and result is :everyone(listed) {
+    every id: Text {
+      (any it in listed { it.id == id }) == (db.not_bidding.row((number, id)) is not none)
+    }
+  }
+
+  claim if succeeds
+      and staff.role >= Role.purchaser.rank()
+      and result is :everyone(listed) | :chosen(listed) {
+    every it in listed { shows_what_was_said(it, db, number) }
+  }
+
   if access.order_to_manage(db, staff, number).is_for_everyone {
     return :everyone(
       access.all_not_bidding(db, staff, number).map(id => listing(db, staff, number, id))
@@ -53,6 +65,12 @@ fn listing(db: State, staff: Staff, number: Int, id: Str) -> Asked {
   }
 
   Asked { id, name: account.name_of(db, id), response }
+}
+
+spec fn shows_what_was_said(shown: Asked, db: State, number: Int) -> Bool {
+  if db.bids.row((number, shown.id)) is not none { return shown.response is :has_bid }
+  said = brief.said_by(db, number, shown.id) else return shown.response is :no_bid
+  shown.response is :not_bidding(reason) and reason == said.reason
 }
 
 // Adding and taking off name only who changes, so that two purchasers can't undo each other's work.

@@ -57,6 +57,11 @@ export mutation offer(user: User, edit db: State, edit tx: Tx, number: Int, term
       and db.bids.differs_only_at((old db).bids, (number, user.id))
   }
 
+  claim if succeeds {
+    db.not_bidding.row((number, user.id)) is none
+      and db.not_bidding.differs_only_at((old db).not_bidding, (number, user.id))
+  }
+
   claim never uses notices.tell except [notices.tell_leader_if_passed]
   claim before notices.tell_leader_if_passed(_, _, about, challenger) {
     about == number
