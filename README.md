@@ -4,7 +4,7 @@ A builder's bidding board. A purchaser posts an order for materials, and says wh
 
     adjusted cost = price + days of waiting × their cost − days of credit × their worth
 
-An order is open to every supplier, or to those whom the purchaser chooses, by name or by trade. Each supplier is told only their own place, and can keep improving until the deadline. The purchaser sees every bid, and then awards the order to first place. NOTES.md has the rules.
+An order is open to every supplier, or to those whom the purchaser chooses, by name or by trade. Each supplier is told only their own place, and can keep improving until the deadline. One who won't bid can say so, with a reason. The purchaser sees every bid, and then awards the order to first place. NOTES.md has the rules.
 
 ## Starting it
 
@@ -24,27 +24,30 @@ For every call and job, and checked again at each save:
 - An order's materials, rates, limits and poster never change. Its deadline only moves later, and only while bidding is open.
 - An order stays for everyone, or for chosen suppliers. Only a purchaser asks someone, only an enabled supplier, and only while bidding is open.
 - **A supplier who has bid or asked a question is never taken off the order.** Only a purchaser takes off anyone else, while bidding is open or once their account is gone.
+- **Only a supplier who is asked says "Not bidding", for themselves and while bidding is open.** Only they can clear it, and only in that time, unless they're being taken off. Nobody who has a bid can say it, and a first bid or being taken off always clears it.
 - Only a purchaser changes trades, and only a supplier is given one, up to 10.
 - An order is awarded only after its deadline, to one bid, and never to a supplier who is disabled at that moment. No bid that's still in the running costs less, or reached the same cost earlier.
 - After an award or a cancellation, neither the order nor its bids change.
 - On one order, a supplier has at most 20 questions and 1,000 bids, with one more bid for each ten minutes since it was posted.
 
 For what people are told:
-- **A supplier learns nothing about a rival but their own place,** whether they're ranked, set aside or have won. Their replies and refusals depend only on the orders that they're asked to bid on, those orders' published answers and posters' names, and their own name, bids, questions and places. That covers the board, past orders, an order, their bids, questions, their account's details, bidding and asking.
+- **A supplier learns nothing about a rival but their own place,** whether they're ranked, set aside or have won. Their replies and refusals depend only on the orders that they're asked to bid on, those orders' published answers and posters' names, and their own name, bids, questions, places and "Not bidding". So they don't depend on whether a rival has said that, or why. That covers the board, past orders, an order, their bids, questions, their account's details, bidding, asking, and saying or undoing "Not bidding".
 - **To a supplier who isn't asked, an order doesn't exist.** All those replies are the same as if there were no such order. Nor do they depend on who else is asked, on whether an order is for everyone, or on anyone's trades.
 - Someone who hasn't been approved is refused the board, past orders, each order, and its bids and questions.
 - A supplier's place is one more than the number of bids in the running that cost less, or reached the same cost earlier. It's the same on the order's screen, the board and the purchaser's standings. Lowering your cost never loses you a place.
 - Each bid on the standings has its supplier's name, and they're in order of place.
 - A purchaser can read any order, and a supplier any that they're asked to bid on. Their board has every one of those that isn't decided, each with its saved deadline and status.
-- A purchaser's list for an order has just those who are asked, and says whether each has a bid, even one that's set aside.
+- A purchaser's list for an order has just those who are asked, or on an order for everyone, just those who aren't bidding. It says whether each has a bid, even one that's set aside, or else whether they've said "Not bidding", with the saved reason. A supplier's order and board give their own.
 - A notice about an order is sent only to a purchaser, or to someone who is asked when it's about to be sent.
 - A notice by mail goes to one person, and has only its event's headline, the order's number and title, and a link. A bid mails nobody but the leader whom it passes, and an award tells only the winner that they've won. No other code sends mail, apart from an account's codes and links.
 - Asking a question mails nobody but the order's poster, unless the poster is disabled, and then only purchasers and admins who are enabled and have accepted their invitation.
-- Only five functions can look inside a saved bid or question, and the one that hands it out does so only to its supplier or a purchaser. The others are the rules, the two that find a supplier's own place for their screen and their mail, and the one that mails a leader who has been passed.
+- Only five functions can look inside a saved bid, question or reason for not bidding, and the one that hands it out does so only to its supplier or a purchaser. The others are the rules, the two that find a supplier's own place for their screen and their mail, and the one that mails a leader who has been passed.
 
 For what people do:
 - The adjusted cost is the sum above, to the cent, and worse terms never cost less.
 - A supplier's bid is taken exactly when they're asked, bidding is open, they aren't set aside, it's within the order's limits and their allowance of bids, and it's lower than their last. It's saved on the terms that they sent.
+- **"Not bidding" never stops anyone from bidding, and never changes a place.** Saying it or undoing it changes nothing else in the app's tables, and queues no notice.
+- A supplier who is asked and hasn't bid can say it whenever bidding is open, with a reason of up to 500 characters, which is saved as sent, or as none if it's blank. They can undo it whenever bidding is open.
 - A question is saved exactly as it was asked, and changes no other.
 - An order can be posted with any deadline in the next 366 days, for everyone or for one or more enabled suppliers. Once it has closed, it can be awarded to first place, unless that supplier is disabled.
 - While bidding is open on an order for chosen suppliers, a purchaser can add any enabled supplier, and take off any who has neither bid nor asked a question. Posting, adding and taking off change who is asked just as the call says, and giving or removing a trade doesn't change it.
@@ -56,17 +59,17 @@ For what people do:
 - Only a purchaser can set someone else's name.
 
 ## What's only tested
-- **That the secrecy holds over HTTP.** Tests play the same scene with different rivals, terms, questions, addresses, trades, hidden orders and suppliers asked, or with a rival disabled, call the routes as that supplier, and compare the replies byte for byte. That also covers joining, signing in and resetting a password.
-- That no form for a purchaser starts out with a rival's name, price or question in it.
+- **That the secrecy holds over HTTP.** Tests play the same scene with different rivals, terms, questions, rivals who aren't bidding, addresses, trades, hidden orders and suppliers asked, or with a rival disabled, call the routes as that supplier, and compare the replies byte for byte. That also covers joining, signing in and resetting a password.
+- That no form for a purchaser starts out with a rival's name, price, question or reason in it.
 - That the proofs leave out no other route that a supplier can call, and that the rest refuse anyone but a purchaser.
 - That a supplier who follows the queries live hears nothing of a rival until their own place changes, and nothing of who else is asked or of a hidden order.
-- That everyone who should be mailed is, that a stand-in for a disabled poster is mailed just once, who is mailed about anything but a bid, a question or a win, that delayed mail is dropped once it's untrue, that someone who is added, or taken off and added again, is mailed just once, and what an account's mail says.
+- That everyone who should be mailed is, that a stand-in for a disabled poster is mailed just once, who is mailed about anything but a bid, a question or a win, that delayed mail is dropped once it's untrue, that someone who is added, or taken off and added again, is mailed just once, that someone who isn't bidding gets the same mail as someone who hasn't answered, and what an account's mail says.
 - A supplier's list of their own bids, that a saved question is shown whole, that Past orders shows all of the latest 1,000 that the person can see (finding them is proved), that no bidder is listed twice in place of another, and the leader on a purchaser's board.
 - Approving, turning away, disabling, enabling and withdrawing accounts, and closing on time.
 - That a withdrawn invitation comes off every order and loses its trades, that a refusal says who can't be asked, and that an order saved by the earlier build is for everyone.
 - Which names are one trade, and the choice that a similar order starts with.
-- The address and the "Disabled" mark beside a supplier's name, and that a long address and a choice among 200 suppliers fit on a phone.
-- Everything on the page, including its figures and the chart, and what happens with races, lost replies, stale screens and crashes.
+- The address and the "Disabled" mark beside a supplier's name, and that a long address, a long reason and a choice among 200 suppliers fit on a phone.
+- Everything on the page, including its figures, the order and count under "Who is asked" and the chart, and what happens with races, lost replies, stale screens and crashes.
 
 Mail that the relay has already taken can still arrive out of order.
 
@@ -79,7 +82,7 @@ Mail that the relay has already taken can still arrive out of order.
 ## Reading the code
 - share/pricing.stet and src/ranking.stet are the arithmetic. src/state.stet has the tables and names the rules, src/rules.stet spells those out, and src/access.stet says who may see what.
 - src/brief.stet restates the ranking and the bidding rules for claims to use, and src/privacy.stet proves what a supplier can't learn. Neither is part of the running server. src/main.stet limits which code may open a bid, send mail or change a role.
-- The page calls orders, audience, bidding, standings, questions, board, people and trades in src/. Each one's scenes are in the .tests file beside it, and audience_screens.tests, disabling.tests, earlier_data.tests and namesakes.tests have those that span several.
+- The page calls orders, audience, bidding, not_bidding, standings, questions, board, people and trades in src/. Each one's scenes are in the .tests file beside it, and audience_screens.tests, disabling.tests, earlier_data.tests, namesakes.tests and not_bidding_screens.tests have those that span several.
 - site/src/ is the page. It uses Stet's look, data tables, dialogs, menus, toasts and combobox. The chart is drawn by hand, since Stet has no part for one. Materials are a plain list and not a data table, since there's nothing to sort them by. Suppliers and trades are picked with the plain combobox and not MultiSelect, whose search can't find someone among a hundred chips to untick them, and which would split a trade's name at a comma. Nothing needed tabs or tooltips.
 
 ## Putting it online
