@@ -24,3 +24,25 @@ These were settled in earlier tickets, and still behave as described:
 - If "Bidding has closed" is held up and the poster is disabled meanwhile, nobody gets it.
 
 One blemish: a supplier's name of 47 characters with no spaces, above their question, makes the standings scroll sideways on a phone.
+
+## 2027-01-09, a second look, at 13a89ab
+**One small bug, in the countdown.** I found none in the bids, places, awards or secrecy.
+
+### The bug
+**The countdown can show more time than is left, with no warning, so a supplier can miss the deadline.** It's meant to go by the server's clock and not the device's (site/src/app.tests), and the server takes no late bid. I saw it in two ways, in Chromium against the built server, and stood in for the device's clock by shifting `Date.now`. A reload puts it right.
+- **The device's clock is set back while the page is open.** Birch's is ten minutes fast, and order 101 rightly says "54s left". The clock is then corrected. The order should say "51s left", but says "10m 51s left". It stays ten minutes out on the board and after another bid, and goes straight from "10m left" to "Bidding closed". A clock that's set forward an hour gives "Closing now" with 59 minutes to go.
+- **The device's clock is slow, and the page can't get the server's time as it opens.** Birch's is ten minutes slow, and `board/time` is blocked for the first 40 seconds. After 25 more on a good connection, the order says "18m 51s left", where it should say "8m 51s left".
+
+### What I tried
+- **Accounts:** inviting a member, an invited admin or a disabled invitee again, 17 odd addresses, 100 races of two admins demoting each other, and restarting with ADMIN_EMAIL set to a supplier's, a disabled admin's and a new address.
+- **Mail, through a relay:** titles with line breaks, control characters and emoji, and addresses that keep getting 421, 450, 451 or 452. Those held up nobody else's mail.
+- **Secrecy:** the HTML that the server draws for a supplier, a hidden order's against a missing one's, purchasers' queries listed in a supplier's `Stet-Queries`, another person's idempotency key, and a call from another site.
+- **Size:** 1,100 past orders and 40 open ones, with 60 suppliers and 192 screens following. No bid took over 70 ms. Also the longest order and the largest figures, on a phone.
+- **On the page:** a similar order's draft through reloads and a change to the original, double clicks on buttons in lists, a colleague revising the same bid, Back or the deadline while a bid waits to be confirmed, an answer that's half typed while questions come and go, and a session that ends, after which a rival signs in.
+
+I didn't try a full disk, or a backup and its restore.
+
+### For the owner to decide
+The earlier review's five points are still open. I also saw these:
+1. **An admin who is disabled can come back by an invitation that they sent.** An admin invites a spare address of their own as an admin, and is then disabled. The link still works, and the new account reads every bid. Should disabling someone end their invitations?
+2. **An order can be missing from Past orders on the day that it's awarded.** "The latest 1,000" goes by when they were posted. Order 101 stays open while 1,100 later ones are decided, and once it's awarded it's on neither the board nor Past orders, for the purchaser or for a winner who was asked to them all. Its own address still works. That takes three orders a day and a deadline nearly a year off.
