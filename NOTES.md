@@ -1,7 +1,7 @@
 # Notes
 
 ## Open questions
-- Is it right that "Not bidding" is offered on an order for everyone too? The ticket only describes orders for chosen suppliers, but a missing button would tell a supplier that an order is for everyone, which they must never learn. So they get it, and under "Open to every supplier" the purchaser sees just those who have said it, and how many they are.
+None.
 
 ## Rules that always hold
 Who may see and do what:
@@ -9,7 +9,7 @@ Who may see and do what:
 - Nobody who has been turned away sees an order.
 - A supplier sees the orders that they're asked to bid on, their own bids and their own place. They never see a rival's name, address, terms or adjusted cost, or that a rival has been disabled, even after the award.
 - A supplier who isn't asked can't bid on the order or ask about it, gets no mail about it, and learns nothing that's in it. They get exactly the replies for an order that doesn't exist.
-- A supplier never learns who else is asked, whether an order is for everyone, or how many are asked beyond what their own place shows.
+- A supplier never learns who else is asked, or how many are asked beyond what their own place shows, and is never told whether an order is for everyone.
 - Only a purchaser sees or changes anyone's trades, or the list of who is asked.
 - A purchaser sees every bid, and can post, extend, award or cancel any order. An admin is a purchaser who also appoints the others.
 - Only a supplier can bid, and only in their own name. Only a purchaser can post or change an order.
@@ -54,6 +54,7 @@ Orders:
 - Someone who is added to an order has the same deadline, and sees the answers so far. Adding someone who is already asked does nothing, even if they've been disabled since, and nor does taking off someone who isn't asked. The last supplier can be taken off, and then none sees the order.
 - The standings list those who are asked, even after the order is decided, with those who haven't answered first, then those who aren't bidding, with their reasons, and then those who have bid, each by name. A bid that's set aside counts as a bid, and there's no "Take off" beside someone who has one.
 - "Not bidding" may have a reason of up to 500 characters, and a blank one counts as none. Saying it again replaces the reason, even with none. "Undo", a bid that's taken and being taken off each clear it, and "Undo" does nothing if it's already clear. Nobody is mailed about it, and it changes no other mail.
+- "Not bidding" is offered on an order for everyone too. There the purchaser sees just those who have said it, and how many they are.
 - A supplier who isn't bidding can still read the order and ask questions. Their screen and board go on saying so once bidding has closed, and Past orders says "You didn't bid".
 - A supplier may ask up to 20 questions about an open order. Only they and the purchasers see them, and one that isn't answered stays on both screens. An answer goes to every supplier who is asked, and can't be changed. The purchaser types the question afresh for it, and that wording replaces the asker's.
 - A supplier can't withdraw. A purchaser can set a bid aside, as for a typing mistake, and can put it back. Meanwhile it has no place and can't be revised. Either is refused if the bid, or the reason that it's aside, has changed since the purchaser saw it.
@@ -66,4 +67,4 @@ Orders:
 - Names may repeat. Purchasers see each bidder's email address beside the name in the standings, the banner, and the dialogs for awarding and setting aside.
 - Until an order is decided, purchasers see "Disabled" beside a disabled supplier in the standings and the list of those asked, and in the banner and on the board if they lead.
 - A disabled supplier's bid keeps its place until it's set aside. If it's first, the award is refused, with the advice to enable them or set the bid aside. Disabling a winner leaves the award as it is.
-- The page shows the latest 1,000 past orders that the person can see, and each supplier's latest 100 bids on an order. The chart has the first eight places.
+- Past orders has the latest 1,000 that the person can see, going by when they were posted and not when they were decided. The page shows each supplier's latest 100 bids on an order. The chart has the first eight places.
