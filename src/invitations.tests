@@ -1,0 +1,119 @@
+// An invitation to be a purchaser or an admin lasts only as long as its sender is an enabled admin.
+import tasks
+import server/scenarios { Checkpoint, TestClient, anonymous, checkpoint, kill, start, wait }
+import ./account { address_of, mailed_code, signed_in }
+import ./audience { add_to, listed_for, post_for }
+import ./main { play }
+import ./people { id_of, invited, set_enabled }
+import ./reset
+import ./roles { Role }
+
+with scenarios
+
+// Returns the code in the link.
+fn invite(sender: TestClient, name: Str, role: Role) -> Text {
+  since = checkpoint()
+  sender.send(Server.people.invite(name, address_of(name), role))
+  mailed_code(name, since)
+}
+
+// Returns false if the link is refused.
+fn accepts(code: Str) -> Bool {
+  anonymous().send(Server.reset.set_password(code, "a-password")) catch e {
+    expect e.kind is :invalid
+    return false
+  }
+
+  true
+}
+
+fn names_listed(staff: TestClient) -> List<Text> {
+  staff.send(Server.people.list()).map(it => it.name).sorted()
+}
+
+type Way = disabling | demoting
+
+fn set_in_office(admin: TestClient, name: Str, way: Way, is_in_office: Bool) {
+  role: Role = if is_in_office { :admin } else { :purchaser }
+  match way {
+    :disabling => set_enabled(admin, name, is_in_office)
+    :demoting => admin.send(Server.people.set_role(id_of(admin, name), role))
+  }
+}
+
+test "an admin who is disabled or demoted loses their invitations, except those to suppliers" {
+  way = each(Way.all)
+  play(() => {
+    (ada, lee, kim) = (signed_in("admin"), invited("Lee", :admin).0, invited("Kim", :purchaser).0)
+    _ = invited("Harlow")
+    number = post_for(kim, ["Harlow"], open_for: 20m)
+    (sam, tess) = (invite(lee, "Sam", :admin), invite(lee, "Tess", :purchaser))
+    uma = invite(lee, "Uma", :supplier)
+    expect accepts(invite(lee, "Vic", :purchaser))
+    add_to(kim, number, ["Uma"])
+    kill()
+    start([])
+
+    set_in_office(ada, "Lee", way, false)
+    expect not accepts(sam) and not accepts(tess)
+    expect names_listed(ada) == ["Admin", "Harlow", "Kim", "Lee", "Uma", "Vic"]
+    since = checkpoint()
+    for name in ["Sam", "Tess"] { anonymous().send(Server.reset.send_link(address_of(name))) }
+    wait(1m)
+    for name in ["Sam", "Tess"] { expect since.outgoing_calls("MAIL {address_of(name)}") == [] }
+    expect signed_in("Vic").send(Server.account.me()).role is :purchaser
+    expect accepts(uma) and listed_for(signed_in("Uma")) == [number]
+
+    set_in_office(ada, "Lee", way, true)
+    expect not accepts(sam)
+  })
+}
+
+test "an invitation belongs to whoever last sent it" {
+  (is_last_by_lee, role) = (each(false, true), each(Role.purchaser, :admin))
+  play(() => {
+    (ada, lee) = (signed_in("admin"), invited("Lee", :admin).0)
+    _ = invite(if is_last_by_lee { ada } else { lee }, "Tess", role)
+    code = invite(if is_last_by_lee { lee } else { ada }, "Tess", role)
+    set_enabled(ada, "Lee", false)
+    expect accepts(code) == not is_last_by_lee
+    if not is_last_by_lee {
+      expect signed_in("Tess").send(Server.account.me()).role == role
+    }
+  })
+}
+
+test "someone who accepts just as their sender is disabled has an account only if they were first" {
+  play(() => {
+    (ada, (lee, lee_id)) = (signed_in("admin"), invited("Lee", :admin))
+    calls_made = [
+      anonymous().new_call(Server.reset.set_password(invite(lee, "Sam", :admin), "a-password")),
+      ada.new_call(Server.people.set_disabled(lee_id, true)),
+    ]
+
+    replies = simulate(only: [], () => tasks.map_index(2, i => calls_made[i].send()))
+    expect replies[1].status() < 300
+    if replies[0].status() < 300 {
+      expect signed_in("Sam").send(Server.account.me()).role is :admin
+    } else {
+      expect replies[0].contains("bad-link") and names_listed(ada) == ["Admin", "Lee"]
+    }
+  })
+}
+
+test "an invitation that's sent just as its sender is disabled or demoted doesn't outlast them" {
+  way = each(Way.all)
+  play(() => {
+    (ada, (lee, lee_id)) = (signed_in("admin"), invited("Lee", :admin))
+    calls_made = [
+      lee.new_call(Server.people.invite("Sam", address_of("Sam"), :purchaser)),
+      ada.new_call(match way {
+        :disabling => Server.people.set_disabled(lee_id, true)
+        :demoting => Server.people.set_role(lee_id, :purchaser)
+      }),
+    ]
+
+    _ = simulate(only: [], () => tasks.map_index(2, i => calls_made[i].send()))
+    expect names_listed(ada) == ["Admin", "Lee"]
+  })
+}
