@@ -1,4 +1,5 @@
 // An invitation to be a purchaser or an admin lasts only as long as its sender is an enabled admin.
+import calls
 import tasks
 import server/scenarios { Checkpoint, TestClient, anonymous, checkpoint, kill, start, wait }
 import ./account { address_of, mailed_code, signed_in }
@@ -115,5 +116,98 @@ test "an invitation that's sent just as its sender is disabled or demoted doesn'
 
     _ = simulate(only: [], () => tasks.map_index(2, i => calls_made[i].send()))
     expect names_listed(ada) == ["Admin", "Lee"]
+  })
+}
+
+// ## Against a plain model
+
+type Sender = lee | max
+type Guest = sam | tess
+
+// The page doesn't offer to invite someone as a newcomer, but a caller can.
+type Step =
+  | invite(Sender, Guest, Role)
+  | give(Guest, Role)
+  | accept(Guest)
+  | switch(Sender, Way)
+  | withdraw(Guest)
+  | restart
+
+type Steps = List<Step> where 4 <= it.size <= 14
+
+data Sent { sender: Sender, role: Role, code: Text, is_accepted: Bool = false }
+
+fn is_buyer(role: Role) -> Bool { role is :purchaser | :admin }
+
+fn works(call: fn() fails calls.CallError) -> Bool {
+  call() catch e {
+    expect e.kind is :invalid | :forbidden | :not_found | :signed_out
+    return false
+  }
+
+  true
+}
+
+test "whatever happens, only an enabled admin's invitation makes a purchaser or an admin" (
+  steps: Steps,
+) {
+  set_time_limit(2m)
+  (first_role, last_way) = (each(Role.waiting, :purchaser, :admin), each(Way.all))
+  play(() => {
+    (ada, senders, guests) = (signed_in("admin"), ["Lee", "Max"], ["Sam", "Tess"])
+    var clients = senders.map(name => invited(name, :admin).0)
+    var is_enabled = [true, true], is_admin = [true, true]
+    var model: List<Sent?> = [none, none]
+    ending = Sender.all.map(sender => Step.switch(sender, last_way))
+    for step in [Step.invite(:lee, :sam, first_role)] + steps + ending {
+      match step {
+        :invite(sender, guest, role) => {
+          var code = ""
+          if works(() => code = invite(clients[Int(sender)], guests[Int(guest)], role)) {
+            model[Int(guest)] = Sent { sender, role, code }
+          }
+        }
+        :give(guest, role) => if edit model[Int(guest)] is some(sent) {
+          id = id_of(ada, guests[Int(guest)])
+          is_backed = is_enabled[Int(sent.sender)] and is_admin[Int(sent.sender)]
+          is_given = works(() => ada.send(Server.people.set_role(id, role)))
+          expect is_given
+            == ((sent.role == role or sent.role.may_become(role))
+              and (sent.is_accepted or is_backed or not is_buyer(role)))
+          if is_given { sent.role = role }
+        }
+        :accept(guest) => if edit model[Int(guest)] is some(sent) and not sent.is_accepted {
+          expect accepts(sent.code)
+          sent.is_accepted = true
+        }
+        :switch(sender, way) => {
+          at = Int(sender)
+          edit is_on = if way is :disabling { is_enabled[at] } else { is_admin[at] }
+          is_on = not is_on
+          set_in_office(ada, senders[at], way, is_on)
+          if is_enabled[at] { clients[at] = signed_in(senders[at]) }
+        }
+        :withdraw(guest) => if model[Int(guest)]?.is_accepted == false {
+          ada.send(Server.people.withdraw(id_of(ada, guests[Int(guest)])))
+          model[Int(guest)] = none
+        }
+        :restart => {
+          kill()
+          start([])
+        }
+      }
+
+      listed = ada.send(Server.people.list())
+      for i, name in guests {
+        if model[i] is some(sent) and is_buyer(sent.role) and not sent.is_accepted {
+          if not is_enabled[Int(sent.sender)] or not is_admin[Int(sent.sender)] {
+            expect not accepts(sent.code)
+            model[i] = none
+          }
+        }
+
+        expect listed.first_where(it => it.name == name)?.role == model[i]?.role
+      }
+    }
   })
 }
