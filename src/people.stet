@@ -94,6 +94,7 @@ Invitation is backend.Change {
     member = password_reset.invite(edit tx, @email, members.as_staff(staff), database)
     change_role(staff, edit tx, member.id, @role)
     db.names.put(member.id, @name)
+    if @role is not :supplier { db.invited_by.put(member.id, tx.user_id) }
   }
 }
 
@@ -102,6 +103,7 @@ export mutation withdraw(staff: Staff, edit db: State, edit tx: Tx, id: Text) {
   members.withdraw_invitation(edit tx, id, members.as_staff(staff), database)
   audience.take_off_every_order(edit db, tx, id)
   db.names.remove(id)
+  db.invited_by.remove(id)
   trades.remove_all(edit db, id)
 }
 

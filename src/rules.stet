@@ -8,6 +8,16 @@ import ./question { Question }
 import ./roles { Role }
 import ./state { State }
 
+// ## Invitations
+
+pub fn invitation_may_stand(member_id: Str, sender_id: Str, tx: Tx) -> Bool {
+  member = tx.members.get(member_id) else return true
+  if not member.invited or member.role < Role.purchaser.rank() { return true }
+  tx.members.get(sender_id) is some(sender)
+    and sender.role >= Role.admin.rank()
+    and not sender.disabled
+}
+
 // ## Orders
 
 // This is the one change to an order that no purchaser makes.

@@ -32,6 +32,10 @@ pub type State {
 
   // By supplier and trade. Only purchasers see these.
   pub trades: store.Table<(Text, Text), TradeName, store.InMemory, TradeIndexes> = store.Table(),
+
+  // By user id, the id of whoever last invited them. There's no row for someone who was invited as
+  // a supplier, or before this table was added.
+  pub invited_by: store.Table<Text, Text> = store.Table(),
 }
 
 pub State is store.Tables
@@ -58,12 +62,42 @@ pub State is saved_state.Stored {
   // also has `stet prove` show that no mutation or job can break that rule.
   fn rules(before: State, after: State, edit tx: saved_state.Tx) {
     // A new table won't compile until it's listed here.
-    State { names, orders, bids, offers, questions, not_bidding, clarifications, asked, trades } =
-      after
+    State {
+      names,
+      orders,
+      bids,
+      offers,
+      questions,
+      not_bidding,
+      clarifications,
+      asked,
+      trades,
+      invited_by,
+    } = after
+
     is_purchaser = tx.role >= Role.purchaser.rank()
 
     only_own_name = names.all_changes(before.names, (member_id, _, _) => member_id == tx.user_id)
     tx.guard_rule("only a purchaser can set someone else's name", only_own_name or is_purchaser)
+
+    // ## Invitations
+
+    senders_named = tx.keeps_rule(
+      "an invitation names whoever last sent it, for as long as its account is there",
+      invited_by.all_changes(before.invited_by, (id, _, next) => {
+        if next is none { tx.members.get(id) is none } else { next == tx.user_id }
+      }),
+    )
+    proved require senders_named
+
+    // This reads every row, since it's the accounts that change. Only a purchaser can change
+    // those, so a bid needn't wait for it.
+    tx.guard_rule(
+      "an open invitation to be a purchaser or an admin is from an enabled admin",
+      not is_purchaser or invited_by.all()
+        .to_list()
+        .all(((id, sender_id)) => { rules.invitation_may_stand(id, sender_id, tx) }),
+    )
 
     // ## Orders
 

@@ -481,3 +481,33 @@ test "a supplier's questions take only so much room on an order" {
     before.questions.put((1, "ann", count), asked)
   }
 }
+
+// ## Invitations
+
+test "an invitation names whoever last sent it, for as long as its account is there" {
+  for sender_id in ["pat", "lee"] {
+    expect allows(State {}, "pat", in_time, db => db.invited_by.put("sam", sender_id))
+      == (sender_id == "pat")
+  }
+
+  var (tx, id) = with_account("pat", :waiting), before = State {}
+  removed = each(id, "gone")
+  before.invited_by.put(removed, "lee")
+  saved_state.run_rules(before, State {}, edit tx)
+  expect (tx.broken_rule is none) == (removed == "gone")
+}
+
+test "an open invitation to be a purchaser or an admin is from an enabled admin" {
+  (role, sender_role, is_disabled) = (each(Role.all), each(Role.all), each(false, true))
+  var (tx, sender_id) = with_account("pat", sender_role), sample = State {}
+  if is_disabled {
+    members.disable(edit tx, sender_id, members.allowed_by_app(), database)
+  }
+
+  id = members.add_account(edit tx, "sam@example.com", members.no_password(), database).id
+  members.set_role(edit tx, id, role.rank(), members.allowed_by_app(), database)
+  sample.invited_by.put(id, sender_id)
+  saved_state.run_rules(sample, sample, edit tx)
+  expect (tx.broken_rule is none)
+    == (role is :waiting | :supplier or (sender_role is :admin and not is_disabled))
+}
