@@ -12,6 +12,7 @@ Who may see and do what:
 - A supplier never learns who else is asked, or how many are asked beyond what their own place shows, and is never told whether an order is for everyone.
 - Only a purchaser sees or changes anyone's trades, or the list of who is asked.
 - A purchaser sees every bid, and can post, extend, award or cancel any order. An admin is a purchaser who also appoints the others.
+- An invitation makes someone a purchaser or an admin only while whoever last sent it is an enabled admin. README.md has the limit, for those sent before senders were saved.
 - Only a supplier can bid, and only in their own name. Only a purchaser can post or change an order.
 - A supplier never becomes a purchaser, and a purchaser never becomes a supplier.
 - Only a supplier asks a question, in their own name and before the deadline. Only a purchaser settles it, once, and its words never change.
@@ -47,6 +48,7 @@ Orders:
 - A supplier isn't told how many others have bid, or when, beyond what their own place shows.
 - Turning a newcomer away disables their account. Enabling someone lets them sign in again as they were, so a newcomer goes back to waiting for approval.
 - Inviting someone again can't change their side. To do that before they accept, withdraw the invitation and send a new one.
+- When an admin is disabled or made a purchaser, each unaccepted invitation of theirs to be a purchaser or an admin is withdrawn, and enabling or promoting them doesn't bring it back. Their invitations to suppliers stay, and so do the accounts that were accepted. Changing the role of someone who is invited doesn't change whose invitation it is, so making them a purchaser or an admin is refused unless it's from an enabled admin.
 - A supplier has up to 10 trades, and may be given them while invited or disabled. A trade's name has 1 to 40 characters, without its outer spaces. Names that differ only in case are one trade, which keeps the spelling that's in use until nobody has it. Giving someone a trade that they have does nothing.
 - The form for an order starts with neither everyone nor chosen suppliers picked, since that can't be changed later. A similar order starts with the earlier one's choice, less anyone who is disabled.
 - An order for chosen suppliers is posted with at least one. Picking a trade ticks its enabled suppliers, and the order keeps the suppliers and not the trade.

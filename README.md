@@ -64,6 +64,9 @@ For what people do:
 
 ## What's checked at each save, but not proved
 - Only a purchaser can set someone else's name.
+- An unaccepted invitation to be a purchaser or an admin is from someone who is still an enabled admin. That's checked whenever a purchaser saves anything, since nobody else can change a role or disable an account.
+
+**Invitations from before senders were saved (January 2027) aren't covered.** One of those stays when its sender is disabled or demoted, so look under People for anyone who is still "Invited", and withdraw it or send it again. Accounts that were already accepted stay too, whoever invited them.
 
 ## What's only tested
 - **That the secrecy holds over HTTP.** Tests play the same scene with different rivals, terms, questions, rivals who aren't bidding, addresses, trades, hidden orders and suppliers asked, or with a rival disabled, call the routes as that supplier, and compare the replies byte for byte. That also covers joining, signing in and resetting a password.

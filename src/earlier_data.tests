@@ -1,14 +1,15 @@
 // The journal was saved in a scene, by the build from before suppliers could be chosen. The admin
 // had posted order 101 with the relay down, so Harlow's mail about it was still held up.
 // A scene numbers its calls, and the journal remembers a few from 300 on, so keep this one shorter.
-import server/scenarios { checkpoint, wait }
-import ./account { joined, signed_in }
+import server/scenarios { anonymous, checkpoint, wait }
+import ./account { address_of, joined, mailed_code, signed_in }
 import ./audience { listed_for, take_off_from }
 import ./bidding { bid }
 import ./main { play }
 import ./not_bidding { say_no }
 import ./notices { headlines }
-import ./people { id_of }
+import ./people { id_of, set_enabled }
+import ./reset
 
 const journal: [u8] = embed "earlier_data.journal"
 
@@ -25,5 +26,33 @@ test "an order that was saved before suppliers could be chosen is for everyone" 
       say_no(supplier)
       bid(supplier, 101, 18_000)
     }
+  })
+}
+
+// This one was also saved in a scene, by the build from before an invitation's sender was. Lee, an
+// admin, had invited Sam as an admin, and had given Birch a trade whose name is U+200B alone.
+const people_journal: [u8] = embed "earlier_people.journal"
+
+fn play_with_earlier_people(scene: fn()) {
+  play(files: [("data/state.0", "\n".bytes), ("data/state.1", people_journal)], scene)
+}
+
+test "an invitation from before its sender was saved outlasts them, unless they've sent it again"
+    with scenarios {
+  is_sent_again = each(false, true)
+  play_with_earlier_people(() => {
+    ada = signed_in("admin")
+    if is_sent_again {
+      signed_in("Lee").send(Server.people.invite("Sam", address_of("Sam"), :admin))
+    }
+
+    set_enabled(ada, "Lee", false)
+    expect ada.send(Server.people.list()).any(it => it.name == "Sam") == not is_sent_again
+    if is_sent_again { return }
+    wait(11m)  // Nobody is sent two links within ten minutes.
+    since = checkpoint()
+    anonymous().send(Server.reset.send_link(address_of("Sam")))
+    anonymous().send(Server.reset.set_password(mailed_code("Sam", since), "a-password"))
+    expect signed_in("Sam").send(Server.account.me()).role is :admin
   })
 }

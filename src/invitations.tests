@@ -1,7 +1,9 @@
 // An invitation to be a purchaser or an admin lasts only as long as its sender is an enabled admin.
 import calls
 import tasks
-import server/scenarios { Checkpoint, TestClient, anonymous, checkpoint, kill, start, wait }
+import server/scenarios {
+  Checkpoint, TestClient, anonymous, checkpoint, kill, set_peer, start, wait,
+}
 import ./account { address_of, mailed_code, signed_in }
 import ./audience { add_to, listed_for, post_for }
 import ./main { play }
@@ -58,6 +60,7 @@ test "an admin who is disabled or demoted loses their invitations, except those 
     set_in_office(ada, "Lee", way, false)
     expect not accepts(sam) and not accepts(tess)
     expect names_listed(ada) == ["Admin", "Harlow", "Kim", "Lee", "Uma", "Vic"]
+    wait(11m)  // Nobody is sent two links within ten minutes.
     since = checkpoint()
     for name in ["Sam", "Tess"] { anonymous().send(Server.reset.send_link(address_of(name))) }
     wait(1m)
@@ -67,6 +70,33 @@ test "an admin who is disabled or demoted loses their invitations, except those 
 
     set_in_office(ada, "Lee", way, true)
     expect not accepts(sam)
+  })
+}
+
+test "an ex-admin's invitation ends even if it's disabled, or its mail is still held up" {
+  play(() => {
+    (ada, lee) = (signed_in("admin"), invited("Lee", :admin).0)
+    _ = invite(lee, "Sam", :admin)
+    set_enabled(ada, "Sam", false)
+    set_peer("smtp", :down)
+    lee.send(Server.people.invite("Tess", address_of("Tess"), :purchaser))
+    wait(5s)
+    set_enabled(ada, "Lee", false)
+    since = checkpoint()
+    set_peer("smtp", :ok)
+    wait(30m)
+    expect names_listed(ada) == ["Admin", "Lee"] and since.outgoing_calls("MAIL") == []
+  })
+}
+
+test "someone whom a purchaser invited with no role is only appointed once an admin invites them" {
+  play(() => {
+    (ada, kim) = (signed_in("admin"), invited("Kim", :purchaser).0)
+    _ = invite(kim, "Sam", :waiting)
+    expect ada.send(Server.people.set_role(id_of(ada, "Sam"), :admin)) fails e
+      and e.message.ends_with("invite them again.")
+    expect accepts(invite(ada, "Sam", :admin))
+    expect signed_in("Sam").send(Server.account.me()).role is :admin
   })
 }
 

@@ -100,6 +100,10 @@ Invitation is backend.Change {
 
 // Removes someone who hasn't accepted, which ends their link and frees their address.
 export mutation withdraw(staff: Staff, edit db: State, edit tx: Tx, id: Text) {
+  remove_invited(staff, edit db, edit tx, id)
+}
+
+fn remove_invited(staff: Staff, edit db: State, edit tx: Tx, id: Str) {
   members.withdraw_invitation(edit tx, id, members.as_staff(staff), database)
   audience.take_off_every_order(edit db, tx, id)
   db.names.remove(id)
@@ -107,14 +111,37 @@ export mutation withdraw(staff: Staff, edit db: State, edit tx: Tx, id: Text) {
   trades.remove_all(edit db, id)
 }
 
+// Otherwise an admin who is removed could come back by inviting a spare address.
+fn withdraw_appointments(staff: Staff, edit db: State, edit tx: Tx, admin_id: Str) {
+  for (id, sender_id) in db.invited_by.all().to_list() {
+    if sender_id == admin_id
+        and tx.members.get(id) is some(member)
+        and member.invited
+        and member.role >= Role.purchaser.rank() {
+      remove_invited(staff, edit db, edit tx, id)
+    }
+  }
+}
+
 // Lets someone who has joined see the orders and bid on them.
 export mutation approve(staff: Staff, edit _db: State, edit tx: Tx, id: Text) {
   change_role(staff, edit tx, id, :supplier)
 }
 
-export mutation set_role(staff: Staff, edit _db: State, edit tx: Tx, id: Text, role: Role) {
+export mutation set_role(staff: Staff, edit db: State, edit tx: Tx, id: Text, role: Role) {
   roles.check_at_least(staff.role, :admin)
   change_role(staff, edit tx, id, role)
+  if role is :purchaser | :admin { check_sender_is_admin(db, tx, id) }
+  if role is :purchaser { withdraw_appointments(staff, edit db, edit tx, id) }
+}
+
+// Any purchaser can invite someone with no role yet, and that outlasts its sender.
+fn check_sender_is_admin(db: State, tx: Tx, id: Str) {
+  if tx.members.get(id)?.invited != true { return }
+  sender_id = db.invited_by.get(id) else return
+  if tx.members.get(sender_id)?.role != Role.admin.rank() or account.is_disabled(tx, sender_id) {
+    fail calls.forbidden("Their invitation isn't from an enabled admin, so invite them again.")
+  }
 }
 
 fn change_role(staff: Staff, edit tx: Tx, id: Str, role: Role) {
@@ -146,13 +173,14 @@ fn change_role(staff: Staff, edit tx: Tx, id: Str, role: Role) {
 // For someone who has left. They're signed out and can't sign in, and their rows stay.
 export mutation set_disabled(
   staff: Staff,
-  edit _db: State,
+  edit db: State,
   edit tx: Tx,
   id: Text,
   is_disabled: Bool,
 ) {
   if is_disabled {
     members.disable(edit tx, id, members.as_staff(staff), database)
+    withdraw_appointments(staff, edit db, edit tx, id)
   } else {
     members.enable(edit tx, id, members.as_staff(staff), database)
   }
