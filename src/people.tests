@@ -87,16 +87,42 @@ test "someone who is turned away sees no order, and enabling them only has them 
   })
 }
 
+const turned_away = "mal@example.com has been turned away, and must be enabled first."
+
 test "an approval from a stale screen doesn't let in someone who has been turned away"
     with scenarios, test_tabs {
   play(() => {
-    (kim, pat, mal) = (invited("Kim", :purchaser).0, invited("Pat", :purchaser).0, joined("Mal"))
-    (number, approving) = (post_order(kim), Server.people.approve(id_of(pat, "Mal")))
+    (ada, kim, mal) = (signed_in("admin"), invited("Kim", :purchaser).0, joined("Mal"))
+    (number, id, office) = (post_order(kim), id_of(ada, "Mal"), ada.open_tab("/people"))
     kim.open_tab("/people").click("Turn away Mal")
-    pat.send(approving)
+    office.click("Approve Mal")
+    expect office.has_text(css("body"), turned_away)
+    for role in Role.all {
+      expect ada.send(Server.people.set_role(id, role)) fails e and e.message == turned_away
+    }
+
     expect mal.send(Server.orders.get(number)) fails e and e.kind is :signed_out
     signing_in = Server.account.sign_in(address_of("Mal"), "a-password")
     expect anonymous().send(signing_in) fails e and e.kind is :forbidden
+
+    set_enabled(kim, "Mal", true)
+    back = signed_in("Mal")
+    expect back.send(Server.account.me()).role is :waiting
+    expect back.send(Server.orders.get(number)) fails e and e.kind is :forbidden
+    ada.send(Server.people.approve(id))
+    expect back.send(Server.orders.get(number)).number == number
+  })
+}
+
+test "turning someone away from a stale screen, once they're approved, leaves a disabled supplier"
+    with scenarios, test_tabs {
+  play(() => {
+    (ada, kim, _) = (signed_in("admin"), invited("Kim", :purchaser).0, joined("Mal"))
+    office = kim.open_tab("/people")
+    ada.send(Server.people.approve(id_of(ada, "Mal")))
+    office.click("Turn away Mal")
+    expect office.texts(css("tr:has(.badge) :is(small, .row)"))
+      == ["mal@example.com", "supplier Disabled"]
   })
 }
 
