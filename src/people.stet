@@ -158,6 +158,12 @@ fn change_role(staff: Staff, edit tx: Tx, id: Str, role: Role) {
         or (it.role >= Role.purchaser.rank() and rank >= Role.purchaser.rank()))
   }
 
+  // Nobody who is turned away gets a role.
+  claim before members.set_role(_, member_id, _, _, _) {
+    (old tx).members.get(member_id) is some(it)
+      and (it.role >= Role.supplier.rank() or not it.disabled)
+  }
+
   member = tx.members.get(id) else fail calls.not_found("That account no longer exists.")
   current = roles.with_rank(member.role)
   if current == role { return }
