@@ -7,6 +7,7 @@ None.
 Who may see and do what:
 - Someone who has just joined sees no orders until a purchaser approves them as a supplier.
 - Nobody who has been turned away sees an order.
+- A newcomer who is turned away gets no role until they're enabled.
 - A supplier sees the orders that they're asked to bid on, their own bids and their own place. They never see a rival's name, address, terms or adjusted cost, or that a rival has been disabled, even after the award.
 - A supplier who isn't asked can't bid on the order or ask about it, gets no mail about it, and learns nothing that's in it. They get exactly the replies for an order that doesn't exist.
 - A supplier never learns who else is asked, or how many are asked beyond what their own place shows, and is never told whether an order is for everyone.
@@ -46,7 +47,7 @@ Orders:
 - Any of a bid's three terms may get worse in a revision, as long as the adjusted cost falls. A cent is enough, and a mistyped bid can't be raised.
 - A revision takes a new turn in any tie, since it's the new cost that has to be reached first.
 - A supplier isn't told how many others have bid, or when, beyond what their own place shows.
-- Turning a newcomer away disables their account. Enabling someone lets them sign in again as they were, so a newcomer goes back to waiting for approval.
+- Turning a newcomer away disables their account. Enabling someone lets them sign in again as they were, so a newcomer goes back to waiting for approval. Until then, approving them or giving them any role is refused, with the advice to enable them first. "Turn away" on someone who has just been approved leaves them a disabled supplier.
 - Inviting someone again can't change their side. To do that before they accept, withdraw the invitation and send a new one.
 - When an admin is disabled or made a purchaser, each unaccepted invitation of theirs to be a purchaser or an admin is withdrawn, and enabling or promoting them doesn't bring it back. Their invitations to suppliers stay, and so do the accounts that were accepted. Changing the role of someone who is invited doesn't change whose invitation it is, so making them a purchaser or an admin is refused unless it's from an enabled admin.
 - A supplier has up to 10 trades, and may be given them while invited or disabled. A trade's name has 1 to 40 characters, without its outer spaces. Names that differ only in case are one trade, which keeps the spelling that's in use until nobody has it. Giving someone a trade that they have does nothing.

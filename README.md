@@ -61,6 +61,7 @@ For what people do:
 - An order, a new deadline, a reason and an answer are saved as the purchaser sent them, with nothing added. Posting, extending, canceling, awarding, setting aside, putting back and settling a question change no other order, answer or name.
 - A bid is awarded, set aside or put back only if it's still as the purchaser's call says that they saw it.
 - Nobody can move an account between the suppliers and the purchasers, and only an admin appoints a purchaser or an admin.
+- A newcomer is given no role while they're turned away.
 
 ## What's checked at each save, but not proved
 - Only a purchaser can set someone else's name.

@@ -166,6 +166,10 @@ fn change_role(staff: Staff, edit tx: Tx, id: Str, role: Role) {
 
   member = tx.members.get(id) else fail calls.not_found("That account no longer exists.")
   current = roles.with_rank(member.role)
+  if current is :waiting and member.disabled {
+    fail calls.forbidden("{member.name} has been turned away, and must be enabled first.")
+  }
+
   if current == role { return }
   if not current.may_become(role) {
     fail calls.forbidden(

@@ -1,3 +1,4 @@
+import tasks
 import test_tabs { becomes_true, css }
 import server/scenarios { TestClient, anonymous, checkpoint, kill, start, wait }
 import ./account { address_of, joined, mailed_code, signed_in }
@@ -123,6 +124,22 @@ test "turning someone away from a stale screen, once they're approved, leaves a 
     office.click("Turn away Mal")
     expect office.texts(css("tr:has(.badge) :is(small, .row)"))
       == ["mal@example.com", "supplier Disabled"]
+  })
+}
+
+test "if someone is approved just as they're turned away, they have a role only if that was first"
+    with scenarios {
+  play(() => {
+    (ada, kim, _) = (signed_in("admin"), invited("Kim", :purchaser).0, joined("Mal"))
+    id = id_of(ada, "Mal")
+    calls_made = [
+      ada.new_call(Server.people.approve(id)),
+      kim.new_call(Server.people.set_disabled(id, true)),
+    ]
+    replies = simulate(only: [], () => tasks.map_index(2, i => calls_made[i].send()))
+    expect replies[0].status() < 300 or replies[0].contains(turned_away)
+    expect ada.send(Server.people.list()).filter(it => it.is_disabled).map(it => it.role)
+      == [if replies[0].status() < 300 { Role.supplier } else { Role.waiting }]
   })
 }
 
