@@ -1,13 +1,18 @@
-import server/scenarios { Checkpoint, OutgoingCall, checkpoint, kill, set_peer, start, wait }
+import server/scenarios {
+  Checkpoint, OutgoingCall, TestClient, checkpoint, kill, set_peer, start, wait,
+}
 import ../share/pricing { Usd }
 import ./account { address_of, joined, signed_in }
+import ./audience { Audience, add_to, ids_of, take_off_from }
 import ./bidding { Position, bid, positions, three_suppliers }
 import ./main { play }
+import ./not_bidding { say_no }
 import ./order { Status }
 import ./orders { post_order, status_of }
-import ./people { invited }
+import ./people { invited, set_enabled }
 import ./questions { first_question }
 import ./standings { choice_of, contest }
+import ./trades { Firms, firms }
 
 with scenarios
 
@@ -100,6 +105,76 @@ test "a question, its answer and a cancellation reach those who are involved" {
       == ["Ann", "Bo"].map(name => "{name}: The purchaser has answered a question.")
     expect mail_from(() => pat.send(Server.orders.cancel(number, "The job is off.")))
       == ["Ann: The order has been canceled."]
+  })
+}
+
+// ## Extending and canceling
+
+const extended = "The deadline has been extended."
+const canceled = "The order has been canceled."
+
+// Kim's order 101 closes in 20 minutes, and Harlow has bid. Eve is only asked if everyone is, Mal
+// is waiting for approval, and Cy is asked but hasn't accepted the invitation.
+fn closing_soon(is_for_everyone: Bool = false) -> Firms {
+  (all, _, _) = (firms(), invited("Eve"), joined("Mal"))
+  all.kim.send(Server.people.invite("Cy", address_of("Cy"), :supplier))
+  chosen = ids_of(all.kim, ["Birch", "Coastal", "Cy", "Dale", "Harlow"])
+  audience: Audience = if is_for_everyone { :everyone } else { :chosen(chosen) }
+  bid(all.harlow, post_order(all.kim, 20m, audience), 18_000)
+  wait(5s)
+  all
+}
+
+fn extend_by_four_days(purchaser: TestClient) {
+  deadline = purchaser.send(Server.orders.get(101)).deadline
+  purchaser.send(Server.orders.extend(101, deadline + 96h))
+}
+
+test "each supplier who is asked is mailed an extension and a cancellation, whatever their answer" {
+  is_for_everyone = each(false, true)
+  play(() => {
+    Firms { kim, birch, .. } = closing_soon(is_for_everyone)
+    say_no(birch, "Can't price it by Monday")
+    set_enabled(kim, "Dale", false)
+    told = ["Birch", "Coastal", "Eve", "Harlow"].filter(name => is_for_everyone or name != "Eve")
+    expect mail_from(() => extend_by_four_days(kim)) == told.map(name => "{name}: {extended}")
+    expect positions([birch], 101) == [:not_bidding("Can't price it by Monday")]
+    expect mail_from(() => kim.send(Server.orders.cancel(101, "The job is off.")))
+      == told.map(name => "{name}: {canceled}")
+  })
+}
+
+test "from the deadline on, a cancellation is only mailed to the bidders" {
+  (is_for_everyone, late_by) = (each(false, true), each(-1s, 0s, 1m))
+  play(() => {
+    Firms { kim, birch, .. } = closing_soon(is_for_everyone)
+    say_no(birch)
+    wait(kim.send(Server.orders.get(101)).deadline + late_by - Clock.now())
+    since = checkpoint()
+    kim.send(Server.orders.cancel(101, "The job is off."))
+    wait(5s)
+    expect headlines(since, "Harlow") == [canceled]
+    for name in ["Birch", "Coastal", "Dale"] {
+      expect headlines(since, name).count(it => it == canceled) == if late_by < 0s { 1 } else { 0 }
+    }
+
+    expect headlines(since, "Eve").has(canceled) == (is_for_everyone and late_by < 0s)
+  })
+}
+
+test "a held-up extension isn't sent to someone who is taken off, even if they're added again" {
+  play(() => {
+    Firms { kim, .. } = closing_soon()
+    since = checkpoint()
+    set_peer("smtp", :down)
+    extend_by_four_days(kim)
+    for name in ["Coastal", "Dale"] { take_off_from(kim, 101, name) }
+    add_to(kim, 101, ["Dale"])
+    set_peer("smtp", :ok)
+    wait(30m)
+    expect headlines(since, "Birch") == [extended] and headlines(since, "Harlow") == [extended]
+    expect headlines(since, "Coastal") == []
+    expect headlines(since, "Dale") == ["A new order is open for bids."]
   })
 }
 
