@@ -352,6 +352,7 @@ type Step =
   | say(Who, has_reason: Bool)
   | undo(Who)
   | switch(Who)
+  | extend
   | restart
 
 type Steps = List<Step> where 4 <= it.size <= 14
@@ -363,6 +364,7 @@ data Firm {
   has_asked: Bool = false,
   is_not_bidding: Bool = false,
   reason: Text? = none,
+  extensions: Int = 0,  // since they were last asked
 }
 
 fn Firm.response(self) -> Response {
@@ -390,7 +392,7 @@ test "whatever happens in an outage, the list, the boards and the mail agree wit
         :take_off(who) => {
           edit firm = model[Int(who)]
           firm.is_asked = firm.has_bid or firm.has_asked
-          if not firm.is_asked { firm.is_not_bidding = false }
+          if not firm.is_asked { firm = Firm { is_asked: false, is_enabled: firm.is_enabled } }
           expect works(() => take_off_from(kim, 101, names[Int(who)])) == not firm.is_asked
         }
         :bid(who) => {
@@ -428,6 +430,12 @@ test "whatever happens in an outage, the list, the boards and the mail agree wit
           set_enabled(kim, names[Int(who)], firm.is_enabled)
           if firm.is_enabled { clients[Int(who)] = signed_in(names[Int(who)]) }
         }
+        :extend => {
+          kim.send(Server.orders.extend(101, Clock.now() + 3h + 1m * turn))
+          for edit firm in model {
+            if firm.is_asked { firm.extensions += 1 }
+          }
+        }
         :restart => {
           kill()
           start([])
@@ -447,12 +455,18 @@ test "whatever happens in an outage, the list, the boards and the mail agree wit
     wait(30m)
     for i, firm in model {
       mails = headlines(since, names[i]).count(it => it == news)
+      extensions = headlines(since, names[i]).count(it => it == "The deadline has been extended.")
       if firm.is_asked and steps.has(:switch(Who.all[i])) {
-        expect mails <= 1
+        expect mails <= 1 and extensions <= firm.extensions
       } else {
         expect mails == if firm.is_asked { 1 } else { 0 }
+        expect extensions == firm.extensions
       }
     }
+
+    told = Who.all.filter(who => model[Int(who)].is_asked and model[Int(who)].is_enabled)
+    expect mail_from(() => kim.send(Server.orders.cancel(101, "The job is off.")))
+      == told.map(who => "{names[Int(who)]}: The order has been canceled.").sorted()
   })
 }
 

@@ -124,6 +124,17 @@ export mutation extend(staff: Staff, edit db: State, edit tx: Tx, number: Int, d
       and db.orders.differs_only_at((old db).orders, number)
   }
 
+  // Everyone who is asked is told, and nobody else.
+  claim before notices.tell(_, id, event, about) {
+    event is :extended and about == number and brief.hears_of(old db, (old tx).members, number, id)
+  }
+
+  claim if succeeds {
+    every id: Text {
+      if brief.hears_of(old db, (old tx).members, number, id) { notices.tell(_, id, _, _) called }
+    }
+  }
+
   saved = access.order_to_manage(db, staff, number)
   if not saved.takes_bids(tx.now) {
     fail calls.invalid("Bidding has ended, so the deadline can't be extended.")
@@ -148,6 +159,21 @@ export mutation cancel(staff: Staff, edit db: State, edit tx: Tx, number: Int, r
         decision: Decision { by: tx.user_id, at: tx.now, reason },
       }
       and db.orders.differs_only_at((old db).orders, number)
+  }
+
+  // Everyone who is asked is told, or from the deadline on just the bidders.
+  claim before notices.tell(_, id, event, about) {
+    event is :canceled
+      and about == number
+      and brief.hears_of_canceling(old db, (old tx).members, number, id, (old tx).now)
+  }
+
+  claim if succeeds {
+    every id: Text {
+      if brief.hears_of_canceling(old db, (old tx).members, number, id, (old tx).now) {
+        notices.tell(_, id, _, _) called
+      }
+    }
   }
 
   saved = access.order_to_manage(db, staff, number)
