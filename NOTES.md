@@ -61,7 +61,7 @@ Orders:
 - A supplier who isn't bidding can still read the order and ask questions. Their screen and board go on saying so once bidding has closed, and Past orders says "You didn't bid".
 - A supplier may ask up to 20 questions about an open order. Only they and the purchasers see them, and one that isn't answered stays on both screens. An answer goes to every supplier who is asked, and can't be changed. The purchaser types the question afresh for it, and that wording replaces the asker's.
 - A supplier can't withdraw. A purchaser can set a bid aside, as for a typing mistake, and can put it back. Meanwhile it has no place and can't be revised. Either is refused if the bid, or the reason that it's aside, has changed since the purchaser saw it.
-- Each supplier who is asked is mailed about a new order, or when they're added to one, but not when they're taken off. A bidder is mailed when they lose first place, when their bid is set aside or put back, and about an answer, an extension, the award or a cancellation. Whoever posted the order is mailed about a question, and when it closes. No mail has a bidder's name or terms in it.
+- Each supplier who is asked is mailed about a new order, or when they're added to one, but not when they're taken off. They're also mailed once about each extension, and a cancellation before the deadline, whether or not they've bid or said "Not bidding". On an order for everyone that's every approved supplier, and it never includes anyone who is disabled or hasn't accepted their invitation. A bidder is mailed when they lose first place, when their bid is set aside or put back, and about an answer, the award or a cancellation from the deadline on. Whoever posted the order is mailed about a question, and when it closes. No mail has a bidder's name or terms in it.
 - If the poster is disabled when a question is asked or the order closes, each purchaser and admin is mailed in their place, once and separately, except those who are disabled or haven't accepted their invitation. Who gets it is settled at that moment, so mail that's held up isn't passed on if its recipient is disabled meanwhile.
 - Mail that's held up is dropped if it's no longer true, as when the order has closed or the supplier is first again. It's also dropped if they're taken off the order, so someone who is then added again is mailed just once.
 - A bid's price is for the whole order, delivered, and its delivery time counts from the award.

@@ -30,11 +30,20 @@ pub spec fn is_asked(db: State, number: Int, supplier_id: Str) -> Bool {
 
 // They're one of the order's chosen suppliers, or it's for everyone and they're a supplier.
 pub spec fn hears_of(db: State, everyone: Members, number: Int, id: Str) -> Bool {
-  if db.orders.row(number)?.is_for_everyone != true { return db.asked.row((number, id)) is not none }
+  if db.orders.row(number)?.is_for_everyone != true {
+    return db.asked.row((number, id)) is not none
+  }
+
   any it in everyone.list().items { it.id == id and it.role == Role.supplier.rank() }
 }
 
-pub spec fn hears_of_canceling(db: State, everyone: Members, number: Int, id: Str, now: Moment) -> Bool {
+pub spec fn hears_of_canceling(
+  db: State,
+  everyone: Members,
+  number: Int,
+  id: Str,
+  now: Moment,
+) -> Bool {
   if db.orders.row(number) is some(it) and it.status is :open and now < it.deadline {
     hears_of(db, everyone, number, id)
   } else {

@@ -71,10 +71,15 @@ test "someone who isn't bidding gets the same mail as someone who hasn't answere
     set_peer("smtp", :ok)
     wait(30m)
     kim.send(Server.orders.extend(101, Clock.now() + 3h))
+    wait(5s)
     kim.send(Server.orders.cancel(101, "The job is off."))
     wait(5s)
     for name in ["Birch", "Dale"] {
-      expect headlines(since, name) == ["A new order is open for bids."]
+      expect headlines(since, name) == [
+        "A new order is open for bids.",
+        "The deadline has been extended.",
+        "The order has been canceled.",
+      ]
     }
   })
 }

@@ -32,7 +32,8 @@ pub table Event | headline: Str                           | is_for_purchaser: Bo
   closed        | "Bidding has closed"                    | true
 }
 
-// `asking_id` is for the mail that asks a chosen supplier to bid.
+// `asking_id` is for mail that someone gets as a chosen supplier. It's dropped once they've been
+// taken off, even if they're added again.
 data Notice { event: Event, number: Int, member_id: Text, asking_id: Text? = none }
 Notice is Json { is_saved = true }
 
@@ -51,6 +52,17 @@ pub fn tell(edit tx: Tx, member_id: Str, event: Event, number: Int, take asking_
 pub fn tell_suppliers(edit tx: Tx, event: Event, number: Int) {
   for member in tx.members.list().items {
     if member.role == Role.supplier.rank() { tell(edit tx, member.id, event, number) }
+  }
+}
+
+// Tells each supplier who is asked, whatever they've answered.
+pub fn tell_asked(db: State, edit tx: Tx, event: Event, number: Int) {
+  if db.orders.get(number)?.is_for_everyone == true {
+    return tell_suppliers(edit tx, event, number)
+  }
+
+  for ((_, supplier_id), asking) in db.asked.all().under(number).to_list() {
+    tell(edit tx, supplier_id, event, number, asking_id: asking.id)
   }
 }
 
@@ -76,8 +88,15 @@ spec fn is_in_charge(everyone: Members, poster_id: Str, member_id: Str) -> Bool 
   }
 }
 
-pub fn tell_bidders(db: State, edit tx: Tx, event: Event, number: Int, except: Str = "") {
-  for (_, supplier_id) in db.bids.all().under(number).keys() {
+pub fn tell_bidders(db: State, edit tx: Tx, event: Event, number: Int, except: Str? = none) {
+  claim every id: Text {
+    if db.bids.row((number, id)) is not none and id != except { tell(_, id, _, _) called }
+  }
+
+  keys = db.bids.all().under(number).keys()
+  for done, (_, supplier_id) in keys {
+    invariant every i in 0..done { keys[i].1 == except or tell(_, keys[i].1, _, _) called }
+
     if supplier_id != except { tell(edit tx, supplier_id, event, number) }
   }
 }

@@ -104,7 +104,7 @@ test "a question, its answer and a cancellation reach those who are involved" {
     expect mail_from(() => pat.send(answering))
       == ["Ann", "Bo"].map(name => "{name}: The purchaser has answered a question.")
     expect mail_from(() => pat.send(Server.orders.cancel(number, "The job is off.")))
-      == ["Ann: The order has been canceled."]
+      == ["Ann", "Bo", "Cy"].map(name => "{name}: The order has been canceled.")
   })
 }
 
@@ -142,6 +142,27 @@ test "each supplier who is asked is mailed an extension and a cancellation, what
     expect mail_from(() => kim.send(Server.orders.cancel(101, "The job is off.")))
       == told.map(name => "{name}: {canceled}")
   })
+}
+
+test "that mail is the same whoever else is asked or has bid, and whether or not everyone is" {
+  var worlds = List<List<Text>>()
+  for is_for_everyone in [false, true] {
+    play(() => {
+      Firms { kim, dale, .. } = closing_soon(is_for_everyone)
+      if is_for_everyone { bid(dale, 101, 17_000) }
+      since = checkpoint()
+      extend_by_four_days(kim)
+      wait(5s)
+      kim.send(Server.orders.cancel(101, "The job is off."))
+      wait(5s)
+
+      // Each mail's id is a hash, which differs from one server to the next.
+      sent = since.outgoing_calls("MAIL {address_of("Birch")}")
+      worlds.push(sent.map(it => it.text.replace(it.header("message-id"), "")))
+    })
+  }
+
+  expect worlds[0].size == 2 and worlds[0] == worlds[1]
 }
 
 test "from the deadline on, a cancellation is only mailed to the bidders" {

@@ -146,7 +146,7 @@ export mutation extend(staff: Staff, edit db: State, edit tx: Tx, number: Int, d
 
   check_deadline(deadline, tx.now)
   db.orders.put(number, Order { ..saved, deadline })
-  notices.tell_bidders(db, edit tx, :extended, number)
+  notices.tell_asked(db, edit tx, :extended, number)
 }
 
 export mutation cancel(staff: Staff, edit db: State, edit tx: Tx, number: Int, reason: Reason) {
@@ -180,7 +180,11 @@ export mutation cancel(staff: Staff, edit db: State, edit tx: Tx, number: Int, r
   check_is_undecided(saved)
   decision = Decision { by: tx.user_id, at: tx.now, reason }
   db.orders.put(number, Order { ..saved, status: :canceled, decision })
-  notices.tell_bidders(db, edit tx, :canceled, number)
+  if saved.takes_bids(tx.now) {
+    notices.tell_asked(db, edit tx, :canceled, number)
+  } else {
+    notices.tell_bidders(db, edit tx, :canceled, number)
+  }
 }
 
 pub fn check_is_undecided(saved: Order) {
