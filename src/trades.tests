@@ -67,6 +67,20 @@ test "a trade's name has 1 to 40 characters, and only a supplier has one" {
   })
 }
 
+test "a trade's name has to be visible" {
+  play(() => {
+    (kim, _) = (invited("Kim", :purchaser).0, invited("Birch"))
+    for trade in ["\u{200b}", "\u{200b} \u{2060}\u{feff}"] {
+      expect give_trade(kim, "Birch", trade) fails e
+        and e.message == "Enter a trade of 1 to 40 characters."
+    }
+
+    expect stored_rows("trades").is_empty()
+    for trade in ["Béton", "木材"] { give_trade(kim, "Birch", trade) }
+    expect trades_of(kim, "Birch") == ["Béton", "木材"]
+  })
+}
+
 test "an eleventh trade is refused, even if two purchasers each add a tenth at once" {
   play(() => {
     (purchasers, (_, id)) = ([signed_in("admin"), invited("Kim", :purchaser).0], invited("Ann"))
