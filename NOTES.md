@@ -1,7 +1,7 @@
 # Notes
 
 ## Open questions
-None.
+- Should an order's title, place and materials, and reasons, questions and answers, be refused if none of their characters can be seen, as a name is? Today they count as blank only if they're spaces and zero-width spaces, so a lone soft hyphen is taken. The ticket only speaks of names, so I left them.
 
 ## Rules that always hold
 Who may see and do what:
@@ -51,6 +51,7 @@ Orders:
 - Inviting someone again can't change their side. To do that before they accept, withdraw the invitation and send a new one.
 - When an admin is disabled or made a purchaser, each unaccepted invitation of theirs to be a purchaser or an admin is withdrawn, and enabling or promoting them doesn't bring it back. Their invitations to suppliers stay, and so do the accounts that were accepted. Changing the role of someone who is invited doesn't change whose invitation it is, so making them a purchaser or an admin is refused unless it's from an enabled admin.
 - A supplier has up to 10 trades, and may be given them while invited or disabled. A trade's name has 1 to 40 characters, without its outer spaces. Names that differ only in case are one trade, which keeps the spelling that's in use until nobody has it. Giving someone a trade that they have does nothing.
+- A trade's or a person's name is refused, as a blank one is, if it has only spaces and invisible characters. One that's already saved stays, and such a trade can be removed.
 - The form for an order starts with neither everyone nor chosen suppliers picked, since that can't be changed later. A similar order starts with the earlier one's choice, less anyone who is disabled.
 - An order for chosen suppliers is posted with at least one. Picking a trade ticks its enabled suppliers, and the order keeps the suppliers and not the trade.
 - If anyone who is named can't be asked, the whole request is refused, with their names and addresses. Someone whose invitation was withdrawn no longer has either. Someone who is still invited can be asked, and sees the order once they accept, but gets no mail about it before then.

@@ -8,10 +8,17 @@ import ./access
 import ./account_mail
 import ./roles { Role }
 import ./state { database, State }
+import ./visible { is_visible }
 
 pub type UserName = state.UserName
 
 pub fn name_of(db: State, user_id: Str) -> Text { db.names.get(user_id) else "" }
+
+pub fn check_name(name: UserName) {
+  if not is_visible(name) {
+    fail calls.invalid("Enter a name of up to 100 characters.", field: "name")
+  }
+}
 
 pub fn is_disabled(tx: Tx, user_id: Str) -> Bool { tx.members.get(user_id)?.disabled == true }
 
@@ -42,6 +49,7 @@ export mutation join(
   claim never uses saved_state.Database.state
 
   if not anyone_may_join { fail calls.forbidden("You need an invitation to join.") }
+  check_name(name)
   account_mail.check_can_send()
   backend.sign_up_with_code(edit session, email, password, code, database, (draft, user) => {
     draft.state.names.insert(user.id, name)

@@ -1,7 +1,8 @@
 // The journal was saved in a scene, by the build from before suppliers could be chosen. The admin
 // had posted order 101 with the relay down, so Harlow's mail about it was still held up.
 // A scene numbers its calls, and the journal remembers a few from 300 on, so keep this one shorter.
-import server/scenarios { anonymous, checkpoint, wait }
+import test_tabs { css }
+import server/scenarios { anonymous, checkpoint, stored_rows, wait }
 import ./account { address_of, joined, mailed_code, signed_in }
 import ./audience { listed_for, take_off_from }
 import ./bidding { bid }
@@ -54,5 +55,17 @@ test "an invitation from before its sender was saved outlasts them, unless they'
     anonymous().send(Server.reset.send_link(address_of("Sam")))
     anonymous().send(Server.reset.set_password(mailed_code("Sam", since), "a-password"))
     expect signed_in("Sam").send(Server.account.me()).role is :admin
+  })
+}
+
+test "a trade with no visible name that was saved earlier can be removed"
+    with scenarios, test_tabs {
+  play_with_earlier_people(() => {
+    expect stored_rows("trades").size == 1
+    tab = signed_in("admin").open_tab("/people")
+    tab.click("Change birch@example.com")
+    tab.click("Trades…")
+    tab.click(css(".given button"))
+    expect tab.is_visible("They have no trade yet.") and stored_rows("trades").is_empty()
   })
 }
