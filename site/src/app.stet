@@ -1,6 +1,7 @@
 // The page. Each screen is a view with an address, in one of the files that's imported here.
 import calls { CallError }
 import site
+import ./countdown { BrowserClock, DeviceClock }
 import ./layout { Layout }
 import ./account_screen
 import ./board_screen
@@ -13,6 +14,8 @@ import ./standings_screen
 import ./welcome { Welcome }
 
 const config = site.Config {}
+
+with DeviceClock = BrowserClock {}
 
 // This takes a screen's place if there's no such address, or if a query that the screen awaits is
 // refused.
