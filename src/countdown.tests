@@ -1,13 +1,14 @@
 // The countdown goes by the server's clock, whatever the device's does.
 import test_server { every_time }
 import test_tabs { BrowserTab, css }
-import server/scenarios { wait }
+import server/scenarios { move_clock, wait }
 import ../site/src/countdown { DeviceClock }
+import ./account { signed_in }
 import ./bidding { positions, type_terms }
 import ./main { play }
 import ./not_bidding { four_asked }
 import ./trades { Firms }
-import ./orders
+import ./orders { post_order }
 
 shared type WrongClock { fast_by: Duration = 0s }
 
@@ -79,5 +80,95 @@ test "a page that can't get the server's time says so, and takes a bid meanwhile
     tab.set_network(:ok)
     wait(30s)
     expect is_right(tab, deadline)
+  })
+}
+
+// ## Whatever the device and the network do
+
+table Shift | by: Duration {
+  far_back  | -10m
+  back      | -7s
+  nudged    | 900ms
+  on        | 7s
+  far_on    | 1h
+}
+
+table Spell | length: Duration {
+  brief     | 2s
+  longer    | 6s
+  long      | 35s
+}
+
+// A device's steady clock may stop while it sleeps. In a `freeze` its date stops too.
+type Step =
+  | set_clock(Shift)
+  | sleep(Spell)
+  | freeze(Spell)
+  | go_offline
+  | block_the_time
+  | delay_a_request(Spell)
+  | delay_a_reply(Spell)
+  | reconnect
+  | hide_for(Spell)
+  | reload
+
+type Steps = List<(Step, Spell)> where 3 <= it.size <= 10
+
+test "30 seconds after any change, a countdown is right, or says that it can't tell" (
+  steps: Steps,
+) {
+  set_time_limit(2m)
+  first = each(Step.set_clock(:far_back), :sleep(:long), :freeze(:long), :block_the_time)
+  play(() => {
+    pat = signed_in("admin")
+    deadline = pat.send(Server.orders.get(post_order(pat, open_for: 59m))).deadline
+    DeviceClock.fast_by = 10m
+    tab = pat.open_tab("/orders/101")
+    var since_change = 0s, since_trouble: Duration? = 0s, is_offline = false, is_misled = false
+    for (step, pause) in [(first, Spell.long)] + steps + [(Step.reconnect, Spell.long)] {
+      match step {
+        :set_clock(shift) => DeviceClock.fast_by += shift.by
+        :sleep(spell) => move_clock(spell.length)
+        :freeze(spell) => {
+          move_clock(spell.length)
+          DeviceClock.fast_by -= spell.length
+          is_misled = true  // Only the server can show that this has happened.
+        }
+        :go_offline => tab.set_network(:offline, optional: true)
+        :block_the_time => block_the_time(tab)
+        :delay_a_request(spell) =>
+          tab.set_network(:late_request(spell.length), only: "board/time", optional: true)
+        :delay_a_reply(spell) =>
+          tab.set_network(:late_reply(spell.length), only: "board/time", optional: true)
+        :reconnect => tab.set_network(:ok)
+        :hide_for(spell) => {
+          tab.hide()
+          wait(spell.length)
+          tab.show()
+        }
+        :reload => if not is_offline { tab.reload() }
+      }
+
+      match step {
+        :set_clock(_) | :sleep(_) | :freeze(_) | :hide_for(_) | :reload => since_change = 0s
+        else => {
+          since_trouble = if step is :reconnect { since_trouble else 0s } else { none }
+          is_offline = step is :go_offline
+        }
+      }
+
+      for _ in 0..pause.length / 1s {
+        wait(1s)
+        since_change += 1s
+        since_trouble = since_trouble.map(it => it + 1s)
+        if since_change < 30s { continue }
+        if since_trouble is some(reachable_for) and reachable_for >= 30s {
+          expect is_right(tab, deadline)
+          is_misled = false
+        } else if not is_misled {
+          expect is_right(tab, deadline) or shown_by(tab) == checking
+        }
+      }
+    }
   })
 }
