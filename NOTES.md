@@ -11,6 +11,7 @@ Who may see and do what:
 - A supplier sees the orders that they're asked to bid on, their own bids and their own place. They never see a rival's name, address, terms or adjusted cost, or that a rival has been disabled, even after the award.
 - A supplier who isn't asked can't bid on the order or ask about it, gets no mail about it, and learns nothing that's in it. They get exactly the replies for an order that doesn't exist.
 - A supplier never learns who else is asked, or how many are asked beyond what their own place shows, and is never told whether an order is for everyone.
+- Neither a countdown nor a mail tells a supplier whether an order is for everyone, or anything about a rival beyond their own place.
 - Only a purchaser sees or changes anyone's trades, or the list of who is asked.
 - A purchaser sees every bid, and can post, extend, award or cancel any order. An admin is a purchaser who also appoints the others.
 - An invitation makes someone a purchaser or an admin only while whoever last sent it is an enabled admin. README.md has the limit, for those sent before senders were saved.
@@ -67,6 +68,7 @@ Orders:
 - Mail that's held up is dropped if it's no longer true, as when the order has closed or the supplier is first again. It's also dropped if they're taken off the order, so someone who is then added again is mailed just once.
 - A bid's price is for the whole order, delivered, and its delivery time counts from the award.
 - The adjusted cost can be below zero, if the purchaser values credit highly enough.
+- A countdown goes by the server's clock, to within five seconds before it's rounded down. Without a reload, it's right again within 30 seconds of the device's clock changing, or of its waking from sleep. While the page can't tell, it says "Checking the time", and bidding goes on. It's then right within 30 seconds of the server being reachable, which means answering within seven seconds. If the device's clock runs on undisturbed, the countdown goes on through an outage.
 - A deadline is at most a year away, and a late bid doesn't extend it. An order can be canceled, with a reason that everyone who is asked sees, at any time until it's awarded.
 - Names may repeat. Purchasers see each bidder's email address beside the name in the standings, the banner, and the dialogs for awarding and setting aside.
 - Until an order is decided, purchasers see "Disabled" beside a disabled supplier in the standings and the list of those asked, and in the banner and on the board if they lead.

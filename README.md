@@ -80,9 +80,12 @@ For what people do:
 - That a withdrawn invitation comes off every order and loses its trades, that a refusal says who can't be asked, and that an order saved by the earlier build is for everyone.
 - Which names are one trade, and the choice that a similar order starts with.
 - The address and the "Disabled" mark beside a supplier's name, and that a long address, a long reason and a choice among 200 suppliers fit on a phone.
+- That a countdown is right after the device's clock changes, after a sleep and on a bad network, or else says "Checking the time".
 - Everything on the page, including its figures, the order and count under "Who is asked" and the chart, and what happens with races, lost replies, stale screens and crashes.
 
 Mail that the relay has already taken can still arrive out of order. A notice is given up if the relay is down for three days, or refuses it as bad.
+
+A page that's showing asks for the server's time every 20 seconds, and each request adds a line to the server's log. If a device is suspended so that even its date stops, as a paused virtual machine can be, only the server can show that. Its countdown is then wrong for as long as the server is out of reach.
 
 ## The limits on secrecy
 - **A supplier can find the adjusted cost just ahead of theirs,** by stepping down a cent at a time until their place changes. When both daily rates are $0, that cost is the rival's price. They don't learn whose it is, and every step binds them.

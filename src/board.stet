@@ -111,7 +111,7 @@ fn progress(db: State, user: User, number: Int, saved: Order) -> Progress {
 
 // The page counts down by this, in case the device's own clock is wrong. It saves nothing, but it
 // mustn't be a query. Whoever followed that would get a new answer at each save, and so learn the
-// moment that any rival bids.
+// moment that any rival bids. site/src/server_clock.stet calls it by its path.
 export mutation time(_user: User) -> Moment {
   safe to repeat
   run in background

@@ -2,7 +2,7 @@
 import test_server { every_time }
 import test_tabs { BrowserTab, css }
 import server/scenarios { move_clock, wait }
-import ../site/src/countdown { DeviceClock }
+import ../site/src/server_clock { DeviceClock }
 import ./account { signed_in }
 import ./bidding { positions, type_terms }
 import ./main { play }
@@ -80,6 +80,45 @@ test "a page that can't get the server's time says so, and takes a bid meanwhile
     tab.set_network(:ok)
     wait(30s)
     expect is_right(tab, deadline)
+  })
+}
+
+test "the countdown goes on without the server, until the device sleeps" {
+  play(() => {
+    pat = signed_in("admin")
+    deadline = pat.send(Server.orders.get(post_order(pat, open_for: 20m))).deadline
+    tab = pat.open_tab("/orders/101")
+    tab.set_network(:offline)
+    wait(2m)
+    expect is_right(tab, deadline)
+    move_clock(10m)
+    wait(1s)
+    expect shown_by(tab) == checking
+    tab.set_network(:ok)
+    wait(5s)
+    expect is_right(tab, deadline)
+  })
+}
+
+test "a countdown of hours turns over on time too" {
+  play(() => {
+    pat = signed_in("admin")
+    deadline = pat.send(Server.orders.get(post_order(pat, open_for: 2h + 3s))).deadline
+    tab = pat.open_tab("/orders/101")
+    expect shown_by(tab) == "2h left"
+    wait(deadline - 2h + 2s - Clock.now())
+    expect shown_by(tab) == "1h 59m left"
+  })
+}
+
+test "someone who leaves while the time is being asked for isn't warned of an unsaved change" {
+  play(() => {
+    pat = signed_in("admin")
+    tab = pat.open_tab("/orders/{post_order(pat)}")
+    tab.set_network(:late_reply(6s), only: "board/time")
+    wait(22s)
+    tab.reload()
+    expect tab.browser_messages() == [] and not tab.screen().contains("may not have been saved")
   })
 }
 

@@ -1,7 +1,6 @@
 // The page. Each screen is a view with an address, in one of the files that's imported here.
 import calls { CallError }
 import site
-import ./countdown { BrowserClock, DeviceClock }
 import ./layout { Layout }
 import ./account_screen
 import ./board_screen
@@ -10,6 +9,7 @@ import ./order_screen
 import ./past_screen
 import ./people_screen
 import ./reset_screens
+import ./server_clock { BrowserClock, DeviceClock }
 import ./standings_screen
 import ./welcome { Welcome }
 

@@ -1,42 +1,16 @@
 // The time that's left to bid, by the server's clock, since that's the one that ends the bidding.
 import locale
-import ../../src/board
-
-// A scene's page and server share one Clock. This lets a test set the device's alone.
-pub port DeviceClock {
-  now() -> Moment
-}
-
-pub data BrowserClock {}
-
-pub BrowserClock is DeviceClock {
-  fn now(self) -> Moment { Clock.now() }
-}
-
-// How far the server's clock is ahead of this device's.
-var skew = 0s
-
-// The answer is a little old when it arrives, so it's dated from when it was asked for. A countdown
-// may then run out early, but never late.
-pub fn set_clock() {
-  asked_at = DeviceClock.now()
-  server_time = await Server.board.time() catch _ { return }
-  @skew = server_time - asked_at
-}
+import ./server_clock
 
 pub view Countdown(deadline: Moment) {
-  var now = DeviceClock.now()
-  live left = deadline - (@now + @skew)
+  live left = server_clock.now.map(now => rounded_down(deadline - now))
 
-  task tick {
-    loop {
-      await sleep(if @left > 62m { 10s } else { 1s })
-      @now = DeviceClock.now()
+  <span role="timer" class="countdown" class.danger={@left is some(left) and left < 15m}>
+    match @left {
+      none => "Checking the time"
+      some(left) if left < 1s => "Closing now"
+      some(left) => "{locale.duration(left)} left"
     }
-  }
-
-  <span role="timer" class="countdown" class.danger={@left < 15m}>
-    if @left < 1s { "Closing now" } else { "{locale.duration(rounded_down(@left))} left" }
   </span>
 }
 

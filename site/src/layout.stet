@@ -7,7 +7,7 @@ import widgets/dialog
 import widgets/toasts
 import ../../src/account
 import ../../src/people
-import ./countdown
+import ./server_clock { ServerClock }
 import ./sign_in { SignInAgain }
 
 // Goes around every screen, including the sign-in form.
@@ -31,8 +31,8 @@ pub view Shell(children: view()) in Layout {
 
   // A place changes whenever a rival bids, so every screen follows the server.
   task live { await Server.follow_changes() }
-  task clock { await countdown.set_clock() }
 
+  <ServerClock/>
   <div class="shell">
     <header>
       <a class="brand" href="/"><Logo/>"Currently Second"</a>
