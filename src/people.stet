@@ -102,14 +102,15 @@ Invitation is backend.Change {
 // Removes someone who hasn't accepted, which ends their link and frees their address.
 export mutation withdraw(staff: Staff, edit db: State, edit tx: Tx, id: Text) {
   remove_invited(staff, edit db, edit tx, id)
+  audience.take_off_every_order(edit db, tx, id)
+  trades.remove_all(edit db, id)
 }
 
+// That's all there is to remove, unless they're a supplier.
 fn remove_invited(staff: Staff, edit db: State, edit tx: Tx, id: Str) {
   members.withdraw_invitation(edit tx, id, members.as_staff(staff), database)
-  audience.take_off_every_order(edit db, tx, id)
   db.names.remove(id)
   db.invited_by.remove(id)
-  trades.remove_all(edit db, id)
 }
 
 // Otherwise an admin who is removed could come back by inviting a spare address.

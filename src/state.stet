@@ -83,12 +83,18 @@ pub State is saved_state.Stored {
     // ## Invitations
 
     senders_named = tx.keeps_rule(
-      "an invitation names whoever last sent it, for as long as its account is there",
-      invited_by.all_changes(before.invited_by, (id, _, next) => {
-        if next is none { tx.members.get(id) is none } else { next == tx.user_id }
-      }),
+      "an invitation names whoever last sent it",
+      invited_by.all_changes(before.invited_by, (_, _, next) => next is none or next == tx.user_id),
     )
     proved require senders_named
+
+    tx.guard_rule(
+      "an invitation's sender is kept for as long as its account is",
+      invited_by.all_changes(
+        before.invited_by,
+        (id, _, next) => next is not none or tx.members.get(id) is none,
+      ),
+    )
 
     // This reads every row, since it's the accounts that change. Only a purchaser can change
     // those, so a bid needn't wait for it.

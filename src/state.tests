@@ -484,12 +484,14 @@ test "a supplier's questions take only so much room on an order" {
 
 // ## Invitations
 
-test "an invitation names whoever last sent it, for as long as its account is there" {
+test "an invitation names whoever last sent it" {
   for sender_id in ["pat", "lee"] {
     expect allows(State {}, "pat", in_time, db => db.invited_by.put("sam", sender_id))
       == (sender_id == "pat")
   }
+}
 
+test "an invitation's sender is kept for as long as its account is" {
   var (tx, id) = with_account("pat", :waiting), before = State {}
   removed = each(id, "gone")
   before.invited_by.put(removed, "lee")

@@ -82,7 +82,12 @@ fn ask_server() -> Bool {
 }
 
 fn update() {
-  @now = if @reading is some(it) { it.counted_on(DeviceClock.now(), Clock.monotonic()) } else { none }
+  @now = if @reading is some(it) {
+    it.counted_on(DeviceClock.now(), Clock.monotonic())
+  } else {
+    none
+  }
+
   if @now is none { @reading = none }
 }
 
