@@ -57,11 +57,18 @@ pub fn tell_suppliers(edit tx: Tx, event: Event, number: Int) {
 
 // Tells each supplier who is asked, whatever they've answered.
 pub fn tell_asked(db: State, edit tx: Tx, event: Event, number: Int) {
+  claim every id: Text {
+    if brief.hears_of(db, (old tx).members, number, id) { tell(_, id, _, _) called }
+  }
+
   if db.orders.get(number)?.is_for_everyone == true {
     return tell_suppliers(edit tx, event, number)
   }
 
-  for ((_, supplier_id), asking) in db.asked.all().under(number).to_list() {
+  rows = db.asked.all().under(number).to_list()
+  for done, ((_, supplier_id), asking) in rows {
+    invariant every i in 0..done { tell(_, rows[i].0.1, _, _) called }
+
     tell(edit tx, supplier_id, event, number, asking_id: asking.id)
   }
 }
