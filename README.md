@@ -10,7 +10,7 @@ An order is open to every supplier, or to those whom the purchaser chooses, by n
 
     ADMIN_EMAIL=you@example.com ADMIN_PASSWORD=a-long-password stet run --watch
 
-Open http://127.0.0.1:8081, sign in as that admin, and post an order. To bid, create an account in another browser, and approve it under People, where you can also invite suppliers and purchasers, and give suppliers their trades. `stet run` prints the mail, with its codes, in place of sending it. The server starts with no settings too, but then has nobody to post or approve. Admins can demote or disable each other.
+Open http://127.0.0.1:8081, sign in as that admin, and post an order. To bid, create an account in another browser, and approve it under People, where you can also invite suppliers and purchasers, and give suppliers their trades. `stet run` prints the mail, with its codes, in place of sending it. The server starts with no settings too, but then has nobody to post or approve. Admins can demote or disable each other, which withdraws that admin's unaccepted invitations to purchasers and admins.
 
 `stet run --watch` and `stet test` need Node 22.15 or later, and a few tests, such as those of the phone's layout, need Chromium. `stet prove` checks the proofs, and `stet accept` records the saved types after they change.
 
@@ -47,6 +47,7 @@ For what people are told:
 - A supplier's order screen and board are given their own "Not bidding" and reason.
 - Mail about an order for chosen suppliers goes only to a purchaser, or to someone who is still asked when it's about to be sent. It's only tested that mail about an order for everyone skips those who aren't approved, and that no notice goes to someone who is disabled.
 - Each mail about an order goes to one person, and has only a fixed headline, the order's number and title, and a link. A bid mails nobody but the leader whom it passes, and an award tells only the winner that they've won. No other code sends mail, apart from an account's codes and links.
+- An extension, or a cancellation before the deadline, queues a notice for each supplier who is asked, and for nobody else. From the deadline on, a cancellation queues one for just the bidders. It's only tested that each then gets exactly one mail.
 - Asking a question mails nobody but the order's poster. If the poster is disabled, it mails only purchasers who are enabled and have accepted their invitation.
 - A saved bid, question or reason for not bidding is handed out only to its supplier or a purchaser. The only other code that can look inside one checks the rules, finds a supplier's own place, or mails a leader who has been passed.
 
@@ -65,6 +66,7 @@ For what people do:
 
 ## What's checked at each save, but not proved
 - Only a purchaser can set someone else's name.
+- An invitation's saved sender stays for as long as its account does.
 - An unaccepted invitation to be a purchaser or an admin is from someone who is still an enabled admin. That's checked whenever a purchaser saves anything, since nobody else can change a role or disable an account.
 
 **Invitations from before senders were saved (January 2027) aren't covered.** One of those stays when its sender is disabled or demoted, so look under People for anyone who is still "Invited", and withdraw it or send it again. Accounts that were already accepted stay too, whoever invited them.
@@ -74,11 +76,12 @@ For what people do:
 - That no form for a purchaser starts out with a rival's name, price, question or reason in it.
 - That the proofs leave out no other route that a supplier can call, and that the rest refuse anyone but a purchaser.
 - That a supplier who follows the queries live hears nothing of a rival until their own place changes, and nothing of who else is asked or of a hidden order.
-- That everyone who should be mailed is, that a stand-in for a disabled poster is mailed just once, who is mailed about anything but a bid, a question or a win, that delayed mail is dropped once it's untrue, that someone who is added, or taken off and added again, is mailed just once, that someone who isn't bidding gets the same mail as someone who hasn't answered, and what an account's mail says.
+- That everyone who should be mailed is, that a stand-in for a disabled poster is mailed just once, who is mailed about anything but a bid, a question, an extension, a cancellation or a win, that delayed mail is dropped once it's untrue, that someone who is added, or taken off and added again, is mailed just once, that someone who isn't bidding gets the same mail as someone who hasn't answered, and what an account's mail says.
 - A supplier's list of their own bids, that saved questions, answers and reasons for canceling are shown whole, that Past orders shows all of the latest 1,000 that the person can see (finding them is proved), that no bidder is listed twice in place of another, and the leader on a purchaser's board.
 - Approving, turning away, disabling, enabling and withdrawing accounts, and closing on time.
+- That an invitation's sender is saved, and that an ex-admin's invitations are withdrawn, with their links, while the others stay.
 - That a withdrawn invitation comes off every order and loses its trades, that a refusal says who can't be asked, and that an order saved by the earlier build is for everyone.
-- Which names are one trade, and the choice that a similar order starts with.
+- Which names are one trade, that a trade's or a person's name has to be visible, and the choice that a similar order starts with.
 - The address and the "Disabled" mark beside a supplier's name, and that a long address, a long reason and a choice among 200 suppliers fit on a phone.
 - That a countdown is right after the device's clock changes, after a sleep and on a bad network, or else says "Checking the time".
 - Everything on the page, including its figures, the order and count under "Who is asked" and the chart, and what happens with races, lost replies, stale screens and crashes.
@@ -97,8 +100,8 @@ A page that's showing asks for the server's time every 20 seconds, and each requ
 ## Reading the code
 - share/pricing.stet and src/ranking.stet are the arithmetic. src/state.stet has the tables and names the rules, src/rules.stet spells those out, and src/access.stet says who may see what.
 - src/brief.stet restates the ranking and the bidding rules for claims to use, and src/privacy.stet proves what a supplier can't learn. Neither is part of the running server. src/main.stet limits which code may open a bid, send mail or change a role.
-- The page calls orders, audience, bidding, not_bidding, standings, questions, board, people and trades in src/. Each one's scenes are in the .tests file beside it, and audience_screens.tests, disabling.tests, earlier_data.tests, namesakes.tests and not_bidding_screens.tests have those that span several.
-- site/src/ is the page. It uses Stet's look, data tables, dialogs, menus, toasts and combobox. The chart is drawn by hand, since Stet has no part for one. Materials are a plain list and not a data table, since there's nothing to sort them by. Suppliers and trades are picked with the plain combobox and not MultiSelect, whose search can't find someone among a hundred chips to untick them, and which would split a trade's name at a comma. Nothing needed tabs or tooltips.
+- The page calls orders, audience, bidding, not_bidding, standings, questions, board, people and trades in src/. Each one's scenes are in the .tests file beside it, and audience_screens.tests, countdown.tests, disabling.tests, earlier_data.tests, invitations.tests, namesakes.tests and not_bidding_screens.tests have those that span several.
+- site/src/ is the page, and its server_clock.stet keeps the time for the countdowns. It uses Stet's look, data tables, dialogs, menus, toasts and combobox. The chart is drawn by hand, since Stet has no part for one. Materials are a plain list and not a data table, since there's nothing to sort them by. Suppliers and trades are picked with the plain combobox and not MultiSelect, whose search can't find someone among a hundred chips to untick them, and which would split a trade's name at a comma. Nothing needed tabs or tooltips.
 
 ## Putting it online
 Stet's pages are experimental, and `stet doc KNOWN.pages` lists their known bugs.
