@@ -10,7 +10,7 @@ An order is open to every supplier, or to those whom the purchaser chooses, by n
 
     ADMIN_EMAIL=you@example.com ADMIN_PASSWORD=a-long-password stet run --watch
 
-Open http://127.0.0.1:8081, sign in as that admin, and post an order. To bid, create an account in another browser, and approve it under People, where you can also invite suppliers and purchasers, and give suppliers their trades. `stet run` prints the mail, with its codes, in place of sending it. The server starts with no settings too, but then has nobody to post or approve. Admins can demote or disable each other, which withdraws that admin's unaccepted invitations to purchasers and admins.
+Open http://127.0.0.1:8081, sign in as that admin, and post an order. To bid, create an account in another browser, and approve it under People, where you can also invite suppliers and purchasers, and give suppliers their trades. `stet run` prints the mail, with its codes, in place of sending it. The server starts with no settings too, but then has nobody to post or approve. One admin can demote or disable another, whose unaccepted invitations to purchasers and admins are then withdrawn.
 
 `stet run --watch` and `stet test` need Node 22.15 or later, and a few tests, such as those of the phone's layout, need Chromium. `stet prove` checks the proofs, and `stet accept` records the saved types after they change.
 

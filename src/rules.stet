@@ -10,7 +10,11 @@ import ./state { State }
 
 // ## Invitations
 
-pub fn invitation_may_stand(member_id: Str, sender_id: Str, tx: Tx) -> Bool {
+pub fn invitations_may_stand(db: State, tx: Tx) -> Bool {
+  db.invited_by.all().to_list().all(((id, sender_id)) => invitation_may_stand(id, sender_id, tx))
+}
+
+fn invitation_may_stand(member_id: Str, sender_id: Str, tx: Tx) -> Bool {
   member = tx.members.get(member_id) else return true
   if not member.invited or member.role < Role.purchaser.rank() { return true }
   tx.members.get(sender_id) is some(sender)

@@ -100,9 +100,7 @@ pub State is saved_state.Stored {
     // those, so a bid needn't wait for it.
     tx.guard_rule(
       "an open invitation to be a purchaser or an admin is from an enabled admin",
-      not is_purchaser or invited_by.all()
-        .to_list()
-        .all(((id, sender_id)) => { rules.invitation_may_stand(id, sender_id, tx) }),
+      not is_purchaser or rules.invitations_may_stand(after, tx),
     )
 
     // ## Orders
