@@ -3,7 +3,6 @@
 import calls
 import server/backend { Password, Session, Tx, User }
 import server/saved_state
-import ../share/joining { anyone_may_join }
 import ./access
 import ./account_mail
 import ./roles { Role }
@@ -48,7 +47,6 @@ export mutation join(
 
   claim never uses saved_state.Database.state
 
-  if not anyone_may_join { fail calls.forbidden("You need an invitation to join.") }
   check_name(name)
   account_mail.check_can_send()
   backend.sign_up_with_code(edit session, email, password, code, database, (draft, user) => {
