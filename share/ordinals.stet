@@ -1,4 +1,4 @@
-// Places, as the page and the mail write them.
+// Places, as the page writes them.
 
 const words: List<Text> = [
   "first", "second", "third", "fourth", "fifth", "sixth", "seventh", "eighth", "ninth", "tenth",

@@ -371,7 +371,7 @@ fn Firm.response(self) -> Response {
   if @is_not_bidding { :not_bidding(@reason) } else if @has_bid { :has_bid } else { :no_bid }
 }
 
-test "whatever happens in an outage, the list, the boards and the mail agree with the ticket" (
+test "whatever happens in an outage, the list, the boards and the mail agree with a plain model" (
   steps: Steps,
 ) {
   set_time_limit(2m)

@@ -1,5 +1,5 @@
 // An order's life: it's posted, perhaps extended, closes at its deadline, and may be canceled.
-import calls { Seen }
+import calls
 import server/backend { Staff, Tx, User }
 import server/jobs
 import ./access

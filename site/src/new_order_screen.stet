@@ -3,9 +3,9 @@ import drafts
 import editing { Draft }
 import icons { Icon }
 import router
-import ../../share/pricing { DailyRate, Days, Formula }
+import ../../share/pricing { Formula }
 import ../../src/audience { Audience }
-import ../../src/order { Line, Posting }
+import ../../src/order { Posting }
 import ../../src/orders { NewOrder, Template }
 import ../../src/people { Person }
 import ./layout { Field, Shell, UnitField }

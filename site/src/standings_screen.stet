@@ -7,7 +7,7 @@ import ../../src/audience
 import ../../src/orders { Details }
 import ../../src/people { Accounts }
 import ../../src/questions
-import ../../src/standings { Bidder, Decided, Standings }
+import ../../src/standings { Bidder, Standings }
 import ./audience_card { AudienceCard }
 import ./bidder_parts { DisabledMark, name_and_address }
 import ./bid_history { BidChart, BidRecord }
