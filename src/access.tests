@@ -5,17 +5,20 @@ import server/request_search
 import server/scenarios { Reply, TestClient, anonymous, wait }
 import server/two_worlds
 import ../share/pricing { Days, Price, Terms }
-import ./account { joined, signed_in }
+import ./account
 import ./audience { Audience }
-import ./bidding { bid, positions }
+import ./bidding
+import ./helpers {
+  bid, choice_of, framing_lumber, id_of, invited, joined, positions, post_order, signed_in,
+}
 import ./main { play }
-import ./order { Posting, framing_lumber }
-import ./orders { NewOrder, post_order }
-import ./people { id_of, invited }
-import ./questions { QuestionId }
-import ./standings { Choice, choice_of }
-import ./trades
 import ./not_bidding
+import ./order { Posting }
+import ./orders { NewOrder }
+import ./people
+import ./questions { QuestionId }
+import ./standings { Choice }
+import ./trades
 
 // This finds each export by itself, and fails if a supplier can use it to see or change what's
 // another's, or can use what's only for purchasers. An order for everyone is meant to be shared.

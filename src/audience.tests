@@ -3,31 +3,25 @@ import server/scenarios {
   TestClient, anonymous, checkpoint, kill, set_peer, start, stored_rows, wait,
 }
 import ../share/pricing { Terms, Usd }
-import ./account { address_of, joined, mailed_code, signed_in }
-import ./bidding { bid, positions }
+import ./bidding
 import ./board
+import ./helpers {
+  add_to, address_of, bid, choice_of, first_question, give_trade, headlines, id_of, ids_of, invited,
+  joined, listed_for, mail_from, mailed_code, positions, post_for, post_order, say_no, set_enabled,
+  signed_in, take_off_from, undo_no,
+}
 import ./main { play }
-import ./notices { headlines, mail_from }
-import ./orders { post_order }
-import ./people { id_of, invited, set_enabled }
-import ./questions { first_question }
+import ./not_bidding
+import ./orders
+import ./people
+import ./questions
 import ./reset
-import ./standings { choice_of }
-import ./trades { Firms, firms, give_trade }
-import ./not_bidding { say_no, undo_no }
+import ./standings
+import ./trades { Firms, firms }
 
 with scenarios
 
 const news = "A new order is open for bids."
-
-pub fn ids_of(staff: TestClient, names: List<Text>) -> List<Text> {
-  names.map(name => id_of(staff, name))
-}
-
-// Posts an order that asks only those suppliers, and returns its number.
-pub fn post_for(purchaser: TestClient, names: List<Text>, open_for: Duration = 2h) -> Int {
-  post_order(purchaser, open_for, :chosen(ids_of(purchaser, names)))
-}
 
 // Kim's order 101 asks Harlow and Birch, and all the mail so far has been sent.
 pub fn lumber_job(open_for: Duration = 2h) -> Firms {
@@ -35,12 +29,6 @@ pub fn lumber_job(open_for: Duration = 2h) -> Firms {
   _ = post_for(everyone.kim, ["Harlow", "Birch"], open_for)
   wait(5s)
   everyone
-}
-
-// Returns the numbers on someone's board, and then those in their past orders.
-pub fn listed_for(client: TestClient) -> List<Int> {
-  shown = client.send(Server.board.current())
-  (shown.open + shown.closed + client.send(Server.board.past())).map(it => it.number)
 }
 
 fn reads(client: TestClient, number: Int) -> List<Text> {
@@ -63,7 +51,7 @@ fn writes(client: TestClient, number: Int) -> List<Text> {
   ].map(reply => "{reply.status()} {reply.body}")
 }
 
-pub fn is_hidden_from(client: TestClient, number: Int) -> Bool {
+fn is_hidden_from(client: TestClient, number: Int) -> Bool {
   reads(client, number) == reads(client, 999)
     and writes(client, number) == writes(client, 999)
     and not listed_for(client).has(number)
@@ -158,14 +146,6 @@ test "past orders has the latest thousand that each person can see" {
 }
 
 // ## Adding and taking off
-
-pub fn add_to(purchaser: TestClient, number: Int, names: List<Text>) {
-  purchaser.send(Server.audience.add(number, ids_of(purchaser, names)))
-}
-
-pub fn take_off_from(purchaser: TestClient, number: Int, name: Str) {
-  purchaser.send(Server.audience.take_off(number, id_of(purchaser, name)))
-}
 
 test "someone who is added is mailed once, reads the answers so far, and can bid" {
   play(() => {

@@ -1,14 +1,14 @@
 // Choosing suppliers, and seeing who has answered, through the page.
 import test_tabs { BrowserTab, css }
 import server/scenarios { TestClient, wait }
-import ./account { address_of, signed_in }
-import ./audience { add_to, listed_for, lumber_job, take_off_from }
-import ./bidding { bid }
+import ./audience { lumber_job }
+import ./helpers {
+  add_to, address_of, bid, choice_of, id_of, listed_for, mail_from, post_order, roster, set_enabled,
+  signed_in, take_off_from,
+}
 import ./main { catch_up, play }
-import ./notices { mail_from }
-import ./orders { post_order }
-import ./people { id_of, set_enabled }
-import ./standings { choice_of }
+import ./people
+import ./standings
 import ./trades { Firms, firms }
 
 with scenarios, test_tabs
@@ -166,15 +166,6 @@ test "two hundred suppliers can be picked from on a phone" {
 }
 
 // ## Who has answered
-
-// Returns the count, and then a line for each supplier.
-pub fn roster(tab: BrowserTab) -> List<Text> {
-  rows = List.filled_by(tab.count(css(".asked tbody tr")), i => {
-    tab.texts(css(".asked tbody tr:nth-child({i + 1}) .two-lines > *"))
-  })
-
-  tab.texts(css(".audience > p")) + rows.map(it => it.join(", "))
-}
 
 test "the standings list who is asked, with those who haven't bid first, even after the award" {
   play(() => {

@@ -1,26 +1,12 @@
 import tasks
-import test_tabs { BrowserTab, becomes_true, css }
+import test_tabs { becomes_true, css }
 import server/scenarios { TestClient, anonymous, kill, move_clock, start, wait }
-import ../share/pricing { Days, Price, Usd }
-import ./account { joined, signed_in }
+import ../share/pricing { Price, Usd }
+import ./helpers { bid, invited, joined, positions, post_order, sign, signed_in, type_terms }
 import ./main { catch_up, play }
-import ./orders { post_order }
-import ./people { invited }
+import ./orders
 
 with scenarios
-
-// The order from `post_order` adds $150 for each day, and takes off $4 for each day of credit.
-pub fn bid(supplier: TestClient, number: Int, price: Price, days: Days = 7, credit: Days = 30) {
-  supplier.send(Server.bidding.offer(number, Terms {
-    price,
-    delivery_days: days,
-    credit_days: credit,
-  }))
-}
-
-pub fn positions(suppliers: [TestClient], number: Int) -> List<Position> {
-  suppliers.map(supplier => supplier.send(Server.bidding.mine(number)).position)
-}
 
 fn prices(supplier: TestClient, number: Int) -> List<Price> {
   supplier.send(Server.bidding.mine(number)).offers.map(it => it.terms.price)
@@ -148,14 +134,6 @@ test "a supplier can bid a thousand times at once, and then every ten minutes" {
 }
 
 // ## Through the page
-
-pub fn type_terms(tab: BrowserTab, price: Str, days: Str, credit: Str) {
-  tab.type("Price, delivered", price)
-  tab.type("Delivery after the award", days)
-  tab.type("Payment credit", credit)
-}
-
-pub fn sign(tab: BrowserTab) -> Text { tab.texts(css(".sign .wording")).join("") }
 
 test "a supplier sees their cost worked out, bids, is passed, and gets back in front"
     with test_tabs {

@@ -1,11 +1,9 @@
 import test_tabs { css, open_tab }
 import server/scenarios { TestClient, anonymous, wait }
-import ./account { sign_in_by_form, signed_in }
-import ./bidding { bid }
+import ./helpers { bid, choice_of, invited, post_order, sign_in_by_form, signed_in }
 import ./main { play }
-import ./orders { post_order }
-import ./people { invited }
-import ./standings { choice_of, contest }
+import ./orders
+import ./standings { contest }
 
 test "a new board is empty, and a visitor has to sign in to see it" with scenarios, test_tabs {
   play(() => {

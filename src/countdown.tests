@@ -3,12 +3,11 @@ import test_server { every_time }
 import test_tabs { BrowserTab, css }
 import server/scenarios { move_clock, wait }
 import ../site/src/server_clock { DeviceClock }
-import ./account { signed_in }
-import ./bidding { positions, type_terms }
+import ./helpers { positions, post_order, signed_in, type_terms }
 import ./main { play }
 import ./not_bidding { four_asked }
+import ./orders
 import ./trades { Firms }
-import ./orders { post_order }
 
 shared type WrongClock { fast_by: Duration = 0s }
 

@@ -2,16 +2,19 @@
 import tasks
 import test_tabs { BrowserTab, css }
 import server/scenarios { TestClient, anonymous, checkpoint, wait }
-import ./account { address_of, joined, mailed_code, signed_in }
-import ./bidding { positions, sign }
+import ./account
+import ./bidding
+import ./helpers {
+  address_of, choice_of, headlines, id_of, invited, joined, mail_from, mailed_code, positions,
+  post_order, set_enabled, sign, signed_in, status_of,
+}
 import ./main { catch_up, play }
-import ./notices { headlines, mail_from }
 import ./order { Status }
-import ./orders { post_order, status_of }
-import ./people { id_of, invited, set_enabled }
+import ./orders
+import ./people
 import ./questions
 import ./reset
-import ./standings { Yard, choice_of, yard }
+import ./standings { Yard, yard }
 
 with scenarios
 

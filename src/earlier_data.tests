@@ -3,13 +3,14 @@
 // A scene numbers its calls, and the journal remembers a few from 300 on, so keep this one shorter.
 import test_tabs { css }
 import server/scenarios { anonymous, checkpoint, stored_rows, wait }
-import ./account { address_of, joined, mailed_code, signed_in }
-import ./audience { listed_for, take_off_from }
-import ./bidding { bid }
+import ./account
+import ./audience
+import ./helpers {
+  address_of, bid, headlines, id_of, joined, listed_for, mailed_code, say_no, set_enabled,
+  signed_in, take_off_from,
+}
 import ./main { play }
-import ./not_bidding { say_no }
-import ./notices { headlines }
-import ./people { id_of, set_enabled }
+import ./people
 import ./reset
 
 const journal: [u8] = embed "earlier_data.journal"

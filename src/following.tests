@@ -2,15 +2,16 @@
 // send that for any query, so when it's answered mustn't give a rival away.
 import tasks
 import server/scenarios { TestClient, served_routes, wait }
-import ./account { signed_in }
-import ./audience { add_to, lumber_job, post_for, take_off_from }
-import ./bidding { bid }
+import ./audience { lumber_job }
+import ./helpers {
+  add_to, bid, give_trade, id_of, invited, post_for, post_order, say_no, set_enabled, signed_in,
+  take_off_from, undo_no,
+}
 import ./main { play }
-import ./not_bidding { four_asked, say_no, undo_no }
-import ./orders { post_order }
-import ./people { id_of, invited, set_enabled }
+import ./not_bidding { four_asked }
+import ./orders
 import ./questions
-import ./trades { Firms, give_trade }
+import ./trades { Firms }
 
 with scenarios
 

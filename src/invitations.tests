@@ -1,13 +1,13 @@
 // An invitation to be a purchaser or an admin lasts only as long as its sender is an enabled admin.
 import calls
 import tasks
-import server/scenarios {
-  Checkpoint, TestClient, anonymous, checkpoint, kill, set_peer, start, wait,
+import server/scenarios { TestClient, anonymous, checkpoint, kill, set_peer, start, wait }
+import ./account
+import ./helpers {
+  add_to, address_of, id_of, invited, listed_for, mailed_code, post_for, set_enabled, signed_in,
 }
-import ./account { address_of, mailed_code, signed_in }
-import ./audience { add_to, listed_for, post_for }
 import ./main { play }
-import ./people { id_of, invited, set_enabled }
+import ./people
 import ./reset
 import ./roles { Role }
 

@@ -2,13 +2,11 @@
 import test_tabs { BrowserTab, css, in_row }
 import server/scenarios { TestClient, wait }
 import ../share/pricing { Usd }
-import ./account { signed_in }
-import ./bidding { bid }
+import ./helpers { bid, choice_of, invited, post_order, signed_in }
 import ./main { catch_up, play }
 import ./order { Status }
-import ./orders { post_order }
-import ./people { invited }
-import ./standings { Yard, choice_of, yard }
+import ./orders
+import ./standings { Yard, yard }
 
 with scenarios, test_tabs
 

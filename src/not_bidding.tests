@@ -2,15 +2,16 @@ import tasks
 import server/scenarios {
   TestClient, anonymous, checkpoint, kill, set_peer, start, stored_rows, wait,
 }
-import ./account { joined }
-import ./audience { add_to, post_for, take_off_from }
-import ./bidding { Position, bid, positions }
+import ./bidding { Position }
+import ./helpers {
+  add_to, bid, choice_of, headlines, joined, mail_from, positions, post_for, say_no, take_off_from,
+  undo_no,
+}
 import ./main { play }
-import ./notices { headlines, mail_from }
-import ./standings { choice_of }
-import ./trades { Firms, firms }
-import ./questions
 import ./orders
+import ./questions
+import ./standings
+import ./trades { Firms, firms }
 
 with scenarios
 
@@ -20,14 +21,6 @@ pub fn four_asked(open_for: Duration = 2h) -> Firms {
   _ = post_for(everyone.kim, ["Birch", "Coastal", "Dale", "Harlow"], open_for)
   wait(5s)
   everyone
-}
-
-pub fn say_no(supplier: TestClient, reason: Str = "", number: Int = 101) {
-  supplier.send(Server.not_bidding.say(number, reason))
-}
-
-pub fn undo_no(supplier: TestClient, number: Int = 101) {
-  supplier.send(Server.not_bidding.undo(number))
 }
 
 fn position_of(supplier: TestClient) -> Position { positions([supplier], 101)[0] }

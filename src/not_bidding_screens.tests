@@ -1,16 +1,16 @@
 // Saying "Not bidding", and seeing who has said it, through the page.
 import test_tabs { BrowserTab, css }
 import server/scenarios { kill, start, wait }
-import ./audience { add_to }
-import ./audience_screens { roster }
-import ./bidding { bid, positions, sign, type_terms }
+import ./helpers {
+  add_to, bid, choice_of, mail_from, positions, post_order, roster, say_no, sign, type_terms,
+  undo_no,
+}
 import ./main { catch_up, play }
-import ./not_bidding { four_asked, say_no, undo_no }
-import ./notices { mail_from }
-import ./orders { post_order }
-import ./standings { choice_of }
-import ./trades { Firms, firms }
+import ./not_bidding { four_asked }
+import ./orders
 import ./questions
+import ./standings
+import ./trades { Firms, firms }
 
 with scenarios, test_tabs
 

@@ -1,53 +1,20 @@
-import server/scenarios {
-  Checkpoint, OutgoingCall, TestClient, checkpoint, kill, set_peer, start, wait,
-}
+import server/scenarios { TestClient, checkpoint, set_peer, wait }
 import ../share/pricing { Usd }
-import ./account { address_of, joined, signed_in }
-import ./audience { Audience, add_to, ids_of, take_off_from }
-import ./bidding { Position, bid, positions, three_suppliers }
+import ./audience { Audience }
+import ./bidding { Position, three_suppliers }
+import ./helpers {
+  add_to, address_of, bid, choice_of, first_question, headlines, ids_of, invited, joined, mail_from,
+  positions, post_order, say_no, set_enabled, signed_in, status_of, take_off_from,
+}
 import ./main { play }
-import ./not_bidding { say_no }
 import ./order { Status }
-import ./orders { post_order, status_of }
-import ./people { invited, set_enabled }
-import ./questions { first_question }
-import ./standings { choice_of, contest }
+import ./orders
+import ./people
+import ./questions
+import ./standings { contest }
 import ./trades { Firms, firms }
 
 with scenarios
-
-const purchasers: List<Text> = ["admin", "Kim", "Lee", "Pat"]
-
-const everyone: List<Text> =
-  purchasers + ["Ann", "Birch", "Bo", "Coastal", "Cy", "Dale", "Eve", "Harlow", "Mal"]
-
-// Takes a step, and returns who was mailed about it, with the first line of each mail.
-pub fn mail_from(step: fn()) -> List<Text> {
-  wait(5s)
-  since = checkpoint()
-  step()
-  wait(5s)
-  var found = List<Text>()
-  for name in everyone {
-    for sent in since.outgoing_calls("MAIL {address_of(name)}") {
-      found.push("{name}: {sent.body.lines()[0]}")
-      expect_plain(sent, name)
-    }
-  }
-
-  found
-}
-
-// Every mail here is about order 101.
-fn expect_plain(sent: OutgoingCall, name: Str) {
-  [headline, ..] = sent.body.lines() else panic("a mail has a first line")
-  page = if purchasers.has(name) { "/standings" } else { "" }
-  expect "{sent.header("subject")}." == "Order 101: {headline}"
-  expect sent.body.lines()[1..]
-    == ["", "Order 101: Framing lumber", "https://app.example/orders/101{page}"]
-  expect sent.header("to") == address_of(name)
-  for other in everyone { expect sent.contains(address_of(other)) == (other == name) }
-}
 
 test "suppliers who can sign in and bid are mailed a link to a new order" {
   play(() => {
@@ -200,10 +167,6 @@ test "a held-up extension isn't sent to someone who is taken off, even if they'r
 }
 
 // ## When the relay has been down
-
-pub fn headlines(since: Checkpoint, name: Str) -> List<Text> {
-  since.outgoing_calls("MAIL {address_of(name)}").map(sent => Text(sent.body.lines()[0]))
-}
 
 test "a supplier whose bid has been put back isn't then told that it's set aside" {
   play(() => {

@@ -1,25 +1,9 @@
 import test_tabs { css }
-import server/scenarios { TestClient, anonymous, kill, start, wait }
-import ./account { joined, signed_in }
+import server/scenarios { anonymous, kill, start, wait }
+import ./helpers { framing_lumber, invited, joined, post_order, signed_in, status_of }
 import ./main { play }
-import ./order { framing_lumber }
-import ./people { invited }
 
 with scenarios
-
-// Posts the order for framing lumber, and returns its number.
-pub fn post_order(
-  purchaser: TestClient,
-  open_for: Duration = 2h,
-  audience: Audience = :everyone,
-) -> Int {
-  deadline = Clock.now() + open_for
-  purchaser.send(Server.orders.post(NewOrder { posting: framing_lumber(), deadline, audience }))
-}
-
-pub fn status_of(client: TestClient, number: Int) -> Status {
-  client.send(Server.orders.get(number)).status
-}
 
 test "a supplier reads what a purchaser has posted, and a stranger can't" {
   play(() => {

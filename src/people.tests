@@ -1,30 +1,13 @@
 import tasks
 import test_tabs { becomes_true, css }
-import server/scenarios { TestClient, anonymous, checkpoint, kill, start, wait }
-import ./account { address_of, joined, mailed_code, signed_in }
+import server/scenarios { anonymous, checkpoint, kill, start, wait }
+import ./helpers {
+  address_of, id_of, invited, joined, mailed_code, post_order, set_enabled, signed_in,
+}
 import ./main { play }
-import ./orders { post_order }
-import ./people
+import ./orders
 import ./reset
 import ./roles { Role }
-
-// Returns someone whom the admin has invited, and their account's id. `name` gives their address,
-// and `shown_as` lets them have the same name as someone else.
-pub fn invited(name: Str, role: Role = :supplier, shown_as: Str? = none) -> (TestClient, Text) {
-  (admin, since) = (signed_in("admin"), checkpoint())
-  admin.send(Server.people.invite(shown_as else name, address_of(name), role))
-  anonymous().send(Server.reset.set_password(mailed_code(name, since), "a-password"))
-  (signed_in(name), id_of(admin, name))
-}
-
-pub fn id_of(staff: TestClient, name: Str) -> Text {
-  everyone = staff.send(Server.people.list())
-  copy (everyone.first_where(it => it.email == address_of(name)) else panic("not listed")).id
-}
-
-pub fn set_enabled(staff: TestClient, name: Str, is_enabled: Bool) {
-  staff.send(Server.people.set_disabled(id_of(staff, name), not is_enabled))
-}
 
 test "an admin invites another, demotes them, and disables them" with scenarios, test_tabs {
   play(() => {

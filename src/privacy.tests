@@ -1,7 +1,6 @@
 import server/scenarios { served_routes }
-import ./account { signed_in }
+import ./helpers { invited, signed_in }
 import ./main { play }
-import ./people { invited }
 
 // `Query` and `Mutation` have a case for each of these.
 const proved: List<Text> = [

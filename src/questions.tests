@@ -1,18 +1,13 @@
 import json
 import test_tabs { becomes_true, css }
-import server/scenarios { TestClient, wait }
-import ./account { joined, signed_in }
+import server/scenarios { wait }
+import ./helpers { choice_of, first_question, invited, joined, post_order, signed_in }
 import ./main { catch_up, play }
 import ./order { Status }
-import ./orders { post_order }
-import ./people { invited }
-import ./standings { Yard, choice_of, contest, yard }
+import ./orders
+import ./standings { Yard, contest, yard }
 
 with scenarios
-
-pub fn first_question(client: TestClient, number: Int) -> QuestionId {
-  copy client.send(Server.questions.list(number)).unanswered[0].id
-}
 
 test "a rival sees the purchaser's wording of a question, and not the asker's" with test_tabs {
   play(() => {

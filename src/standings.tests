@@ -1,11 +1,9 @@
 import tasks
 import test_tabs { BrowserTab, becomes_true, css }
 import server/scenarios { TestClient, wait }
-import ./account { signed_in }
-import ./bidding { bid, positions, sign, three_suppliers }
+import ./bidding { three_suppliers }
+import ./helpers { bid, choice_of, invited, positions, post_order, sign, signed_in, status_of }
 import ./main { catch_up, play }
-import ./orders { post_order, status_of }
-import ./people { invited }
 
 with scenarios
 
@@ -40,11 +38,6 @@ pub fn yard() -> Yard {
   bid(coastal, number, 19_000)
   wait(5s)
   Yard { kim, pat, harlow, birch, coastal, number }
-}
-
-pub fn choice_of(purchaser: TestClient, number: Int, name: Str) -> Seen<Choice> {
-  everyone = purchaser.send(Server.standings.of(number)).bidders
-  Seen.of((everyone.first_where(it => it.name == name) else panic("they haven't bid")).choice)
 }
 
 test "a purchaser sees every bid in order of place, and a supplier can't" {

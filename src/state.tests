@@ -2,7 +2,8 @@
 // would notice if a rule were weakened or removed.
 import ../share/pricing { Days, Price, Terms, Usd }
 import ./bid { Standing }
-import ./order { framing_lumber, Status }
+import ./helpers { framing_lumber }
+import ./order { Status }
 import ./question { Message, Outcome }
 
 const deadline = Moment.epoch() + 2h

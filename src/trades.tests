@@ -1,9 +1,9 @@
 import tasks
 import test_tabs { BrowserTab, css }
 import server/scenarios { TestClient, stored_rows, wait }
-import ./account { address_of, joined, signed_in }
+import ./helpers { address_of, give_trade, id_of, invited, joined, set_enabled, signed_in }
 import ./main { catch_up, play }
-import ./people { id_of, invited, set_enabled }
+import ./people
 
 with scenarios
 
@@ -25,10 +25,6 @@ pub fn firms() -> Firms {
   give_trade(kim, "Coastal", "Roofing")
   give_trade(kim, "Dale", "Concrete")
   Firms { kim, pat, harlow, birch, coastal, dale }
-}
-
-pub fn give_trade(staff: TestClient, name: Str, trade: Str) {
-  staff.send(Server.trades.give(id_of(staff, name), trade))
 }
 
 fn trades_of(staff: TestClient, name: Str) -> List<Text> {

@@ -1,9 +1,8 @@
 // No route saves a name that shows as nothing.
 import json
 import server/scenarios { TestClient, anonymous, stored_rows }
-import ./account { signed_in }
+import ./helpers { invited, signed_in }
 import ./main { play }
-import ./people { invited }
 import ./trades
 
 with scenarios

@@ -1,0 +1,230 @@
+// The helpers that scenes share. `play`, in main.tests, starts the server for a scene.
+//
+// `Server.FILE.NAME(…)` makes the call that the page would. A client's `send` sends it and returns
+// the result, or fails as it would on the page. `post_call` returns the whole reply.
+import calls { Seen }
+import test_tabs { BrowserTab, css }
+import server/scenarios {
+  Checkpoint, OutgoingCall, Reply, TestClient, anonymous, as_user, becomes_true, checkpoint,
+  last_as_reply, wait,
+}
+import ../share/pricing { Days, Formula, Price, Terms }
+import ./account
+import ./audience { Audience }
+import ./bidding { Position }
+import ./board
+import ./not_bidding
+import ./order { Line, Posting, Status }
+import ./orders { NewOrder }
+import ./people
+import ./questions { QuestionId }
+import ./reset
+import ./roles { Role }
+import ./standings { Choice }
+import ./trades
+
+// ## Accounts
+
+// "Harlow Timber" is harlow@example.com.
+pub fn address_of(name: Str) -> Text { "{name.cut(' ').0.lower_ascii()}@example.com" }
+
+// The settings in `play` add an admin, who is `signed_in("admin")`.
+pub fn signed_in(name: Str) -> TestClient {
+  signing_in = Server.account.sign_in(address_of(name), "a-password")
+  as_user(name).with_login(anonymous().post_call(signing_in))
+}
+
+pub fn joined(name: Str) -> TestClient {
+  since = checkpoint()
+  _ = post_join(name, none)
+  as_user(name).with_login(post_join(name, mailed_code(name, since)))
+}
+
+pub fn post_join(name: Str, code: Text?) -> Reply {
+  anonymous().post_call(Server.account.join(name, address_of(name), "a-password", code))
+}
+
+// Returns someone whom the admin has invited, and their account's id. `name` gives their address,
+// and `shown_as` lets them have the same name as someone else.
+pub fn invited(name: Str, role: Role = :supplier, shown_as: Str? = none) -> (TestClient, Text) {
+  (admin, since) = (signed_in("admin"), checkpoint())
+  admin.send(Server.people.invite(shown_as else name, address_of(name), role))
+  anonymous().send(Server.reset.set_password(mailed_code(name, since), "a-password"))
+  (signed_in(name), id_of(admin, name))
+}
+
+pub fn id_of(staff: TestClient, name: Str) -> Text {
+  everyone = staff.send(Server.people.list())
+  copy (everyone.first_where(it => it.email == address_of(name)) else panic("not listed")).id
+}
+
+pub fn ids_of(staff: TestClient, names: List<Text>) -> List<Text> {
+  names.map(name => id_of(staff, name))
+}
+
+pub fn set_enabled(staff: TestClient, name: Str, is_enabled: Bool) {
+  staff.send(Server.people.set_disabled(id_of(staff, name), not is_enabled))
+}
+
+pub fn give_trade(staff: TestClient, name: Str, trade: Str) {
+  staff.send(Server.trades.give(id_of(staff, name), trade))
+}
+
+// ## Orders
+
+// A day of waiting costs $150, and a day of credit is worth $4.
+pub fn framing_lumber() -> Posting {
+  Posting {
+    title: "Framing lumber",
+    site: "Alder Street, lot 4",
+    lines: [
+      Line { id: 1, material: "2×6 studs, 10 ft", quantity: "640" },
+      Line { id: 2, material: "OSB sheathing", quantity: "210 sheets" },
+    ],
+    notes: "Bring a forklift.",
+    formula: Formula {
+      waiting_rate: 150,
+      credit_rate: 4,
+      max_delivery_days: 21,
+      max_credit_days: 60,
+    },
+  }
+}
+
+// Posts the order for framing lumber, and returns its number.
+pub fn post_order(
+  purchaser: TestClient,
+  open_for: Duration = 2h,
+  audience: Audience = :everyone,
+) -> Int {
+  deadline = Clock.now() + open_for
+  purchaser.send(Server.orders.post(NewOrder { posting: framing_lumber(), deadline, audience }))
+}
+
+// Posts an order that asks only those suppliers, and returns its number.
+pub fn post_for(purchaser: TestClient, names: List<Text>, open_for: Duration = 2h) -> Int {
+  post_order(purchaser, open_for, :chosen(ids_of(purchaser, names)))
+}
+
+pub fn add_to(purchaser: TestClient, number: Int, names: List<Text>) {
+  purchaser.send(Server.audience.add(number, ids_of(purchaser, names)))
+}
+
+pub fn take_off_from(purchaser: TestClient, number: Int, name: Str) {
+  purchaser.send(Server.audience.take_off(number, id_of(purchaser, name)))
+}
+
+// Returns the numbers on someone's board, and then those in their past orders.
+pub fn listed_for(client: TestClient) -> List<Int> {
+  shown = client.send(Server.board.current())
+  (shown.open + shown.closed + client.send(Server.board.past())).map(it => it.number)
+}
+
+pub fn status_of(client: TestClient, number: Int) -> Status {
+  client.send(Server.orders.get(number)).status
+}
+
+// ## Bids and questions
+
+// The order from `post_order` adds $150 for each day, and takes off $4 for each day of credit.
+pub fn bid(supplier: TestClient, number: Int, price: Price, days: Days = 7, credit: Days = 30) {
+  supplier.send(Server.bidding.offer(number, Terms {
+    price,
+    delivery_days: days,
+    credit_days: credit,
+  }))
+}
+
+pub fn positions(suppliers: [TestClient], number: Int) -> List<Position> {
+  suppliers.map(supplier => supplier.send(Server.bidding.mine(number)).position)
+}
+
+pub fn say_no(supplier: TestClient, reason: Str = "", number: Int = 101) {
+  supplier.send(Server.not_bidding.say(number, reason))
+}
+
+pub fn undo_no(supplier: TestClient, number: Int = 101) {
+  supplier.send(Server.not_bidding.undo(number))
+}
+
+pub fn choice_of(purchaser: TestClient, number: Int, name: Str) -> Seen<Choice> {
+  everyone = purchaser.send(Server.standings.of(number)).bidders
+  Seen.of((everyone.first_where(it => it.name == name) else panic("they haven't bid")).choice)
+}
+
+pub fn first_question(client: TestClient, number: Int) -> QuestionId {
+  copy client.send(Server.questions.list(number)).unanswered[0].id
+}
+
+// ## Mail
+
+// Returns the code in the newest mail to them, which starts with that or with a link that ends in
+// it.
+pub fn mailed_code(name: Str, since: Checkpoint) -> Text {
+  to_them: Text = "MAIL {address_of(name)}"
+  expect becomes_true(20s, () => not since.outgoing_calls(to_them).is_empty())
+  line = copy last_as_reply(since.outgoing_calls(to_them)).body.lines()[0]
+  Text(line.cut('#').1 else line)
+}
+
+pub fn headlines(since: Checkpoint, name: Str) -> List<Text> {
+  since.outgoing_calls("MAIL {address_of(name)}").map(sent => Text(sent.body.lines()[0]))
+}
+
+const purchasers: List<Text> = ["admin", "Kim", "Lee", "Pat"]
+
+const mailboxes: List<Text> =
+  purchasers + ["Ann", "Birch", "Bo", "Coastal", "Cy", "Dale", "Eve", "Harlow", "Mal"]
+
+// Takes a step, and returns who was mailed about it, with the first line of each mail.
+pub fn mail_from(step: fn()) -> List<Text> {
+  wait(5s)
+  since = checkpoint()
+  step()
+  wait(5s)
+  var found = List<Text>()
+  for name in mailboxes {
+    for sent in since.outgoing_calls("MAIL {address_of(name)}") {
+      found.push("{name}: {sent.body.lines()[0]}")
+      expect_plain(sent, name)
+    }
+  }
+
+  found
+}
+
+// Every mail here is about order 101.
+fn expect_plain(sent: OutgoingCall, name: Str) {
+  [headline, ..] = sent.body.lines() else panic("a mail has a first line")
+  page = if purchasers.has(name) { "/standings" } else { "" }
+  expect "{sent.header("subject")}." == "Order 101: {headline}"
+  expect sent.body.lines()[1..]
+    == ["", "Order 101: Framing lumber", "https://app.example/orders/101{page}"]
+  expect sent.header("to") == address_of(name)
+  for other in mailboxes { expect sent.contains(address_of(other)) == (other == name) }
+}
+
+// ## The page
+
+pub fn sign_in_by_form(tab: BrowserTab, name: Str, password: Str) {
+  tab.type("Email", address_of(name))
+  tab.type("Password", password)
+  tab.click("Sign in")
+}
+
+pub fn type_terms(tab: BrowserTab, price: Str, days: Str, credit: Str) {
+  tab.type("Price, delivered", price)
+  tab.type("Delivery after the award", days)
+  tab.type("Payment credit", credit)
+}
+
+pub fn sign(tab: BrowserTab) -> Text { tab.texts(css(".sign .wording")).join("") }
+
+// Returns the count, and then a line for each supplier.
+pub fn roster(tab: BrowserTab) -> List<Text> {
+  rows = List.filled_by(tab.count(css(".asked tbody tr")), i => {
+    tab.texts(css(".asked tbody tr:nth-child({i + 1}) .two-lines > *"))
+  })
+
+  tab.texts(css(".audience > p")) + rows.map(it => it.join(", "))
+}
