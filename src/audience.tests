@@ -5,6 +5,7 @@ import server/scenarios {
 import ../share/pricing { Terms, Usd }
 import ./bidding
 import ./board
+import ./cast { Cast, cast, cast_asking }
 import ./helpers {
   add_to, address_of, bid, choice_of, first_question, give_trade, headlines, id_of, ids_of, invited,
   joined, listed_for, mail_from, mailed_code, positions, post_for, post_order, say_no, set_enabled,
@@ -17,19 +18,11 @@ import ./people
 import ./questions
 import ./reset
 import ./standings
-import ./trades { Firms, firms }
+import ./trades
 
 with scenarios
 
 const news = "A new order is open for bids."
-
-// Kim's order 101 asks Harlow and Birch, and all the mail so far has been sent.
-pub fn lumber_job(open_for: Duration = 2h) -> Firms {
-  everyone = firms()
-  _ = post_for(everyone.kim, ["Harlow", "Birch"], open_for)
-  wait(5s)
-  everyone
-}
 
 fn reads(client: TestClient, number: Int) -> List<Text> {
   [
@@ -59,7 +52,7 @@ fn is_hidden_from(client: TestClient, number: Int) -> Bool {
 
 test "an order runs its course among those who are asked, and doesn't exist for the others" {
   play(() => {
-    Firms { kim, pat, harlow, birch, coastal, dale } = firms()
+    Cast { kim, pat, harlow, birch, coastal, dale } = cast()
     since = checkpoint()
     expect mail_from(() => _ = post_for(kim, ["Harlow", "Birch", "Harlow"], open_for: 1m))
       == ["Birch: {news}", "Harlow: {news}"]
@@ -98,7 +91,7 @@ test "an order isn't posted for nobody, or if anyone who is named can't be asked
   )
 
   play(() => {
-    (Firms { kim, .. }, _) = (firms(), joined("Mal"))
+    (Cast { kim, .. }, _) = (cast(), joined("Mal"))
     set_enabled(kim, "Birch", false)
     expect mail_from(() => {
       expect post_for(kim, names) fails e and e.message.ends_with(refusal)
@@ -110,7 +103,7 @@ test "an order isn't posted for nobody, or if anyone who is named can't be asked
 
 test "a change of trades doesn't change who is asked" {
   play(() => {
-    Firms { kim, harlow, dale, .. } = lumber_job()
+    Cast { kim, harlow, dale, .. } = cast_asking(["Harlow", "Birch"])
     give_trade(kim, "Dale", " lumber ")
     kim.send(Server.trades.remove(id_of(kim, "Harlow"), "Lumber"))
     bid(harlow, 101, 18_000)
@@ -120,7 +113,7 @@ test "a change of trades doesn't change who is asked" {
 
 test "a supplier who is approved later can bid on an order for everyone, but on no other" {
   play(() => {
-    (Firms { kim, .. }, mal) = (lumber_job(), joined("Mal"))
+    (Cast { kim, .. }, mal) = (cast_asking(["Harlow", "Birch"]), joined("Mal"))
     number = post_order(kim)
     kim.send(Server.people.approve(id_of(kim, "Mal")))
     bid(mal, number, 18_000)
@@ -131,7 +124,7 @@ test "a supplier who is approved later can bid on an order for everyone, but on 
 test "past orders has the latest thousand that each person can see" {
   set_time_limit(3m)
   play(() => {
-    Firms { kim, harlow, dale, .. } = lumber_job()
+    Cast { kim, harlow, dale, .. } = cast_asking(["Harlow", "Birch"])
     kim.send(Server.orders.cancel(101, "The job is off."))
     only_dale = Audience.chosen(ids_of(kim, ["Dale"]))
     for _ in 0..1_000 {
@@ -149,7 +142,7 @@ test "past orders has the latest thousand that each person can see" {
 
 test "someone who is added is mailed once, reads the answers so far, and can bid" {
   play(() => {
-    Firms { kim, pat, harlow, coastal, .. } = lumber_job()
+    Cast { kim, pat, harlow, coastal, .. } = cast_asking(["Harlow", "Birch"])
     bid(harlow, 101, 18_000)
     harlow.send(Server.questions.ask(101, "Will spruce do?"))
     kim.send(Server.questions.answer(first_question(kim, 101), "Will spruce do?", "Yes."))
@@ -163,7 +156,7 @@ test "someone who is added is mailed once, reads the answers so far, and can bid
 
 test "nobody is added if anyone can't be, but someone who is already asked makes no difference" {
   play(() => {
-    Firms { kim, coastal, .. } = lumber_job()
+    Cast { kim, coastal, .. } = cast_asking(["Harlow", "Birch"])
     for name in ["Birch", "Dale"] { set_enabled(kim, name, false) }
     expect mail_from(() => {
       expect add_to(kim, 101, ["Coastal", "Dale"]) fails e
@@ -177,7 +170,7 @@ test "nobody is added if anyone can't be, but someone who is already asked makes
 
 test "someone who has bid or asked a question stays, even once that's set aside or declined" {
   play(() => {
-    Firms { kim, harlow, birch, .. } = lumber_job()
+    Cast { kim, harlow, birch, .. } = cast_asking(["Harlow", "Birch"])
     bid(harlow, 101, 18_000)
     birch.send(Server.questions.ask(101, "Will spruce do?"))
     for is_settled in [false, true] {
@@ -206,7 +199,7 @@ test "someone who has bid or asked a question stays, even once that's set aside 
 test "held-up mail is dropped if someone is taken off, so they're mailed once if they're added again" {
   is_added_in_outage = each(false, true)
   play(() => {
-    Firms { kim, coastal, .. } = lumber_job()
+    Cast { kim, coastal, .. } = cast_asking(["Harlow", "Birch"])
     since = checkpoint()
     set_peer("smtp", :down)
     add_to(kim, 101, ["Coastal", "Dale"])
@@ -229,7 +222,7 @@ test "held-up mail is dropped if someone is taken off, so they're mailed once if
 
 test "if someone bids just as they're taken off, one or the other is refused" {
   play(() => {
-    Firms { kim, birch, .. } = lumber_job()
+    Cast { kim, birch, .. } = cast_asking(["Harlow", "Birch"])
     terms = Terms { price: 18_500, delivery_days: 7, credit_days: 30 }
     calls_made = [
       birch.new_call(Server.bidding.offer(101, terms)),
@@ -250,7 +243,7 @@ test "if someone bids just as they're taken off, one or the other is refused" {
 
 test "if two purchasers add someone at once, both are asked" {
   play(() => {
-    Firms { kim, pat, coastal, dale, .. } = lumber_job()
+    Cast { kim, pat, coastal, dale, .. } = cast_asking(["Harlow", "Birch"])
     calls_made = [
       kim.new_call(Server.audience.add(101, ids_of(kim, ["Coastal"]))),
       pat.new_call(Server.audience.add(101, ids_of(pat, ["Dale"]))),
@@ -265,7 +258,7 @@ test "if two purchasers add someone at once, both are asked" {
 
 test "nobody is added or taken off from the deadline or a cancellation, or on an order for everyone" {
   play(() => {
-    Firms { kim, harlow, dale, .. } = lumber_job(open_for: 1m)
+    Cast { kim, harlow, dale, .. } = cast_asking(["Harlow", "Birch"], open_for: 1m)
     (canceled, for_everyone) = (post_for(kim, ["Harlow"]), post_order(kim))
     kim.send(Server.orders.cancel(canceled, "The job is off."))
     wait(kim.send(Server.orders.get(101)).deadline - Clock.now())
@@ -290,7 +283,7 @@ test "nobody is added or taken off from the deadline or a cancellation, or on an
 
 test "someone who is asked while they're invited sees the order once they accept" {
   play(() => {
-    (Firms { kim, .. }, since) = (lumber_job(), checkpoint())
+    (Cast { kim, .. }, since) = (cast_asking(["Harlow", "Birch"]), checkpoint())
     kim.send(Server.people.invite("Eve", address_of("Eve"), :supplier))
     expect post_for(kim, ["Eve"]) == 102
     anonymous().send(Server.reset.set_password(mailed_code("Eve", since), "a-password"))
@@ -302,7 +295,7 @@ test "someone who is asked while they're invited sees the order once they accept
 
 test "a withdrawn invitation comes off every order, and its address doesn't bring it back" {
   play(() => {
-    Firms { kim, harlow, dale, .. } = lumber_job()
+    Cast { kim, harlow, dale, .. } = cast_asking(["Harlow", "Birch"])
     kim.send(Server.people.invite("Eve", address_of("Eve"), :supplier))
     (open, closed) = (post_for(kim, ["Eve"]), post_for(kim, ["Eve", "Harlow"], open_for: 5s))
     wait(6s)
@@ -356,7 +349,7 @@ test "whatever happens in an outage, the list, the boards and the mail agree wit
 ) {
   set_time_limit(2m)
   play(() => {
-    (Firms { kim, harlow, birch, coastal, .. }, names) = (firms(), ["Harlow", "Birch", "Coastal"])
+    (Cast { kim, harlow, birch, coastal, .. }, names) = (cast(), ["Harlow", "Birch", "Coastal"])
     var clients = [harlow, birch, coastal]
     var model = [Firm { is_asked: true }, Firm { is_asked: true }, Firm { is_asked: false }]
     since = checkpoint()

@@ -1,7 +1,8 @@
 // Choosing suppliers, and seeing who has answered, through the page.
 import test_tabs { BrowserTab, css }
 import server/scenarios { TestClient, wait }
-import ./audience { lumber_job }
+import ./audience
+import ./cast { Cast, cast, cast_asking }
 import ./helpers {
   add_to, address_of, bid, choice_of, id_of, listed_for, mail_from, post_order, roster, set_enabled,
   signed_in, take_off_from,
@@ -9,7 +10,7 @@ import ./helpers {
 import ./main { catch_up, play }
 import ./people
 import ./standings
-import ./trades { Firms, firms }
+import ./trades
 
 with scenarios, test_tabs
 
@@ -36,7 +37,7 @@ fn names_asked(purchaser: TestClient, number: Int) -> List<Text> {
 
 test "a purchaser picks a trade and unticks one of it, and only the rest are mailed" {
   play(() => {
-    Firms { kim, .. } = firms()
+    Cast { kim, .. } = cast()
     tab = kim.open_tab("/new-order")
     fill_in_order(tab)
     tab.click("Post the order")
@@ -61,7 +62,7 @@ test "a purchaser picks a trade and unticks one of it, and only the rest are mai
 
 test "a supplier is found by name or address, and Enter ticks them but never posts the order" {
   play(() => {
-    Firms { kim, .. } = firms()
+    Cast { kim, .. } = cast()
     kim.send(Server.people.invite("Évans Steel", "yard2@example.com", :supplier))
     tab = kim.open_tab("/new-order")
     fill_in_order(tab)
@@ -84,7 +85,7 @@ test "a supplier is found by name or address, and Enter ticks them but never pos
 test "if someone can't be asked by the time that the order is posted, the form keeps everything" {
   is_withdrawn = each(false, true)
   play(() => {
-    Firms { kim, pat, .. } = firms()
+    Cast { kim, pat, .. } = cast()
     kim.send(Server.people.invite("Eve", address_of("Eve"), :supplier))
     tab = kim.open_tab("/new-order")
     fill_in_order(tab)
@@ -113,7 +114,7 @@ test "if someone can't be asked by the time that the order is posted, the form k
 
 test "a similar order starts with the same choice, less anyone who is disabled" {
   play(() => {
-    Firms { kim, .. } = lumber_job()
+    Cast { kim, .. } = cast_asking(["Harlow", "Birch"])
     set_enabled(kim, "Birch", false)
     tab = kim.open_tab("/orders/101/standings")
     tab.click("More")
@@ -169,7 +170,7 @@ test "two hundred suppliers can be picked from on a phone" {
 
 test "the standings list who is asked, with those who haven't bid first, even after the award" {
   play(() => {
-    Firms { kim, pat, harlow, coastal, .. } = lumber_job(open_for: 1m)
+    Cast { kim, pat, harlow, coastal, .. } = cast_asking(["Harlow", "Birch"], open_for: 1m)
     bid(harlow, 101, 18_000)
     (office, board) = (kim.open_tab("/orders/101/standings"), coastal.open_tab("/"))
     expect roster(office)[0] == "1 of 2 have bid" and board.is_visible("No orders are open.")
@@ -202,7 +203,7 @@ test "the standings list who is asked, with those who haven't bid first, even af
 
 test "a purchaser takes someone off, whose open screens then lose the order" {
   play(() => {
-    Firms { kim, harlow, birch, .. } = lumber_job()
+    Cast { kim, harlow, birch, .. } = cast_asking(["Harlow", "Birch"])
     (order, board) = (harlow.open_tab("/orders/101"), harlow.open_tab("/"))
     office = kim.open_tab("/orders/101/standings")
 
@@ -228,7 +229,7 @@ test "a purchaser takes someone off, whose open screens then lose the order" {
 
 test "the standings say if an order is for everyone, or for nobody" {
   play(() => {
-    Firms { kim, harlow, .. } = lumber_job()
+    Cast { kim, harlow, .. } = cast_asking(["Harlow", "Birch"])
     for name in ["Harlow", "Birch"] { take_off_from(kim, 101, name) }
     expect roster(kim.open_tab("/orders/101/standings"))
       == ["Nobody is asked, so no supplier sees this order."]
@@ -241,7 +242,7 @@ test "the standings say if an order is for everyone, or for nobody" {
 
 test "two purchasers each add someone from a screen that lists neither, and both are asked" {
   play(() => {
-    Firms { kim, pat, .. } = lumber_job()
+    Cast { kim, pat, .. } = cast_asking(["Harlow", "Birch"])
     tabs = [kim, pat].map(it => it.open_tab("/orders/101/standings"))
     for tab in tabs {
       tab.click("Add suppliers")
@@ -264,7 +265,7 @@ test "two purchasers each add someone from a screen that lists neither, and both
 
 test "adding someone is refused if the deadline passes while the dialog is open" {
   play(() => {
-    Firms { kim, .. } = lumber_job(open_for: 1m)
+    Cast { kim, .. } = cast_asking(["Harlow", "Birch"], open_for: 1m)
     tab = kim.open_tab("/orders/101/standings")
     tab.click("Add suppliers")
     toggle(tab, "Dale")

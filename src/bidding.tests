@@ -2,6 +2,7 @@ import tasks
 import test_tabs { becomes_true, css }
 import server/scenarios { TestClient, anonymous, kill, move_clock, start, wait }
 import ../share/pricing { Price, Usd }
+import ./cast { three_suppliers }
 import ./helpers { bid, invited, joined, positions, post_order, sign, signed_in, type_terms }
 import ./main { catch_up, play }
 import ./orders
@@ -11,8 +12,6 @@ with scenarios
 fn prices(supplier: TestClient, number: Int) -> List<Price> {
   supplier.send(Server.bidding.mine(number)).offers.map(it => it.terms.price)
 }
-
-pub fn three_suppliers() -> List<TestClient> { ["Ann", "Bo", "Cy"].map(name => invited(name).0) }
 
 test "places go by adjusted cost, so the cheapest price can come last" {
   play(() => {

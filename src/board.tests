@@ -1,9 +1,10 @@
 import test_tabs { css, open_tab }
 import server/scenarios { TestClient, anonymous, wait }
+import ./cast { contest }
 import ./helpers { bid, choice_of, invited, post_order, sign_in_by_form, signed_in }
 import ./main { play }
 import ./orders
-import ./standings { contest }
+import ./standings
 
 test "a new board is empty, and a visitor has to sign in to see it" with scenarios, test_tabs {
   play(() => {

@@ -3,11 +3,10 @@ import test_server { every_time }
 import test_tabs { BrowserTab, css }
 import server/scenarios { move_clock, wait }
 import ../site/src/server_clock { DeviceClock }
+import ./cast { Cast, cast_asking, four_suppliers }
 import ./helpers { positions, post_order, signed_in, type_terms }
 import ./main { play }
-import ./not_bidding { four_asked }
 import ./orders
-import ./trades { Firms }
 
 shared type WrongClock { fast_by: Duration = 0s }
 
@@ -42,7 +41,7 @@ fn block_the_time(tab: BrowserTab) {
 
 test "each countdown is right soon after the device's clock is set back, or forward" {
   play(() => {
-    Firms { kim, birch, .. } = four_asked(open_for: 20m)
+    Cast { kim, birch, .. } = cast_asking(four_suppliers, open_for: 20m)
     deadline = kim.send(Server.orders.get(101)).deadline
     DeviceClock.fast_by = 10m
     tabs = [
@@ -63,7 +62,7 @@ test "each countdown is right soon after the device's clock is set back, or forw
 
 test "a page that can't get the server's time says so, and takes a bid meanwhile" {
   play(() => {
-    Firms { kim, birch, .. } = four_asked(open_for: 20m)
+    Cast { kim, birch, .. } = cast_asking(four_suppliers, open_for: 20m)
     deadline = kim.send(Server.orders.get(101)).deadline
     DeviceClock.fast_by = -10m
     (tab, opened_at) = (birch.open_tab("/"), Clock.now())

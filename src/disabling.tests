@@ -4,6 +4,7 @@ import test_tabs { BrowserTab, css }
 import server/scenarios { TestClient, anonymous, checkpoint, wait }
 import ./account
 import ./bidding
+import ./cast { Cast, cast_with_bids }
 import ./helpers {
   address_of, choice_of, headlines, id_of, invited, joined, mail_from, mailed_code, positions,
   post_order, set_enabled, sign, signed_in, status_of,
@@ -14,7 +15,7 @@ import ./orders
 import ./people
 import ./questions
 import ./reset
-import ./standings { Yard, yard }
+import ./standings
 
 with scenarios
 
@@ -28,25 +29,23 @@ fn award(purchaser: TestClient, number: Int, name: Str) {
 
 test "a disabled leader keeps first place, and nobody is awarded the order until they're set aside" {
   play(() => {
-    Yard { kim, birch, coastal, number, .. } = yard()
+    Cast { kim, birch, coastal, .. } = cast_with_bids()
     since = checkpoint()
     set_enabled(kim, "Harlow", false)
-    expect positions([birch, coastal], number) == [:place(2), :place(3)]
+    expect positions([birch, coastal], 101) == [:place(2), :place(3)]
     wait(1m)
-    before = kim.send(Server.standings.of(number))
-    expect award(kim, number, "Harlow") fails e and e.message == advice
-    expect award(kim, number, "Birch Supply") fails e and e.message.contains("isn't in first place")
+    before = kim.send(Server.standings.of(101))
+    expect award(kim, 101, "Harlow") fails e and e.message == advice
+    expect award(kim, 101, "Birch") fails e and e.message.contains("isn't in first place")
     wait(5s)
-    expect kim.send(Server.standings.of(number)) == before and status_of(kim, number) is :closed
+    expect kim.send(Server.standings.of(101)) == before and status_of(kim, 101) is :closed
     for name in ["Harlow", "Birch", "Coastal"] { expect headlines(since, name) == [] }
 
-    kim.send(Server.standings.set_aside(choice_of(kim, number, "Harlow"), "Your account is shut."))
-    award(kim, number, "Birch Supply")
+    kim.send(Server.standings.set_aside(choice_of(kim, 101, "Harlow"), "Your account is shut."))
+    award(kim, 101, "Birch")
     wait(5s)
-    winner = kim.send(Server.standings.of(number)).bidders[0]
-    expect winner.name == "Birch Supply"
-      and winner.cost == 19_430
-      and winner.choice.standing is :won
+    winner = kim.send(Server.standings.of(101)).bidders[0]
+    expect winner.name == "Birch" and winner.cost == 19_430 and winner.choice.standing is :won
     expect headlines(since, "Birch") == ["You have won."]
     expect headlines(since, "Coastal") == ["The order went to another supplier."]
     expect headlines(since, "Harlow") == []
@@ -55,14 +54,14 @@ test "a disabled leader keeps first place, and nobody is awarded the order until
 
 test "an award is refused if the leader is disabled while it's being confirmed" with test_tabs {
   play(() => {
-    Yard { kim, pat, number, .. } = yard()
+    Cast { kim, pat, .. } = cast_with_bids()
     wait(1m)
-    (tab, since) = (kim.open_tab("/orders/{number}/standings"), checkpoint())
+    (tab, since) = (kim.open_tab("/orders/101/standings"), checkpoint())
     tab.click("Award the order")
     set_enabled(pat, "Harlow", false)
     wait(each(0s, catch_up + 2s))
     tab.click("Award")
-    expect tab.has_text(css("body"), advice) and status_of(kim, number) is :closed
+    expect tab.has_text(css("body"), advice) and status_of(kim, 101) is :closed
     wait(5s)
     expect since.outgoing_calls("MAIL") == []
   })
@@ -70,11 +69,11 @@ test "an award is refused if the leader is disabled while it's being confirmed" 
 
 test "if one purchaser awards an order as another disables its leader, only an earlier award stands" {
   play(() => {
-    Yard { kim, pat, number, .. } = yard()
+    Cast { kim, pat, .. } = cast_with_bids()
     wait(1m)
     (purchasers, since) = ([kim, pat], checkpoint())
     presses = [
-      Server.standings.award(choice_of(kim, number, "Harlow")),
+      Server.standings.award(choice_of(kim, 101, "Harlow")),
       Server.people.set_disabled(id_of(pat, "Harlow"), true),
     ]
 
@@ -84,10 +83,10 @@ test "if one purchaser awards an order as another disables its leader, only an e
 
     // An award that got as far as `State.rules` after the disabling would have a 500.
     if replies[0].status() < 300 {
-      expect status_of(kim, number) is :awarded
+      expect status_of(kim, 101) is :awarded
       expect headlines(since, "Birch") == ["The order went to another supplier."]
     } else {
-      expect replies[0].contains(advice) and status_of(kim, number) is :closed
+      expect replies[0].contains(advice) and status_of(kim, 101) is :closed
       expect since.outgoing_calls("MAIL") == []
     }
   })
@@ -111,14 +110,14 @@ fn marks(tab: BrowserTab) -> List<Text> {
 test "a leader is marked on a purchaser's open screens for as long as they're disabled"
     with test_tabs {
   play(() => {
-    Yard { kim, birch, number, .. } = yard()
-    screens = [kim.open_tab("/orders/{number}/standings"), kim.open_tab("/")]
-    rivals = [birch.open_tab("/orders/{number}"), birch.open_tab("/")]
+    Cast { kim, birch, .. } = cast_with_bids()
+    screens = [kim.open_tab("/orders/101/standings"), kim.open_tab("/")]
+    rivals = [birch.open_tab("/orders/101"), birch.open_tab("/")]
     set_enabled(kim, "Harlow", false)
     wait(5s)
     expect screens.flat_map(marks) == ["banner: Harlow", "standings: Harlow", "board: Harlow"]
     expect screens[0].texts(css(".supplier :is(.plaque, strong)"))
-      == ["1st", "Harlow", "2nd", "Birch Supply", "3rd", "Coastal"]
+      == ["1st", "Harlow", "2nd", "Birch", "3rd", "Coastal"]
     expect sign(rivals[0]) == "You are currently second" and rivals.flat_map(marks) == []
 
     set_enabled(kim, "Harlow", true)
@@ -129,23 +128,23 @@ test "a leader is marked on a purchaser's open screens for as long as they're di
 
 test "a leader who is enabled again can win, and the award outlasts their account" with test_tabs {
   play(() => {
-    Yard { kim, number, .. } = yard()
+    Cast { kim, .. } = cast_with_bids()
     set_enabled(kim, "Harlow", false)
     tab = kim.open_tab("/people")
     tab.click("Change harlow@example.com")
     tab.click("Enable")
-    for address in ["/people", "/", "/orders/{number}/standings"] {
+    for address in ["/people", "/", "/orders/101/standings"] {
       tab.visit(address)
       expect marks(tab) == []
     }
 
     harlow = signed_in("Harlow")
     expect harlow.send(Server.account.me()).role is :supplier
-    mine = harlow.send(Server.bidding.mine(number))
+    mine = harlow.send(Server.bidding.mine(101))
     expect mine.position == :place(1) and mine.offers.map(it => it.terms.price) == [18_000]
 
     wait(1m)
-    expect mail_from(() => award(kim, number, "Harlow")) == [
+    expect mail_from(() => award(kim, 101, "Harlow")) == [
       "Birch: The order went to another supplier.",
       "Coastal: The order went to another supplier.",
       "Harlow: You have won.",
@@ -159,27 +158,27 @@ test "a leader who is enabled again can win, and the award outlasts their accoun
 
 test "whoever is disabled is marked wherever they're shown, but only until the order is decided"
     with test_tabs {
-  disabled: List<Text> = each(["Harlow"], ["Birch Supply"], ["Harlow", "Birch Supply", "Coastal"])
+  disabled: List<Text> = each(["Harlow"], ["Birch"], ["Harlow", "Birch", "Coastal"])
   (status, is_harlow_aside) = (each(Status.all), each(false, true))
   play(() => {
-    Yard { kim, pat, number, .. } = yard()
-    var listed: List<Text> = ["Harlow", "Birch Supply", "Coastal"]
+    Cast { kim, pat, .. } = cast_with_bids()
+    var listed: List<Text> = ["Harlow", "Birch", "Coastal"]
     if is_harlow_aside {
-      kim.send(Server.standings.set_aside(choice_of(kim, number, "Harlow"), "No."))
-      listed = ["Birch Supply", "Coastal", "Harlow"]
+      kim.send(Server.standings.set_aside(choice_of(kim, 101, "Harlow"), "No."))
+      listed = ["Birch", "Coastal", "Harlow"]
     }
 
-    if status is :canceled { kim.send(Server.orders.cancel(number, "The job is off.")) }
+    if status is :canceled { kim.send(Server.orders.cancel(101, "The job is off.")) }
     if status is :closed | :awarded { wait(1m) }
-    if status is :awarded { award(kim, number, listed[0]) }
+    if status is :awarded { award(kim, 101, listed[0]) }
     for name in disabled { set_enabled(kim, name, false) }
 
     marked = listed.filter(name => disabled.has(name) and status is :open | :closed)
     leading = marked.filter(name => name == listed[0])
-    expect marks(pat.open_tab("/orders/{number}/standings"))
+    expect marks(pat.open_tab("/orders/101/standings"))
       == leading.map(name => "banner: {name}") + marked.map(name => "standings: {name}")
     expect marks(pat.open_tab("/")) == leading.map(name => "board: {name}")
-    expect status_of(pat, number) == status
+    expect status_of(pat, 101) == status
   })
 }
 
@@ -187,10 +186,10 @@ test "whoever is disabled is marked wherever they're shown, but only until the o
 
 test "the other purchasers hear about an order once its poster is disabled" {
   play(() => {
-    Yard { birch, number, .. } = yard()
+    Cast { birch, .. } = cast_with_bids()
     admin = signed_in("admin")
     admin.send(Server.people.invite("Lee", address_of("Lee"), :purchaser))
-    asking = Server.questions.ask(number, "Will spruce do?")
+    asking = Server.questions.ask(101, "Will spruce do?")
     expect mail_from(() => birch.send(asking)) == ["Kim: A supplier has a question."]
     set_enabled(admin, "Kim", false)
     expect mail_from(() => birch.send(asking))

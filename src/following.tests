@@ -2,16 +2,14 @@
 // send that for any query, so when it's answered mustn't give a rival away.
 import tasks
 import server/scenarios { TestClient, served_routes, wait }
-import ./audience { lumber_job }
+import ./cast { Cast, cast_asking, four_suppliers }
 import ./helpers {
   add_to, bid, give_trade, id_of, invited, post_for, post_order, say_no, set_enabled, signed_in,
   take_off_from, undo_no,
 }
 import ./main { play }
-import ./not_bidding { four_asked }
 import ./orders
 import ./questions
-import ./trades { Firms }
 
 with scenarios
 
@@ -85,7 +83,7 @@ test "a supplier who follows every query hears nothing of a rival until their ow
 
 test "a supplier who follows every query hears nothing of who else is asked, or of other orders" {
   play(() => {
-    Firms { kim, harlow, dale, .. } = lumber_job()
+    Cast { kim, harlow, dale, .. } = cast_asking(["Harlow", "Birch"])
     id = id_of(kim, "Harlow")
     var follower = follow_everything(harlow, id)
     expect seconds_held(edit follower, () => add_to(kim, 101, ["Coastal", "Harlow"])) == 10
@@ -103,7 +101,7 @@ test "a supplier who follows every query hears nothing of who else is asked, or 
 test "a supplier who follows every query hears nothing when a rival isn't bidding" {
   name = each("Harlow", "Dale")
   play(() => {
-    Firms { kim, harlow, birch, .. } = four_asked()
+    Cast { kim, harlow, birch, .. } = cast_asking(four_suppliers)
     bid(harlow, 101, 18_000)
     var follower = follow_everything(signed_in(name), id_of(kim, name))
     expect seconds_held(edit follower, () => say_no(birch, "No truck")) == 10

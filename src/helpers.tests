@@ -1,4 +1,5 @@
-// The helpers that scenes share. `play`, in main.tests, starts the server for a scene.
+// The helpers that scenes share. cast.tests has their people, and `play`, in main.tests, starts the
+// server for a scene.
 //
 // `Server.FILE.NAME(…)` makes the call that the page would. A client's `send` sends it and returns
 // the result, or fails as it would on the page. `post_call` returns the whole reply.

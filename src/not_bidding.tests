@@ -3,6 +3,7 @@ import server/scenarios {
   TestClient, anonymous, checkpoint, kill, set_peer, start, stored_rows, wait,
 }
 import ./bidding { Position }
+import ./cast { Cast, cast, cast_asking, four_suppliers }
 import ./helpers {
   add_to, bid, choice_of, headlines, joined, mail_from, positions, post_for, say_no, take_off_from,
   undo_no,
@@ -11,23 +12,14 @@ import ./main { play }
 import ./orders
 import ./questions
 import ./standings
-import ./trades { Firms, firms }
 
 with scenarios
-
-// Kim's order 101 asks all four suppliers, and all the mail so far has been sent.
-pub fn four_asked(open_for: Duration = 2h) -> Firms {
-  everyone = firms()
-  _ = post_for(everyone.kim, ["Birch", "Coastal", "Dale", "Harlow"], open_for)
-  wait(5s)
-  everyone
-}
 
 fn position_of(supplier: TestClient) -> Position { positions([supplier], 101)[0] }
 
 test "saying it again replaces the reason, a blank one is none, and nobody is mailed" {
   play(() => {
-    Firms { kim, birch, dale, .. } = four_asked()
+    Cast { kim, birch, dale, .. } = cast_asking(four_suppliers)
     other = post_for(kim, ["Birch"])
     expect mail_from(() => {
       for reason in ["No truck", "No driver", "🚚".repeat(500)] {
@@ -57,7 +49,7 @@ test "saying it again replaces the reason, a blank one is none, and nobody is ma
 
 test "someone who isn't bidding gets the same mail as someone who hasn't answered" {
   play(() => {
-    (Firms { kim, birch, .. }, since) = (firms(), checkpoint())
+    (Cast { kim, birch, .. }, since) = (cast(), checkpoint())
     set_peer("smtp", :down)
     _ = post_for(kim, ["Birch", "Dale"])
     say_no(birch)
@@ -79,7 +71,7 @@ test "someone who isn't bidding gets the same mail as someone who hasn't answere
 
 test "a bid that's taken clears it, and a refused one doesn't" {
   play(() => {
-    Firms { harlow, birch, .. } = four_asked()
+    Cast { harlow, birch, .. } = cast_asking(four_suppliers)
     bid(harlow, 101, 18_000)
     say_no(birch, "No truck")
     expect bid(birch, 101, 17_900, days: 22) fails e and e.message.contains("within 21 days")
@@ -92,7 +84,7 @@ test "a bid that's taken clears it, and a refused one doesn't" {
 
 test "someone who has bid can't say it, even once the bid is set aside" {
   play(() => {
-    Firms { kim, harlow, .. } = four_asked()
+    Cast { kim, harlow, .. } = cast_asking(four_suppliers)
     bid(harlow, 101, 18_000)
     expect say_no(harlow) fails e and e.message.starts_with("You've already bid")
     undo_no(harlow)
@@ -106,7 +98,7 @@ test "someone who has bid can't say it, even once the bid is set aside" {
 test "someone who bids and says it at the same moment ends up with the bid" {
   bid_index = each(0, 1)
   play(() => {
-    Firms { birch, .. } = four_asked()
+    Cast { birch, .. } = cast_asking(four_suppliers)
     _ = simulate(only: [], () => {
       tasks.map_index(2, i => {
         if i == bid_index { return bid(birch, 101, 18_000) }
@@ -122,7 +114,7 @@ test "someone who bids and says it at the same moment ends up with the bid" {
 
 test "taking someone off clears it, unless they've asked a question and so have to stay" {
   play(() => {
-    Firms { kim, birch, coastal, .. } = four_asked()
+    Cast { kim, birch, coastal, .. } = cast_asking(four_suppliers)
     for supplier in [birch, coastal] { say_no(supplier, "No truck") }
     coastal.send(Server.questions.ask(101, "Would June do?"))
     expect take_off_from(kim, 101, "Coastal") fails e and e.message.contains("asked a question")
@@ -137,7 +129,7 @@ test "taking someone off clears it, unless they've asked a question and so have 
 test "someone who says it just as they're taken off starts afresh when they're added again" {
   say_index = each(0, 1)
   play(() => {
-    Firms { kim, birch, .. } = four_asked()
+    Cast { kim, birch, .. } = cast_asking(four_suppliers)
     _ = simulate(only: [], () => {
       tasks.map_index(2, i => {
         if i != say_index { return take_off_from(kim, 101, "Birch") }
@@ -153,7 +145,7 @@ test "someone who says it just as they're taken off starts afresh when they're a
 test "saying it and undoing it are refused from the deadline or a cancellation" {
   is_canceled = each(false, true)
   play(() => {
-    Firms { kim, birch, dale, .. } = four_asked(open_for: 1m)
+    Cast { kim, birch, dale, .. } = cast_asking(four_suppliers, open_for: 1m)
 
     // It's on the minute, as the page's are, since a save's time is in whole milliseconds.
     deadline = (Clock.now() + 1m).round_up(1m)
@@ -178,7 +170,7 @@ test "saying it and undoing it are refused from the deadline or a cancellation" 
 // The call names no supplier, so there's no way to make it for someone else.
 test "only a supplier can say it or undo it" {
   play(() => {
-    Firms { kim, birch, .. } = four_asked()
+    Cast { kim, birch, .. } = cast_asking(four_suppliers)
     say_no(birch)
     for client in [kim, joined("Mal")] {
       expect say_no(client) fails e and e.kind is :forbidden

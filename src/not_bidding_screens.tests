@@ -1,16 +1,15 @@
 // Saying "Not bidding", and seeing who has said it, through the page.
 import test_tabs { BrowserTab, css }
 import server/scenarios { kill, start, wait }
+import ./cast { Cast, cast, cast_asking, four_suppliers }
 import ./helpers {
   add_to, bid, choice_of, mail_from, positions, post_order, roster, say_no, sign, type_terms,
   undo_no,
 }
 import ./main { catch_up, play }
-import ./not_bidding { four_asked }
 import ./orders
 import ./questions
 import ./standings
-import ./trades { Firms, firms }
 
 with scenarios, test_tabs
 
@@ -23,7 +22,7 @@ fn press_not_bidding(tab: BrowserTab, reason: Str) {
 
 test "a supplier says it, replaces the reason from a second tab, and undoes it from both" {
   play(() => {
-    Firms { birch, .. } = four_asked()
+    Cast { birch, .. } = cast_asking(four_suppliers)
     (first, second, board) =
       (birch.open_tab("/orders/101"), birch.open_tab("/orders/101"), birch.open_tab("/"))
     expect not first.is_visible("Undo")
@@ -58,7 +57,7 @@ test "a supplier says it, replaces the reason from a second tab, and undoes it f
 
 test "pressing it again without typing keeps the reason, and undoing it empties the field" {
   play(() => {
-    Firms { birch, .. } = four_asked()
+    Cast { birch, .. } = cast_asking(four_suppliers)
     tab = birch.open_tab("/orders/101")
     press_not_bidding(tab, "No truck")
     if each(false, true) { tab.reload() }
@@ -71,7 +70,7 @@ test "pressing it again without typing keeps the reason, and undoing it empties 
 
 test "a supplier who isn't bidding can bid without undoing it, and keeps the terms that they typed" {
   play(() => {
-    Firms { harlow, birch, .. } = four_asked()
+    Cast { harlow, birch, .. } = cast_asking(four_suppliers)
     bid(harlow, 101, 18_000)
     tab = birch.open_tab("/orders/101")
     type_terms(tab, "17900", "7", "30")
@@ -86,7 +85,7 @@ test "a supplier who isn't bidding can bid without undoing it, and keeps the ter
 
 test "a supplier who has bid from another tab is told why they can't say it" {
   play(() => {
-    Firms { kim, harlow, .. } = four_asked()
+    Cast { kim, harlow, .. } = cast_asking(four_suppliers)
     tab = harlow.open_tab("/orders/101")
     bid(harlow, 101, 18_000)
     tab.click("Not bidding")
@@ -101,7 +100,7 @@ test "a supplier who has bid from another tab is told why they can't say it" {
 
 test "once bidding has ended, it still shows but can't be changed" {
   play(() => {
-    Firms { kim, harlow, birch, dale, .. } = four_asked(open_for: 1m)
+    Cast { kim, harlow, birch, dale, .. } = cast_asking(four_suppliers, open_for: 1m)
     bid(harlow, 101, 18_000)
     say_no(birch, "No truck")
     wait(1m)
@@ -120,7 +119,7 @@ test "once bidding has ended, it still shows but can't be changed" {
 test "a screen that hasn't heard of a cancellation says why it's too late" {
   button = each("Undo", "Not bidding")
   play(() => {
-    Firms { kim, birch, .. } = four_asked()
+    Cast { kim, birch, .. } = cast_asking(four_suppliers)
     say_no(birch, "No truck")
     expect not kim.open_tab("/orders/101").is_visible("Not bidding")
     tab = birch.open_tab("/orders/101")
@@ -136,7 +135,7 @@ test "a screen that hasn't heard of a cancellation says why it's too late" {
 
 test "purchasers see who isn't bidding and why, without a reload, and still after the award" {
   play(() => {
-    Firms { kim, pat, harlow, birch, coastal, dale } = four_asked(open_for: 1m)
+    Cast { kim, pat, harlow, birch, coastal, dale } = cast_asking(four_suppliers, open_for: 1m)
     bid(harlow, 101, 18_000)
     offices = [kim, pat].map(it => it.open_tab("/orders/101/standings"))
     rivals = [harlow, dale].map(it => it.open_tab("/orders/101"))
@@ -173,7 +172,7 @@ test "purchasers see who isn't bidding and why, without a reload, and still afte
 
 test "a purchaser's list follows a new reason, an undo and a bid" {
   play(() => {
-    Firms { kim, harlow, birch, .. } = four_asked()
+    Cast { kim, harlow, birch, .. } = cast_asking(four_suppliers)
     office = kim.open_tab("/orders/101/standings")
     for reason in ["No truck", "No driver"] {
       say_no(birch, reason)
@@ -196,7 +195,7 @@ test "a purchaser's list follows a new reason, an undo and a bid" {
 
 test "a purchaser takes off someone who isn't bidding, who starts afresh when they're added again" {
   play(() => {
-    Firms { kim, birch, coastal, .. } = four_asked()
+    Cast { kim, birch, coastal, .. } = cast_asking(four_suppliers)
     for supplier in [birch, coastal] { say_no(supplier, "No truck") }
     coastal.send(Server.questions.ask(101, "Would June do?"))
     office = kim.open_tab("/orders/101/standings")
@@ -213,7 +212,7 @@ test "a purchaser takes off someone who isn't bidding, who starts afresh when th
 
 test "a similar order starts with those who weren't bidding ticked, and nobody marked" {
   play(() => {
-    Firms { kim, birch, .. } = four_asked()
+    Cast { kim, birch, .. } = cast_asking(four_suppliers)
     say_no(birch, "No truck")
     office = kim.open_tab("/orders/101/standings")
     office.click("More")
@@ -228,7 +227,7 @@ test "a similar order starts with those who weren't bidding ticked, and nobody m
 
 test "an order for everyone lists just those who aren't bidding, and nobody can be taken off" {
   play(() => {
-    Firms { kim, harlow, birch, dale, .. } = firms()
+    Cast { kim, harlow, birch, dale, .. } = cast()
     bid(harlow, post_order(kim), 18_000)
     office = kim.open_tab("/orders/101/standings")
     say_no(dale)
@@ -252,7 +251,7 @@ test "an order for everyone lists just those who aren't bidding, and nobody can 
 test "a reason of 500 characters with no spaces fits on a phone, for the supplier and the purchaser" {
   set_time_limit(3m)
   play(() => {
-    (Firms { kim, birch, .. }, reason) = (four_asked(), "W".repeat(500))
+    (Cast { kim, birch, .. }, reason) = (cast_asking(four_suppliers), "W".repeat(500))
     tab = birch.open_tab("/orders/101")
     tab.resize(320, 700)
     press_not_bidding(tab, reason)

@@ -1,9 +1,9 @@
 import server/scenarios { TestClient, checkpoint, set_peer, wait }
 import ../share/pricing { Usd }
-import ./audience { Audience }
-import ./bidding { Position, three_suppliers }
+import ./bidding { Position }
+import ./cast { Cast, cast_with_outsiders, contest, three_suppliers }
 import ./helpers {
-  add_to, address_of, bid, choice_of, first_question, headlines, ids_of, invited, joined, mail_from,
+  add_to, address_of, bid, choice_of, first_question, headlines, invited, joined, mail_from,
   positions, post_order, say_no, set_enabled, signed_in, status_of, take_off_from,
 }
 import ./main { play }
@@ -11,8 +11,7 @@ import ./order { Status }
 import ./orders
 import ./people
 import ./questions
-import ./standings { contest }
-import ./trades { Firms, firms }
+import ./standings
 
 with scenarios
 
@@ -80,18 +79,6 @@ test "a question, its answer and a cancellation reach those who are involved" {
 const extended = "The deadline has been extended."
 const canceled = "The order has been canceled."
 
-// Kim's order 101 closes in 20 minutes, and Harlow has bid. Eve is only asked if everyone is, Mal
-// is waiting for approval, and Cy is asked but hasn't accepted the invitation.
-fn closing_soon(is_for_everyone: Bool = false) -> Firms {
-  (all, _, _) = (firms(), invited("Eve"), joined("Mal"))
-  all.kim.send(Server.people.invite("Cy", address_of("Cy"), :supplier))
-  chosen = ids_of(all.kim, ["Birch", "Coastal", "Cy", "Dale", "Harlow"])
-  audience: Audience = if is_for_everyone { :everyone } else { :chosen(chosen) }
-  bid(all.harlow, post_order(all.kim, 20m, audience), 18_000)
-  wait(5s)
-  all
-}
-
 fn extend_by_four_days(purchaser: TestClient) {
   deadline = purchaser.send(Server.orders.get(101)).deadline
   purchaser.send(Server.orders.extend(101, deadline + 96h))
@@ -100,7 +87,7 @@ fn extend_by_four_days(purchaser: TestClient) {
 test "each supplier who is asked is mailed an extension and a cancellation, whatever their answer" {
   is_for_everyone = each(false, true)
   play(() => {
-    Firms { kim, birch, .. } = closing_soon(is_for_everyone)
+    Cast { kim, birch, .. } = cast_with_outsiders(is_for_everyone)
     say_no(birch, "Can't price it by Monday")
     set_enabled(kim, "Dale", false)
     told = ["Birch", "Coastal", "Eve", "Harlow"].filter(name => is_for_everyone or name != "Eve")
@@ -115,7 +102,7 @@ test "that mail is the same whoever else is asked or has bid, and whether or not
   var worlds = List<List<Text>>()
   for is_for_everyone in [false, true] {
     play(() => {
-      Firms { kim, dale, .. } = closing_soon(is_for_everyone)
+      Cast { kim, dale, .. } = cast_with_outsiders(is_for_everyone)
       if is_for_everyone { bid(dale, 101, 17_000) }
       since = checkpoint()
       extend_by_four_days(kim)
@@ -135,7 +122,7 @@ test "that mail is the same whoever else is asked or has bid, and whether or not
 test "from the deadline on, a cancellation is only mailed to the bidders" {
   (is_for_everyone, late_by) = (each(false, true), each(-1s, 0s, 1m))
   play(() => {
-    Firms { kim, birch, .. } = closing_soon(is_for_everyone)
+    Cast { kim, birch, .. } = cast_with_outsiders(is_for_everyone)
     say_no(birch)
     wait(kim.send(Server.orders.get(101)).deadline + late_by - Clock.now())
     since = checkpoint()
@@ -152,7 +139,7 @@ test "from the deadline on, a cancellation is only mailed to the bidders" {
 
 test "a held-up extension isn't sent to someone who is taken off, even if they're added again" {
   play(() => {
-    Firms { kim, .. } = closing_soon()
+    Cast { kim, .. } = cast_with_outsiders()
     since = checkpoint()
     set_peer("smtp", :down)
     extend_by_four_days(kim)

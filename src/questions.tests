@@ -1,11 +1,12 @@
 import json
 import test_tabs { becomes_true, css }
 import server/scenarios { wait }
+import ./cast { Cast, cast_with_bids, contest }
 import ./helpers { choice_of, first_question, invited, joined, post_order, signed_in }
 import ./main { catch_up, play }
 import ./order { Status }
 import ./orders
-import ./standings { Yard, contest, yard }
+import ./standings
 
 with scenarios
 
@@ -51,29 +52,29 @@ test "a purchaser who types only the answer doesn't publish the asker's words" w
 test "the longest question reaches the purchaser unchanged, and a longer one is refused"
     with test_tabs {
   play(() => {
-    Yard { kim, harlow, birch, number, .. } = yard()
+    Cast { kim, harlow, birch, .. } = cast_with_bids()
     longest = "Is the café framed in 2×6?\n{"é×".repeat(478)}. Will spruce do?"
     expect longest.char_count() == 1_000
-    asker = birch.open_tab("/orders/{number}")
+    asker = birch.open_tab("/orders/101")
     asker.type("Ask the purchaser", "x{longest}")
     asker.click("Ask")
     expect asker.is_visible("Write up to 1,000 characters.")
-    too_long = json.fill(`{"number": ?, "text": ?}`, number, "x{longest}")
+    too_long = json.fill(`{"number": ?, "text": ?}`, 101, "x{longest}")
     refusal = birch.post("/_calls/questions/ask", too_long)
     expect refusal.status() == 400 and refusal.contains("Write up to 1,000 characters.")
 
     asker.type("Ask the purchaser", longest)
     asker.click("Ask")
     for reader in [birch, kim] {
-      expect reader.send(Server.questions.list(number)).unanswered.map(it => it.text) == [longest]
+      expect reader.send(Server.questions.list(101)).unanswered.map(it => it.text) == [longest]
     }
 
-    for tab in [asker, kim.open_tab("/orders/{number}/standings")] {
+    for tab in [asker, kim.open_tab("/orders/101/standings")] {
       expect tab.texts(css(".exchange p")) == [longest.replace("\n", " ")]
     }
 
-    expect harlow.send(Server.questions.list(number)) == Questions { answered: [], unanswered: [] }
-    expect not harlow.open_tab("/orders/{number}").received_text().contains("spruce")
+    expect harlow.send(Server.questions.list(101)) == Questions { answered: [], unanswered: [] }
+    expect not harlow.open_tab("/orders/101").received_text().contains("spruce")
   })
 }
 

@@ -1,44 +1,11 @@
 import tasks
 import test_tabs { BrowserTab, becomes_true, css }
-import server/scenarios { TestClient, wait }
-import ./bidding { three_suppliers }
+import server/scenarios { wait }
+import ./cast { contest }
 import ./helpers { bid, choice_of, invited, positions, post_order, sign, signed_in, status_of }
 import ./main { catch_up, play }
 
 with scenarios
-
-// Cy is first at $10,910, Bo second at $10,930, and Ann, whose price is lowest, third at $11,100.
-pub fn contest(purchaser: TestClient, open_for: Duration = 2h) -> (Int, List<TestClient>) {
-  all = three_suppliers()
-  number = post_order(purchaser, open_for)
-  bid(all[0], number, 9_000, days: 14, credit: 0)
-  bid(all[1], number, 10_400)
-  bid(all[2], number, 10_100, credit: 60)
-  bid(all[1], number, 10_000)
-  (number, all)
-}
-
-pub data Yard {
-  kim: TestClient,
-  pat: TestClient,
-  harlow: TestClient,
-  birch: TestClient,
-  coastal: TestClient,
-  number: Int,
-}
-
-// Kim and Pat are purchasers, and Kim's order closes in under a minute. Harlow is first at $18,930,
-// Birch Supply second at $19,430 and Coastal third at $19,930. All the mail so far has been sent.
-pub fn yard() -> Yard {
-  (kim, pat) = (invited("Kim", :purchaser).0, invited("Pat", :purchaser).0)
-  (harlow, birch, coastal) = (invited("Harlow").0, invited("Birch Supply").0, invited("Coastal").0)
-  number = post_order(kim, open_for: 1m)
-  bid(harlow, number, 18_000)
-  bid(birch, number, 18_500)
-  bid(coastal, number, 19_000)
-  wait(5s)
-  Yard { kim, pat, harlow, birch, coastal, number }
-}
 
 test "a purchaser sees every bid in order of place, and a supplier can't" {
   play(() => {

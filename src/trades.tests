@@ -1,31 +1,12 @@
 import tasks
 import test_tabs { BrowserTab, css }
 import server/scenarios { TestClient, stored_rows, wait }
+import ./cast { Cast, cast }
 import ./helpers { address_of, give_trade, id_of, invited, joined, set_enabled, signed_in }
 import ./main { catch_up, play }
 import ./people
 
 with scenarios
-
-pub data Firms {
-  kim: TestClient,
-  pat: TestClient,
-  harlow: TestClient,
-  birch: TestClient,
-  coastal: TestClient,
-  dale: TestClient,
-}
-
-// Kim and Pat are purchasers. Harlow, Birch and Coastal sell lumber, and Dale doesn't.
-pub fn firms() -> Firms {
-  (kim, pat) = (invited("Kim", :purchaser).0, invited("Pat", :purchaser).0)
-  (harlow, birch) = (invited("Harlow").0, invited("Birch").0)
-  (coastal, dale) = (invited("Coastal").0, invited("Dale").0)
-  for name in ["Harlow", "Birch", "Coastal"] { give_trade(kim, name, "Lumber") }
-  give_trade(kim, "Coastal", "Roofing")
-  give_trade(kim, "Dale", "Concrete")
-  Firms { kim, pat, harlow, birch, coastal, dale }
-}
 
 fn trades_of(staff: TestClient, name: Str) -> List<Text> {
   staff.send(Server.people.list()).filter(it => it.name == name).flat_map(it => it.trades)
@@ -45,7 +26,7 @@ test "names that differ only in case or outer spaces are one trade" {
 
 test "a trade's name has 1 to 40 characters, and only a supplier has one" {
   play(() => {
-    (Firms { kim, .. }, _) = (firms(), joined("Mal"))
+    (Cast { kim, .. }, _) = (cast(), joined("Mal"))
     for trade in ["", " \u{a0}", "x".repeat(41)] {
       expect give_trade(kim, "Dale", trade) fails e
         and e.message == "Enter a trade of 1 to 40 characters."
@@ -95,7 +76,7 @@ test "an eleventh trade is refused, even if two purchasers each add a tenth at o
 
 test "a supplier can't read or change anyone's trades, even their own" {
   play(() => {
-    Firms { kim, harlow, .. } = firms()
+    Cast { kim, harlow, .. } = cast()
     expect harlow.send(Server.people.list()) fails e and e.kind is :forbidden
     for id in [id_of(kim, "Harlow"), id_of(kim, "Birch")] {
       for call in [Server.trades.give(id, "Paint"), Server.trades.remove(id, "Lumber")] {
@@ -126,7 +107,7 @@ fn listed(tab: BrowserTab) -> List<Text> {
 
 test "a purchaser gives a trade that's suggested or typed, and removes one" with test_tabs {
   play(() => {
-    Firms { kim, .. } = firms()
+    Cast { kim, .. } = cast()
     tab = kim.open_tab("/people")
     tab.click("Change dale@example.com")
     tab.click("Trades…")
@@ -153,7 +134,7 @@ test "a purchaser gives a trade that's suggested or typed, and removes one" with
 
 test "People can be filtered by a trade, and follows another purchaser's changes" with test_tabs {
   play(() => {
-    Firms { kim, pat, .. } = firms()
+    Cast { kim, pat, .. } = cast()
     give_trade(kim, "Dale", " lumber ")
     tab = kim.open_tab("/people")
     expect tab.texts(css(".trade-filter option")) == ["Any trade", "Concrete", "Lumber", "Roofing"]
