@@ -193,8 +193,8 @@ test "the other purchasers hear about an order once its poster is disabled" {
     expect mail_from(() => birch.send(asking)) == ["Kim: A supplier has a question."]
     set_enabled(admin, "Kim", false)
     expect mail_from(() => birch.send(asking))
-      == ["admin: A supplier has a question.", "Pat: A supplier has a question."]
-    expect mail_from(() => wait(1m)) == ["admin: Bidding has closed.", "Pat: Bidding has closed."]
+      == ["Admin: A supplier has a question.", "Pat: A supplier has a question."]
+    expect mail_from(() => wait(1m)) == ["Admin: Bidding has closed.", "Pat: Bidding has closed."]
   })
 }
 
@@ -239,7 +239,7 @@ test "whoever has been disabled or enabled, a question and the closing reach tho
 // Kim posted the order. The lists are about Kim, Lee and Pat.
 fn hearers(is_enabled: [Bool], has_accepted: [Bool]) -> List<Text> {
   if is_enabled[0] { return ["Kim"] }
-  var found: List<Text> = ["admin"]
+  var found: List<Text> = ["Admin"]
   for i, name in ["Kim", "Lee", "Pat"] {
     if is_enabled[i] and has_accepted[i] { found.push(name) }
   }

@@ -172,37 +172,38 @@ pub fn headlines(since: Checkpoint, name: Str) -> List<Text> {
   since.outgoing_calls("MAIL {address_of(name)}").map(sent => Text(sent.body.lines()[0]))
 }
 
-const purchasers: List<Text> = ["admin", "Kim", "Lee", "Pat"]
-
-const mailboxes: List<Text> =
-  purchasers + ["Ann", "Birch", "Bo", "Coastal", "Cy", "Dale", "Eve", "Harlow", "Mal"]
-
-// Takes a step, and returns who was mailed about it, with the first line of each mail.
+// Takes a step, and returns everyone who was mailed about it, in order of name, with the first line
+// of each mail. Each has to be a notice about order 101.
 pub fn mail_from(step: fn()) -> List<Text> {
   wait(5s)
   since = checkpoint()
   step()
   wait(5s)
-  var found = List<Text>()
-  for name in mailboxes {
-    for sent in since.outgoing_calls("MAIL {address_of(name)}") {
-      found.push("{name}: {sent.body.lines()[0]}")
-      expect_plain(sent, name)
-    }
-  }
-
-  found
+  since.outgoing_calls("MAIL").sorted_by(recipient).map(sent => {
+    expect_plain(sent)
+    mailbox = recipient(sent).cut('@').0
+    "{mailbox[..1].upper_ascii()}{mailbox[1..]}: {sent.body.lines()[0]}"
+  })
 }
 
-// Every mail here is about order 101.
-fn expect_plain(sent: OutgoingCall, name: Str) {
+// This is the address that the relay is given, whatever the mail's headers say.
+fn recipient(sent: OutgoingCall) -> Text {
+  ["MAIL", address, ..] = sent.text.words().list() else panic("a mail begins with its recipient")
+  Text(address)
+}
+
+fn expect_plain(sent: OutgoingCall) {
   [headline, ..] = sent.body.lines() else panic("a mail has a first line")
-  page = if purchasers.has(name) { "/standings" } else { "" }
+  is_for_purchaser = headline is "A supplier has a question." | "Bidding has closed."
+  page = if is_for_purchaser { "/standings" } else { "" }
   expect "{sent.header("subject")}." == "Order 101: {headline}"
   expect sent.body.lines()[1..]
     == ["", "Order 101: Framing lumber", "https://app.example/orders/101{page}"]
-  expect sent.header("to") == address_of(name)
-  for other in mailboxes { expect sent.contains(address_of(other)) == (other == name) }
+  expect sent.header("to") == recipient(sent)
+
+  // It has nobody else's address.
+  rest = sent.text.replace(sent.header("message-id"), "").replace(recipient(sent), "")
+  expect not rest.replace("app@example.com", "").contains("@")
 }
 
 // ## The page

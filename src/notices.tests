@@ -50,7 +50,7 @@ test "bidders are mailed what the purchaser decides" {
     expect mail_from(() => pat.send(Server.standings.put_back(cy))).is_empty()
     expect mail_from(() => pat.send(Server.orders.extend(number, Clock.now() + 3h)))
       == ["Ann", "Bo", "Cy"].map(name => "{name}: The deadline has been extended.")
-    expect mail_from(() => wait(3h)) == ["admin: Bidding has closed."]
+    expect mail_from(() => wait(3h)) == ["Admin: Bidding has closed."]
     expect mail_from(() => pat.send(Server.standings.award(cy))) == [
       "Ann: The order went to another supplier.",
       "Bo: The order went to another supplier.",
@@ -65,7 +65,7 @@ test "a question, its answer and a cancellation reach those who are involved" {
     number = post_order(pat)
     bid(all[0], number, 1_000)
     expect mail_from(() => all[1].send(Server.questions.ask(number, "Why?")))
-      == ["admin: A supplier has a question."]
+      == ["Admin: A supplier has a question."]
     answering = Server.questions.answer(first_question(pat, number), "Why?", "Because.")
     expect mail_from(() => pat.send(answering))
       == ["Ann", "Bo"].map(name => "{name}: The purchaser has answered a question.")
