@@ -40,13 +40,13 @@ test "each route keeps users apart" with scenarios {
 test "only purchasers can tell what a supplier's email address is" with scenarios {
   set_time_limit(5m)
   two_worlds.run(play, worlds => {
-    (admin, (bo, bo_id)) = (signed_in("admin"), invited("bo"))
-    pry(bo, post_order(admin), bo_id)
+    (ada, (bo, bo_id)) = (signed_in("admin"), invited("bo"))
+    pry(bo, post_order(ada), bo_id)
     _ = worlds.secretly_either(
-      owner: admin,
+      owner: ada,
       outsiders: [bo, anonymous()],
-      () => admin.post_call(Server.people.invite("Ann", "ann@example.com", :supplier)),
-      () => admin.post_call(Server.people.invite("Ann", "amy@example.com", :supplier)),
+      () => ada.post_call(Server.people.invite("Ann", "ann@example.com", :supplier)),
+      () => ada.post_call(Server.people.invite("Ann", "amy@example.com", :supplier)),
     )
   })
 }
@@ -92,12 +92,12 @@ test "a supplier can't tell who is ahead of them, or on what terms, even after t
   set_time_limit(5m)
   is_awarded = each(false, true)
   two_worlds.run(play, worlds => {
-    (pat, (ann, _), (bo, bo_id), (cy, _)) =
+    (ada, (ann, _), (bo, bo_id), (cy, _)) =
       (signed_in("admin"), invited("Ann"), invited("Bo"), invited("Cy"))
-    number = post_order(pat, open_for: 1h)
+    number = post_order(ada, open_for: 1h)
     hesitate_and_bid(ann, number)
     _ = worlds.secretly_either(
-      owner: pat,
+      owner: ada,
       outsiders: [ann, anonymous()],
       () => post_bid(bo, number, 8_000, 3, 10),
       () => post_bid(cy, number, 5_000, 20, 60),
@@ -108,8 +108,8 @@ test "a supplier can't tell who is ahead of them, or on what terms, even after t
     pry(ann, number, bo_id)
     if is_awarded {
       wait(61m)
-      winner = pat.send(Server.standings.of(number)).bidders[0].choice
-      pat.send(Server.standings.award(Seen.of(winner)))
+      winner = ada.send(Server.standings.of(number)).bidders[0].choice
+      ada.send(Server.standings.award(Seen.of(winner)))
     }
   })
 }
@@ -117,8 +117,8 @@ test "a supplier can't tell who is ahead of them, or on what terms, even after t
 test "a supplier can't tell that anyone behind them has bid or asked at all" with scenarios {
   set_time_limit(5m)
   two_worlds.run(play, worlds => {
-    (pat, (ann, _), (bo, bo_id)) = (signed_in("admin"), invited("Ann"), invited("Bo"))
-    number = post_order(pat)
+    (ada, (ann, _), (bo, bo_id)) = (signed_in("admin"), invited("Ann"), invited("Bo"))
+    number = post_order(ada)
     hesitate_and_bid(ann, number)
     _ = worlds.secretly(owner: bo, outsiders: [ann, anonymous()], () => {
       bo.send(Server.questions.ask(number, "Will spruce do?"))
@@ -136,9 +136,9 @@ test "a supplier can't tell that a rival isn't bidding, or why" with scenarios {
   set_time_limit(5m)
   is_for_everyone = each(false, true)
   two_worlds.run(play, worlds => {
-    (pat, (ann, ann_id), (bo, bo_id)) = (signed_in("admin"), invited("Ann"), invited("Bo"))
+    (ada, (ann, ann_id), (bo, bo_id)) = (signed_in("admin"), invited("Ann"), invited("Bo"))
     audience: Audience = if is_for_everyone { :everyone } else { :chosen([ann_id, bo_id]) }
-    number = post_order(pat, audience: audience)
+    number = post_order(ada, audience: audience)
     _ = worlds.secretly(
       owner: bo,
       outsiders: [ann, anonymous()],
@@ -157,14 +157,14 @@ test "a supplier can't tell that a rival has been disabled" with scenarios {
 
   // After the scene, Ann would be given Bo's own password to sign in with. So she guesses in it.
   two_worlds.run(play, except: ["POST /_calls/account/sign_in"], worlds => {
-    (pat, (ann, _), (bo, bo_id)) = (signed_in("admin"), invited("Ann"), invited("Bo"))
-    number = post_order(pat, open_for: 1m)
+    (ada, (ann, _), (bo, bo_id)) = (signed_in("admin"), invited("Ann"), invited("Bo"))
+    number = post_order(ada, open_for: 1m)
     hesitate_and_bid(ann, number)
     bid(bo, number, 8_000)
     _ = worlds.secretly(
-      owner: pat,
+      owner: ada,
       outsiders: [ann, anonymous()],
-      () => pat.post_call(Server.people.set_disabled(bo_id, true)),
+      () => ada.post_call(Server.people.set_disabled(bo_id, true)),
     )
 
     expect ann.send(Server.account.sign_in("bo@example.com", "a-wrong-one")) fails _
@@ -181,12 +181,12 @@ test "a supplier who has won or is set aside can't tell who else bid, or how oft
   set_time_limit(5m)
   has_won = each(false, true)
   two_worlds.run(play, worlds => {
-    (pat, (ann, _), (bo, bo_id), (cy, _)) =
+    (ada, (ann, _), (bo, bo_id), (cy, _)) =
       (signed_in("admin"), invited("Ann"), invited("Bo"), invited("Cy"))
-    number = post_order(pat, open_for: 1m)
+    number = post_order(ada, open_for: 1m)
     hesitate_and_bid(ann, number)
     _ = worlds.secretly_either(
-      owner: pat,
+      owner: ada,
       outsiders: [ann, anonymous()],
       () => post_bid(bo, number, if has_won { 9_500 } else { 8_000 }, 7, 30),
       () => {
@@ -199,12 +199,12 @@ test "a supplier who has won or is set aside can't tell who else bid, or how oft
     bid(ann, number, 8_900)
     pry(ann, number, bo_id)
     if not has_won {
-      pat.send(Server.standings.set_aside(choice_of(pat, number, "Ann"), "No."))
+      ada.send(Server.standings.set_aside(choice_of(ada, number, "Ann"), "No."))
     }
 
     wait(61s)
-    winner = pat.send(Server.standings.of(number)).bidders[0].choice
-    pat.send(Server.standings.award(Seen.of(winner)))
+    winner = ada.send(Server.standings.of(number)).bidders[0].choice
+    ada.send(Server.standings.award(Seen.of(winner)))
     expect positions([ann], number) == [if has_won { :won } else { :set_aside("No.") }]
   })
 }
@@ -218,13 +218,13 @@ test "a supplier can't tell who else is asked, or whether everyone is" with scen
   set_time_limit(5m)
   is_for_everyone = each(false, true)
   two_worlds.run(play, worlds => {
-    (pat, (ann, ann_id), (_, bo_id)) = (signed_in("admin"), invited("Ann"), invited("Bo"))
+    (ada, (ann, ann_id), (_, bo_id)) = (signed_in("admin"), invited("Ann"), invited("Bo"))
     wider: Audience = if is_for_everyone { :everyone } else { :chosen([ann_id, bo_id]) }
     _ = worlds.secretly_either(
-      owner: pat,
+      owner: ada,
       outsiders: [ann, anonymous()],
-      () => post_reply(pat, framing_lumber(), :chosen([ann_id])),
-      () => post_reply(pat, framing_lumber(), wider),
+      () => post_reply(ada, framing_lumber(), :chosen([ann_id])),
+      () => post_reply(ada, framing_lumber(), wider),
     )
 
     ann.send(Server.not_bidding.say(101, "No driver"))
@@ -238,16 +238,16 @@ test "a supplier can't tell that there's an order that they aren't asked to, or 
     with scenarios {
   set_time_limit(5m)
   two_worlds.run(play, worlds => {
-    (pat, (ann, ann_id), (bo, bo_id)) = (signed_in("admin"), invited("Ann"), invited("Bo"))
-    number = post_order(pat)
-    _ = worlds.secretly(owner: pat, outsiders: [ann, anonymous()], () => {
-      for id in [ann_id, bo_id] { pat.send(Server.trades.give(id, "Lumber")) }
-      pat.send(Server.orders.cancel(post_order(pat, audience: :chosen([bo_id])), "It's off."))
-      hidden = post_order(pat, audience: :chosen([bo_id]))
+    (ada, (ann, ann_id), (bo, bo_id)) = (signed_in("admin"), invited("Ann"), invited("Bo"))
+    number = post_order(ada)
+    _ = worlds.secretly(owner: ada, outsiders: [ann, anonymous()], () => {
+      for id in [ann_id, bo_id] { ada.send(Server.trades.give(id, "Lumber")) }
+      ada.send(Server.orders.cancel(post_order(ada, audience: :chosen([bo_id])), "It's off."))
+      hidden = post_order(ada, audience: :chosen([bo_id]))
       bo.send(Server.questions.ask(hidden, "Will spruce do?"))
       asked = QuestionId { number: hidden, supplier_id: bo_id, count: 1 }
       bid(bo, hidden, 9_000)
-      pat.post_call(Server.questions.answer(asked, "Will spruce do?", "Yes."))
+      ada.post_call(Server.questions.answer(asked, "Will spruce do?", "Yes."))
     })
 
     for tried in number..=number + 2 {
@@ -269,13 +269,13 @@ test "a purchaser's form passes on nothing of a rival's that the purchaser didn'
   )
 
   play(() => {
-    (pat, (rival, _), (bo, _)) = (signed_in("admin"), invited("Harlow"), invited("Bo"))
-    number = post_order(pat)
+    (ada, (rival, _), (bo, _)) = (signed_in("admin"), invited("Harlow"), invited("Bo"))
+    number = post_order(ada)
     bid(rival, number, 8_765)
     bid(bo, number, 9_000)
     rival.send(Server.questions.ask(number, "Will spruce do?"))
     invited("Birch").0.send(Server.not_bidding.say(number, "Sold out"))
-    office = pat.open_tab("/orders/{number}/standings")
+    office = ada.open_tab("/orders/{number}/standings")
     for i, button in presses {
       if i == presses.size - 1 { fill_blank_fields(office, button) }
       office.click(button)
@@ -321,15 +321,15 @@ const only_once_approved = """
 // This is called for each of two users, on one server. If the test can't make an export work, it
 // prints a line to add here, and a release waits for that.
 fn set_up_users(name: Str) -> Customer {
-  ((user, user_id), signed_out, admin) = (invited(name), joined("old-{name}"), signed_in("admin"))
+  ((user, user_id), signed_out, ada) = (invited(name), joined("old-{name}"), signed_in("admin"))
   expect signed_out.post("/_calls/sign_out", "").status() == 204
   ((clerk, _), (leaver, leaver_id)) =
     (invited("clerk-{name}", :purchaser), invited("left-{name}", :purchaser))
   _ = joined("risen-{name}")
-  admin.send(Server.people.set_role(id_of(admin, "risen-{name}"), :supplier))
+  ada.send(Server.people.set_role(id_of(ada, "risen-{name}"), :supplier))
   (_, buyer_id) = invited("buyer-{name}", :admin)
-  admin.send(Server.people.set_role(buyer_id, :purchaser))
-  admin.send(Server.people.set_role(buyer_id, :admin))
+  ada.send(Server.people.set_role(buyer_id, :purchaser))
+  ada.send(Server.people.set_role(buyer_id, :admin))
   newcomer = joined("new-{name}")
   for trade in ["Lumber", "Nails for {name}"] { clerk.send(Server.trades.give(user_id, trade)) }
   clerk.send(Server.trades.remove(user_id, "Lumber"))
@@ -359,7 +359,7 @@ fn set_up_users(name: Str) -> Customer {
   clerk.send(Server.people.withdraw(gone_id))
   Customer {
     people: [user],
-    staff: [copy admin, copy clerk],  // They may see every user's data.
+    staff: [copy ada, copy clerk],  // They may see every user's data.
     staff_only: [
       "/_calls/audience/*",
       "/_calls/people/*",
@@ -373,6 +373,6 @@ fn set_up_users(name: Str) -> Customer {
       (clerk, only_for_admins),
       (newcomer, only_once_approved),
     ],
-    leavers: [(leaver, admin.new_call(Server.people.set_disabled(leaver_id, true)))],
+    leavers: [(leaver, ada.new_call(Server.people.set_disabled(leaver_id, true)))],
   }
 }

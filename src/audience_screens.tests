@@ -138,18 +138,18 @@ test "a similar order starts with the same choice, less anyone who is disabled" 
 test "two hundred suppliers can be picked from on a phone" {
   set_time_limit(3m)
   play(() => {
-    pat = signed_in("admin")
+    ada = signed_in("admin")
     trades = ["Concrete", "Glass", "Lumber", "Paint", "Roofing", "W".repeat(40)]
     for i in 0..200 {
       name: Text = if i == 2 { "W".repeat(63) } else { "Firm{i.zero_pad(3)}" }
-      pat.send(Server.people.invite(name, address_of(name), :supplier))
+      ada.send(Server.people.invite(name, address_of(name), :supplier))
     }
 
-    for i, person in pat.send(Server.people.list()).filter(it => it.role is :supplier) {
-      pat.send(Server.trades.give(person.id, trades[i % 6]))
+    for i, person in ada.send(Server.people.list()).filter(it => it.role is :supplier) {
+      ada.send(Server.trades.give(person.id, trades[i % 6]))
     }
 
-    tab = pat.open_tab("/new-order")
+    tab = ada.open_tab("/new-order")
     tab.resize(320, 700)
     fill_in_order(tab)
     tab.click("Chosen suppliers")

@@ -53,8 +53,8 @@ test "a refused bid says why, and leaves the last one standing" {
 
 test "bids on one order have no bearing on another" {
   play(() => {
-    (pat, all) = (signed_in("admin"), three_suppliers())
-    (first, second) = (post_order(pat), post_order(pat))
+    (ada, all) = (signed_in("admin"), three_suppliers())
+    (first, second) = (post_order(ada), post_order(ada))
     bid(all[0], first, 100)
     bid(all[0], second, 900)
     bid(all[1], second, 500)
@@ -65,10 +65,10 @@ test "bids on one order have no bearing on another" {
 
 test "only a supplier bids, and only on an order that's open" {
   play(() => {
-    (pat, ann, mal) = (signed_in("admin"), invited("Ann").0, joined("Mal"))
-    (number, canceled) = (post_order(pat), post_order(pat))
-    pat.send(Server.orders.cancel(canceled, "The job is off."))
-    expect bid(pat, number, 100) fails e and e.message == "Only suppliers can bid or ask questions."
+    (ada, ann, mal) = (signed_in("admin"), invited("Ann").0, joined("Mal"))
+    (number, canceled) = (post_order(ada), post_order(ada))
+    ada.send(Server.orders.cancel(canceled, "The job is off."))
+    expect bid(ada, number, 100) fails e and e.message == "Only suppliers can bid or ask questions."
     expect bid(mal, number, 100) fails e and e.kind is :forbidden
     expect positions([mal], number) fails e and e.kind is :forbidden
     expect bid(anonymous(), number, 100) fails e and e.kind is :signed_out
@@ -119,8 +119,8 @@ test "a bid is saved once, even if the server crashes or its disk fails" {
 test "a supplier can bid a thousand times at once, and then every ten minutes" {
   set_time_limit(2m)
   play(() => {
-    (all, pat) = (three_suppliers(), signed_in("admin"))
-    (number, other) = (post_order(pat), post_order(pat))
+    (all, ada) = (three_suppliers(), signed_in("admin"))
+    (number, other) = (post_order(ada), post_order(ada))
     for cut in 0..1_000 { bid(all[0], number, 9_000 - Usd(cut)) }
     expect bid(all[0], number, 900) fails e and e.message.contains("once every ten minutes")
     bid(all[0], other, 900)
@@ -234,8 +234,8 @@ test "a bid is made once, whatever the network does" with test_tabs {
 
 test "a supplier is told if their bid arrives after the deadline" with test_tabs {
   play(() => {
-    (ann, pat) = (invited("Ann").0, signed_in("admin"))
-    number = post_order(pat, open_for: 10s)
+    (ann, ada) = (invited("Ann").0, signed_in("admin"))
+    number = post_order(ada, open_for: 10s)
     tab = ann.open_tab("/orders/{number}")
     type_terms(tab, "900", "7", "30")
     tab.click("Place bid")

@@ -25,19 +25,19 @@ test "signing out clears every tab" with scenarios, test_tabs {
 }
 
 // Order 101 is awarded to Cy, 102 is canceled, 103 has closed, and 105 closes before 104.
-fn busy_board(pat: TestClient) -> List<TestClient> {
-  (_, all) = contest(pat, open_for: 1m)
-  for open_for in [1m, 1m, 9h, 3h] { _ = post_order(pat, open_for) }
+fn busy_board(purchaser: TestClient) -> List<TestClient> {
+  (_, all) = contest(purchaser, open_for: 1m)
+  for open_for in [1m, 1m, 9h, 3h] { _ = post_order(purchaser, open_for) }
   bid(all[0], 102, 700)
   bid(all[1], 103, 800)
   bid(all[0], 103, 900)
   bid(all[0], 104, 2_000)
   bid(all[1], 104, 1_500)
   bid(all[2], 104, 1_000)
-  pat.send(Server.standings.set_aside(choice_of(pat, 104, "Cy"), "A typing mistake."))
-  pat.send(Server.orders.cancel(102, "The job is off."))
+  purchaser.send(Server.standings.set_aside(choice_of(purchaser, 104, "Cy"), "A typing mistake."))
+  purchaser.send(Server.orders.cancel(102, "The job is off."))
   wait(61s)
-  pat.send(Server.standings.award(choice_of(pat, 101, "Cy")))
+  purchaser.send(Server.standings.award(choice_of(purchaser, 101, "Cy")))
   all
 }
 
@@ -61,9 +61,9 @@ test "a supplier's board has their own place on each order" with scenarios, test
 test "a purchaser's board has each order's leader, and what's to be awarded comes first"
     with scenarios, test_tabs {
   play(() => {
-    pat = signed_in("admin")
-    _ = busy_board(pat)
-    tab = pat.open_tab("/")
+    ada = signed_in("admin")
+    _ = busy_board(ada)
+    tab = ada.open_tab("/")
     expect tab.texts(css("h2")) == ["Ready to award", "Open for bids"]
     expect tab.texts(css(".card .eyebrow")) == ["Order 103", "Order 105", "Order 104"]
     expect tab.texts(css(".strip :is(strong, small)"))

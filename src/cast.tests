@@ -1,4 +1,8 @@
 // The people in the scenes, and the orders that several scenes start from.
+//
+// A name has one role in every scene. `ada` is the first admin, `signed_in("admin")`, and Lee and
+// Max are other admins. Kim and Pat are purchasers, and Mal is a newcomer. Sam, Tess, Uma and Vic
+// are invited as whatever a scene needs, and the rest are suppliers.
 import server/scenarios { TestClient, wait }
 import ./audience { Audience }
 import ./helpers { address_of, bid, give_trade, ids_of, invited, joined, post_for, post_order }

@@ -83,9 +83,9 @@ test "a page that can't get the server's time says so, and takes a bid meanwhile
 
 test "the countdown goes on without the server, until the device sleeps" {
   play(() => {
-    pat = signed_in("admin")
-    deadline = pat.send(Server.orders.get(post_order(pat, open_for: 20m))).deadline
-    tab = pat.open_tab("/orders/101")
+    ada = signed_in("admin")
+    deadline = ada.send(Server.orders.get(post_order(ada, open_for: 20m))).deadline
+    tab = ada.open_tab("/orders/101")
     tab.set_network(:offline)
     wait(2m)
     expect is_right(tab, deadline)
@@ -100,9 +100,9 @@ test "the countdown goes on without the server, until the device sleeps" {
 
 test "a countdown of hours turns over on time too" {
   play(() => {
-    pat = signed_in("admin")
-    deadline = pat.send(Server.orders.get(post_order(pat, open_for: 2h + 3s))).deadline
-    tab = pat.open_tab("/orders/101")
+    ada = signed_in("admin")
+    deadline = ada.send(Server.orders.get(post_order(ada, open_for: 2h + 3s))).deadline
+    tab = ada.open_tab("/orders/101")
     expect shown_by(tab) == "2h left"
     wait(deadline - 2h + 2s - Clock.now())
     expect shown_by(tab) == "1h 59m left"
@@ -111,8 +111,8 @@ test "a countdown of hours turns over on time too" {
 
 test "someone who leaves while the time is being asked for isn't warned of an unsaved change" {
   play(() => {
-    pat = signed_in("admin")
-    tab = pat.open_tab("/orders/{post_order(pat)}")
+    ada = signed_in("admin")
+    tab = ada.open_tab("/orders/{post_order(ada)}")
     tab.set_network(:late_reply(6s), only: "board/time")
     wait(22s)
     tab.reload()
@@ -157,10 +157,10 @@ test "30 seconds after any change, a countdown is right, or says that it can't t
   set_time_limit(2m)
   first = each(Step.set_clock(:far_back), :sleep(:long), :freeze(:long), :block_the_time)
   play(() => {
-    pat = signed_in("admin")
-    deadline = pat.send(Server.orders.get(post_order(pat, open_for: 59m))).deadline
+    ada = signed_in("admin")
+    deadline = ada.send(Server.orders.get(post_order(ada, open_for: 59m))).deadline
     DeviceClock.fast_by = 10m
-    tab = pat.open_tab("/orders/101")
+    tab = ada.open_tab("/orders/101")
     var since_change = 0s, since_trouble: Duration? = 0s, is_offline = false, is_misled = false
     for (step, pause) in [(first, Spell.long)] + steps + [(Step.reconnect, Spell.long)] {
       match step {

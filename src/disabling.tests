@@ -187,19 +187,19 @@ test "whoever is disabled is marked wherever they're shown, but only until the o
 test "the other purchasers hear about an order once its poster is disabled" {
   play(() => {
     Cast { birch, .. } = cast_with_bids()
-    admin = signed_in("admin")
-    admin.send(Server.people.invite("Lee", address_of("Lee"), :purchaser))
+    ada = signed_in("admin")
+    ada.send(Server.people.invite("Tess", address_of("Tess"), :purchaser))
     asking = Server.questions.ask(101, "Will spruce do?")
     expect mail_from(() => birch.send(asking)) == ["Kim: A supplier has a question."]
-    set_enabled(admin, "Kim", false)
+    set_enabled(ada, "Kim", false)
     expect mail_from(() => birch.send(asking))
       == ["Admin: A supplier has a question.", "Pat: A supplier has a question."]
     expect mail_from(() => wait(1m)) == ["Admin: Bidding has closed.", "Pat: Bidding has closed."]
   })
 }
 
-type Buyer = kim | lee | pat
-type Step = switch(Buyer) | lee_accepts | ask
+type Buyer = kim | lee | tess
+type Step = switch(Buyer) | tess_accepts | ask
 type Steps = List<Step> where 3 <= it.size <= 10
 
 test "whoever has been disabled or enabled, a question and the closing reach those who can act" (
@@ -207,24 +207,24 @@ test "whoever has been disabled or enabled, a question and the closing reach tho
 ) {
   set_time_limit(2m)
   play(() => {
-    (admin, since, names) = (signed_in("admin"), checkpoint(), ["Kim", "Lee", "Pat"])
-    admin.send(Server.people.invite("Lee", address_of("Lee"), :purchaser))
+    (ada, since, names) = (signed_in("admin"), checkpoint(), ["Kim", "Lee", "Tess"])
+    ada.send(Server.people.invite("Tess", address_of("Tess"), :purchaser))
     (kim, ann) = (invited("Kim", :purchaser).0, invited("Ann").0)
-    _ = (invited("Pat", :admin), invited("Bo"), joined("Mal"))
+    _ = (invited("Lee", :admin), invited("Bo"), joined("Mal"))
     number = post_order(kim, open_for: 5m)
-    var is_enabled = [true, true, true], has_accepted = [true, false, true]
+    var is_enabled = [true, true, true], has_accepted = [true, true, false]
     for step in steps {
       match step {
         :switch(who) => {
           is_enabled[Int(who)] = not is_enabled[Int(who)]
-          set_enabled(admin, names[Int(who)], is_enabled[Int(who)])
+          set_enabled(ada, names[Int(who)], is_enabled[Int(who)])
         }
-        :lee_accepts => if is_enabled[1] and not has_accepted[1] {
+        :tess_accepts => if is_enabled[2] and not has_accepted[2] {
           // Being disabled may have ended the first link.
-          admin.send(Server.people.invite("Lee", address_of("Lee"), :purchaser))
+          ada.send(Server.people.invite("Tess", address_of("Tess"), :purchaser))
           wait(5s)
-          anonymous().send(Server.reset.set_password(mailed_code("Lee", since), "a-password"))
-          has_accepted[1] = true
+          anonymous().send(Server.reset.set_password(mailed_code("Tess", since), "a-password"))
+          has_accepted[2] = true
         }
         :ask => expect mail_from(() => ann.send(Server.questions.ask(number, "Why?")))
           == hearers(is_enabled, has_accepted).map(name => "{name}: A supplier has a question.")
@@ -236,11 +236,11 @@ test "whoever has been disabled or enabled, a question and the closing reach tho
   })
 }
 
-// Kim posted the order. The lists are about Kim, Lee and Pat.
+// Kim posted the order. The lists are about Kim, Lee and Tess.
 fn hearers(is_enabled: [Bool], has_accepted: [Bool]) -> List<Text> {
   if is_enabled[0] { return ["Kim"] }
   var found: List<Text> = ["Admin"]
-  for i, name in ["Kim", "Lee", "Pat"] {
+  for i, name in ["Kim", "Lee", "Tess"] {
     if is_enabled[i] and has_accepted[i] { found.push(name) }
   }
 

@@ -17,12 +17,12 @@ const journal: [u8] = embed "earlier_data.journal"
 
 test "an order that was saved before suppliers could be chosen is for everyone" with scenarios {
   play(files: [("data/state.0", "\n".bytes), ("data/state.1", journal)], () => {
-    (since, pat, mal) = (checkpoint(), signed_in("admin"), joined("Mal"))
+    (since, ada, mal) = (checkpoint(), signed_in("admin"), joined("Mal"))
     wait(1m)
     expect headlines(since, "Harlow") == ["A new order is open for bids."]
-    expect pat.send(Server.audience.of(101)) is :everyone([])
-    expect take_off_from(pat, 101, "Harlow") fails e and e.message.contains("every supplier")
-    pat.send(Server.people.approve(id_of(pat, "Mal")))
+    expect ada.send(Server.audience.of(101)) is :everyone([])
+    expect take_off_from(ada, 101, "Harlow") fails e and e.message.contains("every supplier")
+    ada.send(Server.people.approve(id_of(ada, "Mal")))
     for supplier in [mal, signed_in("Harlow")] {
       expect listed_for(supplier) == [101]
       say_no(supplier)

@@ -66,8 +66,8 @@ fn seconds_held(edit follower: Follower, step: fn()) -> Int {
 
 test "a supplier who follows every query hears nothing of a rival until their own place changes" {
   play(() => {
-    (pat, (ann, ann_id), (bo, _)) = (signed_in("admin"), invited("Ann"), invited("Bo"))
-    number = post_order(pat)
+    (ada, (ann, ann_id), (bo, _)) = (signed_in("admin"), invited("Ann"), invited("Bo"))
+    number = post_order(ada)
     bid(ann, number, 9_000)
     var follower = follow_everything(ann, ann_id)
     expect seconds_held(edit follower, () => bid(bo, number, 9_900)) == 10
@@ -77,7 +77,7 @@ test "a supplier who follows every query hears nothing of a rival until their ow
 
     follower = follow_everything(ann, ann_id)
     expect seconds_held(edit follower, () => bid(bo, number, 5_000)) == 10
-    expect seconds_held(edit follower, () => set_enabled(pat, "Bo", false)) == 10
+    expect seconds_held(edit follower, () => set_enabled(ada, "Bo", false)) == 10
   })
 }
 

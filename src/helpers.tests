@@ -48,10 +48,10 @@ pub fn post_join(name: Str, code: Text?) -> Reply {
 // Returns someone whom the admin has invited, and their account's id. `name` gives their address,
 // and `shown_as` lets them have the same name as someone else.
 pub fn invited(name: Str, role: Role = :supplier, shown_as: Str? = none) -> (TestClient, Text) {
-  (admin, since) = (signed_in("admin"), checkpoint())
-  admin.send(Server.people.invite(shown_as else name, address_of(name), role))
+  (ada, since) = (signed_in("admin"), checkpoint())
+  ada.send(Server.people.invite(shown_as else name, address_of(name), role))
   anonymous().send(Server.reset.set_password(mailed_code(name, since), "a-password"))
-  (signed_in(name), id_of(admin, name))
+  (signed_in(name), id_of(ada, name))
 }
 
 pub fn id_of(staff: TestClient, name: Str) -> Text {

@@ -64,21 +64,21 @@ fn addresses_in(tab: BrowserTab, part: Str) -> List<Text> {
 test "each bidder who is named in the standings, the banner or a dialog has their own address" {
   (status, is_leader_aside) = (each(Status.all), each(false, true))
   play(() => {
-    pat = signed_in("admin")
-    number = three_namesakes(pat, ["one", "two", "three"])
+    ada = signed_in("admin")
+    number = three_namesakes(ada, ["one", "two", "three"])
     var listed: List<Text> = ["three", "two", "one"]
     if is_leader_aside {
-      pat.send(Server.standings.set_aside(choice_of(pat, number, "Birch"), "No."))
+      ada.send(Server.standings.set_aside(choice_of(ada, number, "Birch"), "No."))
       listed = ["two", "one", "three"]
     }
 
-    if status is :canceled { pat.send(Server.orders.cancel(number, "The job is off.")) }
+    if status is :canceled { ada.send(Server.orders.cancel(number, "The job is off.")) }
     if status is :closed | :awarded { wait(1m) }
     if status is :awarded {
-      pat.send(Server.standings.award(choice_of(pat, number, "Birch")))
+      ada.send(Server.standings.award(choice_of(ada, number, "Birch")))
     }
 
-    tab = pat.open_tab("/orders/{number}/standings")
+    tab = ada.open_tab("/orders/{number}/standings")
     expect addresses_in(tab, ".standings") == listed
     if status is not :canceled { expect addresses_in(tab, ".leader") == [listed[0], "one"] }
     if status is :open | :closed {
@@ -100,10 +100,10 @@ test "each bidder who is named in the standings, the banner or a dialog has thei
 test "a long address is shown whole on a phone" {
   set_time_limit(2m)
   play(() => {
-    pat = signed_in("admin")
-    number = three_namesakes(pat, ["1", "2", "3"].map(it => "{"w".repeat(63)}{it}"))
+    ada = signed_in("admin")
+    number = three_namesakes(ada, ["1", "2", "3"].map(it => "{"w".repeat(63)}{it}"))
     wait(1m)
-    tab = pat.open_tab("/orders/{number}/standings")
+    tab = ada.open_tab("/orders/{number}/standings")
     tab.resize(320, 700)
     expect tab.count(css(".email")) == 4
     expect not tab.overflows_horizontally(css("html, .leader, .leader p, .supplier, .email"))

@@ -17,12 +17,12 @@ with scenarios
 
 test "suppliers who can sign in and bid are mailed a link to a new order" {
   play(() => {
-    (pat, _, _) = (signed_in("admin"), invited("Ann"), joined("Mal"))
-    pat.send(Server.people.set_disabled(invited("Bo").1, true))
-    pat.send(Server.people.invite("Cy", address_of("Cy"), :supplier))
+    (ada, _, _) = (signed_in("admin"), invited("Ann"), joined("Mal"))
+    ada.send(Server.people.set_disabled(invited("Bo").1, true))
+    ada.send(Server.people.invite("Cy", address_of("Cy"), :supplier))
     wait(5s)
     since = checkpoint()
-    expect mail_from(() => _ = post_order(pat)) == ["Ann: A new order is open for bids."]
+    expect mail_from(() => _ = post_order(ada)) == ["Ann: A new order is open for bids."]
     expect since.outgoing_calls("MAIL ann@example.com")[0].body.lines()[2..]
       == ["Order 101: Framing lumber", "https://app.example/orders/101"]
   })
@@ -40,18 +40,18 @@ test "only a supplier who loses first place is mailed about a bid" {
 
 test "bidders are mailed what the purchaser decides" {
   play(() => {
-    pat = signed_in("admin")
-    (number, _) = contest(pat)
-    cy = choice_of(pat, number, "Cy")
-    expect mail_from(() => pat.send(Server.standings.set_aside(cy, "No.")))
+    ada = signed_in("admin")
+    (number, _) = contest(ada)
+    cy = choice_of(ada, number, "Cy")
+    expect mail_from(() => ada.send(Server.standings.set_aside(cy, "No.")))
       == ["Cy: Your bid has been set aside."]
-    expect mail_from(() => pat.send(Server.standings.put_back(choice_of(pat, number, "Cy"))))
+    expect mail_from(() => ada.send(Server.standings.put_back(choice_of(ada, number, "Cy"))))
       == ["Bo: You're no longer first.", "Cy: Your bid is back in the ranking."]
-    expect mail_from(() => pat.send(Server.standings.put_back(cy))).is_empty()
-    expect mail_from(() => pat.send(Server.orders.extend(number, Clock.now() + 3h)))
+    expect mail_from(() => ada.send(Server.standings.put_back(cy))).is_empty()
+    expect mail_from(() => ada.send(Server.orders.extend(number, Clock.now() + 3h)))
       == ["Ann", "Bo", "Cy"].map(name => "{name}: The deadline has been extended.")
     expect mail_from(() => wait(3h)) == ["Admin: Bidding has closed."]
-    expect mail_from(() => pat.send(Server.standings.award(cy))) == [
+    expect mail_from(() => ada.send(Server.standings.award(cy))) == [
       "Ann: The order went to another supplier.",
       "Bo: The order went to another supplier.",
       "Cy: You have won.",
@@ -61,15 +61,15 @@ test "bidders are mailed what the purchaser decides" {
 
 test "a question, its answer and a cancellation reach those who are involved" {
   play(() => {
-    (all, pat) = (three_suppliers(), signed_in("admin"))
-    number = post_order(pat)
+    (all, ada) = (three_suppliers(), signed_in("admin"))
+    number = post_order(ada)
     bid(all[0], number, 1_000)
     expect mail_from(() => all[1].send(Server.questions.ask(number, "Why?")))
       == ["Admin: A supplier has a question."]
-    answering = Server.questions.answer(first_question(pat, number), "Why?", "Because.")
-    expect mail_from(() => pat.send(answering))
+    answering = Server.questions.answer(first_question(ada, number), "Why?", "Because.")
+    expect mail_from(() => ada.send(answering))
       == ["Ann", "Bo"].map(name => "{name}: The purchaser has answered a question.")
-    expect mail_from(() => pat.send(Server.orders.cancel(number, "The job is off.")))
+    expect mail_from(() => ada.send(Server.orders.cancel(number, "The job is off.")))
       == ["Ann", "Bo", "Cy"].map(name => "{name}: The order has been canceled.")
   })
 }
@@ -157,14 +157,14 @@ test "a held-up extension isn't sent to someone who is taken off, even if they'r
 
 test "a supplier whose bid has been put back isn't then told that it's set aside" {
   play(() => {
-    pat = signed_in("admin")
-    (number, _) = contest(pat)
+    ada = signed_in("admin")
+    (number, _) = contest(ada)
     wait(5s)
     set_peer("smtp", :down)
-    pat.send(Server.standings.set_aside(choice_of(pat, number, "Cy"), "No."))
+    ada.send(Server.standings.set_aside(choice_of(ada, number, "Cy"), "No."))
     wait(3m)
     since = checkpoint()
-    pat.send(Server.standings.put_back(choice_of(pat, number, "Cy")))
+    ada.send(Server.standings.put_back(choice_of(ada, number, "Cy")))
     set_peer("smtp", :ok)
     wait(30m)
     expect headlines(since, "Cy") == ["Your bid is back in the ranking."]
@@ -180,10 +180,10 @@ test "whatever happens in an outage, the mail that follows agrees with each supp
 ) {
   set_time_limit(2m)
   play(() => {
-    (pat, names) = (signed_in("admin"), ["Ann", "Bo", "Cy"])
+    (ada, names) = (signed_in("admin"), ["Ann", "Bo", "Cy"])
     all = three_suppliers()
     set_peer("smtp", :down)
-    number = post_order(pat)
+    number = post_order(ada)
     for supplier in all { bid(supplier, number, 1_000) }
     var seen: List<List<Position>> = [positions(all, number)]
     for i, step in steps {
@@ -191,14 +191,14 @@ test "whatever happens in an outage, the mail that follows agrees with each supp
       _ = match step {
         :take_lead(who) => bid(all[Int(who)], number, 999 - Usd(i))
         :set_aside(who) =>
-          pat.send(Server.standings.set_aside(choice_of(pat, number, names[Int(who)]), "No."))
+          ada.send(Server.standings.set_aside(choice_of(ada, number, names[Int(who)]), "No."))
         :put_back(who) =>
-          pat.send(Server.standings.put_back(choice_of(pat, number, names[Int(who)])))
-        :extend => pat.send(Server.orders.extend(number, Clock.now() + 3h + 1m * i))
+          ada.send(Server.standings.put_back(choice_of(ada, number, names[Int(who)])))
+        :extend => ada.send(Server.orders.extend(number, Clock.now() + 3h + 1m * i))
         :close => wait(4h)
-        :cancel => pat.send(Server.orders.cancel(number, "The job is off."))
+        :cancel => ada.send(Server.orders.cancel(number, "The job is off."))
       } catch _ {
-        expect status_of(pat, number) is not :open
+        expect status_of(ada, number) is not :open
           or (step is :take_lead(who) and seen[i][Int(who)] is :set_aside(_))
       }
 
@@ -208,7 +208,7 @@ test "whatever happens in an outage, the mail that follows agrees with each supp
     since = checkpoint()
     set_peer("smtp", :ok)
     wait(30m)
-    status = status_of(pat, number)
+    status = status_of(ada, number)
     for i, position in positions(all, number) {
       told = headlines(since, names[i])
       for headline in told { expect is_true(headline, status, position) }

@@ -28,46 +28,46 @@ test "a supplier can't post, extend or cancel an order" {
 
 test "a deadline has to be ahead, and within a year" {
   play(() => {
-    pat = signed_in("admin")
-    expect post_order(pat, open_for: -1m) fails e and e.message == "That time has already passed."
-    expect post_order(pat, open_for: 400 * 24h) fails e and e.message.contains("within a year")
+    ada = signed_in("admin")
+    expect post_order(ada, open_for: -1m) fails e and e.message == "That time has already passed."
+    expect post_order(ada, open_for: 400 * 24h) fails e and e.message.contains("within a year")
   })
 }
 
 test "an order closes at its extended deadline, and then can't be extended" {
   play(() => {
-    pat = signed_in("admin")
-    number = post_order(pat)
-    expect pat.send(Server.orders.extend(number, Clock.now() + 1h)) fails e
+    ada = signed_in("admin")
+    number = post_order(ada)
+    expect ada.send(Server.orders.extend(number, Clock.now() + 1h)) fails e
       and e.message == "Choose a time after the current deadline."
-    pat.send(Server.orders.extend(number, Clock.now() + 3h))
+    ada.send(Server.orders.extend(number, Clock.now() + 3h))
     wait(179m)
-    expect status_of(pat, number) is :open
+    expect status_of(ada, number) is :open
     wait(61s)
-    expect status_of(pat, number) is :closed
-    expect pat.send(Server.orders.extend(number, Clock.now() + 1h)) fails e
+    expect status_of(ada, number) is :closed
+    expect ada.send(Server.orders.extend(number, Clock.now() + 1h)) fails e
       and e.message.contains("Bidding has ended")
   })
 }
 
 test "an order closes even if the server was down at its deadline" {
   play(() => {
-    pat = signed_in("admin")
-    number = post_order(pat)
+    ada = signed_in("admin")
+    number = post_order(ada)
     kill()
     wait(3h)
     start([])
     wait(2s)
-    expect status_of(pat, number) is :closed
+    expect status_of(ada, number) is :closed
   })
 }
 
 test "a cancellation is final, and everyone is shown why" {
   play(() => {
-    pat = signed_in("admin")
-    number = post_order(pat)
-    pat.send(Server.orders.cancel(number, "The job is off."))
-    expect pat.send(Server.orders.cancel(number, "Again")) fails e
+    ada = signed_in("admin")
+    number = post_order(ada)
+    ada.send(Server.orders.cancel(number, "The job is off."))
+    expect ada.send(Server.orders.cancel(number, "Again")) fails e
       and e.message == "This order has already been canceled."
     wait(3h)
     details = invited("Ann").0.send(Server.orders.get(number))
@@ -118,19 +118,19 @@ test "a purchaser fills in an order, and a supplier reads it" with test_tabs {
 
 test "a new order can start as a copy of an old one, but not for a supplier" with test_tabs {
   play(() => {
-    pat = signed_in("admin")
-    tab = pat.open_tab("/new-order?like={post_order(pat)}")
+    ada = signed_in("admin")
+    tab = ada.open_tab("/new-order?like={post_order(ada)}")
     tab.type("Bidding ends", "2027-03-09T12:00")
     tab.click("Post the order")
-    expect pat.send(Server.orders.get(102)).posting == framing_lumber()
+    expect ada.send(Server.orders.get(102)).posting == framing_lumber()
     expect not invited("Ann").0.open_tab("/new-order").is_visible("Post the order")
   })
 }
 
 test "the countdown runs out, and the order is then shown as closed" with test_tabs {
   play(() => {
-    pat = signed_in("admin")
-    tab = pat.open_tab("/orders/{post_order(pat, open_for: 5m)}")
+    ada = signed_in("admin")
+    tab = ada.open_tab("/orders/{post_order(ada, open_for: 5m)}")
     wait(100.5s)
     expect tab.texts(css(".countdown")) == ["3m 19s left"]
     wait(201s)

@@ -13,21 +13,21 @@ test "an admin invites another, demotes them, and disables them" with scenarios,
   play(() => {
     (office, since) = (signed_in("admin").open_tab("/"), checkpoint())
     office.click("People")
-    office.type("Their name or company", "ann")
-    office.type("Their email", "ann@example.com")
+    office.type("Their name or company", "Lee")
+    office.type("Their email", "lee@example.com")
     office.type("Their role", "admin")
     office.click("Invite")
-    anonymous().send(Server.reset.set_password(mailed_code("ann", since), "a-password"))
+    anonymous().send(Server.reset.set_password(mailed_code("Lee", since), "a-password"))
 
-    ann = signed_in("ann")
-    expect ann.send(Server.people.list()).size == 2
-    office.click("Change ann@example.com")
+    lee = signed_in("Lee")
+    expect lee.send(Server.people.list()).size == 2
+    office.click("Change lee@example.com")
     office.click("Make purchaser")
     office.click("Change role")
-    expect ann.send(Server.account.me()).role is :purchaser
-    office.click("Change ann@example.com")
+    expect lee.send(Server.account.me()).role is :purchaser
+    office.click("Change lee@example.com")
     office.click("Disable")
-    expect ann.send(Server.people.list()) fails e and e.kind is :signed_out
+    expect lee.send(Server.people.list()) fails e and e.kind is :signed_out
   })
 }
 
@@ -39,7 +39,7 @@ test "a newcomer sees the board once a purchaser approves them" with scenarios, 
     expect newcomer.send(Server.people.approve(id_of(signed_in("admin"), "mal"))) fails e
       and e.kind is :forbidden
 
-    office = invited("pat", :purchaser).0.open_tab("/people")
+    office = invited("Pat", :purchaser).0.open_tab("/people")
     expect office.is_visible("1 new")
     office.click("Approve mal")
     expect not office.is_visible("1 new")
@@ -139,8 +139,8 @@ test "an admin is warned of what the role that they're giving rules out" with sc
 
 test "not even an admin can move an account to the other side" with scenarios {
   play(() => {
-    (admin, (_, supplier), (_, purchaser)) =
-      (signed_in("admin"), invited("ann"), invited("pat", :purchaser))
+    (ada, (_, supplier), (_, purchaser)) =
+      (signed_in("admin"), invited("ann"), invited("Pat", :purchaser))
     for call in [
       Server.people.set_role(supplier, :purchaser),
       Server.people.set_role(supplier, :admin),
@@ -149,10 +149,10 @@ test "not even an admin can move an account to the other side" with scenarios {
       Server.people.set_role(purchaser, :waiting),
       Server.people.approve(purchaser),
     ] {
-      expect admin.send(call) fails e and e.message.contains("can't change sides")
+      expect ada.send(call) fails e and e.message.contains("can't change sides")
     }
 
-    expect admin.send(Server.people.invite("ann", "ann@example.com", :purchaser)) fails _
+    expect ada.send(Server.people.invite("ann", "ann@example.com", :purchaser)) fails _
     expect signed_in("ann").send(Server.account.me()).role is :supplier
   })
 }
@@ -161,22 +161,22 @@ test "inviting someone again doesn't move them to the other side, but withdrawin
     with scenarios {
   (first, second) = each((Role.supplier, Role.purchaser), (Role.purchaser, Role.supplier))
   play(() => {
-    (admin, since) = (signed_in("admin"), checkpoint())
-    admin.send(Server.people.invite("ann", "ann@example.com", first))
-    admin.send(Server.people.invite("ann", "ann@example.com", first))
+    (ada, since) = (signed_in("admin"), checkpoint())
+    ada.send(Server.people.invite("Sam", "sam@example.com", first))
+    ada.send(Server.people.invite("Sam", "sam@example.com", first))
     wait(5s)
-    old_code = mailed_code("ann", since)
-    expect admin.send(Server.people.invite("ann", "ann@example.com", second)) fails e
+    old_code = mailed_code("Sam", since)
+    expect ada.send(Server.people.invite("Sam", "sam@example.com", second)) fails e
       and e.message.contains("can't change sides")
 
-    admin.send(Server.people.withdraw(id_of(admin, "ann")))
-    expect admin.send(Server.people.list()).map(it => it.name) == ["Admin"]
+    ada.send(Server.people.withdraw(id_of(ada, "Sam")))
+    expect ada.send(Server.people.list()).map(it => it.name) == ["Admin"]
     expect anonymous().send(Server.reset.set_password(old_code, "a-password")) fails e
       and e.kind is :invalid
-    (ann, ann_id) = invited("ann", second)
-    expect ann.send(Server.account.me()).role == second
-    expect admin.send(Server.people.withdraw(ann_id)) fails _
-    expect ann.send(Server.account.me()).name == "ann"
+    (sam, sam_id) = invited("Sam", second)
+    expect sam.send(Server.account.me()).role == second
+    expect ada.send(Server.people.withdraw(sam_id)) fails _
+    expect sam.send(Server.account.me()).name == "Sam"
   })
 }
 
@@ -191,11 +191,11 @@ test "naming a supplier in ADMIN_EMAIL doesn't make them an admin" with scenario
 
 test "a purchaser can't appoint another, or change their equals or an admin" with scenarios {
   play(() => {
-    ((ann, _), _) = (invited("ann", :purchaser), invited("bo", :purchaser))
-    inviting = Server.people.invite("cy", "cy@example.com", :purchaser)
-    expect ann.send(inviting) fails e and e.kind is :forbidden
-    for person in ann.send(Server.people.list()) {
-      expect ann.send(Server.people.set_disabled(person.id, true)) fails e and e.kind is :forbidden
+    ((kim, _), _) = (invited("Kim", :purchaser), invited("Pat", :purchaser))
+    inviting = Server.people.invite("Tess", "tess@example.com", :purchaser)
+    expect kim.send(inviting) fails e and e.kind is :forbidden
+    for person in kim.send(Server.people.list()) {
+      expect kim.send(Server.people.set_disabled(person.id, true)) fails e and e.kind is :forbidden
     }
   })
 }
@@ -203,25 +203,25 @@ test "a purchaser can't appoint another, or change their equals or an admin" wit
 test "someone of any role who is enabled signs in again, as they were" with scenarios {
   role = each(Role.all)
   play(() => {
-    admin = signed_in("admin")
-    me = (if role is :waiting { joined("ann") } else { invited("ann", role).0 }).send(
+    ada = signed_in("admin")
+    me = (if role is :waiting { joined("Sam") } else { invited("Sam", role).0 }).send(
       Server.account.me()
     )
-    everyone = admin.send(Server.people.list())
-    set_enabled(admin, "ann", false)
-    signing_in = Server.account.sign_in(address_of("ann"), "a-password")
+    everyone = ada.send(Server.people.list())
+    set_enabled(ada, "Sam", false)
+    signing_in = Server.account.sign_in(address_of("Sam"), "a-password")
     expect anonymous().send(signing_in) fails e and e.kind is :forbidden
-    set_enabled(admin, "ann", true)
-    expect signed_in("ann").send(Server.account.me()) == me
-    expect admin.send(Server.people.list()) == everyone
+    set_enabled(ada, "Sam", true)
+    expect signed_in("Sam").send(Server.account.me()) == me
+    expect ada.send(Server.people.list()) == everyone
   })
 }
 
 test "an admin can disable another, even the first, but not themselves" with scenarios {
   play(() => {
-    ((ann, ann_id), first) = (invited("ann", :admin), signed_in("admin"))
-    ann.send(Server.people.set_disabled(id_of(ann, "admin"), true))
-    expect first.send(Server.people.list()) fails e and e.kind is :signed_out
-    expect ann.send(Server.people.set_disabled(ann_id, true)) fails e and e.kind is :forbidden
+    ((lee, lee_id), ada) = (invited("Lee", :admin), signed_in("admin"))
+    lee.send(Server.people.set_disabled(id_of(lee, "admin"), true))
+    expect ada.send(Server.people.list()) fails e and e.kind is :signed_out
+    expect lee.send(Server.people.set_disabled(lee_id, true)) fails e and e.kind is :forbidden
   })
 }

@@ -12,14 +12,14 @@ with scenarios
 
 test "a rival sees the purchaser's wording of a question, and not the asker's" with test_tabs {
   play(() => {
-    (pat, ann, bo) = (signed_in("admin"), invited("Ann").0, invited("Bo").0)
-    number = post_order(pat)
+    (ada, ann, bo) = (signed_in("admin"), invited("Ann").0, invited("Bo").0)
+    number = post_order(ada)
     (asker, rival) = (ann.open_tab("/orders/{number}"), bo.open_tab("/orders/{number}"))
     asker.type("Ask the purchaser", "Ann here. Will spruce do?")
     asker.click("Ask")
     expect asker.is_visible("You've asked this, and it's waiting for an answer.")
 
-    office = pat.open_tab("/orders/{number}/standings")
+    office = ada.open_tab("/orders/{number}/standings")
     expect office.is_visible("Ann asks, in private")
     expect office.texts(css(".exchange p")) == ["Ann here. Will spruce do?"]
     office.type("The question, in your words", "Will spruce do?")
@@ -38,10 +38,10 @@ test "a rival sees the purchaser's wording of a question, and not the asker's" w
 
 test "a purchaser who types only the answer doesn't publish the asker's words" with test_tabs {
   play(() => {
-    (pat, ann, bo) = (signed_in("admin"), invited("Ann").0, invited("Bo").0)
-    number = post_order(pat)
+    (ada, ann, bo) = (signed_in("admin"), invited("Ann").0, invited("Bo").0)
+    number = post_order(ada)
     ann.send(Server.questions.ask(number, "Ann here. At $9,000, will spruce do?"))
-    office = pat.open_tab("/orders/{number}/standings")
+    office = ada.open_tab("/orders/{number}/standings")
     office.type("Your answer", "Yes.")
     office.click("Publish the answer")
     expect bo.send(Server.questions.list(number)).answered == []
@@ -80,33 +80,33 @@ test "the longest question reaches the purchaser unchanged, and a longer one is 
 
 test "a question is settled once, by a purchaser" with test_tabs {
   play(() => {
-    (pat, ann) = (signed_in("admin"), invited("Ann").0)
-    number = post_order(pat)
+    (ada, ann) = (signed_in("admin"), invited("Ann").0)
+    number = post_order(ada)
     ann.send(Server.questions.ask(number, "Who else is bidding?"))
     id = first_question(ann, number)
     answering = Server.questions.answer(id, "Who?", "Nobody.")
     expect ann.send(answering) fails e and e.kind is :forbidden
     expect ann.send(Server.questions.decline(id)) fails e and e.kind is :forbidden
-    pat.open_tab("/orders/{number}/standings").click("Don't answer")
-    expect pat.send(answering) fails e and e.message == "That question has already been declined."
+    ada.open_tab("/orders/{number}/standings").click("Don't answer")
+    expect ada.send(answering) fails e and e.message == "That question has already been declined."
     expect ann.open_tab("/orders/{number}").is_visible("The purchaser didn't answer this.")
   })
 }
 
 test "only suppliers ask, up to twenty times, and questions end with the bidding" {
   play(() => {
-    (pat, ann, mal) = (signed_in("admin"), invited("Ann").0, joined("Mal"))
-    number = post_order(pat)
+    (ada, ann, mal) = (signed_in("admin"), invited("Ann").0, joined("Mal"))
+    number = post_order(ada)
     asking = Server.questions.ask(number, "Why?")
-    expect pat.send(asking) fails e and e.kind is :forbidden
+    expect ada.send(asking) fails e and e.kind is :forbidden
     expect mal.send(asking) fails e and e.kind is :forbidden
     expect mal.send(Server.questions.list(number)) fails e and e.kind is :forbidden
     for _ in 0..20 { ann.send(asking) }
     expect ann.send(asking) fails e and e.message.contains("up to 20 questions")
     wait(2h)
     expect ann.send(asking) fails e and e.message.contains("Bidding has ended")
-    expect pat.send(
-      Server.questions.answer(first_question(pat, number), "Why?", "Because.")
+    expect ada.send(
+      Server.questions.answer(first_question(ada, number), "Why?", "Because.")
     ) fails e and e.message.contains("Bidding has ended")
   })
 }
@@ -124,19 +124,19 @@ test "a question stays on its asker's and the purchaser's screens, whatever beco
     with test_tabs {
   (outcome, status) = (each(Outcome.all), each(Status.all))
   play(() => {
-    pat = signed_in("admin")
-    (number, all) = contest(pat)
+    ada = signed_in("admin")
+    (number, all) = contest(ada)
     all[0].send(Server.questions.ask(number, "Will spruce do?"))
-    id = first_question(pat, number)
-    if outcome is :answered { pat.send(Server.questions.answer(id, "Which wood?", "Any.")) }
-    if outcome is :declined { pat.send(Server.questions.decline(id)) }
-    if status is :canceled { pat.send(Server.orders.cancel(number, "The job is off.")) }
+    id = first_question(ada, number)
+    if outcome is :answered { ada.send(Server.questions.answer(id, "Which wood?", "Any.")) }
+    if outcome is :declined { ada.send(Server.questions.decline(id)) }
+    if status is :canceled { ada.send(Server.orders.cancel(number, "The job is off.")) }
     if status is :closed | :awarded { wait(3h) }
     if status is :awarded {
-      pat.send(Server.standings.award(choice_of(pat, number, "Cy")))
+      ada.send(Server.standings.award(choice_of(ada, number, "Cy")))
     }
 
-    office = pat.open_tab("/orders/{number}/standings")
+    office = ada.open_tab("/orders/{number}/standings")
     (asker, rival) = (all[0].open_tab("/orders/{number}"), all[1].open_tab("/orders/{number}"))
     shown = [office, asker, rival].map(tab => tab.texts(css(".exchange p")).join(" "))
     if outcome is :answered {

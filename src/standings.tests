@@ -9,9 +9,9 @@ with scenarios
 
 test "a purchaser sees every bid in order of place, and a supplier can't" {
   play(() => {
-    pat = signed_in("admin")
-    (number, all) = contest(pat)
-    everyone = pat.send(Server.standings.of(number)).bidders
+    ada = signed_in("admin")
+    (number, all) = contest(ada)
+    everyone = ada.send(Server.standings.of(number)).bidders
     expect everyone.map(it => "{it.place else 0} {it.name} {it.cost} {it.steps.size}")
       == ["1 Cy 10910.00 1", "2 Bo 10930.00 2", "3 Ann 11100.00 1"]
     expect all[0].send(Server.standings.of(number)) fails e and e.kind is :forbidden
@@ -20,63 +20,63 @@ test "a purchaser sees every bid in order of place, and a supplier can't" {
 
 test "an order is awarded after its deadline, to first place, by a purchaser" {
   play(() => {
-    pat = signed_in("admin")
-    (number, all) = contest(pat)
-    to_cy = Server.standings.award(choice_of(pat, number, "Cy"))
-    expect pat.send(to_cy) fails e and e.message.contains("until its deadline has passed")
+    ada = signed_in("admin")
+    (number, all) = contest(ada)
+    to_cy = Server.standings.award(choice_of(ada, number, "Cy"))
+    expect ada.send(to_cy) fails e and e.message.contains("until its deadline has passed")
     wait(2h + 1s)
     expect all[2].send(to_cy) fails e and e.kind is :forbidden
-    expect pat.send(Server.standings.award(choice_of(pat, number, "Ann"))) fails e
+    expect ada.send(Server.standings.award(choice_of(ada, number, "Ann"))) fails e
       and e.message.contains("isn't in first place")
-    pat.send(to_cy)
-    expect status_of(pat, number) is :awarded
+    ada.send(to_cy)
+    expect status_of(ada, number) is :awarded
     expect positions(all, number) == [:place(3), :place(2), :won]
   })
 }
 
 test "nothing changes once an order is awarded" {
   play(() => {
-    pat = signed_in("admin")
-    (number, _) = contest(pat)
-    cy = choice_of(pat, number, "Cy")
+    ada = signed_in("admin")
+    (number, _) = contest(ada)
+    cy = choice_of(ada, number, "Cy")
     wait(3h)
-    pat.send(Server.standings.award(cy))
+    ada.send(Server.standings.award(cy))
     for call in [
       Server.standings.award(cy),
       Server.standings.set_aside(cy, "Second thoughts"),
       Server.standings.put_back(cy),
       Server.orders.cancel(number, "Second thoughts"),
     ] {
-      expect pat.send(call) fails e and e.message == "This order has already been awarded."
+      expect ada.send(call) fails e and e.message == "This order has already been awarded."
     }
   })
 }
 
 test "a bid that's set aside has no place and can't be revised, until it's put back" {
   play(() => {
-    pat = signed_in("admin")
-    (number, all) = contest(pat)
-    cy = choice_of(pat, number, "Cy")
+    ada = signed_in("admin")
+    (number, all) = contest(ada)
+    cy = choice_of(ada, number, "Cy")
     expect all[1].send(Server.standings.set_aside(cy, "Ha")) fails e and e.kind is :forbidden
-    pat.send(Server.standings.set_aside(cy, "No insurance."))
+    ada.send(Server.standings.set_aside(cy, "No insurance."))
     expect positions(all, number) == [:place(2), :place(1), :set_aside("No insurance.")]
     expect bid(all[2], number, 5_000) fails e and e.message.contains("set your bid aside")
     expect all[2].send(Server.standings.put_back(cy)) fails e and e.kind is :forbidden
 
     // Bo matches Cy's cost meanwhile, but Cy got there first.
     bid(all[1], number, 9_980)
-    pat.send(Server.standings.put_back(choice_of(pat, number, "Cy")))
+    ada.send(Server.standings.put_back(choice_of(ada, number, "Cy")))
     expect positions(all, number) == [:place(3), :place(2), :place(1)]
   })
 }
 
 test "a bid isn't set aside if it has been revised since the purchaser saw it" {
   play(() => {
-    pat = signed_in("admin")
-    (number, all) = contest(pat)
-    seen = choice_of(pat, number, "Ann")
+    ada = signed_in("admin")
+    (number, all) = contest(ada)
+    seen = choice_of(ada, number, "Ann")
     bid(all[0], number, 9_000)
-    expect pat.send(Server.standings.set_aside(seen, "Too slow.")) fails e
+    expect ada.send(Server.standings.set_aside(seen, "Too slow.")) fails e
       and e.message.contains("revised that bid")
   })
 }
@@ -110,10 +110,10 @@ fn standings_shown(tab: BrowserTab) -> List<Text> {
 
 test "the standings show how each bid comes to its cost, and follow the bidding" with test_tabs {
   play(() => {
-    pat = signed_in("admin")
-    (number, all) = contest(pat)
+    ada = signed_in("admin")
+    (number, all) = contest(ada)
     wait(5m + 30s)
-    tab = pat.open_tab("/orders/{number}/standings")
+    tab = ada.open_tab("/orders/{number}/standings")
     expect standings_shown(tab) == [
       "1st | Cy | cy@example.com | Last bid 5 minutes ago | $10,100.00 | 7 days | + $1,050.00 | 60 days | − $240.00 | $10,910.00",
       "2nd | Bo | bo@example.com | Last bid 5 minutes ago | $10,000.00 | 7 days | + $1,050.00 | 30 days | − $120.00 | $10,930.00 | $20.00 behind",
@@ -140,9 +140,9 @@ test "the standings show how each bid comes to its cost, and follow the bidding"
 
 test "the chart and the record have each bid in its turn" with test_tabs {
   play(() => {
-    pat = signed_in("admin")
-    (number, _) = contest(pat)
-    tab = pat.open_tab("/orders/{number}/standings")
+    ada = signed_in("admin")
+    (number, _) = contest(ada)
+    tab = ada.open_tab("/orders/{number}/standings")
     expect tab.texts(css("tbody .two-lines > small"))
         .count(it => it.starts_with("Mar 1, 2027, 9:00"))
       == 4
@@ -159,17 +159,17 @@ test "the chart and the record have each bid in its turn" with test_tabs {
     expect tab.attribute(css(".series-2 polyline"), "points")
       == "37.5,14.0 87.5,14.0 87.5,94.0 100.0,94.0"
 
-    pat.send(Server.standings.set_aside(choice_of(pat, number, "Ann"), "Too slow."))
+    ada.send(Server.standings.set_aside(choice_of(ada, number, "Ann"), "Too slow."))
     expect becomes_true(catch_up, () => tab.texts(css(".legend li")) == ["Bo", "Cy"])
   })
 }
 
 test "a purchaser sets the leader aside and awards the next, and each is told" with test_tabs {
   play(() => {
-    pat = signed_in("admin")
-    (number, all) = contest(pat, open_for: 1m)
+    ada = signed_in("admin")
+    (number, all) = contest(ada, open_for: 1m)
     wait(61s)
-    tab = pat.open_tab("/orders/{number}/standings")
+    tab = ada.open_tab("/orders/{number}/standings")
     signs = all.map(it => it.open_tab("/orders/{number}"))
     expect signs.map(sign) == ["You finished third", "You finished second", "You finished first"]
     expect not signs[0].is_visible("Revise bid") and not tab.is_visible("Extend the deadline")
@@ -195,13 +195,13 @@ test "a purchaser sets the leader aside and awards the next, and each is told" w
 
 test "a purchaser puts a bid back from the standings" with test_tabs {
   play(() => {
-    pat = signed_in("admin")
-    (number, _) = contest(pat)
+    ada = signed_in("admin")
+    (number, _) = contest(ada)
     for name in ["Cy", "Ann"] {
-      pat.send(Server.standings.set_aside(choice_of(pat, number, name), "No."))
+      ada.send(Server.standings.set_aside(choice_of(ada, number, name), "No."))
     }
 
-    tab = pat.open_tab("/orders/{number}/standings")
+    tab = ada.open_tab("/orders/{number}/standings")
     expect tab.texts(css(".supplier :is(.plaque, strong)"))
       == ["1st", "Bo", "Out", "Ann", "Out", "Cy"]
 
@@ -216,13 +216,13 @@ test "a purchaser puts a bid back from the standings" with test_tabs {
 
 test "a purchaser doesn't replace a reason that another has given meanwhile" with test_tabs {
   play(() => {
-    (admin, pat) = (signed_in("admin"), invited("Pat", :purchaser).0)
-    (number, all) = contest(admin)
+    (ada, pat) = (signed_in("admin"), invited("Pat", :purchaser).0)
+    (number, all) = contest(ada)
     tab = pat.open_tab("/orders/{number}/standings")
     tab.click("Change the bid from Cy")
     tab.click("Set aside…")
     tab.type("Reason", "Is that price right?")
-    admin.send(Server.standings.set_aside(choice_of(admin, number, "Cy"), "No insurance."))
+    ada.send(Server.standings.set_aside(choice_of(ada, number, "Cy"), "No insurance."))
     tab.click("Set it aside")
     expect positions(all, number)[2] == :set_aside("No insurance.")
     expect tab.has_text(css("dialog"), "since you saw it")
@@ -231,13 +231,13 @@ test "a purchaser doesn't replace a reason that another has given meanwhile" wit
 
 test "a stale screen doesn't put back a bid that's now aside for another reason" with test_tabs {
   play(() => {
-    (admin, pat) = (signed_in("admin"), invited("Pat", :purchaser).0)
-    (number, all) = contest(admin)
-    admin.send(Server.standings.set_aside(choice_of(admin, number, "Cy"), "Is that price right?"))
+    (ada, pat) = (signed_in("admin"), invited("Pat", :purchaser).0)
+    (number, all) = contest(ada)
+    ada.send(Server.standings.set_aside(choice_of(ada, number, "Cy"), "Is that price right?"))
     tab = pat.open_tab("/orders/{number}/standings")
     tab.click("Change the bid from Cy")
-    admin.send(Server.standings.put_back(choice_of(admin, number, "Cy")))
-    admin.send(Server.standings.set_aside(choice_of(admin, number, "Cy"), "No insurance."))
+    ada.send(Server.standings.put_back(choice_of(ada, number, "Cy")))
+    ada.send(Server.standings.set_aside(choice_of(ada, number, "Cy"), "No insurance."))
     wait(each(0s, catch_up + 1s))
     tab.click("Put back in the ranking")
     expect positions(all, number)[2] == :set_aside("No insurance.")
@@ -246,23 +246,23 @@ test "a stale screen doesn't put back a bid that's now aside for another reason"
 
 test "an award doesn't go to a leader who changed while it was being confirmed" with test_tabs {
   play(() => {
-    pat = signed_in("admin")
-    (number, _) = contest(pat, open_for: 1m)
+    ada = signed_in("admin")
+    (number, _) = contest(ada, open_for: 1m)
     wait(61s)
-    tab = pat.open_tab("/orders/{number}/standings")
+    tab = ada.open_tab("/orders/{number}/standings")
     tab.click("Award the order")
-    pat.send(Server.standings.set_aside(choice_of(pat, number, "Cy"), "No insurance."))
+    ada.send(Server.standings.set_aside(choice_of(ada, number, "Cy"), "No insurance."))
     wait(catch_up)
     tab.click("Award")
-    expect tab.has_text(css("body"), "has changed since") and status_of(pat, number) is :closed
+    expect tab.has_text(css("body"), "has changed since") and status_of(ada, number) is :closed
   })
 }
 
 test "a purchaser extends an order that has no bids, and later cancels it" with test_tabs {
   play(() => {
-    pat = signed_in("admin")
-    number = post_order(pat, open_for: 1m)
-    tab = pat.open_tab("/orders/{number}/standings")
+    ada = signed_in("admin")
+    number = post_order(ada, open_for: 1m)
+    tab = ada.open_tab("/orders/{number}/standings")
     expect tab.is_visible("Nobody has bid.")
     tab.click("More")
     tab.click("See what suppliers see")

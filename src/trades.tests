@@ -15,12 +15,12 @@ fn trades_of(staff: TestClient, name: Str) -> List<Text> {
 test "names that differ only in case or outer spaces are one trade" {
   (first, second) = each(("Lumber", " lumber "), ("Éclairage", "\u{a0}E\u{301}CLAIRAGE\t"))
   play(() => {
-    (pat, _, _) = (signed_in("admin"), invited("Ann"), invited("Bo"))
-    give_trade(pat, "Ann", " {first} ")
-    for name in ["Ann", "Bo"] { give_trade(pat, name, second) }
-    expect trades_of(pat, "Ann") == [first] and trades_of(pat, "Bo") == [first]
-    for _ in 0..2 { pat.send(Server.trades.remove(id_of(pat, "Ann"), second)) }
-    expect trades_of(pat, "Ann") == [] and trades_of(pat, "Bo") == [first]
+    (ada, _, _) = (signed_in("admin"), invited("Ann"), invited("Bo"))
+    give_trade(ada, "Ann", " {first} ")
+    for name in ["Ann", "Bo"] { give_trade(ada, name, second) }
+    expect trades_of(ada, "Ann") == [first] and trades_of(ada, "Bo") == [first]
+    for _ in 0..2 { ada.send(Server.trades.remove(id_of(ada, "Ann"), second)) }
+    expect trades_of(ada, "Ann") == [] and trades_of(ada, "Bo") == [first]
   })
 }
 
@@ -88,14 +88,14 @@ test "a supplier can't read or change anyone's trades, even their own" {
 
 test "a withdrawn invitation takes its trades with it" {
   play(() => {
-    (pat, _) = (signed_in("admin"), invited("Ann"))
-    pat.send(Server.people.invite("Eve", address_of("Eve"), :supplier))
-    give_trade(pat, "Ann", "Paint")
-    for trade in ["paint", "LUMBER"] { give_trade(pat, "Eve", trade) }
-    pat.send(Server.people.withdraw(id_of(pat, "Eve")))
+    (ada, _) = (signed_in("admin"), invited("Ann"))
+    ada.send(Server.people.invite("Eve", address_of("Eve"), :supplier))
+    give_trade(ada, "Ann", "Paint")
+    for trade in ["paint", "LUMBER"] { give_trade(ada, "Eve", trade) }
+    ada.send(Server.people.withdraw(id_of(ada, "Eve")))
     expect stored_rows("trades").size == 1
-    give_trade(pat, "Ann", "Lumber")
-    expect trades_of(pat, "Ann") == ["Lumber", "Paint"]
+    give_trade(ada, "Ann", "Lumber")
+    expect trades_of(ada, "Ann") == ["Lumber", "Paint"]
   })
 }
 

@@ -47,14 +47,14 @@ fn statuses(staff: TestClient, supplier_id: Str, name: Str) -> List<Int> {
 test "a name is taken exactly when some of it can be seen" (before: Padding, after: Padding) {
   seen = each("x", "木", "🪵", "ب", "-")
   play(() => {
-    (admin, (_, id)) = (signed_in("admin"), invited("Ann"))
+    (ada, (_, id)) = (signed_in("admin"), invited("Ann"))
     (start, end) =
       (before.map(it => Text(it.text)).join(""), after.map(it => Text(it.text)).join(""))
     for name in [start + end] + Unseen.all.map(it => Text(it.text)) {
-      expect statuses(admin, id, name) == [400, 400, 400]
+      expect statuses(ada, id, name) == [400, 400, 400]
     }
 
     expect stored_rows("trades").is_empty() and stored_rows("names").size == 2
-    expect statuses(admin, id, start + seen + end) == [200, 200, 200]
+    expect statuses(ada, id, start + seen + end) == [200, 200, 200]
   })
 }
