@@ -9,7 +9,8 @@ import ./account
 import ./audience { Audience }
 import ./bidding
 import ./helpers {
-  bid, choice_of, framing_lumber, id_of, invited, joined, positions, post_order, signed_in,
+  award_to, bid, choice_of, framing_lumber, id_of, invite, invited, joined, positions, post_order,
+  signed_in,
 }
 import ./main { play }
 import ./not_bidding
@@ -341,7 +342,7 @@ fn set_up_users(name: Str) -> Customer {
   user.send(Server.not_bidding.say(chosen, "No truck at {name}'s."))
   user.send(Server.not_bidding.undo(chosen))
   user.send(Server.not_bidding.say(chosen, "No driver at {name}'s."))
-  clerk.send(Server.people.invite("gone-{name}", "gone-{name}@example.com", :supplier))
+  _ = invite(clerk, "gone-{name}")
   gone_id = id_of(clerk, "gone-{name}")
   clerk.send(Server.audience.add(chosen, [gone_id]))
   user.send(Server.questions.ask(still_open, "Is {name} big enough?"))
@@ -355,7 +356,7 @@ fn set_up_users(name: Str) -> Customer {
   clerk.send(Server.standings.set_aside(choice_of(clerk, still_open, name), "A typing mistake."))
   clerk.send(Server.standings.put_back(choice_of(clerk, still_open, name)))
   wait(6s)
-  clerk.send(Server.standings.award(choice_of(clerk, awarded, name)))
+  award_to(clerk, awarded, name)
   clerk.send(Server.people.withdraw(gone_id))
   Customer {
     people: [user],

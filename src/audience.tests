@@ -1,22 +1,19 @@
 import tasks
-import server/scenarios {
-  TestClient, anonymous, checkpoint, kill, set_peer, start, stored_rows, wait,
-}
+import server/scenarios { TestClient, checkpoint, kill, set_peer, start, stored_rows, wait }
 import ../share/pricing { Terms, Usd }
 import ./bidding
 import ./board
 import ./cast { Cast, cast, cast_asking }
 import ./helpers {
-  add_to, address_of, bid, choice_of, first_question, give_trade, headlines, id_of, ids_of, invited,
-  joined, listed_for, mail_from, mailed_code, positions, post_for, post_order, say_no, set_enabled,
-  signed_in, take_off_from, undo_no,
+  accepts, add_to, award_to, bid, choice_of, first_question, give_trade, headlines, id_of, ids_of,
+  invite, invited, joined, listed_for, mail_from, positions, post_for, post_order, say_no,
+  set_enabled, signed_in, take_off_from, undo_no, works,
 }
 import ./main { play }
 import ./not_bidding
 import ./orders
 import ./people
 import ./questions
-import ./reset
 import ./standings
 import ./trades
 
@@ -67,7 +64,7 @@ test "an order runs its course among those who are asked, and doesn't exist for 
     kim.send(Server.orders.extend(101, Clock.now() + 2m))
     wait(2m + 1s)
     expect is_hidden_from(coastal, 101) and is_hidden_from(dale, 101)
-    kim.send(Server.standings.award(choice_of(kim, 101, "Harlow")))
+    award_to(kim, 101, "Harlow")
     wait(5s)
     for client in [harlow, birch, kim, pat] {
       expect client.send(Server.board.past()).map(it => it.number) == [101]
@@ -283,10 +280,10 @@ test "nobody is added or taken off from the deadline or a cancellation, or on an
 
 test "someone who is asked while they're invited sees the order once they accept" {
   play(() => {
-    (Cast { kim, .. }, since) = (cast_asking(["Harlow", "Birch"]), checkpoint())
-    kim.send(Server.people.invite("Eve", address_of("Eve"), :supplier))
+    Cast { kim, .. } = cast_asking(["Harlow", "Birch"])
+    code = invite(kim, "Eve")
     expect post_for(kim, ["Eve"]) == 102
-    anonymous().send(Server.reset.set_password(mailed_code("Eve", since), "a-password"))
+    expect accepts(code)
     eve = signed_in("Eve")
     bid(eve, 102, 18_000)
     expect listed_for(eve) == [102]
@@ -296,7 +293,7 @@ test "someone who is asked while they're invited sees the order once they accept
 test "a withdrawn invitation comes off every order, and its address doesn't bring it back" {
   play(() => {
     Cast { kim, harlow, dale, .. } = cast_asking(["Harlow", "Birch"])
-    kim.send(Server.people.invite("Eve", address_of("Eve"), :supplier))
+    _ = invite(kim, "Eve")
     (open, closed) = (post_for(kim, ["Eve"]), post_for(kim, ["Eve", "Harlow"], open_for: 5s))
     wait(6s)
     old_id = id_of(kim, "Eve")
@@ -344,6 +341,8 @@ fn Firm.response(self) -> Response {
   if @is_not_bidding { :not_bidding(@reason) } else if @has_bid { :has_bid } else { :no_bid }
 }
 
+const refusals: List<calls.CallErrorKind> = [:invalid, :not_found, :signed_out]
+
 test "whatever happens in an outage, the list, the boards and the mail agree with a plain model" (
   steps: Steps,
 ) {
@@ -360,31 +359,33 @@ test "whatever happens in an outage, the list, the boards and the mail agree wit
         :add(who) => {
           edit firm = model[Int(who)]
           firm.is_asked = firm.is_asked or firm.is_enabled
-          expect works(() => add_to(kim, 101, [names[Int(who)]])) == firm.is_asked
+          expect works(refusals, () => add_to(kim, 101, [names[Int(who)]])) == firm.is_asked
         }
         :take_off(who) => {
           edit firm = model[Int(who)]
           firm.is_asked = firm.has_bid or firm.has_asked
           if not firm.is_asked { firm = Firm { is_asked: false, is_enabled: firm.is_enabled } }
-          expect works(() => take_off_from(kim, 101, names[Int(who)])) == not firm.is_asked
+          expect works(refusals, () => take_off_from(kim, 101, names[Int(who)]))
+            == not firm.is_asked
         }
         :bid(who) => {
           edit firm = model[Int(who)]
-          is_taken = works(() => bid(clients[Int(who)], 101, 999 - Usd(turn)))
+          is_taken = works(refusals, () => bid(clients[Int(who)], 101, 999 - Usd(turn)))
           expect is_taken == (firm.is_asked and firm.is_enabled)
           firm.has_bid = firm.has_bid or is_taken
           if is_taken { firm.is_not_bidding = false }
         }
         :ask(who) => {
           edit firm = model[Int(who)]
-          is_taken = works(() => clients[Int(who)].send(Server.questions.ask(101, "Why?")))
+          is_taken =
+            works(refusals, () => clients[Int(who)].send(Server.questions.ask(101, "Why?")))
           expect is_taken == (firm.is_asked and firm.is_enabled)
           firm.has_asked = firm.has_asked or is_taken
         }
         :say(who, has_reason) => {
           edit firm = model[Int(who)]
           reason: Text? = if has_reason { "Reason {turn}" } else { none }
-          is_taken = works(() => say_no(clients[Int(who)], reason else " "))
+          is_taken = works(refusals, () => say_no(clients[Int(who)], reason else " "))
           expect is_taken == (firm.is_asked and firm.is_enabled and not firm.has_bid)
           if is_taken {
             firm.is_not_bidding = true
@@ -393,7 +394,7 @@ test "whatever happens in an outage, the list, the boards and the mail agree wit
         }
         :undo(who) => {
           edit firm = model[Int(who)]
-          is_taken = works(() => undo_no(clients[Int(who)]))
+          is_taken = works(refusals, () => undo_no(clients[Int(who)]))
           expect is_taken == (firm.is_asked and firm.is_enabled)
           if is_taken { firm.is_not_bidding = false }
         }
@@ -441,14 +442,4 @@ test "whatever happens in an outage, the list, the boards and the mail agree wit
     expect mail_from(() => kim.send(Server.orders.cancel(101, "The job is off.")))
       == told.map(who => "{names[Int(who)]}: The order has been canceled.").sorted()
   })
-}
-
-// Returns false if the call is refused. Any other failure fails the test.
-fn works(call: fn() fails calls.CallError) -> Bool {
-  call() catch e {
-    expect e.kind is :invalid | :not_found | :signed_out
-    return false
-  }
-
-  true
 }

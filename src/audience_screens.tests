@@ -4,8 +4,8 @@ import server/scenarios { TestClient, wait }
 import ./audience
 import ./cast { Cast, cast, cast_asking }
 import ./helpers {
-  add_to, address_of, bid, choice_of, id_of, listed_for, mail_from, post_order, roster, set_enabled,
-  signed_in, take_off_from,
+  add_to, award_to, bid, choice_of, id_of, invite, listed_for, mail_from, post_order, roster,
+  set_enabled, signed_in, take_off_from,
 }
 import ./main { catch_up, play }
 import ./people
@@ -63,7 +63,7 @@ test "a purchaser picks a trade and unticks one of it, and only the rest are mai
 test "a supplier is found by name or address, and Enter ticks them but never posts the order" {
   play(() => {
     Cast { kim, .. } = cast()
-    kim.send(Server.people.invite("Évans Steel", "yard2@example.com", :supplier))
+    _ = invite(kim, "yard2", shown_as: "Évans Steel")
     tab = kim.open_tab("/new-order")
     fill_in_order(tab)
     tab.click("Chosen suppliers")
@@ -86,7 +86,7 @@ test "if someone can't be asked by the time that the order is posted, the form k
   is_withdrawn = each(false, true)
   play(() => {
     Cast { kim, pat, .. } = cast()
-    kim.send(Server.people.invite("Eve", address_of("Eve"), :supplier))
+    _ = invite(kim, "Eve")
     tab = kim.open_tab("/new-order")
     fill_in_order(tab)
     tab.click("Chosen suppliers")
@@ -142,7 +142,7 @@ test "two hundred suppliers can be picked from on a phone" {
     trades = ["Concrete", "Glass", "Lumber", "Paint", "Roofing", "W".repeat(40)]
     for i in 0..200 {
       name: Text = if i == 2 { "W".repeat(63) } else { "Firm{i.zero_pad(3)}" }
-      ada.send(Server.people.invite(name, address_of(name), :supplier))
+      _ = invite(ada, name)
     }
 
     for i, person in ada.send(Server.people.list()).filter(it => it.role is :supplier) {
@@ -194,7 +194,7 @@ test "the standings list who is asked, with those who haven't bid first, even af
     set_enabled(kim, "Birch", false)
     wait(1m)
     expect roster(office)[1] == "Birch Disabled, birch@example.com, No bid"
-    kim.send(Server.standings.award(choice_of(kim, 101, "Harlow")))
+    award_to(kim, 101, "Harlow")
     wait(catch_up)
     expect roster(office) == answered and office.count(css(".audience td button")) == 0
     expect not office.is_visible("Add suppliers")

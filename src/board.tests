@@ -1,7 +1,7 @@
 import test_tabs { css, open_tab }
 import server/scenarios { TestClient, anonymous, wait }
 import ./cast { contest }
-import ./helpers { bid, choice_of, invited, post_order, sign_in_by_form, signed_in }
+import ./helpers { award_to, bid, choice_of, invited, post_order, sign_in_by_form, signed_in }
 import ./main { play }
 import ./orders
 import ./standings
@@ -37,7 +37,7 @@ fn busy_board(purchaser: TestClient) -> List<TestClient> {
   purchaser.send(Server.standings.set_aside(choice_of(purchaser, 104, "Cy"), "A typing mistake."))
   purchaser.send(Server.orders.cancel(102, "The job is off."))
   wait(61s)
-  purchaser.send(Server.standings.award(choice_of(purchaser, 101, "Cy")))
+  award_to(purchaser, 101, "Cy")
   all
 }
 

@@ -5,8 +5,7 @@
 // are invited as whatever a scene needs, and the rest are suppliers.
 import server/scenarios { TestClient, wait }
 import ./audience { Audience }
-import ./helpers { address_of, bid, give_trade, ids_of, invited, joined, post_for, post_order }
-import ./people
+import ./helpers { bid, give_trade, ids_of, invite, invited, joined, post_for, post_order }
 
 pub data Cast {
   kim: TestClient,
@@ -54,7 +53,7 @@ pub fn cast_with_bids() -> Cast {
 // is waiting for approval, and Cy is asked but hasn't accepted the invitation.
 pub fn cast_with_outsiders(is_for_everyone: Bool = false) -> Cast {
   (all, _, _) = (cast(), invited("Eve"), joined("Mal"))
-  all.kim.send(Server.people.invite("Cy", address_of("Cy"), :supplier))
+  _ = invite(all.kim, "Cy")
   chosen = ids_of(all.kim, four_suppliers + ["Cy"])
   audience: Audience = if is_for_everyone { :everyone } else { :chosen(chosen) }
   bid(all.harlow, post_order(all.kim, 20m, audience), 18_000)

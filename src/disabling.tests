@@ -1,29 +1,23 @@
 // What becomes of an order when a bidder, or whoever posted it, is disabled.
 import tasks
 import test_tabs { BrowserTab, css }
-import server/scenarios { TestClient, anonymous, checkpoint, wait }
+import server/scenarios { checkpoint, wait }
 import ./account
 import ./bidding
 import ./cast { Cast, cast_with_bids }
 import ./helpers {
-  address_of, choice_of, headlines, id_of, invited, joined, mail_from, mailed_code, positions,
-  post_order, set_enabled, sign, signed_in, status_of,
+  accepts, award_to, bring_to, choice_of, headlines, id_of, invite, invited, joined, mail_from,
+  positions, post_order, set_enabled, sign, signed_in, status_of,
 }
 import ./main { catch_up, play }
 import ./order { Status }
-import ./orders
 import ./people
 import ./questions
-import ./reset
 import ./standings
 
 with scenarios
 
 const advice = "Harlow is disabled. Enable them under People, or set their bid aside."
-
-fn award(purchaser: TestClient, number: Int, name: Str) {
-  purchaser.send(Server.standings.award(choice_of(purchaser, number, name)))
-}
 
 // ## A disabled bidder
 
@@ -35,14 +29,14 @@ test "a disabled leader keeps first place, and nobody is awarded the order until
     expect positions([birch, coastal], 101) == [:place(2), :place(3)]
     wait(1m)
     before = kim.send(Server.standings.of(101))
-    expect award(kim, 101, "Harlow") fails e and e.message == advice
-    expect award(kim, 101, "Birch") fails e and e.message.contains("isn't in first place")
+    expect award_to(kim, 101, "Harlow") fails e and e.message == advice
+    expect award_to(kim, 101, "Birch") fails e and e.message.contains("isn't in first place")
     wait(5s)
     expect kim.send(Server.standings.of(101)) == before and status_of(kim, 101) is :closed
     for name in ["Harlow", "Birch", "Coastal"] { expect headlines(since, name) == [] }
 
     kim.send(Server.standings.set_aside(choice_of(kim, 101, "Harlow"), "Your account is shut."))
-    award(kim, 101, "Birch")
+    award_to(kim, 101, "Birch")
     wait(5s)
     winner = kim.send(Server.standings.of(101)).bidders[0]
     expect winner.name == "Birch" and winner.cost == 19_430 and winner.choice.standing is :won
@@ -144,7 +138,7 @@ test "a leader who is enabled again can win, and the award outlasts their accoun
     expect mine.position == :place(1) and mine.offers.map(it => it.terms.price) == [18_000]
 
     wait(1m)
-    expect mail_from(() => award(kim, 101, "Harlow")) == [
+    expect mail_from(() => award_to(kim, 101, "Harlow")) == [
       "Birch: The order went to another supplier.",
       "Coastal: The order went to another supplier.",
       "Harlow: You have won.",
@@ -168,9 +162,7 @@ test "whoever is disabled is marked wherever they're shown, but only until the o
       listed = ["Birch", "Coastal", "Harlow"]
     }
 
-    if status is :canceled { kim.send(Server.orders.cancel(101, "The job is off.")) }
-    if status is :closed | :awarded { wait(1m) }
-    if status is :awarded { award(kim, 101, listed[0]) }
+    bring_to(kim, 101, status, leader: listed[0])
     for name in disabled { set_enabled(kim, name, false) }
 
     marked = listed.filter(name => disabled.has(name) and status is :open | :closed)
@@ -188,7 +180,7 @@ test "the other purchasers hear about an order once its poster is disabled" {
   play(() => {
     Cast { birch, .. } = cast_with_bids()
     ada = signed_in("admin")
-    ada.send(Server.people.invite("Tess", address_of("Tess"), :purchaser))
+    _ = invite(ada, "Tess", :purchaser)
     asking = Server.questions.ask(101, "Will spruce do?")
     expect mail_from(() => birch.send(asking)) == ["Kim: A supplier has a question."]
     set_enabled(ada, "Kim", false)
@@ -207,8 +199,8 @@ test "whoever has been disabled or enabled, a question and the closing reach tho
 ) {
   set_time_limit(2m)
   play(() => {
-    (ada, since, names) = (signed_in("admin"), checkpoint(), ["Kim", "Lee", "Tess"])
-    ada.send(Server.people.invite("Tess", address_of("Tess"), :purchaser))
+    (ada, names) = (signed_in("admin"), ["Kim", "Lee", "Tess"])
+    _ = invite(ada, "Tess", :purchaser)
     (kim, ann) = (invited("Kim", :purchaser).0, invited("Ann").0)
     _ = (invited("Lee", :admin), invited("Bo"), joined("Mal"))
     number = post_order(kim, open_for: 5m)
@@ -221,9 +213,7 @@ test "whoever has been disabled or enabled, a question and the closing reach tho
         }
         :tess_accepts => if is_enabled[2] and not has_accepted[2] {
           // Being disabled may have ended the first link.
-          ada.send(Server.people.invite("Tess", address_of("Tess"), :purchaser))
-          wait(5s)
-          anonymous().send(Server.reset.set_password(mailed_code("Tess", since), "a-password"))
+          expect accepts(invite(ada, "Tess", :purchaser))
           has_accepted[2] = true
         }
         :ask => expect mail_from(() => ann.send(Server.questions.ask(number, "Why?")))

@@ -6,8 +6,8 @@ import server/scenarios { anonymous, checkpoint, stored_rows, wait }
 import ./account
 import ./audience
 import ./helpers {
-  address_of, bid, headlines, id_of, joined, listed_for, mailed_code, say_no, set_enabled,
-  signed_in, take_off_from,
+  accepts, address_of, bid, headlines, id_of, invite, joined, listed_for, mailed_code, say_no,
+  set_enabled, signed_in, take_off_from,
 }
 import ./main { play }
 import ./people
@@ -44,9 +44,7 @@ test "an invitation from before its sender was saved outlasts them, unless they'
   is_sent_again = each(false, true)
   play_with_earlier_people(() => {
     ada = signed_in("admin")
-    if is_sent_again {
-      signed_in("Lee").send(Server.people.invite("Sam", address_of("Sam"), :admin))
-    }
+    if is_sent_again { _ = invite(signed_in("Lee"), "Sam", :admin) }
 
     set_enabled(ada, "Lee", false)
     expect ada.send(Server.people.list()).any(it => it.name == "Sam") == not is_sent_again
@@ -54,7 +52,7 @@ test "an invitation from before its sender was saved outlasts them, unless they'
     wait(11m)  // Nobody is sent two links within ten minutes.
     since = checkpoint()
     anonymous().send(Server.reset.send_link(address_of("Sam")))
-    anonymous().send(Server.reset.set_password(mailed_code("Sam", since), "a-password"))
+    expect accepts(mailed_code("Sam", since))
     expect signed_in("Sam").send(Server.account.me()).role is :admin
   })
 }

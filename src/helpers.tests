@@ -3,7 +3,7 @@
 //
 // `Server.FILE.NAME(…)` makes the call that the page would. A client's `send` sends it and returns
 // the result, or fails as it would on the page. `post_call` returns the whole reply.
-import calls { Seen }
+import calls { CallError, CallErrorKind, Seen }
 import test_tabs { BrowserTab, css }
 import server/scenarios {
   Checkpoint, OutgoingCall, Reply, TestClient, anonymous, as_user, becomes_true, checkpoint,
@@ -23,6 +23,16 @@ import ./reset
 import ./roles { Role }
 import ./standings { Choice }
 import ./trades
+
+// Returns false if the call is refused in one of those ways. Any other failure fails the test.
+pub fn works(refusals: [CallErrorKind], call: fn() fails CallError) -> Bool {
+  call() catch e {
+    expect refusals.has(e.kind)
+    return false
+  }
+
+  true
+}
 
 // ## Accounts
 
@@ -45,12 +55,28 @@ pub fn post_join(name: Str, code: Text?) -> Reply {
   anonymous().post_call(Server.account.join(name, address_of(name), "a-password", code))
 }
 
-// Returns someone whom the admin has invited, and their account's id. `name` gives their address,
-// and `shown_as` lets them have the same name as someone else.
+// Waits for their mail, and returns the code in its link. `name` gives their address, and
+// `shown_as` lets them have the same name as someone else.
+pub fn invite(
+  sender: TestClient,
+  name: Str,
+  role: Role = :supplier,
+  shown_as: Str? = none,
+) -> Text {
+  since = checkpoint()
+  sender.send(Server.people.invite(shown_as else name, address_of(name), role))
+  mailed_code(name, since)
+}
+
+// Chooses a password by a link's code. Returns false if the link is refused.
+pub fn accepts(code: Str) -> Bool {
+  works([:invalid], () => anonymous().send(Server.reset.set_password(code, "a-password")))
+}
+
+// Returns someone who has accepted the admin's invitation, and their account's id.
 pub fn invited(name: Str, role: Role = :supplier, shown_as: Str? = none) -> (TestClient, Text) {
-  (ada, since) = (signed_in("admin"), checkpoint())
-  ada.send(Server.people.invite(shown_as else name, address_of(name), role))
-  anonymous().send(Server.reset.set_password(mailed_code(name, since), "a-password"))
+  ada = signed_in("admin")
+  expect accepts(invite(ada, name, role, shown_as))
   (signed_in(name), id_of(ada, name))
 }
 
@@ -125,6 +151,18 @@ pub fn status_of(client: TestClient, number: Int) -> Status {
   client.send(Server.orders.get(number)).status
 }
 
+// Takes an open order to that status. It's only awarded if the status says so, to `leader`.
+pub fn bring_to(purchaser: TestClient, number: Int, status: Status, leader: Str) {
+  deadline = purchaser.send(Server.orders.get(number)).deadline
+  if status is :canceled {
+    purchaser.send(Server.orders.cancel(number, "The job is off."))
+  }
+
+  if status is :closed | :awarded { wait(deadline + 2s - Clock.now()) }
+  if status is :awarded { award_to(purchaser, number, leader) }
+  expect status_of(purchaser, number) == status
+}
+
 // ## Bids and questions
 
 // The order from `post_order` adds $150 for each day, and takes off $4 for each day of credit.
@@ -151,6 +189,10 @@ pub fn undo_no(supplier: TestClient, number: Int = 101) {
 pub fn choice_of(purchaser: TestClient, number: Int, name: Str) -> Seen<Choice> {
   everyone = purchaser.send(Server.standings.of(number)).bidders
   Seen.of((everyone.first_where(it => it.name == name) else panic("they haven't bid")).choice)
+}
+
+pub fn award_to(purchaser: TestClient, number: Int, name: Str) {
+  purchaser.send(Server.standings.award(choice_of(purchaser, number, name)))
 }
 
 pub fn first_question(client: TestClient, number: Int) -> QuestionId {

@@ -4,7 +4,8 @@ import tasks
 import server/scenarios { TestClient, anonymous, checkpoint, kill, set_peer, start, wait }
 import ./account
 import ./helpers {
-  add_to, address_of, id_of, invited, listed_for, mailed_code, post_for, set_enabled, signed_in,
+  accepts, add_to, address_of, id_of, invite, invited, listed_for, post_for, set_enabled, signed_in,
+  works,
 }
 import ./main { play }
 import ./people
@@ -12,23 +13,6 @@ import ./reset
 import ./roles { Role }
 
 with scenarios
-
-// Returns the code in the link.
-fn invite(sender: TestClient, name: Str, role: Role) -> Text {
-  since = checkpoint()
-  sender.send(Server.people.invite(name, address_of(name), role))
-  mailed_code(name, since)
-}
-
-// Returns false if the link is refused.
-fn accepts(code: Str) -> Bool {
-  anonymous().send(Server.reset.set_password(code, "a-password")) catch e {
-    expect e.kind is :invalid
-    return false
-  }
-
-  true
-}
 
 fn names_listed(staff: TestClient) -> List<Text> {
   staff.send(Server.people.list()).map(it => it.name).sorted()
@@ -169,14 +153,7 @@ data Sent { sender: Sender, role: Role, code: Text, is_accepted: Bool = false }
 
 fn is_buyer(role: Role) -> Bool { role is :purchaser | :admin }
 
-fn works(call: fn() fails calls.CallError) -> Bool {
-  call() catch e {
-    expect e.kind is :invalid | :forbidden | :not_found | :signed_out
-    return false
-  }
-
-  true
-}
+const refusals: List<calls.CallErrorKind> = [:invalid, :forbidden, :not_found, :signed_out]
 
 test "whatever happens, only an enabled admin's invitation makes a purchaser or an admin" (
   steps: Steps,
@@ -193,14 +170,14 @@ test "whatever happens, only an enabled admin's invitation makes a purchaser or 
       match step {
         :invite(sender, guest, role) => {
           var code = ""
-          if works(() => code = invite(clients[Int(sender)], guests[Int(guest)], role)) {
+          if works(refusals, () => code = invite(clients[Int(sender)], guests[Int(guest)], role)) {
             model[Int(guest)] = Sent { sender, role, code }
           }
         }
         :give(guest, role) => if edit model[Int(guest)] is some(sent) {
           id = id_of(ada, guests[Int(guest)])
           is_backed = is_enabled[Int(sent.sender)] and is_admin[Int(sent.sender)]
-          is_given = works(() => ada.send(Server.people.set_role(id, role)))
+          is_given = works(refusals, () => ada.send(Server.people.set_role(id, role)))
           expect is_given
             == ((sent.role == role or sent.role.may_become(role))
               and (sent.is_accepted or is_backed or not is_buyer(role)))

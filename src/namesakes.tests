@@ -3,10 +3,9 @@ import test_tabs { BrowserTab, css, in_row }
 import server/scenarios { TestClient, wait }
 import ../share/pricing { Usd }
 import ./cast { Cast, cast_with_bids }
-import ./helpers { bid, choice_of, invited, post_order, signed_in }
+import ./helpers { bid, bring_to, choice_of, invited, post_order, signed_in }
 import ./main { catch_up, play }
 import ./order { Status }
-import ./orders
 import ./standings
 
 with scenarios, test_tabs
@@ -72,11 +71,7 @@ test "each bidder who is named in the standings, the banner or a dialog has thei
       listed = ["two", "one", "three"]
     }
 
-    if status is :canceled { ada.send(Server.orders.cancel(number, "The job is off.")) }
-    if status is :closed | :awarded { wait(1m) }
-    if status is :awarded {
-      ada.send(Server.standings.award(choice_of(ada, number, "Birch")))
-    }
+    bring_to(ada, number, status, leader: "Birch")
 
     tab = ada.open_tab("/orders/{number}/standings")
     expect addresses_in(tab, ".standings") == listed

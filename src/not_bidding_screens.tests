@@ -3,8 +3,8 @@ import test_tabs { BrowserTab, css }
 import server/scenarios { kill, start, wait }
 import ./cast { Cast, cast, cast_asking, four_suppliers }
 import ./helpers {
-  add_to, bid, choice_of, mail_from, positions, post_order, roster, say_no, sign, type_terms,
-  undo_no,
+  add_to, award_to, bid, choice_of, mail_from, positions, post_order, roster, say_no, sign,
+  type_terms, undo_no,
 }
 import ./main { catch_up, play }
 import ./orders
@@ -111,7 +111,7 @@ test "once bidding has ended, it still shows but can't be changed" {
     }
 
     expect birch.open_tab("/").texts(css(".strip")) == ["Not bidding"]
-    kim.send(Server.standings.award(choice_of(kim, 101, "Harlow")))
+    award_to(kim, 101, "Harlow")
     expect birch.open_tab("/past").is_visible("You didn't bid")
   })
 }
@@ -161,7 +161,7 @@ test "purchasers see who isn't bidding and why, without a reload, and still afte
     for tab in rivals { expect not tab.received_text().contains("No studs") }
 
     wait(1m)
-    kim.send(Server.standings.award(choice_of(kim, 101, "Harlow")))
+    award_to(kim, 101, "Harlow")
     wait(catch_up)
     expect roster(offices[0]) == answered and offices[0].count(css(".audience td button")) == 0
     kill()

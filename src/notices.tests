@@ -3,7 +3,7 @@ import ../share/pricing { Usd }
 import ./bidding { Position }
 import ./cast { Cast, cast_with_outsiders, contest, three_suppliers }
 import ./helpers {
-  add_to, address_of, bid, choice_of, first_question, headlines, invited, joined, mail_from,
+  add_to, address_of, bid, choice_of, first_question, headlines, invite, invited, joined, mail_from,
   positions, post_order, say_no, set_enabled, signed_in, status_of, take_off_from,
 }
 import ./main { play }
@@ -19,7 +19,7 @@ test "suppliers who can sign in and bid are mailed a link to a new order" {
   play(() => {
     (ada, _, _) = (signed_in("admin"), invited("Ann"), joined("Mal"))
     ada.send(Server.people.set_disabled(invited("Bo").1, true))
-    ada.send(Server.people.invite("Cy", address_of("Cy"), :supplier))
+    _ = invite(ada, "Cy")
     wait(5s)
     since = checkpoint()
     expect mail_from(() => _ = post_order(ada)) == ["Ann: A new order is open for bids."]

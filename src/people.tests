@@ -1,12 +1,12 @@
 import tasks
 import test_tabs { becomes_true, css }
-import server/scenarios { anonymous, checkpoint, kill, start, wait }
+import server/scenarios { anonymous, checkpoint, kill, start }
 import ./helpers {
-  address_of, id_of, invited, joined, mailed_code, post_order, set_enabled, signed_in,
+  accepts, address_of, id_of, invite, invited, joined, mailed_code, post_order, set_enabled,
+  signed_in,
 }
 import ./main { play }
 import ./orders
-import ./reset
 import ./roles { Role }
 
 test "an admin invites another, demotes them, and disables them" with scenarios, test_tabs {
@@ -17,7 +17,7 @@ test "an admin invites another, demotes them, and disables them" with scenarios,
     office.type("Their email", "lee@example.com")
     office.type("Their role", "admin")
     office.click("Invite")
-    anonymous().send(Server.reset.set_password(mailed_code("Lee", since), "a-password"))
+    expect accepts(mailed_code("Lee", since))
 
     lee = signed_in("Lee")
     expect lee.send(Server.people.list()).size == 2
@@ -152,7 +152,7 @@ test "not even an admin can move an account to the other side" with scenarios {
       expect ada.send(call) fails e and e.message.contains("can't change sides")
     }
 
-    expect ada.send(Server.people.invite("ann", "ann@example.com", :purchaser)) fails _
+    expect invite(ada, "ann", :purchaser) fails _
     expect signed_in("ann").send(Server.account.me()).role is :supplier
   })
 }
@@ -161,18 +161,14 @@ test "inviting someone again doesn't move them to the other side, but withdrawin
     with scenarios {
   (first, second) = each((Role.supplier, Role.purchaser), (Role.purchaser, Role.supplier))
   play(() => {
-    (ada, since) = (signed_in("admin"), checkpoint())
-    ada.send(Server.people.invite("Sam", "sam@example.com", first))
-    ada.send(Server.people.invite("Sam", "sam@example.com", first))
-    wait(5s)
-    old_code = mailed_code("Sam", since)
-    expect ada.send(Server.people.invite("Sam", "sam@example.com", second)) fails e
-      and e.message.contains("can't change sides")
+    ada = signed_in("admin")
+    _ = invite(ada, "Sam", first)
+    old_code = invite(ada, "Sam", first)
+    expect invite(ada, "Sam", second) fails e and e.message.contains("can't change sides")
 
     ada.send(Server.people.withdraw(id_of(ada, "Sam")))
     expect ada.send(Server.people.list()).map(it => it.name) == ["Admin"]
-    expect anonymous().send(Server.reset.set_password(old_code, "a-password")) fails e
-      and e.kind is :invalid
+    expect not accepts(old_code)
     (sam, sam_id) = invited("Sam", second)
     expect sam.send(Server.account.me()).role == second
     expect ada.send(Server.people.withdraw(sam_id)) fails _
@@ -192,8 +188,7 @@ test "naming a supplier in ADMIN_EMAIL doesn't make them an admin" with scenario
 test "a purchaser can't appoint another, or change their equals or an admin" with scenarios {
   play(() => {
     ((kim, _), _) = (invited("Kim", :purchaser), invited("Pat", :purchaser))
-    inviting = Server.people.invite("Tess", "tess@example.com", :purchaser)
-    expect kim.send(inviting) fails e and e.kind is :forbidden
+    expect invite(kim, "Tess", :purchaser) fails e and e.kind is :forbidden
     for person in kim.send(Server.people.list()) {
       expect kim.send(Server.people.set_disabled(person.id, true)) fails e and e.kind is :forbidden
     }

@@ -2,11 +2,9 @@ import json
 import test_tabs { becomes_true, css }
 import server/scenarios { wait }
 import ./cast { Cast, cast_with_bids, contest }
-import ./helpers { choice_of, first_question, invited, joined, post_order, signed_in }
+import ./helpers { bring_to, first_question, invited, joined, post_order, signed_in }
 import ./main { catch_up, play }
 import ./order { Status }
-import ./orders
-import ./standings
 
 with scenarios
 
@@ -130,11 +128,7 @@ test "a question stays on its asker's and the purchaser's screens, whatever beco
     id = first_question(ada, number)
     if outcome is :answered { ada.send(Server.questions.answer(id, "Which wood?", "Any.")) }
     if outcome is :declined { ada.send(Server.questions.decline(id)) }
-    if status is :canceled { ada.send(Server.orders.cancel(number, "The job is off.")) }
-    if status is :closed | :awarded { wait(3h) }
-    if status is :awarded {
-      ada.send(Server.standings.award(choice_of(ada, number, "Cy")))
-    }
+    bring_to(ada, number, status, leader: "Cy")
 
     office = ada.open_tab("/orders/{number}/standings")
     (asker, rival) = (all[0].open_tab("/orders/{number}"), all[1].open_tab("/orders/{number}"))

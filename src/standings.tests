@@ -2,7 +2,9 @@ import tasks
 import test_tabs { BrowserTab, becomes_true, css }
 import server/scenarios { wait }
 import ./cast { contest }
-import ./helpers { bid, choice_of, invited, positions, post_order, sign, signed_in, status_of }
+import ./helpers {
+  award_to, bid, choice_of, invited, positions, post_order, sign, signed_in, status_of,
+}
 import ./main { catch_up, play }
 
 with scenarios
@@ -26,8 +28,7 @@ test "an order is awarded after its deadline, to first place, by a purchaser" {
     expect ada.send(to_cy) fails e and e.message.contains("until its deadline has passed")
     wait(2h + 1s)
     expect all[2].send(to_cy) fails e and e.kind is :forbidden
-    expect ada.send(Server.standings.award(choice_of(ada, number, "Ann"))) fails e
-      and e.message.contains("isn't in first place")
+    expect award_to(ada, number, "Ann") fails e and e.message.contains("isn't in first place")
     ada.send(to_cy)
     expect status_of(ada, number) is :awarded
     expect positions(all, number) == [:place(3), :place(2), :won]

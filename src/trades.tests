@@ -2,7 +2,7 @@ import tasks
 import test_tabs { BrowserTab, css }
 import server/scenarios { TestClient, stored_rows, wait }
 import ./cast { Cast, cast }
-import ./helpers { address_of, give_trade, id_of, invited, joined, set_enabled, signed_in }
+import ./helpers { give_trade, id_of, invite, invited, joined, set_enabled, signed_in }
 import ./main { catch_up, play }
 import ./people
 
@@ -89,7 +89,7 @@ test "a supplier can't read or change anyone's trades, even their own" {
 test "a withdrawn invitation takes its trades with it" {
   play(() => {
     (ada, _) = (signed_in("admin"), invited("Ann"))
-    ada.send(Server.people.invite("Eve", address_of("Eve"), :supplier))
+    _ = invite(ada, "Eve")
     give_trade(ada, "Ann", "Paint")
     for trade in ["paint", "LUMBER"] { give_trade(ada, "Eve", trade) }
     ada.send(Server.people.withdraw(id_of(ada, "Eve")))
