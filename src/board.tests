@@ -1,7 +1,10 @@
 import test_tabs { css, open_tab }
 import server/scenarios { TestClient, anonymous, wait }
+import ../share/pricing { Usd }
 import ./cast { contest }
-import ./helpers { award_to, bid, choice_of, invited, post_order, sign_in_by_form, signed_in }
+import ./helpers {
+  award_to, bid, bring_to, choice_of, invited, post_order, sign, sign_in_by_form, signed_in,
+}
 import ./main { play }
 import ./orders
 import ./standings
@@ -73,5 +76,30 @@ test "a purchaser's board has each order's leader, and what's to be awarded come
     tab.click("Past orders")
     expect tab.texts(css("tbody td:nth-child(n + 4)"))
       == ["Canceled", "", "Awarded to Cy", "$10,910.00"]
+  })
+}
+
+test "places are words up to the tenth, and only the winner's outcome is green"
+    with scenarios, test_tabs {
+  play(() => {
+    (kim, names) = (invited("Kim", :purchaser).0, List.filled_by(11, i => Text("Firm{i + 1}")))
+    (all, number) = (names.map(name => invited(name).0), post_order(kim, open_for: 1m))
+    for i, supplier in all { bid(supplier, number, 18_000 + Usd(100 * i)) }
+    for (supplier, told) in [(all[9], "tenth"), (all[10], "11th")] {
+      expect sign(supplier.open_tab("/orders/101")) == "You are currently {told}"
+      expect supplier.open_tab("/").texts(css(".strip")) == ["You are currently {told}"]
+    }
+
+    office = kim.open_tab("/orders/101/standings")
+    expect office.texts(css(".supplier strong")) == names
+    expect office.texts(css(".legend li")) == names[..8] and office.count(css("polyline")) == 8
+    office.close()
+
+    bring_to(kim, number, :awarded, leader: "Firm1")
+    for (i, outcome) in [(0, "You won"), (9, "You finished tenth"), (10, "You finished 11th")] {
+      past = all[i].open_tab("/past")
+      expect past.texts(css("tbody td:last-child")) == [outcome]
+      expect past.count(css("tbody .success")) == if i == 0 { 1 } else { 0 }
+    }
   })
 }

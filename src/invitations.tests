@@ -84,6 +84,26 @@ test "someone whom a purchaser invited with no role is only appointed once an ad
   })
 }
 
+test "whether an ex-admin's invitation stands goes by the role that its guest has by then" {
+  play(() => {
+    (ada, lee, kim) = (signed_in("admin"), invited("Lee", :admin).0, invited("Kim", :purchaser).0)
+    tess = invite(lee, "Tess", :purchaser)
+    (uma, sam) = (invite(lee, "Uma", :waiting), invite(lee, "Sam", :waiting))
+    ada.send(Server.people.set_role(id_of(ada, "Tess"), :admin))
+    kim.send(Server.people.approve(id_of(kim, "Uma")))
+    set_enabled(ada, "Lee", false)
+    expect names_listed(ada) == ["Admin", "Kim", "Lee", "Sam", "Uma"] and not accepts(tess)
+    expect accepts(uma) and signed_in("Uma").send(Server.account.me()).role is :supplier
+
+    appointing = Server.people.set_role(id_of(ada, "Sam"), :purchaser)
+    expect ada.send(appointing) fails e
+      and e.message == "Their invitation isn't from an enabled admin, so invite them again."
+    expect accepts(sam)
+    ada.send(appointing)
+    expect signed_in("Sam").send(Server.account.me()).role is :purchaser
+  })
+}
+
 test "an invitation belongs to whoever last sent it" {
   (is_last_by_lee, role) = (each(false, true), each(Role.purchaser, :admin))
   play(() => {

@@ -177,6 +177,8 @@ test "only a supplier can say it or undo it" {
       expect undo_no(client) fails e and e.kind is :forbidden
     }
 
+    expect say_no(kim) fails e and e.message == "Only suppliers can bid or ask questions."
+    expect undo_no(kim) fails e and e.message == "Only suppliers can bid or ask questions."
     expect say_no(anonymous()) fails e and e.kind is :signed_out
     expect stored_rows("not_bidding").size == 1
   })

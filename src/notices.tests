@@ -1,10 +1,11 @@
+import test_tabs { css }
 import server/scenarios { TestClient, checkpoint, set_peer, wait }
 import ../share/pricing { Usd }
 import ./bidding { Position }
-import ./cast { Cast, cast_with_outsiders, contest, three_suppliers }
+import ./cast { Cast, cast_asking, cast_with_outsiders, contest, four_suppliers, three_suppliers }
 import ./helpers {
-  add_to, address_of, bid, choice_of, first_question, headlines, invite, invited, joined, mail_from,
-  positions, post_order, say_no, set_enabled, signed_in, status_of, take_off_from,
+  add_to, address_of, award_to, bid, choice_of, first_question, headlines, invite, invited, joined,
+  mail_from, positions, post_order, say_no, set_enabled, signed_in, status_of, take_off_from,
 }
 import ./main { play }
 import ./order { Status }
@@ -71,6 +72,26 @@ test "a question, its answer and a cancellation reach those who are involved" {
       == ["Ann", "Bo"].map(name => "{name}: The purchaser has answered a question.")
     expect mail_from(() => ada.send(Server.orders.cancel(number, "The job is off.")))
       == ["Ann", "Bo", "Cy"].map(name => "{name}: The order has been canceled.")
+  })
+}
+
+test "a bidder who is set aside hears of an answer and the award, and a mere asker just the answer"
+    with test_tabs {
+  play(() => {
+    Cast { kim, harlow, birch, coastal, .. } = cast_asking(four_suppliers, open_for: 1m)
+    bid(harlow, 101, 18_000)
+    bid(birch, 101, 1_800)
+    kim.send(Server.standings.set_aside(choice_of(kim, 101, "Birch"), "A typing mistake."))
+    expect birch.open_tab("/").texts(css(".strip")) == ["Your bid was set aside"]
+    say_no(coastal)
+    coastal.send(Server.questions.ask(101, "Would June do?"))
+    answering = Server.questions.answer(first_question(kim, 101), "Would June do?", "No.")
+    expect mail_from(() => kim.send(answering))
+      == ["Birch", "Coastal", "Harlow"].map(it => "{it}: The purchaser has answered a question.")
+    wait(1m)
+    expect mail_from(() => award_to(kim, 101, "Harlow"))
+      == ["Birch: The order went to another supplier.", "Harlow: You have won."]
+    expect birch.open_tab("/past").texts(css("tbody td:last-child")) == ["Your bid was set aside"]
   })
 }
 

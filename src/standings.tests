@@ -1,7 +1,8 @@
 import tasks
 import test_tabs { BrowserTab, becomes_true, css }
 import server/scenarios { wait }
-import ./cast { contest }
+import ../share/pricing { Usd }
+import ./cast { Cast, cast_asking, contest, four_suppliers }
 import ./helpers {
   award_to, bid, choice_of, invited, positions, post_order, sign, signed_in, status_of,
 }
@@ -139,6 +140,8 @@ test "the standings show how each bid comes to its cost, and follow the bidding"
   })
 }
 
+const record = `table[aria-label="Every bid"]`
+
 test "the chart and the record have each bid in its turn" with test_tabs {
   play(() => {
     ada = signed_in("admin")
@@ -147,7 +150,6 @@ test "the chart and the record have each bid in its turn" with test_tabs {
     expect tab.texts(css("tbody .two-lines > small"))
         .count(it => it.starts_with("Mar 1, 2027, 9:00"))
       == 4
-    record = `table[aria-label="Every bid"]`
     expect tab.texts(css("{record} .two-lines > span")) == ["Bo", "Cy", "Bo", "Ann"]
     expect tab.texts(css("{record} strong"))
       == ["$10,930.00", "$10,910.00", "$11,330.00", "$11,100.00"]
@@ -162,6 +164,38 @@ test "the chart and the record have each bid in its turn" with test_tabs {
 
     ada.send(Server.standings.set_aside(choice_of(ada, number, "Ann"), "Too slow."))
     expect becomes_true(catch_up, () => tab.texts(css(".legend li")) == ["Bo", "Cy"])
+  })
+}
+
+test "an adjusted cost below zero is listed and ranked like any other" with test_tabs {
+  play(() => {
+    Cast { kim, harlow, birch, .. } = cast_asking(four_suppliers)
+    bid(harlow, 101, 100, days: 0, credit: 60)
+    bid(birch, 101, 50, days: 0, credit: 30)
+    own = harlow.open_tab("/orders/101")
+    expect own.texts(css("th")) == ["Sent", "Price", "Delivery", "Credit", "Adjusted cost"]
+    expect own.texts(css("tbody td:not(:first-child)"))
+      == ["$100.00", "0 days", "60 days", "-$140.00"]
+    office = kim.open_tab("/orders/101/standings")
+    expect office.texts(css("{record} th"))
+      == ["Supplier", "Price", "Delivery", "Credit", "Adjusted cost"]
+    expect office.texts(css("{record} strong")) == ["-$70.00", "-$140.00"]
+    second = standings_shown(office)[1]
+    expect second.starts_with("2nd | Birch") and second.ends_with("-$70.00 | $70.00 behind")
+  })
+}
+
+test "the record has each supplier's latest hundred bids, newest first" with test_tabs {
+  play(() => {
+    Cast { kim, harlow, birch, .. } = cast_asking(four_suppliers)
+    for cut in 0..=100 { bid(harlow, 101, 18_000 - Usd(cut)) }
+    bid(birch, 101, 19_000)
+    tab = kim.open_tab("/orders/101/standings")
+    expect tab.is_visible("Only each supplier's latest 100 are shown.")
+    expect tab.texts(css("{record} strong"))[..3] == ["$19,930.00", "$18,830.00", "$18,831.00"]
+    while not tab.is_disabled("Next page") { tab.click("Next page") }
+    expect tab.texts(css("{record} tbody tr:last-child td:not(:first-child)"))
+      == ["$17,999.00", "7 days", "30 days", "$18,929.00"]
   })
 }
 

@@ -1,8 +1,10 @@
-// No route saves a name that shows as nothing.
+// No route saves a name that shows as nothing. Other text only has to be more than blank.
 import json
-import server/scenarios { TestClient, anonymous, stored_rows }
-import ./helpers { invited, signed_in }
+import server/scenarios { Reply, TestClient, anonymous, stored_rows }
+import ./cast { Cast, cast_asking, four_suppliers }
+import ./helpers { framing_lumber, invited, positions, say_no, signed_in }
 import ./main { play }
+import ./orders { NewOrder }
 import ./trades
 
 with scenarios
@@ -56,5 +58,26 @@ test "a name is taken exactly when some of it can be seen" (before: Padding, aft
 
     expect stored_rows("trades").is_empty() and stored_rows("names").size == 2
     expect statuses(ada, id, start + seen + end) == [200, 200, 200]
+  })
+}
+
+fn post_titled(purchaser: TestClient, title: Str) -> Reply {
+  new = NewOrder { posting: framing_lumber(), deadline: Clock.now() + 2h, audience: :everyone }
+  body = purchaser.new_call(Server.orders.post(new)).body
+  purchaser.post("/_calls/orders/post", body.replace("Framing lumber", title))
+}
+
+test "other text is blank if it's a zero-width space, but not if it's a soft hyphen" {
+  play(() => {
+    Cast { kim, birch, .. } = cast_asking(four_suppliers)
+    refusal = post_titled(kim, "\u{200b}")
+    expect refusal.status() == 400 and refusal.contains("Enter a title of up to 100 characters.")
+    expect post_titled(kim, "\u{ad}").status() == 200
+    expect kim.send(Server.orders.get(102)).posting.title == "\u{ad}"
+
+    say_no(birch, "\u{ad}")
+    expect positions([birch], 101) == [:not_bidding("\u{ad}")]
+    say_no(birch, "\u{200b}")
+    expect positions([birch], 101) == [:not_bidding(none)]
   })
 }
