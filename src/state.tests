@@ -39,11 +39,7 @@ fn allows_order(was: Status, user_id: Str, now: Moment, next: Order) -> Bool {
   allows(with_order(was), user_id, now, db => db.orders.put(1, next))
 }
 
-test "only a purchaser can set someone else's name" {
-  for user_id in ["ann", "bo", "pat"] {
-    expect allows(State {}, user_id, in_time, db => db.names.put("ann", "Ann")) == (user_id != "bo")
-  }
-}
+// ## Orders
 
 test "only a purchaser can post or change an order" {
   user_id = each("pat", "ann", "mal")
@@ -483,7 +479,13 @@ test "a supplier's questions take only so much room on an order" {
   }
 }
 
-// ## Invitations
+// ## Accounts
+
+test "only a purchaser can set someone else's name" {
+  for user_id in ["ann", "bo", "pat"] {
+    expect allows(State {}, user_id, in_time, db => db.names.put("ann", "Ann")) == (user_id != "bo")
+  }
+}
 
 test "an invitation names whoever last sent it" {
   for sender_id in ["pat", "lee"] {
