@@ -2,13 +2,11 @@
 import calls
 import tasks
 import server/scenarios { TestClient, anonymous, checkpoint, kill, set_peer, start, wait }
-import ./account
 import ./helpers {
   accepts, add_to, address_of, id_of, invite, invited, listed_for, post_for, set_enabled, signed_in,
   works,
 }
 import ./main { play }
-import ./people
 import ./reset
 import ./roles { Role }
 

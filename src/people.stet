@@ -8,11 +8,10 @@ import calls
 import fields
 import server/backend { After, Staff, Tx }
 import server/members
-import server/password_reset
 import ./account
 import ./account { UserName }
 import ./account_mail
-import ./audience
+import ./invitations { Invitation }
 import ./roles
 import ./roles { Role }
 import ./state { database, State }
@@ -87,42 +86,9 @@ export mutation invite(_: Staff, name: UserName, email: Text, role: Role) -> Aft
   After(Invitation { name, email, role })
 }
 
-data Invitation { name: UserName, email: Text, role: Role }
-
-Invitation is backend.Change {
-  fn save(self, staff: Staff, edit db: State, edit tx: Tx) {
-    if @role.rank() > Role.supplier.rank() { roles.check_at_least(staff.role, :admin) }
-    member = password_reset.invite(edit tx, @email, members.as_staff(staff), database)
-    change_role(staff, edit tx, member.id, @role)
-    db.names.put(member.id, @name)
-    if @role is not :supplier { db.invited_by.put(member.id, tx.user_id) }
-  }
-}
-
-// Removes someone who hasn't accepted, which ends their link and frees their address.
+// Removes someone who hasn't accepted.
 export mutation withdraw(staff: Staff, edit db: State, edit tx: Tx, id: Text) {
-  remove_invited(staff, edit db, edit tx, id)
-  audience.take_off_every_order(edit db, tx, id)
-  trades.remove_all(edit db, id)
-}
-
-// That's all there is to remove, unless they're a supplier.
-fn remove_invited(staff: Staff, edit db: State, edit tx: Tx, id: Str) {
-  members.withdraw_invitation(edit tx, id, members.as_staff(staff), database)
-  db.names.remove(id)
-  db.invited_by.remove(id)
-}
-
-// Otherwise an admin who is removed could come back by inviting a spare address.
-fn withdraw_appointments(staff: Staff, edit db: State, edit tx: Tx, admin_id: Str) {
-  for (id, sender_id) in db.invited_by.all().to_list() {
-    if sender_id == admin_id
-        and tx.members.get(id) is some(member)
-        and member.invited
-        and member.role >= Role.purchaser.rank() {
-      remove_invited(staff, edit db, edit tx, id)
-    }
-  }
+  invitations.withdraw(staff, edit db, edit tx, [id])
 }
 
 // Lets someone who has joined see the orders and bid on them.
@@ -133,20 +99,10 @@ export mutation approve(staff: Staff, edit _db: State, edit tx: Tx, id: Text) {
 export mutation set_role(staff: Staff, edit db: State, edit tx: Tx, id: Text, role: Role) {
   roles.check_at_least(staff.role, :admin)
   change_role(staff, edit tx, id, role)
-  if role is :purchaser | :admin { check_sender_is_admin(db, tx, id) }
-  if role is :purchaser { withdraw_appointments(staff, edit db, edit tx, id) }
+  invitations.follow_change(staff, edit db, edit tx, id)
 }
 
-// Any purchaser can invite someone with no role yet, and that outlasts its sender.
-fn check_sender_is_admin(db: State, tx: Tx, id: Str) {
-  if tx.members.get(id)?.invited != true { return }
-  sender_id = db.invited_by.get(id) else return
-  if tx.members.get(sender_id)?.role != Role.admin.rank() or account.is_disabled(tx, sender_id) {
-    fail calls.forbidden("Their invitation isn't from an enabled admin, so invite them again.")
-  }
-}
-
-fn change_role(staff: Staff, edit tx: Tx, id: Str, role: Role) {
+pub fn change_role(staff: Staff, edit tx: Tx, id: Str, role: Role) {
   // Only an admin appoints a purchaser or another admin.
   proved require role.rank() < Role.purchaser.rank() or staff.role >= Role.admin.rank()
   claim before members.set_role(_, member_id, rank, _, _) {
@@ -192,7 +148,7 @@ export mutation set_disabled(
 ) {
   if is_disabled {
     members.disable(edit tx, id, members.as_staff(staff), database)
-    withdraw_appointments(staff, edit db, edit tx, id)
+    invitations.follow_change(staff, edit db, edit tx, id)
   } else {
     members.enable(edit tx, id, members.as_staff(staff), database)
   }
