@@ -9,6 +9,7 @@ import ./brief
 import ./notices
 import ./order { Order }
 import ./ranking { Entry }
+import ./recipients
 import ./state { State }
 
 pub type Position = no_bid | not_bidding(reason: Text?) | place(Int) | set_aside(Text) | won
@@ -62,8 +63,8 @@ export mutation offer(user: User, edit db: State, edit tx: Tx, number: Int, term
       and db.not_bidding.differs_only_at((old db).not_bidding, (number, user.id))
   }
 
-  claim never uses notices.tell except [notices.tell_leader_if_passed]
-  claim before notices.tell_leader_if_passed(_, _, about, challenger) {
+  claim never uses notices.tell except [recipients.tell_leader_if_passed]
+  claim before recipients.tell_leader_if_passed(_, _, about, challenger) {
     about == number
       and challenger.supplier_id == user.id
       and (old db).orders.row(number) is some(it)
@@ -76,7 +77,7 @@ export mutation offer(user: User, edit db: State, edit tx: Tx, number: Int, term
   check_pace(db.offers.count_under((number, user.id)), tx.now - saved.posted_at)
   turn = db.offers.count_under(number) + 1
   cost = saved.posting.formula.adjusted_cost(terms)
-  notices.tell_leader_if_passed(db, edit tx, number, Entry { supplier_id: user.id, cost, turn })
+  recipients.tell_leader_if_passed(db, edit tx, number, Entry { supplier_id: user.id, cost, turn })
   db.bids.put((number, user.id), Private(user.id, Bid { terms, at: tx.now, turn }))
   db.offers.insert((number, user.id, turn), Private(user.id, Offer { terms, at: tx.now }))
   db.not_bidding.remove((number, user.id))

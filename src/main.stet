@@ -16,9 +16,11 @@ import server/private_rows
 import server/saved_state
 import ./access
 import ./account_mail
-import ./notices
+import ./notice_expiry
+import ./notice_mail
 import ./people
 import ./privacy
+import ./recipients
 import ./routes
 import ./state { database }
 
@@ -27,24 +29,24 @@ import ./state { database }
 claim never uses private_rows.read_as except [
   access.visible,
   access.own_place,
-  notices.recipient_place,
-  notices.tell_leader_if_passed,
+  notice_expiry.recipient_place,
+  recipients.tell_leader_if_passed,
   state.State.rules,
 ]
 
 claim never uses members.set_role except [people.change_role]
 
-// `notices.send` has claims about what its mail says. The rest is the codes and links for an
+// `notice_mail.send` has claims about what its mail says. The rest is the codes and links for an
 // account.
 claim never uses mail.Transport except [
-  notices.send,
+  notice_mail.send,
   account_mail.send_codes,
   account_mail.send_links,
 ]
 
 // This rules out the ways to send that don't use that port.
 claim never uses mail.new_session except [
-  notices.send,
+  notice_mail.send,
   account_mail.send_codes,
   account_mail.send_links,
 ]

@@ -8,6 +8,7 @@ import ./audience { Audience }
 import ./brief
 import ./notices
 import ./order { Decision, Order, Posting, Reason, Status }
+import ./recipients
 import ./state { database, State }
 
 // An order as a supplier may see it, which doesn't say who is asked.
@@ -98,7 +99,7 @@ export mutation post(_: Staff, edit db: State, edit tx: Tx, new: NewOrder) -> In
   })
 
   match new.audience {
-    :everyone => notices.tell_suppliers(edit tx, :posted, number)
+    :everyone => recipients.tell_suppliers(edit tx, :posted, number)
     :chosen(ids) => audience.ask(edit db, edit tx, number, ids)
   }
 
@@ -146,7 +147,7 @@ export mutation extend(staff: Staff, edit db: State, edit tx: Tx, number: Int, d
 
   check_deadline(deadline, tx.now)
   db.orders.put(number, Order { ..saved, deadline })
-  notices.tell_asked(db, edit tx, :extended, number)
+  recipients.tell_asked(db, edit tx, :extended, number)
 }
 
 export mutation cancel(staff: Staff, edit db: State, edit tx: Tx, number: Int, reason: Reason) {
@@ -181,9 +182,9 @@ export mutation cancel(staff: Staff, edit db: State, edit tx: Tx, number: Int, r
   decision = Decision { by: tx.user_id, at: tx.now, reason }
   db.orders.put(number, Order { ..saved, status: :canceled, decision })
   if saved.takes_bids(tx.now) {
-    notices.tell_asked(db, edit tx, :canceled, number)
+    recipients.tell_asked(db, edit tx, :canceled, number)
   } else {
-    notices.tell_bidders(db, edit tx, :canceled, number)
+    recipients.tell_bidders(db, edit tx, :canceled, number)
   }
 }
 
@@ -202,6 +203,6 @@ fn close(edit db: State, edit tx: Tx, number: Int) {
   saved = db.orders.get(number) else panic("an order that's due is there")
   if saved.status is :open and tx.now >= saved.deadline {
     db.orders.put(number, Order { ..saved, status: :closed })
-    notices.tell_poster(edit tx, saved.posted_by, :closed, number)
+    recipients.tell_poster(edit tx, saved.posted_by, :closed, number)
   }
 }

@@ -9,6 +9,7 @@ import ./brief
 import ./notices
 import ./order { Order }
 import ./question { Clarification, Message, Outcome, Question }
+import ./recipients
 import ./state { State }
 
 // `count` is 1 for a supplier's first question on that order.
@@ -44,8 +45,8 @@ export mutation ask(user: User, edit db: State, edit tx: Tx, number: Int, text: 
       and db.questions.differs_only_at((old db).questions, key)
   }
 
-  claim never uses notices.tell except [notices.tell_poster]
-  claim before notices.tell_poster(_, poster_id, _, _) {
+  claim never uses notices.tell except [recipients.tell_poster]
+  claim before recipients.tell_poster(_, poster_id, _, _) {
     poster_id == (old db).orders.row(number)?.posted_by
   }
 
@@ -57,7 +58,7 @@ export mutation ask(user: User, edit db: State, edit tx: Tx, number: Int, text: 
   }
 
   db.questions.insert((number, user.id, count), Private(user.id, Question { text }))
-  notices.tell_poster(edit tx, saved.posted_by, :asked, number)
+  recipients.tell_poster(edit tx, saved.posted_by, :asked, number)
 }
 
 export mutation answer(
@@ -82,7 +83,7 @@ export mutation answer(
   count = db.clarifications.count_under(id.number) + 1
   db.clarifications.insert((id.number, count), Clarification { question, answer, at: tx.now })
   notices.tell(edit tx, id.supplier_id, :answered, id.number)
-  notices.tell_bidders(db, edit tx, :answered, id.number, except: id.supplier_id)
+  recipients.tell_bidders(db, edit tx, :answered, id.number, except: id.supplier_id)
 }
 
 export mutation decline(staff: Staff, edit db: State, id: QuestionId) {

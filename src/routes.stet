@@ -7,7 +7,7 @@ import ./audience
 import ./bidding
 import ./board
 import ./not_bidding
-import ./notices
+import ./notice_mail
 import ./orders
 import ./people
 import ./questions
@@ -37,7 +37,7 @@ pub fn add(edit router: backend.Router) {
   trades.add_routes(edit router)
   backend.add_sign_out(edit router, database)
   router.background(() => orders.close_at_deadlines())
-  router.background(() => notices.send_queued())
+  router.background(() => notice_mail.send_queued())
   router.background(() => account_mail.send_codes(database))
   router.background(() => account_mail.send_links(database))
 }

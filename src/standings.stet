@@ -12,6 +12,7 @@ import ./order { Decision, Order, Reason }
 import ./orders
 import ./ranking
 import ./ranking { Entry }
+import ./recipients
 import ./roles { Role }
 import ./state { State }
 
@@ -135,7 +136,7 @@ export mutation award(staff: Staff, edit db: State, edit tx: Tx, seen: Seen<Choi
   decision = Decision { by: tx.user_id, at: tx.now }
   db.orders.put(number, Order { ..saved, status: :awarded, decision })
   notices.tell(edit tx, supplier_id, :won, number)
-  notices.tell_bidders(db, edit tx, :lost, number, except: supplier_id)
+  recipients.tell_bidders(db, edit tx, :lost, number, except: supplier_id)
 }
 
 fn is_first(db: State, user: User, choice: Choice, chosen: Bid, formula: Formula) -> Bool {
@@ -179,7 +180,7 @@ export mutation put_back(staff: Staff, edit db: State, edit tx: Tx, seen: Seen<C
   chosen = unchanged_bid(db, staff, seen)
   if chosen.standing is :running { return }
   cost = formula.adjusted_cost(chosen.terms)
-  notices.tell_leader_if_passed(db, edit tx, number, Entry { supplier_id, cost, turn })
+  recipients.tell_leader_if_passed(db, edit tx, number, Entry { supplier_id, cost, turn })
   set_standing(edit db, seen.value, chosen, :running)
   notices.tell(edit tx, supplier_id, :put_back, number)
 }
