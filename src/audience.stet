@@ -26,12 +26,9 @@ export query of(staff: Staff, db: State, number: Int) -> Roster {
   }
 
   claim if succeeds and result is :chosen(listed) {
-    (every id: Text {
+    every id: Text {
       (any it in listed { it.id == id }) == (db.asked.row((number, id)) is not none)
-    })
-      and every it in listed {
-        (it.response is :has_bid) == (db.bids.row((number, it.id)) is not none)
-      }
+    }
   }
 
   claim if succeeds and result is :everyone(listed) {
@@ -40,10 +37,18 @@ export query of(staff: Staff, db: State, number: Int) -> Roster {
     }
   }
 
+  claim if succeeds and result is :everyone(listed) | :chosen(listed) {
+    every it in listed {
+      (it.response is :has_bid) == (db.bids.row((number, it.id)) is not none)
+    }
+  }
+
   claim if succeeds
       and staff.role >= Role.purchaser.rank()
       and result is :everyone(listed) | :chosen(listed) {
-    every it in listed { shows_what_was_said(it, db, number) }
+    every it in listed {
+      it.response is :has_bid or shows_what_was_said(it, db, number)
+    }
   }
 
   if access.order_to_manage(db, staff, number).is_for_everyone {
@@ -65,12 +70,6 @@ fn listing(db: State, staff: Staff, number: Int, id: Str) -> Asked {
   }
 
   Asked { id, name: account.name_of(db, id), response }
-}
-
-spec fn shows_what_was_said(shown: Asked, db: State, number: Int) -> Bool {
-  if db.bids.row((number, shown.id)) is not none { return shown.response is :has_bid }
-  said = brief.said_by(db, number, shown.id) else return shown.response is :no_bid
-  shown.response is :not_bidding(reason) and reason == said.reason
 }
 
 // Adding and taking off name only who changes, so that two purchasers can't undo each other's work.
@@ -103,13 +102,6 @@ export mutation take_off(staff: Staff, edit db: State, edit tx: Tx, number: Int,
 
   check_can_change(access.order_to_manage(db, staff, number), tx.now)
   remove(edit db, number, id)
-}
-
-spec fn is_changeable(db: State, number: Int, now: Moment) -> Bool {
-  db.orders.row(number) is some(it)
-    and not it.is_for_everyone
-    and it.status is :open
-    and now < it.deadline
 }
 
 fn check_can_change(saved: Order, now: Moment) {
@@ -173,4 +165,18 @@ fn why_not(db: State, tx: Tx, id: Str) -> Text {
   if member.disabled { return "{who} is disabled." }
   if member.role == Role.waiting.rank() { return "{who} is waiting for approval." }
   "{who} isn't a supplier."
+}
+
+// ## For the claims above
+
+spec fn shows_what_was_said(shown: Asked, db: State, number: Int) -> Bool {
+  said = brief.said_by(db, number, shown.id) else return shown.response is :no_bid
+  shown.response is :not_bidding(reason) and reason == said.reason
+}
+
+spec fn is_changeable(db: State, number: Int, now: Moment) -> Bool {
+  db.orders.row(number) is some(it)
+    and not it.is_for_everyone
+    and it.status is :open
+    and now < it.deadline
 }

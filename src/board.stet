@@ -68,23 +68,6 @@ pub fn summaries(db: State, user: User, rows: [(Int, Order)]) -> List<Summary> {
   rows.map(((number, it)) => summary(db, user, number, it))
 }
 
-spec fn lists_all(shown: [Summary], db: State, user: User, status: Status) -> Bool {
-  every number: Int {
-    if db.orders.row(number) is some(saved)
-        and saved.status == status
-        and brief.may_read(db, user, number) {
-      any it in shown {
-        it.number == number and it.deadline == saved.deadline and it.status == status
-      }
-    }
-  }
-}
-
-spec fn has_right_place(shown: Summary, db: State, user: User) -> Bool {
-  user.role != Role.supplier.rank()
-    or (shown.progress is :own(told) and brief.is_position_of(told, db, shown.number, user.id))
-}
-
 fn summary(db: State, user: User, number: Int, saved: Order) -> Summary {
   Summary {
     number,
@@ -119,4 +102,23 @@ export mutation time(_user: User) -> Moment {
   claim never uses saved_state.Store
 
   Clock.now()
+}
+
+// ## For the claims above
+
+spec fn lists_all(shown: [Summary], db: State, user: User, status: Status) -> Bool {
+  every number: Int {
+    if db.orders.row(number) is some(saved)
+        and saved.status == status
+        and brief.may_read(db, user, number) {
+      any it in shown {
+        it.number == number and it.deadline == saved.deadline and it.status == status
+      }
+    }
+  }
+}
+
+spec fn has_right_place(shown: Summary, db: State, user: User) -> Bool {
+  user.role != Role.supplier.rank()
+    or (shown.progress is :own(told) and brief.is_position_of(told, db, shown.number, user.id))
 }
