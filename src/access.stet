@@ -108,7 +108,8 @@ pub fn order_to_manage(db: State, staff: Staff, number: Int) -> Order {
   order(db, User.of_staff(staff), number)
 }
 
-pub fn order_to_bid_on(db: State, user: User, number: Int) -> Order {
+// For what only a supplier does: bidding, asking a question, and saying or undoing "Not bidding".
+pub fn order_as_supplier(db: State, user: User, number: Int) -> Order {
   saved = order(db, user, number)
   if not is_supplier(user) {
     fail calls.forbidden("Only suppliers can bid or ask questions.")

@@ -58,15 +58,15 @@ fn pry(supplier: TestClient, number: Int, rival_id: Str) {
   _ = supplier.post_call(Server.not_bidding.say(number, "No truck"))
   _ = supplier.post_call(Server.not_bidding.undo(number))
   seen = Seen.of(Choice { number, supplier_id: rival_id, turn: 2, standing: :running })
-  asked = QuestionId { number, supplier_id: rival_id, count: 1 }
+  question = QuestionId { number, supplier_id: rival_id, count: 1 }
   for call in [
     Server.standings.award(seen),
     Server.standings.set_aside(seen, "Ha"),
     Server.standings.put_back(seen),
     Server.orders.extend(number, Moment.epoch() + 500_000h),
     Server.orders.cancel(number, "Ha"),
-    Server.questions.answer(asked, "Who?", "Me"),
-    Server.questions.decline(asked),
+    Server.questions.answer(question, "Who?", "Me"),
+    Server.questions.decline(question),
     Server.audience.add(number, [rival_id]),
     Server.audience.take_off(number, rival_id),
     Server.trades.give(rival_id, "Ha"),
@@ -115,7 +115,8 @@ test "a supplier can't tell who is ahead of them, or on what terms, even after t
   })
 }
 
-test "a supplier can't tell that anyone behind them has bid or asked at all" with scenarios {
+test "a supplier can't tell that anyone behind them has bid or asked a question at all"
+    with scenarios {
   set_time_limit(5m)
   two_worlds.run(play, worlds => {
     (ada, (ann, _), (bo, bo_id)) = (signed_in("admin"), invited("Ann"), invited("Bo"))
@@ -246,9 +247,9 @@ test "a supplier can't tell that there's an order that they aren't asked to, or 
       ada.send(Server.orders.cancel(post_order(ada, audience: :chosen([bo_id])), "It's off."))
       hidden = post_order(ada, audience: :chosen([bo_id]))
       bo.send(Server.questions.ask(hidden, "Will spruce do?"))
-      asked = QuestionId { number: hidden, supplier_id: bo_id, count: 1 }
+      question = QuestionId { number: hidden, supplier_id: bo_id, count: 1 }
       bid(bo, hidden, 9_000)
-      ada.post_call(Server.questions.answer(asked, "Will spruce do?", "Yes."))
+      ada.post_call(Server.questions.answer(question, "Will spruce do?", "Yes."))
     })
 
     for tried in number..=number + 2 {
@@ -350,9 +351,9 @@ fn set_up_users(name: Str) -> Customer {
     user.send(Server.questions.ask(still_open, "And {name}'s truck?"))
   }
 
-  asked = QuestionId { number: still_open, supplier_id: user_id, count: 2 }
-  clerk.send(Server.questions.answer(asked, "Any truck?", "Yes."))
-  clerk.send(Server.questions.decline(QuestionId { ..asked, count: 3 }))
+  question = QuestionId { number: still_open, supplier_id: user_id, count: 2 }
+  clerk.send(Server.questions.answer(question, "Any truck?", "Yes."))
+  clerk.send(Server.questions.decline(QuestionId { ..question, count: 3 }))
   clerk.send(Server.standings.set_aside(choice_of(clerk, still_open, name), "A typing mistake."))
   clerk.send(Server.standings.put_back(choice_of(clerk, still_open, name)))
   wait(6s)

@@ -84,7 +84,7 @@ export mutation add(staff: Staff, edit db: State, edit tx: Tx, number: Int, ids:
   claim if succeeds { brief.adds_just(old db, db, number, ids) }
 
   check_can_change(access.order_to_manage(db, staff, number), tx.now)
-  ask(edit db, edit tx, number, ids)
+  ask_to_bid(edit db, edit tx, number, ids)
 }
 
 export mutation take_off(staff: Staff, edit db: State, edit tx: Tx, number: Int, id: Text) {
@@ -138,7 +138,7 @@ fn remove(edit db: State, number: Int, id: Str) {
 }
 
 // Refuses the whole request if anyone who would be added can't be asked.
-pub fn ask(edit db: State, edit tx: Tx, number: Int, ids: [Text]) {
+pub fn ask_to_bid(edit db: State, edit tx: Tx, number: Int, ids: [Text]) {
   if ids.is_empty() { fail calls.invalid("Tick at least one supplier.") }
   refused = ids.filter(id => not db.asked.has((number, id)) and not can_be_asked(tx, id))
   if not refused.is_empty() {

@@ -318,7 +318,7 @@ type Step =
   | add(Who)
   | take_off(Who)
   | bid(Who)
-  | ask(Who)
+  | question(Who)
   | say(Who, has_reason: Bool)
   | undo(Who)
   | switch(Who)
@@ -331,7 +331,7 @@ data Firm {
   is_asked: Bool,
   is_enabled: Bool = true,
   has_bid: Bool = false,
-  has_asked: Bool = false,
+  has_question: Bool = false,
   is_not_bidding: Bool = false,
   reason: Text? = none,
   extensions: Int = 0,  // since they were last asked
@@ -363,7 +363,7 @@ test "whatever happens in an outage, the list, the boards and the mail agree wit
         }
         :take_off(who) => {
           edit firm = model[Int(who)]
-          firm.is_asked = firm.has_bid or firm.has_asked
+          firm.is_asked = firm.has_bid or firm.has_question
           if not firm.is_asked { firm = Firm { is_asked: false, is_enabled: firm.is_enabled } }
           expect works(refusals, () => take_off_from(kim, 101, names[Int(who)]))
             == not firm.is_asked
@@ -375,12 +375,12 @@ test "whatever happens in an outage, the list, the boards and the mail agree wit
           firm.has_bid = firm.has_bid or is_taken
           if is_taken { firm.is_not_bidding = false }
         }
-        :ask(who) => {
+        :question(who) => {
           edit firm = model[Int(who)]
           is_taken =
             works(refusals, () => clients[Int(who)].send(Server.questions.ask(101, "Why?")))
           expect is_taken == (firm.is_asked and firm.is_enabled)
-          firm.has_asked = firm.has_asked or is_taken
+          firm.has_question = firm.has_question or is_taken
         }
         :say(who, has_reason) => {
           edit firm = model[Int(who)]

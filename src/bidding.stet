@@ -72,7 +72,7 @@ export mutation offer(user: User, edit db: State, edit tx: Tx, number: Int, term
       and challenger.turn > (old db).offers.count_under(number)
   }
 
-  saved = access.order_to_bid_on(db, user, number)
+  saved = access.order_as_supplier(db, user, number)
   check_offer(saved, access.latest_bid(db, user, number, user.id), terms, tx.now)
   check_pace(db.offers.count_under((number, user.id)), tx.now - saved.posted_at)
   turn = db.offers.count_under(number) + 1

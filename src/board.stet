@@ -37,7 +37,7 @@ export query current(user: User, db: State) -> Board {
   }
 
   claim if succeeds {
-    every it in result.open + result.closed { has_right_place(it, db, user) }
+    every it in result.open + result.closed { shows_own_position(it, db, user) }
   }
 
   Board {
@@ -57,7 +57,7 @@ pub fn by_deadline(db: State, user: User, status: Status) -> List<Summary> {
 // Gives the orders that are awarded or canceled, newest first.
 export query past(user: User, db: State) -> List<Summary> {
   claim if succeeds {
-    every it in result { has_right_place(it, db, user) }
+    every it in result { shows_own_position(it, db, user) }
   }
 
   summaries(db, user, access.past_orders(db, user))
@@ -118,7 +118,8 @@ spec fn lists_all(shown: [Summary], db: State, user: User, status: Status) -> Bo
   }
 }
 
-spec fn has_right_place(shown: Summary, db: State, user: User) -> Bool {
+// A supplier is shown their place, or that they have won, are set aside or have no bid.
+spec fn shows_own_position(shown: Summary, db: State, user: User) -> Bool {
   user.role != Role.supplier.rank()
     or (shown.progress is :own(told) and brief.is_position_of(told, db, shown.number, user.id))
 }

@@ -25,7 +25,7 @@ export mutation say(user: User, edit db: State, edit tx: Tx, number: Int, reason
   claim changes_only_what_was_said(old db, db, number, user.id)
   claim never uses notices.tell
 
-  check_is_open(access.order_to_bid_on(db, user, number), tx.now)
+  check_is_open(access.order_as_supplier(db, user, number), tx.now)
   if db.bids.has((number, user.id)) {
     fail calls.invalid(
       "You've already bid on this order, so you can't say that you aren't bidding."
@@ -42,7 +42,7 @@ export mutation undo(user: User, edit db: State, edit tx: Tx, number: Int) {
   claim changes_only_what_was_said(old db, db, number, user.id)
   claim never uses notices.tell
 
-  check_is_open(access.order_to_bid_on(db, user, number), tx.now)
+  check_is_open(access.order_as_supplier(db, user, number), tx.now)
   db.not_bidding.remove((number, user.id))
 }
 

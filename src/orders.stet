@@ -100,7 +100,7 @@ export mutation post(_: Staff, edit db: State, edit tx: Tx, new: NewOrder) -> In
 
   match new.audience {
     :everyone => recipients.tell_suppliers(edit tx, :posted, number)
-    :chosen(ids) => audience.ask(edit db, edit tx, number, ids)
+    :chosen(ids) => audience.ask_to_bid(edit db, edit tx, number, ids)
   }
 
   number

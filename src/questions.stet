@@ -50,7 +50,7 @@ export mutation ask(user: User, edit db: State, edit tx: Tx, number: Int, text: 
     poster_id == (old db).orders.row(number)?.posted_by
   }
 
-  saved = access.order_to_bid_on(db, user, number)
+  saved = access.order_as_supplier(db, user, number)
   check_is_open(saved, tx.now)
   count = db.questions.count_under((number, user.id)) + 1
   if count > most_questions {

@@ -471,11 +471,11 @@ test "a supplier's bids take only so much room on an order" {
 
 test "a supplier's questions take only so much room on an order" {
   var before = with_order(:open)
-  asked = Private("ann", Question { text: "Why?" })
+  question = Private("ann", Question { text: "Why?" })
   for count in 1..=21 {
-    expect allows(before, "ann", in_time, db => db.questions.put((1, "ann", count), asked))
+    expect allows(before, "ann", in_time, db => db.questions.put((1, "ann", count), question))
       == (count <= 20)
-    before.questions.put((1, "ann", count), asked)
+    before.questions.put((1, "ann", count), question)
   }
 }
 
