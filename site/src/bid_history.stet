@@ -1,13 +1,10 @@
 // How the bidding went: a chart of each supplier's adjusted cost, and the record of their bids.
-import fields
 import locale
-import extra/data_table
 import ../../share/limits { offers_shown }
-import ../../share/pricing { Usd }
 import ../../src/standings { Bidder }
+import ./bid_table { BidRow, BidTable, who_sent }
 import ./plot
 import ./plot { Point, Scale }
-import ./words { days, dollars }
 
 // The palette has this many colors.
 const most_lines = 8
@@ -63,51 +60,19 @@ view Series(bidder: Bidder, scale: Scale, color: Int) {
   </g>
 }
 
-data Row { turn: Int, name: Text, at: Moment, price: Usd, delivery: Int, credit: Int, cost: Usd }
-Row is fields.Fields
-
-const columns = [
-  data_table.column("name", "Supplier", sortable: false, cell_class: "wrap"),
-  data_table.column("price", "Price", sortable: false),
-  data_table.column("delivery", "Delivery", sortable: false),
-  data_table.column("credit", "Credit", sortable: false),
-  data_table.column("cost", "Adjusted cost", sortable: false),
-]
-
-fn rows_of(bidder: Bidder) -> List<Row> {
-  bidder.steps.map(step => Row {
-    turn: step.turn,
-    name: bidder.name,
-    at: step.at,
-    price: step.terms.price,
-    delivery: step.terms.delivery_days,
-    credit: step.terms.credit_days,
-    cost: step.cost,
-  })
+// A row's id is its turn.
+fn rows_of(bidder: Bidder) -> List<BidRow> {
+  bidder.steps.map(step => BidRow(step.turn, step.at, step.terms, step.cost, name: bidder.name))
 }
 
 pub view BidRecord(bidders: List<Bidder>) {
-  live rows = bidders.flat_map(rows_of).sorted_by(row => -row.turn)
-  live table = data_table.table(@rows, row => "{row.turn}", columns)
+  live rows = bidders.flat_map(rows_of).sorted_by(row => -row.id)
 
   <div class="card stack">
     <h2>"Every bid, newest first"</h2>
     if bidders.any(it => it.steps.size == offers_shown) {
       <p class="muted">"Only each supplier's latest {offers_shown} are shown."</p>
     }
-    <data_table.Table table={@table} label="Every bid">
-      view cell(row, field) {
-        match field {
-          "name" => <div class="two-lines">
-            <span>{row.name}</span><small>{locale.date_time(row.at)}</small>
-          </div>
-          "price" => "{dollars(row.price)}"
-          "delivery" => "{days(row.delivery)}"
-          "credit" => "{days(row.credit)}"
-          else => <strong>{dollars(row.cost)}</strong>
-        }
-      }
-    </data_table.Table>
-    if @table.page_count > 1 { <data_table.Footer table={@table}/> }
+    <BidTable label="Every bid" first_column={who_sent} rows={@rows}/>
   </div>
 }

@@ -1,19 +1,16 @@
 // An order as a supplier sees it, with their place, their form and their earlier bids.
-import fields
-import locale
-import extra/data_table
 import ../../share/limits { offers_shown }
-import ../../share/pricing { Formula, Usd }
+import ../../share/pricing { Formula }
 import ../../src/bidding { MyBidding, MyOffer }
 import ../../src/orders { Details }
 import ../../src/questions
 import ./bid_form { BidForm }
+import ./bid_table { BidRow, BidTable, when_sent }
 import ./layout { Shell }
 import ./not_bidding_form { NotBiddingForm }
 import ./order_parts { Cancellation, FormulaCard, MaterialsCard, OrderHeader }
 import ./place_sign { PlaceSign }
 import ./questions_card { SupplierQuestions }
-import ./words { days, dollars }
 
 view OrderScreen(number: Int) at "/orders/{number}" in Shell {
   live order = await Server.orders.get(number)
@@ -71,45 +68,17 @@ view Preview(number: Int) {
   </p>
 }
 
-data Row { at: Moment, price: Usd, delivery: Int, credit: Int, cost: Usd }
-Row is fields.Fields
-
-const columns = [
-  data_table.column("at", "Sent", sortable: false),
-  data_table.column("price", "Price", sortable: false),
-  data_table.column("delivery", "Delivery", sortable: false),
-  data_table.column("credit", "Credit", sortable: false),
-  data_table.column("cost", "Adjusted cost", sortable: false),
-]
-
 view MyOffers(offers: List<MyOffer>, formula: Formula) {
-  live rows = offers.map(offer => Row {
-    at: offer.at,
-    price: offer.terms.price,
-    delivery: offer.terms.delivery_days,
-    credit: offer.terms.credit_days,
-    cost: formula.adjusted_cost(offer.terms),
+  live rows = offers.map(offer => {
+    cost = formula.adjusted_cost(offer.terms)
+    BidRow(cost.units, offer.at, offer.terms, cost)  // No two of their bids have the same cost.
   })
-
-  // No two of a supplier's bids have the same cost.
-  live table = data_table.table(@rows, row => "{row.cost}", columns)
 
   <div class="card stack">
     <h2>"Your bids"</h2>
     if offers.size == offers_shown {
       <p class="muted">"Only your latest {offers_shown} are shown."</p>
     }
-    <data_table.Table table={@table} label="Your bids">
-      view cell(row, field) {
-        match field {
-          "at" => "{locale.date_time(row.at)}"
-          "price" => "{dollars(row.price)}"
-          "delivery" => "{days(row.delivery)}"
-          "credit" => "{days(row.credit)}"
-          else => <strong>{dollars(row.cost)}</strong>
-        }
-      }
-    </data_table.Table>
-    if @table.page_count > 1 { <data_table.Footer table={@table}/> }
+    <BidTable label="Your bids" first_column={when_sent} rows={@rows}/>
   </div>
 }
