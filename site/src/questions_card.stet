@@ -50,7 +50,7 @@ pub view PurchaserQuestions(order: Details, questions: Questions) {
   if has_none(questions) { return }
   <div class="card stack" class.attention={not @waiting.is_empty()}>
     <h2>"Questions"</h2>
-    for it in @waiting { <AnswerForm asked={it}/> }
+    for it in @waiting { <AnswerForm question={it}/> }
     <Answers answered={questions.answered}/>
     for it in questions.unanswered if not is_waiting(it, order) {
       <div class="exchange">
@@ -65,16 +65,16 @@ fn has_none(questions: Questions) -> Bool {
   questions.answered.is_empty() and questions.unanswered.is_empty()
 }
 
-fn is_waiting(asked: Unanswered, order: Details) -> Bool {
-  order.status is :open and not asked.is_declined
+fn is_waiting(question: Unanswered, order: Details) -> Bool {
+  order.status is :open and not question.is_declined
 }
 
 // The question's field starts blank, since the asker's own words may give them away.
-view AnswerForm(asked: Unanswered) {
-  <form class="exchange" on.submit={await Server.questions.answer(asked.id, form)}>
+view AnswerForm(question: Unanswered) {
+  <form class="exchange" on.submit={await Server.questions.answer(question.id, form)}>
     <div>
-      <small class="muted">"{asked.asker} asks, in private"</small>
-      <p class="written">{asked.text}</p>
+      <small class="muted">"{question.asker} asks, in private"</small>
+      <p class="written">{question.text}</p>
     </div>
     <div>
       <label>
@@ -93,7 +93,7 @@ view AnswerForm(asked: Unanswered) {
     <div><label>"Your answer" <textarea name="answer" rows="2" required></textarea></label></div>
     <div class="row">
       <button>"Publish the answer"</button>
-      <button type="button" class="ghost" on.click={await Server.questions.decline(asked.id)}>
+      <button type="button" class="ghost" on.click={await Server.questions.decline(question.id)}>
         "Don't answer"
       </button>
     </div>
