@@ -1,9 +1,9 @@
-import test_tabs { css, open_tab }
+import test_tabs { BrowserTab, css, open_tab }
 import server/scenarios { TestClient, anonymous, wait }
 import ../share/pricing { Usd }
-import ./cast { contest }
+import ./cast { Cast, cast_with_bids, contest }
 import ./helpers {
-  award_to, bid, bring_to, choice_of, invited, post_order, sign, sign_in_by_form, signed_in,
+  award_to, bid, bring_to, choice_of, invited, post_order, say_no, sign, sign_in_by_form, signed_in,
 }
 import ./main { play }
 import ./orders
@@ -100,6 +100,49 @@ test "places are words up to the tenth, and only the winner's outcome is green"
       past = all[i].open_tab("/past")
       expect past.texts(css("tbody td:last-child")) == [outcome]
       expect past.count(css("tbody .success")) == if i == 0 { 1 } else { 0 }
+    }
+  })
+}
+
+// Returns the words in that part of the screen, after its color.
+fn toned(tab: BrowserTab, part: Str, words: Str) -> Text {
+  tones = ["leading", "chasing", "quiet"].filter(tone => tab.count(css("{part}.{tone}")) == 1)
+  "{tones.join("")}: {tab.texts(css(words)).join("")}"
+}
+
+test "each position has its own words and color on the sign, the board and Past orders"
+    with scenarios, test_tabs {
+  status = each(Status.open, :closed, :awarded)
+  play(() => {
+    Cast { kim, harlow, birch, coastal, dale, .. } = cast_with_bids()
+    kim.send(Server.standings.set_aside(choice_of(kim, 101, "Coastal"), "No."))
+    say_no(dale)
+    all = [harlow, birch, coastal, dale, invited("Eve").0]
+    bring_to(kim, 101, status, leader: "Harlow")
+    (first, second, silent) = match status {
+      :open => (
+        "leading: You are currently first",
+        "chasing: You are currently second",
+        "quiet: You haven't bid yet",
+      )
+      :closed =>
+        ("leading: You finished first", "quiet: You finished second", "quiet: You didn't bid")
+      else => ("leading: You have won", "quiet: You finished second", "quiet: You didn't bid")
+    }
+
+    expect all.map(it => toned(it.open_tab("/orders/101"), ".sign", ".sign .wording"))
+      == [first, second, "quiet: Your bid was set aside", "quiet: You're not bidding", silent]
+    if status is :awarded {
+      expect all.flat_map(it => it.open_tab("/past").texts(css("tbody td:last-child"))) == [
+        "You won",
+        "You finished second",
+        "Your bid was set aside",
+        "You didn't bid",
+        "You didn't bid",
+      ]
+    } else {
+      expect all.map(it => toned(it.open_tab("/"), ".strip", ".strip"))
+        == [first, second, "quiet: Your bid was set aside", "quiet: Not bidding", silent]
     }
   })
 }
