@@ -1,6 +1,5 @@
 // The first screen, with a card for each order that hasn't been decided.
 import icons { Icon }
-import ../../share/ordinals
 import ../../src/bidding { Position }
 import ../../src/board { Best, Summary }
 import ../../src/order { Status }
@@ -8,7 +7,7 @@ import ../../src/people
 import ./bidder_parts { DisabledMark }
 import ./layout { Shell }
 import ./order_parts { StatusBadge }
-import ./place_sign { tone_for }
+import ./position_words { sentence, tone, wording }
 import ./words { dollars }
 
 view BoardScreen() at "/" in Shell {
@@ -69,20 +68,15 @@ view OrderCard(order: Summary) {
 }
 
 view OwnStrip(position: Position, status: Status) {
-  match position {
-    :place(place) => {
-      <p class="strip {tone_for(place, status).name}">
-        if status is :open { "You are currently " } else { "You finished " }
-        <strong class="place">{ordinals.in_words(place)}</strong>
-      </p>
+  <p class="strip {tone(position, status).name}">
+    if position is :place(_) {
+      (lead_in, place) = wording(position, status, :board)
+      "{lead_in} "
+      <strong class="place">{place}</strong>
+    } else {
+      "{sentence(position, status, :board)}"
     }
-    :set_aside(_) => <p class="strip quiet">"Your bid was set aside"</p>
-    :won => <p class="strip leading">"You have won"</p>
-    :not_bidding(_) => <p class="strip quiet">"Not bidding"</p>
-    :no_bid => <p class="strip quiet">
-      if status is :open { "You haven't bid yet" } else { "You didn't bid" }
-    </p>
-  }
+  </p>
 }
 
 view OverallStrip(bidders: Int, best: Best?, status: Status) {

@@ -3,15 +3,24 @@ import fields
 import locale
 import extra/data_table { DataTable }
 import ../../share/limits { past_orders_shown }
-import ../../share/ordinals
 import ../../share/pricing { Usd }
 import ../../src/account
 import ../../src/board { Summary }
 import ./board_screen { address_of }
 import ./layout { Shell }
+import ./position_words { sentence }
 import ./words { dollars }
 
-data Row { number: Int, title: Text, site: Text, deadline: Moment, outcome: Text, cost: Usd? }
+data Row {
+  number: Int,
+  title: Text,
+  site: Text,
+  deadline: Moment,
+  outcome: Text,
+  has_won: Bool,
+  cost: Usd?,
+}
+
 Row is fields.Fields
 
 fn Row.new(order: Summary) -> Row {
@@ -22,17 +31,15 @@ fn Row.new(order: Summary) -> Row {
     none
   }
 
-  Row { number, title, site, deadline, outcome: outcome(order), cost }
+  has_won = order.progress is :own(:won)
+  Row { number, title, site, deadline, outcome: outcome(order), has_won, cost }
 }
 
 fn outcome(order: Summary) -> Text {
   if order.status is :canceled { return "Canceled" }
   match order.progress {
     :overall(_, best) => "Awarded to {best?.name else ""}"
-    :own(:won) => "You won"
-    :own(:place(place)) => "You finished {ordinals.in_words(place)}"
-    :own(:set_aside(_)) => "Your bid was set aside"
-    :own(:no_bid | :not_bidding(_)) => "You didn't bid"
+    :own(position) => sentence(position, order.status, :past_orders)
   }
 }
 
@@ -68,7 +75,7 @@ view PastScreen() at "/past" in Shell {
           </div>
         }
         "deadline" => "{locale.moment_date(row.deadline)}"
-        "outcome" => <span class.success={row.outcome == "You won"}>{row.outcome}</span>
+        "outcome" => <span class.success={row.has_won}>{row.outcome}</span>
         else => if row.cost is some(cost) { "{dollars(cost)}" }
       }
     }
