@@ -22,9 +22,11 @@ fn send_bid(tab: BrowserTab, button: Str, cost: Str) {
   expect tab.texts(css(".total dd")) == [cost]
   tab.click(button)
   tab.click("Send the bid")
+  wait(catch_up)
 }
 
 test "the example in README.md goes as it says" with scenarios, test_tabs {
+  stays_on_standings = each(false, true)
   play(() => {
     office = open_tab("/")
     sign_in_by_form(office, "admin", "a-password")
@@ -53,13 +55,23 @@ test "the example in README.md goes as it says" with scenarios, test_tabs {
     since = checkpoint()
     type_terms(birch, "17500", "10", "30")
     send_bid(birch, "Revise bid", "$18,880.00")
-    wait(catch_up)
     expect [harlow, birch].map(sign) == ["You are currently second", "You are currently first"]
     expect headlines(since, "Harlow") == ["You're no longer first."]
     expect office.texts(css(".supplier strong")) == ["Birch Supply", "Harlow Timber"]
     expect office.is_visible("$50.00 behind")
 
     wait(5m)
+    if stays_on_standings {
+      office.click("Award the order")
+      office.click("Award")
+      expect office.has_text(css("body"), "has changed since you opened it")
+    } else {
+      office.click("Orders")
+      expect office.is_visible("Ready to award")
+      office.click("Framing lumber")
+    }
+
+    wait(1s)
     office.click("Award the order")
     expect office.is_visible("Award the order to Birch Supply (birch@example.com)?")
     office.click("Award")
