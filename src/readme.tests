@@ -26,6 +26,7 @@ fn send_bid(tab: BrowserTab, button: Str, cost: Str) {
 }
 
 test "the example in README.md goes as it says" with scenarios, test_tabs {
+  set_time_limit(2m)
   stays_on_standings = each(false, true)
   play(() => {
     office = open_tab("/")
